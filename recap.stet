@@ -1,0 +1,3 @@
+// Fills a record of the caller's own from the shorthand of a fixture recap.
+
+pub module

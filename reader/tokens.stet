@@ -1,0 +1,117 @@
+// Cuts a recap into words, figures and symbols.
+
+pub type Kind = word | figure | symbol
+
+pub data Token {
+  kind: Kind,
+  // In capitals, and a word has no dots, so that "w.t.s." is "WTS".
+  spelling: Text,
+  start: Int,
+  end: Int,
+  line: Int,
+  // Whether it's the first on its line, or follows a full stop.
+  starts_clause: Bool,
+}
+
+type Class = letter | digit | blank | symbol
+
+// Hyphens, colons and brackets only set words apart, so they count as blanks.
+fn class_of(char: Char) -> Class {
+  match char {
+    'a'..='z' | 'A'..='Z' => :letter
+    '0'..='9' | '½' => :digit
+    '.' | '-' | '_' | ':' | '=' | '*' | '(' | ')' | '[' | ']' | '"' | '\'' => :blank
+    '–' | '—' | '‘' | '’' | '“' | '”' | '•' | '\u{a0}' | '\u{202f}' | '\u{feff}' => :blank
+    '€' | '£' | '¥' | '−' => :symbol
+    else => if char.is_space() { :blank } else if Int(char) < 128 { :symbol } else { :letter }
+  }
+}
+
+pub fn tokenize(recap: Str) -> List<Token> {
+  chars = recap.char_list()
+  var tokens = List<Token>(), at = 0, start = 0, line = 1, starts_clause = true
+  while at < chars.size {
+    decreases chars.size - at
+
+    (kind, size) = token_at(chars, at, starts_clause)
+    end = start + chars[at..at + size].sum(char => char.utf8_size())
+    if kind is some(found) {
+      written = recap[start..end].upper_ascii()
+      spelling = if found is :word { written.replace(".", "") } else { written }
+      tokens.push(Token { kind: found, spelling, start, end, line, starts_clause })
+      starts_clause = false
+    } else if chars[at] is '\n' | '.' {
+      starts_clause = true
+      if chars[at] == '\n' { line += 1 }
+    }
+
+    at += size
+    start = end
+  }
+
+  tokens
+}
+
+// Returns the kind of token that starts here, or none for a blank, and its size in characters.
+fn token_at(chars: [Char], at: Int, starts_clause: Bool) -> (Kind?, Int) {
+  // The sign of " -5" and the point of " .5" belong to the figure. A dash that starts a clause is
+  // only a bullet.
+  is_sign = chars[at] is '-' | '–' and not starts_clause and chars.get(at - 1) == ' '
+  is_point = chars[at] == '.' and not has_class(chars, at - 1, :letter)
+  if (is_sign or is_point) and has_class(chars, at + 1, :digit) {
+    return (:figure, 1 + figure_size(chars[at + 1..]))
+  }
+
+  match class_of(chars[at]) {
+    :letter => (:word, word_size(chars[at..]))
+    :digit => (:figure, figure_size(chars[at..]))
+    :symbol => (:symbol, 1)
+    :blank => (none, 1)
+  }
+}
+
+fn has_class(chars: [Char], at: Int, class: Class) -> Bool {
+  chars.get(at) is some(char) and class_of(char) == class
+}
+
+fn run_size(chars: [Char], class: Class) -> Int {
+  chars.find_where(char => class_of(char) != class) else chars.size
+}
+
+// Initials make one word, as in "C/P", "P&I" and "W.T.S", and so does "OWNER'S".
+fn word_size(chars: [Char]) -> Int {
+  var size = run_size(chars, :letter)
+  starts_with_initial = size == 1
+  while size < chars.size {
+    decreases chars.size - size
+
+    letters = run_size(chars[size + 1..], :letter)
+    is_joined =
+      chars[size] is '\'' | '’' or (starts_with_initial and chars[size] is '.' | '/' | '&')
+    if not is_joined or letters != 1 { break }
+    size += 2
+  }
+
+  size
+}
+
+// A figure takes in any punctuation between its digits, so that no part of "48/72", "12.500,00" or
+// "12 500" can be mistaken for a number of its own.
+fn figure_size(chars: [Char]) -> Int {
+  var size = run_size(chars, :digit)
+  while size < chars.size {
+    decreases chars.size - size
+
+    digits = run_size(chars[size + 1..], :digit)
+    is_joined = match chars[size] {
+      ',' | '.' | '\'' | '’' | '/' | '-' | '–' | ':' => digits > 0
+      ' ' | '\u{a0}' | '\u{202f}' => size <= 3 and digits == 3
+      else => false
+    }
+
+    if not is_joined { break }
+    size += 1 + digits
+  }
+
+  size
+}

@@ -1,0 +1,105 @@
+// Groups a recap's tokens into the longest phrases that the vocabulary has.
+
+import ./terms { Flag }
+import ./tokens { Token, tokenize }
+import ./vocabulary { Meaning, Role, joinable, meanings, usual_spelling }
+
+pub data Phrase {
+  role: Role,
+  flags: List<Flag>,
+  // The spelling of its first token.
+  spelling: Text,
+  start: Int,
+  end: Int,
+  line: Int,
+  starts_clause: Bool,
+}
+
+pub fn phrases_of(recap: Str) -> List<Phrase> {
+  tokens = tokenize(recap)
+  var phrases = List<Phrase>(), at = 0
+  while at < tokens.size {
+    decreases tokens.size - at
+
+    first = tokens[at]
+    (meaning, size) = longest_phrase(tokens[at..])
+    if meaning.role is :unknown and split_joined(first) is some(pieces) {
+      phrases.append(pieces)
+    } else {
+      phrases.push(phrase_from(first, meaning, tokens[at + size - 1].end))
+    }
+
+    at += size
+  }
+
+  phrases
+}
+
+fn phrase_from(first: Token, meaning: Meaning, end: Int) -> Phrase {
+  Phrase {
+    role: meaning.role,
+    flags: meaning.flags,
+    spelling: first.spelling,
+    start: first.start,
+    end,
+    line: first.line,
+    starts_clause: first.starts_clause,
+  }
+}
+
+// Returns the meaning of the phrase that these tokens start with, and how many of them it takes.
+// A phrase stays on one line, or "GEARED: NO" above "DESPATCH USD 500" would be free despatch.
+fn longest_phrase(tokens: [Token]) -> (Meaning, Int) {
+  var longest = (Meaning { role: if tokens[0].kind is :figure { :figure } else { :unknown } }, 1)
+  var words = ""
+  for at, token in tokens {
+    if token.line != tokens[0].line { break }
+
+    word = usual_spelling(token.spelling)
+    longer = if at == 0 { copy word } else { "{words} {word}" }
+    if meanings.get(longer) is some(meaning) {
+      if meaning.role is not :unknown { longest = (meaning, at + 1) }
+      words = longer
+    } else if at == 0 or is_filler(words) or not is_filler(word) {
+      break
+    }
+  }
+
+  longest
+}
+
+fn is_filler(words: Str) -> Bool {
+  meanings.get(words) is some(meaning) and meaning.role is :filler
+}
+
+// Splits a word such as "DHDWTSBE" into its abbreviations, if it has nothing else in it.
+fn split_joined(word: Token) -> List<Phrase>? {
+  // Pieces are placed by counting letters, which would go wrong in a word with dots.
+  if word.spelling.size != word.end - word.start { return none }
+
+  var pieces = List<Phrase>(), at = 0
+  while at < word.spelling.size {
+    decreases word.spelling.size - at
+
+    rest = word.spelling[at..]
+    is_last_be = at > 0 and rest == "BE"
+    piece = if is_last_be {
+      rest
+    } else {
+      try joinable.first_where(known => rest.starts_with(known))
+    }
+
+    meaning = try meanings.get(if is_last_be { "BENDS" } else { piece })
+    first = Token {
+      ..word,
+      spelling: piece,
+      start: word.start + at,
+      starts_clause: word.starts_clause and at == 0,
+    }
+
+    pieces.push(phrase_from(first, meaning, first.start + piece.size))
+    at += piece.size
+  }
+
+  pieces
+}

@@ -1,0 +1,39 @@
+// The terms that a recap can state.
+
+// Something that a recap settles once. Stating it twice with different values is a conflict.
+pub type Term =
+  | laytime
+  | demurrage
+  | despatch
+  | day_counting
+  | kind_of_day
+  | excepted_time
+  | despatch_basis
+  | reversibility
+  | pro_rata
+  | both_ends
+
+// One way to settle a term. Flags that share a term rule each other out.
+pub table Flag         | term: Term {
+  shinc                | :day_counting  // Sundays and holidays included
+  shex                 | :day_counting  // Sundays and holidays excepted
+  sshinc               | :day_counting  // Saturdays, Sundays and holidays included
+  sshex                | :day_counting  // Saturdays, Sundays and holidays excepted
+  fhinc                | :day_counting  // Fridays and holidays included
+  fhex                 | :day_counting  // Fridays and holidays excepted
+  running_days         | :kind_of_day
+  working_days         | :kind_of_day
+  weather_working_days | :kind_of_day
+  unless_used          | :excepted_time
+  even_if_used         | :excepted_time
+  half_despatch        | :despatch
+  free_despatch        | :despatch
+  working_time_saved   | :despatch_basis
+  all_time_saved       | :despatch_basis
+  reversible           | :reversibility
+  non_reversible       | :reversibility
+  pro_rata             | :pro_rata
+  both_ends            | :both_ends
+}
+
+pub type Currency = usd | eur | gbp

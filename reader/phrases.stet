@@ -15,6 +15,13 @@ pub data Phrase {
   starts_clause: Bool,
 }
 
+pub fn Phrase.is_separator(self) -> Bool { @role is :stop | :slash }
+
+// Returns the position of the first phrase from `at` on that isn't a filler, or else the end.
+pub fn skip_fillers(phrases: [Phrase], at: Int) -> Int {
+  at + (phrases[at..].find_where(phrase => phrase.role is not :filler) else phrases.size - at)
+}
+
 pub fn phrases_of(recap: Str) -> List<Phrase> {
   tokens = tokenize(recap)
   var phrases = List<Phrase>(), at = 0

@@ -1,4 +1,4 @@
-// The terms that a recap can state.
+// The terms that a recap can state, and the values that it can give them.
 
 // Something that a recap settles once. Stating it twice with different values is a conflict.
 pub type Term =
@@ -37,3 +37,11 @@ pub table Flag         | term: Term {
 }
 
 pub type Currency = usd | eur | gbp
+
+pub type Value = flag(Flag)
+
+// A piece of a recap as it was written, and the line that it starts on, counting from 1.
+pub data Quote { text: Text, line: Int }
+
+// One place where a recap gives a term a value.
+pub data Statement { term: Term, value: Value, quote: Quote }

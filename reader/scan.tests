@@ -1,7 +1,11 @@
-import ./terms { Flag }
+import ./terms { Flag, Value }
 
 fn flags_in(recap: Str) -> List<Flag> {
   scan(recap).statements.filter_map(stated => if stated.value is :flag(flag) { flag } else { none })
+}
+
+fn values_of(term: Term, recap: Str) -> List<Value> {
+  scan(recap).statements.filter(stated => stated.term == term).map(stated => stated.value)
 }
 
 fn unrecognised_in(recap: Str) -> Text {
@@ -45,4 +49,69 @@ test "a word that could be about something else is read only where it can't be" 
   expect flags_in("WTS BENDS") == [:working_time_saved, :both_ends]
   expect flags_in("1SB BENDS, HIRE PDPR, PAYABLE IN 3 WORKING DAYS").is_empty()
   expect flags_in("LOAD 8,000 MT PER WWD SHEX") == [:weather_working_days, :shex]
+}
+
+test "laytime is read in hours or days, before or after its heading" {
+  recap = each(
+    "LAYTIME 84 HRS",
+    "Laytime allowed: 3.5 days",
+    "L/T:\n84hrs",
+    "TTL LAYTIME 3 DAYS AND 12 HOURS",
+    "LAYTIME 3 DAYS 720 MINS",
+    "84 HRS TOTAL LAYTIME",
+    "84 HRS SHINC",
+    "84 RUNNING HOURS",
+    "3.5 WWD OF 24 CONSECUTIVE HOURS",
+  )
+
+  expect values_of(:laytime, recap) == [:minutes(84 * 60)]
+  expect unrecognised_in(recap) == ""
+}
+
+test "the unit of laytime gives its kind of day" {
+  expect flags_in("LAYTIME 3 WORKING DAYS") == [:working_days]
+  expect flags_in("3 WWD OF 24 RUNNING HOURS SHEX") == [:weather_working_days, :shex]
+}
+
+test "a time that may be about something else isn't laytime" {
+  recap = each(
+    "TT 12 HRS SHINC",
+    "12 HRS TT",
+    "24 RUNNING HOURS NOTICE",
+    "3 WORKING DAYS",
+    "LAYTIME TO COUNT 6 HRS AFTER NOR",
+    "LAYTIME\n12. COMMISSION",
+  )
+
+  expect values_of(:laytime, recap).is_empty()
+  expect unrecognised_in(recap) != ""
+}
+
+test "a time after laytime is left out of it, unless it's a smaller part" {
+  expect values_of(:laytime, "LAYTIME 72 HRS 6 HRS NOR") == [:minutes(72 * 60)]
+  expect values_of(:laytime, "LAYTIME 3 DAYS\n6 HRS NOR") == [:minutes(72 * 60)]
+  expect values_of(:laytime, "72 HRS LAYTIME 6 HRS") == [:minutes(72 * 60), :minutes(6 * 60)]
+}
+
+test "laytime that isn't one exact length of time is faulty" {
+  (written, expected) = each(
+    ("72", "wrong_unit"),
+    ("8,000 MT PWWD", "wrong_unit"),
+    ("USD 500", "wrong_unit"),
+    ("3 1/2 DAYS", "wrong_unit"),
+    ("48/72 HRS", "unreadable"),
+    ("-5 HRS", "unreadable"),
+    ("3 DAYS 6 HRS NOR", "unreadable"),
+    ("3 DAYS 24 HRS", "unreadable"),
+    ("3 DAYS OF 8 HOURS", "unreadable"),
+    ("3.33 DAYS", "not_whole"),
+    ("9000000000000000000 DAYS", "too_large"),
+  )
+
+  expect values_of(:laytime, "LAYTIME {written}") is [:faulty(fault, _)] and fault.name == expected
+}
+
+test "a heading with no amount is reported, unless it introduces a flag" {
+  expect unrecognised_in("LAYTIME NON-REVERSIBLE") == ""
+  expect unrecognised_in("LAYTIME TBA") == "LAYTIME|TBA"
 }

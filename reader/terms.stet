@@ -1,5 +1,7 @@
 // The terms that a recap can state, and the values that it can give them.
 
+import ./arithmetic { Count, Fault }
+
 // Something that a recap settles once. Stating it twice with different values is a conflict.
 pub type Term =
   | laytime
@@ -38,7 +40,8 @@ pub table Flag         | term: Term {
 
 pub type Currency = usd | eur | gbp
 
-pub type Value = flag(Flag)
+// A faulty value keeps its words, which are all there is to tell it from another.
+pub type Value = minutes(Count) | flag(Flag) | faulty(Fault, Text)
 
 // A piece of a recap as it was written, and the line that it starts on, counting from 1.
 pub data Quote { text: Text, line: Int }

@@ -22,6 +22,11 @@ pub fn skip_fillers(phrases: [Phrase], at: Int) -> Int {
   at + (phrases[at..].find_where(phrase => phrase.role is not :filler) else phrases.size - at)
 }
 
+// Whether the clause goes on with a word that isn't recognised.
+pub fn is_unknown_at(phrases: [Phrase], at: Int) -> Bool {
+  phrases.get(at) is some(next) and next.role is :unknown and not next.starts_clause
+}
+
 pub fn phrases_of(recap: Str) -> List<Phrase> {
   tokens = tokenize(recap)
   var phrases = List<Phrase>(), at = 0

@@ -1,14 +1,17 @@
 // Finds what a recap states, and what in it isn't recognised.
 
-import ./amounts { Amount, is_unknown_at, time_amount }
-import ./phrases { Phrase, phrases_of, skip_fillers }
-import ./terms { Quote, Statement, Term }
+import ./amounts { Amount }
+import ./phrases { Phrase, is_unknown_at, phrases_of, skip_fillers }
+import ./rates { is_percentage, rate_amount, rate_pair }
+import ./terms { Currency, Quote, Statement, Term, Value }
+import ./times { time_amount }
 
 // Both lists are in the recap's order.
 pub data Scan { statements: List<Statement>, unrecognised: List<Quote> }
 
 type Scanner {
   recap: Str,
+  currency: Currency,
   statements: List<Statement> = [],
   unrecognised: List<Span> = [],
   // An unrecognised word may be the subject of what follows it in its clause, as in "TT 12 HRS".
@@ -17,9 +20,9 @@ type Scanner {
 
 type Span { start: Int, end: Int, line: Int }
 
-pub fn scan(recap: Str) -> Scan {
+pub fn scan(recap: Str, currency: Currency = :usd) -> Scan {
   phrases = phrases_of(recap)
-  var scanner = Scanner { recap }, at = 0
+  var scanner = Scanner { recap, currency }, at = 0
   while at < phrases.size { at += scanner.read_next(phrases[at..]) }
 
   Scan {
@@ -34,7 +37,12 @@ fn Scanner.read_next(edit self, phrases: [Phrase]) -> Int {
   if first.starts_clause or first.is_separator() { @follows_unknown = false }
   if first.is_separator() or first.role is :filler { return 1 }
 
-  if (@read_headed(phrases) else @read_unheaded(phrases) else @read_flags(phrases)) is some(size) {
+  known = @read_both_rates(phrases)
+    else @read_heading_first(phrases)
+    else @read_heading_last(phrases)
+    else @read_unheaded_laytime(phrases)
+    else @read_flags(phrases)
+  if known is some(size) {
     @follows_unknown = false
     return size
   }
@@ -45,50 +53,116 @@ fn Scanner.read_next(edit self, phrases: [Phrase]) -> Int {
   size
 }
 
-// Reads a heading and its amount, as in "LAYTIME 72 HRS".
-fn Scanner.read_headed(edit self, phrases: [Phrase]) -> Int? {
-  heading = phrases[0]
-  if heading.role is not :laytime { return none }
-
-  at = skip_fillers(phrases, 1)
-  amount = time_amount(phrases[at..]) else {
-    // A heading may just introduce flags, as in "LAYTIME REVERSIBLE".
-    return if phrases.get(at)?.role is some(:flags_only) { 1 } else { none }
+// Reads "DEM/DESP USD 10,000/5,000". The second rate may be left out.
+fn Scanner.read_both_rates(edit self, phrases: [Phrase]) -> Int? {
+  if not is_plain(phrases[0], :demurrage) { return none }
+  second = if phrases.get(1)?.role is some(:slash) { 2 } else { skip_fillers(phrases, 1) }
+  if not is_plain(try phrases.get(second), :despatch) or phrases[second].line != phrases[0].line {
+    return none
   }
 
-  // A number alone on a later line is more likely to be a clause's.
-  if amount.is_bare and phrases[at].line != heading.line { return none }
-  @state(:laytime, amount, phrases[..at + amount.size])
+  at = skip_fillers(phrases, second + 1)
+  (demurrage, despatch) = try rate_pair(phrases[at..], @currency)
+  if is_unrelated(:demurrage, demurrage, phrases, at) { return none }
+
+  size = @state(:demurrage, demurrage, phrases[..at + demurrage.size])
+  if despatch is some(rate) { @add(:despatch, rate.value, phrases[..size]) }
+  size
 }
 
-// Reads a length of time that only what comes after it shows to be laytime, as in "72 HRS SHINC".
-fn Scanner.read_unheaded(edit self, phrases: [Phrase]) -> Int? {
+// Reads "LAYTIME 72 HRS" or "DEM USD 10,000".
+fn Scanner.read_heading_first(edit self, phrases: [Phrase]) -> Int? {
+  heading = phrases[0]
+  term = try heading_of(heading)
+  at = skip_fillers(phrases, 1)
+  amount = @amount_of(term, phrases[at..]) else {
+    // A heading may just introduce flags, as in "LAYTIME REVERSIBLE" or "DEM AND DESP HALF".
+    is_introduction = phrases.get(at) is some(next) and not next.flags.is_empty()
+    return if is_introduction and heading.flags.is_empty() { 1 } else { none }
+  }
+
+  if is_unrelated(term, amount, phrases, at) { return none }
+  @state(term, amount, phrases[..at + amount.size])
+}
+
+// Whether the amount at this position belongs to something other than the heading before it.
+fn is_unrelated(term: Term, amount: Amount, phrases: [Phrase], at: Int) -> Bool {
+  heading = phrases[0]
+
+  // A number alone on a later line is more likely to be a clause's.
+  if amount.is_bare and phrases[at].line != heading.line { return true }
+
+  // "DHD" and "HD" need no amount, so they only take one that's plainly a rate.
+  if not heading.flags.is_empty() { return amount.is_bare or amount.value is :faulty(_, _) }
+
+  // This is the commission in "ADDCOM ON FRT/DEM 3.75%".
+  term is :demurrage and is_percentage(phrases[at..])
+}
+
+// Reads "72 HRS LAYTIME" or "USD 10,000 DEM".
+fn Scanner.read_heading_last(edit self, phrases: [Phrase]) -> Int? {
+  if @follows_unknown { return none }
+  (term, amount, heading_at) = try @amount_before_heading(phrases)
+
+  // If the heading has an amount on each side, it's left for the second too. That makes a conflict.
+  rest = phrases[skip_fillers(phrases, heading_at + 1)..]
+  is_shared = @amount_of(term, rest) is some(other)
+    and not other.is_bare
+    and @amount_before_heading(rest) is none
+  @state(term, amount, phrases[..if is_shared { amount.size } else { heading_at + 1 }])
+}
+
+// Returns the heading's term, the amount and the heading's position.
+fn Scanner.amount_before_heading(self, phrases: [Phrase]) -> (Term, Amount, Int)? {
+  is_time = phrases.get(1)?.role is some(:time(_))
+  amount = try if is_time { time_amount(phrases) } else { rate_amount(phrases, @currency) }
+  at = skip_fillers(phrases, amount.size)
+  heading = try phrases.get(at)
+  term = try heading_of(heading)
+  if amount.is_bare or heading.starts_clause or is_time != (term is :laytime) { return none }
+
+  // The rate in "USD 10,000 HD" could be either one.
+  if term is :despatch and not heading.flags.is_empty() { return none }
+  (term, amount, at)
+}
+
+// Reads a length of time that can only be laytime, as in "72 HRS SHINC" or "3 WWD".
+fn Scanner.read_unheaded_laytime(edit self, phrases: [Phrase]) -> Int? {
   if @follows_unknown or phrases.get(1)?.role is not some(:time(_)) { return none }
 
   amount = try time_amount(phrases)
   at = skip_fillers(phrases, amount.size)
-  if phrases.get(at) is some(next) and not next.starts_clause {
-    if next.role is :laytime {
-      // With an amount on each side of the heading, both are stated, and so are a conflict.
-      is_shared =
-        time_amount(phrases[skip_fillers(phrases, at + 1)..]) is some(other) and not other.is_bare
-      return @state(:laytime, amount, phrases[..if is_shared { amount.size } else { at + 1 }])
-    }
-
-    if next.flags.any(flag => flag.term is :day_counting | :kind_of_day | :reversibility) {
-      return @state(:laytime, amount, phrases[..amount.size])
-    }
-  }
+  has_laytime_flag = phrases.get(at) is some(next)
+    and not next.starts_clause
+    and next.flags.any(flag => flag.term is :day_counting | :kind_of_day | :reversibility)
 
   // Only laytime is counted in these, unless the clause says otherwise, as in "24 RH NOTICE".
-  has_laytime_unit = phrases[1].flags.any(flag => flag is :running_days | :weather_working_days)
-  if not has_laytime_unit or is_unknown_at(phrases, at) { return none }
+  has_laytime_unit = not is_unknown_at(phrases, at)
+    and phrases[1].flags.any(flag => flag is :running_days | :weather_working_days)
+  if not has_laytime_flag and not has_laytime_unit { return none }
   @state(:laytime, amount, phrases[..amount.size])
+}
+
+fn Scanner.amount_of(self, term: Term, phrases: [Phrase]) -> Amount? {
+  if term is :laytime { time_amount(phrases) } else { rate_amount(phrases, @currency) }
+}
+
+fn heading_of(phrase: Phrase) -> Term? {
+  match phrase.role {
+    :laytime => :laytime
+    :demurrage => :demurrage
+    :despatch => :despatch
+    else => none
+  }
+}
+
+fn is_plain(heading: Phrase, term: Term) -> Bool {
+  heading_of(heading) == term and heading.flags.is_empty()
 }
 
 // States an amount, and any flags in the phrases that gave it. Returns how many those are.
 fn Scanner.state(edit self, term: Term, amount: Amount, phrases: [Phrase]) -> Int {
-  @statements.push(Statement { term, value: amount.value, quote: @quote(span_of(phrases)) })
+  @add(term, amount.value, phrases)
 
   // Only the first unit counts, since "WWD OF 24 RUNNING HOURS" are still weather working days.
   end = phrases.find_where(phrase => phrase.role is :time(_)) else phrases.size - 1
@@ -113,11 +187,12 @@ fn Scanner.read_flags(edit self, phrases: [Phrase]) -> Int? {
 
 fn Scanner.state_flags(edit self, phrases: [Phrase]) {
   for at, phrase in phrases {
-    for flag in phrase.flags {
-      quote = @quote(span_of(phrases[at..at + 1]))
-      @statements.push(Statement { term: flag.term, value: :flag(flag), quote })
-    }
+    for flag in phrase.flags { @add(flag.term, :flag(flag), phrases[at..at + 1]) }
   }
+}
+
+fn Scanner.add(edit self, term: Term, value: Value, phrases: [Phrase]) {
+  @statements.push(Statement { term, value, quote: @quote(span_of(phrases)) })
 }
 
 // A negation takes what follows with it, so that "NOT SHINC" is reported and never read as SHINC.

@@ -1,4 +1,4 @@
-import ./terms { Flag, Value }
+import ./terms { Flag }
 
 fn flags_in(recap: Str) -> List<Flag> {
   scan(recap).statements.filter_map(stated => if stated.value is :flag(flag) { flag } else { none })
@@ -114,4 +114,78 @@ test "laytime that isn't one exact length of time is faulty" {
 test "a heading with no amount is reported, unless it introduces a flag" {
   expect unrecognised_in("LAYTIME NON-REVERSIBLE") == ""
   expect unrecognised_in("LAYTIME TBA") == "LAYTIME|TBA"
+}
+
+test "demurrage is read in cents per day, before or after its heading" {
+  recap = each(
+    "DEM USD 12,000 PDPR",
+    "Demurrage rate: US$12,000.00 per day or pro rata",
+    "DEM. $12k/day",
+    "dem 12000",
+    "DEMURRAGE:\n12'000 USD\nP.D.P.R.",
+    "DEM USD 500 PER HOUR",
+    "USD 12,000 PDPR DEM",
+    "DHD USD 12,000",
+    "USD 12,000 DHDWTS",
+    "DEM/DESP USD 12,000 PDPR/HD",
+  )
+
+  expect values_of(:demurrage, recap) == [:cents_per_day(1_200_000)]
+  expect unrecognised_in(recap) == ""
+}
+
+test "each rate goes to its own heading" {
+  recap = each(
+    "DEM USD 12,000 DESP USD 4,800",
+    "USD 12,000 DEM USD 4,800 DESP",
+    "USD 12,000 DEM / DESP USD 4,800",
+    "DESP USD 4,800 DEM USD 12,000",
+    "DEM/DESP USD 12,000/4,800 PDPR",
+    "DEM & DES: 12K / 4.8K",
+    "DEM/DESP USD 500 / USD 200 PER HOUR",
+  )
+
+  expect values_of(:demurrage, recap) == [:cents_per_day(1_200_000)]
+  expect values_of(:despatch, recap) == [:cents_per_day(480_000)]
+  expect unrecognised_in(recap) == ""
+}
+
+test "freight and commission aren't taken for demurrage" {
+  recap = each(
+    "FRT USD 25 DEM USD 12,000",
+    "DEM USD 12,000 DHD USD 25 PMT",
+    "ADDCOM ON FRT/DEM 3.75%, DEM USD 12,000",
+    "DEM USD 12,000\nMT PACIFIC",
+  )
+
+  expect values_of(:demurrage, recap) == [:cents_per_day(1_200_000)]
+}
+
+test "a rate must be in the currency that was asked for" {
+  expect scan("DEM €100", :eur).statements[0].value == :cents_per_day(10_000)
+  expect scan("DEM 100", :eur).statements[0].value == :cents_per_day(10_000)
+  expect scan("DEM $100", :eur).statements[0].value is :faulty(:wrong_unit, _)
+  expect values_of(:despatch, "DEM/DESP EUR 200 / 100") is [:faulty(:wrong_unit, _)]
+}
+
+test "a rate that isn't exact cents per day is faulty" {
+  (written, expected) = each(
+    ("EUR 12,000", "wrong_unit"),
+    ("$12,000 SGD PDPR", "wrong_unit"),
+    ("USD 5/MT", "wrong_unit"),
+    ("USD 70,000 PER WEEK", "wrong_unit"),
+    ("USD 70,000\nPER VOYAGE", "wrong_unit"),
+    ("USD 1.2 MIO", "wrong_unit"),
+    ("72 HRS", "wrong_unit"),
+    ("25% OF DEM", "wrong_unit"),
+    ("USD 12.500", "unreadable"),
+    ("USD 12 500", "unreadable"),
+    ("USD 125OO", "unreadable"),
+    ("12,000 XOF", "unreadable"),
+    ("USD 10,000/12,000", "unreadable"),
+    ("USD 1,000.005", "not_whole"),
+    ("USD 99999999999999999999", "too_large"),
+  )
+
+  expect values_of(:despatch, "DESP {written}") is [:faulty(fault, _)] and fault.name == expected
 }

@@ -41,7 +41,7 @@ pub table Flag         | term: Term {
 pub type Currency = usd | eur | gbp
 
 // A faulty value keeps its words, which are all there is to tell it from another.
-pub type Value = minutes(Count) | flag(Flag) | faulty(Fault, Text)
+pub type Value = minutes(Count) | cents_per_day(Count) | flag(Flag) | faulty(Fault, Text)
 
 // A piece of a recap as it was written, and the line that it starts on, counting from 1.
 pub data Quote { text: Text, line: Int }

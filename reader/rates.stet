@@ -1,0 +1,129 @@
+// Reads a rate, such as "USD 12,500 PDPR".
+
+import ./amounts { Amount, faulty }
+import ./arithmetic { Count, Fault, scale }
+import ./figures { may_be_thousands, parse_figure }
+import ./phrases { Phrase, is_unknown_at }
+import ./terms { Currency }
+import ./vocabulary { usual_spelling }
+
+type Period = day | hour | other
+
+// A rate as it's written, before it's worked out.
+type Rate {
+  figure: Str,
+  is_thousands: Bool,
+  currencies: List<Currency?>,
+  period: Period?,
+  // Whether a word that isn't recognised may be its unit, or a part of its figure.
+  is_doubtful: Bool,
+  size: Int,
+}
+
+// Reads the rate that these phrases start with. Returns none if they start with no figure, and a
+// faulty value if the figure isn't a rate in this currency.
+pub fn rate_amount(phrases: [Phrase], currency: Currency) -> Amount? {
+  (try written_rate(phrases)).amount(phrases, currency)
+}
+
+// Reads a rate and, if a slash leads to one, a second rate. A currency or a period that's written
+// once is for both. Each amount's size covers the pair.
+pub fn rate_pair(phrases: [Phrase], currency: Currency) -> (Amount, Amount?)? {
+  first = try written_rate(phrases)
+  if first.figure.cut('/') is (before, some(after)) {
+    return (
+      Rate { ..first, figure: before }.amount(phrases, currency),
+      Rate { ..first, figure: after }.amount(phrases, currency),
+    )
+  }
+
+  if phrases.get(first.size)?.role is some(:slash)
+      and written_rate(phrases[first.size + 1..]) is some(second)
+      and second.period != :other
+      and not second.is_doubtful {
+    size = first.size + 1 + second.size
+    return (
+      first.sharing(second, size).amount(phrases, currency),
+      second.sharing(first, size).amount(phrases, currency),
+    )
+  }
+
+  (first.amount(phrases, currency), none)
+}
+
+pub fn is_percentage(phrases: [Phrase]) -> Bool {
+  phrases.get(1) is some(unit) and usual_spelling(unit.spelling) == "%"
+}
+
+fn written_rate(phrases: [Phrase]) -> Rate? {
+  var currencies = List<Currency?>(), at = 0
+  if phrases.get(0)?.role is some(:currency(currency)) {
+    currencies.push(currency)
+    at = 1
+  }
+
+  figure = try phrases.get(at)
+  if figure.role is not :figure { return none }
+  at += 1
+
+  is_thousands = phrases.get(at) is some(next) and next.role is :thousand and not next.starts_clause
+  if is_thousands { at += 1 }
+
+  // A currency may come after the figure, though it may also be the start of the next amount.
+  if phrases.get(at) is some(next) and next.role is :currency(currency) {
+    is_needed = currencies.is_empty() and not next.starts_clause
+    if is_needed or phrases.get(at + 1)?.role is not some(:figure) {
+      currencies.push(currency)
+      at += 1
+    }
+  }
+
+  (period, period_size) = period_of(phrases[at..])
+  is_doubtful =
+    is_unknown_at(phrases, at) and (currencies.is_empty() or phrases[at].start == figure.end)
+  size = at + if is_doubtful { 1 } else { period_size }
+  Rate { figure: figure.spelling, is_thousands, currencies, period, is_doubtful, size }
+}
+
+// Returns the period that these phrases start with, and how many of them it takes.
+fn period_of(phrases: [Phrase]) -> (Period?, Int) {
+  first = phrases.get(0) else return (none, 0)
+  match (first.role, phrases.get(1)?.role) {
+    (:per_day, _) => (:day, 1)
+    (:per_hour, _) => (:hour, 1)
+    (:per | :slash, some(:time(:days))) => (:day, 2)
+    (:per | :slash, some(:time(:hours))) => (:hour, 2)
+    (:per | :slash, some(:time(:minutes) | :other_unit)) | (:per, some(:unknown)) => (:other, 2)
+    (:per, _) => (:other, 1)
+    (:time(_) | :other_unit, _) if not first.starts_clause => (:other, 1)
+    else => (none, 0)
+  }
+}
+
+fn Rate.sharing(self, other: Rate, size: Int) -> Rate {
+  Rate {
+    ..self,
+    currencies: @currencies + other.currencies,
+    period: @period else other.period,
+    size,
+  }
+}
+
+fn Rate.amount(self, phrases: [Phrase], currency: Currency) -> Amount {
+  is_bare = @currencies.is_empty() and @period is none
+  cents = @cents_per_day(currency) catch fault {
+    return Amount { ..faulty(fault, phrases[..@size]), is_bare }
+  }
+
+  Amount { value: :cents_per_day(cents), size: @size, is_bare }
+}
+
+// A rate with no period is by the day, as is the custom.
+fn Rate.cents_per_day(self, currency: Currency) -> Count {
+  if @period == :other or @currencies.any(stated => stated != currency) { fail Fault.wrong_unit }
+  if @is_doubtful or (may_be_thousands(@figure) and not @is_thousands) { fail Fault.unreadable }
+
+  cents_in_unit = if @is_thousands { 100_000 } else { 100 }
+  periods_in_day = if @period == :hour { 24 } else { 1 }
+  scale(parse_figure(@figure), cents_in_unit * periods_in_day)
+}

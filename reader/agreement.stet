@@ -1,0 +1,63 @@
+// Settles each term from all that a recap says about it.
+
+import ./arithmetic { half_rate }
+import ./terms { Quote, Statement, Term, Value }
+
+// A term that a recap states with different values. `kept` is the statement that the record was
+// filled from, and `others` are all those that differ from it, in the recap's order.
+pub data Conflict { term: Term, kept: Quote, others: List<Quote> }
+
+// The statement that counts for a term. That's the first, except that half despatch beats any other
+// despatch, so that a recap which gives it never has a rate that isn't half.
+pub fn kept(statements: [Statement], term: Term) -> Statement? {
+  claim (result is none) == not statements.any(stated => stated.term == term)
+  claim if result is some(chosen) { chosen.term == term and statements.has(chosen) }
+
+  statements.first_where(stated => stated.term == term and stated.value == :flag(:half_despatch))
+    else statements.first_where(stated => stated.term == term)
+}
+
+// Turns half or free despatch into a rate, so that it can be used and compared as one. Half
+// despatch stays as it is if there's no demurrage rate to halve.
+pub fn worth(value: Value, demurrage: Value?) -> Value {
+  match (value, demurrage) {
+    (:flag(:half_despatch), some(:cents_per_day(cents))) => :cents_per_day(half_rate(cents))
+    (:flag(:free_despatch), _) => :cents_per_day(0)
+    else => value
+  }
+}
+
+pub fn demurrage_in(statements: [Statement]) -> Value? { kept(statements, :demurrage)?.value }
+
+// In the order of Term's cases.
+pub fn conflicts(statements: [Statement]) -> List<Conflict> {
+  claim every term: Term {
+    result.any(conflict => conflict.term == term) == is_disputed(statements, term)
+  }
+
+  Term.all.filter_map(term => conflict_over(statements, term))
+}
+
+spec fn is_disputed(statements: [Statement], term: Term) -> Bool {
+  demurrage = demurrage_in(statements)
+  any one in statements {
+    any other in statements {
+      one.term == term
+        and other.term == term
+        and worth(one.value, demurrage) != worth(other.value, demurrage)
+    }
+  }
+}
+
+fn conflict_over(statements: [Statement], term: Term) -> Conflict? {
+  claim (result is not none) == is_disputed(statements, term)
+  claim if result is some(conflict) { conflict.term == term }
+
+  chosen = try kept(statements, term)
+  demurrage = demurrage_in(statements)
+  value = worth(chosen.value, demurrage)
+  others =
+    statements.filter(stated => stated.term == term and worth(stated.value, demurrage) != value)
+  if others.is_empty() { return none }
+  Conflict { term, kept: chosen.quote, others: others.map(stated => stated.quote) }
+}

@@ -1,0 +1,97 @@
+// What a field can ask of a recap, and the answer in the field's own unit.
+
+import ./agreement { demurrage_in, kept, worth }
+import ./arithmetic { Count, RateUnit, TimeUnit, in_unit }
+import ./errors { Problem, problem_of }
+import ./scan { Scan }
+import ./terms { Flag, Term }
+
+pub type Ask = laytime(TimeUnit) | demurrage(RateUnit) | despatch(RateUnit) | flag(Flag)
+
+// A flag is false if the recap settles its term in some other way.
+pub type Answer = unstated | number(Count) | flag(Bool)
+
+pub fn Ask.term(self) -> Term {
+  match self {
+    :laytime(_) => :laytime
+    :demurrage(_) => :demurrage
+    :despatch(_) => :despatch
+    :flag(flag) => flag.term
+  }
+}
+
+pub fn answer(found: Scan, ask: Ask) -> Answer fails Problem {
+  stated = kept(found.statements, ask.term()) else return :unstated
+  unit = match ask {
+    :flag(flag) => return :flag(stated.value == :flag(flag))
+    :laytime(time) => time.in_minutes
+    :demurrage(rate) | :despatch(rate) => rate.in_cents
+  }
+
+  match worth(stated.value, demurrage_in(found.statements)) {
+    :minutes(count) | :cents_per_day(count) => :number(in_unit(count, unit) else fail :not_whole)
+    :faulty(fault, _) => fail problem_of(fault)
+    // Half despatch is the only flag that `worth` can leave for a rate.
+    :flag(_) => fail :no_demurrage
+  }
+}
+
+// If a recap gives half despatch anywhere, despatch is half of demurrage, rounded down to the cent.
+pub proof fn despatch_is_half(found: Scan, demurrage: Count) {
+  require found.statements.any(stated => {
+    stated.term == :despatch and stated.value == :flag(:half_despatch)
+  })
+
+  require demurrage_in(found.statements) == :cents_per_day(demurrage)
+
+  claim answered(found, :demurrage(:cents_per_day)) == :number(demurrage)
+  claim answered(found, :despatch(:cents_per_day)) is some(:number(despatch))
+    and (2 * despatch == demurrage or 2 * despatch + 1 == demurrage)
+}
+
+// No recap sets both SHINC and SHEX, or any other two flags of one term.
+pub proof fn flags_exclude_each_other(found: Scan, one: Flag, other: Flag) {
+  claim not (is_set(found, :shinc) and is_set(found, :shex))
+  claim if one != other and one.term == other.term {
+    not (is_set(found, one) and is_set(found, other))
+  }
+}
+
+// A flag is set only if the recap states it, and always if nothing else settles its term.
+pub proof fn flags_follow_the_recap(found: Scan, flag: Flag) {
+  spec stated = found.statements.filter(statement => statement.term == flag.term)
+
+  claim if is_set(found, flag) { stated.any(statement => statement.value == :flag(flag)) }
+  claim if stated.size > 0 and stated.all(statement => statement.value == :flag(flag)) {
+    is_set(found, flag)
+  }
+}
+
+// Laytime is neither rounded nor refused if the field's unit divides it, and is refused otherwise.
+pub proof fn laytime_is_exact(found: Scan, minutes: Count, unit: TimeUnit) {
+  require kept(found.statements, :laytime)?.value == :minutes(minutes)
+
+  claim match answered(found, :laytime(unit)) {
+    some(:number(count)) => count * unit.in_minutes == minutes
+    none => minutes % unit.in_minutes != 0
+    else => false
+  }
+}
+
+// The same goes for a rate.
+pub proof fn rates_are_exact(found: Scan, ask: Ask, cents: Count, unit: RateUnit) {
+  require ask == :demurrage(unit) or ask == :despatch(unit)
+  require kept(found.statements, ask.term())?.value == :cents_per_day(cents)
+
+  claim match answered(found, ask) {
+    some(:number(count)) => count * (if unit is :dollars_per_day { 100 } else { 1 }) == cents
+    none => unit is :dollars_per_day and cents % 100 != 0
+    else => false
+  }
+}
+
+fn answered(found: Scan, ask: Ask) -> Answer? {
+  some(answer(found, ask)) catch _ { none }
+}
+
+fn is_set(found: Scan, flag: Flag) -> Bool { answered(found, :flag(flag)) == :flag(true) }

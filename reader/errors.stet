@@ -1,0 +1,49 @@
+// Why a record couldn't be filled.
+
+import ./arithmetic { Fault }
+import ./terms { Quote }
+
+pub type Problem =
+  // The recap doesn't state the term, and the field is neither optional nor has a default.
+  | missing
+  // The recap gives half despatch, and no demurrage rate that can be read.
+  | no_demurrage
+  | unreadable
+  | wrong_unit
+  | not_whole
+  | too_large
+  // Holds the range in words, such as "at least 12 and at most 240 hours".
+  | out_of_range(Text)
+
+// `stated` is the part of the recap that the field would have been filled from.
+pub data FieldError { field: Text, problem: Problem, stated: Quote? }
+
+FieldError is Shown {
+  fn text(self) -> Text {
+    subject = match @stated {
+      some(quote) => "\"{quote.text}\" on line {quote.line}"
+      none => "its value"
+    }
+
+    reason = match @problem {
+      :missing => "the recap doesn't state it"
+      :no_demurrage => "{subject} has no demurrage rate to halve"
+      :unreadable => "{subject} can't be read as one exact amount"
+      :wrong_unit => "{subject} isn't in a unit or currency that the field can take"
+      :not_whole => "{subject} isn't a whole number in the field's unit"
+      :too_large => "{subject} is too large to count"
+      :out_of_range(range) => "{subject} is outside its range ({range})"
+    }
+
+    "{@field}: {reason}"
+  }
+}
+
+pub fn problem_of(fault: Fault) -> Problem {
+  match fault {
+    :unreadable => :unreadable
+    :wrong_unit => :wrong_unit
+    :not_whole => :not_whole
+    :too_large => :too_large
+  }
+}

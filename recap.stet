@@ -1,4 +1,54 @@
 // Fills a record of the caller's own from the shorthand of a fixture recap.
+//
+//     data Fixture { laytime: Int, is_shinc: Bool } where 12 <= laytime <= 240
+//
+//     Fixture is recap.Terms {
+//       may build
+//       laytime as :laytime(:hours)
+//       is_shinc as :flag(:shinc)
+//     }
+//
+//     reading = recap.read<Fixture>("LAYTIME 3 DAYS SHINC")
 
 pub module
 must be proved
+
+import ./reader/agreement
+import ./reader/answers
+import ./reader/arithmetic
+import ./reader/errors
+import ./reader/records
+import ./reader/scan { scan }
+import ./reader/terms
+
+pub trait Terms = records.Terms
+
+pub type Ask = answers.Ask
+pub type TimeUnit = arithmetic.TimeUnit
+pub type RateUnit = arithmetic.RateUnit
+pub type Currency = terms.Currency
+pub type Flag = terms.Flag
+pub type Term = terms.Term
+pub type Quote = terms.Quote
+pub type Conflict = agreement.Conflict
+pub type FieldError = errors.FieldError
+pub type Problem = errors.Problem
+pub type RuleError = errors.RuleError
+
+pub data Reading<R> {
+  terms: R,
+  // Everything that wasn't understood, in the recap's order.
+  unrecognised: List<Quote>,
+  // Each term that's stated with different values, whether or not a field asks for it.
+  conflicts: List<Conflict>,
+}
+
+// Fails at the first field that can't be filled, and then at the first rule that the record breaks.
+pub fn read<R: Terms>(recap: Str) -> Reading<R> fails FieldError | RuleError {
+  found = scan(recap, R.currency)
+  Reading {
+    terms: records.filled<R>(found),
+    unrecognised: found.unrecognised,
+    conflicts: agreement.conflicts(found.statements),
+  }
+}

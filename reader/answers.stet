@@ -4,7 +4,7 @@ import ./agreement { demurrage_in, kept, worth }
 import ./arithmetic { Count, RateUnit, TimeUnit, in_unit }
 import ./errors { Problem, problem_of }
 import ./scan { Scan }
-import ./terms { Flag, Term }
+import ./terms { Flag, Quote, Term }
 
 pub type Ask = laytime(TimeUnit) | demurrage(RateUnit) | despatch(RateUnit) | flag(Flag)
 
@@ -19,6 +19,17 @@ pub fn Ask.term(self) -> Term {
     :flag(flag) => flag.term
   }
 }
+
+pub fn Ask.unit_in_words(self) -> Text {
+  match self {
+    :laytime(unit) => unit.name
+    :demurrage(unit) | :despatch(unit) => unit.name.replace("_", " ")
+    :flag(_) => ""
+  }
+}
+
+// The words that an answer comes from.
+pub fn source_of(found: Scan, ask: Ask) -> Quote? { kept(found.statements, ask.term())?.quote }
 
 pub fn answer(found: Scan, ask: Ask) -> Answer fails Problem {
   stated = kept(found.statements, ask.term()) else return :unstated

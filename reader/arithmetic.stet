@@ -15,13 +15,13 @@ pub data Figure { whole: Count, billionths: Int } where 0 <= billionths < billio
 // Why a recap's amount has no value.
 pub type Fault = unreadable | wrong_unit | not_whole | too_large
 
-pub table TimeUnit | in_minutes: Factor {
+pub table TimeUnit | in_minutes: Int {
   minutes          | 1
   hours            | 60
   days             | 1440
 }
 
-pub table RateUnit | in_cents: Factor {
+pub table RateUnit | in_cents: Int {
   cents_per_day    | 1
   dollars_per_day  | 100
 }

@@ -39,6 +39,17 @@ FieldError is Shown {
   }
 }
 
+// The record breaks a rule of its own that isn't about just one field, as `despatch <= demurrage`
+// isn't. `fields` are those that the rule names.
+pub data RuleError { fields: List<Text>, rule: Text }
+
+RuleError is Shown {
+  fn text(self) -> Text {
+    subject = if @fields.is_empty() { "the record" } else { @fields.join(", ") }
+    "{subject}: the recap breaks a rule ({@rule})"
+  }
+}
+
 pub fn problem_of(fault: Fault) -> Problem {
   match fault {
     :unreadable => :unreadable

@@ -1,0 +1,102 @@
+// Fills a caller's record by going through its fields.
+
+import type_parts { Refused, Rule, Unmet }
+
+import ./answers { Ask, answer, source_of }
+import ./errors { FieldError, Problem, RuleError }
+import ./fields { Field, rule_in_words }
+import ./scan { Scan }
+import ./terms { Currency }
+
+const punctuation = ascii_set_where(byte => byte is not 'a'..='z' | 'A'..='Z' | '0'..='9' | '_')
+
+// A record that can be filled from a recap. Its line gives each field a note that says what the
+// field asks for, as in `laytime as :laytime(:hours)`.
+pub trait Terms: Owned builds {
+  note Ask
+
+  // The currency of its rates.
+  const currency: Currency = :usd
+  internal const asks: List<Ask>
+  internal fill(found: Scan) -> Self fails FieldError | RuleError
+}
+
+every record of Field is Terms {
+  asks = checked_asks()
+
+  // This runs when the caller's program is built, so a mistake in a record never waits for a recap.
+  fn checked_asks() -> List<Ask> fails Refused {
+    var checked = List<Ask>()
+    for part<F> in Self {
+      ask = part.note else fail Refused {
+        message: "{part.name} needs a note, as in `{part.name} as :laytime(:hours)`, or `skip`.",
+        at: part.place,
+      }
+
+      if mistake_in(ask, F.is_flag, part.has_default) is some(mistake) {
+        fail Refused { message: "{part.name} {mistake}.", at: part.place }
+      }
+
+      checked.push(ask)
+    }
+
+    checked
+  }
+
+  fn fill(found: Scan) -> Self {
+    Self {
+      for part<F> => fill_field<F>(found, part.name, Self.asks[part.index], part.default())
+    } catch Unmet(unmet) {
+      var names = List<Text>()
+      for part in Self { names.push(part.name) }
+      rule = Self.facts.rules[unmet.rule]
+      named = fields_named_in(rule, names)
+      [at] = named else fail RuleError {
+        fields: named.map(at => names[at]),
+        rule: rule.message else rule.source,
+      }
+
+      ask = Self.asks[at]
+      problem = Problem.out_of_range(rule_in_words(rule, ask.unit_in_words()))
+      fail FieldError { field: names[at], problem, stated: source_of(found, ask) }
+    }
+  }
+}
+
+pub fn filled<R: Terms>(found: Scan) -> R { R.fill(found) }
+
+fn mistake_in(ask: Ask, is_flag: Bool, has_default: Bool) -> Str? {
+  if ask is not :flag(_) {
+    return if is_flag { "asks for a number, so it can't be a Bool" } else { none }
+  }
+
+  if not is_flag { return "asks for a flag, so it has to be a Bool" }
+
+  // Defaults could put SHINC and SHEX in one record.
+  if has_default {
+    "is a flag, which only the recap can set, so it can't have a default"
+  } else {
+    none
+  }
+}
+
+fn fill_field<F: Field + Owned>(found: Scan, name: Str, ask: Ask, take default: F?) -> F {
+  {
+    given = answer(found, ask)
+    if given is :unstated and take default is some(value) { return value }
+    F.from_answer(given, ask.unit_in_words())
+  } catch problem {
+    fail FieldError { field: name, problem, stated: source_of(found, ask) }
+  }
+}
+
+// Returns the positions of the fields that a rule of the record is about.
+fn fields_named_in(rule: Rule, names: [Text]) -> List<Int> {
+  words = rule.source.split_in(punctuation)
+  var named = List<Int>()
+  for at, name in names {
+    if words.has(name) { named.push(at) }
+  }
+
+  named
+}

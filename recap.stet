@@ -41,6 +41,8 @@ pub data Reading<R> {
   unrecognised: List<Quote>,
   // Each term that's stated with different values, whether or not a field asks for it.
   conflicts: List<Conflict>,
+  // What was understood, but has no field that asks for it, in the recap's order.
+  unasked: List<Quote>,
 }
 
 // Fails at the first field that can't be filled, and then at the first rule that the record breaks.
@@ -48,7 +50,8 @@ pub fn read<R: Terms>(recap: Str) -> Reading<R> fails FieldError | RuleError {
   found = scan(recap, R.currency)
   Reading {
     terms: records.filled<R>(found),
-    unrecognised: found.unrecognised,
+    unrecognised: records.unrecognised_by<R>(found),
     conflicts: agreement.conflicts(found.statements),
+    unasked: records.unasked_by<R>(found),
   }
 }

@@ -1,45 +1,72 @@
 // What a field can ask of a recap, and the answer in the field's own unit.
 
 import ./agreement { demurrage_in, kept, worth }
-import ./arithmetic { Count, RateUnit, TimeUnit, in_unit }
+import ./arithmetic { Count, Factor, RateUnit, TimeUnit, in_unit }
 import ./errors { Problem, problem_of }
 import ./scan { Scan }
-import ./terms { Flag, Quote, Term }
+import ./terms { Flag, Quote, Statement, Term }
 
-pub type Ask = laytime(TimeUnit) | demurrage(RateUnit) | despatch(RateUnit) | flag(Flag)
+pub type Ask =
+  | laytime(TimeUnit)
+  | demurrage(RateUnit)
+  | despatch(RateUnit)
+  | flag(Flag)
+  // A flag of the caller's own, which is set if the recap has this word, such as "WIBON".
+  | abbreviation(Str)
 
 // A flag is false if the recap settles its term in some other way.
 pub type Answer = unstated | number(Count) | flag(Bool)
 
-pub fn Ask.term(self) -> Term {
+internal fn Ask.term(self) -> Term? {
   match self {
     :laytime(_) => :laytime
     :demurrage(_) => :demurrage
     :despatch(_) => :despatch
     :flag(flag) => flag.term
+    :abbreviation(_) => none
   }
 }
 
-pub fn Ask.unit_in_words(self) -> Text {
+internal fn Ask.unit_in_words(self) -> Text {
   match self {
     :laytime(unit) => unit.name
     :demurrage(unit) | :despatch(unit) => unit.name.replace("_", " ")
-    :flag(_) => ""
+    :flag(_) | :abbreviation(_) => ""
   }
 }
 
+// Whether this asks for an abbreviation of the caller's own, and the recap's words are that.
+internal fn Ask.is_for_words(self, words: Quote) -> Bool {
+  self is :abbreviation(word) and words.text.replace(".", "").equals_no_case_ascii(word)
+}
+
+// Whether what the statement says can show in the field that asks this.
+internal fn Ask.is_for(self, stated: Statement) -> Bool {
+  if self is :flag(flag) { stated.value == :flag(flag) } else { @term() == stated.term }
+}
+
 // The words that an answer comes from.
-pub fn source_of(found: Scan, ask: Ask) -> Quote? { kept(found.statements, ask.term())?.quote }
+pub fn source_of(found: Scan, ask: Ask) -> Quote? {
+  term = ask.term() else return found.unrecognised.first_where(words => ask.is_for_words(words))
+  kept(found.statements, term)?.quote
+}
 
 pub fn answer(found: Scan, ask: Ask) -> Answer fails Problem {
-  stated = kept(found.statements, ask.term()) else return :unstated
-  unit = match ask {
-    :flag(flag) => return :flag(stated.value == :flag(flag))
-    :laytime(time) => time.in_minutes
-    :demurrage(rate) | :despatch(rate) => rate.in_cents
+  match ask {
+    :laytime(unit) => number_for(found.statements, :laytime, unit.in_minutes)
+    :demurrage(unit) => number_for(found.statements, :demurrage, unit.in_cents)
+    :despatch(unit) => number_for(found.statements, :despatch, unit.in_cents)
+    :flag(flag) => match kept(found.statements, flag.term) {
+      some(stated) => :flag(stated.value == :flag(flag))
+      none => :unstated
+    }
+    :abbreviation(_) => if source_of(found, ask) is none { :unstated } else { :flag(true) }
   }
+}
 
-  match worth(stated.value, demurrage_in(found.statements)) {
+fn number_for(statements: [Statement], term: Term, unit: Factor) -> Answer fails Problem {
+  stated = kept(statements, term) else return :unstated
+  match worth(stated.value, demurrage_in(statements)) {
     :minutes(count) | :cents_per_day(count) => :number(in_unit(count, unit) else fail :not_whole)
     :faulty(fault, _) => fail problem_of(fault)
     // Half despatch is the only flag that `worth` can leave for a rate.
@@ -92,7 +119,7 @@ pub proof fn laytime_is_exact(found: Scan, minutes: Count, unit: TimeUnit) {
 // The same goes for a rate.
 pub proof fn rates_are_exact(found: Scan, ask: Ask, cents: Count, unit: RateUnit) {
   require ask == :demurrage(unit) or ask == :despatch(unit)
-  require kept(found.statements, ask.term())?.value == :cents_per_day(cents)
+  require ask.term() is some(term) and kept(found.statements, term)?.value == :cents_per_day(cents)
 
   claim match answered(found, ask) {
     some(:number(count)) => count * (if unit is :dollars_per_day { 100 } else { 1 }) == cents

@@ -5,8 +5,8 @@ import type_parts { Refused, Rule, Unmet }
 import ./answers { Ask, answer, source_of }
 import ./errors { FieldError, Problem, RuleError }
 import ./fields { Field, rule_in_words }
-import ./scan { Scan }
-import ./terms { Currency }
+import ./scan { Scan, scan }
+import ./terms { Currency, Quote }
 
 const punctuation = ascii_set_where(byte => byte is not 'a'..='z' | 'A'..='Z' | '0'..='9' | '_')
 
@@ -65,8 +65,24 @@ every record of Field is Terms {
 
 pub fn filled<R: Terms>(found: Scan) -> R { R.fill(found) }
 
+// Leaves out the abbreviations that are R's own.
+pub fn unrecognised_by<R: Terms>(found: Scan) -> List<Quote> {
+  found.unrecognised.filter(words => not R.asks.any(ask => ask.is_for_words(words)))
+}
+
+pub fn unasked_by<R: Terms>(found: Scan) -> List<Quote> {
+  unasked = found.statements.filter(stated => not R.asks.any(ask => ask.is_for(stated)))
+  unasked.map(stated => stated.quote)
+}
+
 fn mistake_in(ask: Ask, is_flag: Bool, has_default: Bool) -> Str? {
-  if ask is not :flag(_) {
+  // Such a field would never be set, since only unrecognised words are offered to it.
+  if ask is :abbreviation(word)
+      and not (scan(word).unrecognised is [words] and ask.is_for_words(words)) {
+    return "has to ask for one word with no dots, which the reader doesn't already know"
+  }
+
+  if ask is not :flag(_) | :abbreviation(_) {
     return if is_flag { "asks for a number, so it can't be a Bool" } else { none }
   }
 

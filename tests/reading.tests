@@ -127,3 +127,25 @@ test "a rule on the record names the fields that it's about" {
   expect error_for<Coaster>("DESP 3001")
     == "demurrage, despatch: the recap breaks a rule (despatch <= demurrage)"
 }
+
+test "a term that no field asks for is reported, so that it isn't lost" {
+  reading = read<Fixture>("LAYTIME 72 HRS SSHEX UU, DEM USD 100 HD WTS")
+  expect not reading.terms.is_shinc and not reading.terms.is_shex
+  expect reading.unasked.map(quote => quote.text) == ["SSHEX", "UU"]
+  expect reading.unrecognised.is_empty()
+}
+
+data Notice { is_wibon: Bool, is_gencon: Bool? }
+
+Notice is Terms {
+  may build
+  is_wibon as :abbreviation("WIBON")
+  is_gencon as :abbreviation("Gencon94")
+}
+
+test "a field can ask for an abbreviation of the caller's own" {
+  reading = read<Notice>("w.i.b.o.n./WIPON, GENCON94")
+  expect reading.terms == Notice { is_wibon: true, is_gencon: true }
+  expect reading.unrecognised == [Quote { text: "WIPON", line: 1 }]
+  expect read<Notice>("NO WIBON, WIBONS").terms == Notice { is_wibon: false, is_gencon: none }
+}

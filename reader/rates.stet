@@ -81,7 +81,7 @@ fn written_rate(phrases: [Phrase]) -> Rate? {
   (period, period_size) = period_of(phrases[at..])
   is_doubtful =
     is_unknown_at(phrases, at) and (currencies.is_empty() or phrases[at].start == figure.end)
-  size = at + if is_doubtful { 1 } else { period_size }
+  size = at + period_size
   Rate { figure: figure.spelling, is_thousands, currencies, period, is_doubtful, size }
 }
 
@@ -93,7 +93,7 @@ fn period_of(phrases: [Phrase]) -> (Period?, Int) {
     (:per_hour, _) => (:hour, 1)
     (:per | :slash, some(:time(:days))) => (:day, 2)
     (:per | :slash, some(:time(:hours))) => (:hour, 2)
-    (:per | :slash, some(:time(:minutes) | :other_unit)) | (:per, some(:unknown)) => (:other, 2)
+    (:per | :slash, some(:time(:minutes) | :other_unit)) => (:other, 2)
     (:per, _) => (:other, 1)
     (:time(_) | :other_unit, _) if not first.starts_clause => (:other, 1)
     else => (none, 0)
@@ -112,7 +112,9 @@ fn Rate.sharing(self, other: Rate, size: Int) -> Rate {
 fn Rate.amount(self, phrases: [Phrase], currency: Currency) -> Amount {
   is_bare = @currencies.is_empty() and @period is none
   cents = @cents_per_day(currency) catch fault {
-    return Amount { ..faulty(fault, phrases[..@size]), is_bare }
+    // A doubtful word tells this value from others, but is left to be reported as unrecognised.
+    words = phrases[..if @is_doubtful { @size + 1 } else { @size }]
+    return Amount { ..faulty(fault, words), size: @size, is_bare }
   }
 
   Amount { value: :cents_per_day(cents), size: @size, is_bare }

@@ -63,7 +63,7 @@ fn Scanner.read_both_rates(edit self, phrases: [Phrase]) -> Int? {
 
   at = skip_fillers(phrases, second + 1)
   (demurrage, despatch) = try rate_pair(phrases[at..], @currency)
-  if is_unrelated(:demurrage, demurrage, phrases, at) { return none }
+  if @is_unrelated(:demurrage, demurrage, phrases, at) { return none }
 
   size = @state(:demurrage, demurrage, phrases[..at + demurrage.size])
   if despatch is some(rate) { @add(:despatch, rate.value, phrases[..size]) }
@@ -81,19 +81,24 @@ fn Scanner.read_heading_first(edit self, phrases: [Phrase]) -> Int? {
     return if is_introduction and heading.flags.is_empty() { 1 } else { none }
   }
 
-  if is_unrelated(term, amount, phrases, at) { return none }
+  if @is_unrelated(term, amount, phrases, at) { return none }
   @state(term, amount, phrases[..at + amount.size])
 }
 
 // Whether the amount at this position belongs to something other than the heading before it.
-fn is_unrelated(term: Term, amount: Amount, phrases: [Phrase], at: Int) -> Bool {
+fn Scanner.is_unrelated(self, term: Term, amount: Amount, phrases: [Phrase], at: Int) -> Bool {
   heading = phrases[0]
 
   // A number alone on a later line is more likely to be a clause's.
   if amount.is_bare and phrases[at].line != heading.line { return true }
 
-  // "DHD" and "HD" need no amount, so they only take one that's plainly a rate.
-  if not heading.flags.is_empty() { return amount.is_bare or amount.value is :faulty(_, _) }
+  // "DHD" and "HD" need no amount, so they only take one that's plainly a rate, and theirs.
+  if not heading.flags.is_empty() {
+    return amount.is_bare
+      or amount.value is :faulty(_, _)
+      or phrases[at].starts_clause
+      or @amount_before_heading(phrases[at..]) is not none
+  }
 
   // This is the commission in "ADDCOM ON FRT/DEM 3.75%".
   term is :demurrage and is_percentage(phrases[at..])

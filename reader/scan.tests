@@ -189,3 +189,31 @@ test "a rate that isn't exact cents per day is faulty" {
 
   expect values_of(:despatch, "DESP {written}") is [:faulty(fault, _)] and fault.name == expected
 }
+
+const pieces: List<Str> = [
+  "LAYTIME", "DEM", "DESP", "DHD", "HALF", "SHINC", "WWDSHEX", "BENDS", "NOT", "NO", "OF", "AND",
+  "3", "24", "1/2", "12,500", "9/8", "-5", "K", "HRS", "DAYS", "USD", "€", "PER", "PDPR", "%", "/",
+  ",", ".", "\n", "é", "ZQZ", "ZQZ",
+]
+
+test "an unknown word is never lost, however the words around it are jumbled" (
+  steps: List<(u8, Bool)>,
+) {
+  var recap = ""
+  for (piece, has_space) in steps {
+    recap.add(pieces[Int(piece) % pieces.size])
+    if has_space { recap.add(" ") }
+  }
+
+  found = scan(recap)
+  expect found.unrecognised.sum(quote => quote.text.count("ZQZ")) == recap.count("ZQZ")
+}
+
+test "an unknown word that spoils a rate is reported too" {
+  expect unrecognised_in("DEM12,500ZQZ, DESP USD 5 PER VOYAGE") == "ZQZ|VOYAGE"
+}
+
+test "DHD doesn't take a rate from the next line, or from another heading" {
+  recap = each("DHD\nUS$ 200 DESPATCH", "DHD US$ 200 DESPATCH", "DHD\nUSD 200")
+  expect values_of(:demurrage, recap).is_empty()
+}

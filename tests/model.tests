@@ -1,0 +1,130 @@
+// Writes recaps from generated clauses, and compares each reading with a model that sees only the
+// clauses, and none of the text.
+
+import recap { FieldError, Terms, read }
+
+type Laytime = Int where 12 <= it <= 96
+type DailyRate = Int where 0 <= it <= 2_000_000
+
+data Fixture {
+  laytime: Laytime?,
+  demurrage: DailyRate?,
+  despatch: DailyRate?,
+  is_shinc: Bool,
+  is_shex: Bool,
+}
+
+Fixture is Terms {
+  may build
+  laytime as :laytime(:hours)
+  demurrage as :demurrage(:cents_per_day)
+  despatch as :despatch(:cents_per_day)
+  is_shinc as :flag(:shinc)
+  is_shex as :flag(:shex)
+}
+
+// With few values, clauses often agree, and one rate is often half of another.
+table Hours | count: Int {
+  too_few   | 11
+  fewest    | 12
+  one_day   | 24
+  most      | 96
+  too_many  | 120
+}
+
+table Cents | count: Int {
+  one       | 1
+  half      | 625_012
+  odd       | 1_250_025
+  most      | 2_000_000
+  too_many  | 2_000_001
+}
+
+type Stranger = wibon | fiost | moloo
+
+type Clause =
+  | laytime(Hours)
+  | demurrage(Cents)
+  | despatch(Cents)
+  | half_despatch
+  | shinc
+  | shex
+  | unknown(Stranger)
+
+fn written(clause: Clause, style: u8) -> Text {
+  ways: List<Text> = match clause {
+    :laytime(hours) => [
+      "LAYTIME {hours.count} HRS",
+      "{hours.count * 60} mins laytime",
+      "Laytime: {hours.count / 24} days {hours.count % 24} hours",
+    ]
+    :demurrage(cents) => rate_clauses("DEM", cents.count)
+    :despatch(cents) => rate_clauses("DESPATCH", cents.count)
+    :half_despatch => ["DHD", "half-despatch", "DESP 50% OF DEM"]
+    :shinc => ["SHINC", "Sundays & holidays included"]
+    :shex => ["shex", "SUNDAYS AND HOLIDAYS EXCEPTED"]
+    :unknown(word) => [word.name]
+  }
+
+  ways[Int(style) % ways.size]
+}
+
+fn rate_clauses(heading: Str, cents: Int) -> List<Text> {
+  figure = "{(cents / 100).with_commas()}.{(cents % 100).zero_pad(2)}"
+  ["{heading} USD {figure} PDPR", "{heading}:${figure}/day", "US$ {figure} {heading}"]
+}
+
+const separators: List<Str> = ["\n", " / ", "; ", ", ", "\r\n- "]
+
+fn differ(values: [Int?]) -> Bool { values.any(value => value != values[0]) }
+
+test "a reading agrees with the model" (steps: List<(Clause, u8, u8)>) {
+  var text = "", strangers = List<Text>(), has_half = false
+  var laytimes = List<Int?>(), demurrages = List<Int?>(), despatches = List<Int?>()
+  var countings = List<Clause>()
+  for (clause, style, separator) in steps {
+    text.add(written(clause, style) + separators[Int(separator) % separators.size])
+    match clause {
+      :laytime(hours) => laytimes.push(hours.count)
+      :demurrage(cents) => demurrages.push(cents.count)
+      :despatch(cents) => despatches.push(cents.count)
+      :half_despatch => has_half = true
+      :shinc | :shex => countings.push(clause)
+      :unknown(word) => strangers.push(word.name)
+    }
+  }
+
+  laytime = laytimes.first() else none
+  demurrage = demurrages.first() else none
+  if has_half { despatches.insert(0, demurrage.map(cents => cents / 2)) }
+  despatch = despatches.first() else none
+
+  bad_field = if laytime is some(hours) and not 12 <= hours <= 96 {
+    "laytime"
+  } else if demurrage is some(cents) and cents > 2_000_000 {
+    "demurrage"
+  } else if (has_half and demurrage is none) or (despatch is some(cents) and cents > 2_000_000) {
+    "despatch"
+  } else {
+    ""
+  }
+
+  reading = read<Fixture>(text) catch FieldError(error) {
+    expect error.field == bad_field
+    return
+  }
+
+  expect bad_field == ""
+  terms = reading.terms
+  expect terms.laytime == laytime and terms.demurrage == demurrage and terms.despatch == despatch
+  expect terms.is_shinc == (countings.first() == :shinc)
+  expect terms.is_shex == (countings.first() == :shex)
+  expect reading.unrecognised.map(quote => quote.text) == strangers
+
+  disputed = reading.conflicts.map(conflict => conflict.term)
+  expect disputed.has(:laytime) == differ(laytimes)
+  expect disputed.has(:demurrage) == differ(demurrages)
+  expect disputed.has(:despatch) == differ(despatches)
+  expect disputed.has(:day_counting) == (countings.has(:shinc) and countings.has(:shex))
+  expect disputed.all(term => term is :laytime | :demurrage | :despatch | :day_counting)
+}

@@ -3,7 +3,7 @@
 import ./amounts { Amount, faulty }
 import ./arithmetic { Count, Fault, scale }
 import ./figures { may_be_thousands, parse_figure }
-import ./phrases { Phrase, is_unknown_at }
+import ./phrases { Phrase, is_unknown_at, skip_fillers }
 import ./terms { Currency }
 import ./vocabulary { usual_spelling }
 
@@ -56,10 +56,11 @@ pub fn is_percentage(phrases: [Phrase]) -> Bool {
 }
 
 fn written_rate(phrases: [Phrase]) -> Rate? {
-  var currencies = List<Currency?>(), at = 0
-  if phrases.get(0)?.role is some(:currency(currency)) {
+  (period_before, start) = leading_period(phrases)
+  var currencies = List<Currency?>(), at = start
+  if phrases.get(at)?.role is some(:currency(currency)) {
     currencies.push(currency)
-    at = 1
+    at += 1
   }
 
   figure = try phrases.get(at)
@@ -78,11 +79,27 @@ fn written_rate(phrases: [Phrase]) -> Rate? {
     }
   }
 
-  (period, period_size) = period_of(phrases[at..])
+  (period_after, period_size) = period_of(phrases[at..])
+  period: Period? = match (period_before, period_after) {
+    (some(before), some(after)) if before != after => :other
+    else => period_before else period_after
+  }
+
   is_doubtful =
     is_unknown_at(phrases, at) and (currencies.is_empty() or phrases[at].start == figure.end)
   size = at + period_size
   Rate { figure: figure.spelling, is_thousands, currencies, period, is_doubtful, size }
+}
+
+// Returns a period that's written before its rate, as in "PER DAY PRO RATA USD 500", and the
+// position of the rate.
+fn leading_period(phrases: [Phrase]) -> (Period?, Int) {
+  (period, size) = period_of(phrases)
+  if period is none or period == :other { return (none, 0) }
+
+  is_pro_rata = phrases.get(size) is some(next) and next.flags == [:pro_rata]
+  at = skip_fillers(phrases, if is_pro_rata { size + 1 } else { size })
+  if phrases.get(at) is some(next) and not next.starts_clause { (period, at) } else { (none, 0) }
 }
 
 // Returns the period that these phrases start with, and how many of them it takes.

@@ -170,8 +170,11 @@ fn Scanner.state(edit self, term: Term, amount: Amount, phrases: [Phrase]) -> In
   @add(term, amount.value, phrases)
 
   // Only the first unit counts, since "WWD OF 24 RUNNING HOURS" are still weather working days.
-  end = phrases.find_where(phrase => phrase.role is :time(_)) else phrases.size - 1
-  @state_flags(phrases[..end + 1])
+  first_unit = phrases.find_where(phrase => phrase.role is :time(_))
+  for at, phrase in phrases {
+    if phrase.role is not :time(_) or at == first_unit { @state_flags(phrase) }
+  }
+
   phrases.size
 }
 
@@ -186,14 +189,12 @@ fn Scanner.read_flags(edit self, phrases: [Phrase]) -> Int? {
   }
 
   if not stands_alone { return none }
-  @state_flags(phrases[..1])
+  @state_flags(first)
   1
 }
 
-fn Scanner.state_flags(edit self, phrases: [Phrase]) {
-  for at, phrase in phrases {
-    for flag in phrase.flags { @add(flag.term, :flag(flag), phrases[at..at + 1]) }
-  }
+fn Scanner.state_flags(edit self, phrase: Phrase) {
+  for flag in phrase.flags { @add(flag.term, :flag(flag), [phrase]) }
 }
 
 fn Scanner.add(edit self, term: Term, value: Value, phrases: [Phrase]) {

@@ -217,3 +217,13 @@ test "DHD doesn't take a rate from the next line, or from another heading" {
   recap = each("DHD\nUS$ 200 DESPATCH", "DHD US$ 200 DESPATCH", "DHD\nUSD 200")
   expect values_of(:demurrage, recap).is_empty()
 }
+
+test "a rate's period may come before its figure" {
+  recap = each("demurrage per day pro rata USD 12,000", "DEM PDPR: 12,000", "DEM PHPR AT $500")
+  expect values_of(:demurrage, recap) == [:cents_per_day(1_200_000)]
+  expect flags_in(recap) == [:pro_rata]
+  expect unrecognised_in(recap) == ""
+
+  expect values_of(:demurrage, "DEM PDPR USD 500 PER HOUR") is [:faulty(:wrong_unit, _)]
+  expect values_of(:demurrage, "DEM PDPR\n12. COMMISSION").is_empty()
+}

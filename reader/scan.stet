@@ -48,7 +48,7 @@ fn Scanner.read_next(edit self, phrases: [Phrase]) -> Int {
   }
 
   size = unrecognised_size(phrases)
-  @report(span_of(phrases[..size]))
+  @report(span_of(first, phrases[size - 1]))
   @follows_unknown = true
   size
 }
@@ -66,7 +66,10 @@ fn Scanner.read_both_rates(edit self, phrases: [Phrase]) -> Int? {
   if @is_unrelated(:demurrage, demurrage, phrases, at) { return none }
 
   size = @state(:demurrage, demurrage, phrases[..at + demurrage.size])
-  if despatch is some(rate) { @add(:despatch, rate.value, phrases[..size]) }
+  if despatch is some(rate) {
+    @add(:despatch, rate.value, span_of(phrases[0], phrases[size - 1]))
+  }
+
   size
 }
 
@@ -167,7 +170,7 @@ fn is_plain(heading: Phrase, term: Term) -> Bool {
 
 // States an amount, and any flags in the phrases that gave it. Returns how many those are.
 fn Scanner.state(edit self, term: Term, amount: Amount, phrases: [Phrase]) -> Int {
-  @add(term, amount.value, phrases)
+  @add(term, amount.value, span_of(phrases[0], phrases[phrases.size - 1]))
 
   // Only the first unit counts, since "WWD OF 24 RUNNING HOURS" are still weather working days.
   first_unit = phrases.find_where(phrase => phrase.role is :time(_))
@@ -194,11 +197,11 @@ fn Scanner.read_flags(edit self, phrases: [Phrase]) -> Int? {
 }
 
 fn Scanner.state_flags(edit self, phrase: Phrase) {
-  for flag in phrase.flags { @add(flag.term, :flag(flag), [phrase]) }
+  for flag in phrase.flags { @add(flag.term, :flag(flag), span_of(phrase, phrase)) }
 }
 
-fn Scanner.add(edit self, term: Term, value: Value, phrases: [Phrase]) {
-  @statements.push(Statement { term, value, quote: @quote(span_of(phrases)) })
+fn Scanner.add(edit self, term: Term, value: Value, span: Span) {
+  @statements.push(Statement { term, value, quote: @quote(span) })
 }
 
 // A negation takes what follows with it, so that "NOT SHINC" is reported and never read as SHINC.
@@ -226,6 +229,6 @@ fn Scanner.quote(self, span: Span) -> Quote {
   Quote { text: @recap[span.start..span.end], line: span.line }
 }
 
-fn span_of(phrases: [Phrase]) -> Span {
-  Span { start: phrases[0].start, end: phrases[phrases.size - 1].end, line: phrases[0].line }
+fn span_of(first: Phrase, last: Phrase) -> Span {
+  Span { start: first.start, end: last.end, line: first.line }
 }

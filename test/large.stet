@@ -1,0 +1,37 @@
+// Reads recaps of some megabytes, in the shapes that could make a careless scan take quadratic
+// time.
+
+import recap
+
+const repeats = 200_000
+
+data Fixture { laytime: Int, demurrage: Int, despatch: Int }
+
+Fixture is recap.Terms {
+  may build
+  laytime as :laytime(:hours)
+  demurrage as :demurrage(:cents_per_day)
+  despatch as :despatch(:cents_per_day)
+}
+
+fn main() -> u8 {
+  // Each piece is repeated after the terms, and leaves that many words or conflicts each time.
+  for (piece, unrecognised, disputes) in [
+    ("LAYTIME 4 DAYS DEM USD 200 PDPR WIBON\n", 1, 2),
+    ("USD 200 DEM ", 0, 1),
+    ("NOT AND THE OF, ", 1, 0),
+    ("AND ", 0, 0),
+    ("SHINCWTS", 0, 0),
+  ] {
+    reading = recap.read<Fixture>("72 HRS SHINC, DEM USD 100 DHD\n" + piece.repeat(repeats))
+    is_right = reading.terms == Fixture { laytime: 72, demurrage: 10_000, despatch: 5000 }
+      and reading.unrecognised.size == unrecognised * repeats
+      and reading.conflicts.sum(conflict => conflict.others.size) == disputes * repeats
+    if not is_right {
+      Log.line("wrong reading for {piece}")
+      return 1
+    }
+  }
+
+  0
+}

@@ -20,6 +20,9 @@ pub fn kept(statements: [Statement], term: Term) -> Statement? {
 // Turns half or free despatch into a rate, so that it can be used and compared as one. Half
 // despatch stays as it is if there's no demurrage rate to halve.
 pub fn worth(value: Value, demurrage: Value?) -> Value {
+  // Nothing else is changed, so two values that differ can't come to look alike.
+  claim value is :flag(:half_despatch | :free_despatch) or result == value
+
   match (value, demurrage) {
     (:flag(:half_despatch), some(:cents_per_day(cents))) => :cents_per_day(half_rate(cents))
     (:flag(:free_despatch), _) => :cents_per_day(0)

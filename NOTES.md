@@ -12,3 +12,19 @@
 4. SHINC and SHEX never both reach one record.
 5. I'm told of every term that the recap states twice with different values, and of no other.
 6. I'm told of every abbreviation that wasn't recognised.
+
+## Other rules
+- Case, hyphens, colons, brackets and the dots in initials don't matter. Abbreviations may be run together, as in `DHDWTSBE`.
+- A term of several words, such as `HALF DESPATCH`, has to be on one line. A heading and its amount needn't be.
+- Linking words such as `AT`, `OF`, `RATE` and `TOTAL` are never reported. Every other word or figure that wasn't used is, each time it appears.
+- `NO`, `NON` or `NOT` before a term makes both unrecognised, apart from `NO DESPATCH`, `NON-REVERSIBLE` and `NOT REVERSIBLE`.
+- A time with no heading is laytime only if a day-counting, weather or reversibility term follows it, or it's in running or weather working days or hours.
+- After an unrecognised word in the same clause, an amount needs its heading in front, and `BENDS` and `PRO RATA` aren't read. So `TT 12 HRS SHINC` isn't laytime.
+- A heading with an amount on each side states both, which is a conflict if they differ.
+- Laytime needs a unit, and isn't worked out from a loading rate. Every kind of day has 24 hours.
+- A rate with no period is per day, and a rate per hour is multiplied by 24.
+- A figure that could be two numbers is an error, as `12,5`, `12 500`, `72-96` and `USD 12.500` are. So is a rate with no currency that's followed by an unrecognised word, which may be its unit.
+- A figure that can't be used is an error only if a field asks for its term and it's the statement that's kept. Ranges are tested on that statement too. Any other shows as a conflict or as unasked.
+- Free despatch is a rate of 0. One value in two forms, such as 3 days and 72 hours, or half despatch and that rate, is no conflict.
+- SSHEX and FHEX don't set the SHEX flag, and SSHINC and FHINC don't set SHINC.
+- If several fields are wrong, the error is for the first in the record.

@@ -1,2 +1,89 @@
 # recap
-A Stet package that fills a record of your own from the shorthand of a fixture recap.
+A Stet package that fills a record of your own from the shorthand of a fixture recap, such as SHINC, PDPR and DHDWTS. Each field has a unit and a range, and a value that doesn't fit them is an error that names the field.
+
+Add it to your project with `stet add FOLDER desk/recap`, where FOLDER is this one.
+
+```stet
+import desk/recap
+
+type Laytime = Int where 12 <= it <= 240
+type DailyRate = Int where 0 <= it <= 10_000_000
+
+data Fixture { laytime: Laytime, demurrage: DailyRate, despatch: DailyRate?, is_shinc: Bool }
+
+Fixture is recap.Terms {
+  may build
+  laytime as :laytime(:hours)
+  demurrage as :demurrage(:cents_per_day)
+  despatch as :despatch(:cents_per_day)
+  is_shinc as :flag(:shinc)
+}
+
+fn main() {
+  reading = recap.read<Fixture>("3 DAYS SHINC WIBON, DEM USD 12,500.25 DHD WTS, SHEX")
+  Console.print("{reading.terms}")
+  for words in reading.unrecognised { Console.print("not recognised: {words.text}") }
+  for words in reading.unasked { Console.print("no field for: {words.text}") }
+  for conflict in reading.conflicts {
+    Console.print("kept {conflict.kept.text} over {conflict.others[0].text}")
+  }
+}
+```
+
+    Fixture { laytime: 72, demurrage: 1250025, despatch: some(625012), is_shinc: true }
+    not recognised: WIBON
+    no field for: WTS
+    no field for: SHEX
+    kept SHINC over SHEX
+
+**Look at the three lists before you rely on the record.** In a conflict, the record has the first value, except that half despatch beats any other despatch. Words that weren't recognised may qualify a term, as `LOAD` does in `LAYTIME 36 HRS LOAD`. Each entry has the recap's own words and their line.
+
+To try recaps of your own, there's a demo that reads one from standard input:
+
+    stet build demo/main.stet -o tmp/demo
+    tmp/demo < demo/recap.txt
+
+## Declaring a record
+Give each field a note, or leave it to its default with `skip`. A field with no note, or of the wrong type for its note, stops the build.
+
+| Note | Reads, for example |
+|-|-|
+| `:laytime(unit)`, in `:minutes`, `:hours` or `:days` | `LAYTIME 72 HRS`, `3 DAYS 12 HRS SHINC`, `3.5 WWD` |
+| `:demurrage(unit)`, in `:cents_per_day` or `:dollars_per_day` | `DEM USD 12,500 PDPR`, `DEM $12.5K/DAY`, `USD 500 PER HOUR DEM` |
+| `:despatch(unit)`, in the same | `DESP USD 6,000`, `DEM/DESP USD 12,000/6,000`, `DHD`, `DESP 50% OF DEM`, `FREE DESPATCH` |
+| `:flag(:shinc)`, `:shex`, `:sshinc`, `:sshex`, `:fhinc`, `:fhex` | `SHINC`, `SATSHEX`, `FRIDAYS AND HOLIDAYS EXCEPTED` |
+| `:flag(:running_days)`, `:working_days`, `:weather_working_days` | `72 RUNNING HOURS`, `LAYTIME 3 WD`, `WWD` |
+| `:flag(:unless_used)`, `:even_if_used` | `UU`, `EIU` |
+| `:flag(:half_despatch)`, `:free_despatch` | `DHD`, `HD`, `FD` |
+| `:flag(:working_time_saved)`, `:all_time_saved` | `WTS`, `LTS`, `ATS` |
+| `:flag(:reversible)`, `:non_reversible` | `REVERSIBLE`, `NON-REVERSIBLE` |
+| `:flag(:pro_rata)` | `PDPR`, `PRO RATA` |
+| `:flag(:both_ends)` | `WTS BENDS` |
+| `:abbreviation("WIBON")` | Any one word that the reader doesn't know, as a flag |
+
+Flags on one row rule each other out. reader/vocabulary.stet has every spelling.
+
+- **A number** is an `Int`, `u8`, `u16`, `u32`, `u64` or `i32`, or a refined or distinct one. If the recap doesn't state it, it takes its default, or is none if it's optional, or else is an error.
+- **A flag** is a `Bool`, which is false unless the recap sets it. A `Bool?` is none if the recap states nothing on its row. A flag can't have a default.
+- **A range** is a `where`, on the field's type or on the record. On the record, put commas between the ranges rather than `and`, so that an error can name just one field.
+- **Rates are in US dollars,** unless you put `currency = :eur` or `currency = :gbp` with the notes. `:dollars_per_day` then counts whole euros or pounds. Nothing is converted between currencies.
+
+## Errors
+`read` fails with a `FieldError`, which has the `field`, the `problem` and the words that `stated` it, and prints like this:
+
+    laytime: "LAYTIME 241 HRS" on line 1 is outside its range (at least 12 and at most 240 hours)
+
+The problem is `:out_of_range`, `:missing`, `:wrong_unit`, `:not_whole` (36 hours in a field of days), `:unreadable` (`48/72 HRS`), `:too_large` or `:no_demurrage` (for half despatch to halve). A rule of yours that isn't about just one field, such as `despatch <= demurrage`, fails with a `RuleError` that lists the fields in it.
+
+## What's proved
+Finding the terms and figures in a recap's text is only tested. Whatever is found, these are proved of the values that are handed to fields:
+- If despatch is given as half demurrage, it's half the demurrage rate, rounded down to the cent.
+- SHINC and SHEX are never both set, and nor are any two flags on one row of the table. A flag is set only if it was stated, and always is if nothing else was stated for its term.
+- A day is 24 hours. Multiplying a figure into minutes or cents, and dividing those into a field's unit, is exact or else refused.
+- A term is listed as a conflict exactly when two of its statements have different values.
+
+For one sample record, proved.stet follows this through `read` to the fields: SHINC and SHEX aren't both true, half despatch is half, and a laytime outside its range is an error that names the field.
+
+**Checked on every call:** each range and rule of your record, as the record is built.
+
+**Only tested:** reading the text, the lists of unrecognised and unasked words, which statement a conflict keeps and quotes, and filling records other than that sample. The tests include a comparison with a model on generated recaps, and recaps of several megabytes.

@@ -149,3 +149,25 @@ test "a field can ask for an abbreviation of the caller's own" {
   expect reading.unrecognised == [Quote { text: "WIPON", line: 1 }]
   expect read<Notice>("NO WIBON, WIBONS").terms == Notice { is_wibon: false, is_gencon: none }
 }
+
+data Amounts { laytime: Int?, demurrage: Int?, despatch: Int? }
+
+Amounts is Terms {
+  may build
+  laytime as :laytime(:hours)
+  demurrage as :demurrage(:dollars_per_day)
+  despatch as :despatch(:dollars_per_day)
+}
+
+test "the amounts in the README's table are read" {
+  (text, laytime, demurrage, despatch) = each(
+    ("LAYTIME 72 HRS, DEM USD 12,500 PDPR, DESP USD 6,000", 72, 12_500, 6000),
+    ("3 DAYS 12 HRS SHINC, DEM $12.5K/DAY, DESP 50% OF DEM", 84, 12_500, 6250),
+    ("3.5 WWD, USD 500 PER HOUR DEM, FREE DESPATCH", 84, 12_000, 0),
+    ("LAYTIME 3 WD, DEM/DESP USD 12,000/6,000", 72, 12_000, 6000),
+  )
+
+  reading = read<Amounts>(text)
+  expect reading.terms == Amounts { laytime, demurrage, despatch }
+  expect reading.unrecognised.is_empty() and reading.conflicts.is_empty()
+}

@@ -1,6 +1,6 @@
 // Notices, subjects, payments and turn time count days too, and their terms aren't the laytime's.
 
-import recap { read }
+import recap { Flag, Term, read }
 
 import ./desk { Desk, Settled, settled, unrecognised }
 
@@ -36,4 +36,92 @@ test "a term is still read in the laytime's clause, or in one of its own" {
   expect settled(text) == Settled { laytime: 72, flags: [:shinc] }
   expect settled("LAYTIME 72 HRS SHINC\nSHEX")
     == Settled { laytime: 72, flags: [:shinc], conflicts: [:day_counting] }
+}
+
+const other_matters: List<Str> = [
+  "NOR", "NOTICE", "NOTICES", "SUB", "SUBS", "SUBJECT", "SUBJECTS", "PAYABLE", "TT", "TURN",
+  "nor", "N.O.R.",
+]
+
+const spellings: List<(Flag, Str)> = [
+  (:shinc, "SHINC"),
+  (:shinc, "Sundays & holidays included"),
+  (:shex, "S.H.E.X."),
+  (:shex, "SUNDAYS AND HOLIDAYS EXCLUDED"),
+  (:sshinc, "SSHINC"),
+  (:sshinc, "SATURDAYS, SUNDAYS AND HOLIDAYS INCLUDED"),
+  (:sshex, "satshex"),
+  (:sshex, "SAT. SHEX"),
+  (:fhinc, "FHINC"),
+  (:fhinc, "FRIDAYS AND HOLIDAYS INCLUDED"),
+  (:fhex, "FHEX"),
+  (:fhex, "FRIDAY HOLIDAYS EXCEPTED"),
+  (:unless_used, "UU"),
+  (:unless_used, "unless used"),
+  (:even_if_used, "EIU"),
+  (:even_if_used, "EVEN IF USED"),
+]
+
+// These start no other matter, and the punctuation in them ends no clause.
+const asides: List<Str> = ["ATDN", "NORTH", "WITHIN 1.5 DAYS", "LOAD 8,000 MT", "FROM 8/17 HRS"]
+
+const links: List<Str> = [" ", "/", " - ", ": ", " AND "]
+const endings: List<Str> = ["\n", "\r\n", ". ", ".", ", ", ";", "|", " / ", "/ ", "\t/", "\u{a0}/"]
+
+type Piece = other_matter(u8) | term(u8) | aside(u8) | laytime
+type Pieces = List<(Piece, u8)> where 1 <= it.size <= 5
+type Clauses = List<(Pieces, u8)> where it.size <= 6
+
+fn pick<T: Copy>(choices: [T], choice: u8) -> T { choices[Int(choice) % choices.size] }
+
+test "each term is either the laytime's or listed, as its clause decides" (clauses: Clauses) {
+  var text = "", listed = List<Text>(), stated = List<Flag>(), laytime: Int? = none
+  for (pieces, ending) in clauses {
+    has_laytime = pieces.any(((piece, _)) => piece is :laytime)
+    for at, (piece, link) in pieces {
+      if at > 0 { text.add(pick(links, link)) }
+      match piece {
+        :other_matter(choice) => {
+          text.add(pick(other_matters, choice))
+          listed.push(pick(other_matters, choice).trim_suffix("."))
+        }
+        :term(choice) => {
+          (flag, spelling) = pick(spellings, choice)
+          text.add(spelling)
+          if not has_laytime and pieces[..at].any(((before, _)) => before is :other_matter(_)) {
+            listed.push(spelling.trim_suffix("."))
+          } else {
+            stated.push(flag)
+          }
+        }
+        :aside(choice) => {
+          text.add(pick(asides, choice))
+          for word in pick(asides, choice).words() { listed.push(word) }
+        }
+        :laytime => {
+          text.add("LAYTIME 72 HRS")
+          laytime = 72
+        }
+      }
+    }
+
+    text.add(pick(endings, ending))
+  }
+
+  flags = Flag.all.filter(flag => stated.first_where(first => first.term == flag.term) == flag)
+  conflicts = Term.all.filter(term => { Set.of(stated.filter(flag => flag.term == term)).size > 1 })
+
+  expect (text, settled(text)) == (text, Settled { laytime, flags, conflicts })
+  expect unrecognised(text) == listed.join("|")
+}
+
+test "no clause about another matter changes the terms of a recap" {
+  terms = each("LAYTIME 72 HRS", "3 WWD SHEX UU\nDEM USD 100 DHD", "LOAD 8,000 MT SHINC EIU")
+  after = each("", " BENDS", " BOTH ENDS", " EIU", " AND UU BENDS", " PRO RATA")
+  for matter in other_matters {
+    for (_, spelling) in spellings {
+      clause = "{matter} WITHIN 24 HRS {spelling}{after}"
+      expect (clause, settled("{clause}\n{terms}\n{clause}")) == (clause, settled(terms))
+    }
+  }
 }

@@ -1,9 +1,7 @@
 # Notes
 
 ## Open questions
-- **Which value fills the record when a term is stated twice?** The spec returns a record beside the conflicts, and doesn't say what it holds. The first statement is kept, except that half despatch wins wherever it stands, so that rule 3 has no exception. If a later line should amend an earlier one, that has to change.
-- **Whose cents?** A record has one currency, which is US dollars unless it names another. A rate with no currency is taken to be in it, and a rate in any other is an error.
-- **Should loading and discharging have terms of their own?** A record holds one set. So `SHINC LOAD / SHEX DISCH` is a conflict, and `LOAD` and `DISCH` are unrecognised.
+None.
 
 ## Rules that always hold
 1. My record never holds a value outside a range that I declared. I get an error that names the field, and never a clamped number.
@@ -12,14 +10,20 @@
 4. SHINC and SHEX never both reach one record.
 5. I'm told of every term that the recap states twice with different values, and of no other.
 6. I'm told of every abbreviation that wasn't recognised.
+7. A day-counting term, UU or EIU that README.md's rule gives to another matter never reaches my record or my conflicts.
+8. A term that's set aside is always listed as unrecognised.
 
 ## Other rules
+- A rate with no currency is in the record's, and a rate in any other is an error.
+- A record holds one set of terms. So `SHINC LOAD / SHEX DISCH` is a conflict, and `LOAD` and `DISCH` are unrecognised.
 - Case, hyphens, colons, brackets and the dots in initials don't matter. Abbreviations may be run together, as in `DHDWTSBE`.
 - A term of several words, such as `HALF DESPATCH`, has to be on one line. A heading and its amount needn't be.
 - Linking words such as `AT`, `OF`, `RATE` and `TOTAL` are never reported. Every other word or figure that wasn't used is, each time it appears.
 - `NO`, `NON` or `NOT` before a term makes both unrecognised, apart from `NO DESPATCH`, `NON-REVERSIBLE` and `NOT REVERSIBLE`.
 - A time with no heading is laytime only if a day-counting, weather or reversibility term follows it, or it's in running or weather working days or hours.
 - After an unrecognised word in the same clause, an amount needs its heading in front, and `BENDS` and `PRO RATA` aren't read. So `TT 12 HRS SHINC` isn't laytime.
+- `BENDS` or `PRO RATA` straight after another matter's term is set aside with it, as in `NOR ATDN SHINC BENDS`. Amounts are read as if the term had been.
+- For the rule on other matters, punctuation inside a figure, initials (`N.O.R.`) or a day-counting term (`SATURDAYS, SUNDAYS AND HOLIDAYS EXCEPTED`) ends no clause. If laytime's heading and amount are in two clauses, it's read from both.
 - A heading with an amount on each side states both, which is a conflict if they differ.
 - Laytime needs a unit, and isn't worked out from a loading rate. Every kind of day has 24 hours.
 - A rate with no period is per day, and a rate per hour is multiplied by 24.

@@ -68,6 +68,15 @@ Flags on one row rule each other out. reader/vocabulary.stet has every spelling.
 - **A range** is a `where`, on the field's type or on the record. On the record, put commas between the ranges rather than `and`, so that an error can name just one field.
 - **Rates are in US dollars,** unless you put `currency = :eur` or `currency = :gbp` with the notes. `:dollars_per_day` then counts whole euros or pounds. Nothing is converted between currencies.
 
+## Words from other clauses
+Notices, subjects, payments and turn time count days too. So a day-counting term (SHINC, SHEX, SSHINC, SSHEX, FHINC or FHEX), UU or EIU, in any spelling, isn't the laytime's when both of these hold:
+- No laytime is read from its clause.
+- One of these words comes before it in its clause: NOR, NOTICE, NOTICES, SUB, SUBS, SUBJECT, SUBJECTS, PAYABLE, TT or TURN.
+
+It then sets nothing, conflicts with nothing, and is listed as unrecognised. For this rule, a clause ends at a line break, a full stop, a comma, a semicolon, a vertical bar, or a slash with a blank beside it.
+
+**The rule goes by those words alone, so it can be wrong either way.** SHINC is taken as the laytime's in `NOR WWWW, SHINC`, `SHINC FOR NOTICES`, `LAYTIME 72 HRS AFTER NOR SHINC` and `DOCS WITHIN 2 DAYS SHINC`. It's set aside in `NOR WIBON/LOAD 8,000 MT SHINC`.
+
 ## Errors
 `read` fails with a `FieldError`, which has the `field`, the `problem` and the words that `stated` it, and prints like this:
 

@@ -1,6 +1,6 @@
 // Groups a recap's tokens into the longest phrases that the vocabulary has.
 
-import ./terms { Flag }
+import ./terms { Flag, Term }
 import ./tokens { Token, tokenize }
 import ./vocabulary { Meaning, Role, joinable, meanings, usual_spelling }
 
@@ -13,9 +13,13 @@ pub data Phrase {
   end: Int,
   line: Int,
   starts_clause: Bool,
+  // Phrases have the same number if there's no break between them.
+  clause: Int,
 }
 
 pub fn Phrase.is_separator(self) -> Bool { @role is :stop | :slash }
+
+pub fn Phrase.is_about(self, term: Term) -> Bool { @flags.any(flag => flag.term == term) }
 
 // Returns the position of the first phrase from `at` on that isn't a filler, or else the end.
 pub fn skip_fillers(phrases: [Phrase], at: Int) -> Int {
@@ -29,16 +33,22 @@ pub fn is_unknown_at(phrases: [Phrase], at: Int) -> Bool {
 
 pub fn phrases_of(recap: Str) -> List<Phrase> {
   tokens = tokenize(recap)
-  var phrases = List<Phrase>(), at = 0
+  var phrases = List<Phrase>(), at = 0, false_breaks = 0
   while at < tokens.size {
     decreases tokens.size - at
 
     first = tokens[at]
     (meaning, size) = longest_phrase(tokens[at..])
-    if meaning.role is :unknown and split_joined(first) is some(pieces) {
+    clause = first.breaks - false_breaks
+    if meaning.role is :unknown and split_joined(first, clause) is some(pieces) {
       phrases.append(pieces)
     } else {
-      phrases.push(phrase_from(first, meaning, tokens[at + size - 1].end))
+      last = tokens[at + size - 1]
+      phrase = phrase_from(first, meaning, last.end, clause)
+
+      // The comma in "SATURDAYS, SUNDAYS AND HOLIDAYS EXCEPTED" is only part of its spelling.
+      if phrase.is_about(:day_counting) { false_breaks += last.breaks - first.breaks }
+      phrases.push(phrase)
     }
 
     at += size
@@ -47,7 +57,7 @@ pub fn phrases_of(recap: Str) -> List<Phrase> {
   phrases
 }
 
-fn phrase_from(first: Token, meaning: Meaning, end: Int) -> Phrase {
+fn phrase_from(first: Token, meaning: Meaning, end: Int, clause: Int) -> Phrase {
   Phrase {
     role: meaning.role,
     flags: meaning.flags,
@@ -56,6 +66,7 @@ fn phrase_from(first: Token, meaning: Meaning, end: Int) -> Phrase {
     end,
     line: first.line,
     starts_clause: first.starts_clause,
+    clause,
   }
 }
 
@@ -85,7 +96,7 @@ fn is_filler(words: Str) -> Bool {
 }
 
 // Splits a word such as "DHDWTSBE" into its abbreviations, if it has nothing else in it.
-fn split_joined(word: Token) -> List<Phrase>? {
+fn split_joined(word: Token, clause: Int) -> List<Phrase>? {
   // Pieces are placed by counting letters, which would go wrong in a word with dots.
   if word.spelling.size != word.end - word.start { return none }
 
@@ -109,7 +120,7 @@ fn split_joined(word: Token) -> List<Phrase>? {
       starts_clause: word.starts_clause and at == 0,
     }
 
-    pieces.push(phrase_from(first, meaning, first.start + piece.size))
+    pieces.push(phrase_from(first, meaning, first.start + piece.size, clause))
     at += piece.size
   }
 

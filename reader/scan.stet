@@ -1,6 +1,7 @@
 // Finds what a recap states, and what in it isn't recognised.
 
 import ./amounts { Amount }
+import ./notices { terms_of_other_matters }
 import ./phrases { Phrase, is_unknown_at, phrases_of, skip_fillers }
 import ./rates { is_percentage, rate_amount, rate_pair }
 import ./terms { Currency, Quote, Statement, Term, Value }
@@ -16,19 +17,35 @@ type Scanner {
   unrecognised: List<Span> = [],
   // An unrecognised word may be the subject of what follows it in its clause, as in "TT 12 HRS".
   follows_unknown: Bool = false,
+  // The clauses that laytime has been read from.
+  laytime_clauses: Set<Int> = Set(),
+  // Where each phrase starts that looks like a term, but is about something else.
+  set_aside: Set<Int> = Set(),
 }
 
 type Span { start: Int, end: Int, line: Int }
 
 pub fn scan(recap: Str, currency: Currency = :usd) -> Scan {
   phrases = phrases_of(recap)
-  var scanner = Scanner { recap, currency }, at = 0
-  while at < phrases.size { at += scanner.read_next(phrases[at..]) }
+  var scanner = Scanner { recap, currency }
+  scanner.read_all(phrases)
+
+  // Laytime may come at the end of a clause, so only now is it known which terms aren't its own.
+  set_aside = terms_of_other_matters(phrases, scanner.laytime_clauses)
+  if not set_aside.is_empty() {
+    scanner = Scanner { recap, currency, set_aside }
+    scanner.read_all(phrases)
+  }
 
   Scan {
     statements: scanner.statements,
     unrecognised: scanner.unrecognised.map(span => scanner.quote(span)),
   }
+}
+
+fn Scanner.read_all(edit self, phrases: [Phrase]) {
+  var at = 0
+  while at < phrases.size { at += @read_next(phrases[at..]) }
 }
 
 // Reads whatever these phrases start with, and returns how many of them that took.
@@ -171,6 +188,9 @@ fn is_plain(heading: Phrase, term: Term) -> Bool {
 // States an amount, and any flags in the phrases that gave it. Returns how many those are.
 fn Scanner.state(edit self, term: Term, amount: Amount, phrases: [Phrase]) -> Int {
   @add(term, amount.value, span_of(phrases[0], phrases[phrases.size - 1]))
+  if term is :laytime {
+    for phrase in phrases { @laytime_clauses.add(phrase.clause) }
+  }
 
   // Only the first unit counts, since "WWD OF 24 RUNNING HOURS" are still weather working days.
   first_unit = phrases.find_where(phrase => phrase.role is :time(_))
@@ -192,7 +212,7 @@ fn Scanner.read_flags(edit self, phrases: [Phrase]) -> Int? {
   }
 
   if not stands_alone { return none }
-  @state_flags(first)
+  if @set_aside.has(first.start) { @report(span_of(first, first)) } else { @state_flags(first) }
   1
 }
 

@@ -9,8 +9,10 @@ pub data Token {
   start: Int,
   end: Int,
   line: Int,
-  // Whether it's the first on its line, or follows a full stop.
+  // Whether it's the first on its line, or follows a dot, even the last one of "W.T.S.".
   starts_clause: Bool,
+  // How many breaks between clauses there are up to here, counting itself if it's one.
+  breaks: Int,
 }
 
 type Class = letter | digit | blank | symbol
@@ -29,16 +31,17 @@ fn class_of(char: Char) -> Class {
 
 pub fn tokenize(recap: Str) -> List<Token> {
   chars = recap.char_list()
-  var tokens = List<Token>(), at = 0, start = 0, line = 1, starts_clause = true
+  var tokens = List<Token>(), at = 0, start = 0, line = 1, starts_clause = true, breaks = 0
   while at < chars.size {
     decreases chars.size - at
 
     (kind, size) = token_at(chars, at, starts_clause)
     end = start + chars[at..at + size].sum(char => char.utf8_size())
+    if size == 1 and is_break(chars, at) { breaks += 1 }
     if kind is some(found) {
       written = recap[start..end].upper_ascii()
       spelling = if found is :word { written.replace(".", "") } else { written }
-      tokens.push(Token { kind: found, spelling, start, end, line, starts_clause })
+      tokens.push(Token { kind: found, spelling, start, end, line, starts_clause, breaks })
       starts_clause = false
     } else if chars[at] is '\n' | '.' {
       starts_clause = true
@@ -69,6 +72,26 @@ fn token_at(chars: [Char], at: Int, starts_clause: Bool) -> (Kind?, Int) {
     :blank => (none, 1)
   }
 }
+
+// Whether this character, which isn't part of a word or a figure, comes between two clauses.
+fn is_break(chars: [Char], at: Int) -> Bool {
+  match chars[at] {
+    '\n' | ',' | ';' | '|' => true
+    // The last dot of "N.O.R." isn't a full stop.
+    '.' => not (is_initial(chars, at - 3) and is_initial(chars, at - 1))
+    '/' => is_space(chars, at - 1) or is_space(chars, at + 1)
+    else => false
+  }
+}
+
+// Whether this is a letter on its own, with a dot after it.
+fn is_initial(chars: [Char], at: Int) -> Bool {
+  has_class(chars, at, :letter)
+    and not has_class(chars, at - 1, :letter)
+    and chars.get(at + 1) == '.'
+}
+
+fn is_space(chars: [Char], at: Int) -> Bool { chars.get(at) is some(char) and char.is_space() }
 
 fn has_class(chars: [Char], at: Int, class: Class) -> Bool {
   chars.get(at) is some(char) and class_of(char) == class

@@ -112,6 +112,11 @@ pub const joinable: List<Str> = [
   "SHEX", "SHINC", "SSHEX", "SSHINC", "UU", "WTS", "WWD",
 ]
 
+// Words for other matters that count days as laytime does. They stay unrecognised.
+pub const other_matters: List<Str> = [
+  "NOR", "NOTICE", "NOTICES", "PAYABLE", "SUB", "SUBJECT", "SUBJECTS", "SUBS", "TT", "TURN",
+]
+
 // Holds each phrase. The first words of a longer phrase are here too, as unknown if that's all
 // they are, so that a search can tell when to go on.
 pub const meanings: Map<Text, Meaning> = index_phrases()

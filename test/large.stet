@@ -22,6 +22,8 @@ fn main() -> u8 {
     ("NOT AND THE OF, ", 1, 0),
     ("AND ", 0, 0),
     ("SHINCWTS", 0, 0),
+    ("NOR SHEX ", 2, 0),
+    ("SUBS UU BENDS, ", 3, 0),
   ] {
     reading = recap.read<Fixture>("72 HRS SHINC, DEM USD 100 DHD\n" + piece.repeat(repeats))
     is_right = reading.terms == Fixture { laytime: 72, demurrage: 10_000, despatch: 5000 }

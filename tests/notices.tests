@@ -125,3 +125,26 @@ test "no clause about another matter changes the terms of a recap" {
     }
   }
 }
+
+test "abbreviations that are run together are set aside together" {
+  expect settled("NOR SHEXUUBE") == Settled {}
+  expect unrecognised("NOR SHEXUUBE") == "NOR|SHEXUUBE"
+}
+
+test "the rest of a notice's clause is still read" {
+  expect settled("NOR SHINC BENDS USD 100 DEM WTS BENDS")
+    == Settled { demurrage: 10_000, flags: [:working_time_saved, :both_ends] }
+  expect settled("SUB DETAILS DEM / HD SHINC, DEM 100").flags == [:shinc, :half_despatch]
+  expect unrecognised("NOR NOT SHINC") == "NOR|NOT SHINC"
+}
+
+test "laytime is read from a clause wherever its heading is" {
+  text = each("LAYTIME:\n72 HRS AFTER NOR SHINC", "NOR SHINC 72 HRS LAYTIME", "NOR/72 HRS SHINC")
+  expect settled(text) == Settled { laytime: 72, flags: [:shinc] }
+}
+
+test "the rule has the limits that the README gives" {
+  taken = each("NOR WWWW, SHINC", "SHINC FOR NOTICES", "DOCS WITHIN 2 DAYS SHINC")
+  expect settled(taken) == Settled { flags: [:shinc] }
+  expect settled("NOR WIBON/LOAD 8,000 MT SHINC") == Settled {}
+}

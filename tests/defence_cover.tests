@@ -20,3 +20,17 @@ test "a plain FD is free despatch" {
   expect settled("DEM USD 4,500 FD{after}")
     == Settled { demurrage: 450_000, despatch: 0, flags: [:free_despatch] }
 }
+
+test "naming the cover changes no term, even in the middle of a line" {
+  cover = each("FD&D", "FD & D", "FD+D", "FD AND D")
+  (before, after) = each(
+    ("", "\nLAYTIME 72 HRS"),
+    ("DEM 4,500", "DESP 2,000"),
+    ("DEM USD 4,500 DHD", ""),
+    ("DEM USD 4,500 FD", ""),
+    ("3 WWD", ", DEM 100"),
+    ("LAYTIME 3 DAYS 6 HRS", "SHEX"),
+  )
+
+  expect settled("{before} {cover}: GARD {after}") == settled("{before} {after}")
+}

@@ -47,6 +47,8 @@ type Clause =
   | demurrage(Cents)
   | despatch(Cents)
   | half_despatch
+  | free_despatch
+  | defence_cover
   | shinc
   | shex
   | unknown(Stranger)
@@ -61,6 +63,8 @@ fn written(clause: Clause, style: u8) -> Text {
     :demurrage(cents) => rate_clauses("DEM", cents.count)
     :despatch(cents) => rate_clauses("DESPATCH", cents.count)
     :half_despatch => ["DHD", "half-despatch", "DESP 50% OF DEM"]
+    :free_despatch => ["FD", "f.d.", "FREE DESPATCH"]
+    :defence_cover => covers.map(((cover, _)) => cover)
     :shinc => ["SHINC", "Sundays & holidays included"]
     :shex => ["shex", "SUNDAYS AND HOLIDAYS EXCEPTED"]
     :unknown(word) => [word.name]
@@ -73,6 +77,19 @@ fn rate_clauses(heading: Str, cents: Int) -> List<Text> {
   figure = "{(cents / 100).with_commas()}.{(cents % 100).zero_pad(2)}"
   ["{heading} USD {figure} PDPR", "{heading}:${figure}/day", "US$ {figure} {heading}"]
 }
+
+// Ways to write the ship's insurance, each with the words that it leaves unrecognised.
+const covers: List<(Text, List<Text>)> = [
+  ("FD&D", ["FD&D"]),
+  ("(fd&d)", ["fd&d"]),
+  ("F.D.&D.", ["F.D.&D"]),
+  ("H&M/FD&D/P&I", ["H&M", "FD&D", "P&I"]),
+  ("FD & D", ["FD", "D"]),
+  ("FD& D", ["FD", "D"]),
+  ("FD+D", ["FD", "D"]),
+  ("F.D. and D.", ["F.D", "D"]),
+  ("FD + D/P&I", ["FD", "D/P&I"]),
+]
 
 const separators: List<Str> = ["\n", " / ", "; ", ", ", "\r\n- "]
 
@@ -89,6 +106,8 @@ test "a reading agrees with the model" (steps: List<(Clause, u8, u8)>) {
       :demurrage(cents) => demurrages.push(cents.count)
       :despatch(cents) => despatches.push(cents.count)
       :half_despatch => has_half = true
+      :free_despatch => despatches.push(0)
+      :defence_cover => strangers.extend(covers[Int(style) % covers.size].1)
       :shinc | :shex => countings.push(clause)
       :unknown(word) => strangers.push(word.name)
     }

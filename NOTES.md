@@ -10,7 +10,7 @@ None.
 4. SHINC and SHEX never both reach one record.
 5. I'm told of every term that the recap states twice with different values, and of no other.
 6. I'm told of every abbreviation that wasn't recognised.
-7. A day-counting term, UU or EIU that README.md's rule gives to another matter never reaches my record or my conflicts.
+7. These never put a term in my record or a conflict in my list: a day-counting term, UU or EIU that README.md's rule gives to another matter, and the ship's FD&D cover.
 8. A term that's set aside is always listed as unrecognised.
 
 ## Other rules

@@ -77,6 +77,8 @@ It then sets nothing, conflicts with nothing, and is listed as unrecognised. For
 
 **The rule goes by those words alone, so it can be wrong either way.** SHINC is taken as the laytime's in `NOR WWWW, SHINC`, `SHINC FOR NOTICES`, `LAYTIME 72 HRS AFTER NOR SHINC` and `DOCS WITHIN 2 DAYS SHINC`. It's set aside in `NOR WIBON/LOAD 8,000 MT SHINC`.
 
+`FD&D` is the ship's insurance, and is listed whole as unrecognised. `FD & D`, `FD+D` and `FD AND D` aren't despatch either, and are listed as `FD` and `D`. A plain `FD` is free despatch.
+
 ## Errors
 `read` fails with a `FieldError`, which has the `field`, the `problem` and the words that `stated` it, and prints like this:
 

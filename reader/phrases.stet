@@ -40,7 +40,10 @@ pub fn phrases_of(recap: Str) -> List<Phrase> {
     first = tokens[at]
     (meaning, size) = longest_phrase(tokens[at..])
     clause = first.breaks - false_breaks
-    if meaning.role is :unknown and split_joined(first, clause) is some(pieces) {
+    if is_defence_cover(tokens[at..]) {
+      phrases.push(phrase_from(first, Meaning { role: :defence_cover }, first.end, clause))
+      at += 1  // The link is passed over, even if it's a plus.
+    } else if meaning.role is :unknown and split_joined(first, clause) is some(pieces) {
       phrases.append(pieces)
     } else {
       last = tokens[at + size - 1]
@@ -93,6 +96,17 @@ fn longest_phrase(tokens: [Token]) -> (Meaning, Int) {
 
 fn is_filler(words: Str) -> Bool {
   meanings.get(words) is some(meaning) and meaning.role is :filler
+}
+
+// Whether these tokens start with "FD&D" written in three, as in "FD & D".
+fn is_defence_cover(tokens: [Token]) -> Bool {
+  [first, link, last, ..] = tokens else return false
+
+  // The next cover in a list may be joined to the D, as in "FD & D/P&I". But "D/A" is no cover.
+  first.spelling == "FD"
+    and link.spelling is "&" | "+" | "AND"
+    and (last.spelling == "D" or (last.spelling.starts_with("D/") and last.spelling.has('&')))
+    and last.line == first.line
 }
 
 // Splits a word such as "DHDWTSBE" into its abbreviations, if it has nothing else in it.

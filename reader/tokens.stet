@@ -101,8 +101,11 @@ fn run_size(chars: [Char], class: Class) -> Int {
   chars.find_where(char => class_of(char) != class) else chars.size
 }
 
-// Initials make one word, as in "C/P", "P&I" and "W.T.S", and so does "OWNER'S".
+// Initials make one word, as in "C/P", "P&I" and "W.T.S", and so do "FD&D" and "OWNER'S".
 fn word_size(chars: [Char]) -> Int {
+  if starts_with_word(chars, "FD&D") { return 4 }
+  if starts_with_word(chars, "F.D.&D") { return 6 }
+
   var size = run_size(chars, :letter)
   starts_with_initial = size == 1
   while size < chars.size {
@@ -116,6 +119,14 @@ fn word_size(chars: [Char]) -> Int {
   }
 
   size
+}
+
+fn starts_with_word(chars: [Char], word: Str) -> Bool {
+  for at, byte in word.bytes {
+    if chars.get(at)?.lower_ascii() != Char(byte.lower_ascii()) { return false }
+  }
+
+  not has_class(chars, word.size, :letter)
 }
 
 // A figure takes in any punctuation between its digits, so that no part of "48/72", "12.500,00" or

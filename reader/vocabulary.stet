@@ -18,6 +18,8 @@ pub type Role =
   | per_day
   | per_hour
   | other_unit
+  // The ship's insurance. It's reported, but unlike an unknown word it can't be a figure's unit.
+  | defence_cover
   | negation
   | filler
   | slash
@@ -83,6 +85,7 @@ const rows: List<(Role, List<Flag>, Str)> = [
   (:other_unit, [], "%|MT|MTS|PMT|TON|TONS|TONNE|TONNES|CBM|BBL|GRT|DWT|TEU|LUMPSUM|LUMP SUM"),
   (:other_unit, [], "WK|WEEK|WEEKLY|MONTH|MONTHLY|CENTS|CTS|M|MIO|MILLION"),
 
+  (:defence_cover, [], "FD&D"),
   (:negation, [], "NO|NON|NOT"),
   (:filler, [], "ALLOWED|AND|&|AT|@|FOR|IS|OF|ON|RATE|THE|TO BE|TOTAL|TTL"),
   (:slash, [], "/"),

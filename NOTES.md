@@ -10,7 +10,7 @@ None.
 4. SHINC and SHEX never both reach one record.
 5. I'm told of every term that the recap states twice with different values, and of no other.
 6. I'm told of every abbreviation that wasn't recognised.
-7. These never put a term in my record or a conflict in my list: a day-counting term, UU or EIU that README.md's rule gives to another matter, and the ship's FD&D cover.
+7. These never put a term in my record or a conflict in my list: a day-counting term, UU or EIU that README.md's rule gives to another matter, the ship's FD&D cover, and the period of a demurrage or despatch rate.
 8. A term that's set aside is always listed as unrecognised.
 
 ## Other rules
@@ -27,6 +27,8 @@ None.
 - A heading with an amount on each side states both, which is a conflict if they differ.
 - Laytime needs a unit, and isn't worked out from a loading rate. Every kind of day has 24 hours.
 - A rate with no period is per day, and a rate per hour is multiplied by 24.
+- A kind of day is a rate's period if it's the rate's unit, or if it's `PWWD` or has `PER` and follows the rate, its heading or their other terms, as in `DEM USD 500 PDPR DHD PWWD`. That holds for a sum of money that isn't read too, if its clause names demurrage or despatch, or it starts the next clause.
+- In `DEM USD 500 PER DAY OF 24 RUNNING HOURS`, the hours are part of the period, and are listed as unrecognised.
 - A figure that could be two numbers is an error, as `12,5`, `12 500`, `72-96` and `USD 12.500` are. So is a rate with no currency that's followed by an unrecognised word, which may be its unit.
 - A figure that can't be used is an error only if a field asks for its term and it's the statement that's kept. Ranges are tested on that statement too. Any other shows as a conflict or as unasked.
 - Free despatch is a rate of 0. One value in two forms, such as 3 days and 72 hours, or half despatch and that rate, is no conflict.

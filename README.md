@@ -79,6 +79,8 @@ It then sets nothing, conflicts with nothing, and is listed as unrecognised. For
 
 `FD&D` is the ship's insurance, and is listed whole as unrecognised. `FD & D`, `FD+D` and `FD AND D` aren't despatch either, and are listed as `FD` and `D`. A plain `FD` is free despatch.
 
+The period of a demurrage or despatch rate doesn't set the laytime's kind of day, or conflict with it. Per running day or hour just means per day or hour. A rate per working or weather working day or hour, or followed by `PWWD`, is worked out as for a plain day or hour, and those words are listed as unrecognised. If an unknown word comes between a rate and its period, as in `DEM USD 500 NET PWWD`, the period can't be told from a loading rate's, and is taken as the laytime's.
+
 ## Errors
 `read` fails with a `FieldError`, which has the `field`, the `problem` and the words that `stated` it, and prints like this:
 
@@ -97,4 +99,4 @@ For one sample record, proved.stet follows this through `read` to the fields: SH
 
 **Checked on every call:** each range and rule of your record, as the record is built.
 
-**Only tested:** reading the text, the lists of unrecognised and unasked words, which statement a conflict keeps and quotes, and filling records other than that sample. The tests include a comparison with a model on generated recaps, and recaps of several megabytes.
+**Only tested:** reading the text, which clause a term belongs to, the lists of unrecognised and unasked words, which statement a conflict keeps and quotes, and filling records other than that sample. The tests include comparisons with models on generated recaps, and recaps of several megabytes.

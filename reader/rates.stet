@@ -51,6 +51,16 @@ pub fn rate_pair(phrases: [Phrase], currency: Currency) -> (Amount, Amount?)? {
   (first.amount(phrases, currency), none)
 }
 
+// Returns the size of the rate that these phrases start with, if it has a currency and no period
+// in front.
+pub fn money_size(phrases: [Phrase]) -> Int? {
+  if phrases[0].role is not :currency(_) | :figure { return none }
+  rate = try written_rate(phrases)
+
+  // "PAYABLE IN USD" may be above a loading rate.
+  if rate.currencies.is_empty() or phrases[1].line != phrases[0].line { none } else { rate.size }
+}
+
 pub fn is_percentage(phrases: [Phrase]) -> Bool {
   phrases.get(1) is some(unit) and usual_spelling(unit.spelling) == "%"
 }

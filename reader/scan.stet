@@ -2,8 +2,9 @@
 
 import ./amounts { Amount }
 import ./notices { terms_of_other_matters }
+import ./periods { names_rate, period_words }
 import ./phrases { Phrase, is_unknown_at, phrases_of, skip_fillers }
-import ./rates { is_percentage, rate_amount, rate_pair }
+import ./rates { is_percentage, money_size, rate_amount, rate_pair }
 import ./terms { Currency, Quote, Statement, Term, Value }
 import ./times { time_amount }
 
@@ -13,6 +14,8 @@ pub data Scan { statements: List<Statement>, unrecognised: List<Quote> }
 type Scanner {
   recap: Str,
   currency: Currency,
+  // The clauses that name demurrage or despatch.
+  rate_clauses: Set<Int>,
   statements: List<Statement> = [],
   unrecognised: List<Span> = [],
   // An unrecognised word may be the subject of what follows it in its clause, as in "TT 12 HRS".
@@ -27,13 +30,14 @@ type Span { start: Int, end: Int, line: Int }
 
 pub fn scan(recap: Str, currency: Currency = :usd) -> Scan {
   phrases = phrases_of(recap)
-  var scanner = Scanner { recap, currency }
+  rate_clauses = Set.of(phrases.filter(names_rate).map(phrase => phrase.clause))
+  var scanner = Scanner { recap, currency, rate_clauses }
   scanner.read_all(phrases)
 
   // Laytime may come at the end of a clause, so only now is it known which terms aren't its own.
   set_aside = terms_of_other_matters(phrases, scanner.laytime_clauses)
   if not set_aside.is_empty() {
-    scanner = Scanner { recap, currency, set_aside }
+    scanner = Scanner { recap, currency, rate_clauses, set_aside }
     scanner.read_all(phrases)
   }
 
@@ -54,20 +58,40 @@ fn Scanner.read_next(edit self, phrases: [Phrase]) -> Int {
   if first.starts_clause or first.is_separator() { @follows_unknown = false }
   if first.is_separator() or first.role is :filler { return 1 }
 
-  known = @read_both_rates(phrases)
+  known = @read_period_length(phrases)
+    else @read_both_rates(phrases)
     else @read_heading_first(phrases)
     else @read_heading_last(phrases)
     else @read_unheaded_laytime(phrases)
     else @read_flags(phrases)
-  if known is some(size) {
-    @follows_unknown = false
-    return size
+  size = known else unrecognised_size(phrases)
+  if known is none { @report(span_of(first, phrases[size - 1])) }
+  if @rate_size(phrases, size) is some(rate) { @set_aside.extend(period_words(phrases, rate)) }
+  @follows_unknown = known is none
+  size
+}
+
+// If the `size` phrases that were just taken start a rate or name one, returns its size. It needn't
+// have been read, since the period in "USD 500 PWWD DEM" is still no term of laytime.
+fn Scanner.rate_size(self, phrases: [Phrase], size: Int) -> Int? {
+  if phrases[..size].any(names_rate) { return size }
+
+  // Money with no subject goes with the clause before, as in "DEM/DESP $500 PWWD / $250 PWWD".
+  clause = phrases[0].clause
+  has_heading =
+    @rate_clauses.has(clause) or (not @follows_unknown and @rate_clauses.has(clause - 1))
+  if has_heading { money_size(phrases) } else { none }
+}
+
+// Reports the "24 RUNNING HOURS" of "DEM USD 500 PER DAY OF 24 RUNNING HOURS", which isn't laytime.
+fn Scanner.read_period_length(edit self, phrases: [Phrase]) -> Int? {
+  first = phrases[0]
+  if @follows_unknown or first.role is not :figure or not @set_aside.has(first.start) {
+    return none
   }
 
-  size = unrecognised_size(phrases)
-  @report(span_of(first, phrases[size - 1]))
-  @follows_unknown = true
-  size
+  for phrase in phrases[..2] { @report(span_of(phrase, phrase)) }
+  2
 }
 
 // Reads "DEM/DESP USD 10,000/5,000". The second rate may be left out.
@@ -188,17 +212,29 @@ fn is_plain(heading: Phrase, term: Term) -> Bool {
 // States an amount, and any flags in the phrases that gave it. Returns how many those are.
 fn Scanner.state(edit self, term: Term, amount: Amount, phrases: [Phrase]) -> Int {
   @add(term, amount.value, span_of(phrases[0], phrases[phrases.size - 1]))
-  if term is :laytime {
-    for phrase in phrases { @laytime_clauses.add(phrase.clause) }
-  }
+  if term is :laytime { @state_laytime_flags(phrases) } else { @state_rate_flags(phrases) }
+  phrases.size
+}
 
+fn Scanner.state_laytime_flags(edit self, phrases: [Phrase]) {
   // Only the first unit counts, since "WWD OF 24 RUNNING HOURS" are still weather working days.
   first_unit = phrases.find_where(phrase => phrase.role is :time(_))
   for at, phrase in phrases {
+    @laytime_clauses.add(phrase.clause)
     if phrase.role is not :time(_) or at == first_unit { @state_flags(phrase) }
   }
+}
 
-  phrases.size
+// A rate per running day is just per day. The record has no place for a rate's other kinds of day.
+fn Scanner.state_rate_flags(edit self, phrases: [Phrase]) {
+  for at, phrase in phrases {
+    is_after_per = phrases.get(at - 1)?.role is some(:per | :slash)
+    if not phrase.is_about(:kind_of_day) {
+      @state_flags(phrase)
+    } else if not (is_after_per and phrase.flags == [:running_days]) {
+      @report(span_of(phrase, phrase))
+    }
+  }
 }
 
 fn Scanner.read_flags(edit self, phrases: [Phrase]) -> Int? {

@@ -22,6 +22,9 @@ fn main() -> u8 {
     ("NOT AND THE OF, ", 1, 0),
     ("AND ", 0, 0),
     ("SHINCWTS", 0, 0),
+    ("DHD PER WWD OF 24 RH FD&D ", 5, 0),
+    ("HD PWWD ", 1, 0),
+    ("PWWD ", 0, 0),
     ("NOR SHEX ", 2, 0),
     ("SUBS UU BENDS, ", 3, 0),
   ] {

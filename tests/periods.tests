@@ -35,6 +35,7 @@ test "laytime and loading rates still give the kind of day" {
     "DEM USD 100 PDPR WWD",
     "DEM USD 100 PDPR\nPWWD 8,000 MT",
     "DEM USD 100, PWWD",
+    "DEM PAYABLE IN USD\n8,000 PWWD",
   )
 
   expect settled(text).flags.has(:weather_working_days)
@@ -126,4 +127,13 @@ test "a period is never the laytime's, wherever it stands and even if its rate i
       expect reading.unrecognised.count(quote => quote.text == listed) == shape.count("#")
     }
   }
+}
+
+test "a period after an unknown word may be a loading rate's, as the README says" {
+  expect settled(each("DEM USD 500 NET PWWD", "DEM USD 500 LOAD PWWD")).flags
+    == [:weather_working_days]
+}
+
+test "a loading rate under the heading of demurrage still gives the kind of day" {
+  expect read<KindOfDay>("LAYTIME AND DEMURRAGE\n8,000 MT PWWD").terms.is_running == false
 }

@@ -1,7 +1,7 @@
 # Notes
 
 ## Open questions
-None.
+- **Whose period is it after an unknown word?** `DEM USD 500 NET PWWD` can't be told from `DEM USD 500 LOAD PWWD`, so both set weather working days, and the unknown word is listed. If the first is the likelier, a rate's period should run on past unknown words.
 
 ## Rules that always hold
 1. My record never holds a value outside a range that I declared. I get an error that names the field, and never a clamped number.
@@ -22,7 +22,7 @@ None.
 - `NO`, `NON` or `NOT` before a term makes both unrecognised, apart from `NO DESPATCH`, `NON-REVERSIBLE` and `NOT REVERSIBLE`.
 - A time with no heading is laytime only if a day-counting, weather or reversibility term follows it, or it's in running or weather working days or hours.
 - After an unrecognised word in the same clause, an amount needs its heading in front, and `BENDS` and `PRO RATA` aren't read. So `TT 12 HRS SHINC` isn't laytime.
-- `BENDS` or `PRO RATA` straight after another matter's term is set aside with it, as in `NOR ATDN SHINC BENDS`. Amounts are read as if the term had been.
+- `BENDS` or `PRO RATA` straight after another matter's term is set aside with it, as in `NOR ATDN SHINC BENDS`. An amount after it needs no heading in front, as in `NOR SHINC USD 500 DEM`.
 - For the rule on other matters, punctuation inside a figure, initials (`N.O.R.`) or a day-counting term (`SATURDAYS, SUNDAYS AND HOLIDAYS EXCEPTED`) ends no clause. If laytime's heading and amount are in two clauses, it's read from both.
 - A heading with an amount on each side states both, which is a conflict if they differ.
 - Laytime needs a unit, and isn't worked out from a loading rate. Every kind of day has 24 hours.

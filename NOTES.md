@@ -1,7 +1,7 @@
 # Notes
 
 ## Open questions
-- **Whose period is it after an unknown word?** `DEM USD 500 NET PWWD` can't be told from `DEM USD 500 LOAD PWWD`, so both set weather working days, and the unknown word is listed. If the first is the likelier, a rate's period should run on past unknown words.
+None.
 
 ## Rules that always hold
 1. My record never holds a value outside a range that I declared. I get an error that names the field, and never a clamped number.

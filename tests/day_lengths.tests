@@ -1,6 +1,6 @@
 // The hours in "PWWD OF 24 HRS" say how long a day is, and are never a laytime.
 
-import recap { FieldError, Flag, Quote, Terms, read }
+import recap { FieldError, Flag, Quote, Term, Terms, read }
 
 import ./desk { Desk, Settled, settled, unrecognised }
 
@@ -82,3 +82,193 @@ test "hours anywhere else are still laytime" {
   expect settled("LAYTIME 3 WWD 12 HRS SHINC")
     == Settled { laytime: 84, flags: [:shinc, :weather_working_days] }
 }
+
+const weather_days: List<Str> = [
+  "WWD",
+  "wwds",
+  "W.W.D.",
+  "WW. DAYS",
+  "WEATHER WORKING DAY",
+  "PWWD",
+  "P.W.W.D.",
+]
+
+const other_days: List<Str> = [
+  "DAY", "days", "RUNNING DAY", "WD", "W.D.", "WORKING DAYS", "PD", "P/D", "DAILY", "A DAY", "PDPR",
+  "P.D.P.R.",
+]
+
+// Each has the words that are listed for it.
+const hours: List<(Str, Str)> = [
+  ("HRS", "HRS"),
+  ("hour", "hour"),
+  ("RH", "RH"),
+  ("RUNNING HOURS", "RUNNING HOURS"),
+  ("CONSEC. HRS", "CONSEC. HRS"),
+  ("CONSECUTIVE\nHOURS", "CONSECUTIVE|HOURS"),
+]
+
+test "a rate's day of any length is listed, and the rest is read as it is without it" {
+  rate = each("LOAD 8,000 MT", "LOAD 8,000 MT PER", "DEM USD 100", "DEM USD 100 PER")
+  (link, figure) = each((" OF ", "24"), ("\nOF\n", "8"), (" SSHEX\nEIU OF ", "22.5"))
+  for day in weather_days + other_days {
+    before = "{rate} {day}{link.cut_text("OF").0.trim_end()}"
+    without = outcome("{before} SSHEX BENDS\n6 WWD")
+    for (unit, listed) in hours {
+      text = "{rate} {day}{link}{figure} {unit} SSHEX BENDS\n6 WWD"
+      expect (text, outcome(text)) == (text, without)
+      expect (text, read<NeedsLaytime>(text).terms.laytime) == (text, 144)
+      expect "|{listed_in(text)}|".contains("|{figure}|{listed}|")
+    }
+  }
+}
+
+test "straight after a weather working day, 24 hours are its length, and others are laytime" {
+  day = weather_days[each(0..weather_days.size)]
+  (opening, closing) = each((" ", ""), (" (", ")"), ("[", "]"), (" - ", ""))
+  for (unit, listed) in hours {
+    text = "LOAD 8,000 MT PER {day}{opening}24 {unit}{closing} SHEX"
+    expect (text, settled(text)) == (text, Settled { flags: [:shex, :weather_working_days] })
+    expect unrecognised(text) == "LOAD|8,000|MT|PER|24|{listed}"
+  }
+
+  expect settled("LOAD 8,000 MT PER {day}{opening}72 HRS{closing} SHEX").laytime == 72
+}
+
+test "a laytime's own days are 24 hours long, or else it's refused" {
+  (shape, laytime) = each(
+    ("LAYTIME 5 DAYS#", 120),
+    ("LAYTIME 5 WD SHEX UU#", 120),
+    ("LAYTIME 5 DAYS\nWWD#", 120),
+    ("LAYTIME 5 DAYS PWWD#", 120),
+    ("LAYTIME 5 DAYS SHEX/UU REVERSIBLE, WWD#", 120),
+    ("LAYTIME 5 DAYS OF 24 HRS WWD#", 120),
+    ("LAYTIME 5 DAYS# AND 12 HRS", 132),
+    ("LAYTIME 5 DAYS 12 HRS WWD#", 132),
+    ("5 DAYS# LAYTIME", 120),
+    ("5 DAYS LAYTIME WWD#", 120),
+    ("5 DAYS# SHINC", 120),
+    ("5 WWD#", 120),
+  )
+
+  for (unit, _) in hours {
+    for link in [" OF ", "\nOF ", " OF\n"] {
+      text = shape.replace("#", "{link}24 {unit}")
+      expect (text, settled(text)) == (text, Settled { ..settled(shape.replace("#", "")), laytime })
+      expect (text, unrecognised(text)) == (text, "")
+
+      for figure in ["8", "25", "24.5", "8/24"] {
+        expect read<Desk>(shape.replace("#", "{link}{figure} {unit}")) fails FieldError {
+          field: "laytime",
+          problem: :unreadable,
+          ..,
+        }
+      }
+    }
+  }
+}
+
+test "the length of any other day is listed, and leaves the laytime alone" {
+  shape = each(
+    "LAYTIME 120 HRS WWD#",
+    "LAYTIME 5 DAYS LOAD 8,000 MT PWWD#",
+    "LAYTIME 5 DAYS\nPWWD# 8,000 MT",
+    "LAYTIME 5 DAYS, WORKING DAY# FOR STEVEDORES",
+    "LAYTIME 5 DAYS DEM USD 100 PER DAY#",
+    "LAYTIME 5 DAYS FD PWWD#",
+    "LAYTIME 5 WWD NOTICE 2 DAYS#",
+    "LOAD 8,000 MT PWWD# 5 WWD",
+  )
+
+  figure = each("8", "24")
+  text = shape.replace("#", " OF {figure} HRS")
+  expect settled(text).laytime == 120
+  expect unrecognised(text).contains("{figure}|HRS")
+}
+
+test "laytimes in days of different lengths conflict" {
+  expect conflicts_in("5 WWD OF 8 HRS, 5 WWD OF 10 HRS") == [:laytime]
+  expect conflicts_in("5 WWD OF 24 HRS, 5 DAYS WWD OF 8 HRS") == [:laytime]
+  expect conflicts_in("5 WWD OF 8 HRS, 5 WWD OF 8 HRS").is_empty()
+}
+
+// None of these is a length of time, or makes one with a word for a day.
+const timeless: List<Str> = [
+  "LAYTIME", "DEM", "DESP", "DHD", "FD", "DEM USD 100 PER", "LOAD 8,000 MT", "PER", "SHINC", "SHEX",
+  "UU", "BENDS", "OR PRO RATA", "REVERSIBLE", "NOR", "NOT", "NO", "ZQZ", "OF", "AND",
+]
+
+const times: List<Str> = [
+  "3",
+  "LAYTIME 3",
+  "USD 100",
+  "12 HRS",
+  "24 HRS",
+  "72 RUNNING HOURS",
+  "OF 8 HRS",
+  "30 MINS",
+  "OF 24 WORKING HOURS",
+]
+
+const gaps: List<Str> = [" ", " ", " ", " ", " ", "\n", ", ", ". ", "/", " / ", " ("]
+const links: List<Str> = [" OF ", " of ", "\nOF ", " OF\n"]
+
+// A day comes with choices of how to write its length.
+type Word = timeless(u8) | time(u8) | day(u8, u8, u8)
+type Words = List<(Word, u8)> where it.size <= 12
+
+// Writes the words, with this many hours after each day, if a figure is given.
+fn jumbled(words: Words, figure: Str?) -> Text {
+  var text = ""
+  for (word, gap) in words {
+    match word {
+      :timeless(choice) => text.add(pick(timeless, choice))
+      :time(choice) => text.add(pick(times, choice))
+      :day(choice, link, unit) => {
+        text.add(pick(weather_days + other_days, choice))
+        if figure is some(count) { text.add("{pick(links, link)}{count} {pick(hours, unit).0}") }
+      }
+    }
+
+    text.add(pick(gaps, gap))
+  }
+
+  text
+}
+
+test "whatever words are around it, the length of a day is never the laytime" (words: Words) {
+  text = jumbled(words.filter(((word, _)) => word is not :time(_)), each("24", "8", "72"))
+  expect read<NeedsLaytime>(text) fails FieldError { problem: :missing, .. }
+}
+
+test "adding OF 24 HOURS after a day changes neither the record nor the conflicts" (words: Words) {
+  text = jumbled(words, "24")
+  expect (text, outcome(text)) == (text, outcome(jumbled(words, none)))
+}
+
+// This record asks for no amount, so it's filled from any recap.
+data AnyRecap { is_shinc: Bool }
+
+AnyRecap is Terms {
+  may build
+  is_shinc as :flag(:shinc)
+}
+
+fn conflicts_in(text: Str) -> List<Term> {
+  read<AnyRecap>(text).conflicts.map(conflict => conflict.term)
+}
+
+fn listed_in(text: Str) -> Text {
+  read<AnyRecap>(text).unrecognised.map(quote => quote.text).join("|")
+}
+
+// The record and its conflicts, or else which field is refused and why.
+fn outcome(text: Str) -> Text {
+  terms = settled(text) catch FieldError(error) {
+    return "{error.field} {error.problem} {conflicts_in(text)}"
+  }
+
+  "{terms}"
+}
+
+fn pick<T: Copy>(choices: [T], choice: u8) -> T { choices[Int(choice) % choices.size] }

@@ -12,6 +12,8 @@ None.
 6. I'm told of every abbreviation that wasn't recognised.
 7. These never put a term in my record or a conflict in my list: a day-counting term, UU or EIU that README.md's rule gives to another matter, the ship's FD&D cover, and the period of a demurrage or despatch rate.
 8. A term that's set aside is always listed as unrecognised.
+9. The length of a day never becomes my laytime.
+10. Adding `OF 24 HOURS` after a word for a day never changes my record, or which terms conflict.
 
 ## Other rules
 - A rate with no currency is in the record's, and a rate in any other is an error.
@@ -28,7 +30,10 @@ None.
 - Laytime needs a unit, and isn't worked out from a loading rate. Every kind of day has 24 hours.
 - A rate with no period is per day, and a rate per hour is multiplied by 24.
 - A kind of day is a rate's period if it's the rate's unit, or if it's `PWWD` or has `PER` and follows the rate, its heading or their other terms, as in `DEM USD 500 PDPR DHD PWWD`. That holds for a sum of money that isn't read too, if its clause names demurrage or despatch, or it starts the next clause.
-- In `DEM USD 500 PER DAY OF 24 RUNNING HOURS`, the hours are part of the period, and are listed as unrecognised.
+- In `DEM USD 500 PER DAY OF 24 WORKING HOURS`, the hours are part of the period, and are listed as unrecognised.
+- A line break inside a day's length, or before its `OF`, ends no clause. A full stop before it still does, so the hours in `PWWD. 24 HRS SHINC` are laytime.
+- With no heading, `5 W.D. OF 24 HRS SHEX` gives no laytime, since the last dot cuts SHEX off, as it does in `5 W.D. SHEX`.
+- A day's length is the laytime's own if the laytime is in days, and only its heading and its terms come between them, as in `LAYTIME 5 DAYS SHEX WWD OF 8 HRS`. In a later clause, the only word for a day that's still the laytime's is `WWD`.
 - A figure that could be two numbers is an error, as `12,5`, `12 500`, `72-96` and `USD 12.500` are. So is a rate with no currency that's followed by an unrecognised word, which may be its unit.
 - A figure that can't be used is an error only if a field asks for its term and it's the statement that's kept. Ranges are tested on that statement too. Any other shows as a conflict or as unasked.
 - Free despatch is a rate of 0. One value in two forms, such as 3 days and 72 hours, or half despatch and that rate, is no conflict.

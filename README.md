@@ -81,6 +81,15 @@ It then sets nothing, conflicts with nothing, and is listed as unrecognised. For
 
 The period of a demurrage or despatch rate doesn't set the laytime's kind of day, or conflict with it. Per running day or hour just means per day or hour. A rate per working or weather working day or hour, or followed by `PWWD`, is worked out as for a plain day or hour, and those words are listed as unrecognised. If an unknown word comes between a rate and its period, as in `DEM USD 500 NET PWWD`, the period can't be told from a loading rate's, and is taken as the laytime's.
 
+## The length of a day
+A number of hours, plain, running or consecutive, gives the length of a day in either of these places:
+- After a word for a day and then `OF`, as in `PWWD OF 24 HRS`. The words for a day are DAY, WD, WWD, PWWD, PD and PDPR, in any spelling. Day-counting terms, UU or EIU may come before the `OF`, and a line may break anywhere.
+- Straight after WWD or PWWD, in any spelling, on the same line, in brackets or not, if the number is 24.
+
+Such hours are never a laytime, set no kind of day, and conflict with nothing. The terms around them are read as if they weren't there. They're listed as unrecognised, unless they describe the days that the laytime itself is given in. If those days aren't 24 hours long, as in `LAYTIME 5 WWD OF 8 HRS`, the laytime is refused as `:unreadable`.
+
+**The rule goes by those places alone, so it can be wrong either way.** After `LOAD 8,000 MT`, each of these still gives a laytime of 24 hours: `PWWD, OF 24 HRS SHEX`, `PWWD SHEX/UU OF 24 HRS SHEX`, `PWWD OF 24 WORKING HOURS SHEX`, and `PWWD` with `24 HRS SHEX` on the next line. So does `DEM USD 500 PER DAY (24 HRS) SHINC`. But `LOAD 8,000 MT PWWD 24 HRS SHINC` gives none, even if a laytime was meant.
+
 ## Errors
 `read` fails with a `FieldError`, which has the `field`, the `problem` and the words that `stated` it, and prints like this:
 
@@ -99,4 +108,4 @@ For one sample record, proved.stet follows this through `read` to the fields: SH
 
 **Checked on every call:** each range and rule of your record, as the record is built.
 
-**Only tested:** reading the text, which clause a term belongs to, the lists of unrecognised and unasked words, which statement a conflict keeps and quotes, and filling records other than that sample. The tests include comparisons with models on generated recaps, and recaps of several megabytes.
+**Only tested:** reading the text, which clause a term belongs to, which hours are the length of a day, the lists of unrecognised and unasked words, which statement a conflict keeps and quotes, and filling records other than that sample. The tests include comparisons with models on generated recaps, and recaps of several megabytes.

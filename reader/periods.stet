@@ -9,7 +9,7 @@ pub fn names_rate(phrase: Phrase) -> Bool {
 
 // The first `size` phrases are a rate or its heading. If its period names a kind of day, returns
 // where each phrase starts that could be taken for laytime's: the kinds of day, and the figure in
-// "OF 24 RUNNING HOURS".
+// "PER 24 RUNNING HOURS" or "OF 24 WORKING HOURS".
 pub fn period_words(phrases: [Phrase], size: Int) -> List<Int> {
   var end = size
   while continuation_size(phrases, end) is some(more) {
@@ -34,18 +34,16 @@ fn continuation_size(phrases: [Phrase], at: Int) -> Int? {
   // None of these can start a clause, so they may be on a later line.
   if previous.role is :per and next.role is :time(_) { return 1 }
   if previous.role is :per and is_time_at(phrases, at) { return 2 }
-  if previous.role is :figure | :thousand | :currency(_) and is_pwwd(next) { return 1 }
-  follows_period = previous.role is :time(_) | :per_day or is_pwwd(previous)
+  if previous.role is :figure | :thousand | :currency(_) and next.is_pwwd() { return 1 }
+  follows_period = previous.role is :time(_) | :per_day or previous.is_pwwd()
   if follows_period and next.spelling == "OF" and is_time_at(phrases, at + 1) { return 3 }
 
   is_in_clause = next.clause == previous.clause or not (next.starts_clause or next.is_separator())
   is_about_rate = next.role is :filler | :slash | :per | :per_day | :per_hour
-    or is_pwwd(next)
+    or next.is_pwwd()
     or next.flags.any(flag => flag.term is :pro_rata | :despatch_basis | :both_ends)
   if is_in_clause and is_about_rate { 1 } else { none }
 }
-
-fn is_pwwd(phrase: Phrase) -> Bool { phrase.role is :flags_only and phrase.is_about(:kind_of_day) }
 
 fn is_time_at(phrases: [Phrase], at: Int) -> Bool {
   phrases.get(at)?.role is some(:figure) and phrases.get(at + 1)?.role is some(:time(_))

@@ -15,11 +15,15 @@ pub data Phrase {
   starts_clause: Bool,
   // Phrases have the same number if there's no break between them.
   clause: Int,
+  // How many breaks are inside it, as the dot of "CONSEC. HRS" is.
+  inner_breaks: Int = 0,
 }
 
 pub fn Phrase.is_separator(self) -> Bool { @role is :stop | :slash }
 
 pub fn Phrase.is_about(self, term: Term) -> Bool { @flags.any(flag => flag.term == term) }
+
+pub fn Phrase.is_pwwd(self) -> Bool { @role is :flags_only and @is_about(:kind_of_day) }
 
 // Returns the position of the first phrase from `at` on that isn't a filler, or else the end.
 pub fn skip_fillers(phrases: [Phrase], at: Int) -> Int {
@@ -51,7 +55,7 @@ pub fn phrases_of(recap: Str) -> List<Phrase> {
 
       // The comma in "SATURDAYS, SUNDAYS AND HOLIDAYS EXCEPTED" is only part of its spelling.
       if phrase.is_about(:day_counting) { false_breaks += last.breaks - first.breaks }
-      phrases.push(phrase)
+      phrases.push(Phrase { ..phrase, inner_breaks: last.breaks - first.breaks })
     }
 
     at += size

@@ -1,6 +1,7 @@
 // Finds what a recap states, and what in it isn't recognised.
 
 import ./amounts { Amount }
+import ./day_lengths { DayLength, laytime_value, lengths_of_laytime, take_day_lengths }
 import ./notices { terms_of_other_matters }
 import ./periods { names_rate, period_words }
 import ./phrases { Phrase, is_unknown_at, phrases_of, skip_fillers }
@@ -16,12 +17,15 @@ type Scanner {
   currency: Currency,
   // The clauses that name demurrage or despatch.
   rate_clauses: Set<Int>,
+  day_lengths: [DayLength],
   statements: List<Statement> = [],
   unrecognised: List<Span> = [],
   // An unrecognised word may be the subject of what follows it in its clause, as in "TT 12 HRS".
   follows_unknown: Bool = false,
   // The clauses that laytime has been read from.
   laytime_clauses: Set<Int> = Set(),
+  // Where each length starts that's of a laytime's own days.
+  laytime_lengths: Set<Int> = Set(),
   // Where each phrase starts that looks like a term, but is about something else.
   set_aside: Set<Int> = Set(),
 }
@@ -29,18 +33,20 @@ type Scanner {
 type Span { start: Int, end: Int, line: Int }
 
 pub fn scan(recap: Str, currency: Currency = :usd) -> Scan {
-  phrases = phrases_of(recap)
+  var phrases = phrases_of(recap)
+  day_lengths = take_day_lengths(edit phrases, recap)
   rate_clauses = Set.of(phrases.filter(names_rate).map(phrase => phrase.clause))
-  var scanner = Scanner { recap, currency, rate_clauses }
+  var scanner = Scanner { recap, currency, rate_clauses, day_lengths }
   scanner.read_all(phrases)
 
   // Laytime may come at the end of a clause, so only now is it known which terms aren't its own.
   set_aside = terms_of_other_matters(phrases, scanner.laytime_clauses)
   if not set_aside.is_empty() {
-    scanner = Scanner { recap, currency, rate_clauses, set_aside }
+    scanner = Scanner { recap, currency, rate_clauses, day_lengths, set_aside }
     scanner.read_all(phrases)
   }
 
+  scanner.report_day_lengths()
   Scan {
     statements: scanner.statements,
     unrecognised: scanner.unrecognised.map(span => scanner.quote(span)),
@@ -83,7 +89,7 @@ fn Scanner.rate_size(self, phrases: [Phrase], size: Int) -> Int? {
   if has_heading { money_size(phrases) } else { none }
 }
 
-// Reports the "24 RUNNING HOURS" of "DEM USD 500 PER DAY OF 24 RUNNING HOURS", which isn't laytime.
+// Reports the "24 RUNNING HOURS" of "DEM USD 500 PER 24 RUNNING HOURS", which isn't laytime.
 fn Scanner.read_period_length(edit self, phrases: [Phrase]) -> Int? {
   first = phrases[0]
   if @follows_unknown or first.role is not :figure or not @set_aside.has(first.start) {
@@ -106,7 +112,7 @@ fn Scanner.read_both_rates(edit self, phrases: [Phrase]) -> Int? {
   (demurrage, despatch) = try rate_pair(phrases[at..], @currency)
   if @is_unrelated(:demurrage, demurrage, phrases, at) { return none }
 
-  size = @state(:demurrage, demurrage, phrases[..at + demurrage.size])
+  size = @state(:demurrage, demurrage, phrases, at + demurrage.size)
   if despatch is some(rate) {
     @add(:despatch, rate.value, span_of(phrases[0], phrases[size - 1]))
   }
@@ -126,7 +132,7 @@ fn Scanner.read_heading_first(edit self, phrases: [Phrase]) -> Int? {
   }
 
   if @is_unrelated(term, amount, phrases, at) { return none }
-  @state(term, amount, phrases[..at + amount.size])
+  @state(term, amount, phrases, at + amount.size)
 }
 
 // Whether the amount at this position belongs to something other than the heading before it.
@@ -158,7 +164,7 @@ fn Scanner.read_heading_last(edit self, phrases: [Phrase]) -> Int? {
   is_shared = @amount_of(term, rest) is some(other)
     and not other.is_bare
     and @amount_before_heading(rest) is none
-  @state(term, amount, phrases[..if is_shared { amount.size } else { heading_at + 1 }])
+  @state(term, amount, phrases, if is_shared { amount.size } else { heading_at + 1 })
 }
 
 // Returns the heading's term, the amount and the heading's position.
@@ -189,7 +195,7 @@ fn Scanner.read_unheaded_laytime(edit self, phrases: [Phrase]) -> Int? {
   has_laytime_unit = not is_unknown_at(phrases, at)
     and phrases[1].flags.any(flag => flag is :running_days | :weather_working_days)
   if not has_laytime_flag and not has_laytime_unit { return none }
-  @state(:laytime, amount, phrases[..amount.size])
+  @state(:laytime, amount, phrases, amount.size)
 }
 
 fn Scanner.amount_of(self, term: Term, phrases: [Phrase]) -> Amount? {
@@ -209,15 +215,33 @@ fn is_plain(heading: Phrase, term: Term) -> Bool {
   heading_of(heading) == term and heading.flags.is_empty()
 }
 
-// States an amount, and any flags in the phrases that gave it. Returns how many those are.
-fn Scanner.state(edit self, term: Term, amount: Amount, phrases: [Phrase]) -> Int {
-  @add(term, amount.value, span_of(phrases[0], phrases[phrases.size - 1]))
-  if term is :laytime { @state_laytime_flags(phrases) } else { @state_rate_flags(phrases) }
-  phrases.size
+// States an amount, and any flags in the first `size` phrases, which gave it. Returns that size.
+fn Scanner.state(edit self, term: Term, amount: Amount, phrases: [Phrase], size: Int) -> Int {
+  if term is :laytime {
+    @state_laytime(amount, phrases, size)
+    @state_laytime_flags(phrases[..size])
+  } else {
+    @add(term, amount.value, span_of(phrases[0], phrases[size - 1]))
+    @state_rate_flags(phrases[..size])
+  }
+
+  size
+}
+
+// The length of its days is part of a laytime, and is quoted with it.
+fn Scanner.state_laytime(edit self, amount: Amount, phrases: [Phrase], size: Int) {
+  lengths = lengths_of_laytime(@day_lengths, phrases, size)
+  var span = span_of(phrases[0], phrases[size - 1])
+  for length in lengths {
+    @laytime_lengths.add(length.start())
+    span.end = max(span.end, length.end())
+  }
+
+  @add(:laytime, laytime_value(amount, phrases[..size], lengths), span)
 }
 
 fn Scanner.state_laytime_flags(edit self, phrases: [Phrase]) {
-  // Only the first unit counts, since "WWD OF 24 RUNNING HOURS" are still weather working days.
+  // Only the first unit counts, since "3 WWD 12 RUNNING HOURS" are still weather working days.
   first_unit = phrases.find_where(phrase => phrase.role is :time(_))
   for at, phrase in phrases {
     @laytime_clauses.add(phrase.clause)
@@ -270,6 +294,22 @@ fn unrecognised_size(phrases: [Phrase]) -> Int {
   next = phrases.get(at) else return 1
   is_answer = first.spelling == "NO" and next.line != first.line
   if is_answer or next.is_separator() { 1 } else { at + 1 }
+}
+
+// Reports the lengths of all days but the laytime's, each in its place among the other words.
+fn Scanner.report_day_lengths(edit self) {
+  if @laytime_lengths.size == @day_lengths.size { return }
+
+  var spans = replace(edit @unrecognised, [])
+  for length in @day_lengths {
+    if @laytime_lengths.has(length.start()) { continue }
+    for phrase in length.phrases {
+      if phrase.role is not :filler { spans.push(span_of(phrase, phrase)) }
+    }
+  }
+
+  spans.sort_by_int(span => span.start)
+  for span in spans { @report(span) }
 }
 
 // Pieces that touch are reported as one, as in "GENCON94".

@@ -23,6 +23,8 @@ fn main() -> u8 {
     ("AND ", 0, 0),
     ("SHINCWTS", 0, 0),
     ("DHD PER WWD OF 24 RH FD&D ", 5, 0),
+    ("LOAD PWWD OF 24 HRS\n", 3, 0),
+    ("3 DAYS OF 24 HRS SHINC ", 0, 0),
     ("HD PWWD ", 1, 0),
     ("PWWD ", 0, 0),
     ("NOR SHEX ", 2, 0),

@@ -192,6 +192,35 @@ test "laytimes in days of different lengths conflict" {
   expect conflicts_in("5 WWD OF 8 HRS, 5 WWD OF 8 HRS").is_empty()
 }
 
+test "a length is listed in its place, and pieces that touch are listed as one" {
+  expect unrecognised("DEM PER WD OF 8HRS USD 100 PER WD OF 9 HRS ZQZ") == "WD|8HRS|WD|9|HRS|ZQZ"
+}
+
+test "a line break in a length ends no clause, and a full stop before it does" {
+  expect settled("NOR 2 DAYS\nOF 24 HRS SHINC") == Settled {}
+  expect settled("LOAD 8,000 MT PWWD. 24 HRS SHINC").laytime == 24
+  expect settled(each("5 W.D. OF 24 HRS SHEX", "5 W.D. SHEX")) == Settled { flags: [:shex] }
+}
+
+test "the rule has the limits that the README gives" {
+  text = each(
+    "PWWD OF 24 WORKING HOURS SHEX",
+    "PWWD, OF 24 HRS SHEX",
+    "PWWD SHEX/UU OF 24 HRS SHEX",
+    "PWWD\n24 HRS SHEX",
+  )
+
+  expect settled("LOAD 8,000 MT {text}").laytime == 24
+  expect settled("DEM USD 500 PER DAY (24 HRS) SHINC").laytime == 24
+  expect settled("LOAD 8,000 MT PWWD 24 HRS SHINC").laytime is none
+}
+
+test "working hours in a demurrage rate's period are still no laytime" {
+  text = "DEM USD 100 PER DAY OF 24 WORKING HOURS SHINC"
+  expect settled(text) == Settled { demurrage: 10_000, flags: [:shinc] }
+  expect unrecognised(text) == "24|WORKING HOURS"
+}
+
 // None of these is a length of time, or makes one with a word for a day.
 const timeless: List<Str> = [
   "LAYTIME", "DEM", "DESP", "DHD", "FD", "DEM USD 100 PER", "LOAD 8,000 MT", "PER", "SHINC", "SHEX",

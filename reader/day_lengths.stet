@@ -1,0 +1,120 @@
+// Finds the hours that only say how long a day is, as in "PWWD OF 24 HRS".
+
+import ./amounts { Amount, faulty }
+import ./arithmetic { Figure }
+import ./figures { parse_figure }
+import ./phrases { Phrase }
+import ./terms { Value }
+import ./vocabulary { usual_spelling }
+
+// The figure and its unit, after the OF if there is one.
+pub data DayLength { phrases: List<Phrase> }
+
+pub fn DayLength.start(self) -> Int { @phrases[0].start }
+
+pub fn DayLength.end(self) -> Int { @phrases[@phrases.size - 1].end }
+
+// Takes each length out of the phrases, and leaves the rest as if it had never been written. The
+// line breaks inside a length, and before its OF, go with it.
+pub fn take_day_lengths(edit phrases: List<Phrase>, recap: Str) -> List<DayLength> {
+  var lengths = List<DayLength>(), kept = 0, at = 0, previous_end = 0, false_breaks = 0
+  var follows_day = false, follows_dot = false
+  while at < phrases.size {
+    decreases phrases.size - at
+
+    clause = phrases[at].clause
+    phrases[at].clause -= false_breaks
+    if follows_dot { phrases[at].starts_clause = true }
+
+    if follows_day and length_size(phrases[kept - 1], phrases[at..]) is some(size) {
+      last = phrases[at + size - 1]
+      gap = recap[previous_end..phrases[at].start]
+      false_breaks += gap.count("\n") + last.clause + last.inner_breaks - clause
+      follows_dot = follows_dot or gap.has('.')
+      previous_end = last.end
+      lengths.push(DayLength { phrases: copy phrases[at..at + size] })
+      at += size
+    } else {
+      follows_day = is_day(phrases[at]) or (follows_day and says_which_days_count(phrases[at]))
+      follows_dot = false
+      previous_end = phrases[at].end
+      phrases.swap(kept, at)
+      kept += 1
+      at += 1
+    }
+  }
+
+  phrases.truncate(kept)
+  lengths
+}
+
+// If these phrases start with a day's length, returns how many of them it takes. `previous` is a
+// word for a day, or a term after one.
+fn length_size(previous: Phrase, phrases: [Phrase]) -> Int? {
+  first = phrases[0]
+  if first.spelling == "OF" { return 1 + try hours_size(phrases[1..]) }
+
+  // The last dot of "W.W.D." ends no clause.
+  is_straight_after = not first.starts_clause or first.clause == previous.clause
+  if not is_straight_after or not previous.flags.has(:weather_working_days) { return none }
+  size = try hours_size(phrases)
+  if is_24(first) { size } else { none }
+}
+
+// If these phrases start with a number of plain or running hours, returns how many it takes.
+fn hours_size(phrases: [Phrase]) -> Int? {
+  if phrases.get(0)?.role is not some(:figure) { return none }
+
+  // "RUNNING HOURS" is two phrases if a line breaks it.
+  word = try phrases.get(1)
+  at = if word.role is :unknown and usual_spelling(word.spelling) == "RUNNING" { 2 } else { 1 }
+  unit = try phrases.get(at)
+  is_hours = unit.role is :time(:hours) and unit.flags.all(flag => flag is :running_days)
+  if is_hours { at + 1 } else { none }
+}
+
+// The first `size` phrases state a laytime. Returns the lengths of the days that it's given in.
+pub fn lengths_of_laytime(lengths: [DayLength], phrases: [Phrase], size: Int) -> [DayLength] {
+  if not phrases[..size].any(phrase => phrase.role is :time(:days)) { return lengths[..0] }
+
+  later = lengths[lengths.partition_point(length => length.start() < phrases[0].start)..]
+  clause = phrases[size - 1].clause
+  next =
+    phrases[size..].first_where(phrase => not describes_laytime(phrase, clause)) else return later
+  later[..later.partition_point(length => length.start() < next.start)]
+}
+
+// Whether this goes on describing a laytime that ended in that clause, as in "5 DAYS SHEX WWD".
+fn describes_laytime(phrase: Phrase, clause: Int) -> Bool {
+  if phrase.role is :time(:days) or phrase.is_about(:kind_of_day) {
+    // In a later clause, "PWWD" may be a loading rate's, and a plain or working day anyone's.
+    is_wwd = phrase.role is :time(:days) and phrase.flags == [:weather_working_days]
+    return is_wwd or phrase.clause == clause
+  }
+
+  phrase.role is :laytime | :filler
+    or phrase.is_separator()
+    or says_which_days_count(phrase)
+    or phrase.is_about(:reversibility)
+    or phrase.is_about(:both_ends)
+}
+
+// Refuses the laytime that these phrases state, unless its days are 24 hours long.
+pub fn laytime_value(amount: Amount, phrases: [Phrase], lengths: [DayLength]) -> Value {
+  other = lengths.first_where(length => not length.phrases.any(is_24)) else return amount.value
+  if amount.value is :faulty(_, _) { return amount.value }
+
+  written = phrases.filter(phrase => phrase.role is :figure | :time(_))
+  faulty(:unreadable, written + other.phrases).value
+}
+
+fn is_24(phrase: Phrase) -> Bool {
+  figure = parse_figure(phrase.spelling) catch _ { return false }
+  figure == Figure { whole: 24, billionths: 0 }
+}
+
+fn is_day(phrase: Phrase) -> Bool { phrase.role is :time(:days) | :per_day or phrase.is_pwwd() }
+
+fn says_which_days_count(phrase: Phrase) -> Bool {
+  phrase.is_about(:day_counting) or phrase.is_about(:excepted_time)
+}

@@ -271,8 +271,17 @@ test "whatever words are around it, the length of a day is never the laytime" (w
 }
 
 test "adding OF 24 HOURS after a day changes neither the record nor the conflicts" (words: Words) {
+  without = jumbled(words, none)
+
+  // These run together into one unknown word, so there's no word for a day to add anything after.
+  if ["P/D", "P.", "W.", "A DAY"].any(initial => without.contains("P/D/{initial}")) { return }
+
   text = jumbled(words, "24")
-  expect (text, outcome(text)) == (text, outcome(jumbled(words, none)))
+  expect (text, outcome(text)) == (text, outcome(without))
+}
+
+test "initials that a slash joins are one unknown word, and no word for a day" {
+  expect unrecognised("P/D/P.D.P.R.") == "P/D/P.D.P.R"
 }
 
 // This record asks for no amount, so it's filled from any recap.

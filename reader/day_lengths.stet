@@ -3,7 +3,7 @@
 import ./amounts { Amount, faulty }
 import ./arithmetic { Figure }
 import ./figures { parse_figure }
-import ./phrases { Phrase }
+import ./phrases { Phrase, phrases_of }
 import ./terms { Value }
 import ./vocabulary { usual_spelling }
 
@@ -14,9 +14,51 @@ pub fn DayLength.start(self) -> Int { @phrases[0].start }
 
 pub fn DayLength.end(self) -> Int { @phrases[@phrases.size - 1].end }
 
-// Takes each length out of the phrases, and leaves the rest as if it had never been written. The
-// line breaks inside a length, and before its OF, go with it.
-pub fn take_day_lengths(edit phrases: List<Phrase>, recap: Str) -> List<DayLength> {
+// Returns a recap's phrases as they'd be if no length had been written, and the lengths.
+pub fn phrases_and_lengths(recap: Str) -> (List<Phrase>, List<DayLength>) {
+  var phrases = phrases_of(recap), bullets = List<Bullet>()
+  var lengths = take_day_lengths(edit phrases, edit bullets, recap)
+
+  // A figure that loses its sign may start a longer phrase, as "1/2 DESP" does.
+  if not bullets.is_empty() {
+    blanked = without_bullets(recap, bullets)
+    phrases = phrases_of(blanked)
+    lengths = take_day_lengths(edit phrases, edit bullets, blanked)
+  }
+
+  (phrases, lengths)
+}
+
+// A dash that looks like a minus sign only because a length comes between it and a dot, as in
+// "P.D. OF 24 HOURS -72 HRS".
+type Bullet { start: Int, size: Int }
+
+// Every other byte keeps its position.
+fn without_bullets(recap: Str, bullets: [Bullet]) -> Text {
+  var blanked = ""
+  for bullet in bullets {
+    blanked.add(recap[blanked.size..bullet.start] + " ".repeat(bullet.size))
+  }
+
+  blanked + recap[blanked.size..]
+}
+
+// Has a phrase start a clause, where no figure has a sign. Returns the dash that it had.
+fn start_clause(edit phrase: Phrase) -> Bullet? {
+  phrase.starts_clause = true
+  if phrase.role is not :figure { return none }
+  dash = try ["-", "–"].first_where(sign => phrase.spelling.starts_with(sign))
+  phrase.spelling = phrase.spelling.trim_prefix(dash)
+  Bullet { start: phrase.start, size: dash.size }
+}
+
+// Takes each length out of the phrases. The line breaks inside a length, and before its OF, go with
+// it.
+fn take_day_lengths(
+  edit phrases: List<Phrase>,
+  edit bullets: List<Bullet>,
+  recap: Str,
+) -> List<DayLength> {
   var lengths = List<DayLength>(), kept = 0, at = 0, previous_end = 0, false_breaks = 0
   var follows_day = false, follows_dot = false
   while at < phrases.size {
@@ -24,7 +66,7 @@ pub fn take_day_lengths(edit phrases: List<Phrase>, recap: Str) -> List<DayLengt
 
     clause = phrases[at].clause
     phrases[at].clause -= false_breaks
-    if follows_dot { phrases[at].starts_clause = true }
+    if follows_dot and start_clause(edit phrases[at]) is some(bullet) { bullets.push(bullet) }
 
     if follows_day and length_size(phrases[kept - 1], phrases[at..]) is some(size) {
       last = phrases[at + size - 1]

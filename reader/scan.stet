@@ -1,10 +1,10 @@
 // Finds what a recap states, and what in it isn't recognised.
 
 import ./amounts { Amount }
-import ./day_lengths { DayLength, laytime_value, lengths_of_laytime, take_day_lengths }
+import ./day_lengths { DayLength, laytime_value, lengths_of_laytime, phrases_and_lengths }
 import ./notices { terms_of_other_matters }
 import ./periods { names_rate, period_words }
-import ./phrases { Phrase, is_unknown_at, phrases_of, skip_fillers }
+import ./phrases { Phrase, is_unknown_at, skip_fillers }
 import ./rates { is_percentage, money_size, rate_amount, rate_pair }
 import ./terms { Currency, Quote, Statement, Term, Value }
 import ./times { time_amount }
@@ -33,8 +33,7 @@ type Scanner {
 type Span { start: Int, end: Int, line: Int }
 
 pub fn scan(recap: Str, currency: Currency = :usd) -> Scan {
-  var phrases = phrases_of(recap)
-  day_lengths = take_day_lengths(edit phrases, recap)
+  (phrases, day_lengths) = phrases_and_lengths(recap)
   rate_clauses = Set.of(phrases.filter(names_rate).map(phrase => phrase.clause))
   var scanner = Scanner { recap, currency, rate_clauses, day_lengths }
   scanner.read_all(phrases)

@@ -224,7 +224,7 @@ test "working hours in a demurrage rate's period are still no laytime" {
 // None of these is a length of time, or makes one with a word for a day.
 const timeless: List<Str> = [
   "LAYTIME", "DEM", "DESP", "DHD", "FD", "DEM USD 100 PER", "LOAD 8,000 MT", "PER", "SHINC", "SHEX",
-  "UU", "BENDS", "OR PRO RATA", "REVERSIBLE", "NOR", "NOT", "NO", "ZQZ", "OF", "AND",
+  "UU", "BENDS", "OR PRO RATA", "REVERSIBLE", "NOR", "NOT", "NO", "ZQZ", "OF", "AND", "1/2 DESP",
 ]
 
 const times: List<Str> = [
@@ -239,7 +239,7 @@ const times: List<Str> = [
   "OF 24 WORKING HOURS",
 ]
 
-const gaps: List<Str> = [" ", " ", " ", " ", " ", "\n", ", ", ". ", "/", " / ", " ("]
+const gaps: List<Str> = [" ", " ", " ", " ", " ", "\n", ", ", ". ", "/", " / ", " (", " -", " –"]
 const links: List<Str> = [" OF ", " of ", "\nOF ", " OF\n"]
 
 // A day comes with choices of how to write its length.
@@ -278,6 +278,35 @@ test "adding OF 24 HOURS after a day changes neither the record nor the conflict
 
   text = jumbled(words, "24")
   expect (text, outcome(text)) == (text, outcome(without))
+}
+
+test "a dash after the last dot of a day is a bullet, with its length or without" {
+  length = each("", " OF 24 HOURS", " OF 24 HOURS OF 24 RH")
+  dash = each("-", "–")
+  expect settled("DEM USD 500 P.D.{length} {dash}72 HRS SHINC")
+    == Settled { laytime: 72, demurrage: 50_000, flags: [:shinc] }
+  expect settled("DEM USD 500 P.D.{length} {dash}1/2 DESP").despatch == 25_000
+  expect settled("LOAD PER W.W.D.{length} {dash}24 HRS {dash}72 HRS SHINC").laytime == 72
+
+  // With no dot, it's a minus sign.
+  expect read<Desk>("DEM USD 500 PD{length} {dash}72 HRS SHINC") fails FieldError {
+    field: "laytime",
+    problem: :unreadable,
+    ..,
+  }
+}
+
+// Drawn recaps seldom have a given day, gap and word in a row, so this tries every one.
+test "whatever comes straight after a day, adding OF 24 HOURS changes nothing" {
+  day = (weather_days + other_days)[each(0..weather_days.size + other_days.size)]
+  for gap in Set.of(gaps) {
+    for after in timeless + times + ["50% DESP", ".5 DAYS", "24 HRS -72 HRS"] {
+      for before in ["DEM USD 500", "LAYTIME 5"] {
+        text = "{before} {day} OF 24 HOURS{gap}{after} SHINC"
+        expect (text, outcome(text)) == (text, outcome("{before} {day}{gap}{after} SHINC"))
+      }
+    }
+  }
 }
 
 test "initials that a slash joins are one unknown word, and no word for a day" {

@@ -31,8 +31,10 @@ pub fn rate_amount(phrases: [Phrase], currency: Currency) -> Amount? {
 pub fn rate_pair(phrases: [Phrase], currency: Currency) -> (Amount, Amount?)? {
   first = try written_rate(phrases)
   if first.figure.cut('/') is (before, some(after)) {
+    // The K of "12/6K" is for both figures, but "12,000/6K" already has its first in thousands.
+    is_thousands = first.is_thousands and before.cut('.').0.size <= 3
     return (
-      Rate { ..first, figure: before }.amount(phrases, currency),
+      Rate { ..first, figure: before, is_thousands }.amount(phrases, currency),
       Rate { ..first, figure: after }.amount(phrases, currency),
     )
   }

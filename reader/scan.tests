@@ -150,6 +150,19 @@ test "each rate goes to its own heading" {
   expect unrecognised_in(recap) == ""
 }
 
+test "a K after a pair is for its first figure too, unless that's a thousand or more" {
+  recap = "DEM/DESP USD {each("12/4.8K", "12.000/4.8K", "12,000/4.8K", "12000/4.8K")}"
+  expect values_of(:demurrage, recap) == [:cents_per_day(1_200_000)]
+  expect values_of(:despatch, recap) == [:cents_per_day(480_000)]
+}
+
+test "a row of dots before a figure is no decimal point" {
+  dots = each("..", "......", " ...")
+  expect values_of(:demurrage, "DEMURRAGE{dots}15000") == [:cents_per_day(1_500_000)]
+  expect values_of(:laytime, "LAYTIME{dots}5 DAYS") == [:minutes(5 * 1440)]
+  expect values_of(:laytime, "LAYTIME{dots} .5 DAYS") == [:minutes(720)]
+}
+
 test "freight and commission aren't taken for demurrage" {
   recap = each(
     "FRT USD 25 DEM USD 12,000",

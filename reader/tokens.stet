@@ -58,9 +58,9 @@ pub fn tokenize(recap: Str) -> List<Token> {
 // Returns the kind of token that starts here, or none for a blank, and its size in characters.
 fn token_at(chars: [Char], at: Int, starts_clause: Bool) -> (Kind?, Int) {
   // The sign of " -5" and the point of " .5" belong to the figure. A dash that starts a clause is
-  // only a bullet.
+  // only a bullet, and the last dot of "DEM....500" only ends a row of them.
   is_sign = chars[at] is '-' | '–' and not starts_clause and chars.get(at - 1) == ' '
-  is_point = chars[at] == '.' and not has_class(chars, at - 1, :letter)
+  is_point = chars[at] == '.' and not has_class(chars, at - 1, :letter) and chars.get(at - 1) != '.'
   if (is_sign or is_point) and has_class(chars, at + 1, :digit) {
     return (:figure, 1 + figure_size(chars[at + 1..]))
   }

@@ -239,7 +239,10 @@ const times: List<Str> = [
   "OF 24 WORKING HOURS",
 ]
 
-const gaps: List<Str> = [" ", " ", " ", " ", " ", "\n", ", ", ". ", "/", " / ", " (", " -", " –"]
+const gaps: List<Str> = [
+  " ", " ", " ", " ", " ", "\n", ", ", ". ", "/", " / ", " (", " -", " –", "..",
+]
+
 const links: List<Str> = [" OF ", " of ", "\nOF ", " OF\n"]
 
 // A day comes with choices of how to write its length.

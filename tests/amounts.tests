@@ -1,0 +1,71 @@
+// Rule 2: a number in the record is exactly what the recap says. These tests draw a number, write
+// it in each way that brokers do, and expect it back.
+
+import recap { FieldError, Terms, read }
+
+data Exact { minutes: Int?, demurrage: Int?, despatch: Int? }
+
+Exact is Terms {
+  may build
+  minutes as :laytime(:minutes)
+  demurrage as :demurrage(:cents_per_day)
+  despatch as :despatch(:cents_per_day)
+}
+
+type Hundredths = Int where 0 <= it <= 100_000_000_000
+
+// What may come between a heading and its amount.
+const leaders: List<Str> = [" ", ": ", ":", ". ", ".", "......", " ... ", " - ", "-", " = ", " AT "]
+
+fn spellings(hundredths: Int) -> List<Text> {
+  whole = hundredths / 100
+  places = (hundredths % 100).zero_pad(2)
+  var written = List<Text>()
+  for separator in ["", ",", "'", "’"] {
+    grouped = whole.with_commas().replace(",", separator)
+    written.extend(["{grouped}.{places}", "{grouped}.{places}00"])
+    if places == "00" { written.push(grouped) }
+  }
+
+  written
+}
+
+test "a rate is read back to the cent" (hundredths: Hundredths) {
+  (unit, factor) = each(("", 1), ("K PDPR", 1000), ("/HR", 24), (" THOUSAND HOURLY", 24_000))
+  for figure in spellings(hundredths) {
+    for leader in leaders {
+      text = "DEM{leader}{figure}{unit}\nDESP{leader}${figure}{unit}"
+      cents = hundredths * factor
+      expect (text, read<Exact>(text).terms)
+        == (text, Exact { minutes: none, demurrage: cents, despatch: cents })
+    }
+  }
+}
+
+test "a laytime is read back to the minute, or refused" (hundredths: Hundredths) {
+  (unit, factor) = each((" MINS", 1), ("HRS", 60), (" WWD", 1440))
+  for figure in spellings(hundredths) {
+    for leader in leaders {
+      text = "LAYTIME{leader}{figure}{unit}"
+      if hundredths * factor % 100 == 0 {
+        expect (text, read<Exact>(text).terms.minutes) == (text, some(hundredths * factor / 100))
+      } else {
+        expect read<Exact>(text) fails FieldError { field: "minutes", problem: :not_whole, .. }
+      }
+    }
+  }
+}
+
+test "each rate of a pair is read back" (first: u16, second: u16) {
+  (demurrage, despatch) = (Int(first) + 1, Int(second) + 1)
+  text = each(
+    "DEM/DESP USD {demurrage}K/{despatch}K",
+    "DEM/DESP USD {demurrage}000/{despatch}K",
+    "DEM/DESP USD {demurrage}000 / {despatch}K",
+    "DEM/DESP USD {demurrage}K / {(despatch * 1000).with_commas()}",
+    "DEM/DESP USD {(demurrage * 1000).with_commas()}/{despatch}000",
+  )
+
+  expect read<Exact>(text).terms
+    == Exact { minutes: none, demurrage: demurrage * 100_000, despatch: despatch * 100_000 }
+}

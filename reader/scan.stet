@@ -6,7 +6,7 @@ import ./notices { terms_of_other_matters }
 import ./periods { names_rate, period_words }
 import ./phrases { Phrase, is_unknown_at, skip_fillers }
 import ./rates { is_percentage, money_size, rate_amount, rate_pair }
-import ./terms { Currency, Quote, Statement, Term, Value }
+import ./terms { Currency, Flag, Quote, Statement, Term, Value }
 import ./times { time_amount }
 
 // Both lists are in the recap's order.
@@ -111,12 +111,26 @@ fn Scanner.read_both_rates(edit self, phrases: [Phrase]) -> Int? {
   (demurrage, despatch) = try rate_pair(phrases[at..], @currency)
   if @is_unrelated(:demurrage, demurrage, phrases, at) { return none }
 
-  size = @state(:demurrage, demurrage, phrases, at + demurrage.size)
+  size = at + demurrage.size
+  if despatch is none and not gives_despatch(phrases[size..]) {
+    @report(span_of(phrases[second], phrases[second]))
+  }
+
+  _ = @state(:demurrage, demurrage, phrases, size)
   if despatch is some(rate) {
     @add(:despatch, rate.value, span_of(phrases[0], phrases[size - 1]))
   }
 
   size
+}
+
+// Whether these phrases start with terms that give despatch, as "PRO RATA / HD" does.
+fn gives_despatch(phrases: [Phrase]) -> Bool {
+  last = phrases.first_where(phrase => {
+    phrase.is_about(:despatch) or phrase.role is not :flags_only | :filler | :slash | :stop
+  })
+
+  last is some(phrase) and phrase.is_about(:despatch)
 }
 
 // Reads "LAYTIME 72 HRS" or "DEM USD 10,000".
@@ -126,12 +140,28 @@ fn Scanner.read_heading_first(edit self, phrases: [Phrase]) -> Int? {
   at = skip_fillers(phrases, 1)
   amount = @amount_of(term, phrases[at..]) else {
     // A heading may just introduce flags, as in "LAYTIME REVERSIBLE" or "DEM AND DESP HALF".
-    is_introduction = phrases.get(at) is some(next) and not next.flags.is_empty()
-    return if is_introduction and heading.flags.is_empty() { 1 } else { none }
+    next = try phrases.get(at)
+    if next.flags.is_empty() or not heading.flags.is_empty() { return none }
+    if @set_aside.has(next.start) or not next.flags.any(flag => introduces(term, flag)) {
+      @report(span_of(heading, heading))
+    }
+
+    return 1
   }
 
   if @is_unrelated(term, amount, phrases, at) { return none }
   @state(term, amount, phrases, at + amount.size)
+}
+
+// Whether this heading is the one for a flag that's read with no amount.
+fn introduces(heading: Term, flag: Flag) -> Bool {
+  match flag.term {
+    :day_counting | :excepted_time | :reversibility => heading is :laytime
+    :kind_of_day => heading is :laytime and flag is :weather_working_days
+    :despatch | :despatch_basis | :pro_rata => heading is not :laytime
+    :both_ends => true
+    :laytime | :demurrage => false
+  }
 }
 
 // Whether the amount at this position belongs to something other than the heading before it.
@@ -250,14 +280,23 @@ fn Scanner.state_laytime_flags(edit self, phrases: [Phrase]) {
 
 // A rate per running day is just per day. The record has no place for a rate's other kinds of day.
 fn Scanner.state_rate_flags(edit self, phrases: [Phrase]) {
+  figure = phrases.last_where(phrase => phrase.role is :figure)
   for at, phrase in phrases {
     is_after_per = phrases.get(at - 1)?.role is some(:per | :slash)
-    if not phrase.is_about(:kind_of_day) {
+    if figure is some(last) and phrase.clause > last.clause and @is_assumed(phrase) {
+      // It may be the start of something else, as in "DAILY HIRE" on the next line.
+      @report(span_of(phrase, phrase))
+    } else if not phrase.is_about(:kind_of_day) {
       @state_flags(phrase)
     } else if not (is_after_per and phrase.flags == [:running_days]) {
       @report(span_of(phrase, phrase))
     }
   }
+}
+
+// Whether this only says of a rate what would be assumed without it.
+fn Scanner.is_assumed(self, phrase: Phrase) -> Bool {
+  phrase.role == :currency(@currency) or (phrase.role is :per_day and phrase.flags.is_empty())
 }
 
 fn Scanner.read_flags(edit self, phrases: [Phrase]) -> Int? {

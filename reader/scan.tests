@@ -240,3 +240,193 @@ test "a rate's period may come before its figure" {
   expect values_of(:demurrage, "DEM PDPR USD 500 PER HOUR") is [:faulty(:wrong_unit, _)]
   expect values_of(:demurrage, "DEM PDPR\n12. COMMISSION").is_empty()
 }
+
+test "a word that may start another clause, and changes nothing, is listed" {
+  (after, listed) = each(
+    ("\nDAILY", "DAILY"),
+    ("\nDAILY HIRE USD 9,000", "DAILY|HIRE|USD|9,000"),
+    (". A DAY LATER", "A DAY|LATER"),
+    ("\nUSD ACCOUNT", "USD|ACCOUNT"),
+    (" DAILY", ""),
+    (" U.S.D. DAILY", ""),
+    ("\nPER DAY", ""),
+    ("\nPDPR", ""),
+  )
+
+  expect values_of(:demurrage, "DEM USD 15,000{after}") == [:cents_per_day(1_500_000)]
+  expect unrecognised_in("DEM USD 15,000{after}") == listed
+}
+
+test "a heading is listed unless an amount or a term of its own is read for it" {
+  (recap, listed) = each(
+    ("DEM/DESP USD 12,000", "DESP"),
+    ("DEM/DESP USD 12,000 PER WD", "DESP|WD"),
+    ("DEM/DESP USD 12,000 PRO RATA, FD", ""),
+    ("DEM\nSHINC", "DEM"),
+    ("LAYTIME WORKING DAYS", "LAYTIME|WORKING DAYS"),
+    ("NOR LAYTIME SHINC", "NOR|LAYTIME|SHINC"),
+    ("LAYTIME:\nSHINC, DEM PDPR, DESP WTS", ""),
+  )
+
+  expect unrecognised_in(recap) == listed
+}
+
+// What a word is for. This is from README.md, and not from the vocabulary.
+type Use =
+  | heading(Term)
+  | flag(Term)
+  | figure
+  // It says what's assumed of a rate anyway.
+  | assumed
+  // A part of an amount, which would be another amount with this word in its place.
+  | unit(Str)
+  | other
+
+const uses: List<(Str, Use)> = [
+  ("LAYTIME", :heading(:laytime)),
+  ("DEM", :heading(:demurrage)),
+  ("DESP", :heading(:despatch)),
+  ("DHD", :flag(:despatch)),
+  ("HD", :flag(:despatch)),
+  ("FD", :flag(:despatch)),
+  ("SHINC", :flag(:day_counting)),
+  ("UU", :flag(:excepted_time)),
+  ("PWWD", :flag(:kind_of_day)),
+  ("WWD", :flag(:kind_of_day)),
+  ("WD", :flag(:kind_of_day)),
+  ("WTS", :flag(:despatch_basis)),
+  ("REVERSIBLE", :flag(:reversibility)),
+  ("PDPR", :flag(:pro_rata)),
+  ("BENDS", :flag(:both_ends)),
+  ("5", :figure),
+  ("USD", :assumed),
+  ("DAILY", :assumed),
+  ("PER", :unit("PER WEEK")),
+  ("DAYS", :unit("HRS")),
+  ("RH", :unit("DAYS")),
+  ("HRS", :unit("DAYS")),
+  ("MINS", :unit("HRS")),
+  ("HOURLY", :unit("DAILY")),
+  ("K", :unit("MT")),
+  ("EUR", :unit("USD")),
+  ("MT", :unit("ZQZ")),
+  ("NOT", :other),
+  ("NOR", :other),
+  ("FD&D", :other),
+  ("ZQZ", :other),
+]
+
+// Words drawn one at a time would seldom make an amount.
+const runs: List<Str> = [
+  "DEM USD 5", "DEM 5", "DEM DESP USD 5", "DESP USD 5 PER", "USD 5", "LAYTIME 5 DAYS", "5 HRS", "5",
+]
+
+const gaps: List<Str> = [" ", " ", " ", " ", " ", " ", "\n", "\n", ". ", ", ", " / ", " AND "]
+
+type Written { word: Str, use: Use, gap: Str }
+type Draws = List<(u8, u8)> where it.size <= 8
+
+fn written(words: Str, last_gap: Str) -> List<Written> {
+  var all = words.words().map(word => {
+    Written { word, use: uses.first_where(((known, _)) => known == word)?.1 else :other, gap: " " }
+  })
+
+  all[all.size - 1].gap = last_gap
+  all
+}
+
+fn recap_with(words: [Written], at: Int, replacement: Str) -> Text {
+  var recap = ""
+  for index, each in words {
+    recap.add("{if index == at { replacement } else { each.word }}{each.gap}")
+  }
+
+  recap
+}
+
+// Whether this word is listed, or else plays a part in a statement.
+fn is_accounted_for(words: [Written], at: Int) -> Bool {
+  // Only this word is in lower case, or has a 7, so it can be found in the quotes.
+  mark = if words[at].use is :figure { "7" } else { words[at].word.lower_ascii() }
+  found = scan(recap_with(words, at, mark))
+  if found.unrecognised.any(quote => quote.text.contains(mark)) { return true }
+
+  quoting = found.statements.filter(stated => stated.quote.text.contains(mark))
+  is_quoted = not quoting.is_empty()
+  match words[at].use {
+    :heading(term) => quoting.any(stated => stated.term == term)
+      or (is_quoted and is_changed_by(words, at, ""))
+      or introduces_term(words, at, term)
+    // A kind of day may just be a unit that spoils a rate, as in "DEM USD 5 WD".
+    :flag(term) => quoting.any(stated => stated.term == term or stated.value is :faulty(_, _))
+    :figure => is_quoted and is_changed_by(words, at, "6")
+    :assumed => is_quoted and (shares_clause_with_figure(words, at) or is_changed_by(words, at, ""))
+    :unit(rival) => is_quoted and is_changed_by(words, at, rival)
+    :other => is_quoted and is_changed_by(words, at, "")
+  }
+}
+
+fn is_changed_by(words: [Written], at: Int, replacement: Str) -> Bool {
+  values_in(recap_with(words, at, replacement)) != values_in(recap_with(words, at, words[at].word))
+}
+
+fn values_in(recap: Str) -> List<(Term, Value)> {
+  scan(recap).statements.map(stated => (stated.term, stated.value))
+}
+
+// Whether one of the heading's own terms comes next, and is read. In "DEM/DESP USD 5 PDPR / HD",
+// the rate of demurrage comes between.
+fn introduces_term(words: [Written], at: Int, heading: Term) -> Bool {
+  is_paired = heading is :despatch and words.get(at - 1)?.word == "DEM"
+  for next in at + 1..if is_paired { words.size } else { min(at + 2, words.size) } {
+    mark = words[next].word.lower_ascii()
+    statements = scan(recap_with(words, next, mark)).statements
+    if statements.any(stated => stated.quote.text.contains(mark) and is_own(heading, stated)) {
+      return true
+    }
+  }
+
+  false
+}
+
+fn is_own(heading: Term, stated: Statement) -> Bool {
+  if stated.value is not :flag(_) { return false }
+  if heading is :laytime {
+    stated.term is :day_counting | :kind_of_day | :excepted_time | :reversibility | :both_ends
+  } else {
+    stated.term is :despatch | :despatch_basis | :pro_rata | :both_ends
+  }
+}
+
+fn shares_clause_with_figure(words: [Written], at: Int) -> Bool {
+  figure = words[..at].find_last_where(each => each.use is :figure) else return true
+  words[figure..at].all(each => each.gap is " " | " AND ")
+    or words[at + 1..].first_items(3).any(each => each.use is :figure)
+}
+
+fn lost_words(words: [Written]) -> List<Text> {
+  var lost = List<Text>()
+  for at, each in words {
+    if not is_accounted_for(words, at) { lost.push(recap_with(words, at, "<{each.word}>")) }
+  }
+
+  lost
+}
+
+test "a known word is either used or listed, however the words are jumbled" (draws: Draws) {
+  choices = runs + uses.map(((word, _)) => word)
+  words = draws.flat_map(((choice, gap)) => {
+    written(choices[Int(choice) % choices.size], gaps[Int(gap) % gaps.size])
+  })
+
+  expect lost_words(words) == []
+}
+
+test "every word is used or listed, straight after each amount and each other word" {
+  gap = each(" ", "\n", ". ")
+  for before in runs + uses.map(((word, _)) => word) {
+    for (word, _) in uses {
+      expect lost_words(written(before, gap) + written(word, "")) == []
+    }
+  }
+}

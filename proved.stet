@@ -1,12 +1,22 @@
 // The package's promises, proved for every recap through to the fields of one sample record.
 
-import ./reader/agreement { kept }
+import ./reader/agreement { is_disputed, quotes_the_dispute }
+import ./reader/answers { amount_stated }
 import ./reader/scan { scan }
-import ./recap { FieldError, Terms, read }
+import ./reader/terms { Term }
+import ./recap { FieldError, Reading, Terms, read }
 
 type Laytime = Int where 12 <= it <= 240
+type Demurrage = Int where 100 <= it <= 10_000_000
+type Despatch = Int where 0 <= it <= 4_000_000
 
-data Sample { laytime: Laytime, demurrage: Int, despatch: Int, is_shinc: Bool, is_shex: Bool }
+data Sample {
+  laytime: Laytime,
+  demurrage: Demurrage,
+  despatch: Despatch,
+  is_shinc: Bool,
+  is_shex: Bool,
+}
 
 Sample is Terms {
   may build
@@ -17,23 +27,56 @@ Sample is Terms {
   is_shex as :flag(:shex)
 }
 
-pub fn read_sample(recap: Str) -> Sample {
+pub fn read_sample(recap: Str) -> Reading<Sample> {
   spec statements = scan(recap).statements
   spec has_half_despatch = statements.any(stated => {
     stated.term == :despatch and stated.value == :flag(:half_despatch)
   })
 
-  claim if succeeds { not (result.is_shinc and result.is_shex) }
-  claim if succeeds and has_half_despatch { result.despatch == result.demurrage / 2 }
+  spec laytime_fits = amount_stated(statements, :laytime) is some(minutes)
+    and minutes % 60 == 0
+    and 12 * 60 <= minutes <= 240 * 60
+  spec demurrage_fits =
+    amount_stated(statements, :demurrage) is some(cents) and 100 <= cents <= 10_000_000
+  spec despatch_fits = amount_stated(statements, :despatch) is some(cents) and cents <= 4_000_000
 
-  // Laytime is never clamped or rounded into its range.
-  claim if kept(statements, :laytime)?.value is some(:minutes(minutes)) {
-    if minutes % 60 == 0 and 12 * 60 <= minutes <= 240 * 60 {
-      if succeeds { result.laytime * 60 == minutes }
-    } else {
-      fails FieldError { field: "laytime", .. }
+  claim if succeeds { not (result.terms.is_shinc and result.terms.is_shex) }
+  claim if succeeds and has_half_despatch { result.terms.despatch == result.terms.demurrage / 2 }
+
+  // No amount is clamped or rounded into its range, and none that's inside it is refused. The error
+  // names the first field that can't be filled.
+  claim succeeds == (laytime_fits and demurrage_fits and despatch_fits)
+  claim if succeeds {
+    amount_stated(statements, :laytime) == some(result.terms.laytime * 60)
+  }
+
+  claim if succeeds {
+    amount_stated(statements, :demurrage) == some(result.terms.demurrage)
+  }
+
+  claim if succeeds {
+    amount_stated(statements, :despatch) == some(result.terms.despatch)
+  }
+
+  claim if not laytime_fits { fails FieldError { field: "laytime", .. } }
+  claim if laytime_fits and not demurrage_fits { fails FieldError { field: "demurrage", .. } }
+  claim if laytime_fits and demurrage_fits and not despatch_fits {
+    fails FieldError { field: "despatch", .. }
+  }
+
+  // A term is listed if two of its statements have different values, and not otherwise.
+  claim if succeeds {
+    every term: Term {
+      result.conflicts.any(conflict => conflict.term == term) == is_disputed(statements, term)
     }
   }
 
-  read<Sample>(recap).terms
+  claim if succeeds {
+    result.conflicts.all(conflict => quotes_the_dispute(conflict, statements))
+  }
+
+  // The sample has no abbreviations of its own, so it's told of all that the scan listed.
+  claim if succeeds { result.unrecognised == scan(recap).unrecognised }
+
+  read<Sample>(recap)
 }

@@ -12,6 +12,11 @@ pub data Conflict { term: Term, kept: Quote, others: List<Quote> }
 pub fn kept(statements: [Statement], term: Term) -> Statement? {
   claim (result is none) == not statements.any(stated => stated.term == term)
   claim if result is some(chosen) { chosen.term == term and statements.has(chosen) }
+  claim if statements.any(stated => stated.term == term and stated.value == :flag(:half_despatch)) {
+    result?.value == :flag(:half_despatch)
+  } else {
+    result == statements.first_where(stated => stated.term == term)
+  }
 
   statements.first_where(stated => stated.term == term and stated.value == :flag(:half_despatch))
     else statements.first_where(stated => stated.term == term)
@@ -22,6 +27,10 @@ pub fn kept(statements: [Statement], term: Term) -> Statement? {
 pub fn worth(value: Value, demurrage: Value?) -> Value {
   // Nothing else is changed, so two values that differ can't come to look alike.
   claim value is :flag(:half_despatch | :free_despatch) or result == value
+  claim if value is :flag(:free_despatch) { result == :cents_per_day(0) }
+  claim if value is :flag(:half_despatch) and demurrage is some(:cents_per_day(cents)) {
+    result is :cents_per_day(half) and 2 * half <= cents <= 2 * half + 1
+  }
 
   match (value, demurrage) {
     (:flag(:half_despatch), some(:cents_per_day(cents))) => :cents_per_day(half_rate(cents))
@@ -38,11 +47,13 @@ pub fn conflicts(statements: [Statement]) -> List<Conflict> {
     result.any(conflict => conflict.term == term) == is_disputed(statements, term)
   }
 
+  claim every conflict in result { quotes_the_dispute(conflict, statements) }
+
   Term.all.filter_map(term => conflict_over(statements, term))
 }
 
-spec fn is_disputed(statements: [Statement], term: Term) -> Bool {
-  demurrage = demurrage_in(statements)
+pub spec fn is_disputed(statements: [Statement], term: Term) -> Bool {
+  demurrage = kept(statements, :demurrage)?.value
   any one in statements {
     any other in statements {
       one.term == term
@@ -52,9 +63,23 @@ spec fn is_disputed(statements: [Statement], term: Term) -> Bool {
   }
 }
 
+// Whether a conflict quotes the statement that counts, and all those that differ from it.
+pub spec fn quotes_the_dispute(conflict: Conflict, statements: [Statement]) -> Bool {
+  chosen = kept(statements, conflict.term) else return false
+  demurrage = kept(statements, :demurrage)?.value
+  differing = statements.filter(stated => {
+    stated.term == conflict.term
+      and worth(stated.value, demurrage) != worth(chosen.value, demurrage)
+  })
+
+  conflict.kept == chosen.quote and conflict.others == differing.map(stated => stated.quote)
+}
+
 fn conflict_over(statements: [Statement], term: Term) -> Conflict? {
   claim (result is not none) == is_disputed(statements, term)
-  claim if result is some(conflict) { conflict.term == term }
+  claim if result is some(conflict) {
+    conflict.term == term and quotes_the_dispute(conflict, statements)
+  }
 
   chosen = try kept(statements, term)
   demurrage = demurrage_in(statements)

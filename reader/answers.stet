@@ -64,7 +64,29 @@ pub fn answer(found: Scan, ask: Ask) -> Answer fails Problem {
   }
 }
 
+// The minutes or cents per day that a recap gives a term, if it gives any that can be read.
+pub spec fn amount_stated(statements: [Statement], term: Term) -> Int? {
+  match (try kept(statements, term)).value {
+    :minutes(count) | :cents_per_day(count) => count
+    :flag(:free_despatch) => 0
+    :flag(:half_despatch) => {
+      :cents_per_day(cents) = (try kept(statements, :demurrage)).value else return none
+      cents / 2
+    }
+    else => none
+  }
+}
+
 fn number_for(statements: [Statement], term: Term, unit: Factor) -> Answer fails Problem {
+  claim match amount_stated(statements, term) {
+    some(count) => if count % unit == 0 {
+      succeeds and result is :number(units) and units * unit == count
+    } else {
+      fails :not_whole
+    }
+    none => fails or result is :unstated
+  }
+
   stated = kept(statements, term) else return :unstated
   match worth(stated.value, demurrage_in(statements)) {
     :minutes(count) | :cents_per_day(count) => :number(in_unit(count, unit) else fail :not_whole)

@@ -1,0 +1,27 @@
+// The claims are about what the scan finds, so these show that real recaps reach each of their
+// cases.
+
+test "the sample is filled from a recap, with its conflicts and unrecognised words" {
+  reading = read_sample("240 HRS SHINC WIBON, DEM USD 80,000.01 DHD, SHEX")
+  expect reading.terms == Sample {
+    laytime: 240,
+    demurrage: 8_000_001,
+    despatch: 4_000_000,
+    is_shinc: true,
+    is_shex: false,
+  }
+
+  expect reading.conflicts.map(conflict => conflict.term) == [:day_counting]
+  expect reading.unrecognised.map(quote => quote.text) == ["WIBON"]
+}
+
+test "each of the sample's ranges refuses an amount, and names its field" {
+  (recap, name) = each(
+    ("241 HRS SHINC, DEM USD 100 DHD", "laytime"),
+    ("72 HRS SHINC, DEM USD 0.99 DHD", "demurrage"),
+    ("72 HRS SHINC, DEM USD 100,000.01 FD", "demurrage"),
+    ("72 HRS SHINC, DEM USD 80,000.02 DHD", "despatch"),
+  )
+
+  expect read_sample(recap) fails FieldError { field: name, problem: :out_of_range(_), .. }
+}

@@ -2,7 +2,7 @@
 
 part proofs/figures
 
-import ./arithmetic { Count, Fault, Figure, billion }
+import ./arithmetic { Count, Factor, Fault, Figure, billion, scale }
 
 const digits = ascii_set("0123456789")
 const max_places = 9
@@ -11,6 +11,11 @@ const max_places = 9
 // point moved left by as many places as follow it.
 pub spec fn is_worth(written: [u8], factor: Int, count: Int) -> Bool {
   count * Int(10).power(places_in(written)) == value_of_digits(digits_in(written), 10) * factor
+}
+
+// The same product, rounded down.
+pub spec fn whole_worth(written: [u8], factor: Int) -> Int {
+  value_of_digits(digits_in(written), 10) * factor / Int(10).power(places_in(written))
 }
 
 pub spec fn digits_in(written: [u8]) -> [u8] { written.filter(byte => '0' <= byte <= '9') }
@@ -25,6 +30,10 @@ pub spec fn is_figure(written: [u8]) -> Bool {
     and has_only_digits(groups.join(""))
     and has_only_digits(fraction else [])
     and are_thousands(groups)
+}
+
+pub spec fn is_short_figure(written: [u8]) -> Bool {
+  is_figure(written) and digits_in(written).size <= 18 and places_in(written) <= 9
 }
 
 spec fn has_only_digits(text: [u8]) -> Bool {
@@ -44,9 +53,7 @@ pub fn parse_figure(written: Str) -> Figure fails Fault {
   }
 
   claim (fails :unreadable) == not is_figure(written)
-  claim if is_figure(written) and places_in(written) <= 9 and digits_in(written).size <= 18 {
-    succeeds
-  }
+  claim if is_short_figure(written) { succeeds }
 
   (grouped, after_point) = written.cut('.')
   whole = ungrouped(grouped) else fail :unreadable
@@ -69,6 +76,21 @@ pub fn parse_figure(written: Str) -> Figure fails Fault {
     whole: count_of(whole) else fail :too_large,
     billionths: count_of(places.pad_end(max_places, '0')) else panic("nine digits fit an Int"),
   }
+}
+
+// Counts a written number in a smaller unit, as "1.5" hours is counted in minutes.
+pub fn parse_scaled(written: Str, factor: Factor) -> Count fails Fault {
+  claim if succeeds { is_figure(written) and is_worth(written, factor, result) }
+  claim if succeeds { result == whole_worth(written, factor) }
+  claim every count: Count {
+    if is_short_figure(written) and is_worth(written, factor, count) {
+      succeeds and result == count
+    }
+  }
+
+  figure = parse_figure(written)
+  proof scaling_keeps_worth(written, figure.whole * billion + figure.billionths, factor)
+  scale(figure, factor)
 }
 
 // "12.500" is twelve and a half in London, and twelve and a half thousand in Hamburg.

@@ -1,8 +1,8 @@
 // Reads a rate, such as "USD 12,500 PDPR".
 
 import ./amounts { Amount, faulty }
-import ./arithmetic { Count, Fault, scale }
-import ./figures { may_be_thousands, parse_figure }
+import ./arithmetic { Count, Fault }
+import ./figures { is_short_figure, is_worth, may_be_thousands, parse_scaled }
 import ./phrases { Phrase, is_unknown_at, skip_fillers }
 import ./terms { Currency }
 import ./vocabulary { usual_spelling }
@@ -23,7 +23,62 @@ type Rate {
 // Reads the rate that these phrases start with. Returns none if they start with no figure, and a
 // faulty value if the figure isn't a rate in this currency.
 pub fn rate_amount(phrases: [Phrase], currency: Currency) -> Amount? {
+  claim if result is some(amount) and amount.value is :cents_per_day(cents) {
+    amount.size <= phrases.size
+      and figure_in(phrases, amount.size) is some(at)
+      and is_in_currency(phrases, at, amount.size, currency)
+      and is_worth(
+        phrases[at].spelling,
+        cents_in_figure(
+          has_thousand(phrases, at, amount.size),
+          is_hourly(phrases, at, amount.size),
+        ),
+        cents,
+      )
+  }
+
   (try written_rate(phrases)).amount(phrases, currency)
+}
+
+// These say what the first `size` phrases mean as a rate, whose figure is at `figure_at`.
+
+spec fn figure_in(phrases: [Phrase], size: Int) -> Int? {
+  if 0 <= size <= phrases.size {
+    phrases[..size].find_last_where(phrase => phrase.role is :figure)
+  } else {
+    none
+  }
+}
+
+spec fn is_in_currency(phrases: [Phrase], figure_at: Int, size: Int, currency: Currency) -> Bool {
+  every at in figure_at - 1..size {
+    if phrases.get(at) is some(phrase)
+        and phrase.role is :currency(stated)
+        and phrase.flags.is_empty() {
+      stated == currency
+    }
+  }
+}
+
+spec fn has_thousand(phrases: [Phrase], figure_at: Int, size: Int) -> Bool {
+  any at in figure_at..size { phrases.get(at)?.role is some(:thousand) }
+}
+
+// A period comes either first, or after the figure.
+spec fn is_hourly(phrases: [Phrase], figure_at: Int, size: Int) -> Bool {
+  phrases.get(0)?.role is some(:per_hour)
+    or (phrases.get(0)?.role is some(:per | :slash) and phrases.get(1)?.role is some(:time(:hours)))
+    or any at in figure_at..size { phrases.get(at)?.role is some(:per_hour | :time(:hours)) }
+}
+
+// How many cents a day a figure of 1 stands for.
+spec fn cents_in_figure(is_thousands: Bool, is_per_hour: Bool) -> Int {
+  match (is_thousands, is_per_hour) {
+    (false, false) => 100
+    (false, true) => 2400
+    (true, false) => 100_000
+    (true, true) => 2_400_000
+  }
 }
 
 // Reads a rate and, if a slash leads to one, a second rate. A currency or a period that's written
@@ -68,6 +123,19 @@ pub fn is_percentage(phrases: [Phrase]) -> Bool {
 }
 
 fn written_rate(phrases: [Phrase]) -> Rate? {
+  claim if result is some(rate) {
+    1 <= rate.size <= phrases.size
+      and figure_in(phrases, rate.size) is some(at)
+      and rate.figure == phrases[at].spelling
+      and rate.is_thousands == has_thousand(phrases, at, rate.size)
+      and (rate.period == :other or (rate.period == :hour) == is_hourly(phrases, at, rate.size))
+      and every currency: Currency {
+        if rate.currencies.all(stated => stated == currency) {
+          is_in_currency(phrases, at, rate.size, currency)
+        }
+      }
+  }
+
   (period_before, start) = leading_period(phrases)
   var currencies = List<Currency?>(), at = start
   if phrases.get(at)?.role is some(:currency(currency)) {
@@ -77,6 +145,7 @@ fn written_rate(phrases: [Phrase]) -> Rate? {
 
   figure = try phrases.get(at)
   if figure.role is not :figure { return none }
+  spec figure_at = at
   at += 1
 
   is_thousands = phrases.get(at) is some(next) and next.role is :thousand and not next.starts_clause
@@ -100,12 +169,27 @@ fn written_rate(phrases: [Phrase]) -> Rate? {
   is_doubtful =
     is_unknown_at(phrases, at) and (currencies.is_empty() or phrases[at].start == figure.end)
   size = at + period_size
+  prove every later in figure_at + 1..size { phrases[later].role is not :figure }
+  prove figure_in(phrases, size) == some(figure_at)
+  prove is_thousands == has_thousand(phrases, figure_at, size)
+  prove period == :other or (period == :hour) == is_hourly(phrases, figure_at, size)
   Rate { figure: figure.spelling, is_thousands, currencies, period, is_doubtful, size }
 }
 
 // Returns a period that's written before its rate, as in "PER DAY PRO RATA USD 500", and the
 // position of the rate.
 fn leading_period(phrases: [Phrase]) -> (Period?, Int) {
+  claim 0 <= result.1 <= phrases.size
+  claim if phrases.get(result.1 - 1) is some(last) {
+    last.role is not :currency(_) or not last.flags.is_empty()
+  }
+
+  claim if result.0 is none {
+    result.1 == 0
+  } else {
+    result.0 == period_of(phrases).0 and result.0 != :other
+  }
+
   (period, size) = period_of(phrases)
   if period is none or period == :other { return (none, 0) }
 
@@ -151,10 +235,28 @@ fn Rate.amount(self, phrases: [Phrase], currency: Currency) -> Amount {
 
 // A rate with no period is by the day, as is the custom.
 fn Rate.cents_per_day(self, currency: Currency) -> Count {
+  spec has_currency = @currencies.all(stated => stated == currency)
+  spec factor = cents_in_figure(@is_thousands, @period == :hour)
+
+  claim if succeeds {
+    has_currency and @period != :other and is_worth(@figure, factor, result)
+  }
+
+  claim every cents: Count {
+    if has_currency
+        and @period != :other
+        and not @is_doubtful
+        and (@is_thousands or not may_be_thousands(@figure))
+        and is_short_figure(@figure)
+        and is_worth(@figure, factor, cents) {
+      succeeds
+    }
+  }
+
   if @period == :other or @currencies.any(stated => stated != currency) { fail Fault.wrong_unit }
   if @is_doubtful or (may_be_thousands(@figure) and not @is_thousands) { fail Fault.unreadable }
 
   cents_in_unit = if @is_thousands { 100_000 } else { 100 }
   periods_in_day = if @period == :hour { 24 } else { 1 }
-  scale(parse_figure(@figure), cents_in_unit * periods_in_day)
+  parse_scaled(@figure, cents_in_unit * periods_in_day)
 }

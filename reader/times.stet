@@ -1,8 +1,8 @@
 // Reads a length of time, such as "72 HRS" or "3 DAYS AND 12 HRS".
 
 import ./amounts { Amount, faulty }
-import ./arithmetic { Count, Fault, TimeUnit, scale }
-import ./figures { parse_figure }
+import ./arithmetic { Count, Fault, TimeUnit }
+import ./figures { is_short_figure, is_worth, parse_scaled, whole_worth }
 import ./phrases { Phrase, is_unknown_at, skip_fillers }
 
 // A figure and a unit of time, such as "3 DAYS".
@@ -11,6 +11,23 @@ type Time { figure: Str, unit: TimeUnit }
 // Reads the length of time that these phrases start with. Returns none if they start with no
 // figure, and a faulty value if the figure isn't a length of time.
 pub fn time_amount(phrases: [Phrase]) -> Amount? {
+  claim if result is some(amount) and amount.value is :minutes(minutes) {
+    amount.size <= phrases.size
+      and (every at in 0..amount.size { is_whole_part(phrases, at) })
+      and minutes == range_list(0, amount.size).sum(at => minutes_added(phrases, at))
+  }
+
+  // A time that stands alone is never refused if it's a whole number of minutes.
+  claim every minutes: Count {
+    if phrases is [figure, word]
+        and figure.role is :figure
+        and word.role is :time(unit)
+        and is_short_figure(figure.spelling)
+        and is_worth(figure.spelling, unit.in_minutes, minutes) {
+      result?.value == :minutes(minutes)
+    }
+  }
+
   if phrases.get(0)?.role is some(:currency(_)) and phrases.get(1)?.role is some(:figure) {
     return faulty(:wrong_unit, phrases[..2])
   }
@@ -25,6 +42,10 @@ pub fn time_amount(phrases: [Phrase]) -> Amount? {
   var total = minutes_in(first) catch fault { return faulty(fault, phrases[..2]) }
   var size = 2, unit = first.unit
   loop {
+    invariant 2 <= size <= phrases.size and phrases[size - 1].role is :time(_)
+    invariant every done in 0..size { is_whole_part(phrases, done) }
+    invariant total == range_list(0, size).sum(done => minutes_added(phrases, done))
+
     at = skip_fillers(phrases, size)
     part = time_at(phrases, at) else break
     if phrases[at].starts_clause or part.unit.in_minutes >= unit.in_minutes { break }
@@ -39,11 +60,50 @@ pub fn time_amount(phrases: [Phrase]) -> Amount? {
       return faulty(fault, phrases[..at + 2])
     }
 
+    proof fillers_add_nothing(phrases, size, at)
+    prove phrases[..at].find_last_where(phrase => phrase.role is not :filler) == some(size - 1)
     size = at + 2
     unit = part.unit
   }
 
   Amount { value: :minutes(total), size }
+}
+
+// Whether a figure and a unit at this position, if there are any, make a whole number of minutes.
+spec fn is_whole_part(phrases: [Phrase], at: Int) -> Bool {
+  unit = unit_of_figure(phrases, at) else return true
+  is_worth(
+    phrases[at].spelling,
+    unit.in_minutes,
+    whole_worth(phrases[at].spelling, unit.in_minutes),
+  )
+}
+
+// The minutes that a figure and a unit at this position add. After "DAYS OF", they add none.
+spec fn minutes_added(phrases: [Phrase], at: Int) -> Int {
+  unit = unit_of_figure(phrases, at) else return 0
+  is_length = phrases[..at].find_last_where(phrase => phrase.role is not :filler) is some(before)
+    and phrases[before + 1].spelling == "OF"
+  if is_length { 0 } else { whole_worth(phrases[at].spelling, unit.in_minutes) }
+}
+
+spec fn unit_of_figure(phrases: [Phrase], at: Int) -> TimeUnit? {
+  claim if result is not none { 0 <= at < phrases.size }
+
+  if phrases.get(at)?.role is some(:figure) and phrases.get(at + 1)?.role is some(:time(unit)) {
+    unit
+  } else {
+    none
+  }
+}
+
+proof fn fillers_add_nothing(phrases: [Phrase], from: Int, to: Int) {
+  require 0 <= from <= to <= phrases.size, every at in from..to { phrases[at].role is :filler }
+  decreases to - from
+  claim range_list(0, to).sum(at => minutes_added(phrases, at))
+    == range_list(0, from).sum(at => minutes_added(phrases, at))
+
+  if from < to { fillers_add_nothing(phrases, from, to - 1) }
 }
 
 // Adds a part in a smaller unit than the one before it. `link` is the word after that unit.
@@ -66,4 +126,4 @@ fn time_at(phrases: [Phrase], at: Int) -> Time? {
   if figure.role is :figure { Time { figure: figure.spelling, unit } } else { none }
 }
 
-fn minutes_in(time: Time) -> Count { scale(parse_figure(time.figure), time.unit.in_minutes) }
+fn minutes_in(time: Time) -> Count { parse_scaled(time.figure, time.unit.in_minutes) }

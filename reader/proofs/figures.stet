@@ -111,3 +111,10 @@ proof fn fraction_in_billionths(fraction: [u8], places: [u8]) {
   power_of_sum(10, places.size, 9 - places.size)
   prove Int(10).power(9) == billion
 }
+
+proof fn scaling_keeps_worth(written: [u8], billionths: Int, factor: Int) {
+  require is_worth(written, billion, billionths)
+  claim every count: Int {
+    is_worth(written, factor, count) == (count * billion == billionths * factor)
+  }
+}

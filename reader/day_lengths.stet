@@ -1,9 +1,11 @@
 // Finds the hours that only say how long a day is, as in "PWWD OF 24 HRS".
 
+part proofs/day_lengths
+
 import ./amounts { Amount, faulty }
 import ./arithmetic { Figure }
 import ./figures { parse_figure }
-import ./phrases { Phrase, phrases_of }
+import ./phrases { Phrase, are_in_order, phrases_of }
 import ./terms { Value }
 import ./vocabulary { usual_spelling }
 
@@ -16,6 +18,9 @@ pub fn DayLength.end(self) -> Int { @phrases[@phrases.size - 1].end }
 
 // Returns a recap's phrases as they'd be if no length had been written, and the lengths.
 pub fn phrases_and_lengths(recap: Str) -> (List<Phrase>, List<DayLength>) {
+  claim are_in_order(result.0)
+  claim has_no_length(result.0)
+
   var phrases = phrases_of(recap), bullets = List<Bullet>()
   var lengths = take_day_lengths(edit phrases, edit bullets, recap)
 
@@ -27,6 +32,39 @@ pub fn phrases_and_lengths(recap: Str) -> (List<Phrase>, List<DayLength>) {
   }
 
   (phrases, lengths)
+}
+
+// Whether no word for a day is followed by OF and a number of plain or running hours, even with
+// day-counting terms, UU or EIU before the OF.
+pub spec fn has_no_length(phrases: [Phrase]) -> Bool {
+  every at in 2..phrases.size {
+    not (awaits_unit(phrases[..at]) and is_plain_hours(phrases[at]))
+  }
+}
+
+spec fn ends_with_day(phrases: [Phrase]) -> Bool {
+  last = phrases.last() else return false
+  last.role is :time(:days) | :per_day
+    or (last.role is :flags_only and last.flags.has(:weather_working_days))
+    or (last.flags.any(flag => flag.term is :day_counting | :excepted_time)
+      and ends_with_day(phrases[..phrases.size - 1]))
+}
+
+spec fn awaits_figure(phrases: [Phrase]) -> Bool {
+  last = phrases.last() else return false
+  last.spelling == "OF"
+    and last.role is :filler
+    and last.flags.is_empty()
+    and ends_with_day(phrases[..phrases.size - 1])
+}
+
+spec fn awaits_unit(phrases: [Phrase]) -> Bool {
+  last = phrases.last() else return false
+  last.role is :figure and last.flags.is_empty() and awaits_figure(phrases[..phrases.size - 1])
+}
+
+spec fn is_plain_hours(unit: Phrase) -> Bool {
+  unit.role is :time(:hours) and unit.flags.all(flag => flag is :running_days)
 }
 
 // A dash that looks like a minus sign only because a length comes between it and a dot, as in
@@ -59,10 +97,40 @@ fn take_day_lengths(
   edit bullets: List<Bullet>,
   recap: Str,
 ) -> List<DayLength> {
+  claim if are_in_order(old phrases) { are_in_order(phrases) }
+  claim has_no_length(phrases)
+  claim phrases.size + result.sum(length => length.phrases.size) == (old phrases).size
+
   var lengths = List<DayLength>(), kept = 0, at = 0, previous_end = 0, false_breaks = 0
   var follows_day = false, follows_dot = false
+  spec var left: [Phrase] = []
   while at < phrases.size {
     decreases phrases.size - at
+    invariant 0 <= kept <= at <= phrases.size and phrases.size == (old phrases).size
+    invariant kept + lengths.sum(length => length.phrases.size) == at
+    invariant every rest in at..phrases.size {
+      phrases[rest].start == (old phrases)[rest].start
+        and phrases[rest].end == (old phrases)[rest].end
+    }
+
+    invariant if are_in_order(old phrases) {
+      are_in_order(phrases[..kept])
+        and (at == phrases.size
+          or every done in 0..kept { phrases[done].start <= phrases[at].start })
+    }
+
+    invariant left == phrases[..kept] and has_no_length(left)
+    invariant if follows_day {
+      kept > 0 and not awaits_figure(left) and not awaits_unit(left)
+    } else {
+      not ends_with_day(left)
+    }
+
+    invariant if awaits_figure(left) and at + 1 < phrases.size {
+      not (phrases[at].role is :figure and is_plain_hours(phrases[at + 1]))
+    }
+
+    invariant if awaits_unit(left) and at < phrases.size { not is_plain_hours(phrases[at]) }
 
     clause = phrases[at].clause
     phrases[at].clause -= false_breaks
@@ -80,6 +148,8 @@ fn take_day_lengths(
       follows_day = is_day(phrases[at]) or (follows_day and says_which_days_count(phrases[at]))
       follows_dot = false
       previous_end = phrases[at].end
+      proof keeping_one_more(left, phrases[at])
+      spec left = left + [phrases[at]]
       phrases.swap(kept, at)
       kept += 1
       at += 1
@@ -93,6 +163,14 @@ fn take_day_lengths(
 // If these phrases start with a day's length, returns how many of them it takes. `previous` is a
 // word for a day, or a term after one.
 fn length_size(previous: Phrase, phrases: [Phrase]) -> Int? {
+  claim if result is some(size) { 2 <= size <= phrases.size }
+  claim if phrases is [link, figure, unit, ..]
+      and link.spelling == "OF"
+      and figure.role is :figure
+      and is_plain_hours(unit) {
+    result == 3
+  }
+
   first = phrases[0]
   if first.spelling == "OF" { return 1 + try hours_size(phrases[1..]) }
 

@@ -35,11 +35,24 @@ pub fn is_unknown_at(phrases: [Phrase], at: Int) -> Bool {
   phrases.get(at) is some(next) and next.role is :unknown and not next.starts_clause
 }
 
+pub spec fn are_in_order(phrases: [Phrase]) -> Bool {
+  every later, phrase in phrases {
+    phrase.start <= phrase.end
+      and every before in 0..later { phrases[before].start <= phrase.start }
+  }
+}
+
 pub fn phrases_of(recap: Str) -> List<Phrase> {
+  claim are_in_order(result)
+
   tokens = tokenize(recap)
   var phrases = List<Phrase>(), at = 0, false_breaks = 0
   while at < tokens.size {
     decreases tokens.size - at
+    invariant are_in_order(phrases)
+    invariant if at < tokens.size {
+      every phrase in phrases { phrase.start <= tokens[at].start }
+    }
 
     first = tokens[at]
     (meaning, size) = longest_phrase(tokens[at..])
@@ -80,6 +93,8 @@ fn phrase_from(first: Token, meaning: Meaning, end: Int, clause: Int) -> Phrase 
 // Returns the meaning of the phrase that these tokens start with, and how many of them it takes.
 // A phrase stays on one line, or "GEARED: NO" above "DESPATCH USD 500" would be free despatch.
 fn longest_phrase(tokens: [Token]) -> (Meaning, Int) {
+  claim 1 <= result.1 <= tokens.size
+
   var longest = (Meaning { role: if tokens[0].kind is :figure { :figure } else { :unknown } }, 1)
   var words = ""
   for at, token in tokens {
@@ -115,12 +130,18 @@ fn is_defence_cover(tokens: [Token]) -> Bool {
 
 // Splits a word such as "DHDWTSBE" into its abbreviations, if it has nothing else in it.
 fn split_joined(word: Token, clause: Int) -> List<Phrase>? {
+  claim if result is some(split) {
+    are_in_order(split) and every piece in split { word.start <= piece.start <= word.end }
+  }
+
   // Pieces are placed by counting letters, which would go wrong in a word with dots.
   if word.spelling.size != word.end - word.start { return none }
 
   var pieces = List<Phrase>(), at = 0
   while at < word.spelling.size {
     decreases word.spelling.size - at
+    invariant are_in_order(pieces)
+      and every done in pieces { word.start <= done.start <= min(word.start + at, word.end) }
 
     rest = word.spelling[at..]
     is_last_be = at > 0 and rest == "BE"

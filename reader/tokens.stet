@@ -30,6 +30,10 @@ fn class_of(char: Char) -> Class {
 }
 
 pub fn tokenize(recap: Str) -> List<Token> {
+  claim every later, token in result {
+    token.start <= token.end and every before in 0..later { result[before].end <= token.start }
+  }
+
   chars = recap.char_list()
   var tokens = List<Token>(), at = 0, start = 0, line = 1, starts_clause = true, breaks = 0
   while at < chars.size {

@@ -1,0 +1,24 @@
+// The step of the proof that no day's length is left among a recap's phrases.
+
+part of day_lengths
+
+proof fn keeping_one_more(phrases: [Phrase], next: Phrase) {
+  spec longer = phrases + [next]
+
+  claim if has_no_length(phrases) and not (awaits_unit(phrases) and is_plain_hours(next)) {
+    has_no_length(longer)
+  }
+
+  claim if awaits_unit(longer) { awaits_figure(phrases) and next.role is :figure }
+  claim if awaits_figure(longer) { ends_with_day(phrases) and next.spelling == "OF" }
+  claim if ends_with_day(longer) {
+    is_day(next) or (ends_with_day(phrases) and says_which_days_count(next))
+  }
+
+  claim if is_day(next) or says_which_days_count(next) {
+    not awaits_figure(longer) and not awaits_unit(longer)
+  }
+
+  prove longer[..phrases.size] == phrases
+  prove every at in 0..phrases.size { longer[..at] == phrases[..at] }
+}

@@ -17,6 +17,12 @@ pub data Phrase {
   clause: Int,
   // How many breaks are inside it, as the dot of "CONSEC. HRS" is.
   inner_breaks: Int = 0,
+} where role is not :unknown | :defence_cover or flags.is_empty()
+
+// Whether this is never a part of an amount: an unknown word, the ship's cover, or a term such as
+// SHINC, UU or PWWD. PRO RATA may come between a period and its rate.
+pub spec fn Phrase.stands_apart(self) -> Bool {
+  @role is :unknown | :defence_cover or (@role is :flags_only and @flags != [:pro_rata])
 }
 
 pub fn Phrase.is_separator(self) -> Bool { @role is :stop | :slash }

@@ -23,6 +23,7 @@ type Rate {
 // Reads the rate that these phrases start with. Returns none if they start with no figure, and a
 // faulty value if the figure isn't a rate in this currency.
 pub fn rate_amount(phrases: [Phrase], currency: Currency) -> Amount? {
+  claim if result is some(amount) { is_rate_in(phrases, amount) }
   claim if result is some(amount) and amount.value is :cents_per_day(cents) {
     amount.size <= phrases.size
       and figure_in(phrases, amount.size) is some(at)
@@ -38,6 +39,10 @@ pub fn rate_amount(phrases: [Phrase], currency: Currency) -> Amount? {
   }
 
   (try written_rate(phrases)).amount(phrases, currency)
+}
+
+pub spec fn is_rate_in(phrases: [Phrase], amount: Amount) -> Bool {
+  amount.fits(phrases) and amount.value is :cents_per_day(_) | :faulty(_, _)
 }
 
 // These say what the first `size` phrases mean as a rate, whose figure is at `figure_at`.
@@ -84,6 +89,10 @@ spec fn cents_in_figure(is_thousands: Bool, is_per_hour: Bool) -> Int {
 // Reads a rate and, if a slash leads to one, a second rate. A currency or a period that's written
 // once is for both. Each amount's size covers the pair.
 pub fn rate_pair(phrases: [Phrase], currency: Currency) -> (Amount, Amount?)? {
+  claim if result is some((one, other)) {
+    is_rate_in(phrases, one) and if other is some(amount) { is_rate_in(phrases, amount) }
+  }
+
   first = try written_rate(phrases)
   if first.figure.cut('/') is (before, some(after)) {
     // The K of "12/6K" is for both figures, but "12,000/6K" already has its first in thousands.
@@ -123,6 +132,10 @@ pub fn is_percentage(phrases: [Phrase]) -> Bool {
 }
 
 fn written_rate(phrases: [Phrase]) -> Rate? {
+  claim if result is some(rate) {
+    every at in 0..min(rate.size, phrases.size) { not phrases[at].stands_apart() }
+  }
+
   claim if result is some(rate) {
     1 <= rate.size <= phrases.size
       and figure_in(phrases, rate.size) is some(at)
@@ -179,7 +192,7 @@ fn written_rate(phrases: [Phrase]) -> Rate? {
 // Returns a period that's written before its rate, as in "PER DAY PRO RATA USD 500", and the
 // position of the rate.
 fn leading_period(phrases: [Phrase]) -> (Period?, Int) {
-  claim 0 <= result.1 <= phrases.size
+  claim 0 <= result.1 <= phrases.size and every at in 0..result.1 { not phrases[at].stands_apart() }
   claim if phrases.get(result.1 - 1) is some(last) {
     last.role is not :currency(_) or not last.flags.is_empty()
   }

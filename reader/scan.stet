@@ -1,10 +1,12 @@
 // Finds what a recap states, and what in it isn't recognised.
 
+part proofs/scan
+
 import ./amounts { Amount }
 import ./day_lengths { DayLength, laytime_value, lengths_of_laytime, phrases_and_lengths }
 import ./notices { terms_of_other_matters }
 import ./periods { names_rate, period_words }
-import ./phrases { Phrase, is_unknown_at, skip_fillers }
+import ./phrases { Phrase, are_in_order, is_unknown_at, skip_fillers }
 import ./rates { is_percentage, money_size, rate_amount, rate_pair }
 import ./terms { Currency, Flag, Quote, Statement, Term, Value }
 import ./times { time_amount }
@@ -30,35 +32,105 @@ type Scanner {
   set_aside: Set<Int> = Set(),
 }
 
-type Span { start: Int, end: Int, line: Int }
+type Span { start: Int, end: Int, line: Int } where start <= end
 
 pub fn scan(recap: Str, currency: Currency = :usd) -> Scan {
+  spec found = phrases_and_lengths(recap)
+  spec others = terms_of_other_matters(
+    found.0,
+    read_through(recap, currency, found.0, found.1, Set()).laytime_clauses,
+  )
+
+  // An unknown word, the ship's cover and another matter's term state nothing, and are listed.
+  claim every stated in result.statements { is_sound(stated, found.0, others) }
+  claim every phrase in found.0 {
+    if is_left_out(phrase, others) {
+      any quote in result.unrecognised { is_quoted(phrase, quote, recap) }
+    }
+  }
+
   (phrases, day_lengths) = phrases_and_lengths(recap)
-  rate_clauses = Set.of(phrases.filter(names_rate).map(phrase => phrase.clause))
-  var scanner = Scanner { recap, currency, rate_clauses, day_lengths }
-  scanner.read_all(phrases)
+  var scanner = read_through(recap, currency, phrases, day_lengths, Set())
 
   // Laytime may come at the end of a clause, so only now is it known which terms aren't its own.
   set_aside = terms_of_other_matters(phrases, scanner.laytime_clauses)
   if not set_aside.is_empty() {
-    scanner = Scanner { recap, currency, rate_clauses, day_lengths, set_aside }
-    scanner.read_all(phrases)
+    scanner = read_through(recap, currency, phrases, day_lengths, set_aside)
   }
 
   scanner.report_day_lengths()
-  Scan {
-    statements: scanner.statements,
-    unrecognised: scanner.unrecognised.map(span => scanner.quote(span)),
+  unrecognised = scanner.unrecognised.map(span => quote_of(recap, span))
+  prove unrecognised.size == scanner.unrecognised.size
+    and every at, span in scanner.unrecognised { is_quote_of(unrecognised[at], span, recap) }
+  proof listed_phrases_are_quoted(phrases, scanner.unrecognised, unrecognised, recap)
+  Scan { statements: scanner.statements, unrecognised }
+}
+
+// Whether a statement's value measures what its term does, and a flag is from a phrase that counts.
+spec fn is_sound(stated: Statement, phrases: [Phrase], set_aside: Set<Int>) -> Bool {
+  match stated.value {
+    :minutes(_) => stated.term is :laytime
+    :cents_per_day(_) => stated.term is :demurrage | :despatch
+    :faulty(_, _) => stated.term is :laytime | :demurrage | :despatch
+    :flag(flag) => stated.term == flag.term and any phrase in phrases {
+      phrase.flags.has(flag) and not is_left_out(phrase, set_aside)
+    }
   }
 }
 
+// Whether this is an unknown word, the ship's cover, or a term that's set aside.
+spec fn is_left_out(phrase: Phrase, set_aside: Set<Int>) -> Bool {
+  phrase.stands_apart() and (phrase.role is not :flags_only or set_aside.has(phrase.start))
+}
+
+// Whether a quote is a piece of the recap that has all of this phrase in it.
+spec fn is_quoted(phrase: Phrase, quote: Quote, recap: [u8]) -> Bool {
+  any from in 0..=phrase.start {
+    phrase.end <= from + quote.text.size and appears_at(recap, quote.text, from)
+  }
+}
+
+fn read_through(
+  recap: Str,
+  currency: Currency,
+  phrases: [Phrase],
+  day_lengths: [DayLength],
+  take set_aside: Set<Int>,
+) -> Scanner {
+  claim if are_in_order(phrases) {
+    (every stated in result.statements { is_sound(stated, phrases, old set_aside) })
+      and every phrase in phrases {
+        if is_left_out(phrase, old set_aside) {
+          is_listed(result.unrecognised, phrase.start, phrase.end)
+        }
+      }
+  }
+
+  rate_clauses = Set.of(phrases.filter(names_rate).map(phrase => phrase.clause))
+  var scanner = Scanner { recap, currency, rate_clauses, day_lengths, set_aside }
+  scanner.read_all(phrases)
+  scanner
+}
+
 fn Scanner.read_all(edit self, phrases: [Phrase]) {
+  spec before = old self
+
+  claim if are_in_order(phrases) { @has_read(before, phrases, phrases.size) }
+
   var at = 0
-  while at < phrases.size { at += @read_next(phrases[at..]) }
+  while at < phrases.size {
+    invariant 0 <= at <= phrases.size
+    invariant if are_in_order(phrases) { @has_read(before, phrases, at) }
+
+    at += @read_next(phrases[at..])
+  }
 }
 
 // Reads whatever these phrases start with, and returns how many of them that took.
 fn Scanner.read_next(edit self, phrases: [Phrase]) -> Int {
+  claim 1 <= result <= phrases.size
+  claim if are_in_order(phrases) { @has_read(old self, phrases, result) }
+
   first = phrases[0]
   if first.starts_clause or first.is_separator() { @follows_unknown = false }
   if first.is_separator() or first.role is :filler { return 1 }
@@ -90,6 +162,8 @@ fn Scanner.rate_size(self, phrases: [Phrase], size: Int) -> Int? {
 
 // Reports the "24 RUNNING HOURS" of "DEM USD 500 PER 24 RUNNING HOURS", which isn't laytime.
 fn Scanner.read_period_length(edit self, phrases: [Phrase]) -> Int? {
+  claim @has_tried(old self, phrases, result)
+
   first = phrases[0]
   if @follows_unknown or first.role is not :figure or not @set_aside.has(first.start) {
     return none
@@ -101,6 +175,8 @@ fn Scanner.read_period_length(edit self, phrases: [Phrase]) -> Int? {
 
 // Reads "DEM/DESP USD 10,000/5,000". The second rate may be left out.
 fn Scanner.read_both_rates(edit self, phrases: [Phrase]) -> Int? {
+  claim @has_tried(old self, phrases, result)
+
   if not is_plain(phrases[0], :demurrage) { return none }
   second = if phrases.get(1)?.role is some(:slash) { 2 } else { skip_fillers(phrases, 1) }
   if not is_plain(try phrases.get(second), :despatch) or phrases[second].line != phrases[0].line {
@@ -135,6 +211,8 @@ fn gives_despatch(phrases: [Phrase]) -> Bool {
 
 // Reads "LAYTIME 72 HRS" or "DEM USD 10,000".
 fn Scanner.read_heading_first(edit self, phrases: [Phrase]) -> Int? {
+  claim @has_tried(old self, phrases, result)
+
   heading = phrases[0]
   term = try heading_of(heading)
   at = skip_fillers(phrases, 1)
@@ -185,6 +263,8 @@ fn Scanner.is_unrelated(self, term: Term, amount: Amount, phrases: [Phrase], at:
 
 // Reads "72 HRS LAYTIME" or "USD 10,000 DEM".
 fn Scanner.read_heading_last(edit self, phrases: [Phrase]) -> Int? {
+  claim @has_tried(old self, phrases, result)
+
   if @follows_unknown { return none }
   (term, amount, heading_at) = try @amount_before_heading(phrases)
 
@@ -212,6 +292,8 @@ fn Scanner.amount_before_heading(self, phrases: [Phrase]) -> (Term, Amount, Int)
 
 // Reads a length of time that can only be laytime, as in "72 HRS SHINC" or "3 WWD".
 fn Scanner.read_unheaded_laytime(edit self, phrases: [Phrase]) -> Int? {
+  claim @has_tried(old self, phrases, result)
+
   if @follows_unknown or phrases.get(1)?.role is not some(:time(_)) { return none }
 
   amount = try time_amount(phrases)
@@ -246,6 +328,11 @@ fn is_plain(heading: Phrase, term: Term) -> Bool {
 
 // States an amount, and any flags in the first `size` phrases, which gave it. Returns that size.
 fn Scanner.state(edit self, term: Term, amount: Amount, phrases: [Phrase], size: Int) -> Int {
+  // A rate's period is never the laytime's kind of day.
+  claim if term is :demurrage | :despatch {
+    every stated in @statements { stated.term != :kind_of_day or (old @statements).has(stated) }
+  }
+
   if term is :laytime {
     @state_laytime(amount, phrases, size)
     @state_laytime_flags(phrases[..size])
@@ -270,6 +357,8 @@ fn Scanner.state_laytime(edit self, amount: Amount, phrases: [Phrase], size: Int
 }
 
 fn Scanner.state_laytime_flags(edit self, phrases: [Phrase]) {
+  claim if phrases.all(phrase => not phrase.stands_apart()) { @has_added_to(old self, phrases) }
+
   // Only the first unit counts, since "3 WWD 12 RUNNING HOURS" are still weather working days.
   first_unit = phrases.find_where(phrase => phrase.role is :time(_))
   for at, phrase in phrases {
@@ -280,6 +369,9 @@ fn Scanner.state_laytime_flags(edit self, phrases: [Phrase]) {
 
 // A rate per running day is just per day. The record has no place for a rate's other kinds of day.
 fn Scanner.state_rate_flags(edit self, phrases: [Phrase]) {
+  claim every stated in @statements { stated.term != :kind_of_day or (old @statements).has(stated) }
+  claim if phrases.all(phrase => not phrase.stands_apart()) { @has_added_to(old self, phrases) }
+
   figure = phrases.last_where(phrase => phrase.role is :figure)
   for at, phrase in phrases {
     is_after_per = phrases.get(at - 1)?.role is some(:per | :slash)
@@ -300,6 +392,8 @@ fn Scanner.is_assumed(self, phrase: Phrase) -> Bool {
 }
 
 fn Scanner.read_flags(edit self, phrases: [Phrase]) -> Int? {
+  claim @has_tried(old self, phrases, result)
+
   first = phrases[0]
   stands_alone = match first.flags.first() {
     // These say nothing of laytime in "PAYABLE IN 3 WORKING DAYS".
@@ -315,11 +409,17 @@ fn Scanner.read_flags(edit self, phrases: [Phrase]) -> Int? {
 }
 
 fn Scanner.state_flags(edit self, phrase: Phrase) {
+  claim @unrecognised == old @unrecognised and identical(@set_aside, old @set_aside)
+  claim every stated in @statements {
+    (old @statements).has(stated)
+      or stated.value is :flag(flag) and stated.term == flag.term and phrase.flags.has(flag)
+  }
+
   for flag in phrase.flags { @add(flag.term, :flag(flag), span_of(phrase, phrase)) }
 }
 
 fn Scanner.add(edit self, term: Term, value: Value, span: Span) {
-  @statements.push(Statement { term, value, quote: @quote(span) })
+  @statements.push(Statement { term, value, quote: quote_of(@recap, span) })
 }
 
 // A negation takes what follows with it, so that "NOT SHINC" is reported and never read as SHINC.
@@ -336,6 +436,8 @@ fn unrecognised_size(phrases: [Phrase]) -> Int {
 
 // Reports the lengths of all days but the laytime's, each in its place among the other words.
 fn Scanner.report_day_lengths(edit self) {
+  claim every span in old @unrecognised { is_listed(@unrecognised, span.start, span.end) }
+
   if @laytime_lengths.size == @day_lengths.size { return }
 
   var spans = replace(edit @unrecognised, [])
@@ -347,11 +449,18 @@ fn Scanner.report_day_lengths(edit self) {
   }
 
   spans.sort_by_int(span => span.start)
-  for span in spans { @report(span) }
+  for at, span in spans {
+    invariant every done in spans[..at] { is_listed(@unrecognised, done.start, done.end) }
+
+    @report(span)
+  }
 }
 
 // Pieces that touch are reported as one, as in "GENCON94".
 fn Scanner.report(edit self, span: Span) {
+  claim is_listed(@unrecognised, span.start, span.end)
+    and lists_all_of(@unrecognised, old @unrecognised)
+
   if edit @unrecognised.last() is some(last) and last.end == span.start {
     last.end = span.end
   } else {
@@ -359,8 +468,10 @@ fn Scanner.report(edit self, span: Span) {
   }
 }
 
-fn Scanner.quote(self, span: Span) -> Quote {
-  Quote { text: @recap[span.start..span.end], line: span.line }
+fn quote_of(recap: Str, span: Span) -> Quote {
+  claim is_quote_of(result, span, recap)
+
+  Quote { text: recap[span.start..span.end], line: span.line }
 }
 
 fn span_of(first: Phrase, last: Phrase) -> Span {

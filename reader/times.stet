@@ -11,6 +11,10 @@ type Time { figure: Str, unit: TimeUnit }
 // Reads the length of time that these phrases start with. Returns none if they start with no
 // figure, and a faulty value if the figure isn't a length of time.
 pub fn time_amount(phrases: [Phrase]) -> Amount? {
+  claim if result is some(amount) {
+    amount.fits(phrases) and amount.value is :minutes(_) | :faulty(_, _)
+  }
+
   claim if result is some(amount) and amount.value is :minutes(minutes) {
     amount.size <= phrases.size
       and (every at in 0..amount.size { is_whole_part(phrases, at) })
@@ -42,6 +46,7 @@ pub fn time_amount(phrases: [Phrase]) -> Amount? {
   var total = minutes_in(first) catch fault { return faulty(fault, phrases[..2]) }
   var size = 2, unit = first.unit
   loop {
+    invariant every done in 0..size { not phrases[done].stands_apart() }
     invariant 2 <= size <= phrases.size and phrases[size - 1].role is :time(_)
     invariant every done in 0..size { is_whole_part(phrases, done) }
     invariant total == range_list(0, size).sum(done => minutes_added(phrases, done))

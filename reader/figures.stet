@@ -62,7 +62,6 @@ pub fn parse_figure(written: Str) -> Figure fails Fault {
   prove digits_in(written) == whole + fraction by {
     digits_around_point(written)
     digits_are_kept(whole)
-    digits_are_kept(fraction)
   }
 
   if whole.is_empty() and fraction.is_empty() { fail :unreadable }

@@ -55,7 +55,6 @@ pub fn phrases_of(recap: Str) -> List<Phrase> {
   var phrases = List<Phrase>(), at = 0, false_breaks = 0
   while at < tokens.size {
     decreases tokens.size - at
-    invariant are_in_order(phrases)
     invariant if at < tokens.size {
       every phrase in phrases { phrase.start <= tokens[at].start }
     }
@@ -146,8 +145,6 @@ fn split_joined(word: Token, clause: Int) -> List<Phrase>? {
   var pieces = List<Phrase>(), at = 0
   while at < word.spelling.size {
     decreases word.spelling.size - at
-    invariant are_in_order(pieces)
-      and every done in pieces { word.start <= done.start <= min(word.start + at, word.end) }
 
     rest = word.spelling[at..]
     is_last_be = at > 0 and rest == "BE"

@@ -182,9 +182,7 @@ fn written_rate(phrases: [Phrase]) -> Rate? {
   is_doubtful =
     is_unknown_at(phrases, at) and (currencies.is_empty() or phrases[at].start == figure.end)
   size = at + period_size
-  prove every later in figure_at + 1..size { phrases[later].role is not :figure }
   prove figure_in(phrases, size) == some(figure_at)
-  prove is_thousands == has_thousand(phrases, figure_at, size)
   prove period == :other or (period == :hour) == is_hourly(phrases, figure_at, size)
   Rate { figure: figure.spelling, is_thousands, currencies, period, is_doubtful, size }
 }

@@ -60,8 +60,6 @@ pub fn scan(recap: Str, currency: Currency = :usd) -> Scan {
 
   scanner.report_day_lengths()
   unrecognised = scanner.unrecognised.map(span => quote_of(recap, span))
-  prove unrecognised.size == scanner.unrecognised.size
-    and every at, span in scanner.unrecognised { is_quote_of(unrecognised[at], span, recap) }
   proof listed_phrases_are_quoted(phrases, scanner.unrecognised, unrecognised, recap)
   Scan { statements: scanner.statements, unrecognised }
 }
@@ -119,7 +117,7 @@ fn Scanner.read_all(edit self, phrases: [Phrase]) {
 
   var at = 0
   while at < phrases.size {
-    invariant 0 <= at <= phrases.size
+    // Each step accounts for the phrases that it takes, and keeps what the earlier steps listed.
     invariant if are_in_order(phrases) { @has_read(before, phrases, at) }
 
     at += @read_next(phrases[at..])

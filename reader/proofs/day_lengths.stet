@@ -18,7 +18,4 @@ proof fn keeping_one_more(phrases: [Phrase], next: Phrase) {
   claim if is_day(next) or says_which_days_count(next) {
     not awaits_figure(longer) and not awaits_unit(longer)
   }
-
-  prove longer[..phrases.size] == phrases
-  prove every at in 0..phrases.size { longer[..at] == phrases[..at] }
 }

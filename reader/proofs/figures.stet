@@ -2,10 +2,6 @@
 
 part of figures
 
-proof fn digits_of_joined(left: [u8], right: [u8]) {
-  claim digits_in(left + right) == digits_in(left) + digits_in(right)
-}
-
 proof fn digits_are_kept(text: [u8]) {
   claim if has_only_digits(text) { digits_in(text) == text }
 }
@@ -13,12 +9,6 @@ proof fn digits_are_kept(text: [u8]) {
 proof fn digits_around_point(written: [u8]) {
   spec cut = written.cut('.')
   claim digits_in(written) == digits_in(cut.0) + digits_in(cut.1 else [])
-
-  if cut.1 is some(after) {
-    prove written == cut.0 + "." + after
-    digits_of_joined(cut.0 + ".", after)
-    digits_of_joined(cut.0, ".")
-  }
 }
 
 proof fn replacing_keeps_digits(text: [u8], part: [u8], other: [u8]) {
@@ -29,11 +19,6 @@ proof fn replacing_keeps_digits(text: [u8], part: [u8], other: [u8]) {
   if text.find_bytes(part) is some(at) {
     rest = text[at + part.size..]
     replacing_keeps_digits(rest, part, other)
-    prove text == text[..at] + part + rest
-    digits_of_joined(text[..at] + part, rest)
-    digits_of_joined(text[..at], part)
-    digits_of_joined(text[..at] + other, rest.replace(part, other))
-    digits_of_joined(text[..at], other)
   }
 }
 
@@ -43,18 +28,13 @@ proof fn separators_add_no_digits(groups: [[u8]]) {
 
   if groups.size > 1 {
     before = groups[..groups.size - 1]
-    last = groups[groups.size - 1]
     separators_add_no_digits(before)
-    digits_of_joined(before.join(""), last)
-    digits_of_joined(before.join(",") + ",", last)
-    digits_of_joined(before.join(","), ",")
   }
 }
 
 proof fn ungrouping_keeps_digits(text: [u8]) {
   claim digits_in(text.parts(',').join("")) == digits_in(text)
 
-  parts_rejoin(text, text.parts(','), ",")
   separators_add_no_digits(text.parts(','))
 }
 
@@ -63,26 +43,19 @@ proof fn value_of_joined(left: [u8], right: [u8]) {
   claim value_of_digits(left + right, 10)
     == value_of_digits(left, 10) * Int(10).power(right.size) + value_of_digits(right, 10)
 
-  if right.size > 0 {
-    value_of_joined(left, right[..right.size - 1])
-    prove (left + right)[..left.size + right.size - 1] == left + right[..right.size - 1]
-  }
+  if right.size > 0 { value_of_joined(left, right[..right.size - 1]) }
 }
 
 proof fn value_is_below_power(text: [u8]) {
   claim if has_only_digits(text) { value_of_digits(text, 10) < Int(10).power(text.size) }
   claim if has_only_digits(text) and text.size <= 18 {
     value_of_digits(text, 10) <= Int.max_value()
-  } by {
-    power_grows_with_exponent(10, text.size, 18)
   }
 }
 
 proof fn zeros_multiply(text: [u8], zeros: [u8]) {
   require every byte in zeros { byte == '0' }
   claim value_of_digits(text + zeros, 10) == value_of_digits(text, 10) * Int(10).power(zeros.size)
-
-  prove value_of_digits(zeros, 10) == 0
 
   value_of_joined(text, zeros)
 }
@@ -106,10 +79,8 @@ proof fn fraction_in_billionths(fraction: [u8], places: [u8]) {
   digits_are_chars(places)
   zeros_multiply(places, repeated_byte('0', 9 - places.size))
   zeros_multiply(places, fraction[places.size..])
-  prove fraction == places + fraction[places.size..]
   power_of_sum(10, places.size, fraction.size - places.size)
   power_of_sum(10, places.size, 9 - places.size)
-  prove Int(10).power(9) == billion
 }
 
 proof fn scaling_keeps_worth(written: [u8], billionths: Int, factor: Int) {

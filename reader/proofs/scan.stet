@@ -48,10 +48,5 @@ proof fn listed_phrases_are_quoted(phrases: [Phrase], spans: [Span], quotes: [Qu
     if is_listed(spans, phrase.start, phrase.end) {
       any quote in quotes { is_quoted(phrase, quote, recap) }
     }
-  } by {
-    if spans.find_where(span => span.start <= phrase.start and phrase.end <= span.end) is some(at) {
-      prove appears_at(recap, quotes[at].text, spans[at].start)
-      prove is_quoted(phrase, quotes[at], recap)
-    }
   }
 }

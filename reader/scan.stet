@@ -55,6 +55,7 @@ pub fn scan(recap: Str, currency: Currency = :usd) -> Scan {
   // Laytime may come at the end of a clause, so only now is it known which terms aren't its own.
   set_aside = terms_of_other_matters(phrases, scanner.laytime_clauses)
   if not set_aside.is_empty() {
+    _ = take scanner  // This frees the first reading before the second is made.
     scanner = read_through(recap, currency, phrases, day_lengths, set_aside)
   }
 
@@ -104,7 +105,8 @@ fn read_through(
       }
   }
 
-  rate_clauses = Set.of(phrases.filter(names_rate).map(phrase => phrase.clause))
+  rate_clauses =
+    Set.of(phrases.filter_map(phrase => if names_rate(phrase) { phrase.clause } else { none }))
   var scanner = Scanner { recap, currency, rate_clauses, day_lengths, set_aside }
   scanner.read_all(phrases)
   scanner

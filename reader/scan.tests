@@ -105,7 +105,10 @@ test "laytime that isn't one exact length of time is faulty" {
     ("3 DAYS 24 HRS", "unreadable"),
     ("3 DAYS OF 8 HOURS", "unreadable"),
     ("3.33 DAYS", "not_whole"),
+    ("3.33 DAYS OF 8 HOURS", "not_whole"),
+    ("3 HRS OF 50 MINS", "unreadable"),
     ("9000000000000000000 DAYS", "too_large"),
+    ("153722867280912930 HRS 8 MINS", "too_large"),
   )
 
   expect values_of(:laytime, "LAYTIME {written}") is [:faulty(fault, _)] and fault.name == expected
@@ -168,6 +171,7 @@ test "freight and commission aren't taken for demurrage" {
     "FRT USD 25 DEM USD 12,000",
     "DEM USD 12,000 DHD USD 25 PMT",
     "ADDCOM ON FRT/DEM 3.75%, DEM USD 12,000",
+    "ADDCOM ON FRT/DEM/DESP 3.75%, DEM USD 12,000",
     "DEM USD 12,000\nMT PACIFIC",
   )
 
@@ -229,6 +233,12 @@ test "an unknown word that spoils a rate is reported too" {
 test "DHD doesn't take a rate from the next line, or from another heading" {
   recap = each("DHD\nUS$ 200 DESPATCH", "DHD US$ 200 DESPATCH", "DHD\nUSD 200")
   expect values_of(:demurrage, recap).is_empty()
+}
+
+test "a rate before HD could be either rate, so it's listed" {
+  expect values_of(:despatch, "USD 10,000 HD") == [:flag(:half_despatch)]
+  expect values_of(:demurrage, "USD 10,000 HD").is_empty()
+  expect unrecognised_in("USD 10,000 HD") == "USD|10,000"
 }
 
 test "a rate's period may come before its figure" {

@@ -20,3 +20,10 @@ test "joined abbreviations split in only one way" {
     expect joinable.count(other => other.starts_with(piece)) == 1
   }
 }
+
+// The proofs about terms that are set aside speak of these roles.
+test "a day-counting term, UU or EIU plays no part in an amount" {
+  for (role, flags, _) in rows {
+    if flags.any(flag => flag.term is :day_counting | :excepted_time) { expect role is :flags_only }
+  }
+}

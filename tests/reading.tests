@@ -128,6 +128,34 @@ test "a rule on the record names the fields that it's about" {
     == "demurrage, despatch: the recap breaks a rule (despatch <= demurrage)"
 }
 
+// This one has its own words for a rule, and ranges that leave out their ends.
+data Tanker { laytime: Int = 72, demurrage: Int = 2, despatch: Int = 1 }
+  where 0 < laytime < 100, despatch < demurrage, "despatch has to be the smaller"
+
+Tanker is Terms {
+  may build
+  laytime as :laytime(:hours)
+  demurrage as :demurrage(:cents_per_day)
+  despatch as :despatch(:cents_per_day)
+}
+
+test "a range on the record takes each value inside it as it is, and refuses the rest" {
+  hours = each(0..=101)
+  text = "LAYTIME {hours} HRS"
+  if 0 < hours < 100 {
+    expect read<Tanker>(text).terms == Tanker { laytime: hours }
+  } else {
+    expect read<Tanker>(text) fails FieldError { field: "laytime", problem: :out_of_range(_), .. }
+  }
+}
+
+test "a rule's own message is in its error" {
+  expect read<Tanker>("DEM 5, DESP 5") fails RuleError {
+    fields: ["demurrage", "despatch"],
+    rule: "despatch has to be the smaller",
+  }
+}
+
 test "a term that no field asks for is reported, so that it isn't lost" {
   reading = read<Fixture>("LAYTIME 72 HRS SSHEX UU, DEM USD 100 HD WTS")
   expect not reading.terms.is_shinc and not reading.terms.is_shex

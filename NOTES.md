@@ -1,7 +1,8 @@
 # Notes
 
 ## Open questions
-None.
+- Should `HOURLY` on the line after a rate be that rate's period? It is today, as `PER HOUR` is. So `DEM USD 15,000` above `HOURLY RATE FOR CRANES USD 50` gives 24 times the demurrage, and only the words after `HOURLY` are listed.
+- Should the K of `DEM/DESP USD 12 / 6K` be for both figures? Today it gives 12 and 6,000, though `12/6K` gives 12,000 and 6,000.
 
 ## Rules that always hold
 1. My record never holds a value outside a range that I declared. I get an error that names the field, and never a clamped number.

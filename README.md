@@ -98,14 +98,31 @@ Such hours are never a laytime, set no kind of day, and conflict with nothing. T
 The problem is `:out_of_range`, `:missing`, `:wrong_unit`, `:not_whole` (36 hours in a field of days), `:unreadable` (`48/72 HRS`), `:too_large` or `:no_demurrage` (for half despatch to halve). A rule of yours that isn't about just one field, such as `despatch <= demurrage`, fails with a `RuleError` that lists the fields in it.
 
 ## What's proved
-Finding the terms and figures in a recap's text is only tested. Whatever is found, these are proved of the values that are handed to fields:
+A recap is cut into words and figures, those are looked up in the vocabulary, and then terms are read from them. **The cutting and the looking up are only tested,** apart from keeping the recap's order. The proofs start from the words that were found.
+
+**Figures**
+- A figure is read as exactly the number that its digits and its point spell. One that isn't digits with at most one point, or whose commas or apostrophes don't mark thousands, is refused. Any other of up to 18 digits and nine places is read.
+- A rate that's read by itself is exactly its figure in cents, times 1,000 with a K, and times 24 by the hour. A currency beside it is the record's.
+- A length of time is exactly the sum of its parts, and a day is 24 hours.
+- Dividing minutes or cents into a field's unit is exact, or else refused. Laytime never gets a sum of money, nor a rate a time.
+
+Only tested here: which amount goes with which heading, what the two rates of `DEM/DESP` share, and refusing `USD 12.500` or a rate in another unit, such as per ton.
+
+**Words that are left out**
+- Every word that the vocabulary doesn't have is listed as unrecognised, and so is the ship's FD&D cover. Neither sets a flag.
+- In a clause that no laytime is read from, each day-counting term, UU or EIU after a word for another matter is listed, and sets no flag.
+- The words that are read as a rate never set the kind of day.
+- No word for a day that's followed by `OF`, a figure and plain or running hours still has them when the terms are read. That includes those with day-counting terms, UU or EIU before the `OF`.
+
+Only tested here: where a clause ends, telling `FD & D` from `FD`, a period that stands apart from its rate (as `PWWD` does), the other ways to write a day's length, that a length is listed, and that adding `OF 24 HOURS` changes nothing. So is the listing of known words that go unused, and that a term which should be read is.
+
+**Terms,** whatever statements of them were found
 - If despatch is given as half demurrage, it's half the demurrage rate, rounded down to the cent.
 - SHINC and SHEX are never both set, and nor are any two flags on one row of the table. A flag is set only if it was stated, and always is if nothing else was stated for its term.
-- A day is 24 hours. Multiplying a figure into minutes or cents, and dividing those into a field's unit, is exact or else refused.
-- A term is listed as a conflict exactly when two of its statements have different values.
+- A term is listed as a conflict exactly when two of its statements have different values. The conflict quotes the first, or half despatch, and all that differ from that.
 
-For one sample record, proved.stet follows this through `read` to the fields: SHINC and SHEX aren't both true, half despatch is half, and a laytime outside its range is an error that names the field.
+For one sample record, proved.stet follows these through `read`. The record is filled exactly when its laytime, demurrage and despatch are stated, whole and inside their ranges, and it then holds those amounts. Otherwise the error names the first field that isn't. SHINC and SHEX aren't both true, half despatch is half, and the lists of conflicts and unrecognised words are as above.
 
 **Checked on every call:** each range and rule of your record, as the record is built.
 
-**Only tested:** reading the text, which clause a term belongs to, which hours are the length of a day, the lists of unrecognised and unasked words, which statement a conflict keeps and quotes, and filling records other than that sample. The tests include comparisons with models on generated recaps, and recaps of several megabytes.
+**Also only tested:** filling records other than that sample, the list of unasked words, and that a mistake in a record stops the build. The tests include comparisons with models on generated recaps, and recaps of several megabytes.

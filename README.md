@@ -104,12 +104,12 @@ A recap is cut into words and figures, those are looked up in the vocabulary, an
 - A figure is read as exactly the number that its digits and its point spell. One that isn't digits with at most one point, or whose commas or apostrophes don't mark thousands, is refused. Any other of up to 18 digits and nine places is read.
 - A rate that's read by itself is exactly its figure in cents, times 1,000 with a K, and times 24 by the hour. A currency beside it is the record's.
 - A length of time is exactly the sum of its parts, and a day is 24 hours.
-- Dividing minutes or cents into a field's unit is exact, or else refused. Laytime never gets a sum of money, nor a rate a time.
+- Dividing minutes or cents into a field's unit is exact, or else refused.
 
-Only tested here: which amount goes with which heading, what the two rates of `DEM/DESP` share, and refusing `USD 12.500` or a rate in another unit, such as per ton.
+Only tested here: which amount goes with which heading, what the two rates of `DEM/DESP` share, and refusing `USD 12.500` or an amount that measures something else, such as a rate per ton.
 
 **Words that are left out**
-- Every word that the vocabulary doesn't have is listed as unrecognised, and so is the ship's FD&D cover. Neither sets a flag.
+- Once the lengths of days are taken out, every word that the vocabulary doesn't have is listed as unrecognised, and so is the ship's FD&D cover. Neither sets a flag. `read` then drops your own abbreviations from that list.
 - In a clause that no laytime is read from, each day-counting term, UU or EIU after a word for another matter is listed, and sets no flag.
 - The words that are read as a rate never set the kind of day.
 - No word for a day that's followed by `OF`, a figure and plain or running hours still has them when the terms are read. That includes those with day-counting terms, UU or EIU before the `OF`.

@@ -224,7 +224,7 @@ test "working hours in a demurrage rate's period are still no laytime" {
 // None of these is a length of time, or makes one with a word for a day.
 const timeless: List<Str> = [
   "LAYTIME", "DEM", "DESP", "DHD", "FD", "DEM USD 100 PER", "LOAD 8,000 MT", "PER", "SHINC", "SHEX",
-  "UU", "BENDS", "OR PRO RATA", "REVERSIBLE", "NOR", "NOT", "NO", "ZQZ", "OF", "AND", "1/2 DESP",
+  "UU", "BENDS", "OR PRO RATA", "REVERSIBLE", "NOR", "NOT", "NO", "ZQZ", "OF", "AND",
 ]
 
 const times: List<Str> = [
@@ -237,6 +237,7 @@ const times: List<Str> = [
   "OF 8 HRS",
   "30 MINS",
   "OF 24 WORKING HOURS",
+  "1/2 DESP",
 ]
 
 const gaps: List<Str> = [
@@ -271,6 +272,10 @@ fn jumbled(words: Words, figure: Str?) -> Text {
 test "whatever words are around it, the length of a day is never the laytime" (words: Words) {
   text = jumbled(words.filter(((word, _)) => word is not :time(_)), each("24", "8", "72"))
   expect read<NeedsLaytime>(text) fails FieldError { problem: :missing, .. }
+}
+
+test "a half with a minus sign is a figure, which the heading before it takes" {
+  expect read<NeedsLaytime>("LAYTIME -1/2 DESP") fails FieldError { problem: :wrong_unit, .. }
 }
 
 test "adding OF 24 HOURS after a day changes neither the record nor the conflicts" (words: Words) {

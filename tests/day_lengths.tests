@@ -1,8 +1,8 @@
 // The hours in "PWWD OF 24 HRS" say how long a day is, and are never a laytime.
 
-import recap { FieldError, Flag, Quote, Term, Terms, read }
+import recap { FieldError, Flag, Quote, Terms, read }
 
-import ./desk { Desk, Settled, settled, unrecognised }
+import ./desk { Desk, Settled, conflicts_in, listed_in, outcome, pick, settled, unrecognised }
 
 data NeedsLaytime { laytime: Int }
 
@@ -320,30 +320,3 @@ test "whatever comes straight after a day, adding OF 24 HOURS changes nothing" {
 test "initials that a slash joins are one unknown word, and no word for a day" {
   expect unrecognised("P/D/P.D.P.R.") == "P/D/P.D.P.R"
 }
-
-// This record asks for no amount, so it's filled from any recap.
-data AnyRecap { is_shinc: Bool }
-
-AnyRecap is Terms {
-  may build
-  is_shinc as :flag(:shinc)
-}
-
-fn conflicts_in(text: Str) -> List<Term> {
-  read<AnyRecap>(text).conflicts.map(conflict => conflict.term)
-}
-
-fn listed_in(text: Str) -> Text {
-  read<AnyRecap>(text).unrecognised.map(quote => quote.text).join("|")
-}
-
-// The record and its conflicts, or else which field is refused and why.
-fn outcome(text: Str) -> Text {
-  terms = settled(text) catch FieldError(error) {
-    return "{error.field} {error.problem} {conflicts_in(text)}"
-  }
-
-  "{terms}"
-}
-
-fn pick<T: Copy>(choices: [T], choice: u8) -> T { choices[Int(choice) % choices.size] }

@@ -1,6 +1,6 @@
 // A record with every term, for the tests that read whole recaps as a desk receives them.
 
-import recap { Flag, Term, Terms, read }
+import recap { FieldError, Flag, Term, Terms, read }
 
 pub data Desk {
   laytime: Int?,
@@ -77,6 +77,33 @@ pub fn settled(text: Str) -> Settled {
 pub fn unrecognised(text: Str) -> Text {
   read<Desk>(text).unrecognised.map(quote => quote.text).join("|")
 }
+
+// This record asks for no amount, so it's filled from any recap.
+data AnyRecap { is_shinc: Bool }
+
+AnyRecap is Terms {
+  may build
+  is_shinc as :flag(:shinc)
+}
+
+pub fn conflicts_in(text: Str) -> List<Term> {
+  read<AnyRecap>(text).conflicts.map(conflict => conflict.term)
+}
+
+pub fn listed_in(text: Str) -> Text {
+  read<AnyRecap>(text).unrecognised.map(quote => quote.text).join("|")
+}
+
+// The record and its conflicts, or else which field is refused and why.
+pub fn outcome(text: Str) -> Text {
+  terms = settled(text) catch FieldError(error) {
+    return "{error.field} {error.problem} {conflicts_in(text)}"
+  }
+
+  "{terms}"
+}
+
+pub fn pick<T: Copy>(choices: [T], choice: u8) -> T { choices[Int(choice) % choices.size] }
 
 fn is_set(terms: Desk, flag: Flag) -> Bool {
   match flag {

@@ -2,7 +2,7 @@
 
 import recap { Flag, Term, read }
 
-import ./desk { Desk, Settled, settled, unrecognised }
+import ./desk { Desk, Settled, pick, settled, unrecognised }
 
 test "a notice's SHINC isn't the laytime's" {
   text = "NOR TO BE TENDERED ATDN SHINC\nLAYTIME 72 HRS SHEX"
@@ -71,8 +71,6 @@ const endings: List<Str> = ["\n", "\r\n", ". ", ".", ", ", ";", "|", " / ", "/ "
 type Piece = other_matter(u8) | term(u8) | aside(u8) | laytime
 type Pieces = List<(Piece, u8)> where 1 <= it.size <= 5
 type Clauses = List<(Pieces, u8)> where it.size <= 6
-
-fn pick<T: Copy>(choices: [T], choice: u8) -> T { choices[Int(choice) % choices.size] }
 
 test "each term is either the laytime's or listed, as its clause decides" (clauses: Clauses) {
   var text = "", listed = List<Text>(), stated = List<Flag>(), laytime: Int? = none

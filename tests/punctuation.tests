@@ -1,6 +1,6 @@
 // Where a clause ends decides whose an amount is, so each way to end one has to read the same.
 
-import ./desk { Settled, settled }
+import ./desk { Settled, outcome, pick, settled }
 
 test "a notice's time isn't the laytime when the notice is in initials" {
   matter = each("N.O.R.", "T.T.")
@@ -10,4 +10,46 @@ test "a notice's time isn't the laytime when the notice is in initials" {
 
 test "hours after days in initials are part of the laytime" {
   expect settled("LAYTIME 3 W.W.D. 12 HRS").laytime == 84
+}
+
+const initials: List<Str> = [
+  "NOR", "TT", "FIO", "WWD", "WD", "PWWD", "PD", "PH", "PDPR", "USD", "PMT", "DHD", "FD", "SHEX",
+]
+
+const pieces: List<Str> = [
+  "LAYTIME", "LAYTIME 3", "3", "12 HRS", "24 HRS", "OF 24 HRS", "72 RUNNING HOURS", "SHINC",
+  "BENDS", "DEM", "DESP", "DEM 500", "USD 500", "PRO RATA", "K", "NOT", "ZQZ",
+]
+
+const gaps: List<Str> = [" ", " ", " ", " ", " ", "\n", ", ", " / "]
+
+type Word = initials(u8) | piece(u8)
+type Words = List<(Word, u8)> where it.size <= 8
+
+fn dotted(word: Str) -> Text { word.char_list().map(letter => "{letter}.").join("") }
+
+test "the dots in initials change neither the record nor the conflicts" (words: Words) {
+  var plain = "", with_dots = ""
+  for (word, gap) in words {
+    (written, in_initials) = match word {
+      :initials(choice) => (pick(initials, choice), dotted(pick(initials, choice)))
+      :piece(choice) => (pick(pieces, choice), Text(pick(pieces, choice)))
+    }
+
+    plain.add(written + pick(gaps, gap))
+    with_dots.add(in_initials + pick(gaps, gap))
+  }
+
+  expect (with_dots, outcome(with_dots)) == (with_dots, outcome(plain))
+}
+
+// Drawn recaps seldom have a given three in a row, so this tries every one.
+test "whatever is on each side of initials, their dots change nothing" {
+  word = initials[each(0..initials.size)]
+  for before in pieces {
+    for after in pieces {
+      text = "{before} {dotted(word)} {after} SHINC"
+      expect (text, outcome(text)) == (text, outcome("{before} {word} {after} SHINC"))
+    }
+  }
 }

@@ -20,6 +20,7 @@
 - A rate with no currency is in the record's, and a rate in any other is an error.
 - A record holds one set of terms. So `SHINC LOAD / SHEX DISCH` is a conflict, and `LOAD` and `DISCH` are unrecognised.
 - Case, hyphens, colons, brackets and the dots in initials don't matter. Abbreviations may be run together, as in `DHDWTSBE`.
+- The last dot of initials is never a full stop, so `U.S.A. 72 HRS SHINC` reads as `USA 72 HRS SHINC` does. Any other dot after a word is one, so `5 WD. SHEX` gives no laytime. A dash after any dot is a bullet, and no minus sign.
 - A term of several words, such as `HALF DESPATCH`, has to be on one line. A heading and its amount needn't be.
 - Linking words such as `AT`, `OF`, `RATE` and `TOTAL` are never reported. Every other word or figure that wasn't used is, each time it appears.
 - A rate's period or currency may be in a later clause than its figure, as on the next line. If it's then the record's currency, or `DAILY`, `PD` or `A DAY`, it changes nothing and may start something else, so it's listed as unrecognised. `PER DAY` and `PDPR` aren't.
@@ -35,7 +36,6 @@
 - A kind of day is a rate's period if it's the rate's unit, or if it's `PWWD` or has `PER` and follows the rate, its heading or their other terms, as in `DEM USD 500 PDPR DHD PWWD`. That holds for a sum of money that isn't read too, if its clause names demurrage or despatch, or it starts the next clause.
 - In `DEM USD 500 PER DAY OF 24 WORKING HOURS`, the hours are part of the period, and are listed as unrecognised.
 - A line break inside a day's length, or before its `OF`, ends no clause. A full stop before it still does, so the hours in `PWWD. 24 HRS SHINC` are laytime.
-- With no heading, `5 W.D. OF 24 HRS SHEX` gives no laytime, since the last dot cuts SHEX off, as it does in `5 W.D. SHEX`.
 - A day's length is the laytime's own if the laytime is in days, and only its heading and its terms come between them, as in `LAYTIME 5 DAYS SHEX WWD OF 8 HRS`. In a later clause, the only word for a day that's still the laytime's is `WWD`.
 - A figure that could be two numbers is an error, as `12,5`, `12 500`, `72-96` and `USD 12.500` are. So is a rate with no currency that's followed by an unrecognised word, which may be its unit.
 - A row of dots before a figure is no decimal point, so `DEM....500` is 500.

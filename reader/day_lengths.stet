@@ -81,9 +81,8 @@ fn without_bullets(recap: Str, bullets: [Bullet]) -> Text {
   blanked + recap[blanked.size..]
 }
 
-// Has a phrase start a clause, where no figure has a sign. Returns the dash that it had.
-fn start_clause(edit phrase: Phrase) -> Bullet? {
-  phrase.starts_clause = true
+// No figure has a sign after a dot. Returns the dash that this one had.
+fn take_bullet(edit phrase: Phrase) -> Bullet? {
   if phrase.role is not :figure { return none }
   dash = try ["-", "–"].first_where(sign => phrase.spelling.starts_with(sign))
   phrase.spelling = phrase.spelling.trim_prefix(dash)
@@ -102,7 +101,7 @@ fn take_day_lengths(
   claim phrases.size + result.sum(length => length.phrases.size) == (old phrases).size
 
   var lengths = List<DayLength>(), kept = 0, at = 0, previous_end = 0, false_breaks = 0
-  var follows_day = false, follows_dot = false
+  var follows_day = false, follows_dot = false, follows_full_stop = false
   spec var left: [Phrase] = []
   while at < phrases.size {
     decreases phrases.size - at
@@ -134,19 +133,22 @@ fn take_day_lengths(
 
     clause = phrases[at].clause
     phrases[at].clause -= false_breaks
-    if follows_dot and start_clause(edit phrases[at]) is some(bullet) { bullets.push(bullet) }
+    if follows_full_stop { phrases[at].starts_clause = true }
+    if follows_dot and take_bullet(edit phrases[at]) is some(bullet) { bullets.push(bullet) }
 
     if follows_day and length_size(phrases[kept - 1], phrases[at..]) is some(size) {
       last = phrases[at + size - 1]
       gap = recap[previous_end..phrases[at].start]
       false_breaks += gap.count("\n") + last.clause + last.inner_breaks - clause
       follows_dot = follows_dot or gap.has('.')
+      follows_full_stop = follows_full_stop or phrases[at].follows_full_stop
       previous_end = last.end
       lengths.push(DayLength { phrases: copy phrases[at..at + size] })
       at += size
     } else {
       follows_day = is_day(phrases[at]) or (follows_day and says_which_days_count(phrases[at]))
       follows_dot = false
+      follows_full_stop = false
       previous_end = phrases[at].end
       proof keeping_one_more(left, phrases[at])
       spec left = left + [phrases[at]]
@@ -174,9 +176,7 @@ fn length_size(previous: Phrase, phrases: [Phrase]) -> Int? {
   first = phrases[0]
   if first.spelling == "OF" { return 1 + try hours_size(phrases[1..]) }
 
-  // The last dot of "W.W.D." ends no clause.
-  is_straight_after = not first.starts_clause or first.clause == previous.clause
-  if not is_straight_after or not previous.flags.has(:weather_working_days) { return none }
+  if first.starts_clause or not previous.flags.has(:weather_working_days) { return none }
   size = try hours_size(phrases)
   if is_24(first) { size } else { none }
 }

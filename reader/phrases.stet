@@ -13,6 +13,7 @@ pub data Phrase {
   end: Int,
   line: Int,
   starts_clause: Bool,
+  follows_full_stop: Bool,
   // Phrases have the same number if there's no break between them.
   clause: Int,
   // How many breaks are inside it, as the dot of "CONSEC. HRS" is.
@@ -91,6 +92,7 @@ fn phrase_from(first: Token, meaning: Meaning, end: Int, clause: Int) -> Phrase 
     end,
     line: first.line,
     starts_clause: first.starts_clause,
+    follows_full_stop: first.follows_full_stop,
     clause,
   }
 }
@@ -160,6 +162,7 @@ fn split_joined(word: Token, clause: Int) -> List<Phrase>? {
       spelling: piece,
       start: word.start + at,
       starts_clause: word.starts_clause and at == 0,
+      follows_full_stop: word.follows_full_stop and at == 0,
     }
 
     pieces.push(phrase_from(first, meaning, first.start + piece.size, clause))

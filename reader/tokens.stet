@@ -9,8 +9,10 @@ pub data Token {
   start: Int,
   end: Int,
   line: Int,
-  // Whether it's the first on its line, or follows a dot, even the last one of "W.T.S.".
+  // Whether it's the first on its line, or follows a full stop.
   starts_clause: Bool,
+  // The last dot of "W.T.S." isn't one.
+  follows_full_stop: Bool,
   // How many breaks between clauses there are up to here, counting itself if it's one.
   breaks: Int,
 }
@@ -35,21 +37,38 @@ pub fn tokenize(recap: Str) -> List<Token> {
   }
 
   chars = recap.char_list()
-  var tokens = List<Token>(), at = 0, start = 0, line = 1, starts_clause = true, breaks = 0
+  var tokens = List<Token>(), at = 0, start = 0, line = 1, breaks = 0
+  var starts_line = true, follows_dot = false, follows_full_stop = false
   while at < chars.size {
     decreases chars.size - at
 
-    (kind, size) = token_at(chars, at, starts_clause)
+    (kind, size) = token_at(chars, at, starts_line or follows_dot)
     end = start + chars[at..at + size].sum(char => char.utf8_size())
     if size == 1 and is_break(chars, at) { breaks += 1 }
     if kind is some(found) {
       written = recap[start..end].upper_ascii()
       spelling = if found is :word { written.replace(".", "") } else { written }
-      tokens.push(Token { kind: found, spelling, start, end, line, starts_clause, breaks })
-      starts_clause = false
-    } else if chars[at] is '\n' | '.' {
-      starts_clause = true
-      if chars[at] == '\n' { line += 1 }
+      starts_clause = starts_line or follows_full_stop
+      tokens.push(Token {
+        kind: found,
+        spelling,
+        start,
+        end,
+        line,
+        starts_clause,
+        follows_full_stop,
+        breaks,
+      })
+
+      starts_line = false
+      follows_dot = false
+      follows_full_stop = false
+    } else if chars[at] == '\n' {
+      starts_line = true
+      line += 1
+    } else if chars[at] == '.' {
+      follows_dot = true
+      if is_break(chars, at) { follows_full_stop = true }
     }
 
     at += size
@@ -60,10 +79,10 @@ pub fn tokenize(recap: Str) -> List<Token> {
 }
 
 // Returns the kind of token that starts here, or none for a blank, and its size in characters.
-fn token_at(chars: [Char], at: Int, starts_clause: Bool) -> (Kind?, Int) {
-  // The sign of " -5" and the point of " .5" belong to the figure. A dash that starts a clause is
-  // only a bullet, and the last dot of "DEM....500" only ends a row of them.
-  is_sign = chars[at] is '-' | '–' and not starts_clause and chars.get(at - 1) == ' '
+fn token_at(chars: [Char], at: Int, is_bullet: Bool) -> (Kind?, Int) {
+  // The sign of " -5" and the point of " .5" belong to the figure. A dash that starts a line or
+  // follows a dot is only a bullet, and the last dot of "DEM....500" only ends a row of them.
+  is_sign = chars[at] is '-' | '–' and not is_bullet and chars.get(at - 1) == ' '
   is_point = chars[at] == '.' and not has_class(chars, at - 1, :letter) and chars.get(at - 1) != '.'
   if (is_sign or is_point) and has_class(chars, at + 1, :digit) {
     return (:figure, 1 + figure_size(chars[at + 1..]))

@@ -199,7 +199,9 @@ test "a length is listed in its place, and pieces that touch are listed as one" 
 test "a line break in a length ends no clause, and a full stop before it does" {
   expect settled("NOR 2 DAYS\nOF 24 HRS SHINC") == Settled {}
   expect settled("LOAD 8,000 MT PWWD. 24 HRS SHINC").laytime == 24
-  expect settled(each("5 W.D. OF 24 HRS SHEX", "5 W.D. SHEX")) == Settled { flags: [:shex] }
+  expect settled(each("5 WD. OF 24 HRS SHEX", "5 WD. SHEX")) == Settled { flags: [:shex] }
+  expect settled(each("5 W.D. OF 24 HRS SHEX", "5 W.D. SHEX"))
+    == Settled { laytime: 120, flags: [:shex, :working_days] }
 }
 
 test "the rule has the limits that the README gives" {

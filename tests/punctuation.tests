@@ -12,6 +12,12 @@ test "hours after days in initials are part of the laytime" {
   expect settled("LAYTIME 3 W.W.D. 12 HRS").laytime == 84
 }
 
+test "a carriage return or a word processor's line break ends a line" {
+  line_break = each("\r", "\u{b}", "\u{2028}")
+  expect settled("GEARED: NO{line_break}DESPATCH USD 500") == Settled { despatch: 50_000 }
+  expect settled("NOR WIBON{line_break}72 HRS SHINC") == Settled { laytime: 72, flags: [:shinc] }
+}
+
 const initials: List<Str> = [
   "NOR", "TT", "FIO", "WWD", "WD", "PWWD", "PD", "PH", "PDPR", "USD", "PMT", "DHD", "FD", "SHEX",
 ]

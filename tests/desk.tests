@@ -79,9 +79,9 @@ pub fn unrecognised(text: Str) -> Text {
 }
 
 // This record asks for no amount, so it's filled from any recap.
-data AnyRecap { is_shinc: Bool }
+pub data AnyRecap { is_shinc: Bool }
 
-AnyRecap is Terms {
+pub AnyRecap is Terms {
   may build
   is_shinc as :flag(:shinc)
 }

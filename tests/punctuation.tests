@@ -1,6 +1,8 @@
 // Where a clause ends decides whose an amount is, so each way to end one has to read the same.
 
-import ./desk { Settled, outcome, pick, settled }
+import recap { read }
+
+import ./desk { AnyRecap, Settled, outcome, pick, settled }
 
 test "a notice's time isn't the laytime when the notice is in initials" {
   matter = each("N.O.R.", "T.T.")
@@ -58,4 +60,34 @@ test "whatever is on each side of initials, their dots change nothing" {
       expect (text, outcome(text)) == (text, outcome("{before} {word} {after} SHINC"))
     }
   }
+}
+
+// These are all that Unicode has.
+const line_breaks: List<Str> = ["\r\n", "\r", "\u{b}", "\u{c}", "\u{85}", "\u{2028}", "\u{2029}"]
+
+fn lines_listed(text: Str) -> List<Int> {
+  read<AnyRecap>(text).unrecognised.map(quote => quote.line)
+}
+
+test "every kind of line break reads as a line feed does" (words: Words) {
+  var text = ""
+  for (word, gap) in words {
+    text.add(match word {
+      :initials(choice) => pick(initials, choice)
+      :piece(choice) => pick(pieces, choice)
+    })
+
+    text.add(pick([" ", "\n", "\n\n"], gap))
+  }
+
+  for line_break in line_breaks {
+    other = text.replace("\n", line_break)
+    expect (other, outcome(other), lines_listed(other))
+      == (other, outcome(text), lines_listed(text))
+  }
+}
+
+test "no kind of line break ends a clause before a day's length" {
+  line_break = line_breaks[each(0..line_breaks.size)]
+  expect settled("NOR 2 DAYS{line_break}OF 24 HRS SHINC") == Settled {}
 }

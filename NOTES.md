@@ -21,6 +21,7 @@
 - A record holds one set of terms. So `SHINC LOAD / SHEX DISCH` is a conflict, and `LOAD` and `DISCH` are unrecognised.
 - Case, hyphens, colons, brackets and the dots in initials don't matter. Abbreviations may be run together, as in `DHDWTSBE`.
 - The last dot of initials is never a full stop, so `U.S.A. 72 HRS SHINC` reads as `USA 72 HRS SHINC` does. Any other dot after a word is one, so `5 WD. SHEX` gives no laytime. A dash after any dot is a bullet, and no minus sign.
+- Every line break that Unicode has ends a line, and CR LF is one.
 - A term of several words, such as `HALF DESPATCH`, has to be on one line. A heading and its amount needn't be.
 - Linking words such as `AT`, `OF`, `RATE` and `TOTAL` are never reported. Every other word or figure that wasn't used is, each time it appears.
 - A rate's period or currency may be in a later clause than its figure, as on the next line. If it's then the record's currency, or `DAILY`, `PD` or `A DAY`, it changes nothing and may start something else, so it's listed as unrecognised. `PER DAY` and `PDPR` aren't.

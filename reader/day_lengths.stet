@@ -100,7 +100,8 @@ fn take_day_lengths(
   claim has_no_length(phrases)
   claim phrases.size + result.sum(length => length.phrases.size) == (old phrases).size
 
-  var lengths = List<DayLength>(), kept = 0, at = 0, previous_end = 0, false_breaks = 0
+  var lengths = List<DayLength>(), kept = 0, at = 0, false_breaks = 0
+  var previous_end = 0, previous_line = 1
   var follows_day = false, follows_dot = false, follows_full_stop = false
   spec var left: [Phrase] = []
   while at < phrases.size {
@@ -138,11 +139,11 @@ fn take_day_lengths(
 
     if follows_day and length_size(phrases[kept - 1], phrases[at..]) is some(size) {
       last = phrases[at + size - 1]
-      gap = recap[previous_end..phrases[at].start]
-      false_breaks += gap.count("\n") + last.clause + last.inner_breaks - clause
-      follows_dot = follows_dot or gap.has('.')
+      false_breaks += phrases[at].line - previous_line + last.clause + last.inner_breaks - clause
+      follows_dot = follows_dot or recap[previous_end..phrases[at].start].has('.')
       follows_full_stop = follows_full_stop or phrases[at].follows_full_stop
       previous_end = last.end
+      previous_line = last.line
       lengths.push(DayLength { phrases: copy phrases[at..at + size] })
       at += size
     } else {
@@ -150,6 +151,7 @@ fn take_day_lengths(
       follows_dot = false
       follows_full_stop = false
       previous_end = phrases[at].end
+      previous_line = phrases[at].line
       proof keeping_one_more(left, phrases[at])
       spec left = left + [phrases[at]]
       phrases.swap(kept, at)

@@ -63,7 +63,7 @@ pub fn tokenize(recap: Str) -> List<Token> {
       starts_line = false
       follows_dot = false
       follows_full_stop = false
-    } else if chars[at] == '\n' {
+    } else if ends_line(chars, at) {
       starts_line = true
       line += 1
     } else if chars[at] == '.' {
@@ -99,10 +99,18 @@ fn token_at(chars: [Char], at: Int, is_bullet: Bool) -> (Kind?, Int) {
 // Whether this character, which isn't part of a word or a figure, comes between two clauses.
 fn is_break(chars: [Char], at: Int) -> Bool {
   match chars[at] {
-    '\n' | ',' | ';' | '|' => true
+    ',' | ';' | '|' => true
     // The last dot of "N.O.R." isn't a full stop.
     '.' => not (is_initial(chars, at - 3) and is_initial(chars, at - 1))
     '/' => is_space(chars, at - 1) or is_space(chars, at + 1)
+    else => ends_line(chars, at)
+  }
+}
+
+fn ends_line(chars: [Char], at: Int) -> Bool {
+  match chars[at] {
+    '\n' | '\u{b}' | '\u{c}' | '\u{85}' | '\u{2028}' | '\u{2029}' => true
+    '\r' => chars.get(at + 1) != '\n'
     else => false
   }
 }

@@ -20,6 +20,12 @@ test "a carriage return or a word processor's line break ends a line" {
   expect settled("NOR WIBON{line_break}72 HRS SHINC") == Settled { laytime: 72, flags: [:shinc] }
 }
 
+test "the last word of a sentence doesn't make despatch free, or half" {
+  before = each("GEARED: NO", "TAX FREE", "ADVANCE 50%")
+  expect settled("DEM USD 12,000. {before}. DESPATCH USD 5,000")
+    == Settled { demurrage: 1_200_000, despatch: 500_000 }
+}
+
 const initials: List<Str> = [
   "NOR", "TT", "FIO", "WWD", "WD", "PWWD", "PD", "PH", "PDPR", "USD", "PMT", "DHD", "FD", "SHEX",
 ]

@@ -97,3 +97,38 @@ test "no kind of line break ends a clause before a day's length" {
   line_break = line_breaks[each(0..line_breaks.size)]
   expect settled("NOR 2 DAYS{line_break}OF 24 HRS SHINC") == Settled {}
 }
+
+// Each ends with a whole word that could start a term.
+const sentences: List<Str> = [
+  "GEARED: NO", "TAX FREE", "ADVANCE 50%", "ADVANCE 50 PERCENT", "SECOND HALF", "HOLDS 1/2",
+  "HOLDS ½", "ETA SATURDAY", "CLOSED SATURDAYS", "DESP HALF", "DESP 50%",
+]
+
+const terms: List<Str> = [
+  "DESPATCH USD 5,000",
+  "DESP HALF DEM",
+  "DEM USD 500",
+  "DHD",
+  "SHINC",
+  "SHEX",
+  "REVERSIBLE",
+  "WTS",
+  "SUNDAYS AND HOLIDAYS EXCEPTED",
+  "LAYTIME 72 HRS",
+]
+
+test "a full stop after a whole word keeps two sentences apart, as a line break does" {
+  stop = each(". ", ".", "... ")
+  for before in sentences {
+    for after in terms {
+      text = "DEM USD 500\n{before}{stop}{after}"
+      expect (text, outcome(text)) == (text, outcome("DEM USD 500\n{before}\n{after}"))
+    }
+  }
+}
+
+test "a dot after a short form or a heading keeps nothing apart" {
+  text =
+    each("DESP. FREE", "DESPATCH.....HALF DEM", "50 PCT. DESP", "SAT. SHEX", "NO. 5 DAYS SHINC")
+  expect settled("DEM USD 500, {text}") == settled("DEM USD 500, {text.replace(".", " ")}")
+}

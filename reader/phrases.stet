@@ -2,7 +2,7 @@
 
 import ./terms { Flag, Term }
 import ./tokens { Token, tokenize }
-import ./vocabulary { Meaning, Role, joinable, meanings, usual_spelling }
+import ./vocabulary { Meaning, Role, joinable, meanings, sentence_endings, usual_spelling }
 
 pub data Phrase {
   role: Role,
@@ -98,7 +98,8 @@ fn phrase_from(first: Token, meaning: Meaning, end: Int, clause: Int) -> Phrase 
 }
 
 // Returns the meaning of the phrase that these tokens start with, and how many of them it takes.
-// A phrase stays on one line, or "GEARED: NO" above "DESPATCH USD 500" would be free despatch.
+// A phrase stays on one line and in one sentence, or "GEARED: NO" before "DESPATCH USD 500" would
+// be free despatch.
 fn longest_phrase(tokens: [Token]) -> (Meaning, Int) {
   claim 1 <= result.1 <= tokens.size
 
@@ -106,6 +107,9 @@ fn longest_phrase(tokens: [Token]) -> (Meaning, Int) {
   var words = ""
   for at, token in tokens {
     if token.line != tokens[0].line { break }
+    if at > 0 and token.follows_full_stop and sentence_endings.has(tokens[at - 1].spelling) {
+      break
+    }
 
     word = usual_spelling(token.spelling)
     longer = if at == 0 { copy word } else { "{words} {word}" }

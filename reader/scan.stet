@@ -423,14 +423,16 @@ fn Scanner.add(edit self, term: Term, value: Value, span: Span) {
 }
 
 // A negation takes what follows with it, so that "NOT SHINC" is reported and never read as SHINC.
-// But "NO" at the end of a line is an answer, as in "GEARED: NO".
+// But "NO" at the end of a line or a sentence is an answer, as in "GEARED: NO". "NO. 5" is a
+// number.
 fn unrecognised_size(phrases: [Phrase]) -> Int {
   first = phrases[0]
   if first.role is not :negation { return 1 }
 
   at = skip_fillers(phrases, 1)
   next = phrases.get(at) else return 1
-  is_answer = first.spelling == "NO" and next.line != first.line
+  ends_sentence = phrases[1].follows_full_stop and next.role is not :figure
+  is_answer = first.spelling == "NO" and (next.line != first.line or ends_sentence)
   if is_answer or next.is_separator() { 1 } else { at + 1 }
 }
 

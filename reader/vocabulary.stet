@@ -120,6 +120,12 @@ pub const other_matters: List<Str> = [
   "NOR", "NOTICE", "NOTICES", "PAYABLE", "SUB", "SUBJECT", "SUBJECTS", "SUBS", "TT", "TURN",
 ]
 
+// A dot after one of these can only be a full stop, unlike those of "CONSEC. HRS" and
+// "DESP....FREE".
+pub const sentence_endings: List<Str> = [
+  "%", "1/2", "½", "FREE", "HALF", "NO", "PERCENT", "SATURDAY", "SATURDAYS",
+]
+
 // Holds each phrase. The first words of a longer phrase are here too, as unknown if that's all
 // they are, so that a search can tell when to go on.
 pub const meanings: Map<Text, Meaning> = index_phrases()

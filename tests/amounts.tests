@@ -56,6 +56,16 @@ test "a laytime is read back to the minute, or refused" (hundredths: Hundredths)
   }
 }
 
+test "hours that describe a laytime's days aren't added to them" {
+  laytime =
+    each("5 DAYS AT 8 HRS", "5 DAYS TO BE OF 8 HRS", "5 WWD 8 HRS PER DAY", "0.5 DAYS (12 HRS)")
+  expect read<Exact>("LAYTIME {laytime}") fails FieldError {
+    field: "minutes",
+    problem: :unreadable,
+    ..,
+  }
+}
+
 test "each rate of a pair is read back" (first: u16, second: u16) {
   (demurrage, despatch) = (Int(first) + 1, Int(second) + 1)
   text = each(

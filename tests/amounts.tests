@@ -66,6 +66,44 @@ test "hours that describe a laytime's days aren't added to them" {
   }
 }
 
+// NOTES.md's linking words, apart from AND and OF.
+const links: List<Str> = [
+  "ALLOWED", "AT", "@", "FOR", "IS", "ON", "RATE", "THE", "TO BE", "TOTAL", "TTL",
+]
+
+type Larger = Int where 1 <= it <= 1000
+type Smaller = Int where 1 <= it <= 23
+
+test "a smaller time is added only where the recap adds it" (large: Larger, small: Smaller) {
+  (unit, minutes, part, part_minutes) =
+    each(("DAYS", 1440, "HRS", 60), ("WWD", 1440, "MINS", 1), ("HRS", 60, "MINS", 1))
+
+  for link in [" ", " AND ", " & "] {
+    text = "LAYTIME {large} {unit}{link}{small} {part}"
+    expect (text, read<Exact>(text).terms.minutes)
+      == (text, some(large * minutes + small * part_minutes))
+  }
+
+  var others = ["{large}.5 {unit} {small} {part}"].list()
+  for link in links {
+    for words in [link, "AND {link}", "{link} OF"] {
+      others.push("{large} {unit} {words} {small} {part}")
+    }
+  }
+
+  for period in [" PER DAY", "/DAY", " DAILY", " A DAY", " PER HATCH", " PWWD"] {
+    others.push("{large} {unit} {small} {part}{period}")
+  }
+
+  for other in others {
+    expect read<Exact>("LAYTIME {other}") fails FieldError {
+      field: "minutes",
+      problem: :unreadable,
+      ..,
+    }
+  }
+}
+
 test "each rate of a pair is read back" (first: u16, second: u16) {
   (demurrage, despatch) = (Int(first) + 1, Int(second) + 1)
   text = each(

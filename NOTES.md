@@ -33,6 +33,7 @@
 - For the rule on other matters, punctuation inside a figure, initials (`N.O.R.`) or a day-counting term (`SATURDAYS, SUNDAYS AND HOLIDAYS EXCEPTED`) ends no clause. If laytime's heading and amount are in two clauses, it's read from both.
 - A heading with an amount on each side states both, which is a conflict if they differ.
 - Laytime needs a unit, and isn't worked out from a loading rate. Every kind of day has 24 hours.
+- A smaller time is added to a laytime after a blank, `AND` or `&`. If it may only describe the laytime, that's an error, as in `5 DAYS AT 8 HRS`, `5 DAYS 8 HRS PER DAY`, `0.5 DAYS (12 HRS)` and `3 DAYS 6 HRS NOR`.
 - A rate with no period is per day, and a rate per hour is multiplied by 24.
 - A kind of day is a rate's period if it's the rate's unit, or if it's `PWWD` or has `PER` and follows the rate, its heading or their other terms, as in `DEM USD 500 PDPR DHD PWWD`. That holds for a sum of money that isn't read too, if its clause names demurrage or despatch, or it starts the next clause.
 - In `DEM USD 500 PER DAY OF 24 WORKING HOURS`, the hours are part of the period, and are listed as unrecognised.

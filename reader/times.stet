@@ -3,7 +3,7 @@
 import ./amounts { Amount, faulty }
 import ./arithmetic { Count, Fault, TimeUnit }
 import ./figures { is_short_figure, is_worth, parse_scaled, whole_worth }
-import ./phrases { Phrase, is_unknown_at, skip_fillers }
+import ./phrases { Phrase, skip_fillers }
 
 // A figure and a unit of time, such as "3 DAYS".
 type Time { figure: Str, unit: TimeUnit }
@@ -55,13 +55,7 @@ pub fn time_amount(phrases: [Phrase]) -> Amount? {
     part = time_at(phrases, at) else break
     if phrases[at].starts_clause or part.unit.in_minutes >= unit.in_minutes { break }
 
-    total = add_part(
-      total,
-      unit,
-      part,
-      phrases[size].spelling,
-      is_unknown_at(phrases, at + 2),
-    ) catch fault {
+    total = add_part(total, unit, part, phrases[size..at], phrases[at + 2..]) catch fault {
       return faulty(fault, phrases[..at + 2])
     }
 
@@ -111,18 +105,34 @@ proof fn fillers_add_nothing(phrases: [Phrase], from: Int, to: Int) {
   if from < to { fillers_add_nothing(phrases, from, to - 1) }
 }
 
-// Adds a part in a smaller unit than the one before it. `link` is the word after that unit.
-fn add_part(total: Count, unit: TimeUnit, part: Time, link: Str, is_doubtful: Bool) -> Count {
+// Adds a part in a smaller unit than the one before it. `links` are the words between the two.
+fn add_part(total: Count, unit: TimeUnit, part: Time, links: [Phrase], after: [Phrase]) -> Count {
   minutes = minutes_in(part)
 
   // "3 DAYS OF 24 HOURS" only says what a day is. Days of any other length are refused.
-  if link == "OF" {
+  if links.first()?.spelling == "OF" {
     return if minutes == unit.in_minutes { total } else { fail Fault.unreadable }
   }
 
-  // In "3 DAYS 6 HRS NOR", the hours may or may not belong with the days.
-  if minutes >= unit.in_minutes or is_doubtful { fail Fault.unreadable }
+  // The hours may only describe the days, as in "5 DAYS AT 8 HRS" and "0.5 DAYS (12 HRS)".
+  is_added = if links.is_empty() {
+    total % unit.in_minutes == 0
+  } else {
+    links.all(link => link.spelling is "AND" | "&")
+  }
+
+  if not is_added or minutes >= unit.in_minutes or is_qualified(after) { fail Fault.unreadable }
   total.checked_add(minutes) else fail Fault.too_large
+}
+
+// Whether these phrases may say what the time before them is for, as in "3 DAYS 6 HRS NOR" and
+// "5 DAYS 8 HRS PER DAY".
+fn is_qualified(after: [Phrase]) -> Bool {
+  next = after.first() else return false
+  is_period = next.role is :per | :per_day
+    or next.is_pwwd()
+    or (next.role is :slash and after.get(1)?.role is some(:time(_)))
+  not next.starts_clause and (is_period or next.role is :unknown)
 }
 
 fn time_at(phrases: [Phrase], at: Int) -> Time? {

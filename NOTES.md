@@ -1,7 +1,6 @@
 # Notes
 
 ## Open questions
-- Should `HOURLY` on the line after a rate be that rate's period? It is today, as `PER HOUR` is. So `DEM USD 15,000` above `HOURLY RATE FOR CRANES USD 50` gives 24 times the demurrage, and only the words after `HOURLY` are listed.
 - Should the K of `DEM/DESP USD 12 / 6K` be for both figures? Today it gives 12 and 6,000, though `12/6K` gives 12,000 and 6,000.
 
 ## Rules that always hold
@@ -25,6 +24,7 @@
 - A term of several words, such as `HALF DESPATCH`, has to be on one line, and doesn't run on past a full stop after `NO`, `FREE`, `HALF`, `50%` or `SATURDAY`. A heading and its amount needn't be on one line.
 - Linking words such as `AT`, `OF`, `RATE` and `TOTAL` are never reported. Every other word or figure that wasn't used is, each time it appears.
 - A rate's period or currency may be in a later clause than its figure, as on the next line. If it's then the record's currency, or `DAILY`, `PD` or `A DAY`, it changes nothing and may start something else, so it's listed as unrecognised. `PER DAY` and `PDPR` aren't.
+- `HOURLY`, `PH` or `AN HOUR` in a later clause is the rate's period only if it starts nothing else. On a line with its own price, as in `HOURLY RATE FOR CRANES USD 50`, it's listed and changes nothing. Before any other unrecognised word or sum, the rate is an error.
 - A heading with no amount is listed, unless one of its own terms is read straight after it, as in `LAYTIME REVERSIBLE` or `DESP WTS`. So `DEM` is listed in `DEM SHINC`. `DESP` is listed in `DEM/DESP USD 500`, unless the terms that follow give despatch.
 - `NO`, `NON` or `NOT` before a term makes both unrecognised, apart from `NO DESPATCH`, `NON-REVERSIBLE` and `NOT REVERSIBLE`. A `NO` that ends its line or sentence negates nothing.
 - A time with no heading is laytime only if a day-counting, weather or reversibility term follows it, or it's in running or weather working days or hours.

@@ -42,6 +42,15 @@ pub fn is_unknown_at(phrases: [Phrase], at: Int) -> Bool {
   phrases.get(at) is some(next) and next.role is :unknown and not next.starts_clause
 }
 
+// Whether a sum of money may start here. The figure of "72 HRS" starts none.
+pub fn is_sum_at(phrases: [Phrase], at: Int) -> Bool {
+  match phrases.get(at)?.role {
+    some(:currency(_)) => true
+    some(:figure) => phrases.get(at + 1)?.role is not some(:time(_))
+    else => false
+  }
+}
+
 pub spec fn are_in_order(phrases: [Phrase]) -> Bool {
   every later, phrase in phrases {
     phrase.start <= phrase.end

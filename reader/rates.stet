@@ -3,11 +3,12 @@
 import ./amounts { Amount, faulty }
 import ./arithmetic { Count, Fault }
 import ./figures { is_short_figure, is_worth, may_be_thousands, parse_scaled }
-import ./phrases { Phrase, is_unknown_at, skip_fillers }
+import ./phrases { Phrase, is_sum_at, is_unknown_at, skip_fillers }
 import ./terms { Currency }
 import ./vocabulary { usual_spelling }
 
-type Period = day | hour | other
+// A period is unclear if its word may just as well belong to the next clause.
+type Period = day | hour | other | unclear
 
 // A rate as it's written, before it's worked out.
 type Rate {
@@ -141,7 +142,8 @@ fn written_rate(phrases: [Phrase]) -> Rate? {
       and figure_in(phrases, rate.size) is some(at)
       and rate.figure == phrases[at].spelling
       and rate.is_thousands == has_thousand(phrases, at, rate.size)
-      and (rate.period == :other or (rate.period == :hour) == is_hourly(phrases, at, rate.size))
+      and (rate.period is some(:other | :unclear)
+        or (rate.period == :hour) == is_hourly(phrases, at, rate.size))
       and every currency: Currency {
         if rate.currencies.all(stated => stated == currency) {
           is_in_currency(phrases, at, rate.size, currency)
@@ -173,7 +175,7 @@ fn written_rate(phrases: [Phrase]) -> Rate? {
     }
   }
 
-  (period_after, period_size) = period_of(phrases[at..])
+  (period_after, period_size) = trailing_period(phrases, at)
   period: Period? = match (period_before, period_after) {
     (some(before), some(after)) if before != after => :other
     else => period_before else period_after
@@ -183,7 +185,8 @@ fn written_rate(phrases: [Phrase]) -> Rate? {
     is_unknown_at(phrases, at) and (currencies.is_empty() or phrases[at].start == figure.end)
   size = at + period_size
   prove figure_in(phrases, size) == some(figure_at)
-  prove period == :other or (period == :hour) == is_hourly(phrases, figure_at, size)
+  prove period is some(:other | :unclear)
+    or (period == :hour) == is_hourly(phrases, figure_at, size)
   Rate { figure: figure.spelling, is_thousands, currencies, period, is_doubtful, size }
 }
 
@@ -207,6 +210,32 @@ fn leading_period(phrases: [Phrase]) -> (Period?, Int) {
   is_pro_rata = phrases.get(size) is some(next) and next.flags == [:pro_rata]
   at = skip_fillers(phrases, if is_pro_rata { size + 1 } else { size })
   if phrases.get(at) is some(next) and not next.starts_clause { (period, at) } else { (none, 0) }
+}
+
+// Returns the period that follows a figure at this position, and how many phrases it takes. Unlike
+// "PER HOUR", a word such as "HOURLY" can start a clause of its own.
+fn trailing_period(phrases: [Phrase], at: Int) -> (Period?, Int) {
+  word = phrases.get(at) else return (none, 0)
+  if word.role is not :per_hour or not word.flags.is_empty() or not word.starts_clause {
+    return period_of(phrases[at..])
+  }
+
+  starts_line = word.line != phrases[at - 1].line
+  after = phrases[at + 1..]
+  if starts_line and has_own_price(after) { return (none, 0) }
+
+  next_at = skip_fillers(after, 0)
+  next = after.get(next_at) else return (:hour, 1)
+  is_heading = next.role is :demurrage | :despatch and next.flags.is_empty()
+  has_subject = next.role is :unknown or is_sum_at(after, next_at) or (starts_line and is_heading)
+  if has_subject and not next.starts_clause { (:unclear, 0) } else { (:hour, 1) }
+}
+
+// Whether the clause goes on with a price for some other matter, as in "RATE FOR CRANES USD 50".
+fn has_own_price(phrases: [Phrase]) -> Bool {
+  last =
+    phrases.first_where(phrase => phrase.starts_clause or phrase.role is not :filler | :unknown)
+  last is some(phrase) and phrase.role is :currency(_) and not phrase.starts_clause
 }
 
 // Returns the period that these phrases start with, and how many of them it takes.
@@ -250,12 +279,12 @@ fn Rate.cents_per_day(self, currency: Currency) -> Count {
   spec factor = cents_in_figure(@is_thousands, @period == :hour)
 
   claim if succeeds {
-    has_currency and @period != :other and is_worth(@figure, factor, result)
+    has_currency and @period is not some(:other | :unclear) and is_worth(@figure, factor, result)
   }
 
   claim every cents: Count {
     if has_currency
-        and @period != :other
+        and @period is not some(:other | :unclear)
         and not @is_doubtful
         and (@is_thousands or not may_be_thousands(@figure))
         and is_short_figure(@figure)
@@ -265,6 +294,7 @@ fn Rate.cents_per_day(self, currency: Currency) -> Count {
   }
 
   if @period == :other or @currencies.any(stated => stated != currency) { fail Fault.wrong_unit }
+  if @period == :unclear { fail Fault.unreadable }
   if @is_doubtful or (may_be_thousands(@figure) and not @is_thousands) { fail Fault.unreadable }
 
   cents_in_unit = if @is_thousands { 100_000 } else { 100 }

@@ -44,7 +44,7 @@ test "another matter's clause leaves a rate as it is, or has it refused, and nev
 
     // These may just as well go on with the rate.
     for gap in ["\n", ". "] {
-      for doubtful in ["REPORTS", "FOR ALL TIME LOST", "7", "NET DHD", "NET\nUSD 50"] {
+      for doubtful in ["REPORTS", "FOR ALL TIME LOST", "7", "NET WTS", "NET\nUSD 50"] {
         text = "{rate}{gap}{word} {doubtful}"
         expect (text, outcome(text)) == (text, refused)
       }

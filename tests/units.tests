@@ -70,3 +70,17 @@ test "an hourly word that starts nothing else is the rate's, even in a later cla
     }
   }
 }
+
+test "a rate per hour, per ton or in euros isn't taken as dollars a day" {
+  (text, problem) = each(
+    ("USD 500 DEM PER HOUR", "unreadable"),
+    ("HOURLY DEMURRAGE RATE USD 500", "unreadable"),
+    ("DEM USD 500/- PER HOUR", "unreadable"),
+    ("DEM USD 0.50 PER DAY PER MT", "wrong_unit"),
+    ("DEM USD 70,000.- WEEKLY", "wrong_unit"),
+    ("DEM 12,000 PDPR (EUR)", "wrong_unit"),
+    ("DEM $12,000 CAD 72 HRS SHINC", "wrong_unit"),
+  )
+
+  expect outcome(text) == "demurrage {problem} []"
+}

@@ -1,8 +1,8 @@
 // A rate is in the period and the currency that the recap gives it, and in no other clause's.
 
-import recap { FieldError, read }
+import recap { FieldError, Quote, read }
 
-import ./desk { Desk, Settled, outcome, settled, unrecognised }
+import ./desk { Desk, Settled, listed_in, outcome, settled, unrecognised }
 
 test "an hourly rate on the next line isn't the demurrage's period" {
   text = "DEM USD 15,000\nHOURLY RATE FOR CRANES USD 50"
@@ -83,4 +83,81 @@ test "a rate per hour, per ton or in euros isn't taken as dollars a day" {
   )
 
   expect outcome(text) == "demurrage {problem} []"
+}
+
+// Each is 500 dollars a day as it stands, and has a place that's still the rate's.
+const shapes: List<Str> = [
+  "DEM USD 500#",
+  "USD 500 DEM#",
+  "DEM USD 500 PRO RATA#",
+  "DEM USD 500 DHD WTS BENDS#",
+  "DEM USD 500.-#",
+  "DEM USD 500,-#",
+  "DEM USD 500/-#",
+  "DEM 500 U.S.D.#",
+  "DHD USD 500 WTS#",
+  "DEM/DESP USD 500/250 PRO RATA#",
+  "DEM/DESP USD 500 / USD 250 WTS#",
+]
+
+const endings: List<Str> = ["", " OR PRO RATA", " 72 HRS SHINC", "\nWIBON", ", 5% COMM"]
+
+fn is_refused(text: Str) -> Bool { outcome(text).starts_with("demurrage ") }
+
+test "wherever a rate says that it's by the hour, it's 24 times its figure or else refused" {
+  unit = each(" PER HOUR", "/HR", " HOURLY", " PHPR", " PER RUNNING HOUR", " FOR THE HOUR")
+  for shape in shapes {
+    for ending in endings {
+      text = shape.replace("#", unit) + ending
+      expect (text, is_refused(text) or settled(text).demurrage == 1_200_000) == (text, true)
+    }
+  }
+}
+
+test "wherever a rate says that it measures something else, it's refused" {
+  unit = each(" PER MT", "/GRT", " PMT", " PER WEEK", " WEEKLY", " PER MINUTE", " (EUR)", " CAD")
+  for shape in shapes + ["DEM USD 500 PDPR#", "USD 500 PER DAY DEM#"] {
+    for ending in endings {
+      text = shape.replace("#", unit) + ending
+      expect (text, is_refused(text)) == (text, true)
+    }
+  }
+}
+
+test "a period before the heading is the rate's too, unless it ends another matter" {
+  period = each("HOURLY", "WEEKLY", "MONTHLY")
+  for rate in ["DEM USD 500", "DEMURRAGE RATE: 500", "DEM/DESP USD 500/250", "DHD USD 500"] {
+    expect (rate, is_refused("{period} {rate}")) == (rate, true)
+    expect settled("HIRE USD 9 {period} {rate}") == settled(rate)
+    expect settled("{period}\n{rate}") == settled(rate)
+  }
+}
+
+test "the units of whatever comes next leave a rate as it is" {
+  after = each(
+    " LUMPSUM FREIGHT USD 200,000",
+    " WEEKLY REPORTS",
+    " MT PACIFIC",
+    " / MT PACIFIC",
+    " DWT 50,000",
+    " EUR 25 PMT",
+    " 8,000 MT",
+    " FRT USD 25 PER MT",
+    " OR PRO RATA PER HOUR",
+    " HD PER HOUR USD 10",
+    "\nDWT:\n50,000",
+    " PER C/P",
+    " USD",
+  )
+
+  expect settled("DEM USD 500 PER DAY{after}").demurrage == 50_000
+}
+
+test "the error for a unit that stands apart quotes it, and it's listed too" {
+  expect read<Desk>("USD 500 DEM PER HOUR") fails FieldError {
+    stated: some(Quote { text: "USD 500 DEM PER HOUR", line: 1 }),
+    ..,
+  }
+
+  expect listed_in("USD 500 DEM PER HOUR") == "PER|HOUR"
 }

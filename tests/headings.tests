@@ -6,3 +6,17 @@ test "the laytime after a rate's heading isn't a second rate" {
   expect settled("USD 12,000 DEM 72 HRS SHINC")
     == Settled { laytime: 72, demurrage: 1_200_000, flags: [:shinc] }
 }
+
+test "an amount reads the same on either side of its heading, whatever is measured next" {
+  (heading, amount) = each(("DEM", "USD 500"), ("DESP", "USD 250 PDPR"), ("LAYTIME", "4 DAYS"))
+  for next in ["72 HRS SHINC", "3 WWD", "8,000 MT PWWD", "2.5% COMM", "50,000 DWT"] {
+    if heading == "LAYTIME" and next is "72 HRS SHINC" | "3 WWD" { continue }
+    text = "{amount} {heading} {next}"
+    expect (text, settled(text)) == (text, settled("{heading} {amount}, {next}"))
+  }
+}
+
+test "a second rate after the heading is still a conflict, even if it can't be used" {
+  second = each("USD 600", "EUR 500", "500 EUR", "USD 12.500", "USD 500 PER WEEK")
+  expect settled("USD 500 DEM {second}") == Settled { demurrage: 50_000, conflicts: [:demurrage] }
+}

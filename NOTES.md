@@ -31,7 +31,7 @@
 - After an unrecognised word in the same clause, an amount needs its heading in front, and `BENDS` and `PRO RATA` aren't read. So `TT 12 HRS SHINC` isn't laytime.
 - `BENDS` or `PRO RATA` straight after another matter's term is set aside with it, as in `NOR ATDN SHINC BENDS`. An amount after it needs no heading in front, as in `NOR SHINC USD 500 DEM`.
 - For the rule on other matters, punctuation inside a figure, initials (`N.O.R.`) or a day-counting term (`SATURDAYS, SUNDAYS AND HOLIDAYS EXCEPTED`) ends no clause. If laytime's heading and amount are in two clauses, it's read from both.
-- A heading with an amount on each side states both, which is a conflict if they differ.
+- A heading with an amount on each side states both, which is a conflict if they differ. A second that measures something else isn't the heading's, as in `USD 500 DEM 72 HRS SHINC`.
 - Laytime needs a unit, and isn't worked out from a loading rate. Every kind of day has 24 hours.
 - A smaller time is added to a laytime after a blank, `AND` or `&`. If it may only describe the laytime, that's an error, as in `5 DAYS AT 8 HRS`, `5 DAYS 8 HRS PER DAY`, `0.5 DAYS (12 HRS)` and `3 DAYS 6 HRS NOR`.
 - A rate with no period is per day, and a rate per hour is multiplied by 24.

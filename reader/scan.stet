@@ -272,8 +272,17 @@ fn Scanner.read_heading_last(edit self, phrases: [Phrase]) -> Int? {
   rest = phrases[skip_fillers(phrases, heading_at + 1)..]
   is_shared = @amount_of(term, rest) is some(other)
     and not other.is_bare
+    and not measures_something_else(other, rest)
     and @amount_before_heading(rest) is none
   @state(term, amount, phrases, if is_shared { amount.size } else { heading_at + 1 })
+}
+
+// Whether the amount that these phrases start with is like "72 HRS" for a rate, or like "8,000 MT".
+fn measures_something_else(amount: Amount, phrases: [Phrase]) -> Bool {
+  amount.value is :faulty(:wrong_unit, _)
+    and phrases[..amount.size] is [.., figure, unit]
+    and figure.role is :figure
+    and unit.role is :time(_) | :other_unit
 }
 
 // Returns the heading's term, the amount and the heading's position.

@@ -25,6 +25,7 @@
 - Linking words such as `AT`, `OF`, `RATE` and `TOTAL` are never reported. Every other word or figure that wasn't used is, each time it appears.
 - A rate's period or currency may be in a later clause than its figure, as on the next line. If it's then the record's currency, or `DAILY`, `PD` or `A DAY`, it changes nothing and may start something else, so it's listed as unrecognised. `PER DAY` and `PDPR` aren't.
 - `HOURLY`, `PH` or `AN HOUR` in a later clause is the rate's period only if it starts nothing else. On a line with its own price, as in `HOURLY RATE FOR CRANES USD 50`, it's listed and changes nothing. Before any other unrecognised word or sum, the rate is an error.
+- A rate is an error if a unit that would change it stands apart from its figure, with only its heading, its other terms or punctuation between them, as in `USD 500 DEM PER HOUR`, `HOURLY DEM USD 500`, `USD 0.50 PER DAY PER MT` and `500 PDPR (EUR)`. A unit with no `PER` isn't the rate's if it's on a later line, or a sum or an unrecognised word follows it, as in `LUMPSUM FREIGHT`.
 - A heading with no amount is listed, unless one of its own terms is read straight after it, as in `LAYTIME REVERSIBLE` or `DESP WTS`. So `DEM` is listed in `DEM SHINC`. `DESP` is listed in `DEM/DESP USD 500`, unless the terms that follow give despatch.
 - `NO`, `NON` or `NOT` before a term makes both unrecognised, apart from `NO DESPATCH`, `NON-REVERSIBLE` and `NOT REVERSIBLE`. A `NO` that ends its line or sentence negates nothing.
 - A time with no heading is laytime only if a day-counting, weather or reversibility term follows it, or it's in running or weather working days or hours.

@@ -169,7 +169,8 @@ fn written_rate(phrases: [Phrase]) -> Rate? {
   // A currency may come after the figure, though it may also be the start of the next amount.
   if phrases.get(at) is some(next) and next.role is :currency(currency) {
     is_needed = currencies.is_empty() and not next.starts_clause
-    if is_needed or phrases.get(at + 1)?.role is not some(:figure) {
+    starts_next = phrases.get(at + 1)?.role is some(:figure) and is_sum_at(phrases, at + 1)
+    if is_needed or not starts_next {
       currencies.push(currency)
       at += 1
     }

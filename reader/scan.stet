@@ -2,12 +2,13 @@
 
 part proofs/scan
 
-import ./amounts { Amount }
+import ./amounts { Amount, faulty }
 import ./day_lengths { DayLength, laytime_value, lengths_of_laytime, phrases_and_lengths }
 import ./notices { terms_of_other_matters }
 import ./periods { names_rate, period_words }
 import ./phrases { Phrase, are_in_order, is_unknown_at, skip_fillers }
 import ./rates { is_percentage, money_size, rate_amount, rate_pair }
+import ./stray_units { is_period_word, stray_unit }
 import ./terms { Currency, Flag, Quote, Statement, Term, Value }
 import ./times { time_amount }
 
@@ -24,6 +25,8 @@ type Scanner {
   unrecognised: List<Span> = [],
   // An unrecognised word may be the subject of what follows it in its clause, as in "TT 12 HRS".
   follows_unknown: Bool = false,
+  // The word before this one, if it's a period that belongs to nothing earlier, as in "HOURLY DEM".
+  period_before: Phrase? = none,
   // The clauses that laytime has been read from.
   laytime_clauses: Set<Int> = Set(),
   // Where each length starts that's of a laytime's own days.
@@ -132,7 +135,11 @@ fn Scanner.read_next(edit self, phrases: [Phrase]) -> Int {
   claim if are_in_order(phrases) { @has_read(old self, phrases, result) }
 
   first = phrases[0]
-  if first.starts_clause or first.is_separator() { @follows_unknown = false }
+  if first.starts_clause or first.is_separator() {
+    @follows_unknown = false
+    @period_before = none
+  }
+
   if first.is_separator() or first.role is :filler { return 1 }
 
   known = @read_period_length(phrases)
@@ -144,6 +151,8 @@ fn Scanner.read_next(edit self, phrases: [Phrase]) -> Int {
   size = known else unrecognised_size(phrases)
   if known is none { @report(span_of(first, phrases[size - 1])) }
   if @rate_size(phrases, size) is some(rate) { @set_aside.extend(period_words(phrases, rate)) }
+  is_spare_period = known is none and not @follows_unknown and is_period_word(first)
+  @period_before = if is_spare_period { first } else { none }
   @follows_unknown = known is none
   size
 }
@@ -193,9 +202,7 @@ fn Scanner.read_both_rates(edit self, phrases: [Phrase]) -> Int? {
   }
 
   _ = @state(:demurrage, demurrage, phrases, size)
-  if despatch is some(rate) {
-    @add(:despatch, rate.value, span_of(phrases[0], phrases[size - 1]))
-  }
+  if despatch is some(rate) { @add_rate(:despatch, rate, phrases, size) }
 
   size
 }
@@ -346,11 +353,27 @@ fn Scanner.state(edit self, term: Term, amount: Amount, phrases: [Phrase], size:
     @state_laytime(amount, phrases, size)
     @state_laytime_flags(phrases[..size])
   } else {
-    @add(term, amount.value, span_of(phrases[0], phrases[size - 1]))
+    @add_rate(term, amount, phrases, size)
     @state_rate_flags(phrases[..size])
   }
 
   size
+}
+
+// A unit that stands apart refuses a rate, and is quoted with it.
+fn Scanner.add_rate(edit self, term: Term, amount: Amount, phrases: [Phrase], size: Int) {
+  var value = amount.value, span = span_of(phrases[0], phrases[size - 1])
+  if value is :cents_per_day(_)
+      and stray_unit(@period_before, phrases, size, @currency) is some(stray) {
+    value = faulty(stray.fault, phrases[..size] + [stray.unit]).value
+    span = Span {
+      ..span,
+      start: min(span.start, stray.unit.start),
+      end: max(span.end, stray.unit.end),
+    }
+  }
+
+  @add(term, value, span)
 }
 
 // The length of its days is part of a laytime, and is quoted with it.

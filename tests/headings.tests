@@ -20,3 +20,13 @@ test "a second rate after the heading is still a conflict, even if it can't be u
   second = each("USD 600", "EUR 500", "500 EUR", "USD 12.500", "USD 500 PER WEEK")
   expect settled("USD 500 DEM {second}") == Settled { demurrage: 50_000, conflicts: [:demurrage] }
 }
+
+test "a pair of rates isn't swapped" {
+  text = each(
+    "DESP/DEM USD 6,000 / 12,000",
+    "DEM RATE / DESP RATE: USD 12,000 / 6,000",
+    "USD 12,000 / USD 6,000 DEM/DESP",
+  )
+
+  expect settled(text) == Settled { demurrage: 1_200_000, despatch: 600_000 }
+}

@@ -1,6 +1,6 @@
 // Each amount goes to its own heading, and to no other.
 
-import ./desk { Settled, settled }
+import ./desk { Settled, settled, unrecognised }
 
 test "the laytime after a rate's heading isn't a second rate" {
   expect settled("USD 12,000 DEM 72 HRS SHINC")
@@ -29,4 +29,35 @@ test "a pair of rates isn't swapped" {
   )
 
   expect settled(text) == Settled { demurrage: 1_200_000, despatch: 600_000 }
+}
+
+test "each rate of a pair goes to the heading in its place" (demurrage: u16, despatch: u16) {
+  (one, other, first, second) =
+    each(("DEM", "DESP", demurrage, despatch), ("DESP", "DEM", despatch, demurrage))
+
+  expected = Settled { demurrage: Int(demurrage) * 100, despatch: Int(despatch) * 100 }
+  for rates in ["USD {first}/{second}", "USD {first} / {second} PD", "${first} / ${second}"] {
+    for link in ["/", " / ", " AND ", " & ", " RATE / ", " RATE AND "] {
+      for text in ["{one}{link}{other} RATE: {rates}", "{rates} {one}{link}{other}"] {
+        expect (text, settled(text), unrecognised(text)) == (text, expected, "")
+      }
+
+      text = "{one}{link}\n{other} {rates}"
+      expect (text, settled(text)) == (text, expected)
+    }
+  }
+}
+
+test "two headings that only happen to meet are no pair" {
+  (text, demurrage, despatch) = each(
+    ("COMM ON DEM /\nDESP USD 250", none, some(25_000)),
+    ("COMM ON DEM\nDESP USD 250 / USD 500 DEM", some(50_000), some(25_000)),
+    ("COMM ON DESP / DEM USD 500", some(50_000), none),
+    ("USD 250 DESP / DEM USD 500", some(50_000), some(25_000)),
+    ("COMM ON DESP / DEM USD 500 / USD 250 DESP", some(50_000), some(25_000)),
+    ("USD 25 / USD 500 DEM / DESP USD 250", some(50_000), some(25_000)),
+    ("FRT USD 25 / USD 500 DEM/DESP", some(50_000), none),
+  )
+
+  expect settled(text) == Settled { demurrage, despatch }
 }

@@ -42,6 +42,7 @@
 - A day's length is the laytime's own if the laytime is in days, and only its heading and its terms come between them, as in `LAYTIME 5 DAYS SHEX WWD OF 8 HRS`. In a later clause, the only word for a day that's still the laytime's is `WWD`.
 - A figure that could be two numbers is an error, as `12,5`, `12 500`, `72-96` and `USD 12.500` are. So is a rate with no currency that's followed by an unrecognised word, which may be its unit.
 - A row of dots before a figure is no decimal point, so `DEM....500` is 500.
+- Two linked headings with two rates are a pair, in either order, before the rates or after them. Only `DEM/DESP`, in that order and on one line, is a pair with one rate.
 - The K of `DEM/DESP 12/6K` is for both figures, unless the first is a thousand or more. With blanks around the slash, it's for the second alone.
 - A figure that can't be used is an error only if a field asks for its term and it's the statement that's kept. Ranges are tested on that statement too. Any other shows as a conflict or as unasked.
 - Free despatch is a rate of 0. One value in two forms, such as 3 days and 72 hours, or half despatch and that rate, is no conflict.

@@ -4,6 +4,7 @@ part proofs/scan
 
 import ./amounts { Amount, faulty }
 import ./day_lengths { DayLength, laytime_value, lengths_of_laytime, phrases_and_lengths }
+import ./headings { heading_of, heading_pair, is_spare_heading }
 import ./notices { terms_of_other_matters }
 import ./periods { names_rate, period_words }
 import ./phrases { Phrase, are_in_order, is_unknown_at, skip_fillers }
@@ -144,6 +145,7 @@ fn Scanner.read_next(edit self, phrases: [Phrase]) -> Int {
 
   known = @read_period_length(phrases)
     else @read_both_rates(phrases)
+    else @read_both_rates_first(phrases)
     else @read_heading_first(phrases)
     else @read_heading_last(phrases)
     else @read_unheaded_laytime(phrases)
@@ -182,28 +184,44 @@ fn Scanner.read_period_length(edit self, phrases: [Phrase]) -> Int? {
   2
 }
 
-// Reads "DEM/DESP USD 10,000/5,000". The second rate may be left out.
+// Reads "DEM/DESP USD 10,000/5,000". After just those headings, the second rate may be left out.
 fn Scanner.read_both_rates(edit self, phrases: [Phrase]) -> Int? {
   claim @has_tried(old self, phrases, result)
 
-  if not is_plain(phrases[0], :demurrage) { return none }
-  second = if phrases.get(1)?.role is some(:slash) { 2 } else { skip_fillers(phrases, 1) }
-  if not is_plain(try phrases.get(second), :despatch) or phrases[second].line != phrases[0].line {
+  headings = try heading_pair(phrases)
+  at = skip_fillers(phrases, headings.size)
+  (first, second) = try rate_pair(phrases[at..], @currency)
+  if @is_unrelated(:demurrage, first, phrases, at) { return none }
+
+  // Other headings may only happen to meet, as in "COMM ON DESP / DEM USD 500 / USD 250 DESP".
+  size = at + first.size
+  if not headings.is_usual and (second is none or is_spare_heading(phrases[size..])) { return none }
+
+  if second is none and not gives_despatch(phrases[size..]) {
+    @report(span_of(phrases[headings.size - 1], phrases[headings.size - 1]))
+  }
+
+  _ = @state(headings.first, first, phrases, size)
+  if second is some(rate) { @add_rate(headings.second, rate, phrases, size) }
+  size
+}
+
+// Reads "USD 10,000/5,000 DEM/DESP".
+fn Scanner.read_both_rates_first(edit self, phrases: [Phrase]) -> Int? {
+  claim @has_tried(old self, phrases, result)
+
+  if @follows_unknown { return none }
+  (first, other) = try rate_pair(phrases, @currency)
+  second = try other
+  at = skip_fillers(phrases, first.size)
+  headings = try heading_pair(phrases[at..])
+  size = at + headings.size
+  if first.is_bare or phrases[at].starts_clause or not is_spare_heading(phrases[size - 1..]) {
     return none
   }
 
-  at = skip_fillers(phrases, second + 1)
-  (demurrage, despatch) = try rate_pair(phrases[at..], @currency)
-  if @is_unrelated(:demurrage, demurrage, phrases, at) { return none }
-
-  size = at + demurrage.size
-  if despatch is none and not gives_despatch(phrases[size..]) {
-    @report(span_of(phrases[second], phrases[second]))
-  }
-
-  _ = @state(:demurrage, demurrage, phrases, size)
-  if despatch is some(rate) { @add_rate(:despatch, rate, phrases, size) }
-
+  _ = @state(headings.first, first, phrases, size)
+  @add_rate(headings.second, second, phrases, size)
   size
 }
 
@@ -327,19 +345,6 @@ fn Scanner.read_unheaded_laytime(edit self, phrases: [Phrase]) -> Int? {
 
 fn Scanner.amount_of(self, term: Term, phrases: [Phrase]) -> Amount? {
   if term is :laytime { time_amount(phrases) } else { rate_amount(phrases, @currency) }
-}
-
-fn heading_of(phrase: Phrase) -> Term? {
-  match phrase.role {
-    :laytime => :laytime
-    :demurrage => :demurrage
-    :despatch => :despatch
-    else => none
-  }
-}
-
-fn is_plain(heading: Phrase, term: Term) -> Bool {
-  heading_of(heading) == term and heading.flags.is_empty()
 }
 
 // States an amount, and any flags in the first `size` phrases, which gave it. Returns that size.

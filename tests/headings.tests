@@ -39,6 +39,7 @@ test "each rate of a pair goes to the heading in its place" (demurrage: u16, des
   for rates in ["USD {first}/{second}", "USD {first} / {second} PD", "${first} / ${second}"] {
     for link in ["/", " / ", " AND ", " & ", " RATE / ", " RATE AND "] {
       for text in ["{one}{link}{other} RATE: {rates}", "{rates} {one}{link}{other}"] {
+        if text.starts_with("USD 1/2 DESP") { continue }  // That's half despatch.
         expect (text, settled(text), unrecognised(text)) == (text, expected, "")
       }
 

@@ -1,0 +1,55 @@
+// The headings that amounts go to, by themselves or in a pair such as "DEM/DESP".
+
+import ./phrases { Phrase, is_sum_at, skip_fillers }
+import ./terms { Term }
+
+pub data HeadingPair {
+  first: Term,
+  second: Term,
+  // How many phrases it takes.
+  size: Int,
+  // Whether demurrage comes first, and despatch is straight after it on its line.
+  is_usual: Bool,
+}
+
+pub fn heading_of(phrase: Phrase) -> Term? {
+  match phrase.role {
+    :laytime => :laytime
+    :demurrage => :demurrage
+    :despatch => :despatch
+    else => none
+  }
+}
+
+// Returns the headings of demurrage and despatch that these phrases start with, in either order.
+pub fn heading_pair(phrases: [Phrase]) -> HeadingPair? {
+  first = try rate_heading(try phrases.first())
+  link = skip_fillers(phrases, 1)
+  has_slash = phrases.get(link)?.role is some(:slash)
+  at = if has_slash { link + 1 } else { link }
+  second = try rate_heading(try phrases.get(at))
+  is_usual =
+    first is :demurrage and phrases[at].line == phrases[0].line and (link == 1 or not has_slash)
+  is_linked = has_slash or phrases[..at].any(phrase => phrase.spelling is "AND" | "&")
+  if first == second or not (is_usual or is_linked) { return none }
+  HeadingPair { first, second, size: at + 1, is_usual }
+}
+
+// Whether these phrases start with a rate's heading that has no sum after it. A figure that
+// starts a later line is more likely to be a clause's number.
+pub fn is_spare_heading(phrases: [Phrase]) -> Bool {
+  heading = phrases.first() else return false
+  next = skip_fillers(phrases, 1)
+  has_sum = is_sum_at(phrases, next)
+    and (phrases[next].line == heading.line or phrases[next].role is not :figure)
+  rate_heading(heading) is not none and not has_sum
+}
+
+// "DHD" and "HD" give despatch by themselves, and are never one of a pair.
+fn rate_heading(phrase: Phrase) -> Term? {
+  if phrase.role is :demurrage | :despatch and phrase.flags.is_empty() {
+    heading_of(phrase)
+  } else {
+    none
+  }
+}

@@ -62,3 +62,8 @@ test "two headings that only happen to meet are no pair" {
 
   expect settled(text) == Settled { demurrage, despatch }
 }
+
+test "the commission on demurrage and despatch is neither rate" {
+  text = "ADDCOM ON FRT/DEM/DESP 3.75%\nDEM USD 12,000, DESP USD 5,000"
+  expect settled(text) == Settled { demurrage: 1_200_000, despatch: 500_000 }
+}

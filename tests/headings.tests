@@ -67,3 +67,14 @@ test "the commission on demurrage and despatch is neither rate" {
   text = "ADDCOM ON FRT/DEM/DESP 3.75%\nDEM USD 12,000, DESP USD 5,000"
   expect settled(text) == Settled { demurrage: 1_200_000, despatch: 500_000 }
 }
+
+test "no commission clause changes the terms of a recap, and its headings are listed" {
+  terms = each("", "DEM USD 500", "DEM USD 500 DHD", "DEM/DESP USD 500/250", "DESP USD 250")
+  for headings in ["DEM", "DEM/DESP", "DESP/DEM", "DEM AND DESP", "DEM / DESP AT"] {
+    for percentage in ["3.75%", "2.5 PCT", "5 PERCENT"] {
+      clause = "COMM ON FRT/{headings} {percentage}"
+      expect (clause, settled("{clause}\n{terms}\n{clause}")) == (clause, settled(terms))
+      expect unrecognised(clause).count("DE") == headings.count("DE")
+    }
+  }
+}

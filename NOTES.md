@@ -43,6 +43,7 @@
 - A figure that could be two numbers is an error, as `12,5`, `12 500`, `72-96` and `USD 12.500` are. So is a rate with no currency that's followed by an unrecognised word, which may be its unit.
 - A row of dots before a figure is no decimal point, so `DEM....500` is 500.
 - Two linked headings with two rates are a pair, in either order, before the rates or after them. Only `DEM/DESP`, in that order and on one line, is a pair with one rate.
+- A percentage after `DEM`, or after both headings, is a commission, and is listed with them. After `DESP` alone it's an error, unless it's 50%.
 - The K of `DEM/DESP 12/6K` is for both figures, unless the first is a thousand or more. With blanks around the slash, it's for the second alone.
 - A figure that can't be used is an error only if a field asks for its term and it's the statement that's kept. Ranges are tested on that statement too. Any other shows as a conflict or as unasked.
 - Free despatch is a rate of 0. One value in two forms, such as 3 days and 72 hours, or half despatch and that rate, is no conflict.

@@ -191,7 +191,15 @@ fn Scanner.read_both_rates(edit self, phrases: [Phrase]) -> Int? {
   headings = try heading_pair(phrases)
   at = skip_fillers(phrases, headings.size)
   (first, second) = try rate_pair(phrases[at..], @currency)
-  if @is_unrelated(:demurrage, first, phrases, at) { return none }
+
+  // This is the commission in "ADDCOM ON FRT/DEM/DESP 3.75%".
+  if is_percentage(phrases[at..]) {
+    @report(span_of(phrases[0], phrases[0]))
+    @report(span_of(phrases[headings.size - 1], phrases[headings.size - 1]))
+    return headings.size
+  }
+
+  if @is_unrelated(headings.first, first, phrases, at) { return none }
 
   // Other headings may only happen to meet, as in "COMM ON DESP / DEM USD 500 / USD 250 DESP".
   size = at + first.size

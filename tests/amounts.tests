@@ -117,3 +117,8 @@ test "each rate of a pair is read back" (first: u16, second: u16) {
   expect read<Exact>(text).terms
     == Exact { minutes: none, demurrage: demurrage * 100_000, despatch: despatch * 100_000 }
 }
+
+test "the K of a pair is for both figures, even with blanks around the slash" {
+  expect read<Exact>("DEM/DESP USD 12 / 6K").terms
+    == Exact { minutes: none, demurrage: 1_200_000, despatch: 600_000 }
+}

@@ -122,3 +122,28 @@ test "the K of a pair is for both figures, even with blanks around the slash" {
   expect read<Exact>("DEM/DESP USD 12 / 6K").terms
     == Exact { minutes: none, demurrage: 1_200_000, despatch: 600_000 }
 }
+
+type Thousands = Int where 1 <= it <= 2000
+
+test "a pair reads the same with blanks around its slash" (first: Thousands, second: Thousands) {
+  slash = each(" / ", "/ ", " /")
+  for places in ["", ".5"] {
+    for unit in ["", "K", " THOUSAND", "K PDPR", "K USD", " PER HOUR", "K/HR"] {
+      text = "DEM/DESP {first}{places}{slash}{second}{unit}"
+      expect (text, read<Exact>(text).terms) == (text, read<Exact>(text.replace(slash, "/")).terms)
+    }
+  }
+}
+
+test "a figure doesn't take the other's K if it's complete, or is hundreds beside hundreds" {
+  (pair, demurrage, despatch) = each(
+    ("USD 500 PH / 6K PD", 1_200_000, 600_000),
+    ("80 USD / 0.04K", 8000, 4000),
+    ("USD 80 / USD 0.04K", 8000, 4000),
+    ("USD 900/0.45K", 90_000, 45_000),
+    ("USD 900 / 0.45K", 90_000, 45_000),
+    ("USD 1.5 / 0.75K", 150_000, 75_000),
+  )
+
+  expect read<Exact>("DEM/DESP {pair}").terms == Exact { minutes: none, demurrage, despatch }
+}

@@ -1,7 +1,7 @@
 # Notes
 
 ## Open questions
-- Should the K of `DEM/DESP USD 12 / 6K` be for both figures? Today it gives 12 and 6,000, though `12/6K` gives 12,000 and 6,000.
+None.
 
 ## Rules that always hold
 1. My record never holds a value outside a range that I declared. I get an error that names the field, and never a clamped number.
@@ -44,7 +44,7 @@
 - A row of dots before a figure is no decimal point, so `DEM....500` is 500.
 - Two linked headings with two rates are a pair, in either order, before the rates or after them. Only `DEM/DESP`, in that order and on one line, is a pair with one rate.
 - A percentage after `DEM`, or after both headings, is a commission, and is listed with them. After `DESP` alone it's an error, unless it's 50%.
-- The K of `DEM/DESP 12/6K` is for both figures, unless the first is a thousand or more. With blanks around the slash, it's for the second alone.
+- The K of `DEM/DESP 12/6K` or `12 / 6K` is for both figures. It's for the second alone if the first is a thousand or more, if both are then in the hundreds (`900/0.45K`), or if a period or a currency comes between them.
 - A figure that can't be used is an error only if a field asks for its term and it's the statement that's kept. Ranges are tested on that statement too. Any other shows as a conflict or as unasked.
 - Free despatch is a rate of 0. One value in two forms, such as 3 days and 72 hours, or half despatch and that rate, is no conflict.
 - SSHEX and FHEX don't set the SHEX flag, and SSHINC and FHINC don't set SHINC.

@@ -96,8 +96,7 @@ pub fn rate_pair(phrases: [Phrase], currency: Currency) -> (Amount, Amount?)? {
 
   first = try written_rate(phrases)
   if first.figure.cut('/') is (before, some(after)) {
-    // The K of "12/6K" is for both figures, but "12,000/6K" already has its first in thousands.
-    is_thousands = first.is_thousands and before.cut('.').0.size <= 3
+    is_thousands = first.is_thousands and shares_thousand(before, after)
     return (
       Rate { ..first, figure: before, is_thousands }.amount(phrases, currency),
       Rate { ..first, figure: after }.amount(phrases, currency),
@@ -109,13 +108,25 @@ pub fn rate_pair(phrases: [Phrase], currency: Currency) -> (Amount, Amount?)? {
       and second.period != :other
       and not second.is_doubtful {
     size = first.size + 1 + second.size
+    is_between_figures =
+      phrases[first.size - 1].role is :figure and phrases[first.size + 1].role is :figure
+    is_thousands = first.is_thousands
+      or (second.is_thousands
+        and is_between_figures
+        and shares_thousand(first.figure, second.figure))
     return (
-      first.sharing(second, size).amount(phrases, currency),
+      Rate { ..first.sharing(second, size), is_thousands }.amount(phrases, currency),
       second.sharing(first, size).amount(phrases, currency),
     )
   }
 
   (first.amount(phrases, currency), none)
+}
+
+// The K of "12/6K" is for both figures. But "12,000/6K" and "900/0.45K" have their first in full.
+fn shares_thousand(first: Str, second: Str) -> Bool {
+  is_below_one = second.cut('.').0 is "" | "0"
+  first.cut('.').0.size <= if is_below_one { 2 } else { 3 }
 }
 
 // Returns the size of the rate that these phrases start with, if it has a currency and no period

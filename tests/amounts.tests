@@ -129,7 +129,7 @@ test "a pair reads the same with blanks around its slash" (first: Thousands, sec
   slash = each(" / ", "/ ", " /")
   for places in ["", ".5"] {
     for unit in ["", "K", " THOUSAND", "K PDPR", "K USD", " PER HOUR", "K/HR"] {
-      text = "DEM/DESP {first}{places}{slash}{second}{unit}"
+      text = "DEM/DESP ${first}{places}{slash}{second}{unit}"
       expect (text, read<Exact>(text).terms) == (text, read<Exact>(text.replace(slash, "/")).terms)
     }
   }

@@ -147,3 +147,12 @@ test "a figure doesn't take the other's K if it's complete, or is hundreds besid
 
   expect read<Exact>("DEM/DESP {pair}").terms == Exact { minutes: none, demurrage, despatch }
 }
+
+test "a rate isn't read from just the first part of its figure" {
+  figure = each("15, 000", "12, 500 PDPR", "15\t000", "15 - 20K")
+  expect read<Exact>("DEM USD {figure}") fails FieldError {
+    field: "demurrage",
+    problem: :unreadable,
+    ..,
+  }
+}

@@ -156,3 +156,43 @@ test "a rate isn't read from just the first part of its figure" {
     ..,
   }
 }
+
+type Group = Int where 0 <= it <= 999
+
+test "however a rate's figure is broken, it's refused" (high: Group, low: Group) {
+  after = each("", ".50", " PDPR", "/DAY", " USD", "K", " DHD", " DESP USD 5", ", WIBON", "\nWIBON")
+  for gap in [", ", " ,", " , ", ". ", " ", "  ", "\t", "\u{2009}", "_", "‘", " - ", " -", "—"] {
+    expect read<Exact>("DEM USD {high}{gap}{low.zero_pad(3)}{after}") fails FieldError {
+      field: "demurrage",
+      problem: :unreadable,
+      ..,
+    }
+  }
+}
+
+test "a range of rates is refused, with blanks around its dash or without" {
+  dash = each("-", " - ", " – ", "—")
+  expect read<Exact>("DEM USD 15,000{dash}20,000 PDPR") fails FieldError {
+    problem: :unreadable,
+    ..,
+  }
+}
+
+test "a figure that starts something else leaves the rate before it alone" {
+  after = each(
+    ", 120 HRS SHINC",
+    ", 500 MT",
+    ", 500 CRANES",
+    ", 250 DESP",
+    ", 250 USD DESP",
+    " 8,000 PWWD",
+    " 2.5% COMM",
+    " 1/2 DESP",
+    " 12. LAYTIME 72 HRS",
+    " 12) LAYTIME 72 HRS",
+    ". 12. COMMISSION",
+    "\n101",
+  )
+
+  expect read<Exact>("DEM USD 500{after}").terms.demurrage == 50_000
+}

@@ -9,7 +9,7 @@ import ./notices { terms_of_other_matters }
 import ./periods { names_rate, period_words }
 import ./phrases { Phrase, are_in_order, is_unknown_at, skip_fillers }
 import ./rates { is_percentage, money_size, rate_amount, rate_pair }
-import ./stray_units { is_period_word, stray_unit }
+import ./strays { is_period_word, stray_of }
 import ./terms { Currency, Flag, Quote, Statement, Term, Value }
 import ./times { time_amount }
 
@@ -373,16 +373,16 @@ fn Scanner.state(edit self, term: Term, amount: Amount, phrases: [Phrase], size:
   size
 }
 
-// A unit that stands apart refuses a rate, and is quoted with it.
+// A stray unit or figure refuses a rate, and is quoted with it.
 fn Scanner.add_rate(edit self, term: Term, amount: Amount, phrases: [Phrase], size: Int) {
   var value = amount.value, span = span_of(phrases[0], phrases[size - 1])
   if value is :cents_per_day(_)
-      and stray_unit(@period_before, phrases, size, @currency) is some(stray) {
-    value = faulty(stray.fault, phrases[..size] + [stray.unit]).value
+      and stray_of(@period_before, phrases, size, @currency) is some(stray) {
+    value = faulty(stray.fault, phrases[..size] + [stray.phrase]).value
     span = Span {
       ..span,
-      start: min(span.start, stray.unit.start),
-      end: max(span.end, stray.unit.end),
+      start: min(span.start, stray.phrase.start),
+      end: max(span.end, stray.phrase.end),
     }
   }
 

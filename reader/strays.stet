@@ -1,0 +1,88 @@
+// Finds what belongs to a rate but wasn't read with it: the unit in "USD 500 DEM PER HOUR", or the
+// rest of the figure in "DEM USD 15, 000". The rate would be wrong without it.
+
+import ./arithmetic { Fault }
+import ./headings { is_spare_heading }
+import ./phrases { Phrase, is_sum_at, is_unknown_at, skip_fillers }
+import ./terms { Currency }
+
+pub data Stray { phrase: Phrase, fault: Fault }
+
+// Whether this could give the period of a rate whose heading comes next, as in "HOURLY DEM".
+pub fn is_period_word(phrase: Phrase) -> Bool {
+  phrase.role is :per_hour or phrase.spelling is "WEEKLY" | "MONTHLY"
+}
+
+// The first `size` phrases state a rate, and `before` is any word for a period in front of them.
+pub fn stray_of(before: Phrase?, phrases: [Phrase], size: Int, currency: Currency) -> Stray? {
+  stray_figure(phrases[size - 1..]) else stray_unit(before, phrases, size, currency)
+}
+
+// If these phrases start with a figure, returns a second one that may be its next three digits, or
+// the other end of a range.
+fn stray_figure(phrases: [Phrase]) -> Stray? {
+  figure = phrases[0]
+  at = if phrases.get(1)?.spelling == "," { 2 } else { 1 }
+  other = try phrases.get(at)
+  if figure.role is not :figure or other.role is not :figure or other.line != figure.line {
+    return none
+  }
+
+  whole = other.spelling.cut('.').0
+  is_group = figure.spelling.size <= 3 and whole.size == 3
+
+  // A short figure is more likely to number the next clause.
+  is_large = whole.size >= 3 or phrases.get(at + 1)?.role is some(:thousand)
+  is_stray = is_group or (is_large and other.clause == figure.clause)
+  if not is_stray or has_own_subject(phrases[at + 1..]) { return none }
+  Stray { phrase: other, fault: :unreadable }
+}
+
+// Whether these phrases say what the figure before them is, as "MT" and "USD DESP" do.
+fn has_own_subject(phrases: [Phrase]) -> Bool {
+  next = phrases.first() else return false
+  if next.starts_clause { return false }
+  if next.role is :time(_) | :other_unit | :unknown or next.is_pwwd() { return true }
+
+  at = phrases.find_where(phrase => {
+    phrase.role is not :thousand | :currency(_) | :per_day | :per_hour | :filler
+  })
+
+  at is some(heading_at) and is_spare_heading(phrases[heading_at..])
+}
+
+fn stray_unit(before: Phrase?, phrases: [Phrase], size: Int, currency: Currency) -> Stray? {
+  end = size
+    + (phrases[size..].find_where(next => not goes_with_rate(next, currency))
+      else phrases.size - size)
+
+  // The hour in "PER DAY OR PRO RATA PER HOUR" isn't the rate's period.
+  has_period = phrases[..end].any(phrase => phrase.role is :per_day | :per_hour | :time(_))
+  unit =
+    (if has_period { none } else { before }) else try unit_at(phrases, end, phrases[size - 1].line)
+  match unit.role {
+    :per_hour | :time(:hours) if not has_period => Stray { phrase: unit, fault: :unreadable }
+    :other_unit | :time(:minutes) | :currency(_) => Stray { phrase: unit, fault: :wrong_unit }
+    else => none
+  }
+}
+
+fn goes_with_rate(phrase: Phrase, currency: Currency) -> Bool {
+  phrase.role is :filler | :slash | :stop | :per_day
+    or phrase.role == :currency(currency)
+    or (phrase.role is not :per_hour
+      and phrase.flags.any(
+        flag => flag.term is :pro_rata | :despatch | :despatch_basis | :both_ends
+      ))
+}
+
+// Returns the word at this position, or after its PER. With no PER, it may start something else, as
+// in "LUMPSUM FREIGHT", so it has to be on the rate's line and have no subject or sum of its own.
+fn unit_at(phrases: [Phrase], at: Int, line: Int) -> Phrase? {
+  first = try phrases.get(at)
+  if first.role is :per { return try phrases.get(at + 1) }
+
+  next = skip_fillers(phrases, at + 1)
+  has_sum = is_sum_at(phrases, next) and not phrases[next].starts_clause
+  if first.line != line or has_sum or is_unknown_at(phrases, next) { none } else { first }
+}

@@ -196,3 +196,7 @@ test "a figure that starts something else leaves the rate before it alone" {
 
   expect read<Exact>("DEM USD 500{after}").terms.demurrage == 50_000
 }
+
+test "despatch at 0.5 of demurrage is half of it" {
+  expect read<Exact>("DEM USD 12,000.01, DESP 0.5 OF DEM").terms.despatch == 600_000
+}

@@ -200,3 +200,18 @@ test "a figure that starts something else leaves the rate before it alone" {
 test "despatch at 0.5 of demurrage is half of it" {
   expect read<Exact>("DEM USD 12,000.01, DESP 0.5 OF DEM").terms.despatch == 600_000
 }
+
+test "a share of demurrage is half of it or refused, and never a sum of money" {
+  share = each(0..100)
+  places = share.zero_pad(2)
+  for written in ["0.{places}", ".{places}", "{share}%", "{share}/100", "{share} PCT"] {
+    for subject in ["DEM", "THE DEMURRAGE RATE"] {
+      text = "DEM USD 12,000.01, DESP {written} OF {subject}"
+      if share == 50 and written != "50/100" {
+        expect (text, read<Exact>(text).terms.despatch) == (text, some(600_000))
+      } else {
+        expect read<Exact>(text) fails FieldError { field: "despatch", .. }
+      }
+    }
+  }
+}

@@ -42,6 +42,7 @@ None.
 - A day's length is the laytime's own if the laytime is in days, and only its heading and its terms come between them, as in `LAYTIME 5 DAYS SHEX WWD OF 8 HRS`. In a later clause, the only word for a day that's still the laytime's is `WWD`.
 - A figure that could be two numbers is an error, as `12,5`, `12 500`, `72-96` and `USD 12.500` are. So is a rate with no currency that's followed by an unrecognised word, which may be its unit.
 - So is a rate whose figure may go on after a blank, as in `USD 15, 000` and `USD 15 - 20K`, unless the second figure has a unit, a heading or an unrecognised word of its own.
+- `DESP 0.5 OF DEM` is half despatch. Any other rate with no currency that's followed by `OF` is an error.
 - A row of dots before a figure is no decimal point, so `DEM....500` is 500.
 - Two linked headings with two rates are a pair, in either order, before the rates or after them. Only `DEM/DESP`, in that order and on one line, is a pair with one rate.
 - A percentage after `DEM`, or after both headings, is a commission, and is listed with them. After `DESP` alone it's an error, unless it's 50%.

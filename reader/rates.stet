@@ -16,7 +16,8 @@ type Rate {
   is_thousands: Bool,
   currencies: List<Currency?>,
   period: Period?,
-  // Whether a word that isn't recognised may be its unit, or a part of its figure.
+  // Whether the next word may be its unit or a part of its figure, or makes it a share of
+  // something.
   is_doubtful: Bool,
   size: Int,
 }
@@ -193,8 +194,12 @@ fn written_rate(phrases: [Phrase]) -> Rate? {
     else => period_before else period_after
   }
 
-  is_doubtful =
-    is_unknown_at(phrases, at) and (currencies.is_empty() or phrases[at].start == figure.end)
+  is_share = currencies.is_empty()
+    and phrases.get(at) is some(next)
+    and next.spelling == "OF"
+    and not next.starts_clause
+  is_doubtful = is_share
+    or (is_unknown_at(phrases, at) and (currencies.is_empty() or phrases[at].start == figure.end))
   size = at + period_size
   prove figure_in(phrases, size) == some(figure_at)
   prove period is some(:other | :unclear)

@@ -40,6 +40,7 @@ const rows: List<(Role, List<Flag>, Str)> = [
   (:despatch, [:half_despatch], "HD|H/D|HALF DESPATCH|50 % DESPATCH"),
   (:flags_only, [:half_despatch], "DESPATCH HALF|DESPATCH HALF DEMURRAGE"),
   (:flags_only, [:half_despatch], "DESPATCH 50 %|DESPATCH 50 % DEMURRAGE"),
+  (:flags_only, [:half_despatch], "DESPATCH 0.5 DEMURRAGE"),
   (:flags_only, [:free_despatch], "FD|FREE DESPATCH|NO DESPATCH|DESPATCH FREE|DESPATCH NIL"),
   (:flags_only, [:working_time_saved], "WTS|AWTS|WORKING TIME SAVED|ALL WORKING TIME SAVED"),
   (:flags_only, [:working_time_saved], "LTS|ALTS|LAYTIME SAVED|ALL LAYTIME SAVED"),
@@ -97,6 +98,7 @@ const synonyms: List<Str> = [
   "DEMURRAGE DEM DEMM DEMUR DEMURR",
   "DESPATCH DES DESP DISP DISPATCH",
   "HALF 1/2 ½",
+  "0.5 0.50 .5 .50",
   "% PCT PERCENT",
   "MINUTES MINS MINUTE",
   "HOURS HOUR HR HRS",

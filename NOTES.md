@@ -48,6 +48,7 @@ None.
 - A percentage after `DEM`, or after both headings, is a commission, and is listed with them. After `DESP` alone it's an error, unless it's 50%.
 - The K of `DEM/DESP 12/6K` or `12 / 6K` is for both figures. It's for the second alone if the first is a thousand or more, if both are then in the hundreds (`900/0.45K`), or if a period or a currency comes between them.
 - A figure that can't be used is an error only if a field asks for its term and it's the statement that's kept. Ranges are tested on that statement too. Any other shows as a conflict or as unasked.
+- Amounts that can't be used have no value, so they're compared word by word, in any spelling of a unit or currency. In a dollar record, `EUR 500` conflicts with `EUR 500 PD` and with `500 EUR`.
 - Free despatch is a rate of 0. One value in two forms, such as 3 days and 72 hours, or half despatch and that rate, is no conflict.
 - SSHEX and FHEX don't set the SHEX flag, and SSHINC and FHINC don't set SHINC.
 - If several fields are wrong, the error is for the first in the record.

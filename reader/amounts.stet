@@ -3,6 +3,7 @@
 import ./arithmetic { Fault }
 import ./phrases { Phrase }
 import ./terms { Value }
+import ./vocabulary { usual_spelling }
 
 pub data Amount {
   value: Value,
@@ -18,6 +19,16 @@ pub spec fn Amount.fits(self, phrases: [Phrase]) -> Bool {
 }
 
 pub fn faulty(fault: Fault, phrases: [Phrase]) -> Amount {
-  words = phrases.map(phrase => phrase.spelling).join(" ")
+  words = phrases.map(plain_word).join(" ")
   Amount { value: :faulty(fault, words), size: phrases.size }
+}
+
+// The same for each spelling of a unit, and different for "RUNNING DAYS" and "RUNNING HOURS".
+fn plain_word(phrase: Phrase) -> Text {
+  match phrase.role {
+    :time(unit) => unit.name
+    :currency(some(currency)) => currency.name
+    :per | :slash => "/"
+    else => usual_spelling(phrase.spelling)
+  }
 }

@@ -16,3 +16,7 @@ test "an abbreviation of the caller's own is one word that the reader doesn't kn
   expect mistake_in(:abbreviation(each("SHINC", "shexuu", "FREE IN", "W.I.B.O.N", "")), true, false)
     is not none
 }
+
+test "a known word isn't the caller's own, even if it's listed when it stands alone" {
+  expect mistake_in(:abbreviation(each("WD", "DEM")), true, false) is not none
+}

@@ -50,3 +50,4 @@ refused 'extra: Text' 'extra as :laytime(:hours)' 'A field can be an Int'
 refused 'extra: F64' 'extra as :demurrage(:cents_per_day)' 'A field can be an Int'
 refused 'extra: Bool = true' 'extra as :flag(:shex)' "so it can't have a default"
 refused 'extra: Bool' 'extra as :abbreviation("SHINC")' 'extra has to ask for one word'
+refused 'extra: Bool' 'extra as :abbreviation("WD")' 'extra has to ask for one word'

@@ -1,5 +1,7 @@
 // Each of these stops the build of a program that declares such a field.
 
+import ./vocabulary { meanings }
+
 expect mistake_in(:laytime(:hours), true, false) == "asks for a number, so it can't be a Bool"
 
 expect mistake_in(each(:flag(:shinc), :abbreviation("WIBON")), false, false)
@@ -19,4 +21,13 @@ test "an abbreviation of the caller's own is one word that the reader doesn't kn
 
 test "a known word isn't the caller's own, even if it's listed when it stands alone" {
   expect mistake_in(:abbreviation(each("WD", "DEM")), true, false) is not none
+}
+
+// The ship's cover is always listed, so a field can ask for it.
+test "nothing else in the vocabulary can be the caller's own" {
+  for phrase, meaning in meanings {
+    if meaning.role is :unknown { continue }
+    is_allowed = mistake_in(:abbreviation(phrase), true, false) is none
+    expect (phrase, is_allowed) == (phrase, meaning.role is :defence_cover)
+  }
 }

@@ -5,6 +5,7 @@ import type_parts { Refused, Rule, Unmet }
 import ./answers { Ask, answer, source_of }
 import ./errors { FieldError, Problem, RuleError }
 import ./fields { Field, rule_in_words }
+import ./phrases { phrases_of }
 import ./scan { Scan, scan }
 import ./terms { Currency, Quote }
 
@@ -76,9 +77,9 @@ pub fn unasked_by<R: Terms>(found: Scan) -> List<Quote> {
 }
 
 fn mistake_in(ask: Ask, is_flag: Bool, has_default: Bool) -> Str? {
-  // Such a field would never be set, since only unrecognised words are offered to it.
+  // Such a field wouldn't always be set, since only unrecognised words are offered to it.
   if ask is :abbreviation(word)
-      and not (scan(word).unrecognised is [words] and ask.is_for_words(words)) {
+      and (is_known(word) or not (scan(word).unrecognised is [words] and ask.is_for_words(words))) {
     return "has to ask for one word with no dots, which the reader doesn't already know"
   }
 
@@ -94,6 +95,11 @@ fn mistake_in(ask: Ask, is_flag: Bool, has_default: Bool) -> Str? {
   } else {
     none
   }
+}
+
+// A heading or a unit is listed when it stands alone, but not when it's used.
+fn is_known(word: Str) -> Bool {
+  phrases_of(word) is [phrase] and phrase.role is not :unknown | :defence_cover
 }
 
 fn fill_field<F: Field + Owned>(found: Scan, name: Str, ask: Ask, take default: F?) -> F {

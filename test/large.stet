@@ -25,7 +25,8 @@ fn main() -> u8 {
     ("DHD PER WWD OF 24 RH FD&D ", 5, 0),
     ("LOAD PWWD OF 24 HRS\n", 3, 0),
     ("3 DAYS OF 24 HRS SHINC ", 0, 0),
-    ("P.D. OF 24 HRS -72 HRS SHINC ", 3, 0),
+    ("PD. OF 24 HRS -72 HRS SHINC ", 3, 0),
+    ("P.D. OF 24 HRS -72 HRS SHINC ", 5, 0),
     ("HD PWWD ", 1, 0),
     ("PWWD ", 0, 0),
     ("NOR SHEX ", 2, 0),

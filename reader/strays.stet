@@ -3,7 +3,7 @@
 
 import ./arithmetic { Fault }
 import ./headings { is_spare_heading }
-import ./phrases { Phrase, is_sum_at, is_unknown_at, skip_fillers }
+import ./phrases { Phrase, is_sum_at, is_unknown_at }
 import ./terms { Currency }
 
 pub data Stray { phrase: Phrase, fault: Fault }
@@ -82,7 +82,14 @@ fn unit_at(phrases: [Phrase], at: Int, line: Int) -> Phrase? {
   first = try phrases.get(at)
   if first.role is :per { return try phrases.get(at + 1) }
 
-  next = skip_fillers(phrases, at + 1)
-  has_sum = is_sum_at(phrases, next) and not phrases[next].starts_clause
-  if first.line != line or has_sum or is_unknown_at(phrases, next) { none } else { first }
+  if first.line != line { return none }
+
+  // More units may come first, as in "DWT/GRT 58,000/32,000".
+  after = phrases[at + 1..]
+  next = after.find_where(phrase => {
+    phrase.clause != first.clause or phrase.role is not :filler | :slash | :other_unit
+  }) else return first
+
+  has_sum = is_sum_at(after, next) and not after[next].starts_clause
+  if has_sum or is_unknown_at(after, next) { none } else { first }
 }

@@ -115,7 +115,17 @@ test "wherever a rate says that it's by the hour, it's 24 times its figure or el
 }
 
 test "wherever a rate says that it measures something else, it's refused" {
-  unit = each(" PER MT", "/GRT", " PMT", " PER WEEK", " WEEKLY", " PER MINUTE", " (EUR)", " CAD")
+  unit = each(
+    " PER MT",
+    "/GRT",
+    " PMT",
+    " PMT/DAY",
+    " PER WEEK",
+    " WEEKLY",
+    " PER MINUTE",
+    " (EUR)",
+    " CAD",
+  )
   for shape in shapes + ["DEM USD 500 PDPR#", "USD 500 PER DAY DEM#"] {
     for ending in endings {
       text = shape.replace("#", unit) + ending
@@ -140,6 +150,8 @@ test "the units of whatever comes next leave a rate as it is" {
     " MT PACIFIC",
     " / MT PACIFIC",
     " DWT 50,000",
+    ", GRT/NRT 32,000/19,000",
+    ". DWT/GRT 58,000/32,000",
     " EUR 25 PMT",
     " 8,000 MT",
     " FRT USD 25 PER MT",

@@ -1,6 +1,6 @@
 // The package's promises, proved for every recap through to the fields of one sample record.
 
-import ./reader/agreement { is_disputed, quotes_the_dispute }
+import ./reader/agreement { is_disputed, kept, quotes_the_dispute }
 import ./reader/answers { amount_stated }
 import ./reader/scan { scan }
 import ./reader/terms { Term }
@@ -33,6 +33,7 @@ pub fn read_sample(recap: Str) -> Reading<Sample> {
     stated.term == :despatch and stated.value == :flag(:half_despatch)
   })
 
+  spec day_counting = kept(statements, :day_counting)?.value
   spec laytime_fits = amount_stated(statements, :laytime) is some(minutes)
     and minutes % 60 == 0
     and 12 * 60 <= minutes <= 240 * 60
@@ -41,6 +42,8 @@ pub fn read_sample(recap: Str) -> Reading<Sample> {
   spec despatch_fits = amount_stated(statements, :despatch) is some(cents) and cents <= 4_000_000
 
   claim if succeeds { not (result.terms.is_shinc and result.terms.is_shex) }
+  claim if succeeds { result.terms.is_shinc == (day_counting == :flag(:shinc)) }
+  claim if succeeds { result.terms.is_shex == (day_counting == :flag(:shex)) }
   claim if succeeds and has_half_despatch { result.terms.despatch == result.terms.demurrage / 2 }
 
   // No amount is clamped or rounded into its range, and none that's inside it is refused. The error

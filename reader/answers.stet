@@ -84,7 +84,12 @@ fn number_for(statements: [Statement], term: Term, unit: Factor) -> Answer fails
     } else {
       fails :not_whole
     }
-    none => fails or result is :unstated
+    // An amount that can't be used never passes for an unstated one, which would take a default.
+    none => if statements.any(stated => stated.term == term) {
+      fails
+    } else {
+      succeeds and result is :unstated
+    }
   }
 
   stated = kept(statements, term) else return :unstated

@@ -375,6 +375,13 @@ fn Scanner.state(edit self, term: Term, amount: Amount, phrases: [Phrase], size:
 
 // A stray unit or figure refuses a rate, and is quoted with it.
 fn Scanner.add_rate(edit self, term: Term, amount: Amount, phrases: [Phrase], size: Int) {
+  // It may be refused, but it never becomes another number.
+  claim @statements.size == (old @statements).size + 1
+    and @statements[..@statements.size - 1] == old @statements
+    and @statements.last() is some(stated)
+    and stated.term == term
+    and (stated.value == amount.value or stated.value is :faulty(_, _))
+
   var value = amount.value, span = span_of(phrases[0], phrases[size - 1])
   if value is :cents_per_day(_)
       and stray_of(@period_before, phrases, size, @currency) is some(stray) {

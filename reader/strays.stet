@@ -81,7 +81,6 @@ fn goes_with_rate(phrase: Phrase, currency: Currency) -> Bool {
 fn unit_at(phrases: [Phrase], at: Int, line: Int) -> Phrase? {
   first = try phrases.get(at)
   if first.role is :per { return try phrases.get(at + 1) }
-
   if first.line != line { return none }
 
   // More units may come first, as in "DWT/GRT 58,000/32,000".

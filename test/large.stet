@@ -29,6 +29,9 @@ fn main() -> u8 {
     ("P.D. OF 24 HRS -72 HRS SHINC ", 5, 0),
     ("HD PWWD ", 1, 0),
     ("PWWD ", 0, 0),
+    ("DEM USD 100 DHD WTS, GRT/NRT ", 2, 0),
+    ("DEM USD 100\nHOURLY CRANE HIRE USD 50\n", 5, 0),
+    ("USD 100/50 DEM AND DESP, ", 0, 0),
     ("NOR SHEX ", 2, 0),
     ("SUBS UU BENDS, ", 3, 0),
   ] {

@@ -1,7 +1,14 @@
 # Notes
 
 ## Open questions
-None.
+Each of these can put a wrong term in a record.
+- Should hours in brackets after a laytime's days be their length? Today `LAYTIME 5 WWD (8 HRS)` is 128 hours with nothing listed, since brackets don't matter and `3 WWD 12 HRS` is 84. It could be refused, as `5 WWD OF 8 HRS` is.
+- Should a time be set aside when its clause names another matter, as a day-counting term is? Today `24 HRS SHINC NOTICE`, `TURN TIME ALLOWED 12 HRS` and `LAYTIME 6 HRS AFTER NOR` each give a laytime. Setting them aside would also lose the 72 hours of `LAYTIME 72 HRS AFTER NOR SHINC`, which you asked to keep.
+- Should a rate with a currency be refused when an unrecognised word follows it? Today `DEM USD 500 P/HR`, `USD 500 NET PER HOUR`, `USD 15 GRAND` and `$500 MXN` are all dollars a day. Refusing them would also refuse `DEM USD 500 WIBON`.
+- Should a number that starts a line, with a dot or a bracket after it, always be a clause's? Today `12. WWD SHEX` is 12 days, and `DEMURRAGE` above `10) USD 15,000` is 10 dollars.
+- Should `NO` after a term negate it? Today `REVERSIBLE: NO` sets the flag for reversible, and lists `NO`. It could list both, and set nothing.
+- Should initials that a slash joins be split where each half is known? Today `P/H/H/D` and `P/D/W.W.D.` are each one unrecognised word, as `C/P` is. So `DEM USD 500 P/H/H/D` is 500 a day, and rule 10 is false when `OF 24 HOURS` is put inside such a word.
+- Should a pair be refused when its second figure may be something else's? Today `DEM/DESP USD 12,000 / 6,000 PER WEEK` gives a demurrage of 12,000 a day and no despatch, as `DEM/DESP USD 12,000 / 8,000 MT` does. With no blanks around the slash, it's an error.
 
 ## Rules that always hold
 1. My record never holds a value outside a range that I declared. I get an error that names the field, and never a clamped number.
@@ -31,7 +38,7 @@ None.
 - A time with no heading is laytime only if a day-counting, weather or reversibility term follows it, or it's in running or weather working days or hours.
 - After an unrecognised word in the same clause, an amount needs its heading in front, and `BENDS` and `PRO RATA` aren't read. So `TT 12 HRS SHINC` isn't laytime.
 - `BENDS` or `PRO RATA` straight after another matter's term is set aside with it, as in `NOR ATDN SHINC BENDS`. An amount after it needs no heading in front, as in `NOR SHINC USD 500 DEM`.
-- For the rule on other matters, punctuation inside a figure, initials (`N.O.R.`) or a day-counting term (`SATURDAYS, SUNDAYS AND HOLIDAYS EXCEPTED`) ends no clause. If laytime's heading and amount are in two clauses, it's read from both.
+- For the rule on other matters, punctuation inside a figure or a day-counting term (`SATURDAYS, SUNDAYS AND HOLIDAYS EXCEPTED`) ends no clause. If laytime's heading and amount are in two clauses, it's read from both.
 - A heading with an amount on each side states both, which is a conflict if they differ. A second that measures something else isn't the heading's, as in `USD 500 DEM 72 HRS SHINC`.
 - Laytime needs a unit, and isn't worked out from a loading rate. Every kind of day has 24 hours.
 - A smaller time is added to a laytime after a blank, `AND` or `&`. If it may only describe the laytime, that's an error, as in `5 DAYS AT 8 HRS`, `5 DAYS 8 HRS PER DAY`, `0.5 DAYS (12 HRS)` and `3 DAYS 6 HRS NOR`.
@@ -41,14 +48,14 @@ None.
 - A line break inside a day's length, or before its `OF`, ends no clause. A full stop before it still does, so the hours in `PWWD. 24 HRS SHINC` are laytime.
 - A day's length is the laytime's own if the laytime is in days, and only its heading and its terms come between them, as in `LAYTIME 5 DAYS SHEX WWD OF 8 HRS`. In a later clause, the only word for a day that's still the laytime's is `WWD`.
 - A figure that could be two numbers is an error, as `12,5`, `12 500`, `72-96` and `USD 12.500` are. So is a rate with no currency that's followed by an unrecognised word, which may be its unit.
-- So is a rate whose figure may go on after a blank, as in `USD 15, 000` and `USD 15 - 20K`, unless the second figure has a unit, a heading or an unrecognised word of its own.
+- A rate is an error if its figure may go on after a blank, as in `USD 15, 000` and `USD 15 - 20K`, unless the second figure has a unit, a heading or an unrecognised word of its own.
 - `DESP 0.5 OF DEM` is half despatch. Any other rate with no currency that's followed by `OF` is an error.
 - A row of dots before a figure is no decimal point, so `DEM....500` is 500.
 - Two linked headings with two rates are a pair, in either order, before the rates or after them. Only `DEM/DESP`, in that order and on one line, is a pair with one rate.
 - A percentage after `DEM`, or after both headings, is a commission, and is listed with them. After `DESP` alone it's an error, unless it's 50%.
-- The K of `DEM/DESP 12/6K` or `12 / 6K` is for both figures. It's for the second alone if the first is a thousand or more, if both are then in the hundreds (`900/0.45K`), or if a period or a currency comes between them.
+- The K of `DEM/DESP 12/6K` or `12 / 6K` is for both figures. It's for the second alone if the first is a thousand or more, if both are then in the hundreds (`900/0.45K`), or if a period or a currency comes between them. A K on the first alone is never for the second, so `12K/6` is 12,000 and 6.
 - A figure that can't be used is an error only if a field asks for its term and it's the statement that's kept. Ranges are tested on that statement too. Any other shows as a conflict or as unasked.
 - Amounts that can't be used have no value, so they're compared word by word, in any spelling of a unit or currency. In a dollar record, `EUR 500` conflicts with `EUR 500 PD` and with `500 EUR`.
 - Free despatch is a rate of 0. One value in two forms, such as 3 days and 72 hours, or half despatch and that rate, is no conflict.
 - SSHEX and FHEX don't set the SHEX flag, and SSHINC and FHINC don't set SHINC.
-- If several fields are wrong, the error is for the first in the record.
+- If several fields are wrong, the error is for the first in the record. Rules on the record itself are tested after all its fields, and one that has two fields' names in it gives a `RuleError`, even if it's a range such as `laytime <= limits.demurrage`.

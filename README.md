@@ -102,11 +102,11 @@ A recap is cut into words and figures, those are looked up in the vocabulary, an
 
 **Figures**
 - A figure is read as exactly the number that its digits and its point spell. One that isn't digits with at most one point, or whose commas or apostrophes don't mark thousands, is refused. Any other of up to 18 digits and nine places is read.
-- A rate that's read by itself is exactly its figure in cents, times 1,000 with a K, and times 24 by the hour. A currency beside it is the record's.
-- A length of time is exactly the sum of its parts, and a day is 24 hours.
-- Dividing minutes or cents into a field's unit is exact, or else refused.
+- A rate that's read by itself is exactly its figure in cents, times 1,000 if a K was taken with it, and times 24 if an hour was. A currency that was taken with it is the record's.
+- A length of time is exactly the sum of the parts that were taken for it, and a day is 24 hours.
+- Dividing minutes or cents into a field's unit is exact, or else refused. If the amount that's kept for a term can't be used, it's refused, and never taken as unstated.
 
-Only tested here: which amount goes with which heading, what the two rates of `DEM/DESP` share, and refusing `USD 12.500` or an amount that measures something else, such as a rate per ton.
+Only tested here: **which words are taken for an amount,** which heading it goes to, that it reaches that term unchanged, and what the two rates of `DEM/DESP` share. So is refusing `USD 12.500`, a broken figure, or an amount that measures something else, such as a rate per ton.
 
 **Words that are left out**
 - Once the lengths of days are taken out, every word that the vocabulary doesn't have is listed as unrecognised, and so is the ship's FD&D cover. Neither sets a flag. `read` then drops your own abbreviations from that list.
@@ -121,8 +121,8 @@ Only tested here: where a clause ends, telling `FD & D` from `FD`, a period that
 - SHINC and SHEX are never both set, and nor are any two flags on one row of the table. A flag is set only if it was stated, and always is if nothing else was stated for its term.
 - A term is listed as a conflict exactly when two of its statements have different values. The conflict quotes the first, or half despatch, and all that differ from that.
 
-For one sample record, proved.stet follows these through `read`. The record is filled exactly when its laytime, demurrage and despatch are stated, whole and inside their ranges, and it then holds those amounts. Otherwise the error names the first field that isn't. SHINC and SHEX aren't both true, half despatch is half, and the lists of conflicts and unrecognised words are as above.
+For one sample record, proved.stet follows these through `read`. The record is filled exactly when its laytime, demurrage and despatch are stated, whole and inside their ranges, and it then holds those amounts. Otherwise the error names the first field that isn't. SHINC and SHEX are each true exactly when it's the first day-counting term, so never both. Half despatch is half, and the lists of conflicts and unrecognised words are as above.
 
 **Checked on every call:** each range and rule of your record, as the record is built.
 
-**Also only tested:** filling records other than that sample, the list of unasked words, and that a mistake in a record stops the build. The tests include comparisons with models on generated recaps, and recaps of several megabytes.
+**Also only tested:** filling records other than that sample, which has no optional field or default, the list of unasked words, and that a mistake in a record stops the build. The tests include comparisons with models on generated recaps, and recaps of several megabytes.

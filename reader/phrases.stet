@@ -18,6 +18,8 @@ pub data Phrase {
   clause: Int,
   // How many breaks are inside it, as the dot of "CONSEC. HRS" is.
   inner_breaks: Int = 0,
+  // How many brackets have opened up to its end.
+  brackets: Int,
 } where role is not :unknown | :defence_cover or flags.is_empty()
 
 // Whether this is never a part of an amount: an unknown word, the ship's cover, or a term such as
@@ -83,7 +85,11 @@ pub fn phrases_of(recap: Str) -> List<Phrase> {
 
       // The comma in "SATURDAYS, SUNDAYS AND HOLIDAYS EXCEPTED" is only part of its spelling.
       if phrase.is_about(:day_counting) { false_breaks += last.breaks - first.breaks }
-      phrases.push(Phrase { ..phrase, inner_breaks: last.breaks - first.breaks })
+      phrases.push(Phrase {
+        ..phrase,
+        inner_breaks: last.breaks - first.breaks,
+        brackets: last.brackets,
+      })
     }
 
     at += size
@@ -103,6 +109,7 @@ fn phrase_from(first: Token, meaning: Meaning, end: Int, clause: Int) -> Phrase 
     starts_clause: first.starts_clause,
     follows_full_stop: first.follows_full_stop,
     clause,
+    brackets: first.brackets,
   }
 }
 

@@ -21,6 +21,13 @@ pub fn time_amount(phrases: [Phrase]) -> Amount? {
       and minutes == range_list(0, amount.size).sum(at => minutes_added(phrases, at))
   }
 
+  // Nothing is added to the first time once a bracket has opened after it.
+  claim if result is some(amount) and amount.value is :minutes(_) {
+    every at in 2..amount.size {
+      minutes_added(phrases, at) == 0 or phrases[at].brackets == phrases[1].brackets
+    }
+  }
+
   // A time that stands alone is never refused if it's a whole number of minutes.
   claim every minutes: Count {
     if phrases is [figure, word]

@@ -15,6 +15,8 @@ pub data Token {
   follows_full_stop: Bool,
   // How many breaks between clauses there are up to here, counting itself if it's one.
   breaks: Int,
+  // How many brackets have opened up to here.
+  brackets: Int,
 }
 
 type Class = letter | digit | blank | symbol
@@ -37,7 +39,7 @@ pub fn tokenize(recap: Str) -> List<Token> {
   }
 
   chars = recap.char_list()
-  var tokens = List<Token>(), at = 0, start = 0, line = 1, breaks = 0
+  var tokens = List<Token>(), at = 0, start = 0, line = 1, breaks = 0, brackets = 0
   var starts_line = true, follows_dot = false, follows_full_stop = false
   while at < chars.size {
     decreases chars.size - at
@@ -58,6 +60,7 @@ pub fn tokenize(recap: Str) -> List<Token> {
         starts_clause,
         follows_full_stop,
         breaks,
+        brackets,
       })
 
       starts_line = false
@@ -69,6 +72,8 @@ pub fn tokenize(recap: Str) -> List<Token> {
     } else if chars[at] == '.' {
       follows_dot = true
       if is_break(chars, at) { follows_full_stop = true }
+    } else if chars[at] is '(' | '[' {
+      brackets += 1
     }
 
     at += size

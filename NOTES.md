@@ -2,7 +2,6 @@
 
 ## Open questions
 Each of these can put a wrong term in a record.
-- Should hours in brackets after a laytime's days be their length? Today `LAYTIME 5 WWD (8 HRS)` is 128 hours with nothing listed, since brackets don't matter and `3 WWD 12 HRS` is 84. It could be refused, as `5 WWD OF 8 HRS` is.
 - Should a time be set aside when its clause names another matter, as a day-counting term is? Today `24 HRS SHINC NOTICE`, `TURN TIME ALLOWED 12 HRS` and `LAYTIME 6 HRS AFTER NOR` each give a laytime. Setting them aside would also lose the 72 hours of `LAYTIME 72 HRS AFTER NOR SHINC`, which you asked to keep.
 - Should a rate with a currency be refused when an unrecognised word follows it? Today `DEM USD 500 P/HR`, `USD 500 NET PER HOUR`, `USD 15 GRAND` and `$500 MXN` are all dollars a day. Refusing them would also refuse `DEM USD 500 WIBON`.
 - Should a number that starts a line, with a dot or a bracket after it, always be a clause's? Today `12. WWD SHEX` is 12 days, and `DEMURRAGE` above `10) USD 15,000` is 10 dollars.
@@ -21,11 +20,12 @@ Each of these can put a wrong term in a record.
 8. A term that's set aside is always listed as unrecognised.
 9. The length of a day never becomes my laytime.
 10. Adding `OF 24 HOURS` after a word for a day never changes my record, or which terms conflict.
+11. Two times are never added when a bracket opens between them.
 
 ## Other rules
 - A rate with no currency is in the record's, and a rate in any other is an error.
 - A record holds one set of terms. So `SHINC LOAD / SHEX DISCH` is a conflict, and `LOAD` and `DISCH` are unrecognised.
-- Case, hyphens, colons, brackets and the dots in initials don't matter. Abbreviations may be run together, as in `DHDWTSBE`.
+- Case, hyphens and the dots in initials don't matter, and nor do colons and brackets, except where README.md says so. Abbreviations may be run together, as in `DHDWTSBE`.
 - The last dot of initials is never a full stop, so `U.S.A. 72 HRS SHINC` reads as `USA 72 HRS SHINC` does. Any other dot after a word is one, so `5 WD. SHEX` gives no laytime. A dash after any dot is a bullet, and no minus sign.
 - Every line break that Unicode has ends a line, and CR LF is one.
 - A term of several words, such as `HALF DESPATCH`, has to be on one line, and doesn't run on past a full stop after `NO`, `FREE`, `HALF`, `50%` or `SATURDAY`. A heading and its amount needn't be on one line.
@@ -41,7 +41,7 @@ Each of these can put a wrong term in a record.
 - For the rule on other matters, punctuation inside a figure or a day-counting term (`SATURDAYS, SUNDAYS AND HOLIDAYS EXCEPTED`) ends no clause. If laytime's heading and amount are in two clauses, it's read from both.
 - A heading with an amount on each side states both, which is a conflict if they differ. A second that measures something else isn't the heading's, as in `USD 500 DEM 72 HRS SHINC`.
 - Laytime needs a unit, and isn't worked out from a loading rate. Every kind of day has 24 hours.
-- A smaller time is added to a laytime after a blank, `AND` or `&`. If it may only describe the laytime, that's an error, as in `5 DAYS AT 8 HRS`, `5 DAYS 8 HRS PER DAY`, `0.5 DAYS (12 HRS)` and `3 DAYS 6 HRS NOR`.
+- A smaller time is added to a laytime after a blank, `AND` or `&`. If it may only describe the laytime, that's an error, as in `5 DAYS AT 8 HRS`, `5 DAYS 8 HRS PER DAY`, `0.5 DAYS 12 HRS` and `3 DAYS 6 HRS NOR`.
 - A rate with no period is per day, and a rate per hour is multiplied by 24.
 - A kind of day is a rate's period if it's the rate's unit, or if it's `PWWD` or has `PER` and follows the rate, its heading or their other terms, as in `DEM USD 500 PDPR DHD PWWD`. That holds for a sum of money that isn't read too, if its clause names demurrage or despatch, or it starts the next clause.
 - In `DEM USD 500 PER DAY OF 24 WORKING HOURS`, the hours are part of the period, and are listed as unrecognised.

@@ -90,6 +90,9 @@ Such hours are never a laytime, set no kind of day, and conflict with nothing. T
 
 **The rule goes by those places alone, so it can be wrong either way.** After `LOAD 8,000 MT`, each of these still gives a laytime of 24 hours: `PWWD, OF 24 HRS SHEX`, `PWWD SHEX/UU OF 24 HRS SHEX`, `PWWD OF 24 WORKING HOURS SHEX`, and `PWWD` with `24 HRS SHEX` on the next line. So does `DEM USD 500 PER DAY (24 HRS) SHINC`. But `LOAD 8,000 MT PWWD 24 HRS SHINC` gives none, even if a laytime was meant.
 
+## Times in brackets
+`LAYTIME 3 WWD 12 HRS` is 84 hours. But if a round or square bracket opens between a time and a smaller one that would be added to it, the laytime is refused as `:unreadable`, as in `LAYTIME 5 WWD (8 HRS)`. That's so even if a sum was meant, as it may be in `3 DAYS (12 HRS)`. Nothing is added in `5 WWD (24 HRS)` or `72 HRS (3 DAYS)`, so those are read, and so is `(3 DAYS 12 HRS)`.
+
 ## Errors
 `read` fails with a `FieldError`, which has the `field`, the `problem` and the words that `stated` it, and prints like this:
 
@@ -103,7 +106,7 @@ A recap is cut into words and figures, those are looked up in the vocabulary, an
 **Figures**
 - A figure is read as exactly the number that its digits and its point spell. One that isn't digits with at most one point, or whose commas or apostrophes don't mark thousands, is refused. Any other of up to 18 digits and nine places is read.
 - A rate that's read by itself is exactly its figure in cents, times 1,000 if a K was taken with it, and times 24 if an hour was. A currency that was taken with it is the record's.
-- A length of time is exactly the sum of the parts that were taken for it, and a day is 24 hours.
+- A length of time is exactly the sum of the parts that were taken for it, and a day is 24 hours. No part is added once a bracket has opened after the first. Finding the brackets is only tested.
 - Dividing minutes or cents into a field's unit is exact, or else refused. If the amount that's kept for a term can't be used, it's refused, and never taken as unstated.
 
 Only tested here: **which words are taken for an amount,** which heading it goes to, that it reaches that term unchanged, and what the two rates of `DEM/DESP` share. So is refusing `USD 12.500`, a broken figure, or an amount that measures something else, such as a rate per ton.

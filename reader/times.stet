@@ -51,12 +51,15 @@ pub fn time_amount(phrases: [Phrase]) -> Amount? {
 
   // Smaller units may follow, as in "3 DAYS AND 12 HRS".
   var total = minutes_in(first) catch fault { return faulty(fault, phrases[..2]) }
-  var size = 2, unit = first.unit
+  var size = 2, unit = first.unit, is_bracketed = false
   loop {
     invariant every done in 0..size { not phrases[done].stands_apart() }
     invariant 2 <= size <= phrases.size and phrases[size - 1].role is :time(_)
     invariant every done in 0..size { is_whole_part(phrases, done) }
     invariant total == range_list(0, size).sum(done => minutes_added(phrases, done))
+    invariant is_bracketed or every done in 2..size {
+      minutes_added(phrases, done) == 0 or phrases[done].brackets == phrases[1].brackets
+    }
 
     at = skip_fillers(phrases, size)
     part = time_at(phrases, at) else break
@@ -66,12 +69,18 @@ pub fn time_amount(phrases: [Phrase]) -> Amount? {
       return faulty(fault, phrases[..at + 2])
     }
 
+    is_added = phrases[size].spelling != "OF"
+    if is_added and phrases[at].brackets != phrases[1].brackets { is_bracketed = true }
+
     proof fillers_add_nothing(phrases, size, at)
     prove phrases[..at].find_last_where(phrase => phrase.role is not :filler) == some(size - 1)
     size = at + 2
     unit = part.unit
   }
 
+  // The hours in "5 WWD (8 HRS)" may only describe the days. All the parts are refused together, so
+  // that a heading or a term after them is still found.
+  if is_bracketed { return faulty(:unreadable, phrases[..size]) }
   Amount { value: :minutes(total), size }
 }
 

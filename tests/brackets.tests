@@ -42,7 +42,7 @@ const sums: List<Str> = [
   "3 WEATHER ^WORKING ^DAYS# AND #12 HRS #& #30 ^MINS",
   "3 WWD #24 #HRS #12 RUNNING #HOURS 30 MINS",
   "3 W.W.D.#OF #24 CONSEC #HRS #AND 12 HRS 30 MINS",
-  "^3 DAYS #OF #24 WORKING #HOURS #750 ^MINS",
+  "^3.5 DAYS #OF #24 WORKING #HOURS #30 ^MINS",
 ]
 
 test "wherever a bracket opens between two times, they're refused, and elsewhere they're added" {

@@ -173,3 +173,16 @@ test "the error for a unit that stands apart quotes it, and it's listed too" {
 
   expect listed_in("USD 500 DEM PER HOUR") == "PER|HOUR"
 }
+
+test "P/HR and PHR after a rate are per hour" {
+  text = "DEM USD 500 {each("P/HR", "P/HOUR", "PHR")} DHD"
+  expect settled(text)
+    == Settled { demurrage: 1_200_000, despatch: 600_000, flags: [:half_despatch] }
+  expect unrecognised(text) == ""
+}
+
+test "P/DAY after a rate is per day, and P/MT is refused" {
+  expect settled("DEM USD 500 P/DAY") == Settled { demurrage: 50_000 }
+  expect unrecognised("DEM USD 500 P/DAY") == ""
+  expect outcome("DEM USD 0.50 P/MT") == "demurrage wrong_unit []"
+}

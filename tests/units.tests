@@ -186,3 +186,53 @@ test "P/DAY after a rate is per day, and P/MT is refused" {
   expect unrecognised("DEM USD 500 P/DAY") == ""
   expect outcome("DEM USD 0.50 P/MT") == "demurrage wrong_unit []"
 }
+
+const units: List<Str> = [
+  "HR", "hour", "RUNNING HOUR", "WORKING HOUR", "DAY", "RUNNING DAY", "WWD", "MINUTE", "WEEK",
+  "MONTH", "MT", "TON", "CBM",
+]
+
+const more_shapes: List<Str> = [
+  "DEM 500#",
+  "DEM $0.5K#",
+  "USD 500# DEM",
+  "DEM USD 500 PDPR#",
+  "DEM PDPR USD 500#",
+  "DEM USD 500\n#",
+  "DEM/DESP USD 500/250#",
+  "DEM/DESP USD 500# / 250#",
+  "DEM USD 500, DESP USD 250#",
+]
+
+test "anywhere after a rate, P/ before a unit reads as PER does, and PHR as PH does" {
+  shape = (shapes + more_shapes)[each(0..shapes.size + more_shapes.size)]
+  var spellings: List<(Text, Text)> = [(" PHR", " PH"), (" p.h.r.", " p.h.")]
+  for unit in units {
+    for short in [" P/", " p/ "] { spellings.push(("{short}{unit}", " PER {unit}")) }
+  }
+
+  for (short, usual) in spellings {
+    for ending in endings {
+      text = shape.replace("#", short) + ending
+      expect (text, outcome(text)) == (text, outcome(shape.replace("#", usual) + ending))
+    }
+  }
+}
+
+test "with no rate before them, P/ and PHR read as any unknown word does" {
+  shape = each(
+    "DEM # USD 500",
+    "# USD 500 DEM",
+    "# DEM USD 500",
+    "24 RUNNING HOURS #",
+    "LAYTIME 3 DAYS 12 HRS #",
+    "LOAD 8,000 MT # SHEX BENDS",
+  )
+
+  for short in ["PHR", "P/HR", "P/DAY", "P/MT"] {
+    text = shape.replace("#", short)
+    unknown = shape.replace("#", short.replace("P", "Q"))
+    expect (text, outcome(text), listed_in(text))
+      == (text, outcome(unknown), listed_in(unknown).replace("Q", "P"))
+  }
+}

@@ -6,7 +6,6 @@ Each of these can put a wrong term in a record.
 - Should a rate with a currency be refused when an unrecognised word follows it? Today `DEM USD 500 P/HR`, `USD 500 NET PER HOUR`, `USD 15 GRAND` and `$500 MXN` are all dollars a day. Refusing them would also refuse `DEM USD 500 WIBON`.
 - Should a number that starts a line, with a dot or a bracket after it, always be a clause's? Today `12. WWD SHEX` is 12 days, and `DEMURRAGE` above `10) USD 15,000` is 10 dollars.
 - Should `NO` after a term negate it? Today `REVERSIBLE: NO` sets the flag for reversible, and lists `NO`. It could list both, and set nothing.
-- Should initials that a slash joins be split where each half is known? Today `P/H/H/D` and `P/D/W.W.D.` are each one unrecognised word, as `C/P` is. So `DEM USD 500 P/H/H/D` is 500 a day, and rule 10 is false when `OF 24 HOURS` is put inside such a word.
 - Should a pair be refused when its second figure may be something else's? Today `DEM/DESP USD 12,000 / 6,000 PER WEEK` gives a demurrage of 12,000 a day and no despatch, as `DEM/DESP USD 12,000 / 8,000 MT` does. With no blanks around the slash, it's an error.
 
 ## Rules that always hold
@@ -19,7 +18,7 @@ Each of these can put a wrong term in a record.
 7. These never put a term in my record or a conflict in my list: a day-counting term, UU or EIU that README.md's rule gives to another matter, the ship's FD&D cover, and the period of a demurrage or despatch rate.
 8. A term that's set aside is always listed as unrecognised.
 9. The length of a day never becomes my laytime.
-10. Adding `OF 24 HOURS` after a word for a day never changes my record, or which terms conflict.
+10. Adding `OF 24 HOURS` after a word for a day never changes my record, or which terms conflict. This isn't about the inside of initials that slashes join, such as `P/D/W.W.D.`, which are one unrecognised word.
 11. Two times are never added when a bracket opens between them.
 
 ## Other rules
@@ -42,6 +41,7 @@ Each of these can put a wrong term in a record.
 - A heading with an amount on each side states both, which is a conflict if they differ. A second that measures something else isn't the heading's, as in `USD 500 DEM 72 HRS SHINC`.
 - Laytime needs a unit, and isn't worked out from a loading rate. Every kind of day has 24 hours.
 - A smaller time is added to a laytime after a blank, `AND` or `&`. If it may only describe the laytime, that's an error, as in `5 DAYS AT 8 HRS`, `5 DAYS 8 HRS PER DAY`, `0.5 DAYS 12 HRS` and `3 DAYS 6 HRS NOR`.
+- `PHR` is a word that the reader knows, so a field can't ask for it as its own abbreviation.
 - A rate with no period is per day, and a rate per hour is multiplied by 24.
 - A kind of day is a rate's period if it's the rate's unit, or if it's `PWWD` or has `PER` and follows the rate, its heading or their other terms, as in `DEM USD 500 PDPR DHD PWWD`. That holds for a sum of money that isn't read too, if its clause names demurrage or despatch, or it starts the next clause.
 - In `DEM USD 500 PER DAY OF 24 WORKING HOURS`, the hours are part of the period, and are listed as unrecognised.

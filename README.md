@@ -90,6 +90,11 @@ Such hours are never a laytime, set no kind of day, and conflict with nothing. T
 
 **The rule goes by those places alone, so it can be wrong either way.** After `LOAD 8,000 MT`, each of these still gives a laytime of 24 hours: `PWWD, OF 24 HRS SHEX`, `PWWD SHEX/UU OF 24 HRS SHEX`, `PWWD OF 24 WORKING HOURS SHEX`, and `PWWD` with `24 HRS SHEX` on the next line. So does `DEM USD 500 PER DAY (24 HRS) SHINC`. But `LOAD 8,000 MT PWWD 24 HRS SHINC` gives none, even if a laytime was meant.
 
+## A rate's unit
+After a rate, `P/` before a unit means `PER`, and `PHR` means per hour. So `DEM USD 500 P/HR` is 12,000 dollars a day, and `DEM USD 0.50 P/MT` is refused. Neither gives the period of a rate that comes after it: `DEM PHR USD 500` gives no rate, and `PHR DEM USD 500` gives 500 a day.
+
+Initials that slashes join, such as `P/H/H/D`, `P/D/W.W.D.` and `P/T`, are one unrecognised word. So `DEM USD 500 P/H/H/D` is 500 a day.
+
 ## Times in brackets
 `LAYTIME 3 WWD 12 HRS` is 84 hours. But if a round or square bracket opens between a time and a smaller one that would be added to it, the laytime is refused as `:unreadable`, as in `LAYTIME 5 WWD (8 HRS)`. That's so even if a sum was meant, as it may be in `3 DAYS (12 HRS)`. Nothing is added in `5 WWD (24 HRS)` or `72 HRS (3 DAYS)`, so those are read, and so is `(3 DAYS 12 HRS)`.
 

@@ -2,7 +2,9 @@
 
 import ./terms { Flag, Term }
 import ./tokens { Token, tokenize }
-import ./vocabulary { Meaning, Role, joinable, meanings, sentence_endings, usual_spelling }
+import ./vocabulary {
+  Meaning, Role, joinable, meanings, sentence_endings, trailing_periods, usual_spelling,
+}
 
 pub data Phrase {
   role: Role,
@@ -33,6 +35,11 @@ pub fn Phrase.is_separator(self) -> Bool { @role is :stop | :slash }
 pub fn Phrase.is_about(self, term: Term) -> Bool { @flags.any(flag => flag.term == term) }
 
 pub fn Phrase.is_pwwd(self) -> Bool { @role is :flags_only and @is_about(:kind_of_day) }
+
+// Whether this is "P/" or "PHR". With no rate before it, it's treated as an unknown word.
+pub fn Phrase.needs_rate_before(self) -> Bool {
+  @role is :per | :per_hour and trailing_periods.has(@spelling)
+}
 
 // Returns the position of the first phrase from `at` on that isn't a filler, or else the end.
 pub fn skip_fillers(phrases: [Phrase], at: Int) -> Int {
@@ -77,6 +84,9 @@ pub fn phrases_of(recap: Str) -> List<Phrase> {
     if is_defence_cover(tokens[at..]) {
       phrases.push(phrase_from(first, Meaning { role: :defence_cover }, first.end, clause))
       at += 1  // The link is passed over, even if it's a plus.
+    } else if is_short_per(tokens[at..]) {
+      phrases.push(phrase_from(first, Meaning { role: :per }, first.end, clause))
+      at += 1  // The slash is passed over.
     } else if meaning.role is :unknown and split_joined(first, clause) is some(pieces) {
       phrases.append(pieces)
     } else {
@@ -153,6 +163,15 @@ fn is_defence_cover(tokens: [Token]) -> Bool {
     and link.spelling is "&" | "+" | "AND"
     and (last.spelling == "D" or (last.spelling.starts_with("D/") and last.spelling.has('&')))
     and last.line == first.line
+}
+
+// Whether these tokens start with "P/" and a unit, as in "P/HR".
+fn is_short_per(tokens: [Token]) -> Bool {
+  [first, slash, _, ..] = tokens else return false
+  first.spelling == "P"
+    and slash.spelling == "/"
+    and slash.line == first.line
+    and longest_phrase(tokens[2..]).0.role is :time(_) | :other_unit
 }
 
 // Splits a word such as "DHDWTSBE" into its abbreviations, if it has nothing else in it.

@@ -222,7 +222,7 @@ fn leading_period(phrases: [Phrase]) -> (Period?, Int) {
   }
 
   (period, size) = period_of(phrases)
-  if period is none or period == :other { return (none, 0) }
+  if period is none or period == :other or phrases[0].needs_rate_before() { return (none, 0) }
 
   is_pro_rata = phrases.get(size) is some(next) and next.flags == [:pro_rata]
   at = skip_fillers(phrases, if is_pro_rata { size + 1 } else { size })

@@ -345,8 +345,10 @@ fn Scanner.read_unheaded_laytime(edit self, phrases: [Phrase]) -> Int? {
     and next.flags.any(flag => flag.term is :day_counting | :kind_of_day | :reversibility)
 
   // Only laytime is counted in these, unless the clause says otherwise, as in "24 RH NOTICE".
-  has_laytime_unit = not is_unknown_at(phrases, at)
-    and phrases[1].flags.any(flag => flag is :running_days | :weather_working_days)
+  is_qualified = is_unknown_at(phrases, at)
+    or (phrases.get(at) is some(word) and word.needs_rate_before() and not word.starts_clause)
+  has_laytime_unit =
+    not is_qualified and phrases[1].flags.any(flag => flag is :running_days | :weather_working_days)
   if not has_laytime_flag and not has_laytime_unit { return none }
   @state(:laytime, amount, phrases, amount.size)
 }

@@ -10,7 +10,8 @@ pub data Stray { phrase: Phrase, fault: Fault }
 
 // Whether this could give the period of a rate whose heading comes next, as in "HOURLY DEM".
 pub fn is_period_word(phrase: Phrase) -> Bool {
-  phrase.role is :per_hour or phrase.spelling is "WEEKLY" | "MONTHLY"
+  (phrase.role is :per_hour and not phrase.needs_rate_before())
+    or phrase.spelling is "WEEKLY" | "MONTHLY"
 }
 
 // The first `size` phrases state a rate, and `before` is any word for a period in front of them.

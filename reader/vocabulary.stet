@@ -81,7 +81,7 @@ const rows: List<(Role, List<Flag>, Str)> = [
   (:per, [], "PER"),
   (:per_day, [], "PD|P/D|DAILY|A DAYS"),
   (:per_day, [:pro_rata], "PDPR"),
-  (:per_hour, [], "PH|P/H|HOURLY|AN HOURS"),
+  (:per_hour, [], "PH|P/H|PHR|HOURLY|AN HOURS"),
   (:per_hour, [:pro_rata], "PHPR"),
   (:other_unit, [], "%|MT|MTS|PMT|TON|TONS|TONNE|TONNES|CBM|BBL|GRT|DWT|TEU|LUMPSUM|LUMP SUM"),
   (:other_unit, [], "WK|WEEK|WEEKLY|MONTH|MONTHLY|CENTS|CTS|M|MIO|MILLION"),
@@ -121,6 +121,9 @@ pub const joinable: List<Str> = [
 pub const other_matters: List<Str> = [
   "NOR", "NOTICE", "NOTICES", "PAYABLE", "SUB", "SUBJECT", "SUBJECTS", "SUBS", "TT", "TURN",
 ]
+
+// These give a period only after a rate. The P is that of "P/HR", which is PER before any unit.
+pub const trailing_periods: List<Str> = ["P", "PHR"]
 
 // A dot after one of these can only be a full stop, unlike those of "CONSEC. HRS" and
 // "DESP....FREE".

@@ -236,3 +236,28 @@ test "with no rate before them, P/ and PHR read as any unknown word does" {
       == (text, outcome(unknown), listed_in(unknown).replace("Q", "P"))
   }
 }
+
+test "a rate is refused if unrecognised words hide its unit" {
+  (text, problem) = each(
+    ("DEM USD 500 NET PER HOUR", "unreadable"),
+    ("DEM USD 500 NET/HR", "unreadable"),
+    ("DEM USD 0.50 PER DAY NET PMT", "wrong_unit"),
+  )
+
+  expect outcome(text) == "demurrage {problem} []"
+}
+
+test "other unrecognised words after a rate leave it as it is" {
+  after = each(
+    " NET PER DAY",
+    " WIBON",
+    " AS PER C/P",
+    " FRT USD 21.50 PER MT",
+    ", CRANES PER HOUR",
+    " GRAND",
+    " MXN",
+    " P/H/H/D",
+  )
+
+  expect settled("DEM USD 500{after}") == Settled { demurrage: 50_000 }
+}

@@ -261,3 +261,91 @@ test "other unrecognised words after a rate leave it as it is" {
 
   expect settled("DEM USD 500{after}") == Settled { demurrage: 50_000 }
 }
+
+const per_units: List<Str> = [
+  " PER HOUR",
+  "/HR",
+  " PH",
+  " P/H",
+  " P/HR",
+  " PHR",
+  " HOURLY",
+  " AN HOUR",
+  " PHPR",
+  " PER\nHOUR",
+  " PER WORKING HOUR",
+  " PER DAY",
+  "/DAY",
+  " PD",
+  " PDPR",
+  " PER MINUTE",
+  " PER MT",
+  "/MT",
+  " PMT",
+  " P/MT",
+  " PER WEEK",
+  " WEEKLY",
+  " MONTHLY",
+  " PER DAY PER MT",
+  " PD OR PRO RATA PER HOUR",
+]
+
+// Each is listed whole, apart from its linking words and punctuation.
+const asides: List<Str> = [
+  " NET", " (NET)", " NET OF ALL COMM", " FOR BARGES", " NET/GROSS", " NON TAXABLE", " AS PER C/P",
+  " NET USD", " NET BENDS", " FD&D",
+]
+
+// The # is in the rate's clause.
+const open_shapes: List<Str> = [
+  "DEM USD 500#",
+  "DEM 0.5K USD#",
+  "DEM USD 500 PER DAY#",
+  "DEM USD 500 PER CONSEC. DAY#",
+  "DEM USD 500 PH#",
+  "DEM PDPR USD 500#",
+  "DEM PER HOUR USD 500#",
+  "USD 500 DEM#",
+  "DEM USD 500 PDPR DHD WTS#",
+  "DEM/DESP USD 500/250#",
+  "DEM/DESP USD 500 / USD 250#",
+]
+
+// This is none if the rate is refused.
+fn demurrage_in(text: Str) -> Int? {
+  if is_refused(text) { none } else { settled(text).demurrage }
+}
+
+test "behind unrecognised words, a unit refuses a rate exactly if it would have mattered" {
+  shape = open_shapes[each(0..open_shapes.size)]
+  plain = demurrage_in(shape.replace("#", ""))
+  expect plain is not none
+  for unit in per_units {
+    has_mattered = demurrage_in(shape.replace("#", unit)) != plain
+    for aside in asides {
+      text = shape.replace("#", "{aside}{unit}")
+      expect (text, demurrage_in(text)) == (text, if has_mattered { none } else { plain })
+    }
+  }
+}
+
+test "a unit after a figure, a heading or the end of the clause is something else's" {
+  between =
+    each(" FRT 21", " NET DESP", " NET LAYTIME", ", NET", " NET;", ". NET", "\nNET", " NET /")
+  for shape in open_shapes {
+    for unit in per_units {
+      text = shape.replace("#", "{between}{unit}")
+      expect (text, demurrage_in(text)) == (text, demurrage_in(shape.replace("#", "")))
+    }
+  }
+}
+
+test "unrecognised words don't hide a period that's before the heading" {
+  period = each("HOURLY", "PH", "WEEKLY", "MONTHLY")
+  for aside in [" NET", " RATE OF NET", " ALL IN"] {
+    expect (aside, is_refused("{period}{aside} DEM USD 500")) == (aside, true)
+    for gap in [" 50 ", ", ", ". ", "\n"] {
+      expect settled("{period}{aside}{gap}DEM USD 500") == Settled { demurrage: 50_000 }
+    }
+  }
+}

@@ -3,7 +3,6 @@
 ## Open questions
 Each of these can put a wrong term in a record.
 - Should a time be set aside when its clause names another matter, as a day-counting term is? Today `24 HRS SHINC NOTICE`, `TURN TIME ALLOWED 12 HRS` and `LAYTIME 6 HRS AFTER NOR` each give a laytime. Setting them aside would also lose the 72 hours of `LAYTIME 72 HRS AFTER NOR SHINC`, which you asked to keep.
-- Should a rate with a currency be refused when an unrecognised word follows it? Today `DEM USD 500 P/HR`, `USD 500 NET PER HOUR`, `USD 15 GRAND` and `$500 MXN` are all dollars a day. Refusing them would also refuse `DEM USD 500 WIBON`.
 - Should a number that starts a line, with a dot or a bracket after it, always be a clause's? Today `12. WWD SHEX` is 12 days, and `DEMURRAGE` above `10) USD 15,000` is 10 dollars.
 - Should `NO` after a term negate it? Today `REVERSIBLE: NO` sets the flag for reversible, and lists `NO`. It could list both, and set nothing.
 - Should a pair be refused when its second figure may be something else's? Today `DEM/DESP USD 12,000 / 6,000 PER WEEK` gives a demurrage of 12,000 a day and no despatch, as `DEM/DESP USD 12,000 / 8,000 MT` does. With no blanks around the slash, it's an error.
@@ -32,6 +31,7 @@ Each of these can put a wrong term in a record.
 - A rate's period or currency may be in a later clause than its figure, as on the next line. If it's then the record's currency, or `DAILY`, `PD` or `A DAY`, it changes nothing and may start something else, so it's listed as unrecognised. `PER DAY` and `PDPR` aren't.
 - `HOURLY`, `PH` or `AN HOUR` in a later clause is the rate's period only if it starts nothing else. On a line with its own price, as in `HOURLY RATE FOR CRANES USD 50`, it's listed and changes nothing. Before any other unrecognised word or sum, the rate is an error.
 - A rate is an error if a unit that would change it stands apart from its figure, with only its heading, its other terms or punctuation between them, as in `USD 500 DEM PER HOUR`, `HOURLY DEM USD 500`, `USD 0.50 PER DAY PER MT` and `500 PDPR (EUR)`. A unit with no `PER` isn't the rate's if it's on a later line, or a sum or an unrecognised word follows it, as in `LUMPSUM FREIGHT`.
+- For README.md's rule on words that hide a unit, the rate takes in its heading and the terms that follow it, so `USD 500 DEM DHD NET PER HOUR` is an error. Any word that's listed counts as unrecognised, and a unit straight after `NO`, `NON` or `NOT` doesn't count. `HOURLY NET DEM USD 500` is an error too.
 - A heading with no amount is listed, unless one of its own terms is read straight after it, as in `LAYTIME REVERSIBLE` or `DESP WTS`. So `DEM` is listed in `DEM SHINC`. `DESP` is listed in `DEM/DESP USD 500`, unless the terms that follow give despatch.
 - `NO`, `NON` or `NOT` before a term makes both unrecognised, apart from `NO DESPATCH`, `NON-REVERSIBLE` and `NOT REVERSIBLE`. A `NO` that ends its line or sentence negates nothing.
 - A time with no heading is laytime only if a day-counting, weather or reversibility term follows it, or it's in running or weather working days or hours.

@@ -93,6 +93,10 @@ Such hours are never a laytime, set no kind of day, and conflict with nothing. T
 ## A rate's unit
 After a rate, `P/` before a unit means `PER`, and `PHR` means per hour. So `DEM USD 500 P/HR` is 12,000 dollars a day, and `DEM USD 0.50 P/MT` is refused. Neither gives the period of a rate that comes after it: `DEM PHR USD 500` gives no rate, and `PHR DEM USD 500` gives 500 a day.
 
+A rate is refused when only unrecognised words, with no figure, stand between it and a `PER` unit in its clause, if that unit would have changed or refused it. That holds in any spelling, as in `DEM USD 500 NET PER HOUR`, `NET/HR` and `PER DAY NET PMT`.
+
+**Other unrecognised words after a rate are just listed, even if they change its meaning.** `DEM USD 15 GRAND` is 15 dollars a day. `DEM $500 MXN`, `DEM USD 500 A WEEK`, `DEM USD 500 NET PER VOYAGE`, `DEM USD 500, NET PER HOUR` and `DEM USD 500 NET WTS PER HOUR` are each 500. But `DEM USD 500 CRANES PER HOUR` is refused, even if the hour is the cranes'.
+
 Initials that slashes join, such as `P/H/H/D`, `P/D/W.W.D.` and `P/T`, are one unrecognised word. So `DEM USD 500 P/H/H/D` is 500 a day.
 
 ## Times in brackets

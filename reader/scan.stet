@@ -26,7 +26,8 @@ type Scanner {
   unrecognised: List<Span> = [],
   // An unrecognised word may be the subject of what follows it in its clause, as in "TT 12 HRS".
   follows_unknown: Bool = false,
-  // The word before this one, if it's a period that belongs to nothing earlier, as in "HOURLY DEM".
+  // A period that belongs to nothing earlier, and has only unrecognised words after it so far, as
+  // in "HOURLY DEM" and "HOURLY NET DEM".
   period_before: Phrase? = none,
   // The clauses that laytime has been read from.
   laytime_clauses: Set<Int> = Set(),
@@ -153,8 +154,12 @@ fn Scanner.read_next(edit self, phrases: [Phrase]) -> Int {
   size = known else unrecognised_size(phrases)
   if known is none { @report(span_of(first, phrases[size - 1])) }
   if @rate_size(phrases, size) is some(rate) { @set_aside.extend(period_words(phrases, rate)) }
-  is_spare_period = known is none and not @follows_unknown and is_period_word(first)
-  @period_before = if is_spare_period { first } else { none }
+  if known is not none or phrases[size - 1].role is :figure {
+    @period_before = none
+  } else if not @follows_unknown and is_period_word(first) {
+    @period_before = first
+  }
+
   @follows_unknown = known is none
   size
 }

@@ -3,7 +3,8 @@
 
 import ./arithmetic { Fault }
 import ./headings { is_spare_heading }
-import ./phrases { Phrase, is_sum_at, is_unknown_at }
+import ./per_units { hidden_per_units, per_unit_at }
+import ./phrases { Phrase, is_sum_at, is_unknown_at, skip_fillers }
 import ./terms { Currency }
 
 pub data Stray { phrase: Phrase, fault: Fault }
@@ -57,16 +58,52 @@ fn stray_unit(before: Phrase?, phrases: [Phrase], size: Int, currency: Currency)
     + (phrases[size..].find_where(next => not goes_with_rate(next, currency))
       else phrases.size - size)
 
-  // The hour in "PER DAY OR PRO RATA PER HOUR" isn't the rate's period.
-  has_period = phrases[..end].any(phrase => phrase.role is :per_day | :per_hour | :time(_))
-  unit =
-    (if has_period { none } else { before }) else try unit_at(phrases, end, phrases[size - 1].line)
-  match unit.role {
-    :per_hour | :time(:hours) if not has_period => Stray { phrase: unit, fault: :unreadable }
-    :other_unit | :time(:minutes) | :currency(_) => Stray { phrase: unit, fault: :wrong_unit }
-    else => none
-  }
+  unit = (if has_period(phrases[..end]) { none } else { before })
+    else unit_at(phrases, end, phrases[size - 1].line)
+  as_stray(unit, phrases[..end]) else hidden_unit(phrases, size, end)
 }
+
+// Returns the unit that unrecognised words keep from a rate, as in "USD 500 NET PER HOUR", if it
+// would have changed or refused the rate without them. They'd start at `end`.
+fn hidden_unit(phrases: [Phrase], size: Int, end: Int) -> Stray? {
+  last = phrases[size - 1]
+  var would_be_period =
+    end == skip_fillers(phrases, size) and last.role is :figure | :thousand | :currency(_)
+  for at in hidden_per_units(phrases, end, last) {
+    unit = try per_unit_at(phrases, at)
+    if would_be_period {
+      is_same = if phrases[..size].any(is_hour) { is_hour(unit) } else { is_day(unit) }
+      if not is_same { return Stray { phrase: unit, fault: fault_of(unit) } }
+      would_be_period = false
+    } else if not is_day(unit) {
+      start = if phrases[at].role is :slash { at + 1 } else { at }
+      return as_stray(unit_at(phrases, start, phrases[at].line), phrases[..at])
+    }
+  }
+
+  none
+}
+
+// Returns a unit as a stray, if it would change the rate that these phrases give.
+fn as_stray(unit: Phrase?, rate: [Phrase]) -> Stray? {
+  phrase = try unit
+
+  // The hour in "PER DAY OR PRO RATA PER HOUR" isn't the rate's period.
+  is_stray = fault_of(phrase) is :wrong_unit or (is_hour(phrase) and not has_period(rate))
+  if is_stray { Stray { phrase, fault: fault_of(phrase) } } else { none }
+}
+
+fn fault_of(unit: Phrase) -> Fault {
+  if unit.role is :other_unit | :time(:minutes) | :currency(_) { :wrong_unit } else { :unreadable }
+}
+
+fn has_period(rate: [Phrase]) -> Bool {
+  rate.any(phrase => phrase.role is :per_day | :per_hour | :time(_))
+}
+
+fn is_day(unit: Phrase) -> Bool { unit.role is :per_day | :time(:days) }
+
+fn is_hour(unit: Phrase) -> Bool { unit.role is :per_hour | :time(:hours) }
 
 fn goes_with_rate(phrase: Phrase, currency: Currency) -> Bool {
   phrase.role is :filler | :slash | :stop | :per_day

@@ -308,7 +308,6 @@ const open_shapes: List<Str> = [
   "USD 500 DEM#",
   "DEM USD 500 PDPR DHD WTS#",
   "DEM/DESP USD 500/250#",
-  "DEM/DESP USD 500 / USD 250#",
 ]
 
 // This is none if the rate is refused.
@@ -348,4 +347,21 @@ test "unrecognised words don't hide a period that's before the heading" {
       expect settled("{period}{aside}{gap}DEM USD 500") == Settled { demurrage: 50_000 }
     }
   }
+}
+
+test "the rules on units have the limits that the README gives" {
+  expect settled("DEM USD 15 GRAND") == Settled { demurrage: 1500 }
+  expect settled("DEM PHR USD 500") == Settled {}
+  expect is_refused("DEM USD 500 CRANES PER HOUR")
+  text = each(
+    "PHR DEM USD 500",
+    "DEM $500 MXN",
+    "DEM USD 500 A WEEK",
+    "DEM USD 500 NET PER VOYAGE",
+    "DEM USD 500, NET PER HOUR",
+    "DEM USD 500 NET WTS PER HOUR",
+    "DEM USD 500 P/T",
+  )
+
+  expect settled(text).demurrage == 50_000
 }

@@ -1,6 +1,6 @@
 // Each amount goes to its own heading, and to no other.
 
-import ./desk { Settled, settled, unrecognised }
+import ./desk { Settled, outcome, settled, unrecognised }
 
 test "the laytime after a rate's heading isn't a second rate" {
   expect settled("USD 12,000 DEM 72 HRS SHINC")
@@ -77,4 +77,16 @@ test "no commission clause changes the terms of a recap, and its headings are li
       expect unrecognised(clause).count("DE") == headings.count("DE")
     }
   }
+}
+
+test "a pair per ton or per week isn't read per day" {
+  rates = each("USD 0.50 / 0.25 PER MT", "USD 0.50 / USD 0.25 PMT", "USD 12,000 / 6,000 PER WEEK")
+  expect outcome("DEM/DESP {rates}") == "demurrage wrong_unit []"
+}
+
+test "a quantity, a percentage or a time after the slash isn't the pair's" {
+  after = each("8,000 MT", "8,000 MT PER DAY", "2.5% COMM", "2.5 PER CENT COMM", "2 CRANES")
+  expect settled("DEM/DESP USD 12,000 / {after}") == Settled { demurrage: 1_200_000 }
+  expect settled("DEM/DESP USD 12,000 / 72 HRS SHINC")
+    == Settled { laytime: 72, demurrage: 1_200_000, flags: [:shinc] }
 }

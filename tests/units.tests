@@ -308,6 +308,7 @@ const open_shapes: List<Str> = [
   "USD 500 DEM#",
   "DEM USD 500 PDPR DHD WTS#",
   "DEM/DESP USD 500/250#",
+  "DEM/DESP USD 500 / USD 250#",
 ]
 
 // This is none if the rate is refused.
@@ -364,4 +365,22 @@ test "the rules on units have the limits that the README gives" {
   )
 
   expect settled(text).demurrage == 50_000
+}
+
+// Returns the rates, or none for each if either is refused.
+fn rates_in(text: Str) -> (Int?, Int?) {
+  terms = settled(text) catch _ { return (none, none) }
+  (terms.demurrage, terms.despatch)
+}
+
+test "whatever its second figure is per, a pair reads as it does with no blanks" {
+  headings = each("DEM/DESP", "DESP/DEM", "DEM AND DESP RATE:\n")
+  slash = each(" / ", "/ ", " /")
+  for unit in per_units + [" PER VOYAGE", "\nPER MT", " PER 24 HRS"] {
+    for before in ["", "K", " USD", " CENTS", " NET", " NET OF COMM"] {
+      if before.contains("NET") and not per_units.has(unit) { continue }
+      text = "{headings} USD 500{slash}250{before}{unit}"
+      expect (text, rates_in(text)) == (text, rates_in(text.replace("0{slash}2", "0/2")))
+    }
+  }
 }

@@ -5,7 +5,6 @@ Each of these can put a wrong term in a record.
 - Should a time be set aside when its clause names another matter, as a day-counting term is? Today `24 HRS SHINC NOTICE`, `TURN TIME ALLOWED 12 HRS` and `LAYTIME 6 HRS AFTER NOR` each give a laytime. Setting them aside would also lose the 72 hours of `LAYTIME 72 HRS AFTER NOR SHINC`, which you asked to keep.
 - Should a number that starts a line, with a dot or a bracket after it, always be a clause's? Today `12. WWD SHEX` is 12 days, and `DEMURRAGE` above `10) USD 15,000` is 10 dollars.
 - Should `NO` after a term negate it? Today `REVERSIBLE: NO` sets the flag for reversible, and lists `NO`. It could list both, and set nothing.
-- Should a pair be refused when its second figure may be something else's? Today `DEM/DESP USD 12,000 / 6,000 PER WEEK` gives a demurrage of 12,000 a day and no despatch, as `DEM/DESP USD 12,000 / 8,000 MT` does. With no blanks around the slash, it's an error.
 
 ## Rules that always hold
 1. My record never holds a value outside a range that I declared. I get an error that names the field, and never a clamped number.
@@ -52,6 +51,7 @@ Each of these can put a wrong term in a record.
 - `DESP 0.5 OF DEM` is half despatch. Any other rate with no currency that's followed by `OF` is an error.
 - A row of dots before a figure is no decimal point, so `DEM....500` is 500.
 - Two linked headings with two rates are a pair, in either order, before the rates or after them. Only `DEM/DESP`, in that order and on one line, is a pair with one rate.
+- A pair's second figure is per something even if unrecognised words come before its `PER` unit. If it has no currency of its own, it's then an error, as in `DEM/DESP USD 12,000 / 6,000 NET PER DAY`. `PER CENT` is a percentage.
 - A percentage after `DEM`, or after both headings, is a commission, and is listed with them. After `DESP` alone it's an error, unless it's 50%.
 - The K of `DEM/DESP 12/6K` or `12 / 6K` is for both figures. It's for the second alone if the first is a thousand or more, if both are then in the hundreds (`900/0.45K`), or if a period or a currency comes between them. A K on the first alone is never for the second, so `12K/6` is 12,000 and 6.
 - A figure that can't be used is an error only if a field asks for its term and it's the statement that's kept. Ranges are tested on that statement too. Any other shows as a conflict or as unasked.

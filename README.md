@@ -97,6 +97,8 @@ A rate is refused when only unrecognised words, with no figure, stand between it
 
 **Other unrecognised words after a rate are just listed, even if they change its meaning.** `DEM USD 15 GRAND` is 15 dollars a day. `DEM $500 MXN`, `DEM USD 500 A WEEK`, `DEM USD 500 NET PER VOYAGE`, `DEM USD 500, NET PER HOUR` and `DEM USD 500 NET WTS PER HOUR` are each 500. But `DEM USD 500 CRANES PER HOUR` is refused, even if the hour is the cranes'.
 
+After both headings, a second figure that's per anything is the pair's, with blanks around the slash or without. So `DEM/DESP USD 0.50 / 0.25 PER MT` is refused, and so is `DEM/DESP USD 12,000 / USD 21 PMT`, even if that's the freight. A quantity, a time or a percentage after a slash with a blank isn't the pair's: `DEM/DESP USD 12,000 / 8,000 MT PER DAY` gives demurrage and no despatch.
+
 Initials that slashes join, such as `P/H/H/D`, `P/D/W.W.D.` and `P/T`, are one unrecognised word. So `DEM USD 500 P/H/H/D` is 500 a day.
 
 ## Times in brackets

@@ -1,6 +1,6 @@
 // Finds what a sum is per, in any spelling: "PER HOUR", "/HR", "PH" or "PMT".
 
-import ./phrases { Phrase }
+import ./phrases { Phrase, is_unknown_at }
 
 // If a PER unit starts at this position, returns the phrase that names the unit.
 pub fn per_unit_at(phrases: [Phrase], at: Int) -> Phrase? {
@@ -11,6 +11,23 @@ pub fn per_unit_at(phrases: [Phrase], at: Int) -> Phrase? {
 
   unit = try phrases.get(at + 1)
   if first.role is :per | :slash and unit.role is :time(_) | :other_unit { unit } else { none }
+}
+
+// Whether the first figure in these phrases is a sum per something, and not a quantity, a time or a
+// percentage.
+pub fn is_per_something(phrases: [Phrase]) -> Bool {
+  figure_at = phrases.find_where(phrase => phrase.role is :figure) else return false
+  after = phrases[figure_at + 1..]
+  at = after.find_where(phrase => not is_part_of_sum(phrase)) else return false
+  if after[at].role is :per { return after.get(at + 1)?.spelling != "CENT" }
+
+  per_unit_at(after, at) is not none
+    or (is_unknown_at(after, at) and not hidden_per_units(after, at, after[at]).is_empty())
+}
+
+fn is_part_of_sum(phrase: Phrase) -> Bool {
+  phrase.role is :thousand | :currency(_)
+    or phrase.spelling is "CENTS" | "CTS" | "M" | "MIO" | "MILLION"
 }
 
 // Returns where each PER unit starts that's in the clause where `last` ends, and has only

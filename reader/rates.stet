@@ -3,6 +3,7 @@
 import ./amounts { Amount, faulty }
 import ./arithmetic { Count, Fault }
 import ./figures { is_short_figure, is_worth, may_be_thousands, parse_scaled }
+import ./per_units { is_per_something }
 import ./phrases { Phrase, is_sum_at, is_unknown_at, skip_fillers }
 import ./terms { Currency }
 import ./vocabulary { usual_spelling }
@@ -90,7 +91,11 @@ spec fn cents_in_figure(is_thousands: Bool, is_per_hour: Bool) -> Int {
 
 // Reads a rate and, if a slash leads to one, a second rate. A currency or a period that's written
 // once is for both. Each amount's size covers the pair.
-pub fn rate_pair(phrases: [Phrase], currency: Currency) -> (Amount, Amount?)? {
+pub fn rate_pair(
+  phrases: [Phrase],
+  currency: Currency,
+  follows_headings: Bool,
+) -> (Amount, Amount?)? {
   claim if result is some((one, other)) {
     is_rate_in(phrases, one) and if other is some(amount) { is_rate_in(phrases, amount) }
   }
@@ -104,10 +109,11 @@ pub fn rate_pair(phrases: [Phrase], currency: Currency) -> (Amount, Amount?)? {
     )
   }
 
+  // A second figure with another unit may start the next clause, as "8,000 MT" does.
   if phrases.get(first.size)?.role is some(:slash)
       and written_rate(phrases[first.size + 1..]) is some(second)
-      and second.period != :other
-      and not second.is_doubtful {
+      and ((second.period != :other and not second.is_doubtful)
+        or (follows_headings and is_per_something(phrases[first.size + 1..]))) {
     size = first.size + 1 + second.size
     is_between_figures =
       phrases[first.size - 1].role is :figure and phrases[first.size + 1].role is :figure

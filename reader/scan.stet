@@ -195,7 +195,7 @@ fn Scanner.read_both_rates(edit self, phrases: [Phrase]) -> Int? {
 
   headings = try heading_pair(phrases)
   at = skip_fillers(phrases, headings.size)
-  (first, second) = try rate_pair(phrases[at..], @currency)
+  (first, second) = try rate_pair(phrases[at..], @currency, follows_headings: true)
 
   // This is the commission in "ADDCOM ON FRT/DEM/DESP 3.75%".
   if is_percentage(phrases[at..]) {
@@ -224,7 +224,7 @@ fn Scanner.read_both_rates_first(edit self, phrases: [Phrase]) -> Int? {
   claim @has_tried(old self, phrases, result)
 
   if @follows_unknown { return none }
-  (first, other) = try rate_pair(phrases, @currency)
+  (first, other) = try rate_pair(phrases, @currency, follows_headings: false)
   second = try other
   at = skip_fillers(phrases, first.size)
   headings = try heading_pair(phrases[at..])

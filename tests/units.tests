@@ -354,6 +354,7 @@ test "the rules on units have the limits that the README gives" {
   expect settled("DEM USD 15 GRAND") == Settled { demurrage: 1500 }
   expect settled("DEM PHR USD 500") == Settled {}
   expect is_refused("DEM USD 500 CRANES PER HOUR")
+  expect is_refused("DEM/DESP USD 12,000 / USD 21 PMT")
   text = each(
     "PHR DEM USD 500",
     "DEM $500 MXN",
@@ -377,10 +378,17 @@ test "whatever its second figure is per, a pair reads as it does with no blanks"
   headings = each("DEM/DESP", "DESP/DEM", "DEM AND DESP RATE:\n")
   slash = each(" / ", "/ ", " /")
   for unit in per_units + [" PER VOYAGE", "\nPER MT", " PER 24 HRS"] {
-    for before in ["", "K", " USD", " CENTS", " NET", " NET OF COMM"] {
-      if before.contains("NET") and not per_units.has(unit) { continue }
+    for before in ["", "K", " USD", " CENTS"] {
       text = "{headings} USD 500{slash}250{before}{unit}"
       expect (text, rates_in(text)) == (text, rates_in(text.replace("0{slash}2", "0/2")))
+    }
+  }
+
+  // The unknown word may be the unit of a figure with no currency of its own, as in "3 GANGS".
+  for unit in per_units {
+    for aside in [" NET", " NET OF COMM"] {
+      text = "{headings} USD 500{slash}250{aside}{unit}"
+      expect (text, rates_in(text)) == (text, (none, none))
     }
   }
 }

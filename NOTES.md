@@ -3,7 +3,6 @@
 ## Open questions
 Each of these can put a wrong term in a record.
 - Should a time be set aside when its clause names another matter, as a day-counting term is? Today `24 HRS SHINC NOTICE`, `TURN TIME ALLOWED 12 HRS` and `LAYTIME 6 HRS AFTER NOR` each give a laytime. Setting them aside would also lose the 72 hours of `LAYTIME 72 HRS AFTER NOR SHINC`, which you asked to keep.
-- Should a number that starts a line, with a dot or a bracket after it, always be a clause's? Today `12. WWD SHEX` is 12 days, and `DEMURRAGE` above `10) USD 15,000` is 10 dollars.
 - Should `NO` after a term negate it? Today `REVERSIBLE: NO` sets the flag for reversible, and lists `NO`. It could list both, and set nothing.
 
 ## Rules that always hold
@@ -18,6 +17,7 @@ Each of these can put a wrong term in a record.
 9. The length of a day never becomes my laytime.
 10. Adding `OF 24 HOURS` after a word for a day never changes my record, or which terms conflict. This isn't about the inside of initials that slashes join, such as `P/D/W.W.D.`, which are one unrecognised word.
 11. Two times are never added when a bracket opens between them.
+12. A clause's number never becomes an amount in my record, or a conflict in my list.
 
 ## Other rules
 - A rate with no currency is in the record's, and a rate in any other is an error.
@@ -25,7 +25,8 @@ Each of these can put a wrong term in a record.
 - Case, hyphens and the dots in initials don't matter, and nor do colons and brackets, except where README.md says so. Abbreviations may be run together, as in `DHDWTSBE`.
 - The last dot of initials is never a full stop, so `U.S.A. 72 HRS SHINC` reads as `USA 72 HRS SHINC` does. Any other dot after a word is one, so `5 WD. SHEX` gives no laytime. A dash after any dot is a bullet, and no minus sign.
 - Every line break that Unicode has ends a line, and CR LF is one.
-- A term of several words, such as `HALF DESPATCH`, has to be on one line, and doesn't run on past a full stop after `NO`, `FREE`, `HALF`, `50%` or `SATURDAY`. A heading and its amount needn't be on one line.
+- A term of several words, such as `HALF DESPATCH`, has to be on one line, and doesn't run on past a full stop after `NO`, `FREE`, `HALF`, `50%` or `SATURDAY`. A heading and its amount needn't be on one line, unless the later one is numbered.
+- The blank after a clause's number may be a line break, so `12.` alone on a line is one. A number between `NOT` and the term that it negates is listed in one entry with them.
 - Linking words such as `AT`, `OF`, `RATE` and `TOTAL` are never reported. Every other word or figure that wasn't used is, each time it appears.
 - A rate's period or currency may be in a later clause than its figure, as on the next line. If it's then the record's currency, or `DAILY`, `PD` or `A DAY`, it changes nothing and may start something else, so it's listed as unrecognised. `PER DAY` and `PDPR` aren't.
 - `HOURLY`, `PH` or `AN HOUR` in a later clause is the rate's period only if it starts nothing else. On a line with its own price, as in `HOURLY RATE FOR CRANES USD 50`, it's listed and changes nothing. Before any other unrecognised word or sum, the rate is an error.

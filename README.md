@@ -104,6 +104,11 @@ Initials that slashes join, such as `P/H/H/D`, `P/D/W.W.D.` and `P/T`, are one u
 ## Times in brackets
 `LAYTIME 3 WWD 12 HRS` is 84 hours. But if a round or square bracket opens between a time and a smaller one that would be added to it, the laytime is refused as `:unreadable`, as in `LAYTIME 5 WWD (8 HRS)`. That's so even if a sum was meant, as it may be in `3 DAYS (12 HRS)`. Nothing is added in `5 WWD (24 HRS)` or `72 HRS (3 DAYS)`, so those are read, and so is `(3 DAYS 12 HRS)`.
 
+## Numbered clauses
+One or two digits that start a line, after any blanks, are a clause's number if a dot or a closing bracket and then a blank follow them. The number is listed as unrecognised, and is never an amount. The rest of its line is read as it would be without the number, except that it adds nothing to a heading or an amount on an earlier line. So `1) 72 HRS SHINC` gives 72 hours, and `DEMURRAGE` above `10) USD 15,000` gives no rate.
+
+**The rule goes by that form alone, so it can be wrong either way.** The 12 is still a number of days in `(12) WWD SHEX`, `12.) WWD SHEX`, `- 12. WWD SHEX` and `12 WWD SHEX`, and so is the 100 of `100. WWD SHEX`. But `72. HRS SHINC` gives no laytime.
+
 ## Errors
 `read` fails with a `FieldError`, which has the `field`, the `problem` and the words that `stated` it, and prints like this:
 

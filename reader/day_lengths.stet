@@ -102,7 +102,7 @@ fn take_day_lengths(
 
   var lengths = List<DayLength>(), kept = 0, at = 0, false_breaks = 0
   var previous_end = 0, previous_line = 1
-  var follows_day = false, follows_dot = false, follows_full_stop = false
+  var follows_day = false, follows_of = false, follows_dot = false, follows_full_stop = false
   spec var left: [Phrase] = []
   while at < phrases.size {
     decreases phrases.size - at
@@ -137,17 +137,30 @@ fn take_day_lengths(
     if follows_full_stop { phrases[at].starts_clause = true }
     if follows_dot and take_bullet(edit phrases[at]) is some(bullet) { bullets.push(bullet) }
 
-    if follows_day and length_size(phrases[kept - 1], phrases[at..]) is some(size) {
+    // A clause's number stays among the phrases, so an OF that comes before one does too.
+    found = if follows_day {
+      length_size(phrases[kept - 1], phrases[at..])
+    } else if follows_of and phrases[kept - 1].role is :clause_number {
+      hours_size(phrases[at..])
+    } else {
+      none
+    }
+
+    if found is some(size) {
       last = phrases[at + size - 1]
       false_breaks += phrases[at].line - previous_line + last.clause + last.inner_breaks - clause
       follows_dot = follows_dot or recap[previous_end..phrases[at].start].has('.')
       follows_full_stop = follows_full_stop or phrases[at].follows_full_stop
+      follows_of = false
       previous_end = last.end
       previous_line = last.line
       lengths.push(DayLength { phrases: copy phrases[at..at + size] })
       at += size
     } else {
-      follows_day = is_day(phrases[at]) or (follows_day and says_which_days_count(phrases[at]))
+      is_number = phrases[at].role is :clause_number
+      follows_of = (follows_day and phrases[at].spelling == "OF") or (follows_of and is_number)
+      follows_day =
+        is_day(phrases[at]) or (follows_day and (is_number or says_which_days_count(phrases[at])))
       follows_dot = false
       follows_full_stop = false
       previous_end = phrases[at].end
@@ -165,7 +178,7 @@ fn take_day_lengths(
 }
 
 // If these phrases start with a day's length, returns how many of them it takes. `previous` is a
-// word for a day, or a term after one.
+// word for a day, or a term or a clause's number after one.
 fn length_size(previous: Phrase, phrases: [Phrase]) -> Int? {
   claim if result is some(size) { 2 <= size <= phrases.size }
   claim if phrases is [link, figure, unit, ..]

@@ -22,12 +22,13 @@ pub data Phrase {
   inner_breaks: Int = 0,
   // How many brackets have opened up to its end.
   brackets: Int,
-} where role is not :unknown | :defence_cover or flags.is_empty()
+} where role is not :unknown | :defence_cover | :clause_number or flags.is_empty()
 
-// Whether this is never a part of an amount: an unknown word, the ship's cover, or a term such as
-// SHINC, UU or PWWD. PRO RATA may come between a period and its rate.
+// Whether this is never a part of an amount: an unknown word, the ship's cover, a clause's number,
+// or a term such as SHINC, UU or PWWD. PRO RATA may come between a period and its rate.
 pub spec fn Phrase.stands_apart(self) -> Bool {
-  @role is :unknown | :defence_cover or (@role is :flags_only and @flags != [:pro_rata])
+  @role is :unknown | :defence_cover | :clause_number
+    or (@role is :flags_only and @flags != [:pro_rata])
 }
 
 pub fn Phrase.is_separator(self) -> Bool { @role is :stop | :slash }
@@ -128,6 +129,8 @@ fn phrase_from(first: Token, meaning: Meaning, end: Int, clause: Int) -> Phrase 
 // be free despatch.
 fn longest_phrase(tokens: [Token]) -> (Meaning, Int) {
   claim 1 <= result.1 <= tokens.size
+
+  if tokens[0].kind is :clause_number { return (Meaning { role: :clause_number }, 1) }
 
   var longest = (Meaning { role: if tokens[0].kind is :figure { :figure } else { :unknown } }, 1)
   var words = ""

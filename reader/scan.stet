@@ -46,7 +46,7 @@ pub fn scan(recap: Str, currency: Currency = :usd) -> Scan {
     read_through(recap, currency, found.0, found.1, Set()).laytime_clauses,
   )
 
-  // An unknown word, the ship's cover and another matter's term state nothing, and are listed.
+  // Whatever is left out states nothing, and is listed.
   claim every stated in result.statements { is_sound(stated, found.0, others) }
   claim every phrase in found.0 {
     if is_left_out(phrase, others) {
@@ -82,7 +82,7 @@ spec fn is_sound(stated: Statement, phrases: [Phrase], set_aside: Set<Int>) -> B
   }
 }
 
-// Whether this is an unknown word, the ship's cover, or a term that's set aside.
+// Whether this is an unknown word, the ship's cover, a clause's number or a term that's set aside.
 spec fn is_left_out(phrase: Phrase, set_aside: Set<Int>) -> Bool {
   phrase.stands_apart() and (phrase.role is not :flags_only or set_aside.has(phrase.start))
 }
@@ -142,7 +142,8 @@ fn Scanner.read_next(edit self, phrases: [Phrase]) -> Int {
     @period_before = none
   }
 
-  if first.is_separator() or first.role is :filler { return 1 }
+  if first.role is :clause_number { @report(span_of(first, first)) }
+  if first.is_separator() or first.role is :filler | :clause_number { return 1 }
 
   known = @read_period_length(phrases)
     else @read_both_rates(phrases)
@@ -488,8 +489,9 @@ fn unrecognised_size(phrases: [Phrase]) -> Int {
   first = phrases[0]
   if first.role is not :negation { return 1 }
 
-  at = skip_fillers(phrases, 1)
-  next = phrases.get(at) else return 1
+  at = 1
+    + (phrases[1..].find_where(next => next.role is not :filler | :clause_number) else return 1)
+  next = phrases[at]
   ends_sentence = phrases[1].follows_full_stop and next.role is not :figure
   is_answer = first.spelling == "NO" and (next.line != first.line or ends_sentence)
   if is_answer or next.is_separator() { 1 } else { at + 1 }

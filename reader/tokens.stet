@@ -1,6 +1,6 @@
 // Cuts a recap into words, figures and symbols.
 
-pub type Kind = word | figure | symbol
+pub type Kind = word | figure | symbol | clause_number
 
 pub data Token {
   kind: Kind,
@@ -9,7 +9,7 @@ pub data Token {
   start: Int,
   end: Int,
   line: Int,
-  // Whether it's the first on its line, or follows a full stop.
+  // Whether it's the first on its line, apart from a clause's number, or follows a full stop.
   starts_clause: Bool,
   // The last dot of "W.T.S." isn't one.
   follows_full_stop: Bool,
@@ -40,11 +40,16 @@ pub fn tokenize(recap: Str) -> List<Token> {
 
   chars = recap.char_list()
   var tokens = List<Token>(), at = 0, start = 0, line = 1, breaks = 0, brackets = 0
-  var starts_line = true, follows_dot = false, follows_full_stop = false
+  var starts_line = true, follows_dot = false, follows_full_stop = false, is_in_margin = true
   while at < chars.size {
     decreases chars.size - at
 
-    (kind, size) = token_at(chars, at, starts_line or follows_dot)
+    number_size = if is_in_margin { clause_number_size(chars[at..]) } else { none }
+    (kind, size) = match number_size {
+      some(digits) => (some(Kind.clause_number), digits)
+      none => token_at(chars, at, starts_line or follows_dot)
+    }
+
     end = start + chars[at..at + size].sum(char => char.utf8_size())
     if size == 1 and is_break(chars, at) { breaks += 1 }
     if kind is some(found) {
@@ -63,11 +68,19 @@ pub fn tokenize(recap: Str) -> List<Token> {
         brackets,
       })
 
+      // Its dot or bracket is passed over, and the line goes on as if it were only starting.
+      if found is :clause_number {
+        at += size + 1
+        start = end + 1
+        continue
+      }
+
       starts_line = false
       follows_dot = false
       follows_full_stop = false
     } else if ends_line(chars, at) {
       starts_line = true
+      is_in_margin = true
       line += 1
     } else if chars[at] == '.' {
       follows_dot = true
@@ -76,11 +89,23 @@ pub fn tokenize(recap: Str) -> List<Token> {
       brackets += 1
     }
 
+    if not chars[at].is_space() and chars[at] != '\u{feff}' { is_in_margin = false }
     at += size
     start = end
   }
 
   tokens
+}
+
+// If a line that starts with these characters is numbered, as in "12. " or "1) ", returns how many
+// digits the number has.
+fn clause_number_size(chars: [Char]) -> Int? {
+  size = try chars.first_items(3).find_where(char => char is not '0'..='9')
+  if size > 0 and chars[size] is '.' | ')' | ']' and is_space(chars, size + 1) {
+    size
+  } else {
+    none
+  }
 }
 
 // Returns the kind of token that starts here, or none for a blank, and its size in characters.

@@ -20,6 +20,8 @@ pub type Role =
   | other_unit
   // The ship's insurance. It's reported, but unlike an unknown word it can't be a figure's unit.
   | defence_cover
+  // The 12 of a line that starts "12. ". It's reported, and nothing is read across it.
+  | clause_number
   | negation
   | filler
   | slash

@@ -107,11 +107,11 @@ test "a numbered line adds nothing to the line above, any more than if a word ca
 }
 
 test "a day's length on a numbered line is no laytime, and no part of the one above" {
-  closer = each(". ", ") ")
-  expect settled("LOAD 8,000 MT PWWD\n2{closer}OF 24 HRS SHEX")
+  link = each("\n2. OF ", "\n2) OF ", " OF\n2. ", " OF\n2) ")
+  expect settled("LOAD 8,000 MT PWWD{link}24 HRS SHEX")
     == Settled { flags: [:shex, :weather_working_days] }
 
-  text = "LAYTIME 5 WWD\n2{closer}OF 8 HRS SHEX"
+  text = "LAYTIME 5 WWD{link}8 HRS SHEX"
   expect settled(text) == Settled { laytime: 120, flags: [:shex, :weather_working_days] }
   expect unrecognised(text) == "2|8|HRS"
 }
@@ -120,4 +120,10 @@ test "a NOT that ends a line negates what's after the next line's number, and a 
   expect settled("NOT\n2) SHINC") == Settled {}
   expect unrecognised("NOT\n2) SHINC") == "NOT\n2) SHINC"
   expect settled("GEARED: NO\n2) SHINC") == Settled { flags: [:shinc] }
+}
+
+test "the rule has the limits that the README gives" {
+  expect settled("{each("(12)", "12.)", "- 12.")} WWD SHEX").laytime == 288
+  expect settled("100. WWD SHEX").laytime == 2400
+  expect settled("72. HRS SHINC") == Settled { flags: [:shinc] }
 }

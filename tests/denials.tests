@@ -1,8 +1,8 @@
 // Rule 13: a term that's answered ": NO" never sets its own flag.
 
-import recap { Quote, read }
+import recap { Flag, Quote, read }
 
-import ./desk { Desk, Settled, settled }
+import ./desk { Desk, Settled, outcome, settled, unrecognised }
 
 test "an answer of NO doesn't set the flag that it denies" {
   text = "LAYTIME 72 HRS\nREVERSIBLE: NO\nSHINC: NO"
@@ -14,4 +14,77 @@ test "a YES, or a NO that starts a term of its own, leaves the flag set" {
   expect settled("LAYTIME 72 HRS REVERSIBLE: YES") == Settled { laytime: 72, flags: [:reversible] }
   expect settled("LAYTIME 72 HRS SHINC: NO DESPATCH")
     == Settled { laytime: 72, despatch: 0, flags: [:shinc, :free_despatch] }
+}
+
+// Ways to set each flag, when they follow the right words.
+const spellings: List<(Flag, Str)> = [
+  (:shinc, "SHINC|Sundays & holidays included"),
+  (:shex, "S.H.E.X."),
+  (:sshinc, "SATURDAYS, SUNDAYS AND HOLIDAYS INCLUDED"),
+  (:sshex, "SAT. SHEX"),
+  (:fhinc, "FHINC"),
+  (:fhex, "fhex"),
+  (:running_days, "RH|RUNNING DAYS"),
+  (:working_days, "WD"),
+  (:weather_working_days, "WWD|PWWD|WWD OF 24 HOURS|WWD (24 HRS)"),
+  (:unless_used, "UU|UNLESS USED"),
+  (:even_if_used, "EIU"),
+  (:half_despatch, "DHD|HD|1/2 DESP|DESP 50% OF DEM|HALF DESPATCH RATE"),
+  (:free_despatch, "FD|FREE DESPATCH|NO DESPATCH"),
+  (:working_time_saved, "WTS|LAYTIME SAVED"),
+  (:all_time_saved, "ATS"),
+  (:reversible, "REVERSIBLE"),
+  (:non_reversible, "NON-REVERSIBLE|NOT REVERSIBLE"),
+  (:pro_rata, "PRO RATA|PDPR|PHPR"),
+  (:both_ends, "BENDS|B/E"),
+]
+
+const befores: List<Str> = [
+  "", "LAYTIME ", "LAYTIME 3 ", "LAYTIME 72 HRS ", "72 HRS ", "5 WWD ", "DEM 500 ", "DEM USD 500 ",
+  "DEM USD 500 PER ", "USD 500 ", "USD 500 PWWD ", "NOR ", "WIBON, ", "3) ", "SHEX UU WTS\n",
+]
+
+const endings: List<Str> = ["", "\nSHINC", ". 72 HRS SHEX", ", FD", "; DEM 9", " | UU", " / BENDS"]
+
+// The flags that are set. A recap that's refused sets none.
+fn flags_in(text: Str) -> List<Flag> {
+  (settled(text) catch _ { return [] }).flags
+}
+
+test "no flag is set by words that are answered NO, whatever comes before them" {
+  answer = each(": NO", ":no", " : (No)", ".....: NO.")
+  expect spellings.map(((flag, _)) => flag) == Flag.all.list()
+  for (flag, ways) in spellings {
+    for words in ways.split('|') {
+      for before in befores + ["NOT ", "NO ", "NOT NOT ", "GEARED: NO "] {
+        text = "{before}{words}{answer}"
+        expect (text, flags_in(text).has(flag)) == (text, flags_in(before).has(flag))
+      }
+    }
+  }
+}
+
+test "words that are answered NO read as they do after NOT" {
+  ending = endings[each(0..endings.size)]
+  for (_, ways) in spellings {
+    for words in ways.split('|') {
+      // Two negations in a row undo each other.
+      if words is "NO DESPATCH" | "NON-REVERSIBLE" | "NOT REVERSIBLE" { continue }
+      for before in befores {
+        text = "{before}{words}: NO{ending}"
+        expect (text, outcome(text)) == (text, outcome("{before}NOT {words}{ending}"))
+      }
+    }
+  }
+}
+
+test "a NO answers all the abbreviations that are run together before it, and no others" {
+  expect settled("SHEXUUBE: NO") == Settled {}
+  expect unrecognised("SHEXUUBE: NO") == "SHEXUUBE: NO"
+  expect settled("SHEX UU: NO/WTS") == Settled { flags: [:shex, :working_time_saved] }
+}
+
+test "a NO that's no answer to a term leaves it set" {
+  after = each(" NO", ":\nNO", "\n: NO", ": NO CRANES", " GEARED: NO", "\nALLOWED: NO", ": NOT")
+  expect settled("REVERSIBLE{after}") == Settled { flags: [:reversible] }
 }

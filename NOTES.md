@@ -3,7 +3,6 @@
 ## Open questions
 Each of these can put a wrong term in a record.
 - Should a time be set aside when its clause names another matter, as a day-counting term is? Today `24 HRS SHINC NOTICE`, `TURN TIME ALLOWED 12 HRS` and `LAYTIME 6 HRS AFTER NOR` each give a laytime. Setting them aside would also lose the 72 hours of `LAYTIME 72 HRS AFTER NOR SHINC`, which you asked to keep.
-- Should `NO` after a term negate it? Today `REVERSIBLE: NO` sets the flag for reversible, and lists `NO`. It could list both, and set nothing.
 
 ## Rules that always hold
 1. My record never holds a value outside a range that I declared. I get an error that names the field, and never a clamped number.
@@ -18,6 +17,7 @@ Each of these can put a wrong term in a record.
 10. Adding `OF 24 HOURS` after a word for a day never changes my record, or which terms conflict. This isn't about the inside of initials that slashes join, such as `P/D/W.W.D.`, which are one unrecognised word.
 11. Two times are never added when a bracket opens between them.
 12. A clause's number never becomes an amount in my record, or a conflict in my list.
+13. A term that's answered `: NO` never sets its own flag.
 
 ## Other rules
 - A rate with no currency is in the record's, and a rate in any other is an error.
@@ -33,7 +33,8 @@ Each of these can put a wrong term in a record.
 - A rate is an error if a unit that would change it stands apart from its figure, with only its heading, its other terms or punctuation between them, as in `USD 500 DEM PER HOUR`, `HOURLY DEM USD 500`, `USD 0.50 PER DAY PER MT` and `500 PDPR (EUR)`. A unit with no `PER` isn't the rate's if it's on a later line, or a sum or an unrecognised word follows it, as in `LUMPSUM FREIGHT`.
 - For README.md's rule on words that hide a unit, the rate takes in its heading and the terms that follow it, so `USD 500 DEM DHD NET PER HOUR` is an error. Any word that's listed counts as unrecognised, and a unit straight after `NO`, `NON` or `NOT` doesn't count. `HOURLY NET DEM USD 500` is an error too.
 - A heading with no amount is listed, unless one of its own terms is read straight after it, as in `LAYTIME REVERSIBLE` or `DESP WTS`. So `DEM` is listed in `DEM SHINC`. `DESP` is listed in `DEM/DESP USD 500`, unless the terms that follow give despatch.
-- `NO`, `NON` or `NOT` before a term makes both unrecognised, apart from `NO DESPATCH`, `NON-REVERSIBLE` and `NOT REVERSIBLE`. A `NO` that ends its line or sentence negates nothing.
+- `NO`, `NON` or `NOT` before a term makes both unrecognised, apart from `NO DESPATCH`, `NON-REVERSIBLE` and `NOT REVERSIBLE`. A `NO` that ends its line or sentence negates nothing after it.
+- A term that's answered `: NO` is listed in one entry with its answer. Linking words may come before the colon, and any slash or full stop ends the `NO`'s clause. The answer is for all the abbreviations that are run together, as in `SHEXUU: NO`, and `NON-REVERSIBLE: NO` sets nothing.
 - A time with no heading is laytime only if a day-counting, weather or reversibility term follows it, or it's in running or weather working days or hours.
 - After an unrecognised word in the same clause, an amount needs its heading in front, and `BENDS` and `PRO RATA` aren't read. So `TT 12 HRS SHINC` isn't laytime.
 - `BENDS` or `PRO RATA` straight after another matter's term is set aside with it, as in `NOR ATDN SHINC BENDS`. An amount after it needs no heading in front, as in `NOR SHINC USD 500 DEM`.

@@ -4,7 +4,7 @@ import ./phrases { Phrase }
 
 // Whether this is the heading of demurrage or despatch, or gives despatch by itself, as "FD" does.
 pub fn names_rate(phrase: Phrase) -> Bool {
-  phrase.role is :demurrage | :despatch or phrase.is_about(:despatch)
+  phrase.role is :demurrage | :despatch | :denied(:despatch) or phrase.is_about(:despatch)
 }
 
 // The first `size` phrases are a rate or its heading. If its period names a kind of day, returns

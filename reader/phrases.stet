@@ -16,18 +16,20 @@ pub data Phrase {
   line: Int,
   starts_clause: Bool,
   follows_full_stop: Bool,
+  follows_colon: Bool,
   // Phrases have the same number if there's no break between them.
   clause: Int,
   // How many breaks are inside it, as the dot of "CONSEC. HRS" is.
   inner_breaks: Int = 0,
   // How many brackets have opened up to its end.
   brackets: Int,
-} where role is not :unknown | :defence_cover | :clause_number or flags.is_empty()
+} where role is not :unknown | :defence_cover | :clause_number | :denied(_) or flags.is_empty()
 
 // Whether this is never a part of an amount: an unknown word, the ship's cover, a clause's number,
-// or a term such as SHINC, UU or PWWD. PRO RATA may come between a period and its rate.
+// a denied term, or a term such as SHINC, UU or PWWD. PRO RATA may come between a period and its
+// rate.
 pub spec fn Phrase.stands_apart(self) -> Bool {
-  @role is :unknown | :defence_cover | :clause_number
+  @role is :unknown | :defence_cover | :clause_number | :denied(_)
     or (@role is :flags_only and @flags != [:pro_rata])
 }
 
@@ -119,6 +121,7 @@ fn phrase_from(first: Token, meaning: Meaning, end: Int, clause: Int) -> Phrase 
     line: first.line,
     starts_clause: first.starts_clause,
     follows_full_stop: first.follows_full_stop,
+    follows_colon: first.follows_colon,
     clause,
     brackets: first.brackets,
   }
@@ -205,6 +208,7 @@ fn split_joined(word: Token, clause: Int) -> List<Phrase>? {
       start: word.start + at,
       starts_clause: word.starts_clause and at == 0,
       follows_full_stop: word.follows_full_stop and at == 0,
+      follows_colon: word.follows_colon and at == 0,
     }
 
     pieces.push(phrase_from(first, meaning, first.start + piece.size, clause))

@@ -4,6 +4,7 @@ part proofs/scan
 
 import ./amounts { Amount, faulty }
 import ./day_lengths { DayLength, laytime_value, lengths_of_laytime, phrases_and_lengths }
+import ./denials { apply_denials }
 import ./headings { heading_of, heading_pair, is_spare_heading }
 import ./notices { terms_of_other_matters }
 import ./periods { names_rate, period_words }
@@ -40,7 +41,7 @@ type Scanner {
 type Span { start: Int, end: Int, line: Int } where start <= end
 
 pub fn scan(recap: Str, currency: Currency = :usd) -> Scan {
-  spec found = phrases_and_lengths(recap)
+  spec found = phrases_to_read(recap)
   spec others = terms_of_other_matters(
     found.0,
     read_through(recap, currency, found.0, found.1, Set()).laytime_clauses,
@@ -54,7 +55,7 @@ pub fn scan(recap: Str, currency: Currency = :usd) -> Scan {
     }
   }
 
-  (phrases, day_lengths) = phrases_and_lengths(recap)
+  (phrases, day_lengths) = phrases_to_read(recap)
   var scanner = read_through(recap, currency, phrases, day_lengths, Set())
 
   // Laytime may come at the end of a clause, so only now is it known which terms aren't its own.
@@ -70,6 +71,12 @@ pub fn scan(recap: Str, currency: Currency = :usd) -> Scan {
   Scan { statements: scanner.statements, unrecognised }
 }
 
+fn phrases_to_read(recap: Str) -> (List<Phrase>, List<DayLength>) {
+  var (phrases, day_lengths) = phrases_and_lengths(recap)
+  apply_denials(edit phrases)
+  (phrases, day_lengths)
+}
+
 // Whether a statement's value measures what its term does, and a flag is from a phrase that counts.
 spec fn is_sound(stated: Statement, phrases: [Phrase], set_aside: Set<Int>) -> Bool {
   match stated.value {
@@ -82,7 +89,8 @@ spec fn is_sound(stated: Statement, phrases: [Phrase], set_aside: Set<Int>) -> B
   }
 }
 
-// Whether this is an unknown word, the ship's cover, a clause's number or a term that's set aside.
+// Whether this is an unknown word, the ship's cover, a clause's number, or a term that's denied or
+// set aside.
 spec fn is_left_out(phrase: Phrase, set_aside: Set<Int>) -> Bool {
   phrase.stands_apart() and (phrase.role is not :flags_only or set_aside.has(phrase.start))
 }

@@ -13,6 +13,8 @@ pub data Token {
   starts_clause: Bool,
   // The last dot of "W.T.S." isn't one.
   follows_full_stop: Bool,
+  // Whether a colon comes between it and the token before it on its line.
+  follows_colon: Bool,
   // How many breaks between clauses there are up to here, counting itself if it's one.
   breaks: Int,
   // How many brackets have opened up to here.
@@ -40,7 +42,8 @@ pub fn tokenize(recap: Str) -> List<Token> {
 
   chars = recap.char_list()
   var tokens = List<Token>(), at = 0, start = 0, line = 1, breaks = 0, brackets = 0
-  var starts_line = true, follows_dot = false, follows_full_stop = false, is_in_margin = true
+  var starts_line = true, follows_dot = false, follows_full_stop = false, follows_colon = false
+  var is_in_margin = true
   while at < chars.size {
     decreases chars.size - at
 
@@ -64,6 +67,7 @@ pub fn tokenize(recap: Str) -> List<Token> {
         line,
         starts_clause,
         follows_full_stop,
+        follows_colon: follows_colon and not starts_line,
         breaks,
         brackets,
       })
@@ -78,6 +82,7 @@ pub fn tokenize(recap: Str) -> List<Token> {
       starts_line = false
       follows_dot = false
       follows_full_stop = false
+      follows_colon = false
     } else if ends_line(chars, at) {
       starts_line = true
       is_in_margin = true
@@ -85,6 +90,8 @@ pub fn tokenize(recap: Str) -> List<Token> {
     } else if chars[at] == '.' {
       follows_dot = true
       if is_break(chars, at) { follows_full_stop = true }
+    } else if chars[at] == ':' {
+      follows_colon = true
     } else if chars[at] is '(' | '[' {
       brackets += 1
     }

@@ -85,6 +85,16 @@ test "a NO answers all the abbreviations that are run together before it, and no
 }
 
 test "a NO that's no answer to a term leaves it set" {
-  after = each(" NO", ":\nNO", "\n: NO", ": NO CRANES", " GEARED: NO", "\nALLOWED: NO", ": NOT")
+  after = each(
+    " - NO",
+    "? NO",
+    ": N",
+    ": NOT",
+    ":\nNO",
+    "\n: NO",
+    ": NO THANKS",
+    " LAYTIME: NO",
+    "\nALLOWED: NO",
+  )
   expect settled("REVERSIBLE{after}") == Settled { flags: [:reversible] }
 }

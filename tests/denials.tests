@@ -1,8 +1,8 @@
 // Rule 13: a term that's answered ": NO" never sets its own flag.
 
-import recap { Flag, Quote, read }
+import recap { Flag, Quote, Terms, read }
 
-import ./desk { Desk, Settled, outcome, settled, unrecognised }
+import ./desk { AnyRecap, Desk, Settled, outcome, settled, unrecognised }
 
 test "an answer of NO doesn't set the flag that it denies" {
   text = "LAYTIME 72 HRS\nREVERSIBLE: NO\nSHINC: NO"
@@ -97,4 +97,32 @@ test "a NO that's no answer to a term leaves it set" {
     "\nALLOWED: NO",
   )
   expect settled("REVERSIBLE{after}") == Settled { flags: [:reversible] }
+}
+
+data Own { is_wibon: Bool, is_gencon: Bool, is_covered: Bool }
+
+Own is Terms {
+  may build
+  is_wibon as :abbreviation("WIBON")
+  is_gencon as :abbreviation("GENCON94")
+  is_covered as :abbreviation("FD&D")
+}
+
+test "the caller's own abbreviation isn't set by an answer of NO, and is listed" {
+  word = each("WIBON", "w.i.b.o.n.", "Gencon94", "FD&D", "WIBON ALLOWED")
+  for ending in endings {
+    for before in befores {
+      expect read<Own>("{before}{word}: YES{ending}").terms != read<Own>("").terms
+
+      text = "{before}{word}: NO{ending}"
+      expect (text, read<Own>(text).terms) == (text, read<Own>("NOT {word}").terms)
+      expect read<Own>(text).unrecognised == read<AnyRecap>(text).unrecognised
+    }
+  }
+}
+
+test "an answer is only for the word that it follows" {
+  reading = read<Own>("GEARED: NO\nWIBON GENCON94: NO, WIBON: NO")
+  expect reading.terms == Own { is_wibon: true, is_gencon: false, is_covered: false }
+  expect reading.unrecognised.map(quote => quote.text).join("|") == "GEARED|NO|GENCON94|NO|WIBON|NO"
 }

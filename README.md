@@ -110,7 +110,7 @@ One or two digits that start a line, after any blanks, are a clause's number if 
 **The rule goes by that form alone, so it can be wrong either way.** The 12 is still a number of days in `(12) WWD SHEX`, `12.) WWD SHEX`, `- 12. WWD SHEX` and `12 WWD SHEX`, and so is the 100 of `100. WWD SHEX`. But `72. HRS SHINC` gives no laytime.
 
 ## An answer of NO
-When a flag's words are followed on their line by a colon and a `NO` that ends its clause, they're read as if `NOT` came before them. So `REVERSIBLE: NO` sets non-reversible, and `SHINC: NO` sets nothing and is listed. `SHINC: NO DESPATCH` is still SHINC and free despatch.
+When a flag's words are followed on their line by a colon and a `NO` that ends its clause, they're read as if `NOT` came before them. So `REVERSIBLE: NO` sets non-reversible, and `SHINC: NO` sets nothing and is listed. The same goes for an abbreviation of your own, as in `WIBON: NO`. `SHINC: NO DESPATCH` is still SHINC and free despatch.
 
 **No other form is an answer.** Reversible is still set by `REVERSIBLE - NO`, `REVERSIBLE? NO`, `REVERSIBLE: N`, `REVERSIBLE: NO THANKS`, `REVERSIBLE LAYTIME: NO`, and `REVERSIBLE:` with `NO` on the next line.
 

@@ -35,9 +35,12 @@ internal fn Ask.unit_in_words(self) -> Text {
   }
 }
 
-// Whether this asks for an abbreviation of the caller's own, and the recap's words are that.
-internal fn Ask.is_for_words(self, words: Quote) -> Bool {
-  self is :abbreviation(word) and words.text.replace(".", "").equals_no_case_ascii(word)
+// Whether this asks for an abbreviation of the caller's own, and the unrecognised words at this
+// position are that, with no answer of NO.
+internal fn Ask.is_for_words(self, found: Scan, at: Int) -> Bool {
+  self is :abbreviation(word)
+    and found.unrecognised[at].text.replace(".", "").equals_no_case_ascii(word)
+    and not found.denied.has(at)
 }
 
 // Whether what the statement says can show in the field that asks this.
@@ -47,8 +50,13 @@ internal fn Ask.is_for(self, stated: Statement) -> Bool {
 
 // The words that an answer comes from.
 pub fn source_of(found: Scan, ask: Ask) -> Quote? {
-  term = ask.term() else return found.unrecognised.first_where(words => ask.is_for_words(words))
-  kept(found.statements, term)?.quote
+  if ask.term() is some(term) { return kept(found.statements, term)?.quote }
+
+  for at, words in found.unrecognised {
+    if ask.is_for_words(found, at) { return words }
+  }
+
+  none
 }
 
 pub fn answer(found: Scan, ask: Ask) -> Answer fails Problem {

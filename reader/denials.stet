@@ -3,14 +3,19 @@
 import ./phrases { Phrase }
 
 // Gives each such term the meaning that it has after NOT. The lengths of days have to be taken out
-// first, or one could come between a term and its answer.
-pub fn apply_denials(edit phrases: List<Phrase>) {
+// first, or one could come between a term and its answer. Returns where each other word ends that's
+// answered so, since it may be one of the caller's own.
+pub fn apply_denials(edit phrases: List<Phrase>) -> Set<Int> {
+  var other_ends = Set<Int>()
   for at in 1..phrases.size {
     if not is_denial(phrases, at) { continue }
     last = phrases[..at].find_last_where(
       phrase => phrase.role is not :filler or phrase.starts_clause
     ) else continue
-    if phrases[last].flags.is_empty() { continue }
+    if phrases[last].flags.is_empty() {
+      other_ends.add(phrases[last].end)
+      continue
+    }
 
     // The NO is quoted with its term, and is left only to end the clause.
     phrases[last].end = phrases[at].end
@@ -22,6 +27,8 @@ pub fn apply_denials(edit phrases: List<Phrase>) {
       if piece == 0 or not is_joined(phrases[piece - 1], phrases[piece]) { break }
     }
   }
+
+  other_ends
 }
 
 // Whether the phrase at this position is a NO that follows a colon and ends its clause.

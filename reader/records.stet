@@ -68,7 +68,12 @@ pub fn filled<R: Terms>(found: Scan) -> R { R.fill(found) }
 
 // Leaves out the abbreviations that are R's own.
 pub fn unrecognised_by<R: Terms>(found: Scan) -> List<Quote> {
-  found.unrecognised.filter(words => not R.asks.any(ask => ask.is_for_words(words)))
+  var others = List<Quote>()
+  for at, words in found.unrecognised {
+    if not R.asks.any(ask => ask.is_for_words(found, at)) { others.push(words) }
+  }
+
+  others
 }
 
 pub fn unasked_by<R: Terms>(found: Scan) -> List<Quote> {
@@ -78,9 +83,11 @@ pub fn unasked_by<R: Terms>(found: Scan) -> List<Quote> {
 
 fn mistake_in(ask: Ask, is_flag: Bool, has_default: Bool) -> Str? {
   // Such a field wouldn't always be set, since only unrecognised words are offered to it.
-  if ask is :abbreviation(word)
-      and (is_known(word) or not (scan(word).unrecognised is [words] and ask.is_for_words(words))) {
-    return "has to ask for one word with no dots, which the reader doesn't already know"
+  if ask is :abbreviation(word) {
+    found = scan(word)
+    if is_known(word) or found.unrecognised.size != 1 or not ask.is_for_words(found, 0) {
+      return "has to ask for one word with no dots, which the reader doesn't already know"
+    }
   }
 
   if ask is not :flag(_) | :abbreviation(_) {

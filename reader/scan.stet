@@ -15,7 +15,12 @@ import ./terms { Currency, Flag, Quote, Statement, Term, Value }
 import ./times { time_amount }
 
 // Both lists are in the recap's order.
-pub data Scan { statements: List<Statement>, unrecognised: List<Quote> }
+pub data Scan {
+  statements: List<Statement>,
+  unrecognised: List<Quote>,
+  // The positions in that list of the words that are answered with a NO, as in "WIBON: NO".
+  denied: Set<Int> = Set(),
+}
 
 type Scanner {
   recap: Str,
@@ -55,7 +60,7 @@ pub fn scan(recap: Str, currency: Currency = :usd) -> Scan {
     }
   }
 
-  (phrases, day_lengths) = phrases_to_read(recap)
+  (phrases, day_lengths, denied_ends) = phrases_to_read(recap)
   var scanner = read_through(recap, currency, phrases, day_lengths, Set())
 
   // Laytime may come at the end of a clause, so only now is it known which terms aren't its own.
@@ -68,13 +73,23 @@ pub fn scan(recap: Str, currency: Currency = :usd) -> Scan {
   scanner.report_day_lengths()
   unrecognised = scanner.unrecognised.map(span => quote_of(recap, span))
   proof listed_phrases_are_quoted(phrases, scanner.unrecognised, unrecognised, recap)
-  Scan { statements: scanner.statements, unrecognised }
+  denied = positions_ending_at(scanner.unrecognised, denied_ends)
+  Scan { statements: scanner.statements, unrecognised, denied }
 }
 
-fn phrases_to_read(recap: Str) -> (List<Phrase>, List<DayLength>) {
+fn phrases_to_read(recap: Str) -> (List<Phrase>, List<DayLength>, Set<Int>) {
   var (phrases, day_lengths) = phrases_and_lengths(recap)
-  apply_denials(edit phrases)
-  (phrases, day_lengths)
+  denied_ends = apply_denials(edit phrases)
+  (phrases, day_lengths, denied_ends)
+}
+
+fn positions_ending_at(spans: [Span], ends: Set<Int>) -> Set<Int> {
+  var positions = Set<Int>()
+  for at, span in spans {
+    if ends.has(span.end) { positions.add(at) }
+  }
+
+  positions
 }
 
 // Whether a statement's value measures what its term does, and a flag is from a phrase that counts.

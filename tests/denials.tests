@@ -41,7 +41,7 @@ const spellings: List<(Flag, Str)> = [
 
 const befores: List<Str> = [
   "", "LAYTIME ", "LAYTIME 3 ", "LAYTIME 72 HRS ", "72 HRS ", "5 WWD ", "DEM 500 ", "DEM USD 500 ",
-  "DEM USD 500 PER ", "USD 500 ", "USD 500 PWWD ", "NOR ", "WIBON, ", "3) ", "SHEX UU WTS\n",
+  "DEM USD 500 PER ", "USD 500 ", "USD 500 PWWD ", "NOR ", "FIOST, ", "3) ", "SHEX UU WTS\n",
 ]
 
 const endings: List<Str> = ["", "\nSHINC", ". 72 HRS SHEX", ", FD", "; DEM 9", " | UU", " / BENDS"]

@@ -146,3 +146,14 @@ test "the rule has the limits that the README gives" {
   expect settled(taken) == Settled { flags: [:shinc] }
   expect settled("NOR WIBON/LOAD 8,000 MT SHINC") == Settled {}
 }
+
+test "turn time that's allowed isn't laytime" {
+  text = "TURN TIME ALLOWED 12 HRS SHINC\nLAYTIME 72 HRS SHEX"
+  expect settled(text) == Settled { laytime: 72, flags: [:shex] }
+  expect unrecognised(text) == "TURN|TIME|12|HRS|SHINC"
+}
+
+test "any other time that's allowed is laytime" {
+  before = each("", "BERTH IN TURN\n", "BERTH IN TURN. ", "IN TURN, ", "TURN TIME 6 HRS ")
+  expect settled("{before}TIME ALLOWED 72 HRS") == Settled { laytime: 72 }
+}

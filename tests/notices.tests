@@ -157,3 +157,19 @@ test "any other time that's allowed is laytime" {
   before = each("", "BERTH IN TURN\n", "BERTH IN TURN. ", "IN TURN, ", "TURN TIME 6 HRS ")
   expect settled("{before}TIME ALLOWED 72 HRS") == Settled { laytime: 72 }
 }
+
+test "turn time reads the same with ALLOWED and without, however it's written" {
+  turn_time = each("TURN TIME", "turn-time", "Turn  Time:", "NO TURN TIME", "(TURN) TIME")
+  for shape in [
+    "# 12 HRS", "# 12 RH SHINC UU", "12 HRS #", "12 HRS # 6 HRS", "#\n1 DAY", "# SHEX",
+  ] {
+    for terms in ["", "LAYTIME 72 HRS SHEX\n", "3 WWD, "] {
+      plain = terms + shape.replace("#", turn_time)
+      for allowed in ["ALLOWED", "IS ALLOWED", "ALLOWED AT", "TOTAL ALLOWED"] {
+        text = terms + shape.replace("#", "{turn_time} {allowed}")
+        expect (text, settled(text), unrecognised(text))
+          == (text, settled(plain), unrecognised(plain))
+      }
+    }
+  }
+}

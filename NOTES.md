@@ -1,8 +1,9 @@
 # Notes
 
 ## Open questions
-Each of these can put a wrong term in a record.
-- Should a time be set aside when its clause names another matter, as a day-counting term is? Today `24 HRS SHINC NOTICE`, `TURN TIME ALLOWED 12 HRS` and `LAYTIME 6 HRS AFTER NOR` each give a laytime. Setting them aside would also lose the 72 hours of `LAYTIME 72 HRS AFTER NOR SHINC`, which you asked to keep.
+- Should a `NOT` that ends a line stop at the next line's number? That line is read as it would be without its number, as you asked, so `WHETHER IN BERTH OR NOT` above `2. LAYTIME 72 HRS` lists `LAYTIME` with the `NOT`, and gives no laytime. The number used to keep them apart.
+- Should a number in brackets that starts a line be a clause's too? Today `(12) WWD SHEX` is 12 days, and `DEMURRAGE` above `(10) USD 15,000` is 10 dollars. Taking it as one would lose the hours when a line breaks in `SEVENTY-TWO (72) HOURS`.
+- Should any `TIME ALLOWED` after an unrecognised word be that word's? Today `NOTICE TIME ALLOWED 6 HRS` and `WAITING TIME ALLOWED 6 HRS` give a laytime. Changing it would lose the hours of `LOADING TIME ALLOWED 72 HRS`.
 
 ## Rules that always hold
 1. My record never holds a value outside a range that I declared. I get an error that names the field, and never a clamped number.

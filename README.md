@@ -77,6 +77,8 @@ It then sets nothing, conflicts with nothing, and is listed as unrecognised. For
 
 **The rule goes by those words alone, so it can be wrong either way.** SHINC is taken as the laytime's in `NOR WWWW, SHINC`, `SHINC FOR NOTICES`, `LAYTIME 72 HRS AFTER NOR SHINC` and `DOCS WITHIN 2 DAYS SHINC`. It's set aside in `NOR WIBON/LOAD 8,000 MT SHINC`.
 
+`TURN TIME ALLOWED 12 HRS` reads as `TURN TIME 12 HRS` does, and gives no laytime. But the rule sets no time aside, so `24 HRS SHINC NOTICE`, `LAYTIME 6 HRS AFTER NOR` and `NOTICE TIME ALLOWED 6 HRS` each give one.
+
 `FD&D` is the ship's insurance, and is listed whole as unrecognised. `FD & D`, `FD+D` and `FD AND D` aren't despatch either, and are listed as `FD` and `D`. A plain `FD` is free despatch.
 
 The period of a demurrage or despatch rate doesn't set the laytime's kind of day, or conflict with it. Per running day or hour just means per day or hour. A rate per working or weather working day or hour, or followed by `PWWD`, is worked out as for a plain day or hour, and those words are listed as unrecognised. If an unknown word comes between a rate and its period, as in `DEM USD 500 NET PWWD`, the period can't be told from a loading rate's, and is taken as the laytime's.

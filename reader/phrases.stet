@@ -82,7 +82,12 @@ pub fn phrases_of(recap: Str) -> List<Phrase> {
     }
 
     first = tokens[at]
-    (meaning, size) = longest_phrase(tokens[at..])
+    (meaning, size) = if is_turn_time(tokens, at) {
+      (Meaning { role: :unknown }, 1)
+    } else {
+      longest_phrase(tokens[at..])
+    }
+
     clause = first.breaks - false_breaks
     if is_defence_cover(tokens[at..]) {
       phrases.push(phrase_from(first, Meaning { role: :defence_cover }, first.end, clause))
@@ -158,6 +163,13 @@ fn longest_phrase(tokens: [Token]) -> (Meaning, Int) {
 
 fn is_filler(words: Str) -> Bool {
   meanings.get(words) is some(meaning) and meaning.role is :filler
+}
+
+// Whether the token at this position is the TIME of "TURN TIME", which starts no "TIME ALLOWED".
+fn is_turn_time(tokens: [Token], at: Int) -> Bool {
+  tokens[at].spelling == "TIME"
+    and not tokens[at].starts_clause
+    and tokens.get(at - 1)?.spelling == "TURN"
 }
 
 // Whether these tokens start with "FD&D" written in three, as in "FD & D".

@@ -145,6 +145,10 @@ test "the rule has the limits that the README gives" {
   taken = each("NOR WWWW, SHINC", "SHINC FOR NOTICES", "DOCS WITHIN 2 DAYS SHINC")
   expect settled(taken) == Settled { flags: [:shinc] }
   expect settled("NOR WIBON/LOAD 8,000 MT SHINC") == Settled {}
+  expect settled("24 HRS SHINC NOTICE").laytime == 24
+  for text in ["LAYTIME 6 HRS AFTER NOR", "NOTICE TIME ALLOWED 6 HRS"] {
+    expect settled(text).laytime == 6
+  }
 }
 
 test "turn time that's allowed isn't laytime" {

@@ -58,9 +58,9 @@ fn stray_unit(before: Phrase?, phrases: [Phrase], size: Int, currency: Currency)
     + (phrases[size..].find_where(next => not goes_with_rate(next, currency))
       else phrases.size - size)
 
-  unit = (if has_period(phrases[..end]) { none } else { before })
-    else unit_at(phrases, end, phrases[size - 1].line)
-  as_stray(unit, phrases[..end]) else hidden_unit(phrases, size, end)
+  rate = phrases[..end]
+  if before is not none and not has_period(rate) { return as_stray(before, rate) }
+  as_stray(unit_at(phrases, end, phrases[size - 1].line), rate) else hidden_unit(phrases, size, end)
 }
 
 // Returns the unit that unrecognised words keep from a rate, as in "USD 500 NET PER HOUR", if it

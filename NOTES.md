@@ -1,7 +1,7 @@
 # Notes
 
 ## Open questions
-- Should a `NOT` that ends a line stop at the next line's number? That line is read as it would be without its number, as you asked, so `WHETHER IN BERTH OR NOT` above `2. LAYTIME 72 HRS` lists `LAYTIME` with the `NOT`, and gives no laytime. The number used to keep them apart.
+- Should a `NOT` that ends a line stop at the next line's number? That line is read as it would be without its number, as you asked, so `WHETHER IN BERTH OR NOT` above `2. LAYTIME 72 HRS` has its `LAYTIME` negated and listed, and gives no laytime. The number used to keep them apart.
 - Should a number in brackets that starts a line be a clause's too? Today `(12) WWD SHEX` is 12 days, and `DEMURRAGE` above `(10) USD 15,000` is 10 dollars. Taking it as one would lose the hours when a line breaks in `SEVENTY-TWO (72) HOURS`.
 - Should any `TIME ALLOWED` after an unrecognised word be that word's? Today `NOTICE TIME ALLOWED 6 HRS` and `WAITING TIME ALLOWED 6 HRS` give a laytime. Changing it would lose the hours of `LOADING TIME ALLOWED 72 HRS`.
 
@@ -27,12 +27,12 @@
 - The last dot of initials is never a full stop, so `U.S.A. 72 HRS SHINC` reads as `USA 72 HRS SHINC` does. Any other dot after a word is one, so `5 WD. SHEX` gives no laytime. A dash after any dot is a bullet, and no minus sign.
 - Every line break that Unicode has ends a line, and CR LF is one.
 - A term of several words, such as `HALF DESPATCH`, has to be on one line, and doesn't run on past a full stop after `NO`, `FREE`, `HALF`, `50%` or `SATURDAY`. A heading and its amount needn't be on one line, unless the later one is numbered.
-- The blank after a clause's number may be a line break, so `12.` alone on a line is one. A number between `NOT` and the term that it negates is listed in one entry with them.
+- The blank after a clause's number may be a line break, so `12.` alone on a line is one.
 - Linking words such as `AT`, `OF`, `RATE` and `TOTAL` are never reported. Every other word or figure that wasn't used is, each time it appears.
 - A rate's period or currency may be in a later clause than its figure, as on the next line. If it's then the record's currency, or `DAILY`, `PD` or `A DAY`, it changes nothing and may start something else, so it's listed as unrecognised. `PER DAY` and `PDPR` aren't.
 - `HOURLY`, `PH` or `AN HOUR` in a later clause is the rate's period only if it starts nothing else. On a line with its own price, as in `HOURLY RATE FOR CRANES USD 50`, it's listed and changes nothing. Before any other unrecognised word or sum, the rate is an error.
-- A rate is an error if a unit that would change it stands apart from its figure, with only its heading, its other terms or punctuation between them, as in `USD 500 DEM PER HOUR`, `HOURLY DEM USD 500`, `USD 0.50 PER DAY PER MT` and `500 PDPR (EUR)`. A unit with no `PER` isn't the rate's if it's on a later line, or a sum or an unrecognised word follows it, as in `LUMPSUM FREIGHT`.
-- For README.md's rule on words that hide a unit, the rate takes in its heading and the terms that follow it, so `USD 500 DEM DHD NET PER HOUR` is an error. Any word that's listed counts as unrecognised, and a unit straight after `NO`, `NON` or `NOT` doesn't count. `HOURLY NET DEM USD 500` is an error too.
+- A rate is an error if a unit that would change it stands apart from its figure, with only its heading, its other terms or punctuation between them, as in `USD 500 DEM PER HOUR`, `HOURLY DEM USD 500`, `USD 0.50 PER DAY PER MT` and `500 PDPR (EUR)`. A unit with no `PER` that stands apart after a rate isn't the rate's if it's on a later line, or a sum or an unrecognised word follows it, as in `LUMPSUM FREIGHT`.
+- For README.md's rule on unrecognised words before a unit, the rate takes in its heading and the terms that follow it, so `USD 500 DEM DHD NET PER HOUR` is an error. Any word that's listed counts as unrecognised, and a unit straight after `NO`, `NON` or `NOT` doesn't count. `HOURLY NET DEM USD 500` is an error too.
 - A heading with no amount is listed, unless one of its own terms is read straight after it, as in `LAYTIME REVERSIBLE` or `DESP WTS`. So `DEM` is listed in `DEM SHINC`. `DESP` is listed in `DEM/DESP USD 500`, unless the terms that follow give despatch.
 - `NO`, `NON` or `NOT` before a term makes both unrecognised, apart from `NO DESPATCH`, `NON-REVERSIBLE` and `NOT REVERSIBLE`. A `NO` that ends its line or sentence negates nothing after it.
 - A term that's answered `: NO` is listed in one entry with its answer. Linking words may come before the colon, and any slash or full stop ends the `NO`'s clause. The answer is for all the abbreviations that are run together, as in `SHEXUU: NO`, and `NON-REVERSIBLE: NO` sets nothing.
@@ -46,6 +46,7 @@
 - `PHR` is a word that the reader knows, so a field can't ask for it as its own abbreviation.
 - A rate with no period is per day, and a rate per hour is multiplied by 24.
 - A kind of day is a rate's period if it's the rate's unit, or if it's `PWWD` or has `PER` and follows the rate, its heading or their other terms, as in `DEM USD 500 PDPR DHD PWWD`. That holds for a sum of money that isn't read too, if its clause names demurrage or despatch, or it starts the next clause.
+- `P/WWD` is a rate's period wherever `PER WWD` is, even straight after the heading.
 - In `DEM USD 500 PER DAY OF 24 WORKING HOURS`, the hours are part of the period, and are listed as unrecognised.
 - A line break inside a day's length, or before its `OF`, ends no clause. A full stop before it still does, so the hours in `PWWD. 24 HRS SHINC` are laytime.
 - A day's length is the laytime's own if the laytime is in days, and only its heading and its terms come between them, as in `LAYTIME 5 DAYS SHEX WWD OF 8 HRS`. In a later clause, the only word for a day that's still the laytime's is `WWD`.

@@ -4,6 +4,7 @@ part proofs/day_lengths
 
 import ./amounts { Amount, faulty }
 import ./arithmetic { Figure }
+import ./denials { are_same_or_denied }
 import ./figures { parse_figure }
 import ./phrases { Phrase, are_in_order, phrases_of }
 import ./terms { Value }

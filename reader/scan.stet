@@ -3,7 +3,10 @@
 part proofs/scan
 
 import ./amounts { Amount, faulty }
-import ./day_lengths { DayLength, laytime_value, lengths_of_laytime, phrases_and_lengths }
+import ./day_lengths {
+  DayLength, denials_make_no_length, has_no_length, laytime_value, lengths_of_laytime,
+  phrases_and_lengths,
+}
 import ./denials { apply_denials }
 import ./headings { heading_of, heading_pair, is_spare_heading }
 import ./notices { terms_of_other_matters }
@@ -78,8 +81,13 @@ pub fn scan(recap: Str, currency: Currency = :usd) -> Scan {
 }
 
 fn phrases_to_read(recap: Str) -> (List<Phrase>, List<DayLength>, Set<Int>) {
+  claim are_in_order(result.0)
+  claim has_no_length(result.0)
+
   var (phrases, day_lengths) = phrases_and_lengths(recap)
+  spec written = phrases
   denied_ends = apply_denials(edit phrases)
+  proof denials_make_no_length(written, phrases)
   (phrases, day_lengths, denied_ends)
 }
 
@@ -160,11 +168,7 @@ fn Scanner.read_next(edit self, phrases: [Phrase]) -> Int {
   claim if are_in_order(phrases) { @has_read(old self, phrases, result) }
 
   first = phrases[0]
-  if first.starts_clause or first.is_separator() {
-    @follows_unknown = false
-    @period_before = none
-  }
-
+  if first.starts_clause or first.is_separator() { @forget_unknown() }
   if first.role is :clause_number { @report(span_of(first, first)) }
   if first.is_separator() or first.role is :filler | :clause_number { return 1 }
 
@@ -175,17 +179,49 @@ fn Scanner.read_next(edit self, phrases: [Phrase]) -> Int {
     else @read_heading_last(phrases)
     else @read_unheaded_laytime(phrases)
     else @read_flags(phrases)
-  size = known else unrecognised_size(phrases)
-  if known is none { @report(span_of(first, phrases[size - 1])) }
+  size = known else @read_unrecognised(phrases)
   if @rate_size(phrases, size) is some(rate) { @set_aside.extend(period_words(phrases, rate)) }
-  if known is not none or phrases[size - 1].role is :figure {
-    @period_before = none
-  } else if not @follows_unknown and is_period_word(first) {
-    @period_before = first
+  if known is none { @pass_unknown(phrases[..size]) } else { @forget_unknown() }
+  size
+}
+
+// Reports the phrase that these start with, and what it negates. They're quoted together, unless a
+// clause's number comes between them. Returns how many phrases that took.
+fn Scanner.read_unrecognised(edit self, phrases: [Phrase]) -> Int {
+  spec before = old self
+
+  claim 1 <= result <= phrases.size
+  claim if are_in_order(phrases) { @has_read(before, phrases, result) }
+
+  size = unrecognised_size(phrases)
+  if not phrases[..size].any(phrase => phrase.role is :clause_number) {
+    @report(span_of(phrases[0], phrases[size - 1]))
+    return size
   }
 
-  @follows_unknown = known is none
+  for at, phrase in phrases[..size] {
+    invariant @has_read(before, phrases, at)
+
+    if phrase.role is not :filler { @report(span_of(phrase, phrase)) }
+  }
+
   size
+}
+
+// Keeps what these unrecognised phrases mean for the rest of their clause.
+fn Scanner.pass_unknown(edit self, phrases: [Phrase]) {
+  if phrases.any(phrase => phrase.role is :figure) {
+    @period_before = none
+  } else if not @follows_unknown and is_period_word(phrases[0]) {
+    @period_before = phrases[0]
+  }
+
+  @follows_unknown = true
+}
+
+fn Scanner.forget_unknown(edit self) {
+  @follows_unknown = false
+  @period_before = none
 }
 
 // If the `size` phrases that were just taken start a rate or name one, returns its size. It needn't

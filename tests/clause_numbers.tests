@@ -118,7 +118,7 @@ test "a day's length on a numbered line is no laytime, and no part of the one ab
 
 test "a NOT that ends a line negates what's after the next line's number, and a NO doesn't" {
   expect settled("NOT\n2) SHINC") == Settled {}
-  expect unrecognised("NOT\n2) SHINC") == "NOT\n2) SHINC"
+  expect unrecognised("NOT\n2) SHINC") == "NOT|2|SHINC"
   expect settled("GEARED: NO\n2) SHINC") == Settled { flags: [:shinc] }
 }
 

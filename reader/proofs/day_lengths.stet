@@ -1,4 +1,4 @@
-// The step of the proof that no day's length is left among a recap's phrases.
+// The steps of the proof that no day's length is left among a recap's phrases.
 
 part of day_lengths
 
@@ -18,4 +18,23 @@ proof fn keeping_one_more(phrases: [Phrase], next: Phrase) {
   claim if is_day(next) or says_which_days_count(next) {
     not awaits_figure(longer) and not awaits_unit(longer)
   }
+}
+
+pub proof fn denials_make_no_length(before: [Phrase], after: [Phrase]) {
+  require are_same_or_denied(before, after), has_no_length(before)
+  claim has_no_length(after)
+
+  prove every at in 2..after.size {
+    if ends_with_day(after[..at - 2]) { ends_with_day(before[..at - 2]) }
+  } by {
+    denials_make_no_day(before, after, at - 2)
+  }
+}
+
+proof fn denials_make_no_day(before: [Phrase], after: [Phrase], size: Int) {
+  require are_same_or_denied(before, after), 0 <= size <= after.size
+  decreases size
+  claim if ends_with_day(after[..size]) { ends_with_day(before[..size]) }
+
+  if size > 0 { denials_make_no_day(before, after, size - 1) }
 }

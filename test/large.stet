@@ -34,6 +34,15 @@ fn main() -> u8 {
     ("USD 100/50 DEM AND DESP, ", 0, 0),
     ("NOR SHEX ", 2, 0),
     ("SUBS UU BENDS, ", 3, 0),
+    ("1) 72 HRS SHINC\n", 1, 0),
+    ("1. ", 1, 0),
+    ("NOT\n1. 2. SHEX\n", 4, 0),
+    ("LAYTIME 3 DAYS (12 HRS) ", 0, 1),
+    ("DEM USD 100 P/DAY NET PER DAY ", 3, 0),
+    ("DEM/DESP USD 100 / 50 NET PMT\n", 2, 2),
+    ("SHEXUU: NO, ", 1, 0),
+    ("AND: NO, ", 1, 0),
+    ("TURN TIME ALLOWED 12 HRS ", 4, 0),
   ] {
     reading = recap.read<Fixture>("72 HRS SHINC, DEM USD 100 DHD\n" + piece.repeat(repeats))
     is_right = reading.terms == Fixture { laytime: 72, demurrage: 10_000, despatch: 5000 }

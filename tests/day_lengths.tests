@@ -226,7 +226,7 @@ test "working hours in a demurrage rate's period are still no laytime" {
 // None of these is a length of time, or makes one with a word for a day.
 const timeless: List<Str> = [
   "LAYTIME", "DEM", "DESP", "DHD", "FD", "DEM USD 100 PER", "LOAD 8,000 MT", "PER", "SHINC", "SHEX",
-  "UU", "BENDS", "OR PRO RATA", "REVERSIBLE", "NOR", "NOT", "NO", "ZQZ", "OF", "AND",
+  "UU", "BENDS", "OR PRO RATA", "REVERSIBLE", "NOR", "NOT", "NO", "ZQZ", "OF", "AND", "PMT", "PHR",
 ]
 
 const times: List<Str> = [
@@ -243,7 +243,7 @@ const times: List<Str> = [
 ]
 
 const gaps: List<Str> = [
-  " ", " ", " ", " ", " ", "\n", ", ", ". ", "/", " / ", " (", " -", " –", "..",
+  " ", " ", " ", " ", " ", "\n", ", ", ". ", "/", " / ", " (", " -", " –", "..", ": NO, ", "\n2) ",
 ]
 
 const links: List<Str> = [" OF ", " of ", "\nOF ", " OF\n"]

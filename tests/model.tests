@@ -51,6 +51,8 @@ type Clause =
   | defence_cover
   | shinc
   | shex
+  | denied
+  | turn_time
   | unknown(Stranger)
 
 fn written(clause: Clause, style: u8) -> Text {
@@ -67,6 +69,8 @@ fn written(clause: Clause, style: u8) -> Text {
     :defence_cover => covers.map(((cover, _)) => cover)
     :shinc => ["SHINC", "Sundays & holidays included"]
     :shex => ["shex", "SUNDAYS AND HOLIDAYS EXCEPTED"]
+    :denied => ["SHINC: NO", "shex:no", "DHD: NO", "FREE DESPATCH: NO"]
+    :turn_time => ["TURN TIME ALLOWED 12 HRS"]
     :unknown(word) => [word.name]
   }
 
@@ -75,7 +79,12 @@ fn written(clause: Clause, style: u8) -> Text {
 
 fn rate_clauses(heading: Str, cents: Int) -> List<Text> {
   figure = "{(cents / 100).with_commas()}.{(cents % 100).zero_pad(2)}"
-  ["{heading} USD {figure} PDPR", "{heading}:${figure}/day", "US$ {figure} {heading}"]
+  [
+    "{heading} USD {figure} PDPR",
+    "{heading}:${figure}/day",
+    "US$ {figure} {heading}",
+    "{heading} {figure} P/DAY",
+  ]
 }
 
 // Ways to write the ship's insurance, each with the words that it leaves unrecognised.
@@ -91,7 +100,7 @@ const covers: List<(Text, List<Text>)> = [
   ("FD + D/P&I", ["FD", "D/P&I"]),
 ]
 
-const separators: List<Str> = ["\n", " / ", "; ", ", ", "\r\n- "]
+const separators: List<Str> = ["\n", " / ", "; ", ", ", "\r\n- ", "\n12. ", "\n12) "]
 
 fn differ(values: [Int?]) -> Bool { values.any(value => value != values[0]) }
 
@@ -100,7 +109,8 @@ test "a reading agrees with the model" (steps: List<(Clause, u8, u8)>) {
   var laytimes = List<Int?>(), demurrages = List<Int?>(), despatches = List<Int?>()
   var countings = List<Clause>()
   for (clause, style, separator) in steps {
-    text.add(written(clause, style) + separators[Int(separator) % separators.size])
+    gap = separators[Int(separator) % separators.size]
+    text.add(written(clause, style) + gap)
     match clause {
       :laytime(hours) => laytimes.push(hours.count)
       :demurrage(cents) => demurrages.push(cents.count)
@@ -109,8 +119,12 @@ test "a reading agrees with the model" (steps: List<(Clause, u8, u8)>) {
       :free_despatch => despatches.push(0)
       :defence_cover => strangers.extend(covers[Int(style) % covers.size].1)
       :shinc | :shex => countings.push(clause)
+      :denied => strangers.push(written(clause, style))
+      :turn_time => strangers.extend(["TURN", "TIME", "12", "HRS"])
       :unknown(word) => strangers.push(word.name)
     }
+
+    if gap.contains("12") { strangers.push("12") }
   }
 
   laytime = laytimes.first() else none

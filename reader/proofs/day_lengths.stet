@@ -26,15 +26,5 @@ pub proof fn denials_make_no_length(before: [Phrase], after: [Phrase]) {
 
   prove every at in 2..after.size {
     if ends_with_day(after[..at - 2]) { ends_with_day(before[..at - 2]) }
-  } by {
-    denials_make_no_day(before, after, at - 2)
   }
-}
-
-proof fn denials_make_no_day(before: [Phrase], after: [Phrase], size: Int) {
-  require are_same_or_denied(before, after), 0 <= size <= after.size
-  decreases size
-  claim if ends_with_day(after[..size]) { ends_with_day(before[..size]) }
-
-  if size > 0 { denials_make_no_day(before, after, size - 1) }
 }

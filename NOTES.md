@@ -35,7 +35,7 @@
 - For README.md's rule on unrecognised words before a unit, the rate takes in its heading and the terms that follow it, so `USD 500 DEM DHD NET PER HOUR` is an error. Any word that's listed counts as unrecognised, and a unit straight after `NO`, `NON` or `NOT` doesn't count. `HOURLY NET DEM USD 500` is an error too.
 - A heading with no amount is listed, unless one of its own terms is read straight after it, as in `LAYTIME REVERSIBLE` or `DESP WTS`. So `DEM` is listed in `DEM SHINC`. `DESP` is listed in `DEM/DESP USD 500`, unless the terms that follow give despatch.
 - `NO`, `NON` or `NOT` before a term makes both unrecognised, apart from `NO DESPATCH`, `NON-REVERSIBLE` and `NOT REVERSIBLE`. A `NO` that ends its line or sentence negates nothing after it.
-- A term that's answered `: NO` is listed in one entry with its answer. Linking words may come before the colon, and any slash or full stop ends the `NO`'s clause. The answer is for all the abbreviations that are run together, as in `SHEXUU: NO`, and `NON-REVERSIBLE: NO` sets nothing.
+- `SHINC: NO` is listed as one entry, and an abbreviation of my own and its `NO` as two. Linking words may come before the colon, and any slash or full stop ends the `NO`'s clause. The answer is for all the abbreviations that are run together, as in `SHEXUU: NO`, and `NON-REVERSIBLE: NO` sets nothing.
 - A time with no heading is laytime only if a day-counting, weather or reversibility term follows it, or it's in running or weather working days or hours.
 - After an unrecognised word in the same clause, an amount needs its heading in front, and `BENDS` and `PRO RATA` aren't read. So `TT 12 HRS SHINC` isn't laytime.
 - `BENDS` or `PRO RATA` straight after another matter's term is set aside with it, as in `NOR ATDN SHINC BENDS`. An amount after it needs no heading in front, as in `NOR SHINC USD 500 DEM`.

@@ -132,7 +132,7 @@ A recap is cut into words and figures, those are looked up in the vocabulary, an
 - A length of time is exactly the sum of the parts that were taken for it, and a day is 24 hours. No part is added once a bracket has opened after the first. Finding the brackets is only tested.
 - Dividing minutes or cents into a field's unit is exact, or else refused. If the amount that's kept for a term can't be used, it's refused, and never taken as unstated.
 
-Only tested here: **which words are taken for an amount,** which heading it goes to, that it reaches that term unchanged, and what the two rates of `DEM/DESP` share. So is refusing `USD 12.500`, a broken figure, or an amount that measures something else, such as a rate per ton, and finding a unit behind unrecognised words.
+Only tested here: **which words are taken for an amount,** which heading it goes to, that it reaches that term unchanged, and what the two rates of `DEM/DESP` share. So is finding a unit behind unrecognised words, and refusing `USD 12.500`, a broken figure, or an amount that measures something else, such as a rate per ton.
 
 **Words that are left out**
 - Once the lengths of days are taken out, every word that the vocabulary doesn't have is listed as unrecognised, and so is the ship's FD&D cover. Neither sets a flag. `read` then drops your own abbreviations from that list.
@@ -142,7 +142,7 @@ Only tested here: **which words are taken for an amount,** which heading it goes
 - The words that are read as a rate never set the kind of day.
 - No word for a day that's followed by `OF`, a figure and plain or running hours still has them when the terms are read. That includes those with day-counting terms, UU or EIU before the `OF`.
 
-Only tested here: finding a clause's number and how the rest of its line is read, what a term that's answered `NO` then gives, an answer after a linking word or an abbreviation of your own, turn time, where a clause ends, telling `FD & D` from `FD`, a period that stands apart from its rate (as `PWWD` does), the other ways to write a day's length, that a length is listed, and that adding `OF 24 HOURS` changes nothing. So is the listing of known words that go unused, and that a term which should be read is.
+Only tested here: where a clause ends, telling `FD & D` from `FD`, a period that stands apart from its rate (as `PWWD` does), the other ways to write a day's length, that a length is listed, and that adding `OF 24 HOURS` changes nothing. So is the listing of known words that go unused, and that a term which should be read is. So are finding a clause's number, reading the rest of its line, and turn time. For an answer of `NO`, so are finding the colon, setting non-reversible, and an answer after a linking word or an abbreviation of your own.
 
 **Terms,** whatever statements of them were found
 - If despatch is given as half demurrage, it's half the demurrage rate, rounded down to the cent.

@@ -1,16 +1,16 @@
 # Notes
 
 ## Open questions
-- Should a `NOT` that ends a line stop at the next line's number? That line is read as it would be without its number, as you asked, so `WHETHER IN BERTH OR NOT` above `2. LAYTIME 72 HRS` has its `LAYTIME` negated and listed, and gives no laytime. The number used to keep them apart.
-- Should a number in brackets that starts a line be a clause's too? Today `(12) WWD SHEX` is 12 days, and `DEMURRAGE` above `(10) USD 15,000` is 10 dollars. Taking it as one would lose the hours when a line breaks in `SEVENTY-TWO (72) HOURS`.
-- Should any `TIME ALLOWED` after an unrecognised word be that word's? Today `NOTICE TIME ALLOWED 6 HRS` and `WAITING TIME ALLOWED 6 HRS` give a laytime. Changing it would lose the hours of `LOADING TIME ALLOWED 72 HRS`.
+- Should a cargo rate field take a rate that's per hatch? The ticket only gives an error for laytime. But `1,000 MT PWWD PER HATCH` isn't 1,000 tonnes a day, so by rule 2 that field is an error too, even if a time is stated.
+- Should sums of money pair after a name for both? The ticket pairs only tonnes and times. So `DEM L/D USD 28,000/25,000` is an error, and `DEM L/D USD 28,000 / USD 25,000` gives both ends 28,000 and lists the rest.
+- Should a name alone on a line own the lines under it? By the ticket they're for both ends. So `LOADING:` above `8,000 MT PWWD SHEX` gives no rate, and gives SHEX to both.
 
 ## Rules that always hold
 1. My record never holds a value outside a range that I declared. I get an error that names the field, and never a clamped number.
 2. A number in my record is exactly what the recap says, in the unit that I declared. If it doesn't come out whole in that unit, or measures something else, I get an error that names the field.
 3. When despatch is half demurrage, its rate is exactly half the demurrage rate, rounded down to the cent.
 4. SHINC and SHEX never both reach one record.
-5. I'm told of every term that the recap states twice with different values, and of no other.
+5. I'm told of every term that the recap states twice with different values, and of no other. When I read for an end, that leaves out the other end's terms, and a cargo that my bill of lading replaces.
 6. I'm told of every abbreviation that wasn't recognised.
 7. These never put a term in my record or a conflict in my list: a day-counting term, UU or EIU that README.md's rule gives to another matter, the ship's FD&D cover, and the period of a demurrage or despatch rate.
 8. A term that's set aside is always listed as unrecognised.
@@ -19,10 +19,12 @@
 11. Two times are never added when a bracket opens between them.
 12. A clause's number never becomes an amount in my record, or a conflict in my list.
 13. A term that's answered `: NO` never sets its own flag.
+14. A term that's for one end alone never reaches the other end's record or conflicts.
+15. A laytime that's worked out is within half a minute of cargo divided by rate.
 
 ## Other rules
 - A rate with no currency is in the record's, and a rate in any other is an error.
-- A record holds one set of terms. So `SHINC LOAD / SHEX DISCH` is a conflict, and `LOAD` and `DISCH` are unrecognised.
+- Read for no end, `SHINC LOAD / SHEX DISCH` is a conflict, and `LOAD` and `DISCH` are unrecognised.
 - Case, hyphens and the dots in initials don't matter, and nor do colons and brackets, except where README.md says so. Abbreviations may be run together, as in `DHDWTSBE`.
 - The last dot of initials is never a full stop, so `U.S.A. 72 HRS SHINC` reads as `USA 72 HRS SHINC` does. Any other dot after a word is one, so `5 WD. SHEX` gives no laytime. A dash after any dot is a bullet, and no minus sign.
 - Every line break that Unicode has ends a line, and CR LF is one.
@@ -34,14 +36,14 @@
 - A rate is an error if a unit that would change it stands apart from its figure, with only its heading, its other terms or punctuation between them, as in `USD 500 DEM PER HOUR`, `HOURLY DEM USD 500`, `USD 0.50 PER DAY PER MT` and `500 PDPR (EUR)`. A unit with no `PER` that stands apart after a rate isn't the rate's if it's on a later line, or a sum or an unrecognised word follows it, as in `LUMPSUM FREIGHT`.
 - For README.md's rule on unrecognised words before a unit, the rate takes in its heading and the terms that follow it, so `USD 500 DEM DHD NET PER HOUR` is an error. Any word that's listed counts as unrecognised, and a unit straight after `NO`, `NON` or `NOT` doesn't count. `HOURLY NET DEM USD 500` is an error too.
 - A heading with no amount is listed, unless one of its own terms is read straight after it, as in `LAYTIME REVERSIBLE` or `DESP WTS`. So `DEM` is listed in `DEM SHINC`. `DESP` is listed in `DEM/DESP USD 500`, unless the terms that follow give despatch.
-- `NO`, `NON` or `NOT` before a term makes both unrecognised, apart from `NO DESPATCH`, `NON-REVERSIBLE` and `NOT REVERSIBLE`. A `NO` that ends its line or sentence negates nothing after it.
+- `NO`, `NON` or `NOT` before a term makes both unrecognised, apart from `NO DESPATCH`, `NON-REVERSIBLE` and `NOT REVERSIBLE`. A `NO` or an `OR NOT` that ends its line or sentence negates nothing after it.
 - `SHINC: NO` is listed as one entry, and an abbreviation of my own and its `NO` as two. Linking words may come before the colon, and any slash or full stop ends the `NO`'s clause. The answer is for all the abbreviations that are run together, as in `SHEXUU: NO`, and `NON-REVERSIBLE: NO` sets nothing.
 - A time with no heading is laytime only if a day-counting, weather or reversibility term follows it, or it's in running or weather working days or hours.
 - After an unrecognised word in the same clause, an amount needs its heading in front, and `BENDS` and `PRO RATA` aren't read. So `TT 12 HRS SHINC` isn't laytime.
 - `BENDS` or `PRO RATA` straight after another matter's term is set aside with it, as in `NOR ATDN SHINC BENDS`. An amount after it needs no heading in front, as in `NOR SHINC USD 500 DEM`.
 - For the rule on other matters, punctuation inside a figure or a day-counting term (`SATURDAYS, SUNDAYS AND HOLIDAYS EXCEPTED`) ends no clause. If laytime's heading and amount are in two clauses, it's read from both.
 - A heading with an amount on each side states both, which is a conflict if they differ. A second that measures something else isn't the heading's, as in `USD 500 DEM 72 HRS SHINC`.
-- Laytime needs a unit, and isn't worked out from a loading rate. Every kind of day has 24 hours.
+- Laytime needs a unit, and is worked out from a cargo rate only for an end. Every kind of day has 24 hours.
 - A smaller time is added to a laytime after a blank, `AND` or `&`. If it may only describe the laytime, that's an error, as in `5 DAYS AT 8 HRS`, `5 DAYS 8 HRS PER DAY`, `0.5 DAYS 12 HRS` and `3 DAYS 6 HRS NOR`.
 - `PHR` is a word that the reader knows, so a field can't ask for it as its own abbreviation.
 - A rate with no period is per day, and a rate per hour is multiplied by 24.
@@ -63,3 +65,18 @@
 - Free despatch is a rate of 0. One value in two forms, such as 3 days and 72 hours, or half despatch and that rate, is no conflict.
 - SSHEX and FHEX don't set the SHEX flag, and SSHINC and FHINC don't set SHINC.
 - If several fields are wrong, the error is for the first in the record. Rules on the record itself are tested after all its fields, and one that has two fields' names in it gives a `RuleError`, even if it's a range such as `laytime <= limits.demurrage`.
+- A name is on one line, with its `PORT` and any name that's joined to it. Inside a clause it's passed over as a linking word is, so `SHINC AT LOADPORT: NO` is an answer. But a `NO` or `NOT` before a name negates nothing after it.
+- Linking words and a clause's number may come before a name that starts a clause. They may also come between a name or `CARGO` and its tonnes, apart from the number.
+- A clause is also cut between a name for both ends and a name for one.
+- An amount is for its own clause's end, or else for its heading's, so `DEM AT LOADPORT` above `USD 500` is loading's. A heading that's alone in its clause also heads an end's amount in the next. Nothing is read from one end's clause into the other's.
+- An abbreviation of my own is a flag, so it's for its clause's end, and the other end lists it as unasked.
+- A `BENDS` that's negated or answered `NO` shares no flags, and makes no cargo rate count.
+- The first end's heading covers only the amount that starts the second's clause, if that's of its kind and has no heading of its own. An hourly heading, as in `DEM PER HOUR`, covers nothing.
+- A word for another matter also covers the rest of a clause that's cut with no slash, as rule 7 needs. There it keeps a name from heading a time only if it comes before the first end's figures, as in `TT LOAD 6 HRS DISCH 24 HRS`.
+- Two totals for the voyage that differ are a conflict over `:total_laytime`. A total that can't be read is only listed as unasked.
+- Laytime is worked out from the cargo and the rate that are kept. If it can't be, and a time is stated for that end, there's no conflict. A cargo of 0 gives a laytime of 0.
+- The cargo and the rate are listed as unasked if no field asks for them, even when laytime is worked out from them.
+- Tonnes that are per day or hour are never the cargo, even after `CARGO`. Tonnes before a day-counting term are the cargo if `CARGO` is the very word before them.
+- Tonnes have to come to whole kilograms, or kilograms a day. They may have a K, which a pair shares as `DEM/DESP` does.
+- A cargo rate's `PER` or `PWWD` may be on the next line. A rate with no period is an error if an hour or another unit follows its terms, as in `LOAD 500 MT SHINC PER HOUR`.
+- Hours straight after a cargo rate's day are its length if they follow `OF`, or are in brackets and at most 24. A length of 24 hours isn't listed.

@@ -82,7 +82,7 @@ pub fn phrases_of(recap: Str) -> List<Phrase> {
     }
 
     first = tokens[at]
-    (meaning, size) = if is_turn_time(tokens, at) {
+    (meaning, size) = if is_turn_time(tokens, at) or is_closing_or_not(tokens, at) {
       (Meaning { role: :unknown }, 1)
     } else {
       longest_phrase(tokens[at..])
@@ -170,6 +170,16 @@ fn is_turn_time(tokens: [Token], at: Int) -> Bool {
   tokens[at].spelling == "TIME"
     and not tokens[at].starts_clause
     and tokens.get(at - 1)?.spelling == "TURN"
+}
+
+// Whether the token at this position is the NOT of an "OR NOT" that ends its line or sentence. It
+// negates nothing, and starts no "NOT REVERSIBLE".
+fn is_closing_or_not(tokens: [Token], at: Int) -> Bool {
+  tokens[at].spelling == "NOT"
+    and not tokens[at].follows_full_stop
+    and tokens.get(at - 1)?.spelling == "OR"
+    and tokens.get(at + 1) is some(next)
+    and next.starts_clause
 }
 
 // Whether these tokens start with "FD&D" written in three, as in "FD & D".

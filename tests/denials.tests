@@ -126,3 +126,18 @@ test "an answer is only for the word that it follows" {
   expect reading.terms == Own { is_wibon: true, is_gencon: false, is_covered: false }
   expect reading.unrecognised.map(quote => quote.text).join("|") == "GEARED|NO|GENCON94|NO|WIBON|NO"
 }
+
+test "an OR NOT that ends a line or a sentence negates nothing after it" {
+  text = "WHETHER IN BERTH OR NOT{each("\n2. ", "\n", ". ", ")\r\n", ".\n")}"
+  expect settled("{text}LAYTIME 72 HRS") == Settled { laytime: 72 }
+  expect settled("{text}72 HRS SHINC") == Settled { laytime: 72, flags: [:shinc] }
+  expect settled("{text}REVERSIBLE") == Settled { flags: [:reversible] }
+  expect unrecognised("{text}SHINC").starts_with("WHETHER|IN|BERTH|OR|NOT")
+}
+
+test "any other NOT still negates what follows it" {
+  expect settled("LAYTIME 72 HRS NOT\nSHINC") == Settled { laytime: 72 }
+  expect settled(each("SHINC: NO, OR NOT SHEX", "OR. NOT\nSHEX", "OR NOT TO BE\nSHEX"))
+    == Settled {}
+  expect settled("OR NOT REVERSIBLE") == Settled { flags: [:non_reversible] }
+}

@@ -16,6 +16,7 @@ must be proved
 import ./reader/agreement
 import ./reader/answers
 import ./reader/arithmetic
+import ./reader/ends
 import ./reader/errors
 import ./reader/records
 import ./reader/scan { scan }
@@ -27,6 +28,7 @@ pub type Ask = answers.Ask
 pub type TimeUnit = arithmetic.TimeUnit
 pub type RateUnit = arithmetic.RateUnit
 pub type Currency = terms.Currency
+pub type End = terms.End
 pub type Flag = terms.Flag
 pub type Term = terms.Term
 pub type Quote = terms.Quote
@@ -41,7 +43,8 @@ pub data Reading<R> {
   unrecognised: List<Quote>,
   // Each term that's stated with different values, whether or not a field asks for it.
   conflicts: List<Conflict>,
-  // What was understood, but has no field that asks for it, in the recap's order.
+  // What was understood, but has no field that asks for it, in the recap's order. In a reading
+  // for an end, that includes the other end's terms and the voyage's total time.
   unasked: List<Quote>,
 }
 
@@ -53,5 +56,19 @@ pub fn read<R: Terms>(recap: Str) -> Reading<R> fails FieldError | RuleError {
     unrecognised: records.unrecognised_by<R>(found),
     conflicts: agreement.conflicts(found.statements),
     unasked: records.unasked_by<R>(found),
+  }
+}
+
+// Reads the terms for one end of the voyage, and fails as `read` does.
+pub fn read_end<R: Terms>(recap: Str, end: End) -> Reading<R> fails FieldError | RuleError {
+  found = scan(recap, R.currency, is_by_end: true)
+  unrecognised = records.unrecognised_by<R>(found)
+  unasked = records.unasked_by<R>(found, end)
+  own = ends.for_end(found, end)
+  Reading {
+    terms: records.filled<R>(own),
+    unrecognised,
+    conflicts: agreement.conflicts(own.statements),
+    unasked,
   }
 }

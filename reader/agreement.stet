@@ -7,18 +7,22 @@ import ./terms { Quote, Statement, Term, Value }
 // filled from, and `others` are all those that differ from it, in the recap's order.
 pub data Conflict { term: Term, kept: Quote, others: List<Quote> }
 
-// The statement that counts for a term. That's the first, except that half despatch beats any other
-// despatch, so that a recap which gives it never has a rate that isn't half.
+// The statement that counts for a term. That's the first that's an end's own, or else the first.
+// But half despatch beats any other despatch, so that a recap which gives it never has a rate that
+// isn't half.
 pub fn kept(statements: [Statement], term: Term) -> Statement? {
   claim (result is none) == not statements.any(stated => stated.term == term)
   claim if result is some(chosen) { chosen.term == term and statements.has(chosen) }
   claim if statements.any(stated => stated.term == term and stated.value == :flag(:half_despatch)) {
     result?.value == :flag(:half_despatch)
+  } else if statements.any(stated => stated.term == term and stated.owner is not none) {
+    result == statements.first_where(stated => stated.term == term and stated.owner is not none)
   } else {
     result == statements.first_where(stated => stated.term == term)
   }
 
   statements.first_where(stated => stated.term == term and stated.value == :flag(:half_despatch))
+    else statements.first_where(stated => stated.term == term and stated.owner is not none)
     else statements.first_where(stated => stated.term == term)
 }
 

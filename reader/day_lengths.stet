@@ -161,7 +161,7 @@ fn take_day_lengths(
       is_number = phrases[at].role is :clause_number
       follows_of = (follows_day and phrases[at].spelling == "OF") or (follows_of and is_number)
       follows_day =
-        is_day(phrases[at]) or (follows_day and (is_number or says_which_days_count(phrases[at])))
+        is_day(phrases[at]) or (follows_day and (is_number or phrases[at].says_which_days_count()))
       follows_dot = false
       follows_full_stop = false
       previous_end = phrases[at].end
@@ -209,6 +209,10 @@ fn hours_size(phrases: [Phrase]) -> Int? {
   if is_hours { at + 1 } else { none }
 }
 
+pub fn lengths_before(lengths: [DayLength], end: Int) -> [DayLength] {
+  lengths[..lengths.partition_point(length => length.start() < end)]
+}
+
 // The first `size` phrases state a laytime. Returns the lengths of the days that it's given in.
 pub fn lengths_of_laytime(lengths: [DayLength], phrases: [Phrase], size: Int) -> [DayLength] {
   if not phrases[..size].any(phrase => phrase.role is :time(:days)) { return lengths[..0] }
@@ -217,7 +221,7 @@ pub fn lengths_of_laytime(lengths: [DayLength], phrases: [Phrase], size: Int) ->
   clause = phrases[size - 1].clause
   next =
     phrases[size..].first_where(phrase => not describes_laytime(phrase, clause)) else return later
-  later[..later.partition_point(length => length.start() < next.start)]
+  lengths_before(later, next.start)
 }
 
 // Whether this goes on describing a laytime that ended in that clause, as in "5 DAYS SHEX WWD".
@@ -230,7 +234,7 @@ fn describes_laytime(phrase: Phrase, clause: Int) -> Bool {
 
   phrase.role is :laytime | :filler
     or phrase.is_separator()
-    or says_which_days_count(phrase)
+    or phrase.says_which_days_count()
     or phrase.is_about(:reversibility)
     or phrase.is_about(:both_ends)
 }
@@ -250,7 +254,3 @@ fn is_24(phrase: Phrase) -> Bool {
 }
 
 fn is_day(phrase: Phrase) -> Bool { phrase.role is :time(:days) | :per_day or phrase.is_pwwd() }
-
-fn says_which_days_count(phrase: Phrase) -> Bool {
-  phrase.is_about(:day_counting) or phrase.is_about(:excepted_time)
-}

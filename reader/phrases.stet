@@ -1,9 +1,16 @@
 // Groups a recap's tokens into the longest phrases that the vocabulary has.
 
-import ./terms { Flag, Term }
+import ./terms { End, Flag, Term }
 import ./tokens { Token, tokenize }
 import ./vocabulary {
   Meaning, Role, joinable, meanings, sentence_endings, trailing_periods, usual_spelling,
+}
+
+// A name for both ends holds the one that it names first.
+pub type Name = one(End) | both(End)
+
+pub fn Name.owner(self) -> End? {
+  if self is :one(end) { end } else { none }
 }
 
 pub data Phrase {
@@ -23,6 +30,15 @@ pub data Phrase {
   inner_breaks: Int = 0,
   // How many brackets have opened up to its end.
   brackets: Int,
+
+  // The rest are only set in a reading for an end.
+  name: Name? = none,
+  // The end that its clause is for, unless that's both.
+  owner: End? = none,
+  // Whether its flags are for both ends even so.
+  shares_flags: Bool = false,
+  // Whether nothing that's read from earlier phrases may go on to this one.
+  is_barrier: Bool = false,
 } where role is not :unknown | :defence_cover | :clause_number | :denied(_) or flags.is_empty()
 
 // Whether this is never a part of an amount: an unknown word, the ship's cover, a clause's number,
@@ -35,7 +51,18 @@ pub spec fn Phrase.stands_apart(self) -> Bool {
 
 pub fn Phrase.is_separator(self) -> Bool { @role is :stop | :slash }
 
+// Whether this is punctuation or a linking word, and no name.
+pub fn Phrase.is_link(self) -> Bool { @role is :stop | :slash | :filler and @name is none }
+
+pub fn Phrase.flags_owner(self) -> End? {
+  if @shares_flags { none } else { @owner }
+}
+
 pub fn Phrase.is_about(self, term: Term) -> Bool { @flags.any(flag => flag.term == term) }
+
+pub fn Phrase.says_which_days_count(self) -> Bool {
+  @is_about(:day_counting) or @is_about(:excepted_time)
+}
 
 pub fn Phrase.is_pwwd(self) -> Bool { @role is :flags_only and @is_about(:kind_of_day) }
 

@@ -247,7 +247,12 @@ fn trailing_period(phrases: [Phrase], at: Int) -> (Period?, Int) {
   after = phrases[at + 1..]
   if starts_line and has_own_price(after) { return (none, 0) }
 
+  // The hour may be a cargo rate's, as in "HOURLY LOAD RATE".
   next_at = skip_fillers(after, 0)
+  if after[..next_at].any(link => link.name is not none and not link.starts_clause) {
+    return (:unclear, 0)
+  }
+
   next = after.get(next_at) else return (:hour, 1)
   is_heading = next.role is :demurrage | :despatch and next.flags.is_empty()
   has_subject = next.role is :unknown or is_sum_at(after, next_at) or (starts_line and is_heading)

@@ -3,11 +3,12 @@
 import type_parts { Refused, Rule, Unmet }
 
 import ./answers { Ask, answer, source_of }
+import ./ends { is_beyond }
 import ./errors { FieldError, Problem, RuleError }
 import ./fields { Field, rule_in_words }
 import ./phrases { phrases_of }
 import ./scan { Scan, scan }
-import ./terms { Currency, Quote }
+import ./terms { Currency, End, Quote }
 
 const punctuation = ascii_set_where(byte => byte is not 'a'..='z' | 'A'..='Z' | '0'..='9' | '_')
 
@@ -76,8 +77,11 @@ pub fn unrecognised_by<R: Terms>(found: Scan) -> List<Quote> {
   others
 }
 
-pub fn unasked_by<R: Terms>(found: Scan) -> List<Quote> {
-  unasked = found.statements.filter(stated => not R.asks.any(ask => ask.is_for(stated)))
+pub fn unasked_by<R: Terms>(found: Scan, end: End? = none) -> List<Quote> {
+  unasked = found.statements.filter(stated => {
+    (end is some(own) and is_beyond(stated, own)) or not R.asks.any(ask => ask.is_for(stated))
+  })
+
   unasked.map(stated => stated.quote)
 }
 

@@ -3,18 +3,20 @@
 part proofs/scan
 
 import ./amounts { Amount, faulty }
+import ./clauses { clauses_of, mark_owners, share_flags }
 import ./day_lengths {
-  DayLength, denials_make_no_length, has_no_length, laytime_value, lengths_of_laytime,
-  phrases_and_lengths,
+  DayLength, denials_make_no_length, has_no_length, laytime_value, lengths_before,
+  lengths_of_laytime, phrases_and_lengths,
 }
 import ./denials { apply_denials }
 import ./headings { heading_of, heading_pair, is_spare_heading }
+import ./names { join_names }
 import ./notices { terms_of_other_matters }
 import ./periods { names_rate, period_words }
 import ./phrases { Phrase, are_in_order, is_unknown_at, skip_fillers }
 import ./rates { is_percentage, money_size, rate_amount, rate_pair }
 import ./strays { is_period_word, stray_of }
-import ./terms { Currency, Flag, Quote, Statement, Term, Value }
+import ./terms { Currency, End, Flag, Quote, Statement, Term, Value }
 import ./times { time_amount }
 
 // Both lists are in the recap's order.
@@ -31,6 +33,8 @@ type Scanner {
   // The clauses that name demurrage or despatch.
   rate_clauses: Set<Int>,
   day_lengths: [DayLength],
+  // Where the next barrier is in the recap.
+  reach: Int = 0,
   statements: List<Statement> = [],
   unrecognised: List<Span> = [],
   // An unrecognised word may be the subject of what follows it in its clause, as in "TT 12 HRS".
@@ -48,8 +52,9 @@ type Scanner {
 
 type Span { start: Int, end: Int, line: Int } where start <= end
 
-pub fn scan(recap: Str, currency: Currency = :usd) -> Scan {
-  spec found = phrases_to_read(recap)
+// With `is_by_end`, it knows the ends' names, and says whose each statement is.
+pub fn scan(recap: Str, currency: Currency = :usd, is_by_end: Bool = false) -> Scan {
+  spec found = phrases_to_read(recap, is_by_end)
   spec others = terms_of_other_matters(
     found.0,
     read_through(recap, currency, found.0, found.1, Set()).laytime_clauses,
@@ -63,7 +68,7 @@ pub fn scan(recap: Str, currency: Currency = :usd) -> Scan {
     }
   }
 
-  (phrases, day_lengths, denied_ends) = phrases_to_read(recap)
+  (phrases, day_lengths, denied_ends) = phrases_to_read(recap, is_by_end)
   var scanner = read_through(recap, currency, phrases, day_lengths, Set())
 
   // Laytime may come at the end of a clause, so only now is it known which terms aren't its own.
@@ -80,11 +85,20 @@ pub fn scan(recap: Str, currency: Currency = :usd) -> Scan {
   Scan { statements: scanner.statements, unrecognised, denied }
 }
 
-fn phrases_to_read(recap: Str) -> (List<Phrase>, List<DayLength>, Set<Int>) {
+fn phrases_to_read(recap: Str, is_by_end: Bool) -> (List<Phrase>, List<DayLength>, Set<Int>) {
   claim are_in_order(result.0)
-  claim has_no_length(result.0)
+  claim is_by_end or has_no_length(result.0)
 
   var (phrases, day_lengths) = phrases_and_lengths(recap)
+  if is_by_end {
+    phrases = join_names(phrases)
+    clauses = clauses_of(phrases)
+    mark_owners(edit phrases, clauses)
+    denied_ends = apply_denials(edit phrases)
+    share_flags(edit phrases, clauses)
+    return (phrases, day_lengths, denied_ends)
+  }
+
   spec written = phrases
   denied_ends = apply_denials(edit phrases)
   proof denials_make_no_length(written, phrases)
@@ -153,13 +167,24 @@ fn Scanner.read_all(edit self, phrases: [Phrase]) {
 
   claim if are_in_order(phrases) { @has_read(before, phrases, phrases.size) }
 
-  var at = 0
+  var at = 0, barrier = 0
   while at < phrases.size {
     // Each step accounts for the phrases that it takes, and keeps what the earlier steps listed.
     invariant if are_in_order(phrases) { @has_read(before, phrases, at) }
 
-    at += @read_next(phrases[at..])
+    if at >= barrier {
+      barrier = next_barrier(phrases, at)
+      @reach = phrases.get(barrier)?.start else @recap.size
+    }
+
+    at += @read_next(phrases[at..barrier])
   }
+}
+
+// Returns the position of the first barrier after this one, or else the end.
+fn next_barrier(phrases: [Phrase], at: Int) -> Int {
+  after = phrases[at + 1..]
+  at + 1 + (after.find_where(phrase => phrase.is_barrier) else after.size)
 }
 
 // Reads whatever these phrases start with, and returns how many of them that took.
@@ -336,7 +361,7 @@ fn introduces(heading: Term, flag: Flag) -> Bool {
     :kind_of_day => heading is :laytime and flag is :weather_working_days
     :despatch | :despatch_basis | :pro_rata => heading is not :laytime
     :both_ends => true
-    :laytime | :demurrage => false
+    :laytime | :demurrage | :total_laytime => false
   }
 }
 
@@ -460,19 +485,25 @@ fn Scanner.add_rate(edit self, term: Term, amount: Amount, phrases: [Phrase], si
     }
   }
 
-  @add(term, value, span)
+  @add(term, value, span, owner_of(phrases[..size]))
 }
 
 // The length of its days is part of a laytime, and is quoted with it.
 fn Scanner.state_laytime(edit self, amount: Amount, phrases: [Phrase], size: Int) {
-  lengths = lengths_of_laytime(@day_lengths, phrases, size)
+  lengths = lengths_of_laytime(lengths_before(@day_lengths, @reach), phrases, size)
   var span = span_of(phrases[0], phrases[size - 1])
   for length in lengths {
     @laytime_lengths.add(length.start())
     span.end = max(span.end, length.end())
   }
 
-  @add(:laytime, laytime_value(amount, phrases[..size], lengths), span)
+  @add(:laytime, laytime_value(amount, phrases[..size], lengths), span, owner_of(phrases[..size]))
+}
+
+// An amount is for the end of its figure's clause, or else of its heading's.
+fn owner_of(phrases: [Phrase]) -> End? {
+  figure = try phrases.first_where(phrase => phrase.role is :figure)
+  figure.owner else (try phrases.first_where(phrase => heading_of(phrase) is not none)).owner
 }
 
 fn Scanner.state_laytime_flags(edit self, phrases: [Phrase]) {
@@ -534,26 +565,31 @@ fn Scanner.state_flags(edit self, phrase: Phrase) {
       or stated.value is :flag(flag) and stated.term == flag.term and phrase.flags.has(flag)
   }
 
-  for flag in phrase.flags { @add(flag.term, :flag(flag), span_of(phrase, phrase)) }
+  for flag in phrase.flags {
+    @add(flag.term, :flag(flag), span_of(phrase, phrase), phrase.flags_owner())
+  }
 }
 
-fn Scanner.add(edit self, term: Term, value: Value, span: Span) {
-  @statements.push(Statement { term, value, quote: quote_of(@recap, span) })
+fn Scanner.add(edit self, term: Term, value: Value, span: Span, owner: End?) {
+  @statements.push(Statement { term, value, quote: quote_of(@recap, span), owner })
 }
 
 // A negation takes what follows with it, so that "NOT SHINC" is reported and never read as SHINC.
 // But "NO" at the end of a line or a sentence is an answer, as in "GEARED: NO". "NO. 5" is a
-// number.
+// number. A name is never listed, so a negation stops at one.
 fn unrecognised_size(phrases: [Phrase]) -> Int {
   first = phrases[0]
   if first.role is not :negation { return 1 }
 
   at = 1
-    + (phrases[1..].find_where(next => next.role is not :filler | :clause_number) else return 1)
+    + (phrases[1..].find_where(next => {
+      next.role is not :filler | :clause_number or next.name is not none
+    }) else return 1)
+
   next = phrases[at]
   ends_sentence = phrases[1].follows_full_stop and next.role is not :figure
   is_answer = first.spelling == "NO" and (next.line != first.line or ends_sentence)
-  if is_answer or next.is_separator() { 1 } else { at + 1 }
+  if is_answer or next.is_separator() or next.name is not none { 1 } else { at + 1 }
 }
 
 // Reports the lengths of all days but the laytime's, each in its place among the other words.

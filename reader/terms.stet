@@ -14,6 +14,14 @@ pub type Term =
   | reversibility
   | pro_rata
   | both_ends
+  // One time for both ends. Only a reading for an end has this.
+  | total_laytime
+
+pub type End = loading | discharging
+
+pub fn End.other(self) -> End {
+  if self is :loading { :discharging } else { :loading }
+}
 
 // One way to settle a term. Flags that share a term rule each other out.
 pub table Flag         | term: Term {
@@ -46,5 +54,5 @@ pub type Value = minutes(Count) | cents_per_day(Count) | flag(Flag) | faulty(Fau
 // A piece of a recap as it was written, and the line that it starts on, counting from 1.
 pub data Quote { text: Text, line: Int }
 
-// One place where a recap gives a term a value.
-pub data Statement { term: Term, value: Value, quote: Quote }
+// One place where a recap gives a term a value. It has an owner if it's for one end alone.
+pub data Statement { term: Term, value: Value, quote: Quote, owner: End? = none }

@@ -126,6 +126,10 @@ pub const other_matters: List<Str> = [
   "NOR", "NOTICE", "NOTICES", "PAYABLE", "SUB", "SUBJECT", "SUBJECTS", "SUBS", "TT", "TURN",
 ]
 
+// Only a reading for an end knows these, so that they stay unrecognised in any other.
+pub const loading_names: List<Str> = ["LOAD", "LOADING", "LOADPORT"]
+pub const discharging_names: List<Str> = ["DISCH", "DISCHARGE", "DISCHARGING", "DISPORT"]
+
 // These give a period only after a rate. The P is that of "P/HR", which is PER before any unit.
 pub const trailing_periods: List<Str> = ["P", "PHR"]
 

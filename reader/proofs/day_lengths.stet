@@ -12,10 +12,10 @@ proof fn keeping_one_more(phrases: [Phrase], next: Phrase) {
   claim if awaits_unit(longer) { awaits_figure(phrases) and next.role is :figure }
   claim if awaits_figure(longer) { ends_with_day(phrases) and next.spelling == "OF" }
   claim if ends_with_day(longer) {
-    is_day(next) or (ends_with_day(phrases) and says_which_days_count(next))
+    is_day(next) or (ends_with_day(phrases) and next.says_which_days_count())
   }
 
-  claim if is_day(next) or says_which_days_count(next) {
+  claim if is_day(next) or next.says_which_days_count() {
     not awaits_figure(longer) and not awaits_unit(longer)
   }
 }

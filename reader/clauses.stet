@@ -1,0 +1,121 @@
+// Decides which end each clause is for.
+
+import ./phrases { Name, Phrase }
+import ./terms { End }
+
+// The phrases from `start` up to `end`. It takes in any clauses of only day-counting terms, UU or
+// EIU that go with it.
+pub data Clause {
+  start: Int,
+  end: Int,
+  // The first that it has.
+  name: Name? = none,
+  // Whether it was cut from the clause before it.
+  is_cut: Bool = false,
+}
+
+// This is none if the clause is for both ends.
+pub fn Clause.owner(self) -> End? { (try @name).owner() }
+
+// The names have to be joined first. Each phrase is in one clause.
+pub fn clauses_of(phrases: [Phrase]) -> List<Clause> {
+  var clauses = List<Clause>(), clause = Clause { start: 0, end: 0 }, slash_at: Int? = none
+  for at, phrase in phrases {
+    if is_after_break(phrases, at) {
+      clauses.push(Clause { ..clause, end: at })
+      clause = Clause { start: at, end: at }
+    }
+
+    if phrase.name is some(name) {
+      if clause.name is not none and clause.owner() != name.owner() {
+        cut = slash_at else at
+        clauses.push(Clause { ..clause, end: cut })
+        clause = Clause { start: cut, end: cut, is_cut: true }
+      }
+
+      clause.name = clause.name else name
+      slash_at = none
+    } else if is_parting_slash(phrases, at) {
+      slash_at = at
+    }
+  }
+
+  if not phrases.is_empty() { clauses.push(Clause { ..clause, end: phrases.size }) }
+  clauses
+}
+
+// Whether a clause starts at this position, and doesn't go with the one before it.
+fn is_after_break(phrases: [Phrase], at: Int) -> Bool {
+  previous = phrases.get(at - 1) else return false
+  first = phrases[at]
+  if first.clause == previous.clause { return false }
+  if first.starts_clause and first.line != previous.line { return true }
+  if is_per_slash(phrases, at) { return false }
+
+  other = phrases[at..].first_where(phrase => {
+    phrase.clause != first.clause or not (phrase.says_which_days_count() or phrase.is_link())
+  })
+
+  other?.clause == first.clause
+}
+
+// Whether this is a slash that may come between two ends' words. The one in "DEM/DESP" doesn't.
+fn is_parting_slash(phrases: [Phrase], at: Int) -> Bool {
+  joins_headings = phrases.get(at - 1)?.role is some(:demurrage | :despatch)
+    and phrases.get(at + 1)?.role is some(:demurrage | :despatch)
+  phrases[at].role is :slash and not joins_headings and not is_per_slash(phrases, at)
+}
+
+// Whether this is a slash that means PER, as in "USD 500/DAY".
+fn is_per_slash(phrases: [Phrase], at: Int) -> Bool {
+  phrases[at].role is :slash
+    and phrases.get(at - 1)?.role is some(:figure | :thousand | :currency(_) | :other_unit)
+    and phrases.get(at + 1)?.role is some(:time(_) | :other_unit)
+}
+
+// Gives each phrase its clause's end, and puts a barrier before each clause that the words before
+// it can't run into.
+pub fn mark_owners(edit phrases: List<Phrase>, clauses: [Clause]) {
+  for index, clause in clauses {
+    for at in clause.start..clause.end { phrases[at].owner = clause.owner() }
+
+    before = clauses.get(index - 1) else continue
+    phrases[clause.start].is_barrier = is_kept_apart(phrases, before, clause)
+    if clause.is_cut { phrases[clause.start].starts_clause = true }
+  }
+}
+
+fn is_kept_apart(phrases: [Phrase], before: Clause, clause: Clause) -> Bool {
+  are_two_ends(before, clause) or clause.is_cut or leading_name(phrases, clause) is not none
+}
+
+fn are_two_ends(one: Clause, other: Clause) -> Bool {
+  one.owner() is some(end) and other.owner() == end.other()
+}
+
+// Returns the position of the name that starts a clause, if one does.
+fn leading_name(phrases: [Phrase], clause: Clause) -> Int? {
+  at = clause.start + try phrases[clause.start..clause.end].find_where(phrase => {
+    not phrase.is_link() and phrase.role is not :clause_number
+  })
+
+  if phrases[at].name is none { none } else { at }
+}
+
+// Makes the flags in each clause with BENDS both ends'. Answers of NO have to be applied first.
+pub fn share_flags(edit phrases: List<Phrase>, clauses: [Clause]) {
+  for clause in clauses {
+    if not has_bends(phrases[clause.start..clause.end]) { continue }
+    for at in clause.start..clause.end { phrases[at].shares_flags = true }
+  }
+}
+
+fn has_bends(clause: [Phrase]) -> Bool {
+  var is_negated = false
+  for phrase in clause {
+    if phrase.is_about(:both_ends) and not is_negated { return true }
+    if not phrase.is_link() { is_negated = phrase.role is :negation }
+  }
+
+  false
+}

@@ -1,0 +1,19 @@
+// Takes what counts for one end from all that a recap states.
+
+import ./scan { Scan }
+import ./terms { End, Statement }
+
+// Whether this is the other end's alone, or a time for the whole voyage.
+pub fn is_beyond(stated: Statement, end: End) -> Bool {
+  stated.owner == end.other() or (stated.owner is none and stated.term is :laytime)
+}
+
+// Returns what an end's record and conflicts are made from.
+pub fn for_end(take found: Scan, end: End) -> Scan {
+  found.statements.retain(stated => stated.owner != end.other())
+  for edit stated in found.statements {
+    if is_beyond(stated, end) { stated.term = :total_laytime }
+  }
+
+  found
+}

@@ -1,0 +1,122 @@
+// A record with every term, for the tests that read a recap for one end.
+
+import recap { End, FieldError, Flag, Term, Terms, read_end }
+
+pub data Call {
+  laytime: Int?,
+  demurrage: Int?,
+  despatch: Int?,
+  is_shinc: Bool,
+  is_shex: Bool,
+  is_sshinc: Bool,
+  is_sshex: Bool,
+  is_fhinc: Bool,
+  is_fhex: Bool,
+  is_running_days: Bool,
+  is_working_days: Bool,
+  is_weather_working_days: Bool,
+  is_unless_used: Bool,
+  is_even_if_used: Bool,
+  is_half_despatch: Bool,
+  is_free_despatch: Bool,
+  is_working_time_saved: Bool,
+  is_all_time_saved: Bool,
+  is_reversible: Bool,
+  is_non_reversible: Bool,
+  is_pro_rata: Bool,
+  is_both_ends: Bool,
+}
+
+pub Call is Terms {
+  may build
+  laytime as :laytime(:minutes)
+  demurrage as :demurrage(:cents_per_day)
+  despatch as :despatch(:cents_per_day)
+  is_shinc as :flag(:shinc)
+  is_shex as :flag(:shex)
+  is_sshinc as :flag(:sshinc)
+  is_sshex as :flag(:sshex)
+  is_fhinc as :flag(:fhinc)
+  is_fhex as :flag(:fhex)
+  is_running_days as :flag(:running_days)
+  is_working_days as :flag(:working_days)
+  is_weather_working_days as :flag(:weather_working_days)
+  is_unless_used as :flag(:unless_used)
+  is_even_if_used as :flag(:even_if_used)
+  is_half_despatch as :flag(:half_despatch)
+  is_free_despatch as :flag(:free_despatch)
+  is_working_time_saved as :flag(:working_time_saved)
+  is_all_time_saved as :flag(:all_time_saved)
+  is_reversible as :flag(:reversible)
+  is_non_reversible as :flag(:non_reversible)
+  is_pro_rata as :flag(:pro_rata)
+  is_both_ends as :flag(:both_ends)
+}
+
+// What a reading says of the terms. The flags are those that are set, in the order of Flag's cases.
+pub data Agreed {
+  laytime: Int? = none,
+  demurrage: Int? = none,
+  despatch: Int? = none,
+  flags: List<Flag> = [],
+  conflicts: List<Term> = [],
+}
+
+pub fn agreed(text: Str, end: End) -> Agreed {
+  reading = read_end<Call>(text, end)
+  terms = reading.terms
+  Agreed {
+    laytime: terms.laytime,
+    demurrage: terms.demurrage,
+    despatch: terms.despatch,
+    flags: Flag.all.filter(flag => is_set(terms, flag)),
+    conflicts: reading.conflicts.map(conflict => conflict.term),
+  }
+}
+
+// Loading comes first.
+pub fn ends(text: Str) -> (Agreed, Agreed) { (agreed(text, :loading), agreed(text, :discharging)) }
+
+pub fn laytimes(text: Str) -> (Int?, Int?) {
+  (agreed(text, :loading).laytime, agreed(text, :discharging).laytime)
+}
+
+pub fn unasked(text: Str, end: End) -> Text {
+  read_end<Call>(text, end).unasked.map(quote => quote.text).join("|")
+}
+
+// This record asks for nothing, so it's filled from any recap.
+pub data Nothing {}
+
+pub Nothing is Terms { may build }
+
+// The unrecognised words, which have to be the same for each end.
+pub fn listed(text: Str) -> Text {
+  words = read_end<Nothing>(text, :loading).unrecognised
+  if words != read_end<Nothing>(text, :discharging).unrecognised { panic("the ends' lists differ") }
+  words.map(quote => quote.text).join("|")
+}
+
+fn is_set(terms: Call, flag: Flag) -> Bool {
+  match flag {
+    :shinc => terms.is_shinc
+    :shex => terms.is_shex
+    :sshinc => terms.is_sshinc
+    :sshex => terms.is_sshex
+    :fhinc => terms.is_fhinc
+    :fhex => terms.is_fhex
+    :running_days => terms.is_running_days
+    :working_days => terms.is_working_days
+    :weather_working_days => terms.is_weather_working_days
+    :unless_used => terms.is_unless_used
+    :even_if_used => terms.is_even_if_used
+    :half_despatch => terms.is_half_despatch
+    :free_despatch => terms.is_free_despatch
+    :working_time_saved => terms.is_working_time_saved
+    :all_time_saved => terms.is_all_time_saved
+    :reversible => terms.is_reversible
+    :non_reversible => terms.is_non_reversible
+    :pro_rata => terms.is_pro_rata
+    :both_ends => terms.is_both_ends
+  }
+}

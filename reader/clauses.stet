@@ -1,6 +1,6 @@
 // Decides which end each clause is for.
 
-import ./phrases { Name, Phrase }
+import ./phrases { Name, Phrase, is_sum_at, is_time_at }
 import ./terms { End }
 
 // The phrases from `start` up to `end`. It takes in any clauses of only day-counting terms, UU or
@@ -86,7 +86,46 @@ pub fn mark_owners(edit phrases: List<Phrase>, clauses: [Clause]) {
 }
 
 fn is_kept_apart(phrases: [Phrase], before: Clause, clause: Clause) -> Bool {
-  are_two_ends(before, clause) or clause.is_cut or leading_name(phrases, clause) is not none
+  if are_two_ends(before, clause) { return true }
+  if is_heading_for(phrases[before.start..before.end], phrases[clause.start..clause.end]) {
+    return false
+  }
+
+  clause.is_cut or leading_name(phrases, clause) is not none
+}
+
+// Whether a clause has only headings, and the next starts with an amount for them, as "DEMURRAGE:"
+// above "LOAD USD 500" does.
+fn is_heading_for(before: [Phrase], clause: [Phrase]) -> Bool {
+  heading = before.last_where(is_plain_heading) else return false
+  at = first_word(clause) else return false
+  is_its_kind = if heading.role is :laytime {
+    is_time_at(clause, at)
+  } else {
+    is_money_at(clause, at)
+  }
+
+  is_its_kind and before.all(phrase => is_plain_heading(phrase) or not is_word(phrase))
+}
+
+fn is_plain_heading(phrase: Phrase) -> Bool {
+  phrase.role is :laytime | :demurrage | :despatch and phrase.flags.is_empty()
+}
+
+// Returns the position of the first phrase that's no name, linking word, number or punctuation.
+pub fn first_word(clause: [Phrase]) -> Int? { clause.find_where(is_word) }
+
+fn is_word(phrase: Phrase) -> Bool { phrase.role is not :filler | :stop | :slash | :clause_number }
+
+// Whether a sum starts here, and no quantity or percentage.
+pub fn is_money_at(phrases: [Phrase], at: Int) -> Bool {
+  is_sum_at(phrases, at) and phrases.get(at + 1)?.role is not some(:other_unit)
+}
+
+// Returns where the words end that the clause at this index may take in. They may be in the next.
+pub fn reach_of(phrases: [Phrase], clauses: [Clause], index: Int) -> Int {
+  next = clauses.get(index + 1) else return phrases.size
+  if phrases[next.start].is_barrier { next.start } else { next.end }
 }
 
 fn are_two_ends(one: Clause, other: Clause) -> Bool {
@@ -94,7 +133,7 @@ fn are_two_ends(one: Clause, other: Clause) -> Bool {
 }
 
 // Returns the position of the name that starts a clause, if one does.
-fn leading_name(phrases: [Phrase], clause: Clause) -> Int? {
+pub fn leading_name(phrases: [Phrase], clause: Clause) -> Int? {
   at = clause.start + try phrases[clause.start..clause.end].find_where(phrase => {
     not phrase.is_link() and phrase.role is not :clause_number
   })

@@ -1,6 +1,6 @@
 // Finds a kind of day that's the period of a rate, as in "DEM USD 500 PDPR PWWD".
 
-import ./phrases { Phrase }
+import ./phrases { Phrase, is_time_at }
 
 // Whether this is the heading of demurrage or despatch, or gives despatch by itself, as "FD" does.
 pub fn names_rate(phrase: Phrase) -> Bool {
@@ -43,8 +43,4 @@ fn continuation_size(phrases: [Phrase], at: Int) -> Int? {
     or next.is_pwwd()
     or next.flags.any(flag => flag.term is :pro_rata | :despatch_basis | :both_ends)
   if is_in_clause and is_about_rate { 1 } else { none }
-}
-
-fn is_time_at(phrases: [Phrase], at: Int) -> Bool {
-  phrases.get(at)?.role is some(:figure) and phrases.get(at + 1)?.role is some(:time(_))
 }

@@ -81,6 +81,10 @@ pub fn is_unknown_at(phrases: [Phrase], at: Int) -> Bool {
   phrases.get(at) is some(next) and next.role is :unknown and not next.starts_clause
 }
 
+pub fn is_time_at(phrases: [Phrase], at: Int) -> Bool {
+  phrases.get(at)?.role is some(:figure) and phrases.get(at + 1)?.role is some(:time(_))
+}
+
 // Whether a sum of money may start here. The figure of "72 HRS" starts none.
 pub fn is_sum_at(phrases: [Phrase], at: Int) -> Bool {
   match phrases.get(at)?.role {

@@ -4,6 +4,7 @@ part proofs/scan
 
 import ./amounts { Amount, faulty }
 import ./clauses { clauses_of, mark_owners, share_flags }
+import ./covers { mark_headings }
 import ./day_lengths {
   DayLength, denials_make_no_length, has_no_length, laytime_value, lengths_before,
   lengths_of_laytime, phrases_and_lengths,
@@ -96,6 +97,7 @@ fn phrases_to_read(recap: Str, is_by_end: Bool) -> (List<Phrase>, List<DayLength
     mark_owners(edit phrases, clauses)
     denied_ends = apply_denials(edit phrases)
     share_flags(edit phrases, clauses)
+    mark_headings(edit phrases, clauses)
     return (phrases, day_lengths, denied_ends)
   }
 

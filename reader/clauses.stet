@@ -86,26 +86,26 @@ pub fn mark_owners(edit phrases: List<Phrase>, clauses: [Clause]) {
 }
 
 fn is_kept_apart(phrases: [Phrase], before: Clause, clause: Clause) -> Bool {
-  if are_two_ends(before, clause) { return true }
-  if is_heading_for(phrases[before.start..before.end], phrases[clause.start..clause.end]) {
-    return false
-  }
-
-  clause.is_cut or leading_name(phrases, clause) is not none
+  is_named_first = clause.is_cut or leading_name(phrases, clause) is not none
+  are_two_ends(before, clause) or (is_named_first and not is_under_heading(phrases, before, clause))
 }
 
-// Whether a clause has only headings, and the next starts with an amount for them, as "DEMURRAGE:"
-// above "LOAD USD 500" does.
-fn is_heading_for(before: [Phrase], clause: [Phrase]) -> Bool {
-  heading = before.last_where(is_plain_heading) else return false
-  at = first_word(clause) else return false
+// Whether the clause before has only headings, and this one starts with an amount for them, as
+// "LOAD USD 500" does under "DEMURRAGE:".
+pub fn is_under_heading(phrases: [Phrase], before: Clause, clause: Clause) -> Bool {
+  above = phrases[before.start..before.end]
+  words = phrases[clause.start..clause.end]
+  heading = above.last_where(is_plain_heading) else return false
+  at = first_word(words) else return false
   is_its_kind = if heading.role is :laytime {
-    is_time_at(clause, at)
+    is_time_at(words, at)
   } else {
-    is_money_at(clause, at)
+    is_money_at(words, at)
   }
 
-  is_its_kind and before.all(phrase => is_plain_heading(phrase) or not is_word(phrase))
+  is_its_kind
+    and not are_two_ends(before, clause)
+    and above.all(phrase => is_plain_heading(phrase) or not is_word(phrase))
 }
 
 fn is_plain_heading(phrase: Phrase) -> Bool {
@@ -128,7 +128,7 @@ pub fn reach_of(phrases: [Phrase], clauses: [Clause], index: Int) -> Int {
   if phrases[next.start].is_barrier { next.start } else { next.end }
 }
 
-fn are_two_ends(one: Clause, other: Clause) -> Bool {
+pub fn are_two_ends(one: Clause, other: Clause) -> Bool {
   one.owner() is some(end) and other.owner() == end.other()
 }
 

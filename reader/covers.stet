@@ -1,13 +1,28 @@
 // Finds the headings that an end's amounts have from a name or from the other end's clause.
 
-import ./clauses { Clause, leading_name, reach_of }
+import ./clauses {
+  Clause, are_two_ends, first_word, is_money_at, is_under_heading, leading_name, reach_of,
+}
+import ./headings { heading_of, heading_pair }
 import ./phrases { Phrase, is_time_at, skip_fillers }
+import ./strays { is_period_word }
 import ./times { time_amount }
+import ./vocabulary { other_matters }
 
 pub fn mark_headings(edit phrases: List<Phrase>, clauses: [Clause]) {
+  // Where the words start that may head the clause before this one.
+  var heading_start = 0
   for index, clause in clauses {
+    var is_others_time = false
+    if clauses.get(index - 1) is some(before) and (clause.is_cut or are_two_ends(before, clause)) {
+      is_others_time = cover(edit phrases, heading_start, clause)
+    }
+
     // "LAYTIME:" above "LOAD 36 HRS" is the heading already.
-    if index > 0 and not phrases[clause.start].is_barrier { continue }
+    is_headed = clauses.get(index - 1) is some(before) and is_under_heading(phrases, before, clause)
+    heading_start = if is_headed { clauses[index - 1].start } else { clause.start }
+    if is_headed or is_others_time { continue }
+
     at = leading_name(phrases, clause) else continue
     words = phrases[..reach_of(phrases, clauses, index)]
     if starts_unheaded_time(words[skip_fillers(words, at + 1)..]) { phrases[at].role = :laytime }
@@ -20,4 +35,49 @@ fn starts_unheaded_time(phrases: [Phrase]) -> Bool {
   next = phrases.get(skip_fillers(phrases, time.size))
   is_time_at(phrases, 0)
     and not (next is some(word) and word.role is :laytime and not word.starts_clause)
+}
+
+// Extends the first end's heading, and its word for another matter, over the second's clause. The
+// first's words run from `start` up to that clause. Returns whether a time there is that matter's.
+fn cover(edit phrases: List<Phrase>, start: Int, second: Clause) -> Bool {
+  has_slash = phrases[second.start].role is :slash or phrases[second.start - 1].role is :slash
+  if not has_slash and not second.is_cut { return false }
+  at = second.start + (first_word(phrases[second.start..second.end]) else return false)
+
+  first = phrases[start..second.start]
+  lead = first[..first.find_where(phrase => phrase.role is :figure) else first.size]
+  is_other_matters = first.any(names_other_matter)
+  is_others_time = if has_slash { is_other_matters } else { lead.any(names_other_matter) }
+
+  if has_slash and is_time_at(phrases, at) {
+    // A name heads a time only where no other matter does.
+    if first.any(word => word.role is :laytime and (word.name is none or not is_other_matters)) {
+      phrases[at].heading = :laytime
+    }
+  } else if has_slash and rate_heading_for(first, lead, phrases[at..second.end]) is some(found) {
+    is_in_lead = found < lead.size
+    phrases[at].second_heading = heading_pair(first[found..])?.second
+    phrases[at].heading = heading_of(phrases[start + found])
+
+    // The half despatch of "DHD LOAD USD 500" is part of the heading.
+    if is_in_lead { phrases[start + found].shares_flags = true }
+  }
+
+  phrases[at].is_other_matters = is_other_matters
+  is_others_time
+}
+
+fn names_other_matter(phrase: Phrase) -> Bool { other_matters.has(phrase.spelling) }
+
+// Returns where the first clause has a heading for the sum that the second starts with. `lead` is
+// the part of the first that comes before any figure.
+fn rate_heading_for(first: [Phrase], lead: [Phrase], second: [Phrase]) -> Int? {
+  // The second rate would be taken as per day.
+  if lead.any(word => is_period_word(word) or word.role is :time(:hours)) { return none }
+  if not is_money_at(second, 0) { return none }
+
+  has_currency = second.first_items(3).any(word => word.role is :currency(_))
+  (if has_currency { first } else { lead }).find_where(word => {
+    word.role is :demurrage or (word.role is :despatch and word.flags.is_empty())
+  })
 }

@@ -3,8 +3,11 @@
 import ./phrases { Phrase, is_time_at }
 
 // Whether this is the heading of demurrage or despatch, or gives despatch by itself, as "FD" does.
+// A sum that has the other end's heading counts too.
 pub fn names_rate(phrase: Phrase) -> Bool {
-  phrase.role is :demurrage | :despatch | :denied(:despatch) or phrase.is_about(:despatch)
+  phrase.role is :demurrage | :despatch | :denied(:despatch)
+    or phrase.is_about(:despatch)
+    or phrase.heading is some(:demurrage | :despatch)
 }
 
 // The first `size` phrases are a rate or its heading. If its period names a kind of day, returns

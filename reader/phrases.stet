@@ -39,6 +39,11 @@ pub data Phrase {
   shares_flags: Bool = false,
   // Whether nothing that's read from earlier phrases may go on to this one.
   is_barrier: Bool = false,
+  // The headings that the amount which starts here has from the other end's clause.
+  heading: Term? = none,
+  second_heading: Term? = none,
+  // Whether the other end's word for another matter covers the clause from here on.
+  is_other_matters: Bool = false,
 } where role is not :unknown | :defence_cover | :clause_number | :denied(_) or flags.is_empty()
 
 // Whether this is never a part of an amount: an unknown word, the ship's cover, a clause's number,

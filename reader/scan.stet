@@ -199,9 +199,11 @@ fn Scanner.read_next(edit self, phrases: [Phrase]) -> Int {
   if first.role is :clause_number { @report(span_of(first, first)) }
   if first.is_separator() or first.role is :filler | :clause_number { return 1 }
 
+  if first.is_other_matters { @follows_unknown = true }
   known = @read_period_length(phrases)
     else @read_both_rates(phrases)
     else @read_both_rates_first(phrases)
+    else @read_covered(phrases)
     else @read_heading_first(phrases)
     else @read_heading_last(phrases)
     else @read_unheaded_laytime(phrases)
@@ -332,6 +334,30 @@ fn gives_despatch(phrases: [Phrase]) -> Bool {
   })
 
   last is some(phrase) and phrase.is_about(:despatch)
+}
+
+// Reads the second amount of "DEM LOAD USD 500 / DISCH USD 400", unless it has its own heading.
+fn Scanner.read_covered(edit self, phrases: [Phrase]) -> Int? {
+  claim @has_tried(old self, phrases, result)
+
+  term = try phrases[0].heading
+  if not @follows_unknown
+      and @amount_before_heading(phrases) is some((_, _, at))
+      and (not phrases[at].flags.is_empty()
+        or term is :laytime
+        or is_spare_heading(phrases[at..])) {
+    return none
+  }
+
+  if phrases[0].second_heading is some(other)
+      and rate_pair(phrases, @currency, follows_headings: true) is some((first, some(second))) {
+    _ = @state(term, first, phrases, first.size)
+    @add_rate(other, second, phrases, first.size)
+    return first.size
+  }
+
+  amount = try @amount_of(term, phrases)
+  @state(term, amount, phrases, amount.size)
 }
 
 // Reads "LAYTIME 72 HRS" or "DEM USD 10,000".

@@ -15,5 +15,9 @@ pub fn for_end(take found: Scan, end: End) -> Scan {
     if is_beyond(stated, end) { stated.term = :total_laytime }
   }
 
+  for words in found.owned {
+    if words.owner != end { found.denied.add(words.at) }
+  }
+
   found
 }

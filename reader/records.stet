@@ -78,11 +78,21 @@ pub fn unrecognised_by<R: Terms>(found: Scan) -> List<Quote> {
 }
 
 pub fn unasked_by<R: Terms>(found: Scan, end: End? = none) -> List<Quote> {
-  unasked = found.statements.filter(stated => {
-    (end is some(own) and is_beyond(stated, own)) or not R.asks.any(ask => ask.is_for(stated))
+  var unasked = List<(Int, Quote)>()
+  for stated in found.statements {
+    if (end is some(own) and is_beyond(stated, own)) or not R.asks.any(ask => ask.is_for(stated)) {
+      unasked.push((stated.start, stated.quote))
+    }
+  }
+
+  // R's own abbreviations are terms too, so the other end's are listed among the rest.
+  others = found.owned.filter(words => {
+    words.owner != end and R.asks.any(ask => ask.is_for_words(found, words.at))
   })
 
-  unasked.map(stated => stated.quote)
+  for words in others { unasked.push((words.start, found.unrecognised[words.at])) }
+  if not others.is_empty() { unasked.sort_by_int(entry => entry.0) }
+  unasked.map(entry => entry.1)
 }
 
 fn mistake_in(ask: Ask, is_flag: Bool, has_default: Bool) -> Str? {

@@ -24,9 +24,15 @@ import ./times { time_amount }
 pub data Scan {
   statements: List<Statement>,
   unrecognised: List<Quote>,
-  // The positions in that list of the words that are answered with a NO, as in "WIBON: NO".
+  // The positions in that list of the words that set no flag of the caller's own, such as those
+  // that are answered with a NO, as in "WIBON: NO".
   denied: Set<Int> = Set(),
+  // The words in that list that are in one end's clause.
+  owned: List<OwnedWords> = [],
 }
+
+// `at` is a position among the unrecognised words, and `start` is one in the recap.
+pub data OwnedWords { at: Int, start: Int, owner: End }
 
 type Scanner {
   recap: Str,
@@ -51,7 +57,7 @@ type Scanner {
   set_aside: Set<Int> = Set(),
 }
 
-type Span { start: Int, end: Int, line: Int } where start <= end
+type Span { start: Int, end: Int, line: Int, owner: End? } where start <= end
 
 // With `is_by_end`, it knows the ends' names, and says whose each statement is.
 pub fn scan(recap: Str, currency: Currency = :usd, is_by_end: Bool = false) -> Scan {
@@ -83,7 +89,8 @@ pub fn scan(recap: Str, currency: Currency = :usd, is_by_end: Bool = false) -> S
   unrecognised = scanner.unrecognised.map(span => quote_of(recap, span))
   proof listed_phrases_are_quoted(phrases, scanner.unrecognised, unrecognised, recap)
   denied = positions_ending_at(scanner.unrecognised, denied_ends)
-  Scan { statements: scanner.statements, unrecognised, denied }
+  owned = owned_words(scanner.unrecognised)
+  Scan { statements: scanner.statements, unrecognised, denied, owned }
 }
 
 fn phrases_to_read(recap: Str, is_by_end: Bool) -> (List<Phrase>, List<DayLength>, Set<Int>) {
@@ -114,6 +121,15 @@ fn positions_ending_at(spans: [Span], ends: Set<Int>) -> Set<Int> {
   }
 
   positions
+}
+
+fn owned_words(spans: [Span]) -> List<OwnedWords> {
+  var owned = List<OwnedWords>()
+  for at, span in spans {
+    if span.owner is some(owner) { owned.push(OwnedWords { at, start: span.start, owner }) }
+  }
+
+  owned
 }
 
 // Whether a statement's value measures what its term does, and a flag is from a phrase that counts.
@@ -599,7 +615,8 @@ fn Scanner.state_flags(edit self, phrase: Phrase) {
 }
 
 fn Scanner.add(edit self, term: Term, value: Value, span: Span, owner: End?) {
-  @statements.push(Statement { term, value, quote: quote_of(@recap, span), owner })
+  quote = quote_of(@recap, span)
+  @statements.push(Statement { term, value, quote, start: span.start, owner })
 }
 
 // A negation takes what follows with it, so that "NOT SHINC" is reported and never read as SHINC.
@@ -661,5 +678,5 @@ fn quote_of(recap: Str, span: Span) -> Quote {
 }
 
 fn span_of(first: Phrase, last: Phrase) -> Span {
-  Span { start: first.start, end: last.end, line: first.line }
+  Span { start: first.start, end: last.end, line: first.line, owner: first.flags_owner() }
 }

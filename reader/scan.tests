@@ -14,16 +14,23 @@ fn unrecognised_in(recap: Str) -> Text {
 
 test "flags are stated in order, with the words that gave them" {
   expect scan("shex/uu\nHalf Desp").statements == [
-    Statement { term: :day_counting, value: :flag(:shex), quote: Quote { text: "shex", line: 1 } },
+    Statement {
+      term: :day_counting,
+      value: :flag(:shex),
+      quote: Quote { text: "shex", line: 1 },
+      start: 0,
+    },
     Statement {
       term: :excepted_time,
       value: :flag(:unless_used),
       quote: Quote { text: "uu", line: 1 },
+      start: 5,
     },
     Statement {
       term: :despatch,
       value: :flag(:half_despatch),
       quote: Quote { text: "Half Desp", line: 2 },
+      start: 8,
     },
   ]
 }

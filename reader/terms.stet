@@ -54,5 +54,6 @@ pub type Value = minutes(Count) | cents_per_day(Count) | flag(Flag) | faulty(Fau
 // A piece of a recap as it was written, and the line that it starts on, counting from 1.
 pub data Quote { text: Text, line: Int }
 
-// One place where a recap gives a term a value. It has an owner if it's for one end alone.
-pub data Statement { term: Term, value: Value, quote: Quote, owner: End? = none }
+// One place where a recap gives a term a value. `start` is the quote's position in the recap. It
+// has an owner if it's for one end alone.
+pub data Statement { term: Term, value: Value, quote: Quote, start: Int, owner: End? = none }

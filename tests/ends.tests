@@ -1,6 +1,6 @@
 // Rule 14: a term that's for one end alone never reaches the other end's record or conflicts.
 
-import recap { Conflict, FieldError, Quote, read_end }
+import recap { Conflict, FieldError, Quote, Terms, read, read_end }
 
 import ./desk { Settled, settled, unrecognised }
 import ./voyage { Agreed, Call, agreed, ends, laytimes, listed, unasked }
@@ -133,4 +133,32 @@ test "a negation stops at a name, and an answer of NO passes one" {
   expect listed("GEAR NOT AT LOADPORT\nSHINC") == "GEAR|NOT"
   expect ends(each("SHINC AT LOADPORT: NO\nDISCH SHEX", "LOAD SHINC: NO DISCH SHEX"))
     == (Agreed {}, shex)
+}
+
+data Notice { is_wibon: Bool, is_load: Bool }
+
+Notice is Terms {
+  may build
+  is_wibon as :abbreviation("WIBON")
+  is_load as :abbreviation("LOAD")
+}
+
+test "a caller's own abbreviation is for its clause's end, and is unasked at the other" {
+  text = "SHINC\nLOAD UU WIBON WIPON EIU\nWTS"
+  expect read_end<Notice>(text, :loading).terms.is_wibon
+
+  other = read_end<Notice>(text, :discharging)
+  expect not other.terms.is_wibon
+  expect other.unasked.map(quote => quote.text) == ["SHINC", "UU", "WIBON", "EIU", "WTS"]
+  expect other.unrecognised.map(quote => quote.text) == ["WIPON"]
+}
+
+test "a caller's own abbreviation is for both ends as any flag is" {
+  text = each("WIBON", "LOAD WIBON BENDS", "LOAD WIBON, DISCH WIBON")
+  expect read_end<Notice>(text, each(recap.End.all)).terms.is_wibon
+}
+
+test "a name is a caller's own abbreviation only in a reading for no end" {
+  expect read<Notice>("LOAD").terms.is_load
+  expect not read_end<Notice>("LOAD", :loading).terms.is_load
 }

@@ -27,6 +27,8 @@ pub trait Terms = records.Terms
 pub type Ask = answers.Ask
 pub type TimeUnit = arithmetic.TimeUnit
 pub type RateUnit = arithmetic.RateUnit
+pub type WeightUnit = arithmetic.WeightUnit
+pub type Kilograms = arithmetic.Count
 pub type Currency = terms.Currency
 pub type End = terms.End
 pub type Flag = terms.Flag
@@ -59,12 +61,14 @@ pub fn read<R: Terms>(recap: Str) -> Reading<R> fails FieldError | RuleError {
   }
 }
 
-// Reads the terms for one end of the voyage, and fails as `read` does.
-pub fn read_end<R: Terms>(recap: Str, end: End) -> Reading<R> fails FieldError | RuleError {
+// Reads the terms for one end of the voyage, and fails as `read` does. The bill of lading's weight
+// replaces the recap's cargo.
+pub fn read_end<R: Terms>(recap: Str, end: End, bill_of_lading: Kilograms? = none) -> Reading<R>
+    fails FieldError | RuleError {
   found = scan(recap, R.currency, is_by_end: true)
   unrecognised = records.unrecognised_by<R>(found)
   unasked = records.unasked_by<R>(found, end)
-  own = ends.for_end(found, end)
+  own = ends.for_end(found, end, bill_of_lading)
   Reading {
     terms: records.filled<R>(own),
     unrecognised,

@@ -1,15 +1,17 @@
 // What a field can ask of a recap, and the answer in the field's own unit.
 
 import ./agreement { demurrage_in, kept, worth }
-import ./arithmetic { Count, Factor, RateUnit, TimeUnit, in_unit }
+import ./arithmetic { Count, Factor, RateUnit, TimeUnit, WeightUnit, in_unit }
 import ./errors { Problem, problem_of }
 import ./scan { Scan }
-import ./terms { Flag, Quote, Statement, Term }
+import ./terms { Flag, Quote, Statement, Term, no_words }
 
 pub type Ask =
   | laytime(TimeUnit)
   | demurrage(RateUnit)
   | despatch(RateUnit)
+  // Only a reading for an end has a cargo.
+  | cargo(WeightUnit)
   | flag(Flag)
   // A flag of the caller's own, which is set if the recap has this word, such as "WIBON".
   | abbreviation(Str)
@@ -22,6 +24,7 @@ internal fn Ask.term(self) -> Term? {
     :laytime(_) => :laytime
     :demurrage(_) => :demurrage
     :despatch(_) => :despatch
+    :cargo(_) => :cargo
     :flag(flag) => flag.term
     :abbreviation(_) => none
   }
@@ -30,6 +33,7 @@ internal fn Ask.term(self) -> Term? {
 internal fn Ask.unit_in_words(self) -> Text {
   match self {
     :laytime(unit) => unit.name
+    :cargo(unit) => unit.name
     :demurrage(unit) | :despatch(unit) => unit.name.replace("_", " ")
     :flag(_) | :abbreviation(_) => ""
   }
@@ -50,7 +54,10 @@ internal fn Ask.is_for(self, stated: Statement) -> Bool {
 
 // The words that an answer comes from.
 pub fn source_of(found: Scan, ask: Ask) -> Quote? {
-  if ask.term() is some(term) { return kept(found.statements, term)?.quote }
+  if ask.term() is some(term) {
+    quote = (try kept(found.statements, term)).quote
+    return if quote == no_words { none } else { quote }
+  }
 
   for at, words in found.unrecognised {
     if ask.is_for_words(found, at) { return words }
@@ -64,6 +71,7 @@ pub fn answer(found: Scan, ask: Ask) -> Answer fails Problem {
     :laytime(unit) => number_for(found.statements, :laytime, unit.in_minutes)
     :demurrage(unit) => number_for(found.statements, :demurrage, unit.in_cents)
     :despatch(unit) => number_for(found.statements, :despatch, unit.in_cents)
+    :cargo(unit) => number_for(found.statements, :cargo, unit.in_kilograms)
     :flag(flag) => match kept(found.statements, flag.term) {
       some(stated) => :flag(stated.value == :flag(flag))
       none => :unstated
@@ -72,10 +80,10 @@ pub fn answer(found: Scan, ask: Ask) -> Answer fails Problem {
   }
 }
 
-// The minutes or cents per day that a recap gives a term, if it gives any that can be read.
+// The minutes, cents or kilograms that a recap gives a term, if it gives any that can be read.
 pub spec fn amount_stated(statements: [Statement], term: Term) -> Int? {
   match (try kept(statements, term)).value {
-    :minutes(count) | :cents_per_day(count) => count
+    :minutes(count) | :cents_per_day(count) | :kilograms(count) => count
     :flag(:free_despatch) => 0
     :flag(:half_despatch) => {
       :cents_per_day(cents) = (try kept(statements, :demurrage)).value else return none
@@ -102,7 +110,8 @@ fn number_for(statements: [Statement], term: Term, unit: Factor) -> Answer fails
 
   stated = kept(statements, term) else return :unstated
   match worth(stated.value, demurrage_in(statements)) {
-    :minutes(count) | :cents_per_day(count) => :number(in_unit(count, unit) else fail :not_whole)
+    :minutes(count) | :cents_per_day(count) | :kilograms(count) =>
+      :number(in_unit(count, unit) else fail :not_whole)
     :faulty(fault, _) => fail problem_of(fault)
     // Half despatch is the only flag that `worth` can leave for a rate.
     :flag(_) => fail :no_demurrage

@@ -1,6 +1,6 @@
 // The exact arithmetic of days, hours and rates. Only half_rate ever rounds.
 
-// A number of minutes or cents, or of the units that a field declares.
+// A number of minutes, cents or kilograms, or of the units that a field declares.
 pub type Count = Int where it >= 0
 
 // How many of a small unit make up a larger one, such as the minutes in a day.
@@ -26,6 +26,11 @@ pub table RateUnit | in_cents: Int {
   dollars_per_day  | 100
 }
 
+pub table WeightUnit | in_kilograms: Int {
+  kilograms          | 1
+  tonnes             | 1000
+}
+
 // Multiplies a figure by a factor, as from days to minutes or from dollars to cents.
 pub fn scale(figure: Figure, factor: Factor) -> Count fails Fault {
   spec exact = (figure.whole * billion + figure.billionths) * factor
@@ -39,7 +44,8 @@ pub fn scale(figure: Figure, factor: Factor) -> Count fails Fault {
   whole.checked_add(fraction / billion) else fail :too_large
 }
 
-// Counts minutes or cents in a larger unit. Returns none if there would be some left over.
+// Counts minutes, cents or kilograms in a larger unit. Returns none if there would be some left
+// over.
 pub fn in_unit(count: Count, unit: Factor) -> Count? {
   claim if result is some(units) { units * unit == count }
   claim (result is none) == (count % unit != 0)

@@ -19,6 +19,7 @@ import ./rates { is_percentage, money_size, rate_amount, rate_pair }
 import ./strays { is_period_word, stray_of }
 import ./terms { Currency, End, Flag, Quote, Statement, Term, Value }
 import ./times { time_amount }
+import ./tonnages { Tonnage, take_tonnages }
 
 // Both lists are in the recap's order.
 pub data Scan {
@@ -40,6 +41,7 @@ type Scanner {
   // The clauses that name demurrage or despatch.
   rate_clauses: Set<Int>,
   day_lengths: [DayLength],
+  tonnages: read Map<Int, Tonnage>,
   // Where the next barrier is in the recap.
   reach: Int = 0,
   statements: List<Statement> = [],
@@ -63,26 +65,33 @@ type Span { start: Int, end: Int, line: Int, owner: End? } where start <= end
 pub fn scan(recap: Str, currency: Currency = :usd, is_by_end: Bool = false) -> Scan {
   spec found = phrases_to_read(recap, is_by_end)
   spec others = terms_of_other_matters(
-    found.0,
-    read_through(recap, currency, found.0, found.1, Set()).laytime_clauses,
+    found.phrases,
+    read_through(
+      recap,
+      currency,
+      found.phrases,
+      found.day_lengths,
+      found.tonnages,
+      Set(),
+    ).laytime_clauses,
   )
 
   // Whatever is left out states nothing, and is listed.
-  claim every stated in result.statements { is_sound(stated, found.0, others) }
-  claim every phrase in found.0 {
+  claim every stated in result.statements { is_sound(stated, found.phrases, others) }
+  claim every phrase in found.phrases {
     if is_left_out(phrase, others) {
       any quote in result.unrecognised { is_quoted(phrase, quote, recap) }
     }
   }
 
-  (phrases, day_lengths, denied_ends) = phrases_to_read(recap, is_by_end)
-  var scanner = read_through(recap, currency, phrases, day_lengths, Set())
+  Prepared { phrases, day_lengths, denied_ends, tonnages } = phrases_to_read(recap, is_by_end)
+  var scanner = read_through(recap, currency, phrases, day_lengths, tonnages, Set())
 
   // Laytime may come at the end of a clause, so only now is it known which terms aren't its own.
   set_aside = terms_of_other_matters(phrases, scanner.laytime_clauses)
   if not set_aside.is_empty() {
     _ = take scanner  // This frees the first reading before the second is made.
-    scanner = read_through(recap, currency, phrases, day_lengths, set_aside)
+    scanner = read_through(recap, currency, phrases, day_lengths, tonnages, set_aside)
   }
 
   scanner.report_day_lengths()
@@ -93,25 +102,41 @@ pub fn scan(recap: Str, currency: Currency = :usd, is_by_end: Bool = false) -> S
   Scan { statements: scanner.statements, unrecognised, denied, owned }
 }
 
-fn phrases_to_read(recap: Str, is_by_end: Bool) -> (List<Phrase>, List<DayLength>, Set<Int>) {
-  claim are_in_order(result.0)
-  claim is_by_end or has_no_length(result.0)
+// A recap's phrases, and what's found in them before the terms are read.
+type Prepared {
+  phrases: List<Phrase>,
+  day_lengths: List<DayLength>,
+  denied_ends: Set<Int>,
+  tonnages: Map<Int, Tonnage> = Map(),
+}
+
+fn phrases_to_read(recap: Str, is_by_end: Bool) -> Prepared {
+  claim are_in_order(result.phrases)
+  claim is_by_end or has_no_length(result.phrases)
 
   var (phrases, day_lengths) = phrases_and_lengths(recap)
-  if is_by_end {
-    phrases = join_names(phrases)
-    clauses = clauses_of(phrases)
-    mark_owners(edit phrases, clauses)
-    denied_ends = apply_denials(edit phrases)
-    share_flags(edit phrases, clauses)
-    mark_headings(edit phrases, clauses)
-    return (phrases, day_lengths, denied_ends)
-  }
+  if is_by_end { return prepared_by_end(phrases, day_lengths) }
 
   spec written = phrases
   denied_ends = apply_denials(edit phrases)
   proof denials_make_no_length(written, phrases)
-  (phrases, day_lengths, denied_ends)
+  Prepared { phrases, day_lengths, denied_ends }
+}
+
+fn prepared_by_end(take written: List<Phrase>, take day_lengths: List<DayLength>) -> Prepared {
+  claim if are_in_order(old written) { are_in_order(result.phrases) }
+
+  var phrases = join_names(written)
+  _ = take written
+  clauses = clauses_of(phrases)
+  mark_owners(edit phrases, clauses)
+
+  // A cut ends the clause of a NO, and a BENDS that's denied shares nothing.
+  denied_ends = apply_denials(edit phrases)
+  share_flags(edit phrases, clauses)
+  mark_headings(edit phrases, clauses)
+  tonnages = take_tonnages(edit phrases, clauses)
+  Prepared { phrases, day_lengths, denied_ends, tonnages }
 }
 
 fn positions_ending_at(spans: [Span], ends: Set<Int>) -> Set<Int> {
@@ -137,7 +162,8 @@ spec fn is_sound(stated: Statement, phrases: [Phrase], set_aside: Set<Int>) -> B
   match stated.value {
     :minutes(_) => stated.term is :laytime
     :cents_per_day(_) => stated.term is :demurrage | :despatch
-    :faulty(_, _) => stated.term is :laytime | :demurrage | :despatch
+    :kilograms(_) => stated.term is :cargo
+    :faulty(_, _) => stated.term is :laytime | :demurrage | :despatch | :cargo
     :flag(flag) => stated.term == flag.term and any phrase in phrases {
       phrase.flags.has(flag) and not is_left_out(phrase, set_aside)
     }
@@ -162,6 +188,7 @@ fn read_through(
   currency: Currency,
   phrases: [Phrase],
   day_lengths: [DayLength],
+  tonnages: Map<Int, Tonnage>,
   take set_aside: Set<Int>,
 ) -> Scanner {
   claim if are_in_order(phrases) {
@@ -175,7 +202,7 @@ fn read_through(
 
   rate_clauses =
     Set.of(phrases.filter_map(phrase => if names_rate(phrase) { phrase.clause } else { none }))
-  var scanner = Scanner { recap, currency, rate_clauses, day_lengths, set_aside }
+  var scanner = Scanner { recap, currency, rate_clauses, day_lengths, tonnages, set_aside }
   scanner.read_all(phrases)
   scanner
 }
@@ -216,7 +243,8 @@ fn Scanner.read_next(edit self, phrases: [Phrase]) -> Int {
   if first.is_separator() or first.role is :filler | :clause_number { return 1 }
 
   if first.is_other_matters { @follows_unknown = true }
-  known = @read_period_length(phrases)
+  known = @read_tonnage(phrases)
+    else @read_period_length(phrases)
     else @read_both_rates(phrases)
     else @read_both_rates_first(phrases)
     else @read_covered(phrases)
@@ -279,6 +307,24 @@ fn Scanner.rate_size(self, phrases: [Phrase], size: Int) -> Int? {
   has_heading =
     @rate_clauses.has(clause) or (not @follows_unknown and @rate_clauses.has(clause - 1))
   if has_heading { money_size(phrases) } else { none }
+}
+
+// Reads "CARGO 50,000 MT", whose words have been found already.
+fn Scanner.read_tonnage(edit self, phrases: [Phrase]) -> Int? {
+  claim @has_tried(old self, phrases, result)
+
+  if phrases[0].role is not :tonnage { return none }
+  tonnage = try @tonnages.get(phrases[0].start)
+  size = 1
+    + (phrases[1..].find_where(next => next.role is not :tonnage or @tonnages.has(next.start))
+      else phrases.size - 1)
+  value: Value = match tonnage.kilograms {
+    :exactly(count) => :kilograms(count)
+    :faulty(fault, words) => :faulty(fault, words)
+  }
+
+  @add(:cargo, value, span_of(phrases[0], phrases[size - 1]), none)
+  size
 }
 
 // Reports the "24 RUNNING HOURS" of "DEM USD 500 PER 24 RUNNING HOURS", which isn't laytime.
@@ -405,7 +451,7 @@ fn introduces(heading: Term, flag: Flag) -> Bool {
     :kind_of_day => heading is :laytime and flag is :weather_working_days
     :despatch | :despatch_basis | :pro_rata => heading is not :laytime
     :both_ends => true
-    :laytime | :demurrage | :total_laytime => false
+    :laytime | :demurrage | :total_laytime | :cargo => false
   }
 }
 

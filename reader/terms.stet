@@ -14,8 +14,9 @@ pub type Term =
   | reversibility
   | pro_rata
   | both_ends
-  // One time for both ends. Only a reading for an end has this.
+  // Only a reading for an end has the rest. The total is one time for both ends.
   | total_laytime
+  | cargo
 
 pub type End = loading | discharging
 
@@ -49,10 +50,18 @@ pub table Flag         | term: Term {
 pub type Currency = usd | eur | gbp
 
 // A faulty value keeps its words, which are all there is to tell it from another.
-pub type Value = minutes(Count) | cents_per_day(Count) | flag(Flag) | faulty(Fault, Text)
+pub type Value =
+  | minutes(Count)
+  | cents_per_day(Count)
+  | kilograms(Count)
+  | flag(Flag)
+  | faulty(Fault, Text)
 
 // A piece of a recap as it was written, and the line that it starts on, counting from 1.
 pub data Quote { text: Text, line: Int }
+
+// The quote of what the caller gives, which is nowhere in the recap.
+pub const no_words = Quote { text: "", line: 0 }
 
 // One place where a recap gives a term a value. `start` is the quote's position in the recap. It
 // has an owner if it's for one end alone.

@@ -24,6 +24,8 @@ pub type Role =
   | clause_number
   // Words that would have settled this term, but are answered with a NO. They're reported.
   | denied(Term)
+  // A word of the cargo or a cargo rate, which only a reading for an end finds.
+  | tonnage
   | negation
   | filler
   | slash
@@ -129,6 +131,9 @@ pub const other_matters: List<Str> = [
 // Only a reading for an end knows these, so that they stay unrecognised in any other.
 pub const loading_names: List<Str> = ["LOAD", "LOADING", "LOADPORT"]
 pub const discharging_names: List<Str> = ["DISCH", "DISCHARGE", "DISCHARGING", "DISPORT"]
+pub const cargo_words: List<Str> = ["CARGO", "QTY", "QUANTITY"]
+pub const tolerance_words: List<Str> = ["MOLCHOPT", "MOLCO", "MOLOO"]
+pub const tonnes_words: List<Str> = ["M/T", "MT", "MTS", "TON", "TONNE", "TONNES", "TONS"]
 
 // These give a period only after a rate. The P is that of "P/HR", which is PER before any unit.
 pub const trailing_periods: List<Str> = ["P", "PHR"]

@@ -1,9 +1,10 @@
 // A record with every term, for the tests that read a recap for one end.
 
-import recap { End, FieldError, Flag, Term, Terms, read_end }
+import recap { End, FieldError, Flag, Kilograms, Term, Terms, read_end }
 
 pub data Call {
   laytime: Int?,
+  cargo: Int?,
   demurrage: Int?,
   despatch: Int?,
   is_shinc: Bool,
@@ -30,6 +31,7 @@ pub data Call {
 pub Call is Terms {
   may build
   laytime as :laytime(:minutes)
+  cargo as :cargo(:kilograms)
   demurrage as :demurrage(:cents_per_day)
   despatch as :despatch(:cents_per_day)
   is_shinc as :flag(:shinc)
@@ -56,17 +58,19 @@ pub Call is Terms {
 // What a reading says of the terms. The flags are those that are set, in the order of Flag's cases.
 pub data Agreed {
   laytime: Int? = none,
+  cargo: Int? = none,
   demurrage: Int? = none,
   despatch: Int? = none,
   flags: List<Flag> = [],
   conflicts: List<Term> = [],
 }
 
-pub fn agreed(text: Str, end: End) -> Agreed {
-  reading = read_end<Call>(text, end)
+pub fn agreed(text: Str, end: End, weight: Kilograms? = none) -> Agreed {
+  reading = read_end<Call>(text, end, weight)
   terms = reading.terms
   Agreed {
     laytime: terms.laytime,
+    cargo: terms.cargo,
     demurrage: terms.demurrage,
     despatch: terms.despatch,
     flags: Flag.all.filter(flag => is_set(terms, flag)),

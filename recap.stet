@@ -28,6 +28,7 @@ pub type Ask = answers.Ask
 pub type TimeUnit = arithmetic.TimeUnit
 pub type RateUnit = arithmetic.RateUnit
 pub type WeightUnit = arithmetic.WeightUnit
+pub type CargoRateUnit = arithmetic.CargoRateUnit
 pub type Kilograms = arithmetic.Count
 pub type Currency = terms.Currency
 pub type End = terms.End

@@ -1,7 +1,7 @@
 // What a field can ask of a recap, and the answer in the field's own unit.
 
 import ./agreement { demurrage_in, kept, worth }
-import ./arithmetic { Count, Factor, RateUnit, TimeUnit, WeightUnit, in_unit }
+import ./arithmetic { CargoRateUnit, Count, Factor, RateUnit, TimeUnit, WeightUnit, in_unit }
 import ./errors { Problem, problem_of }
 import ./scan { Scan }
 import ./terms { Flag, Quote, Statement, Term, no_words }
@@ -10,8 +10,9 @@ pub type Ask =
   | laytime(TimeUnit)
   | demurrage(RateUnit)
   | despatch(RateUnit)
-  // Only a reading for an end has a cargo.
+  // Only a reading for an end has these two.
   | cargo(WeightUnit)
+  | cargo_rate(CargoRateUnit)
   | flag(Flag)
   // A flag of the caller's own, which is set if the recap has this word, such as "WIBON".
   | abbreviation(Str)
@@ -25,6 +26,7 @@ internal fn Ask.term(self) -> Term? {
     :demurrage(_) => :demurrage
     :despatch(_) => :despatch
     :cargo(_) => :cargo
+    :cargo_rate(_) => :cargo_rate
     :flag(flag) => flag.term
     :abbreviation(_) => none
   }
@@ -34,6 +36,7 @@ internal fn Ask.unit_in_words(self) -> Text {
   match self {
     :laytime(unit) => unit.name
     :cargo(unit) => unit.name
+    :cargo_rate(unit) => unit.name.replace("_", " ")
     :demurrage(unit) | :despatch(unit) => unit.name.replace("_", " ")
     :flag(_) | :abbreviation(_) => ""
   }
@@ -72,6 +75,7 @@ pub fn answer(found: Scan, ask: Ask) -> Answer fails Problem {
     :demurrage(unit) => number_for(found.statements, :demurrage, unit.in_cents)
     :despatch(unit) => number_for(found.statements, :despatch, unit.in_cents)
     :cargo(unit) => number_for(found.statements, :cargo, unit.in_kilograms)
+    :cargo_rate(unit) => number_for(found.statements, :cargo_rate, unit.in_kilograms)
     :flag(flag) => match kept(found.statements, flag.term) {
       some(stated) => :flag(stated.value == :flag(flag))
       none => :unstated
@@ -83,7 +87,7 @@ pub fn answer(found: Scan, ask: Ask) -> Answer fails Problem {
 // The minutes, cents or kilograms that a recap gives a term, if it gives any that can be read.
 pub spec fn amount_stated(statements: [Statement], term: Term) -> Int? {
   match (try kept(statements, term)).value {
-    :minutes(count) | :cents_per_day(count) | :kilograms(count) => count
+    :minutes(count) | :cents_per_day(count) | :kilograms(count) | :kilograms_per_day(count) => count
     :flag(:free_despatch) => 0
     :flag(:half_despatch) => {
       :cents_per_day(cents) = (try kept(statements, :demurrage)).value else return none
@@ -110,7 +114,7 @@ fn number_for(statements: [Statement], term: Term, unit: Factor) -> Answer fails
 
   stated = kept(statements, term) else return :unstated
   match worth(stated.value, demurrage_in(statements)) {
-    :minutes(count) | :cents_per_day(count) | :kilograms(count) =>
+    :minutes(count) | :cents_per_day(count) | :kilograms(count) | :kilograms_per_day(count) =>
       :number(in_unit(count, unit) else fail :not_whole)
     :faulty(fault, _) => fail problem_of(fault)
     // Half despatch is the only flag that `worth` can leave for a rate.

@@ -31,6 +31,10 @@ pub table WeightUnit | in_kilograms: Int {
   tonnes             | 1000
 }
 
+pub table CargoRateUnit | in_kilograms: Int {
+  tonnes_per_day        | 1000
+}
+
 // Multiplies a figure by a factor, as from days to minutes or from dollars to cents.
 pub fn scale(figure: Figure, factor: Factor) -> Count fails Fault {
   spec exact = (figure.whole * billion + figure.billionths) * factor

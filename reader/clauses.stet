@@ -1,7 +1,10 @@
 // Decides which end each clause is for.
 
-import ./phrases { Name, Phrase, is_sum_at, is_time_at }
+import ./day_lengths { is_24 }
+import ./phrases { Name, Phrase, is_sum_at, is_time_at, is_unknown_at }
 import ./terms { End }
+import ./vocabulary { gear_words, tonnes_words }
+import ./weights { is_tonnes_at }
 
 // The phrases from `start` up to `end`. It takes in any clauses of only day-counting terms, UU or
 // EIU that go with it.
@@ -66,11 +69,23 @@ fn is_parting_slash(phrases: [Phrase], at: Int) -> Bool {
   phrases[at].role is :slash and not joins_headings and not is_per_slash(phrases, at)
 }
 
-// Whether this is a slash that means PER, as in "USD 500/DAY".
-fn is_per_slash(phrases: [Phrase], at: Int) -> Bool {
-  phrases[at].role is :slash
-    and phrases.get(at - 1)?.role is some(:figure | :thousand | :currency(_) | :other_unit)
-    and phrases.get(at + 1)?.role is some(:time(_) | :other_unit)
+// Whether this is a slash that means PER, as in "USD 500/DAY", "8,000 MT/24 HRS" and "PD/HATCH".
+pub fn is_per_slash(phrases: [Phrase], at: Int) -> Bool {
+  if at < 1 { return false }
+  [before, slash, next, ..] = phrases[at - 1..] else return false
+  if slash.role is not :slash { return false }
+
+  // With blanks around it, the slash may start a clause such as "CRANE HIRE" or "72 HRS SHINC".
+  is_tight = slash.clause == before.clause
+  if gear_words.has(next.spelling) { return is_tight or not is_unknown_at(phrases, at + 2) }
+  if tonnes_words.has(before.spelling) or gear_words.has(before.spelling) {
+    is_hours = next.role is :figure and phrases.get(at + 2)?.role is some(:time(:hours))
+    if is_hours { return is_tight or is_24(next) }
+    return next.role is :time(_) | :other_unit | :per_day | :per_hour or next.is_pwwd()
+  }
+
+  before.role is :figure | :thousand | :currency(_) | :other_unit
+    and next.role is :time(_) | :other_unit
 }
 
 // Gives each phrase its clause's end, and puts a barrier before each clause that the words before
@@ -98,7 +113,7 @@ pub fn is_under_heading(phrases: [Phrase], before: Clause, clause: Clause) -> Bo
   heading = above.last_where(is_plain_heading) else return false
   at = first_word(words) else return false
   is_its_kind = if heading.role is :laytime {
-    is_time_at(words, at)
+    is_time_at(words, at) or is_tonnes_at(words, at, true)
   } else {
     is_money_at(words, at)
   }
@@ -119,7 +134,9 @@ fn is_word(phrase: Phrase) -> Bool { phrase.role is not :filler | :stop | :slash
 
 // Whether a sum starts here, and no quantity or percentage.
 pub fn is_money_at(phrases: [Phrase], at: Int) -> Bool {
-  is_sum_at(phrases, at) and phrases.get(at + 1)?.role is not some(:other_unit)
+  is_sum_at(phrases, at)
+    and phrases.get(at + 1)?.role is not some(:other_unit)
+    and not is_tonnes_at(phrases, at, false)
 }
 
 // Returns where the words end that the clause at this index may take in. They may be in the next.
@@ -149,7 +166,7 @@ pub fn share_flags(edit phrases: List<Phrase>, clauses: [Clause]) {
   }
 }
 
-fn has_bends(clause: [Phrase]) -> Bool {
+pub fn has_bends(clause: [Phrase]) -> Bool {
   var is_negated = false
   for phrase in clause {
     if phrase.is_about(:both_ends) and not is_negated { return true }

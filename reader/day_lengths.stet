@@ -17,6 +17,8 @@ pub fn DayLength.start(self) -> Int { @phrases[0].start }
 
 pub fn DayLength.end(self) -> Int { @phrases[@phrases.size - 1].end }
 
+pub fn DayLength.is_whole_day(self) -> Bool { @phrases.any(is_24) }
+
 // Returns a recap's phrases as they'd be if no length had been written, and the lengths.
 pub fn phrases_and_lengths(recap: Str) -> (List<Phrase>, List<DayLength>) {
   claim are_in_order(result.0)
@@ -216,7 +218,11 @@ pub fn lengths_before(lengths: [DayLength], end: Int) -> [DayLength] {
 // The first `size` phrases state a laytime. Returns the lengths of the days that it's given in.
 pub fn lengths_of_laytime(lengths: [DayLength], phrases: [Phrase], size: Int) -> [DayLength] {
   if not phrases[..size].any(phrase => phrase.role is :time(:days)) { return lengths[..0] }
+  lengths_with(lengths, phrases, size)
+}
 
+// Returns the lengths that are among the first `size` phrases, or the terms that describe them.
+pub fn lengths_with(lengths: [DayLength], phrases: [Phrase], size: Int) -> [DayLength] {
   later = lengths[lengths.partition_point(length => length.start() < phrases[0].start)..]
   clause = phrases[size - 1].clause
   next =
@@ -241,16 +247,16 @@ fn describes_laytime(phrase: Phrase, clause: Int) -> Bool {
 
 // Refuses the laytime that these phrases state, unless its days are 24 hours long.
 pub fn laytime_value(amount: Amount, phrases: [Phrase], lengths: [DayLength]) -> Value {
-  other = lengths.first_where(length => not length.phrases.any(is_24)) else return amount.value
+  other = lengths.first_where(length => not length.is_whole_day()) else return amount.value
   if amount.value is :faulty(_, _) { return amount.value }
 
   written = phrases.filter(phrase => phrase.role is :figure | :time(_))
   faulty(:unreadable, written + other.phrases).value
 }
 
-fn is_24(phrase: Phrase) -> Bool {
+pub fn is_24(phrase: Phrase) -> Bool {
   figure = parse_figure(phrase.spelling) catch _ { return false }
   figure == Figure { whole: 24, billionths: 0 }
 }
 
-fn is_day(phrase: Phrase) -> Bool { phrase.role is :time(:days) | :per_day or phrase.is_pwwd() }
+pub fn is_day(phrase: Phrase) -> Bool { phrase.role is :time(:days) | :per_day or phrase.is_pwwd() }

@@ -255,7 +255,8 @@ fn trailing_period(phrases: [Phrase], at: Int) -> (Period?, Int) {
 
   next = after.get(next_at) else return (:hour, 1)
   is_heading = next.role is :demurrage | :despatch and next.flags.is_empty()
-  has_subject = next.role is :unknown or is_sum_at(after, next_at) or (starts_line and is_heading)
+  has_subject =
+    next.role is :unknown | :tonnage or is_sum_at(after, next_at) or (starts_line and is_heading)
   if has_subject and not next.starts_clause { (:unclear, 0) } else { (:hour, 1) }
 }
 

@@ -7,7 +7,7 @@ import ./clauses { clauses_of, mark_owners, share_flags }
 import ./covers { mark_headings }
 import ./day_lengths {
   DayLength, denials_make_no_length, has_no_length, laytime_value, lengths_before,
-  lengths_of_laytime, phrases_and_lengths,
+  lengths_of_laytime, lengths_with, phrases_and_lengths,
 }
 import ./denials { apply_denials }
 import ./headings { heading_of, heading_pair, is_spare_heading }
@@ -163,7 +163,8 @@ spec fn is_sound(stated: Statement, phrases: [Phrase], set_aside: Set<Int>) -> B
     :minutes(_) => stated.term is :laytime
     :cents_per_day(_) => stated.term is :demurrage | :despatch
     :kilograms(_) => stated.term is :cargo
-    :faulty(_, _) => stated.term is :laytime | :demurrage | :despatch | :cargo
+    :kilograms_per_day(_) => stated.term is :cargo_rate
+    :faulty(_, _) => stated.term is :laytime | :demurrage | :despatch | :cargo | :cargo_rate
     :flag(flag) => stated.term == flag.term and any phrase in phrases {
       phrase.flags.has(flag) and not is_left_out(phrase, set_aside)
     }
@@ -309,7 +310,7 @@ fn Scanner.rate_size(self, phrases: [Phrase], size: Int) -> Int? {
   if has_heading { money_size(phrases) } else { none }
 }
 
-// Reads "CARGO 50,000 MT", whose words have been found already.
+// Reads "CARGO 50,000 MT" or "LOAD 8,000 MT PWWD", whose words have been found already.
 fn Scanner.read_tonnage(edit self, phrases: [Phrase]) -> Int? {
   claim @has_tried(old self, phrases, result)
 
@@ -318,13 +319,26 @@ fn Scanner.read_tonnage(edit self, phrases: [Phrase]) -> Int? {
   size = 1
     + (phrases[1..].find_where(next => next.role is not :tonnage or @tonnages.has(next.start))
       else phrases.size - 1)
-  value: Value = match tonnage.kilograms {
-    :exactly(count) => :kilograms(count)
-    :faulty(fault, words) => :faulty(fault, words)
+  if tonnage.is_rate {
+    @state_cargo_rate(tonnage, phrases, size)
+  } else {
+    @add(:cargo, tonnage.value(), span_of(phrases[0], phrases[size - 1]), none)
   }
 
-  @add(:cargo, value, span_of(phrases[0], phrases[size - 1]), none)
   size
+}
+
+// The length of its day is quoted with a cargo rate. Laytime is read from its clause, so the terms
+// there are no other matter's.
+fn Scanner.state_cargo_rate(edit self, tonnage: Tonnage, phrases: [Phrase], size: Int) {
+  var span = span_of(phrases[0], phrases[size - 1])
+  for length in lengths_with(lengths_before(@day_lengths, @reach), phrases, size) {
+    if length.is_whole_day() { @laytime_lengths.add(length.start()) }
+    span.end = max(span.end, length.end())
+  }
+
+  @add(:cargo_rate, tonnage.value(), span, tonnage.owner)
+  @state_laytime_flags(phrases[..size])
 }
 
 // Reports the "24 RUNNING HOURS" of "DEM USD 500 PER 24 RUNNING HOURS", which isn't laytime.
@@ -451,7 +465,7 @@ fn introduces(heading: Term, flag: Flag) -> Bool {
     :kind_of_day => heading is :laytime and flag is :weather_working_days
     :despatch | :despatch_basis | :pro_rata => heading is not :laytime
     :both_ends => true
-    :laytime | :demurrage | :total_laytime | :cargo => false
+    :laytime | :demurrage | :total_laytime | :cargo | :cargo_rate => false
   }
 }
 

@@ -17,6 +17,7 @@ pub type Term =
   // Only a reading for an end has the rest. The total is one time for both ends.
   | total_laytime
   | cargo
+  | cargo_rate
 
 pub type End = loading | discharging
 
@@ -54,6 +55,7 @@ pub type Value =
   | minutes(Count)
   | cents_per_day(Count)
   | kilograms(Count)
+  | kilograms_per_day(Count)
   | flag(Flag)
   | faulty(Fault, Text)
 

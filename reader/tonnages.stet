@@ -1,16 +1,30 @@
-// Finds the cargo, as in "QTY 50,000 MT".
+// Finds the cargo and the cargo rates, as in "QTY 50,000 MT" and "LOAD 8,000 MT PWWD".
 
-import ./clauses { Clause, reach_of }
+import ./arithmetic { Count, Fault }
+import ./cargo_rates { Period, implied_period, is_per_gear, period_at, period_behind_gear }
+import ./clauses { Clause, has_bends, reach_of }
+import ./day_lengths { is_day }
 import ./phrases { Phrase }
 import ./rates { is_percentage }
+import ./terms { End, Value }
 import ./vocabulary { cargo_words, tolerance_words }
 import ./weights { Weight, after_tonnes, is_broken, weight_at }
-import ./arithmetic { Count, Fault }
 
+// For a rate, these are the kilograms in a day.
 pub type Kilograms = exactly(Count) | faulty(Fault, Text)
 
 // What some tonnes state, and the positions of the phrases that say it.
-pub data Tonnage { start: Int, end: Int, kilograms: Kilograms }
+pub data Tonnage { start: Int, end: Int, is_rate: Bool, owner: End?, kilograms: Kilograms }
+
+pub fn Tonnage.value(self) -> Value {
+  match @kilograms {
+    :exactly(count) => if @is_rate { :kilograms_per_day(count) } else { :kilograms(count) }
+    :faulty(fault, words) => :faulty(fault, words)
+  }
+}
+
+// What a clause's other words mean for its cargo rates.
+type Setting { does_count: Bool, is_per_gear: Bool }
 
 // Gives the words of each tonnage a role of their own, so that no other amount can take them.
 // Returns each by where it starts in the recap.
@@ -18,9 +32,10 @@ pub fn take_tonnages(edit phrases: List<Phrase>, clauses: [Clause]) -> Map<Int, 
   var tonnages = Map<Int, Tonnage>()
   for index, clause in clauses {
     reach = reach_of(phrases, clauses, index)
+    setting = setting_of(phrases[clause.start..clause.end], clause)
     for at in clause.start..clause.end {
-      tonnage = cargo_at(phrases[..reach], at) else continue
-      for taken in tonnage.start..tonnage.end { phrases[taken].role = :tonnage }
+      tonnage = tonnage_at(phrases[..reach], at, setting) else continue
+      for taken in reverse tonnage.start..tonnage.end { take_word(edit phrases, taken, at) }
       tonnages[phrases[tonnage.start].start] = tonnage
     }
   }
@@ -28,17 +43,119 @@ pub fn take_tonnages(edit phrases: List<Phrase>, clauses: [Clause]) -> Map<Int, 
   tonnages
 }
 
-fn cargo_at(phrases: [Phrase], at: Int) -> Tonnage? {
-  (weight, unit_at) = try weight_at(phrases, at)
-  end = try after_tonnes(phrases, unit_at)
-  kilograms = kilograms_in(weight, is_broken(phrases, at))
-  if cargo_word_before(phrases, at) is some(start) { return Tonnage { start, end, kilograms } }
-  if is_tolerance_at(phrases, end) { Tonnage { start: at, end, kilograms } } else { none }
+fn setting_of(words: [Phrase], clause: Clause) -> Setting {
+  Setting {
+    does_count: clause.name is not none
+      or has_bends(words)
+      or words.any(word => word.role is :laytime),
+    is_per_gear: is_per_gear(words),
+  }
 }
 
-fn kilograms_in(weight: Weight, is_broken_figure: Bool) -> Kilograms {
-  if is_broken_figure { return :faulty(:unreadable, weight.words()) }
-  :exactly(weight.kilograms(1) catch fault { return :faulty(fault, weight.words()) })
+// A rate's kind of day is for the end of its figure, even on a later line.
+fn take_word(edit phrases: List<Phrase>, at: Int, figure_at: Int) {
+  phrases[at].role = :tonnage
+  phrases[at].heading = none
+  phrases[at].owner = phrases[figure_at].owner
+
+  // The length of a day sets no kind of day.
+  if at > figure_at and phrases[figure_at..at].any(is_day) { phrases[at].flags = [] }
+}
+
+fn tonnage_at(phrases: [Phrase], at: Int, setting: Setting) -> Tonnage? {
+  (weight, unit_at) = try weight_at(phrases, at)
+  end = after_tonnes(phrases, unit_at) else {
+    if not may_lack_unit(phrases, at, unit_at) { return none }
+    return rate_at(phrases, at, weight, try any_period(phrases, unit_at), setting)
+  }
+
+  // This is a price, as in "USD 25 MT".
+  if phrases.get(at - 1)?.role is some(:currency(_)) and not phrases[at].starts_clause {
+    return none
+  }
+
+  word_at = cargo_word_before(phrases, at)
+  if setting.does_count and any_period(phrases, end) is some(period) {
+    is_plainly_cargo = word_at is not none
+      and cargo_words.has(phrases[at - 1].spelling)
+      and not phrases[at].starts_clause
+    if not is_plainly_cargo or has_own_period(phrases, end) {
+      return rate_at(phrases, at, weight, period, setting)
+    }
+  }
+
+  if has_own_period(phrases, end) or (word_at is none and not is_tolerance_at(phrases, end)) {
+    return none
+  }
+
+  kilograms = kilograms_in(weight, Period { end }, is_broken(phrases, at))
+  Tonnage { start: word_at else at, end, is_rate: false, owner: none, kilograms }
+}
+
+fn any_period(phrases: [Phrase], at: Int) -> Period? {
+  period_at(phrases, at) else implied_period(phrases, at) else period_behind_gear(phrases, at)
+}
+
+// Whether the tonnes that end at this position are per day or hour in their own clause.
+fn has_own_period(phrases: [Phrase], at: Int) -> Bool {
+  period_at(phrases, at) is not none and phrases[at].clause == phrases[at - 1].clause
+}
+
+// Whether the figure at this position is straight after a name, and before PWWD or a day-counting
+// term. That of "DEM LOAD 500 PWWD" is demurrage.
+fn may_lack_unit(phrases: [Phrase], at: Int, unit_at: Int) -> Bool {
+  next = phrases.get(unit_at) else return false
+  is_period = next.is_pwwd() and phrases[at].heading is none
+  if not is_period and not next.is_about(:day_counting) { return false }
+
+  name_at = word_before(phrases, at) else return false
+  name = phrases[name_at]
+  has_rate_heading = word_before(phrases, name_at) is some(before)
+    and phrases[before].role is :demurrage | :despatch
+    and phrases[before].flags.is_empty()
+    and phrases[before].clause == name.clause
+  name.name is not none and name.clause == phrases[at].clause and not has_rate_heading
+}
+
+fn rate_at(
+  phrases: [Phrase],
+  at: Int,
+  weight: Weight,
+  period: Period,
+  setting: Setting,
+) -> Tonnage {
+  fault = if setting.is_per_gear { some(Fault.wrong_unit) } else { period.fault }
+  Tonnage {
+    start: start_of_rate(phrases, at),
+    end: period.end,
+    is_rate: true,
+    owner: phrases[at].owner,
+    kilograms: kilograms_in(weight, Period { ..period, fault }, is_broken(phrases, at)),
+  }
+}
+
+// A rate takes in a name or LAYTIME before its figure, or both, unless that LAYTIME is a time's.
+fn start_of_rate(phrases: [Phrase], figure_at: Int) -> Int {
+  var start = figure_at
+  for _ in 0..2 {
+    at = word_before(phrases, start) else break
+    is_times = word_before(phrases, at) is some(before)
+      and phrases[before].role is :time(_)
+      and phrases[before].clause == phrases[at].clause
+    if phrases[at].role is not :filler and (phrases[at].role is not :laytime or is_times) { break }
+    start = at
+  }
+
+  start
+}
+
+fn kilograms_in(weight: Weight, period: Period, is_broken_figure: Bool) -> Kilograms {
+  words = "{weight.words()} / {period.length}{if period.is_hour { " hours" } else { "" }}"
+  if is_broken_figure { return :faulty(:unreadable, words) }
+  if period.fault is some(fault) { return :faulty(fault, words) }
+
+  times = if period.is_hour { 24 } else { 1 }
+  :exactly(weight.kilograms(times) catch fault { return :faulty(fault, words) })
 }
 
 // Returns where "CARGO" or "CARGO QUANTITY" starts, if it's straight before this position.
@@ -52,12 +169,13 @@ fn cargo_word_before(phrases: [Phrase], at: Int) -> Int? {
   if is_second { word_at - 1 } else { word_at }
 }
 
-// Returns the position of the last phrase before this one that's no linking word, unless a barrier
-// comes between them.
+// Returns the position of the last phrase before this one that's a name or no linking word, unless
+// a barrier comes between them.
 fn word_before(phrases: [Phrase], at: Int) -> Int? {
   found = try phrases[..at].find_last_where(
     phrase => phrase.role is not :filler or phrase.name is not none
   )
+
   if phrases[found + 1..at + 1].any(phrase => phrase.is_barrier) { none } else { found }
 }
 

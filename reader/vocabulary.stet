@@ -132,6 +132,7 @@ pub const other_matters: List<Str> = [
 pub const loading_names: List<Str> = ["LOAD", "LOADING", "LOADPORT"]
 pub const discharging_names: List<Str> = ["DISCH", "DISCHARGE", "DISCHARGING", "DISPORT"]
 pub const cargo_words: List<Str> = ["CARGO", "QTY", "QUANTITY"]
+pub const gear_words: List<Str> = ["CRANE", "GANG", "HATCH", "HOOK"]
 pub const tolerance_words: List<Str> = ["MOLCHOPT", "MOLCO", "MOLOO"]
 pub const tonnes_words: List<Str> = ["M/T", "MT", "MTS", "TON", "TONNE", "TONNES", "TONS"]
 

@@ -57,3 +57,11 @@ pub fn is_broken(phrases: [Phrase], at: Int) -> Bool {
   is_group = first.spelling.size <= 3 and figure.spelling.cut('.').0.size == 3
   not has_subject and (is_group or link == "/" or first.clause == figure.clause)
 }
+
+// Whether tonnes start here. With `may_lack_unit`, that includes the figure of "8000 SHINC".
+pub fn is_tonnes_at(phrases: [Phrase], at: Int, may_lack_unit: Bool) -> Bool {
+  (_, unit_at) = weight_at(phrases, at) else return false
+  next = phrases.get(unit_at) else return false
+  after_tonnes(phrases, unit_at) is not none
+    or (may_lack_unit and (next.is_pwwd() or next.is_about(:day_counting)))
+}

@@ -5,6 +5,7 @@ import recap { End, FieldError, Flag, Kilograms, Term, Terms, read_end }
 pub data Call {
   laytime: Int?,
   cargo: Int?,
+  rate: Int?,
   demurrage: Int?,
   despatch: Int?,
   is_shinc: Bool,
@@ -32,6 +33,7 @@ pub Call is Terms {
   may build
   laytime as :laytime(:minutes)
   cargo as :cargo(:kilograms)
+  rate as :cargo_rate(:tonnes_per_day)
   demurrage as :demurrage(:cents_per_day)
   despatch as :despatch(:cents_per_day)
   is_shinc as :flag(:shinc)
@@ -59,6 +61,7 @@ pub Call is Terms {
 pub data Agreed {
   laytime: Int? = none,
   cargo: Int? = none,
+  rate: Int? = none,
   demurrage: Int? = none,
   despatch: Int? = none,
   flags: List<Flag> = [],
@@ -71,6 +74,7 @@ pub fn agreed(text: Str, end: End, weight: Kilograms? = none) -> Agreed {
   Agreed {
     laytime: terms.laytime,
     cargo: terms.cargo,
+    rate: terms.rate,
     demurrage: terms.demurrage,
     despatch: terms.despatch,
     flags: Flag.all.filter(flag => is_set(terms, flag)),

@@ -1,0 +1,126 @@
+// Reads what follows the tonnes of a cargo rate, such as "PWWD" or "/24 HRS".
+
+import ./arithmetic { Fault }
+import ./clauses { is_per_slash }
+import ./day_lengths { is_24 }
+import ./figures { parse_figure }
+import ./per_units { hidden_per_units, per_unit_at }
+import ./phrases { Phrase, is_time_at, is_unknown_at }
+import ./vocabulary { gear_words }
+
+pub data Period {
+  // The position after its words.
+  end: Int,
+  is_hour: Bool = false,
+  // Why the rate is no number of tonnes a day.
+  fault: Fault? = none,
+  // The figure of a period that isn't 24 hours, which tells one such rate from another.
+  length: Text = "",
+}
+
+// Returns the period that's written at this position. PER and PWWD can't start a clause, so they
+// may be on a later line.
+pub fn period_at(phrases: [Phrase], at: Int) -> Period? {
+  first = try phrases.get(at)
+  if first.role is not :per and not is_per_slash(phrases, at) {
+    if first.starts_clause and not first.is_pwwd() { return none }
+
+    // The WWD of "8,000 MT WWD" needs no PER.
+    is_period = if first.role is :time(unit) {
+      unit is :days and not first.flags.is_empty()
+    } else {
+      true
+    }
+
+    return if is_period { unit_at(phrases, at) } else { none }
+  }
+
+  if not is_time_at(phrases, at + 1) { return unit_at(phrases, at + 1) }
+  if is_24(phrases[at + 1]) and phrases[at + 2].role is :time(:hours) {
+    return Period { end: at + 3 }
+  }
+
+  Period { end: at + 3, fault: :wrong_unit, length: phrases[at + 1].spelling }
+}
+
+fn unit_at(phrases: [Phrase], at: Int) -> Period? {
+  unit = try phrases.get(at)
+  if unit.role is :per_hour | :time(:hours) { return Period { end: at + 1, is_hour: true } }
+  if unit.role is not :per_day | :time(:days) and not unit.is_pwwd() { return none }
+  figure_at = length_at(phrases, at + 1) else return day_before_terms(phrases, at + 1)
+  day_of_length(phrases[figure_at], figure_at + 2)
+}
+
+// Returns the day that tonnes are per if a day-counting term is at this position.
+pub fn implied_period(phrases: [Phrase], at: Int) -> Period? {
+  term = try phrases.get(at)
+  if not term.is_about(:day_counting) or term.starts_clause { return none }
+
+  // Another unit may stand apart, as in "500 MT SHINC PER HOUR".
+  end = after_terms(phrases, at)
+  unit = per_unit_at(phrases, hidden_per_units(phrases, end, phrases[end - 1]).first() else end)
+  is_other =
+    unit is some(word) and word.clause == term.clause and word.role is not :per_day | :time(:days)
+  if is_other { Period { end: at, fault: :unreadable } } else { day_before_terms(phrases, at) }
+}
+
+// Returns a day that ends at this position, unless the terms there are followed by another length.
+fn day_before_terms(phrases: [Phrase], end: Int) -> Period {
+  figure_at = length_at(phrases, after_terms(phrases, end)) else return Period { end }
+  day_of_length(phrases[figure_at], end)
+}
+
+fn day_of_length(figure: Phrase, end: Int) -> Period {
+  if is_24(figure) {
+    Period { end }
+  } else {
+    Period { end, fault: :unreadable, length: figure.spelling }
+  }
+}
+
+fn after_terms(phrases: [Phrase], at: Int) -> Int {
+  rest = phrases[at..]
+  at
+    + (rest.find_where(next => next.starts_clause or not next.says_which_days_count())
+      else rest.size)
+}
+
+// If hours here give the length of a rate's day, in a way that day_lengths.stet leaves, returns the
+// position of their figure. Such are "OF 8 WORKING HOURS" and "(8 HRS)".
+fn length_at(phrases: [Phrase], at: Int) -> Int? {
+  first = try phrases.get(at)
+  figure_at = if first.spelling == "OF" { at + 1 } else { at }
+  if not is_time_at(phrases, figure_at) or phrases[figure_at + 1].role is not :time(:hours) {
+    return none
+  }
+
+  if first.spelling == "OF" { return figure_at }
+
+  // These aren't the hours of "(150 HRS)" or "(12 HRS TT)".
+  hours = parse_figure(first.spelling) catch _ { return none }
+  is_bracketed = first.brackets > phrases[at - 1].brackets and not first.starts_clause
+  if is_bracketed and hours.whole <= 24 and not is_unknown_at(phrases, at + 2) { at } else { none }
+}
+
+// Whether a clause has something that's per hatch or the like, as in "PER WORKABLE HATCH".
+pub fn is_per_gear(clause: [Phrase]) -> Bool {
+  var follows_per = false
+  for at, phrase in clause {
+    if follows_per and gear_words.has(phrase.spelling) { return true }
+    if phrase.role is not :unknown {
+      follows_per = phrase.role is :per or is_per_slash(clause, at)
+    }
+  }
+
+  false
+}
+
+// Returns the period that a hatch or the like keeps from its tonnes, which end at this position, as
+// in "1,000 MT PER HATCH PER DAY". It takes no words, so they're listed.
+pub fn period_behind_gear(phrases: [Phrase], at: Int) -> Period? {
+  next = at + try phrases[at..].find_where(word => word.role is not :unknown | :per | :slash)
+  has_period = unit_at(phrases, next) is not none
+    or is_time_at(phrases, next)
+    or phrases[next].is_about(:day_counting)
+  if has_period and is_per_gear(phrases[at - 1..next]) { Period { end: at } } else { none }
+}

@@ -1,4 +1,4 @@
-// The exact arithmetic of days, hours and rates. Only half_rate ever rounds.
+// The exact arithmetic of days, hours and rates. Only half_rate and minutes_to_work round.
 
 // A number of minutes, cents or kilograms, or of the units that a field declares.
 pub type Count = Int where it >= 0
@@ -13,7 +13,7 @@ pub const billion = 1_000_000_000
 pub data Figure { whole: Count, billionths: Int } where 0 <= billionths < billion
 
 // Why a recap's amount has no value.
-pub type Fault = unreadable | wrong_unit | not_whole | too_large
+pub type Fault = unreadable | wrong_unit | not_whole | too_large | no_cargo | zero_rate
 
 pub table TimeUnit | in_minutes: Int {
   minutes          | 1
@@ -63,6 +63,12 @@ pub fn half_rate(cents: Count) -> Count {
   claim 2 * result <= cents < 2 * (result + 1)
 
   cents / 2
+}
+
+// The time that a cargo takes at a rate per day in the same unit, to the nearest minute.
+pub fn minutes_to_work(cargo: Count, rate: Count) -> Count fails Fault {
+  if rate == 0 { fail :zero_rate }
+  cargo.mul_div(TimeUnit.days.in_minutes, rate, :half_up) else fail :too_large
 }
 
 // Any number of days is read back as 24 times as many hours, and 1,440 times as many minutes.

@@ -8,6 +8,9 @@ pub type Problem =
   | missing
   // The recap gives half despatch, and no demurrage rate that can be read.
   | no_demurrage
+  // Laytime is to be worked out from a cargo rate, and there's no cargo that can be read.
+  | no_cargo
+  | zero_rate
   | unreadable
   | wrong_unit
   | not_whole
@@ -28,6 +31,8 @@ FieldError is Shown {
     reason = match @problem {
       :missing => "the recap doesn't state it"
       :no_demurrage => "{subject} has no demurrage rate to halve"
+      :no_cargo => "{subject} has no cargo to work laytime out from"
+      :zero_rate => "{subject} is a rate of zero, which gives no laytime"
       :unreadable => "{subject} can't be read as one exact amount"
       :wrong_unit => "{subject} isn't in a unit or currency that the field can take"
       :not_whole => "{subject} isn't a whole number in the field's unit"
@@ -56,5 +61,7 @@ pub fn problem_of(fault: Fault) -> Problem {
     :wrong_unit => :wrong_unit
     :not_whole => :not_whole
     :too_large => :too_large
+    :no_cargo => :no_cargo
+    :zero_rate => :zero_rate
   }
 }

@@ -3,6 +3,7 @@
 part proofs/scan
 
 import ./amounts { Amount, faulty }
+import ./arithmetic { Fault }
 import ./clauses { clauses_of, mark_owners, share_flags }
 import ./covers { mark_headings }
 import ./day_lengths {
@@ -332,12 +333,18 @@ fn Scanner.read_tonnage(edit self, phrases: [Phrase]) -> Int? {
 // there are no other matter's.
 fn Scanner.state_cargo_rate(edit self, tonnage: Tonnage, phrases: [Phrase], size: Int) {
   var span = span_of(phrases[0], phrases[size - 1])
+  var obstacle: Fault? = if tonnage.has_gear { :wrong_unit } else { none }
   for length in lengths_with(lengths_before(@day_lengths, @reach), phrases, size) {
-    if length.is_whole_day() { @laytime_lengths.add(length.start()) }
+    if length.is_whole_day() {
+      @laytime_lengths.add(length.start())
+    } else {
+      obstacle = :unreadable
+    }
+
     span.end = max(span.end, length.end())
   }
 
-  @add(:cargo_rate, tonnage.value(), span, tonnage.owner)
+  @add(:cargo_rate, tonnage.value(), span, tonnage.owner, obstacle)
   @state_laytime_flags(phrases[..size])
 }
 
@@ -674,9 +681,16 @@ fn Scanner.state_flags(edit self, phrase: Phrase) {
   }
 }
 
-fn Scanner.add(edit self, term: Term, value: Value, span: Span, owner: End?) {
+fn Scanner.add(
+  edit self,
+  term: Term,
+  value: Value,
+  span: Span,
+  owner: End?,
+  obstacle: Fault? = none,
+) {
   quote = quote_of(@recap, span)
-  @statements.push(Statement { term, value, quote, start: span.start, owner })
+  @statements.push(Statement { term, value, quote, start: span.start, owner, obstacle })
 }
 
 // A negation takes what follows with it, so that "NOT SHINC" is reported and never read as SHINC.

@@ -65,6 +65,15 @@ pub data Quote { text: Text, line: Int }
 // The quote of what the caller gives, which is nowhere in the recap.
 pub const no_words = Quote { text: "", line: 0 }
 
-// One place where a recap gives a term a value. `start` is the quote's position in the recap. It
-// has an owner if it's for one end alone.
-pub data Statement { term: Term, value: Value, quote: Quote, start: Int, owner: End? = none }
+// One place where a recap gives a term a value.
+pub data Statement {
+  term: Term,
+  value: Value,
+  quote: Quote,
+  // The quote's position in the recap.
+  start: Int,
+  // The end that it's for, unless that's both.
+  owner: End? = none,
+  // What keeps laytime from being worked out from this cargo rate, even if its value can be used.
+  obstacle: Fault? = none,
+}

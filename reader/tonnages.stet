@@ -7,14 +7,22 @@ import ./day_lengths { is_day }
 import ./phrases { Phrase }
 import ./rates { is_percentage }
 import ./terms { End, Value }
-import ./vocabulary { cargo_words, tolerance_words }
+import ./vocabulary { cargo_words, gear_words, tolerance_words }
 import ./weights { Weight, after_tonnes, is_broken, weight_at }
 
 // For a rate, these are the kilograms in a day.
 pub type Kilograms = exactly(Count) | faulty(Fault, Text)
 
 // What some tonnes state, and the positions of the phrases that say it.
-pub data Tonnage { start: Int, end: Int, is_rate: Bool, owner: End?, kilograms: Kilograms }
+pub data Tonnage {
+  start: Int,
+  end: Int,
+  is_rate: Bool,
+  owner: End?,
+  kilograms: Kilograms,
+  // Whether a rate's clause has HATCH or the like.
+  has_gear: Bool = false,
+}
 
 pub fn Tonnage.value(self) -> Value {
   match @kilograms {
@@ -24,7 +32,7 @@ pub fn Tonnage.value(self) -> Value {
 }
 
 // What a clause's other words mean for its cargo rates.
-type Setting { does_count: Bool, is_per_gear: Bool }
+type Setting { does_count: Bool, has_gear: Bool, is_per_gear: Bool }
 
 // Gives the words of each tonnage a role of their own, so that no other amount can take them.
 // Returns each by where it starts in the recap.
@@ -48,6 +56,7 @@ fn setting_of(words: [Phrase], clause: Clause) -> Setting {
     does_count: clause.name is not none
       or has_bends(words)
       or words.any(word => word.role is :laytime),
+    has_gear: words.any(word => gear_words.has(word.spelling)),
     is_per_gear: is_per_gear(words),
   }
 }
@@ -131,6 +140,7 @@ fn rate_at(
     is_rate: true,
     owner: phrases[at].owner,
     kilograms: kilograms_in(weight, Period { ..period, fault }, is_broken(phrases, at)),
+    has_gear: setting.has_gear,
   }
 }
 

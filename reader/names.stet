@@ -1,28 +1,40 @@
 // Finds the words that name an end, such as "LOAD PORT", or both, such as "LOAD/DISCH".
 
+import ./pairs { pair_at }
 import ./phrases { Name, Phrase }
 import ./terms { End }
 import ./vocabulary { discharging_names, loading_names }
 
 // Makes each name one phrase. It's a linking word to the rest of the reader, so it's never listed.
+// Each pair of figures after a name for both ends becomes one phrase too.
 pub fn join_names(phrases: [Phrase]) -> List<Phrase> {
   var joined = List<Phrase>(), at = 0, false_breaks = 0
+  var last_name: Name? = none, is_after_name = false
   while at < phrases.size {
     decreases phrases.size - at
 
-    var phrase = phrases[at]
+    var phrase = phrases[at], size = 1
     phrase.clause -= false_breaks
-    if name_at(phrases[at..]) is some((name, size)) {
-      last = phrases[at + size - 1]
+    previous = joined.last()
+    if previous?.clause != phrase.clause { last_name = none }
 
-      // The slash of "LOAD / DISCH" is only part of the name.
-      false_breaks += last.clause - phrases[at].clause
-      phrase = Phrase { ..phrase, role: :filler, name, end: last.end }
-      at += size - 1
+    if name_at(phrases[at..]) is some((name, name_size)) {
+      phrase = Phrase { ..phrase, role: :filler, name }
+      size = name_size
+      last_name = name
+    } else if last_name is some(:both(first_end))
+        and previous?.role is not some(:currency(_) | :demurrage | :despatch)
+        and pair_at(phrases[at..], is_after_name) is some((spelling, pair_size)) {
+      phrase = Phrase { ..phrase, spelling, first_end }
+      size = pair_size
     }
 
-    joined.push(phrase)
-    at += 1
+    // The slash of "LOAD / DISCH" or "36 / 48 HRS" ends no clause.
+    last = phrases[at + size - 1]
+    false_breaks += last.clause - phrases[at].clause
+    is_after_name = phrase.name is not none or (is_after_name and phrase.role is :filler)
+    joined.push(Phrase { ..phrase, end: last.end })
+    at += size
   }
 
   joined

@@ -33,6 +33,8 @@ pub data Phrase {
 
   // The rest are only set in a reading for an end.
   name: Name? = none,
+  // The end that has the first of its figures, if it's a pair such as "36/48".
+  first_end: End? = none,
   // The end that its clause is for, unless that's both.
   owner: End? = none,
   // Whether its flags are for both ends even so.

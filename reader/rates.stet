@@ -131,7 +131,7 @@ pub fn rate_pair(
 }
 
 // The K of "12/6K" is for both figures. But "12,000/6K" and "900/0.45K" have their first in full.
-fn shares_thousand(first: Str, second: Str) -> Bool {
+pub fn shares_thousand(first: Str, second: Str) -> Bool {
   is_below_one = second.cut('.').0 is "" | "0"
   first.cut('.').0.size <= if is_below_one { 2 } else { 3 }
 }

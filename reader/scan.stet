@@ -14,6 +14,7 @@ import ./denials { apply_denials }
 import ./headings { heading_of, heading_pair, is_spare_heading }
 import ./names { join_names }
 import ./notices { terms_of_other_matters }
+import ./pairs { shares_of }
 import ./periods { names_rate, period_words }
 import ./phrases { Phrase, are_in_order, is_unknown_at, skip_fillers }
 import ./rates { is_percentage, money_size, rate_amount, rate_pair }
@@ -323,7 +324,9 @@ fn Scanner.read_tonnage(edit self, phrases: [Phrase]) -> Int? {
   if tonnage.is_rate {
     @state_cargo_rate(tonnage, phrases, size)
   } else {
-    @add(:cargo, tonnage.value(), span_of(phrases[0], phrases[size - 1]), none)
+    for (owner, weight) in tonnage.shares {
+      @add(:cargo, weight.value(is_rate: false), span_of(phrases[0], phrases[size - 1]), owner)
+    }
   }
 
   size
@@ -344,7 +347,10 @@ fn Scanner.state_cargo_rate(edit self, tonnage: Tonnage, phrases: [Phrase], size
     span.end = max(span.end, length.end())
   }
 
-  @add(:cargo_rate, tonnage.value(), span, tonnage.owner, obstacle)
+  for (owner, weight) in tonnage.shares {
+    @add(:cargo_rate, weight.value(is_rate: true), span, owner, obstacle)
+  }
+
   @state_laytime_flags(phrases[..size])
 }
 
@@ -608,7 +614,18 @@ fn Scanner.state_laytime(edit self, amount: Amount, phrases: [Phrase], size: Int
     span.end = max(span.end, length.end())
   }
 
-  @add(:laytime, laytime_value(amount, phrases[..size], lengths), span, owner_of(phrases[..size]))
+  words = phrases[..size]
+  at = words.find_where(phrase => phrase.first_end is not none) else {
+    @add(:laytime, laytime_value(amount, words, lengths), span, owner_of(words))
+    return
+  }
+
+  // Each figure of "L/D 36/48 HRS" is read with the unit.
+  for (owner, share) in shares_of(words[at], false, none) {
+    side = [Phrase { ..words[at], spelling: share.words() }] + words[at + 1..]
+    time = time_amount(side) else panic("a figure is always an amount")
+    @add(:laytime, laytime_value(time, side, lengths), span, owner)
+  }
 }
 
 // An amount is for the end of its figure's clause, or else of its heading's.

@@ -4,6 +4,7 @@ import ./arithmetic { Count, Fault }
 import ./cargo_rates { Period, implied_period, is_per_gear, period_at, period_behind_gear }
 import ./clauses { Clause, has_bends, reach_of }
 import ./day_lengths { is_day }
+import ./pairs { shares_of }
 import ./phrases { Phrase }
 import ./rates { is_percentage }
 import ./terms { End, Value }
@@ -18,15 +19,15 @@ pub data Tonnage {
   start: Int,
   end: Int,
   is_rate: Bool,
-  owner: End?,
-  kilograms: Kilograms,
+  // A pair has one for each end.
+  shares: List<(End?, Kilograms)>,
   // Whether a rate's clause has HATCH or the like.
   has_gear: Bool = false,
 }
 
-pub fn Tonnage.value(self) -> Value {
-  match @kilograms {
-    :exactly(count) => if @is_rate { :kilograms_per_day(count) } else { :kilograms(count) }
+pub fn Kilograms.value(self, is_rate: Bool) -> Value {
+  match self {
+    :exactly(count) => if is_rate { :kilograms_per_day(count) } else { :kilograms(count) }
     :faulty(fault, words) => :faulty(fault, words)
   }
 }
@@ -98,7 +99,7 @@ fn tonnage_at(phrases: [Phrase], at: Int, setting: Setting) -> Tonnage? {
   }
 
   kilograms = kilograms_in(weight, Period { end }, is_broken(phrases, at))
-  Tonnage { start: word_at else at, end, is_rate: false, owner: none, kilograms }
+  Tonnage { start: word_at else at, end, is_rate: false, shares: [(none, kilograms)] }
 }
 
 fn any_period(phrases: [Phrase], at: Int) -> Period? {
@@ -138,8 +139,9 @@ fn rate_at(
     start: start_of_rate(phrases, at),
     end: period.end,
     is_rate: true,
-    owner: phrases[at].owner,
-    kilograms: kilograms_in(weight, Period { ..period, fault }, is_broken(phrases, at)),
+    shares: shares_of(phrases[at], weight.is_thousands, phrases[at].owner).map(((owner, share)) => {
+      (owner, kilograms_in(share, Period { ..period, fault }, is_broken(phrases, at)))
+    }),
     has_gear: setting.has_gear,
   }
 }

@@ -1,0 +1,67 @@
+// After a name for both ends, a slash gives each its own time or cargo rate.
+
+import recap { FieldError }
+
+import ./voyage { Agreed, agreed, ends, laytimes, listed, unasked }
+
+const cargo = "CARGO 50,000 MT\n"
+
+test "a pair of tonnages gives each end a figure" {
+  text = "50,000 MT 10 PCT MOLOO WHEAT\nL/D 10,000/5,000 MT PWWD SSHEX"
+  both = Agreed { cargo: 50_000_000, flags: [:sshex, :weather_working_days] }
+  expect ends(text)
+    == (
+      Agreed { ..both, laytime: 7200, rate: 10_000 },
+      Agreed { ..both, laytime: 14_400, rate: 5000 },
+    )
+
+  expect listed(text) == "10|PCT|MOLOO|WHEAT"
+  expect unasked(text, :loading) == "L/D 10,000/5,000 MT PWWD"
+}
+
+test "figures pair in the order named, however they're written" {
+  shape = each("</> MT PD", "< / > MT SHINC", "RATE </> PWWD", "</ > SHEX", "TERMS </> MT/24 HRS")
+  (high, low) = each(("10,000", "5,000"), ("10K", "5K"), ("10", "5K"), ("10,000", "5K"))
+  pair = shape.replace("<", high).replace(">", low)
+  expect laytimes("{cargo}LOAD/DISCH {pair}") == (7200, 14_400)
+  expect laytimes("{cargo}DISCH & LOAD {pair}") == (14_400, 7200)
+}
+
+test "a pair of times gives each end a figure" {
+  text = each(
+    "LOAD/DISCH 36/48 HRS",
+    "DISCH AND LOAD: 48 / 36 HRS",
+    "LAYTIME L/D 1.5/2 DAYS",
+    "L/D LAYTIME 36/48 HRS",
+    "L/D 36/48 HRS LAYTIME",
+  )
+
+  expect ends(text) == (Agreed { laytime: 2160 }, Agreed { laytime: 2880 })
+  expect listed(text) == ""
+}
+
+test "a figure of a pair that can't be used is an error for its own end alone" {
+  text = cargo + each("L/D 8.000/6,000 MT PD", "L/D 0/6,000 MT PD", "L/D 1,5/200 HRS")
+  expect agreed(text, :loading) fails FieldError { field: "laytime", .. }
+  expect agreed(text, :discharging).laytime == 12_000
+}
+
+test "a pair's days have one length" {
+  expect laytimes("L/D 2/3 WWD OF 24 HRS SHINC") == (2880, 4320)
+  expect agreed(
+    cargo + each("L/D 2/3 WWD OF 8 HRS", "L/D 2/3 MT PD OF 8 HRS"),
+    each(recap.End.all),
+  ) fails FieldError { field: "laytime", problem: :unreadable, .. }
+}
+
+test "no other figures pair" {
+  text =
+    each("LAYTIME 36/48 HRS L/D", "L/D, LAYTIME 36/48 HRS", "L/D 2/3/4 DAYS", "L/D 2/3 DAYS 12 HRS")
+  expect laytimes(text) == (none, none)
+  expect unasked(text, :loading).contains("/")
+
+  expect ends("TT L/D 6 / 24 HRS SHINC") == (Agreed {}, Agreed {})
+  expect listed("TT L/D 6 / 24 HRS SHINC") == "TT|6 / 24|HRS|SHINC"
+  expect agreed("L/D DEM USD 5 / 8,000 MT PD", :loading) == Agreed { demurrage: 500 }
+  expect agreed("DEM/DESP L/D USD 5/2", :loading) == Agreed { demurrage: 500, despatch: 200 }
+}

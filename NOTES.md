@@ -80,3 +80,4 @@
 - Tonnes have to come to whole kilograms, or kilograms a day. They may have a K, which a pair shares as `DEM/DESP` does.
 - A cargo rate's `PER` or `PWWD` may be on the next line. A rate with no period is an error if an hour or another unit follows its terms, as in `LOAD 500 MT SHINC PER HOUR`.
 - Hours straight after a cargo rate's day are its length if they follow `OF`, or are in brackets and at most 24. A length of 24 hours isn't listed.
+- Day-counting terms, UU or EIU also go with the clause before when a slash with no blank parts them from the other end's amount, as in `LOAD 2 DAYS, SHEX/DISCH 3 DAYS`.

@@ -1,7 +1,7 @@
 // Decides which end each clause is for.
 
 import ./day_lengths { is_24 }
-import ./phrases { Name, Phrase, is_sum_at, is_time_at, is_unknown_at }
+import ./phrases { Name, Phrase, is_sum_at, is_time_at, is_unknown_at, skip_fillers }
 import ./terms { End }
 import ./vocabulary { gear_words, tonnes_words }
 import ./weights { is_tonnes_at }
@@ -15,7 +15,14 @@ pub data Clause {
   name: Name? = none,
   // Whether it was cut from the clause before it.
   is_cut: Bool = false,
+  // The part that's for one end, if it names both and then gives each a side of a slash.
+  first_side: Side? = none,
+  // Whether it's what follows that slash, and so has the other end's name without saying it.
+  is_second_side: Bool = false,
 }
+
+// It runs from `start` to the end of its clause.
+pub data Side { start: Int, end: End }
 
 // This is none if the clause is for both ends.
 pub fn Clause.owner(self) -> End? { (try @name).owner() }
@@ -24,7 +31,7 @@ pub fn Clause.owner(self) -> End? { (try @name).owner() }
 pub fn clauses_of(phrases: [Phrase]) -> List<Clause> {
   var clauses = List<Clause>(), clause = Clause { start: 0, end: 0 }, slash_at: Int? = none
   for at, phrase in phrases {
-    if is_after_break(phrases, at) {
+    if is_after_break(phrases, at, clause) {
       clauses.push(Clause { ..clause, end: at })
       clause = Clause { start: at, end: at }
     }
@@ -48,22 +55,39 @@ pub fn clauses_of(phrases: [Phrase]) -> List<Clause> {
 }
 
 // Whether a clause starts at this position, and doesn't go with the one before it.
-fn is_after_break(phrases: [Phrase], at: Int) -> Bool {
+fn is_after_break(phrases: [Phrase], at: Int, before: Clause) -> Bool {
   previous = phrases.get(at - 1) else return false
   first = phrases[at]
   if first.clause == previous.clause { return false }
   if first.starts_clause and first.line != previous.line { return true }
   if is_per_slash(phrases, at) { return false }
 
-  other = phrases[at..].first_where(phrase => {
-    phrase.clause != first.clause or not (phrase.says_which_days_count() or phrase.is_link())
-  })
+  other_at = at
+    + (phrases[at..].find_where(phrase => {
+      phrase.clause != first.clause or not (phrase.says_which_days_count() or phrase.is_link())
+    }) else return false)
 
-  other?.clause == first.clause
+  is_before_slash = other_at > at + 1
+    and phrases[other_at - 1].role is :slash
+    and phrases[other_at - 2].says_which_days_count()
+  phrases[other_at].clause == first.clause
+    and not (is_before_slash and starts_other_amount(phrases[other_at..], before))
+}
+
+// Whether these phrases start with the amount for the end that comes after this clause's. A slash
+// before it then ends the first end's terms even with no blank, as in "LOAD 2 DAYS, SHEX/DISCH 3
+// DAYS".
+fn starts_other_amount(phrases: [Phrase], before: Clause) -> Bool {
+  match before.name {
+    some(:one(end)) => phrases[0].name == :one(end.other())
+      and phrases.get(skip_fillers(phrases, 1))?.role is some(:figure)
+    some(:both(_)) => phrases[0].role is :figure
+    none => false
+  }
 }
 
 // Whether this is a slash that may come between two ends' words. The one in "DEM/DESP" doesn't.
-fn is_parting_slash(phrases: [Phrase], at: Int) -> Bool {
+pub fn is_parting_slash(phrases: [Phrase], at: Int) -> Bool {
   joins_headings = phrases.get(at - 1)?.role is some(:demurrage | :despatch)
     and phrases.get(at + 1)?.role is some(:demurrage | :despatch)
   phrases[at].role is :slash and not joins_headings and not is_per_slash(phrases, at)
@@ -92,7 +116,13 @@ pub fn is_per_slash(phrases: [Phrase], at: Int) -> Bool {
 // it can't run into.
 pub fn mark_owners(edit phrases: List<Phrase>, clauses: [Clause]) {
   for index, clause in clauses {
-    for at in clause.start..clause.end { phrases[at].owner = clause.owner() }
+    for at in clause.start..clause.end {
+      phrases[at].owner = if clause.first_side is some(side) and at >= side.start {
+        side.end
+      } else {
+        clause.owner()
+      }
+    }
 
     before = clauses.get(index - 1) else continue
     phrases[clause.start].is_barrier = is_kept_apart(phrases, before, clause)
@@ -146,7 +176,7 @@ pub fn reach_of(phrases: [Phrase], clauses: [Clause], index: Int) -> Int {
 }
 
 pub fn are_two_ends(one: Clause, other: Clause) -> Bool {
-  one.owner() is some(end) and other.owner() == end.other()
+  (one.first_side?.end else one.owner()) is some(end) and other.owner() == end.other()
 }
 
 // Returns the position of the name that starts a clause, if one does.

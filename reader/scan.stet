@@ -18,6 +18,7 @@ import ./pairs { shares_of }
 import ./periods { names_rate, period_words }
 import ./phrases { Phrase, are_in_order, is_unknown_at, skip_fillers }
 import ./rates { is_percentage, money_size, rate_amount, rate_pair }
+import ./sides { split_sides }
 import ./strays { is_period_word, stray_of }
 import ./terms { Currency, End, Flag, Quote, Statement, Term, Value }
 import ./times { time_amount }
@@ -130,7 +131,7 @@ fn prepared_by_end(take written: List<Phrase>, take day_lengths: List<DayLength>
 
   var phrases = join_names(written)
   _ = take written
-  clauses = clauses_of(phrases)
+  clauses = split_sides(phrases, clauses_of(phrases))
   mark_owners(edit phrases, clauses)
 
   // A cut ends the clause of a NO, and a BENDS that's denied shares nothing.

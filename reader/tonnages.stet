@@ -5,7 +5,7 @@ import ./cargo_rates { Period, implied_period, is_per_gear, period_at, period_be
 import ./clauses { Clause, has_bends, reach_of }
 import ./day_lengths { is_day }
 import ./pairs { shares_of }
-import ./phrases { Phrase }
+import ./phrases { Phrase, skip_fillers }
 import ./rates { is_percentage }
 import ./terms { End, Value }
 import ./vocabulary { cargo_words, gear_words, tolerance_words }
@@ -33,7 +33,13 @@ pub fn Kilograms.value(self, is_rate: Bool) -> Value {
 }
 
 // What a clause's other words mean for its cargo rates.
-type Setting { does_count: Bool, has_gear: Bool, is_per_gear: Bool }
+type Setting {
+  does_count: Bool,
+  has_gear: Bool,
+  is_per_gear: Bool,
+  // Where the second side of a pair starts, which counts as straight after the name.
+  side_at: Int?,
+}
 
 // Gives the words of each tonnage a role of their own, so that no other amount can take them.
 // Returns each by where it starts in the recap.
@@ -41,7 +47,7 @@ pub fn take_tonnages(edit phrases: List<Phrase>, clauses: [Clause]) -> Map<Int, 
   var tonnages = Map<Int, Tonnage>()
   for index, clause in clauses {
     reach = reach_of(phrases, clauses, index)
-    setting = setting_of(phrases[clause.start..clause.end], clause)
+    setting = setting_of(phrases, clause, clauses.get(index - 1))
     for at in clause.start..clause.end {
       tonnage = tonnage_at(phrases[..reach], at, setting) else continue
       for taken in reverse tonnage.start..tonnage.end { take_word(edit phrases, taken, at) }
@@ -52,15 +58,27 @@ pub fn take_tonnages(edit phrases: List<Phrase>, clauses: [Clause]) -> Map<Int, 
   tonnages
 }
 
-fn setting_of(words: [Phrase], clause: Clause) -> Setting {
+fn setting_of(phrases: [Phrase], clause: Clause, before: Clause?) -> Setting {
+  words = phrases[clause.start..clause.end]
+
+  // What comes before a pair's first side is about the second too, as in "L/D PER HOOK".
+  shared = if before is some(first) and first.first_side is some(side) {
+    phrases[first.start..side.start]
+  } else {
+    words[..0]
+  }
+
   Setting {
     does_count: clause.name is not none
       or has_bends(words)
       or words.any(word => word.role is :laytime),
-    has_gear: words.any(word => gear_words.has(word.spelling)),
-    is_per_gear: is_per_gear(words),
+    has_gear: words.any(is_gear) or shared.any(is_gear),
+    is_per_gear: is_per_gear(words) or is_per_gear(shared),
+    side_at: if clause.is_second_side { clause.start + skip_fillers(words, 1) } else { none },
   }
 }
+
+fn is_gear(phrase: Phrase) -> Bool { gear_words.has(phrase.spelling) }
 
 // A rate's kind of day is for the end of its figure, even on a later line.
 fn take_word(edit phrases: List<Phrase>, at: Int, figure_at: Int) {
@@ -75,7 +93,7 @@ fn take_word(edit phrases: List<Phrase>, at: Int, figure_at: Int) {
 fn tonnage_at(phrases: [Phrase], at: Int, setting: Setting) -> Tonnage? {
   (weight, unit_at) = try weight_at(phrases, at)
   end = after_tonnes(phrases, unit_at) else {
-    if not may_lack_unit(phrases, at, unit_at) { return none }
+    if not may_lack_unit(phrases, at, unit_at, setting) { return none }
     return rate_at(phrases, at, weight, try any_period(phrases, unit_at), setting)
   }
 
@@ -102,6 +120,12 @@ fn tonnage_at(phrases: [Phrase], at: Int, setting: Setting) -> Tonnage? {
   Tonnage { start: word_at else at, end, is_rate: false, shares: [(none, kilograms)] }
 }
 
+// Whether the tonnes that start at this position are the cargo, whatever their clause is.
+pub fn is_cargo_at(phrases: [Phrase], at: Int) -> Bool {
+  setting = Setting { does_count: true, has_gear: false, is_per_gear: false, side_at: none }
+  tonnage_at(phrases, at, setting)?.is_rate == false
+}
+
 fn any_period(phrases: [Phrase], at: Int) -> Period? {
   period_at(phrases, at) else implied_period(phrases, at) else period_behind_gear(phrases, at)
 }
@@ -113,10 +137,11 @@ fn has_own_period(phrases: [Phrase], at: Int) -> Bool {
 
 // Whether the figure at this position is straight after a name, and before PWWD or a day-counting
 // term. That of "DEM LOAD 500 PWWD" is demurrage.
-fn may_lack_unit(phrases: [Phrase], at: Int, unit_at: Int) -> Bool {
+fn may_lack_unit(phrases: [Phrase], at: Int, unit_at: Int, setting: Setting) -> Bool {
   next = phrases.get(unit_at) else return false
   is_period = next.is_pwwd() and phrases[at].heading is none
   if not is_period and not next.is_about(:day_counting) { return false }
+  if at == setting.side_at { return true }
 
   name_at = word_before(phrases, at) else return false
   name = phrases[name_at]

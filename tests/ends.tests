@@ -51,6 +51,7 @@ test "a clause of only day-counting terms, UU or EIU goes with the one before it
   expect ends("LOAD WWD{gap}SHEX{gap}AND UU\nDISCH SHINC")
     == (Agreed { flags: [:shex, :weather_working_days, :unless_used] }, shinc)
 
+  expect ends("SHINC/LOAD{gap}SHEX/DISCH") == (shinc, shex)
   expect ends("LOAD UU\nSHEX").1 == shex
   expect ends("LOAD UU{gap}SHEX WIBON").1 == shex
 }

@@ -16,6 +16,7 @@ test "each end's laytime is worked out from the cargo and its own rate" {
     fixture.replace(" / ", "/"),
     fixture.replace(" / ", " "),
     fixture.replace(" SHEX", ", SHEX"),
+    fixture.replace(" SHEX", ", SHEX").replace(" / ", "/"),
   )
 
   both = Agreed { cargo: 50_000_000, demurrage: 1_600_000, despatch: 800_000 }

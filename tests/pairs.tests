@@ -65,3 +65,50 @@ test "no other figures pair" {
   expect agreed("L/D DEM USD 5 / 8,000 MT PD", :loading) == Agreed { demurrage: 500 }
   expect agreed("DEM/DESP L/D USD 5/2", :loading) == Agreed { demurrage: 500, despatch: 200 }
 }
+
+test "each end has a side of the slash, with the terms that are there" {
+  text = cargo
+    + each(
+      "LOAD/DISCH 10,000 MT SHINC#5,000 MT SHEX",
+      "DISCH/LOAD 5,000 MT SHEX#10,000 MT SHINC",
+      "L/D 10000 SHINC#5000 SHEX",
+      "L/D 10,000 MT/DAY SHINC#5,000 MT/24 HRS SHEX",
+      "L/D 10,000 MT PD, SHINC#5,000 MT PD, SHEX",
+      "L/D 10,000 MT SHINC#5,000 MT SHEX AT DISPORT",
+      "L/D QTY 50,000 MT AT 10,000 MT SHINC#5,000 MT SHEX",
+    ).replace("#", each("/", " / "))
+
+  expect ends(text)
+    == (
+      Agreed { laytime: 7200, cargo: 50_000_000, rate: 10_000, flags: [:shinc] },
+      Agreed { laytime: 14_400, cargo: 50_000_000, rate: 5000, flags: [:shex] },
+    )
+
+  expect listed(text) == ""
+}
+
+test "times have sides likewise, and what comes before the first is for both" {
+  slash = each("/", " / ")
+  expect laytimes("{each("L/D", "LAYTIME L/D")} 1 DAY 12 HRS{slash}48 HRS") == (2160, 2880)
+  expect ends("DEM USD 5 L/D LAYTIME 2 DAYS SHEX/UU{slash}3 WWD SHINC")
+    == (
+      Agreed { laytime: 2880, demurrage: 500, flags: [:shex, :unless_used] },
+      Agreed { laytime: 4320, demurrage: 500, flags: [:shinc, :weather_working_days] },
+    )
+
+  expect ends("TT L/D 6 HRS SHINC{slash}24 HRS SHEX") == (Agreed {}, Agreed {})
+}
+
+test "a hatch before a pair is about both sides, and one in a side is about that side" {
+  expect agreed(
+    "{cargo}L/D PER HATCH 1,000 MT PD / 800 MT PD",
+    each(recap.End.all),
+  ) fails FieldError { field: "laytime", .. }
+  expect agreed("{cargo}L/D 8,000 MT PD / 800 MT PD PER HATCH", :loading).laytime == 9000
+}
+
+test "a slash before anything else makes no sides" {
+  after = each("12 HRS TT", "50,000 MT 10% MOLOO", "DEM USD 5", "UU")
+  expect laytimes("{cargo}L/D 8,000 MT SHINC / {after}") == (9000, 9000)
+  expect laytimes("L/D 72 HRS / 36 HRS SHINC LOAD") == (2160, none)
+}

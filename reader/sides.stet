@@ -1,0 +1,76 @@
+// Gives each end a side of the slash in "L/D 8,000 MT SHINC / 6,000 MT SHEX".
+
+import ./clauses { Clause, Side, is_parting_slash }
+import ./phrases { Phrase, is_time_at, skip_fillers }
+import ./tonnages { is_cargo_at }
+import ./weights { is_tonnes_at }
+
+// The first side stays in the clause that has the name, and the second is a clause for its end.
+pub fn split_sides(phrases: [Phrase], clauses: [Clause]) -> List<Clause> {
+  var split = List<Clause>(), second: Clause? = none
+  for index, written in clauses {
+    clause = second.take() else written
+    (side, slash_at) = sides_of(phrases, clause, clauses.get(index + 1)) else {
+      split.push(clause)
+      continue
+    }
+
+    split.push(Clause { ..clause, end: slash_at, first_side: side })
+    other = Clause {
+      start: slash_at,
+      end: clause.end,
+      name: :one(side.end.other()),
+      is_second_side: true,
+    }
+
+    if slash_at < clause.end {
+      split.push(Clause { ..other, is_cut: true })
+    } else {
+      next = clauses[index + 1]
+      second = Clause { ..other, end: next.end, is_cut: next.is_cut }
+    }
+  }
+
+  split
+}
+
+// If a clause's first time or tonnage after its name for both ends has another of its kind after a
+// slash, returns the first side and the position of that slash. It may start the next clause.
+fn sides_of(phrases: [Phrase], clause: Clause, next: Clause?) -> (Side, Int)? {
+  some(:both(end)) = clause.name else return none
+  words = phrases[..clause.end]
+  name_at = clause.start + try words[clause.start..].find_where(word => word.name is not none)
+  start = try first_amount(words, skip_fillers(words, name_at))
+  if words[start].first_end is not none { return none }
+
+  is_time = is_time_at(words, start)
+  reach = if next is some(after) and after.name is none | some(:one(_)) and after.owner() != end {
+    after.end
+  } else {
+    clause.end
+  }
+
+  for at in start..min(clause.end + 1, reach) {
+    if is_parting_slash(phrases, at) and starts_side(phrases[at..reach], is_time) {
+      return (Side { start, end }, at)
+    }
+  }
+
+  none
+}
+
+fn first_amount(phrases: [Phrase], after_name: Int) -> Int? {
+  for at in after_name..phrases.size {
+    is_tonnes = is_tonnes_at(phrases, at, may_lack_unit: at == after_name)
+    if is_time_at(phrases, at) or (is_tonnes and not is_cargo_at(phrases, at)) { return at }
+  }
+
+  none
+}
+
+// Whether the slash that these phrases start with leads to a time, or to tonnes that are no cargo.
+fn starts_side(phrases: [Phrase], is_time: Bool) -> Bool {
+  at = skip_fillers(phrases, 1)
+  if is_time { return is_time_at(phrases, at) }
+  is_tonnes_at(phrases, at, may_lack_unit: true) and not is_cargo_at(phrases, at)
+}

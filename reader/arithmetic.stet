@@ -3,8 +3,9 @@
 // A number of minutes, cents or kilograms, or of the units that a field declares.
 pub type Count = Int where it >= 0
 
-// How many of a small unit make up a larger one, such as the minutes in a day.
-pub type Factor = Int where 1 <= it <= 10_000_000
+// How many of a small unit make up a larger one, such as the minutes in a day. The most is the
+// kilograms a day in "1K MT PER HOUR".
+pub type Factor = Int where 1 <= it <= 24_000_000
 
 pub const billion = 1_000_000_000
 

@@ -194,6 +194,15 @@ pub fn share_flags(edit phrases: List<Phrase>, clauses: [Clause]) {
     if not has_bends(phrases[clause.start..clause.end]) { continue }
     for at in clause.start..clause.end { phrases[at].shares_flags = true }
   }
+
+  // "DEM / HD" is one phrase, but its flag is for the clause that it ends in.
+  for at in 0..phrases.size {
+    if phrases[at].role is not :demurrage or phrases[at].inner_breaks == 0 { continue }
+    is_followed = phrases.get(at + 1)?.clause == phrases[at].clause + phrases[at].inner_breaks
+    owner = if is_followed { phrases[at + 1].flags_owner() } else { none }
+    phrases[at].owner = owner else phrases[at].owner
+    phrases[at].shares_flags = owner is none
+  }
 }
 
 pub fn has_bends(clause: [Phrase]) -> Bool {

@@ -318,7 +318,10 @@ fn Scanner.read_tonnage(edit self, phrases: [Phrase]) -> Int? {
   claim @has_tried(old self, phrases, result)
 
   if phrases[0].role is not :tonnage { return none }
-  tonnage = try @tonnages.get(phrases[0].start)
+
+  // If its first word was negated, the rest are listed, apart from a name.
+  tonnage = @tonnages.get(phrases[0].start)
+    else return if phrases[0].name is none { none } else { 1 }
   size = 1
     + (phrases[1..].find_where(next => next.role is not :tonnage or @tonnages.has(next.start))
       else phrases.size - 1)

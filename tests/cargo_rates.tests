@@ -61,6 +61,7 @@ test "a cargo rate's PER may be on the next line, unless that's the other end's"
 test "a cargo rate per hour is multiplied by 24" {
   period = each(" PER HOUR", "/HR", " P/HR", " PH", " PHR", " HOURLY", " PER RUNNING HOUR")
   expect rates("LOAD 500 MT{period}, DISCH 62.5 MT{period}") == (12_000, 1500)
+  expect rates("LOAD 0.5K MT{period}") == (12_000, none)
 }
 
 test "a cargo rate counts only in a clause with a name, BENDS or LAYTIME" {
@@ -84,6 +85,11 @@ test "a cargo rate counts only in a clause with a name, BENDS or LAYTIME" {
 
   expect rates(text) == (none, none)
   expect listed(text).contains("MT")
+}
+
+test "a rate whose heading is negated is listed, without its name" {
+  expect rates("NOT LAYTIME LOAD 8,000 MT PD") == (none, none)
+  expect listed("NOT LAYTIME LOAD 8,000 MT PD") == "NOT LAYTIME|8,000|MT|PD"
 }
 
 test "MT may be left out straight after a name, before PWWD or a day-counting term" {

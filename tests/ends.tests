@@ -89,6 +89,14 @@ test "half despatch still wins, and halves the end's own demurrage" {
     )
 }
 
+test "half despatch is for its own clause, even straight after another's DEM" {
+  half = each(" / HD", ". HALF DESPATCH")
+  halved = Agreed { demurrage: 800, despatch: 400, flags: [:half_despatch] }
+  expect ends("LOAD USD 8 DEM / DISCH USD 8 DEM{half}") == (halved, halved)
+  expect ends("DISCH DEM USD 8, LOAD USD 8 DEM{half} AT DISPORT")
+    == (Agreed { demurrage: 800 }, halved)
+}
+
 test "one time for both ends is the voyage's total" {
   text = each("LAYTIME 72 HRS TTL SHINC", "LAYTIME 72 HRS SHINC FOR LOADING AND DISCHARGING")
   expect ends(text) == (shinc, shinc)
@@ -131,6 +139,7 @@ test "an hour that may be a cargo rate's still refuses the rate before it" {
 
 test "a negation stops at a name, and an answer of NO passes one" {
   expect ends("GEAR NOT AT LOADPORT\nSHINC") == (shinc, shinc)
+  expect listed("DHD LOAD: NO") == "DHD LOAD: NO"
   expect listed("GEAR NOT AT LOADPORT\nSHINC") == "GEAR|NOT"
   expect ends(each("SHINC AT LOADPORT: NO\nDISCH SHEX", "LOAD SHINC: NO DISCH SHEX"))
     == (Agreed {}, shex)

@@ -21,9 +21,15 @@ pub fn kept(statements: [Statement], term: Term) -> Statement? {
     result == statements.first_where(stated => stated.term == term)
   }
 
-  statements.first_where(stated => stated.term == term and stated.value == :flag(:half_despatch))
-    else statements.first_where(stated => stated.term == term and stated.owner is not none)
-    else statements.first_where(stated => stated.term == term)
+  var first: Int? = none, first_own: Int? = none
+  for at, stated in statements {
+    if stated.term != term { continue }
+    if stated.value == :flag(:half_despatch) { return stated }
+    if first is none { first = at }
+    if first_own is none and stated.owner is not none { first_own = at }
+  }
+
+  statements[try (first_own else first)]
 }
 
 // Turns half or free despatch into a rate, so that it can be used and compared as one. Half

@@ -15,7 +15,7 @@ pub fn join_names(phrases: [Phrase]) -> List<Phrase> {
 
     var phrase = phrases[at], size = 1
     phrase.clause -= false_breaks
-    previous = joined.last()
+    previous: read Phrase? = joined.last()
     if previous?.clause != phrase.clause { last_name = none }
 
     if name_at(phrases[at..]) is some((name, name_size)) {

@@ -625,8 +625,9 @@ fn Scanner.state_laytime(edit self, amount: Amount, phrases: [Phrase], size: Int
   }
 
   // Each figure of "L/D 36/48 HRS" is read with the unit.
+  var side = copy words[at..]
   for (owner, share) in shares_of(words[at], false, none) {
-    side = [Phrase { ..words[at], spelling: share.words() }] + words[at + 1..]
+    side[0].spelling = share.words()
     time = time_amount(side) else panic("a figure is always an amount")
     @add(:laytime, laytime_value(time, side, lengths), span, owner)
   }

@@ -1,10 +1,11 @@
-// The package's promises, proved for every recap through to the fields of one sample record.
+// The package's promises, proved for every recap through to the fields of two sample records.
 
 import ./reader/agreement { is_disputed, kept, quotes_the_dispute }
 import ./reader/answers { amount_stated }
+import ./reader/ends { for_end, is_open_to }
 import ./reader/scan { scan }
-import ./reader/terms { Term }
-import ./recap { FieldError, Reading, Terms, read }
+import ./reader/terms { Statement, Term }
+import ./recap { Conflict, End, FieldError, Kilograms, Reading, Terms, read, read_end }
 
 type Laytime = Int where 12 <= it <= 240
 type Demurrage = Int where 100 <= it <= 10_000_000
@@ -82,4 +83,106 @@ pub fn read_sample(recap: Str) -> Reading<Sample> {
   claim if succeeds { result.unrecognised == scan(recap).unrecognised }
 
   read<Sample>(recap)
+}
+
+data EndSample { laytime: Int, cargo: Int, cargo_rate: Int, demurrage: Int, is_shinc: Bool }
+
+EndSample is Terms {
+  may build
+  laytime as :laytime(:minutes)
+  cargo as :cargo(:kilograms)
+  cargo_rate as :cargo_rate(:tonnes_per_day)
+  demurrage as :demurrage(:cents_per_day)
+  is_shinc as :flag(:shinc)
+}
+
+pub fn read_end_sample(recap: Str, end: End, bill_of_lading: Kilograms?) -> Reading<EndSample> {
+  spec statements = scan(recap, is_by_end: true).statements
+  spec has_own_time = statements.any(stated => stated.term is :laytime and stated.owner == end)
+
+  // With no time stated for the end, the record's laytime is its cargo divided by its rate, to
+  // within half a minute. Otherwise it's a time that's stated for that end.
+  claim if succeeds and not has_own_time {
+    daily = result.terms.cargo_rate * 1000
+    daily > 0 and -daily < 2 * (result.terms.laytime * daily - result.terms.cargo * 1440) <= daily
+  }
+
+  claim if succeeds and has_own_time {
+    any stated in statements {
+      stated.owner == end and stated.value is :minutes(minutes) and minutes == result.terms.laytime
+    }
+  }
+
+  claim if succeeds and bill_of_lading is some(weight) {
+    result.terms.cargo == weight and result.conflicts.all(conflict => conflict.term is not :cargo)
+  }
+
+  // Nothing that's the other end's alone reaches the record or the conflicts.
+  claim if succeeds {
+    any stated in statements {
+      stated.owner != end.other()
+        and stated.value is :kilograms_per_day(daily)
+        and daily == result.terms.cargo_rate * 1000
+    }
+  }
+
+  claim if succeeds {
+    any stated in statements {
+      stated.owner != end.other()
+        and stated.term is :demurrage
+        and stated.value is :cents_per_day(cents)
+        and cents == result.terms.demurrage
+    }
+  }
+
+  claim if succeeds and result.terms.is_shinc {
+    any stated in statements {
+      stated.owner != end.other() and stated.value == :flag(:shinc)
+    }
+  }
+
+  claim if succeeds {
+    every conflict in result.conflicts {
+      is_open_to(end, conflict.kept, statements)
+        and every quote in conflict.others { is_open_to(end, quote, statements) }
+    }
+  }
+
+  reading = read_end<EndSample>(recap, end, bill_of_lading)
+
+  // The record and the conflicts are made from just the statements that count for the end.
+  spec own = for_end(scan(recap, is_by_end: true), end, bill_of_lading).statements
+  prove kept(own, :cargo_rate) is some(rate)
+    and statements.has(rate)
+    and rate.owner != end.other()
+    and amount_stated(own, :cargo_rate) == some(reading.terms.cargo_rate * 1000)
+    and rate.value is :kilograms_per_day(_)
+  prove kept(own, :demurrage) is some(rate)
+    and statements.has(rate)
+    and rate.owner != end.other()
+    and amount_stated(own, :demurrage) == some(reading.terms.demurrage)
+    and rate.value is :cents_per_day(_)
+  prove reading.terms.is_shinc == (kept(own, :day_counting)?.value == :flag(:shinc))
+  proof conflicts_are_open(reading.conflicts, own, statements, end)
+  reading
+}
+
+proof fn conflicts_are_open(
+  conflicts: [Conflict],
+  own: [Statement],
+  statements: [Statement],
+  end: End,
+) {
+  require every conflict in conflicts {
+    quotes_the_dispute(conflict, own) and is_disputed(own, conflict.term)
+  }
+
+  require every counted in own {
+    is_open_to(end, counted.quote, statements) or not is_disputed(own, counted.term)
+  }
+
+  claim every conflict in conflicts {
+    is_open_to(end, conflict.kept, statements)
+      and every quote in conflict.others { is_open_to(end, quote, statements) }
+  }
 }

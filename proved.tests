@@ -25,3 +25,25 @@ test "each of the sample's ranges refuses an amount, and names its field" {
 
   expect read_sample(recap) fails FieldError { field: name, problem: :out_of_range(_), .. }
 }
+
+test "the sample for an end is filled from a rate, a stated time or a bill of lading" {
+  recap = "CARGO 50,000 MT\nL/D 7,000 MT SHINC / 8,000 MT SHEX\nDISCH 6 DAYS\nDEM LOAD 5 / DISCH 4"
+  expect read_end_sample(recap, :loading, 52_345_678).terms == EndSample {
+    laytime: 10_768,
+    cargo: 52_345_678,
+    cargo_rate: 7000,
+    demurrage: 500,
+    is_shinc: true,
+  }
+
+  reading = read_end_sample(recap, :discharging, none)
+  expect reading.terms == EndSample {
+    laytime: 8640,
+    cargo: 50_000_000,
+    cargo_rate: 8000,
+    demurrage: 400,
+    is_shinc: false,
+  }
+
+  expect reading.conflicts.map(conflict => conflict.term) == [:laytime]
+}

@@ -15,6 +15,9 @@ pub fn kept(statements: [Statement], term: Term) -> Statement? {
   claim if result is some(chosen) { chosen.term == term and statements.has(chosen) }
   claim if statements.any(stated => stated.term == term and stated.value == :flag(:half_despatch)) {
     result?.value == :flag(:half_despatch)
+      and result == statements.first_where(
+        stated => stated.term == term and stated.value == :flag(:half_despatch)
+      )
   } else if statements.any(stated => stated.term == term and stated.owner is not none) {
     result == statements.first_where(stated => stated.term == term and stated.owner is not none)
   } else {
@@ -23,6 +26,14 @@ pub fn kept(statements: [Statement], term: Term) -> Statement? {
 
   var first: Int? = none, first_own: Int? = none
   for at, stated in statements {
+    invariant every done in statements[..at] {
+      done.term != term or done.value != :flag(:half_despatch)
+    }
+
+    invariant first == statements[..at].find_where(done => done.term == term)
+    invariant first_own
+      == statements[..at].find_where(done => done.term == term and done.owner is not none)
+
     if stated.term != term { continue }
     if stated.value == :flag(:half_despatch) { return stated }
     if first is none { first = at }

@@ -68,6 +68,11 @@ pub fn half_rate(cents: Count) -> Count {
 
 // The time that a cargo takes at a rate per day in the same unit, to the nearest minute.
 pub fn minutes_to_work(cargo: Count, rate: Count) -> Count fails Fault {
+  // It's at most half a minute over, and less than half a minute short, so halves go up.
+  claim if succeeds { -rate < 2 * (result * rate - cargo * 24 * 60) <= rate }
+  claim (fails :zero_rate) == (rate == 0)
+  claim if rate > 0 and cargo * 24 * 60 <= Int.max_value() { succeeds }
+
   if rate == 0 { fail :zero_rate }
   cargo.mul_div(TimeUnit.days.in_minutes, rate, :half_up) else fail :too_large
 }

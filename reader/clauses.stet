@@ -1,7 +1,9 @@
 // Decides which end each clause is for.
 
 import ./day_lengths { is_24 }
-import ./phrases { Name, Phrase, is_sum_at, is_time_at, is_unknown_at, skip_fillers }
+import ./phrases {
+  Name, Phrase, have_same_places, is_sum_at, is_time_at, is_unknown_at, skip_fillers,
+}
 import ./terms { End }
 import ./vocabulary { gear_words, tonnes_words }
 import ./weights { is_tonnes_at }
@@ -115,6 +117,8 @@ pub fn is_per_slash(phrases: [Phrase], at: Int) -> Bool {
 // Gives each phrase its clause's end, and puts a barrier before each clause that the words before
 // it can't run into.
 pub fn mark_owners(edit phrases: List<Phrase>, clauses: [Clause]) {
+  claim have_same_places(old phrases, phrases)
+
   for index, clause in clauses {
     for at in clause.start..clause.end {
       phrases[at].owner = if clause.first_side is some(side) and at >= side.start {
@@ -190,6 +194,8 @@ pub fn leading_name(phrases: [Phrase], clause: Clause) -> Int? {
 
 // Makes the flags in each clause with BENDS both ends'. Answers of NO have to be applied first.
 pub fn share_flags(edit phrases: List<Phrase>, clauses: [Clause]) {
+  claim have_same_places(old phrases, phrases)
+
   for clause in clauses {
     if not has_bends(phrases[clause.start..clause.end]) { continue }
     for at in clause.start..clause.end { phrases[at].shares_flags = true }

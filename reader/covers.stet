@@ -4,12 +4,14 @@ import ./clauses {
   Clause, are_two_ends, first_word, is_money_at, is_under_heading, leading_name, reach_of,
 }
 import ./headings { heading_of, heading_pair }
-import ./phrases { Phrase, is_time_at, skip_fillers }
+import ./phrases { Phrase, have_same_places, is_time_at, skip_fillers }
 import ./strays { is_period_word }
 import ./times { time_amount }
 import ./vocabulary { other_matters }
 
 pub fn mark_headings(edit phrases: List<Phrase>, clauses: [Clause]) {
+  claim have_same_places(old phrases, phrases)
+
   // Where the words start that may head the clause before this one.
   var heading_start = 0
   for index, clause in clauses {
@@ -40,6 +42,8 @@ fn starts_unheaded_time(phrases: [Phrase]) -> Bool {
 // Extends the first end's heading, and its word for another matter, over the second's clause. The
 // first's words run from `start` up to that clause. Returns whether a time there is that matter's.
 fn cover(edit phrases: List<Phrase>, start: Int, second: Clause) -> Bool {
+  claim have_same_places(old phrases, phrases)
+
   has_slash = phrases[second.start].role is :slash or phrases[second.start - 1].role is :slash
   if not has_slash and not second.is_cut { return false }
   at = second.start + (first_word(phrases[second.start..second.end]) else return false)

@@ -1,17 +1,23 @@
 // Finds the words that name an end, such as "LOAD PORT", or both, such as "LOAD/DISCH".
 
 import ./pairs { pair_at }
-import ./phrases { Name, Phrase }
+import ./phrases { Name, Phrase, are_in_order }
 import ./terms { End }
 import ./vocabulary { discharging_names, loading_names }
 
 // Makes each name one phrase. It's a linking word to the rest of the reader, so it's never listed.
 // Each pair of figures after a name for both ends becomes one phrase too.
 pub fn join_names(phrases: [Phrase]) -> List<Phrase> {
+  claim if are_in_order(phrases) { are_in_order(result) }
+
   var joined = List<Phrase>(), at = 0, false_breaks = 0
   var last_name: Name? = none, is_after_name = false
   while at < phrases.size {
     decreases phrases.size - at
+    invariant if are_in_order(phrases) {
+      are_in_order(joined)
+        and (at >= phrases.size or every done in joined { done.start <= phrases[at].start })
+    }
 
     var phrase = phrases[at], size = 1
     phrase.clause -= false_breaks

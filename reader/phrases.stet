@@ -13,6 +13,8 @@ pub fn Name.owner(self) -> End? {
   if self is :one(end) { end } else { none }
 }
 
+pub type Heading = Term where it is :laytime | :demurrage | :despatch
+
 pub data Phrase {
   role: Role,
   flags: List<Flag>,
@@ -42,8 +44,8 @@ pub data Phrase {
   // Whether nothing that's read from earlier phrases may go on to this one.
   is_barrier: Bool = false,
   // The headings that the amount which starts here has from the other end's clause.
-  heading: Term? = none,
-  second_heading: Term? = none,
+  heading: Heading? = none,
+  second_heading: Heading? = none,
   // Whether the other end's word for another matter covers the clause from here on.
   is_other_matters: Bool = false,
 } where role is not :unknown | :defence_cover | :clause_number | :denied(_) or flags.is_empty()
@@ -105,6 +107,12 @@ pub spec fn are_in_order(phrases: [Phrase]) -> Bool {
   every later, phrase in phrases {
     phrase.start <= phrase.end
       and every before in 0..later { phrases[before].start <= phrase.start }
+  }
+}
+
+pub spec fn have_same_places(before: [Phrase], after: [Phrase]) -> Bool {
+  before.size == after.size and every at in 0..after.size {
+    after[at].start == before[at].start and after[at].end == before[at].end
   }
 }
 

@@ -160,7 +160,8 @@ fn owned_words(spans: [Span]) -> List<OwnedWords> {
   owned
 }
 
-// Whether a statement's value measures what its term does, and a flag is from a phrase that counts.
+// Whether a statement's value measures what its term does, and a flag is from a phrase that counts,
+// and is for that phrase's end.
 spec fn is_sound(stated: Statement, phrases: [Phrase], set_aside: Set<Int>) -> Bool {
   match stated.value {
     :minutes(_) => stated.term is :laytime
@@ -169,7 +170,9 @@ spec fn is_sound(stated: Statement, phrases: [Phrase], set_aside: Set<Int>) -> B
     :kilograms_per_day(_) => stated.term is :cargo_rate
     :faulty(_, _) => stated.term is :laytime | :demurrage | :despatch | :cargo | :cargo_rate
     :flag(flag) => stated.term == flag.term and any phrase in phrases {
-      phrase.flags.has(flag) and not is_left_out(phrase, set_aside)
+      phrase.flags.has(flag)
+        and not is_left_out(phrase, set_aside)
+        and stated.owner == phrase.flags_owner()
     }
   }
 }
@@ -442,7 +445,9 @@ fn Scanner.read_covered(edit self, phrases: [Phrase]) -> Int? {
     return none
   }
 
-  if phrases[0].second_heading is some(other)
+  if term is not :laytime
+      and phrases[0].second_heading is some(other)
+      and other is not :laytime
       and rate_pair(phrases, @currency, follows_headings: true) is some((first, some(second))) {
     _ = @state(term, first, phrases, first.size)
     @add_rate(other, second, phrases, first.size)
@@ -611,6 +616,14 @@ fn Scanner.add_rate(edit self, term: Term, amount: Amount, phrases: [Phrase], si
 
 // The length of its days is part of a laytime, and is quoted with it.
 fn Scanner.state_laytime(edit self, amount: Amount, phrases: [Phrase], size: Int) {
+  claim @unrecognised == old @unrecognised and identical(@set_aside, old @set_aside)
+  claim if amount.value is :minutes(_) | :faulty(_, _) {
+    every stated in @statements {
+      (old @statements).has(stated)
+        or (stated.term is :laytime and stated.value is :minutes(_) | :faulty(_, _))
+    }
+  }
+
   lengths = lengths_of_laytime(lengths_before(@day_lengths, @reach), phrases, size)
   var span = span_of(phrases[0], phrases[size - 1])
   for length in lengths {
@@ -695,7 +708,10 @@ fn Scanner.state_flags(edit self, phrase: Phrase) {
   claim @unrecognised == old @unrecognised and identical(@set_aside, old @set_aside)
   claim every stated in @statements {
     (old @statements).has(stated)
-      or stated.value is :flag(flag) and stated.term == flag.term and phrase.flags.has(flag)
+      or stated.value is :flag(flag)
+        and stated.term == flag.term
+        and phrase.flags.has(flag)
+        and stated.owner == phrase.flags_owner()
   }
 
   for flag in phrase.flags {

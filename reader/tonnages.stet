@@ -5,7 +5,7 @@ import ./cargo_rates { Period, implied_period, is_per_gear, period_at, period_be
 import ./clauses { Clause, has_bends, reach_of }
 import ./day_lengths { is_day }
 import ./pairs { shares_of }
-import ./phrases { Phrase, skip_fillers }
+import ./phrases { Phrase, have_same_places, skip_fillers }
 import ./rates { is_percentage }
 import ./terms { End, Value }
 import ./vocabulary { cargo_words, gear_words, tolerance_words }
@@ -44,6 +44,8 @@ type Setting {
 // Gives the words of each tonnage a role of their own, so that no other amount can take them.
 // Returns each by where it starts in the recap.
 pub fn take_tonnages(edit phrases: List<Phrase>, clauses: [Clause]) -> Map<Int, Tonnage> {
+  claim have_same_places(old phrases, phrases)
+
   var tonnages = Map<Int, Tonnage>()
   for index, clause in clauses {
     reach = reach_of(phrases, clauses, index)

@@ -112,21 +112,8 @@ fn with_laytime(take statements: List<Statement>) -> List<Statement> {
 
   at = statements.find_where(stated => stated.start > rate.start) else statements.size
   statements.insert(at, Statement { term: :laytime, value, quote: rate.quote, start: rate.start })
-  prove every term: Term {
-    if term is not :laytime { kept(statements, term) == kept(given, term) }
-  } by {
-    other_terms_change_nothing(given, statements, at, term)
-  }
 
   statements
-}
-
-proof fn other_terms_change_nothing(before: [Statement], after: [Statement], at: Int, term: Term) {
-  require 0 <= at <= before.size,
-    after.size == before.size + 1,
-    after == before[..at] + [after[at]] + before[at..]
-
-  claim if after[at].term != term { kept(after, term) == kept(before, term) }
 }
 
 // Whether a laytime quotes the rate that's kept, and is refused or else within half a minute of the

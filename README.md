@@ -51,6 +51,8 @@ Give each field a note, or leave it to its default with `skip`. A field with no 
 | `:laytime(unit)`, in `:minutes`, `:hours` or `:days` | `LAYTIME 72 HRS`, `3 DAYS 12 HRS SHINC`, `3.5 WWD` |
 | `:demurrage(unit)`, in `:cents_per_day` or `:dollars_per_day` | `DEM USD 12,500 PDPR`, `DEM $12.5K/DAY`, `USD 500 PER HOUR DEM` |
 | `:despatch(unit)`, in the same | `DESP USD 6,000`, `DEM/DESP USD 12,000/6,000`, `DHD`, `DESP 50% OF DEM`, `FREE DESPATCH` |
+| `:cargo(unit)`, in `:kilograms` or `:tonnes`, for an end | `CARGO 50,000 MT`, `50,000 MT 10 PCT MOLOO` |
+| `:cargo_rate(:tonnes_per_day)`, for an end | `LOAD 8,000 MT PWWD`, `DISCH 500 MT/HR`, `LOAD 8000 SHINC` |
 | `:flag(:shinc)`, `:shex`, `:sshinc`, `:sshex`, `:fhinc`, `:fhex` | `SHINC`, `SATSHEX`, `FRIDAYS AND HOLIDAYS EXCEPTED` |
 | `:flag(:running_days)`, `:working_days`, `:weather_working_days` | `72 RUNNING HOURS`, `LAYTIME 3 WD`, `WWD` |
 | `:flag(:unless_used)`, `:even_if_used` | `UU`, `EIU` |
@@ -68,6 +70,48 @@ Flags on one row rule each other out. reader/vocabulary.stet has every spelling.
 - **A range** is a `where`, on the field's type or on the record. On the record, put commas between the ranges rather than `and`, so that an error can name just one field.
 - **Rates are in US dollars,** unless you put `currency = :eur` or `currency = :gbp` with the notes. `:dollars_per_day` then counts whole euros or pounds. Nothing is converted between currencies.
 
+## Reading for one end
+`read` takes a recap as one set of terms, and knows no names, cargo or cargo rates. `read_end` fills the same kind of record for `:loading` or `:discharging`, under all the other rules here.
+
+```stet
+loading = recap.read_end<Fixture>(text, :loading)
+discharging = recap.read_end<Fixture>(text, :discharging, bill_of_lading: 52_345_678)
+```
+
+### Whose clause it is
+- LOAD, LOADING and LOADPORT name loading. DISCH, DISCHARGE, DISCHARGING and DISPORT name discharging. PORT may follow. `L/D` names both, as do two names joined by a slash, `AND` or `&`. Names aren't listed.
+- A clause, as the next section defines it, that names one end is that end's. If it goes on to name the other, it's cut at the last slash between them, or else before the second name. A slash that means PER, as in `MT/DAY`, neither ends a clause nor cuts one, and that of `DEM/DESP` cuts none.
+- A clause of only day-counting terms, UU or EIU goes with the one before it on its line.
+- Any other clause is for both ends. So are the flags in a clause with BENDS.
+- When a slash parts the two ends' clauses, the first's heading, or its word for another matter, covers both, as in `DEM LOAD USD 500 / DISCH USD 400` and `TT LOAD 6 HRS / DISCH 24 HRS`.
+- After a name for both, `8,000/6,000 MT` gives each end a figure, and `8,000 MT SHINC / 6,000 MT SHEX` gives each a side of the slash, in the order named. Times pair likewise.
+
+An end's own statement is kept over one for both, and conflicts if they differ. Half despatch still wins. The other end's terms are listed as unasked, and unrecognised words are listed wherever they stand.
+
+**These rules go by names and punctuation alone, so they can be wrong either way.**
+- SHEX is for both ends in `LOAD 2 DAYS, WWD SHEX`, in `DISCH. 2 DAYS SHEX`, where the dot ends the clause, and on the line under `LOADING:`. In `SHINC LOAD / DISCH SHEX` the names are joined, so both terms are.
+- Discharging gets the UU of `LOAD SHEX/UU DISCH SHINC`, and the SHEX of `LOAD 2 DAYS, SHEX DISCH 3 DAYS`.
+- A word for another matter covers the second end wherever it stands in the first's clause, so `LOAD 2 DAYS NOR WIBON / DISCH 3 DAYS` gives discharging no laytime. No other word covers it, and none does from another line, so `SHIFTING LOAD 2 HRS / DISCH 4 HRS` gives discharging four hours, and `TT:` above `LOAD 6 HRS` gives loading six.
+- A period or a currency isn't shared between clauses or sides. Loading has 500 a day in `DEM LOAD USD 500 / DISCH USD 400 PER HOUR`, and no rate in `L/D 8,000 MT / 6,000 MT PWWD`.
+- Any two times after a name for both are sides, so discharging has six hours in `L/D 72 HRS / 6 HRS TT`. Money and flags don't pair: `DEM L/D USD 500/400` is refused, `DEM L/D USD 500 / USD 400` is 500 for both, and `L/D SHINC/SHEX` is a conflict.
+
+### Laytime, cargo and cargo rates
+- A name that starts a clause heads a time, as LAYTIME does.
+- One time for both ends is the voyage's total. It's neither end's laytime, and is listed as unasked.
+- The cargo, always for both ends, is the tonnes straight after CARGO, QUANTITY or QTY, or straight before a percentage and MOLOO, MOLCO or MOLCHOPT. That tolerance is still listed. The bill of lading's weight, in kilograms, replaces the cargo with no conflict.
+- A cargo rate is tonnes per day or hour, or tonnes straight before a day-counting term. It counts only in a clause with a name, BENDS or LAYTIME. Straight after a name, `MT` may be left out before `PWWD` or a day-counting term. The rate's kind of day is the laytime's.
+- Tonnes are MT, MTS, M/T, TON, TONS, TONNE or TONNES, with METRIC in front or without.
+- Laytime is cargo divided by rate, to the nearest minute, with halves rounded up. That has to fit the field's unit and range, so ask for minutes unless you want an error for any part of an hour.
+- A time stated for that end is kept over it, and conflicts if they differ. With no such time, a rate gives an error that names laytime if there's no cargo, if it's zero, if its day isn't 24 hours, or if its clause has HATCH, CRANE, HOOK or GANG.
+- A field for the cargo rate is an error too if the rate is per one of those four, or is written as `MT/12 HRS` or `MT PWWD (8 HRS)`. It has 8,000 for `8,000 MT PWWD OF 8 HRS`.
+
+**These go by the words alone too.**
+- `LAYTIME 72 HRS BENDS` is a total, even if each end was meant. `LOAD 12 HRS TT` is loading's laytime, and `LOAD 8000 WWD` is 8,000 days.
+- No cargo is read from `CARGO ABT 50,000 MT` or `50,000 MT, 10% MOLOO`. A tolerance never changes the cargo.
+- No rate is read from `LOAD 8,000 MT, SHINC`, `LOAD 8,000 MT MIN PD`, `LOAD 8000 PD`, `LOAD 8,000 TPD`, or the line under `LOADING:` or `LAYTIME:` unless it has a name, BENDS or LAYTIME of its own. But one is from `LOAD PORT CONSUMPTION 3 MT PER DAY`.
+- Other words after a rate are just listed. So `LOAD 1,000 MT PD` is 1,000 tonnes a day for the ship before `PER HOLD`, `BASIS 5 HATCHES` or `, PER HATCH`. But `SHORE CRANE` in its clause refuses the laytime.
+- Hours after a rate that aren't found as its day's length may be read as a stated time, which is kept in a conflict, as in `LOAD 8,000 MT PWWD 8 HRS SHEX`.
+
 ## Words from other clauses
 Notices, subjects, payments and turn time count days too. So a day-counting term (SHINC, SHEX, SSHINC, SSHEX, FHINC or FHEX), UU or EIU, in any spelling, isn't the laytime's when both of these hold:
 - No laytime is read from its clause.
@@ -75,7 +119,7 @@ Notices, subjects, payments and turn time count days too. So a day-counting term
 
 It then sets nothing, conflicts with nothing, and is listed as unrecognised. For this rule, a clause ends at a line break, a full stop, a comma, a semicolon, a vertical bar, or a slash with a blank beside it.
 
-**The rule goes by those words alone, so it can be wrong either way.** SHINC is taken as the laytime's in `NOR WWWW, SHINC`, `SHINC FOR NOTICES`, `LAYTIME 72 HRS AFTER NOR SHINC` and `DOCS WITHIN 2 DAYS SHINC`. It's set aside in `NOR WIBON/LOAD 8,000 MT SHINC`.
+**The rule goes by those words alone, so it can be wrong either way.** SHINC is taken as the laytime's in `NOR WWWW, SHINC`, `SHINC FOR NOTICES`, `LAYTIME 72 HRS AFTER NOR SHINC` and `DOCS WITHIN 2 DAYS SHINC`. It's set aside in `NOR WIBON/LOAD 8,000 MT SHINC`, unless you read for an end, where a cargo rate counts as laytime.
 
 `TURN TIME ALLOWED 12 HRS` reads as `TURN TIME 12 HRS` does, and gives no laytime. But the rule sets no time aside, so `24 HRS SHINC NOTICE`, `LAYTIME 6 HRS AFTER NOR` and `NOTICE TIME ALLOWED 6 HRS` each give one.
 
@@ -90,7 +134,7 @@ A number of hours, plain, running or consecutive, gives the length of a day in e
 
 Such hours are never a laytime, set no kind of day, and conflict with nothing. The terms around them are read as if they weren't there. They're listed as unrecognised, unless they describe the days that the laytime itself is given in. If those days aren't 24 hours long, as in `LAYTIME 5 WWD OF 8 HRS`, the laytime is refused as `:unreadable`.
 
-**The rule goes by those places alone, so it can be wrong either way.** After `LOAD 8,000 MT`, each of these still gives a laytime of 24 hours: `PWWD, OF 24 HRS SHEX`, `PWWD SHEX/UU OF 24 HRS SHEX`, `PWWD OF 24 WORKING HOURS SHEX`, and `PWWD` with `24 HRS SHEX` on the next line. So does `DEM USD 500 PER DAY (24 HRS) SHINC`. But `LOAD 8,000 MT PWWD 24 HRS SHINC` gives none, even if a laytime was meant.
+**The rule goes by those places alone, so it can be wrong either way.** Read for no end, after `LOAD 8,000 MT`, each of these still gives a laytime of 24 hours: `PWWD, OF 24 HRS SHEX`, `PWWD SHEX/UU OF 24 HRS SHEX`, `PWWD OF 24 WORKING HOURS SHEX`, and `PWWD` with `24 HRS SHEX` on the next line. So does `DEM USD 500 PER DAY (24 HRS) SHINC`. But `LOAD 8,000 MT PWWD 24 HRS SHINC` gives none, even if a laytime was meant.
 
 ## A rate's unit
 After a rate, `P/` before a unit means `PER`, and `PHR` means per hour. So `DEM USD 500 P/HR` is 12,000 dollars a day, and `DEM USD 0.50 P/MT` is refused. Neither gives the period of a rate that comes after it: `DEM PHR USD 500` gives no rate, and `PHR DEM USD 500` gives 500 a day.
@@ -116,12 +160,14 @@ When a flag's words are followed on their line by a colon and a `NO` that ends i
 
 **No other form is an answer.** Reversible is still set by `REVERSIBLE - NO`, `REVERSIBLE? NO`, `REVERSIBLE: N`, `REVERSIBLE: NO THANKS`, `REVERSIBLE LAYTIME: NO`, and `REVERSIBLE:` with `NO` on the next line.
 
+An `OR NOT` that ends a line or a sentence negates nothing after it, as in `WHETHER IN BERTH OR NOT`. Any other `NOT` that ends a line negates the start of the next.
+
 ## Errors
 `read` fails with a `FieldError`, which has the `field`, the `problem` and the words that `stated` it, and prints like this:
 
     laytime: "LAYTIME 241 HRS" on line 1 is outside its range (at least 12 and at most 240 hours)
 
-The problem is `:out_of_range`, `:missing`, `:wrong_unit`, `:not_whole` (36 hours in a field of days), `:unreadable` (`48/72 HRS`), `:too_large` or `:no_demurrage` (for half despatch to halve). A rule of yours that isn't about just one field, such as `despatch <= demurrage`, fails with a `RuleError` that lists the fields in it.
+The problem is `:out_of_range`, `:missing`, `:wrong_unit`, `:not_whole` (36 hours in a field of days), `:unreadable` (`48/72 HRS`), `:too_large`, `:no_demurrage` (for half despatch to halve), or `:no_cargo` or `:zero_rate` (for a laytime to be worked out). An error in the bill of lading's weight has no words that stated it. A rule of yours that isn't about just one field, such as `despatch <= demurrage`, fails with a `RuleError` that lists the fields in it.
 
 ## What's proved
 A recap is cut into words and figures, those are looked up in the vocabulary, and then terms are read from them. **The cutting and the looking up are only tested,** apart from keeping the recap's order. The proofs start from the words that were found.
@@ -130,7 +176,8 @@ A recap is cut into words and figures, those are looked up in the vocabulary, an
 - A figure is read as exactly the number that its digits and its point spell. One that isn't digits with at most one point, or whose commas or apostrophes don't mark thousands, is refused. Any other of up to 18 digits and nine places is read.
 - A rate that's read by itself is exactly its figure in cents, times 1,000 if a K was taken with it, and times 24 if an hour was. A currency that was taken with it is the record's.
 - A length of time is exactly the sum of the parts that were taken for it, and a day is 24 hours. No part is added once a bracket has opened after the first. Finding the brackets is only tested.
-- Dividing minutes or cents into a field's unit is exact, or else refused. If the amount that's kept for a term can't be used, it's refused, and never taken as unstated.
+- A number of tonnes that's read is exactly its figure in kilograms, times 1,000 if it was given a K, and times 24 if it was given an hour.
+- Dividing minutes, cents or kilograms into a field's unit is exact, or else refused. If the amount that's kept for a term can't be used, it's refused, and never taken as unstated.
 
 Only tested here: **which words are taken for an amount,** which heading it goes to, that it reaches that term unchanged, and what the two rates of `DEM/DESP` share. So is finding a unit behind unrecognised words, and refusing `USD 12.500`, a broken figure, or an amount that measures something else, such as a rate per ton.
 
@@ -140,17 +187,26 @@ Only tested here: **which words are taken for an amount,** which heading it goes
 - A term that's straight before a colon and a `NO` that ends its clause loses its flags before the terms are read.
 - In a clause that no laytime is read from, each day-counting term, UU or EIU after a word for another matter is listed, and sets no flag.
 - The words that are read as a rate never set the kind of day.
-- No word for a day that's followed by `OF`, a figure and plain or running hours still has them when the terms are read. That includes those with day-counting terms, UU or EIU before the `OF`.
+- In a reading for no end, no word for a day that's followed by `OF`, a figure and plain or running hours still has them when the terms are read. That includes those with day-counting terms, UU or EIU before the `OF`.
 
-Only tested here: where a clause ends, telling `FD & D` from `FD`, a period that stands apart from its rate (as `PWWD` does), the other ways to write a day's length, that a length is listed, and that adding `OF 24 HOURS` changes nothing. So is the listing of known words that go unused, and that a term which should be read is. So are finding a clause's number, reading the rest of its line, and turn time. For an answer of `NO`, so are finding the colon, setting non-reversible, and an answer after a linking word or an abbreviation of your own.
+Only tested here: where a clause ends, telling `FD & D` from `FD`, a period that stands apart from its rate (as `PWWD` does), the other ways to write a day's length, that a length is listed, and that adding `OF 24 HOURS` changes nothing. So is the listing of known words that go unused, and that a term which should be read is. So are finding a clause's number, reading the rest of its line, turn time, and `OR NOT`. For an answer of `NO`, so are finding the colon, setting non-reversible, and an answer after a linking word or an abbreviation of your own.
 
 **Terms,** whatever statements of them were found
 - If despatch is given as half demurrage, it's half the demurrage rate, rounded down to the cent.
 - SHINC and SHEX are never both set, and nor are any two flags on one row of the table. A flag is set only if it was stated, and always is if nothing else was stated for its term.
-- A term is listed as a conflict exactly when two of its statements have different values. The conflict quotes the first, or half despatch, and all that differ from that.
+- A term is listed as a conflict exactly when two of its statements have different values. The conflict quotes half despatch, or else an end's own first statement, or else the first, and all that differ from that.
 
 For one sample record, proved.stet follows these through `read`. The record is filled exactly when its laytime, demurrage and despatch are stated, whole and inside their ranges, and it then holds those amounts. Otherwise the error names the first field that isn't. SHINC and SHEX are each true exactly when it's the first day-counting term, so never both. Half despatch is half, and the lists of conflicts and unrecognised words are as above.
 
+**Each end,** whatever statements were found, and whichever end each was given to
+- No statement that's the other end's alone is among those that an end's record and conflicts are made from, and a total is never its laytime.
+- A time stated for the end is kept over one that's worked out. One that's worked out is within half a minute of the kept cargo divided by the kept rate, with halves rounded up.
+- The bill of lading's weight is the only cargo, if you give one.
+
+For a second sample record, proved.stet follows these through `read_end`, whenever the record is filled. Its cargo rate, demurrage and SHINC, and all that its conflicts quote, come from statements that aren't the other end's. Its laytime is one stated for the end, or if there's none, is within half a minute of its own cargo divided by its own rate.
+
+Only tested here: **which end a statement is given to,** which takes in names, cuts, BENDS, what a heading covers, pairs and your own abbreviations. So are finding the cargo and the rates, a rate's day and its hatches, that a laytime is worked out whenever it can be, and that it then conflicts with a stated time.
+
 **Checked on every call:** each range and rule of your record, as the record is built.
 
-**Also only tested:** filling records other than that sample, which has no optional field or default, the list of unasked words, and that a mistake in a record stops the build. The tests include comparisons with models on generated recaps, and recaps of several megabytes.
+**Also only tested:** filling records other than those samples, which have no optional field or default, the list of unasked words, and that a mistake in a record stops the build. The tests include comparisons with models on generated recaps, and recaps of several megabytes.

@@ -66,7 +66,7 @@
 - SSHEX and FHEX don't set the SHEX flag, and SSHINC and FHINC don't set SHINC.
 - If several fields are wrong, the error is for the first in the record. Rules on the record itself are tested after all its fields, and one that has two fields' names in it gives a `RuleError`, even if it's a range such as `laytime <= limits.demurrage`.
 - A name is on one line, with its `PORT` and any name that's joined to it. Inside a clause it's passed over as a linking word is, so `SHINC AT LOADPORT: NO` is an answer. But a `NO` or `NOT` before a name negates nothing after it.
-- Linking words and a clause's number may come before a name that starts a clause. They may also come between a name or `CARGO` and its tonnes, apart from the number.
+- Linking words and a clause's number may come before a name that starts a clause. Linking words may also come between a name or `CARGO` and its tonnes.
 - A clause is also cut between a name for both ends and a name for one.
 - An amount is for its own clause's end, or else for its heading's, so `DEM AT LOADPORT` above `USD 500` is loading's. A heading that's alone in its clause also heads an end's amount in the next. Nothing is read from one end's clause into the other's.
 - An abbreviation of my own is a flag, so it's for its clause's end, and the other end lists it as unasked.
@@ -77,7 +77,7 @@
 - Laytime is worked out from the cargo and the rate that are kept. If it can't be, and a time is stated for that end, there's no conflict. A cargo of 0 gives a laytime of 0.
 - The cargo and the rate are listed as unasked if no field asks for them, even when laytime is worked out from them.
 - Tonnes that are per day or hour are never the cargo, even after `CARGO`. Tonnes before a day-counting term are the cargo if `CARGO` is the very word before them.
-- Tonnes have to come to whole kilograms, or kilograms a day. They may have a K, which a pair shares as `DEM/DESP` does.
+- Tonnes have to come to whole kilograms, or kilograms a day. They may have a K, which a pair shares as `DEM/DESP` does. They're an error if their figure may be the rest of one before it, as in `8, 500 MT` and `8,000 TO 9,000 MT`, unless that one has a currency, a heading or an unrecognised word of its own.
 - A cargo rate's `PER` or `PWWD` may be on the next line. A rate with no period is an error if an hour or another unit follows its terms, as in `LOAD 500 MT SHINC PER HOUR`.
 - Hours straight after a cargo rate's day are its length if they follow `OF`, or are in brackets and at most 24. A length of 24 hours isn't listed.
 - Day-counting terms, UU or EIU also go with the clause before when a slash with no blank parts them from the other end's amount, as in `LOAD 2 DAYS, SHEX/DISCH 3 DAYS`.

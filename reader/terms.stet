@@ -22,6 +22,8 @@ pub type Term =
 pub type End = loading | discharging
 
 pub fn End.other(self) -> End {
+  claim result != self
+
   if self is :loading { :discharging } else { :loading }
 }
 

@@ -1,15 +1,15 @@
 # Notes
 
 ## Open questions
-- Should a cargo rate field take a rate that's per hatch? The ticket only gives an error for laytime. But `1,000 MT PWWD PER HATCH` isn't 1,000 tonnes a day, so by rule 2 that field is an error too, even if a time is stated.
-- Should sums of money pair after a name for both? The ticket pairs only tonnes and times. So `DEM L/D USD 28,000/25,000` is an error, and `DEM L/D USD 28,000 / USD 25,000` gives both ends 28,000 and lists the rest.
-- Should a name alone on a line own the lines under it? By the ticket they're for both ends. So `LOADING:` above `8,000 MT PWWD SHEX` gives no rate, and gives SHEX to both.
+- Should an optional flag with a default be false when the recap says no to it? `WIBON: NO` doesn't leave the matter open, so by the ticket it's read as it is with no default, and is none.
+- Should half or free despatch by default give the despatch rate too? The ticket speaks only of flags, but rule 3 needs it, so it does, ahead of that field's own default.
+- Should more sums after a name for both be refused? The ticket's rule leaves `DEM L/D USD 28,000 / DISCH USD 25,000` giving both ends 28,000, and `L/D USD 28,000 / USD 25,000 DEM` giving both 25,000. The other sum is listed.
 
 ## Rules that always hold
 1. My record never holds a value outside a range that I declared. I get an error that names the field, and never a clamped number.
 2. A number in my record is exactly what the recap says, in the unit that I declared. If it doesn't come out whole in that unit, or measures something else, I get an error that names the field.
-3. When despatch is half demurrage, its rate is exactly half the demurrage rate, rounded down to the cent.
-4. SHINC and SHEX never both reach one record.
+3. When despatch is half demurrage, even by default, its rate is exactly half the demurrage rate, rounded down to the cent.
+4. SHINC and SHEX never both reach one record, even by default.
 5. I'm told of every term that the recap states twice with different values, and of no other. When I read for an end, that leaves out the other end's terms, and a cargo that my bill of lading replaces.
 6. I'm told of every abbreviation that wasn't recognised.
 7. These never put a term in my record or a conflict in my list: a day-counting term, UU or EIU that README.md's rule gives to another matter, the ship's FD&D cover, and the period of a demurrage or despatch rate.
@@ -18,9 +18,11 @@
 10. Adding `OF 24 HOURS` after a word for a day never changes my record, or which terms conflict. This isn't about the inside of initials that slashes join, such as `P/D/W.W.D.`, which are one unrecognised word.
 11. Two times are never added when a bracket opens between them.
 12. A clause's number never becomes an amount in my record, or a conflict in my list.
-13. A term that's answered `: NO` never sets its own flag.
+13. A term that's answered `: NO` never sets its own flag, and nor does that flag's default.
 14. A term that's for one end alone never reaches the other end's record or conflicts.
 15. A laytime that's worked out is within half a minute of cargo divided by rate.
+16. A flag's default never changes the unrecognised words, the unasked terms or the conflicts.
+17. A flag takes its default only where the recap leaves the matter open. Otherwise it's read as it is with no default.
 
 ## Other rules
 - A rate with no currency is in the record's, and a rate in any other is an error.
@@ -81,3 +83,7 @@
 - A cargo rate's `PER` or `PWWD` may be on the next line. A rate with no period is an error if an hour or another unit follows its terms, as in `LOAD 500 MT SHINC PER HOUR`.
 - Hours straight after a cargo rate's day are its length if they follow `OF`, or are in brackets and at most 24. A length of 24 hours isn't listed.
 - Day-counting terms, UU or EIU also go with the clause before when a slash with no blank parts them from the other end's amount, as in `LOAD 2 DAYS, SHEX/DISCH 3 DAYS`.
+- A rate is after a name for both if that name comes before its figure, in its own clause or its heading's. The second side of a slash counts as the name's clause.
+- In looking for the slash before a second sum, one that means PER, or is inside a word, a figure or the rate itself, is passed over. The sum may be on the next line.
+- A quantity, a time or a percentage is no second sum. Nor is a figure with no currency before an unrecognised word, as in `2 SB`, unless it has a K or three digits in a row.
+- A second sum's heading is a `DEM` or `DESP` straight after it that has no sum of its own, or one that covers it. `DHD` after it is no heading, unless the first rate is despatch.

@@ -85,6 +85,6 @@ fn deny(edit phrase: Phrase) {
   if phrase.flags == [:reversible] {
     phrase.flags = [:non_reversible]
   } else {
-    phrase = Phrase { ..phrase, role: :denied(phrase.flags[0].term), flags: [] }
+    phrase = Phrase { ..phrase, role: :denied(phrase.flags[0]), flags: [] }
   }
 }

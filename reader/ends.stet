@@ -36,6 +36,7 @@ pub fn for_end(take found: Scan, end: End, bill_of_lading: Count?) -> Scan {
     if words.owner != end { found.denied.add(words.at) }
   }
 
+  found.denials.retain(denial => denial.owner != end.other())
   found
 }
 

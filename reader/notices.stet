@@ -13,9 +13,10 @@ pub fn terms_of_other_matters(phrases: [Phrase], laytime_clauses: Set<Int>) -> S
       any at, phrase in clause {
         phrase.start == start
           and is_other_matters(clause, at, laytime_clauses)
-          and phrase.flags.any(
-            flag => flag.term is :day_counting | :excepted_time | :both_ends | :pro_rata
-          )
+          and (denies_which_days_count(phrase)
+            or phrase.flags.any(
+              flag => flag.term is :day_counting | :excepted_time | :both_ends | :pro_rata
+            ))
       }
     }
   }
@@ -46,11 +47,15 @@ pub fn terms_of_other_matters(phrases: [Phrase], laytime_clauses: Set<Int>) -> S
       is_set_aside = phrase.is_about(:day_counting)
         or phrase.is_about(:excepted_time)
         or (is_qualifier and is_set_aside)
-      if is_set_aside { starts.add(phrase.start) }
+      if is_set_aside or denies_which_days_count(phrase) { starts.add(phrase.start) }
     }
   }
 
   starts
+}
+
+fn denies_which_days_count(phrase: Phrase) -> Bool {
+  phrase.role is :denied(flag) and flag.term is :day_counting | :excepted_time
 }
 
 // Whether no laytime is read from this clause, and it has named another matter by this position.

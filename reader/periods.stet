@@ -5,7 +5,7 @@ import ./phrases { Phrase, is_time_at }
 // Whether this is the heading of demurrage or despatch, or gives despatch by itself, as "FD" does.
 // A sum that has the other end's heading counts too.
 pub fn names_rate(phrase: Phrase) -> Bool {
-  phrase.role is :demurrage | :despatch | :denied(:despatch)
+  phrase.role is :demurrage | :despatch | :denied(:half_despatch | :free_despatch)
     or phrase.is_about(:despatch)
     or phrase.heading is some(:demurrage | :despatch)
 }

@@ -20,7 +20,7 @@ import ./phrases { Phrase, are_in_order, is_unknown_at, skip_fillers }
 import ./rates { is_percentage, money_size, rate_amount, rate_pair }
 import ./sides { split_sides }
 import ./strays { is_period_word, stray_of }
-import ./terms { Currency, End, Flag, Quote, Statement, Term, Value }
+import ./terms { Currency, Denial, End, Flag, Quote, Statement, Subject, Term, Value }
 import ./times { time_amount }
 import ./tonnages { Tonnage, take_tonnages }
 
@@ -33,6 +33,7 @@ pub data Scan {
   denied: Set<Int> = Set(),
   // The words in that list that are in one end's clause.
   owned: List<OwnedWords> = [],
+  denials: List<Denial> = [],
 }
 
 // `at` is a position among the unrecognised words, and `start` is one in the recap.
@@ -60,6 +61,8 @@ type Scanner {
   laytime_lengths: Set<Int> = Set(),
   // Where each phrase starts that looks like a term, but is about something else.
   set_aside: Set<Int> = Set(),
+  // Where each phrase starts that a NO, NON or NOT negates.
+  negated: Set<Int> = Set(),
 }
 
 type Span { start: Int, end: Int, line: Int, owner: End? } where start <= end
@@ -102,7 +105,8 @@ pub fn scan(recap: Str, currency: Currency = :usd, is_by_end: Bool = false) -> S
   proof listed_phrases_are_quoted(phrases, scanner.unrecognised, unrecognised, recap)
   denied = positions_ending_at(scanner.unrecognised, denied_ends)
   owned = owned_words(scanner.unrecognised)
-  Scan { statements: scanner.statements, unrecognised, denied, owned }
+  denials = scanner.denials(phrases, denied)
+  Scan { statements: scanner.statements, unrecognised, denied, owned, denials }
 }
 
 // A recap's phrases, and what's found in them before the terms are read.
@@ -158,6 +162,35 @@ fn owned_words(spans: [Span]) -> List<OwnedWords> {
   }
 
   owned
+}
+
+// `answered` are the positions of the unrecognised words that are answered with a NO.
+fn Scanner.denials(self, phrases: [Phrase], answered: Set<Int>) -> List<Denial> {
+  var denials = List<Denial>()
+  for phrase in phrases {
+    if @subject_denied(phrase) is some(subject) {
+      denials.push(Denial { subject, owner: phrase.flags_owner() })
+    }
+  }
+
+  for at in answered {
+    span = @unrecognised[at]
+    denials.push(Denial { subject: :words(@recap[span.start..span.end]), owner: span.owner })
+  }
+
+  denials
+}
+
+// A no to another matter's term, as in "NOR NOT SHEX", says nothing of laytime.
+fn Scanner.subject_denied(self, phrase: Phrase) -> Subject? {
+  if @set_aside.has(phrase.start) { return none }
+  if phrase.role is :denied(flag) { return :flag(flag) }
+  if not @negated.has(phrase.start) { return none }
+  if phrase.flags is [flag] { return :flag(flag) }
+
+  // The words go on as far as they're listed, as in "NOT GENCON94".
+  span = @unrecognised[@unrecognised.partition_point(listed => listed.end < phrase.end)]
+  :words(@recap[phrase.start..span.end])
 }
 
 // Whether a statement's value measures what its term does, and a flag is from a phrase that counts,
@@ -274,6 +307,7 @@ fn Scanner.read_unrecognised(edit self, phrases: [Phrase]) -> Int {
   claim if are_in_order(phrases) { @has_read(before, phrases, result) }
 
   size = unrecognised_size(phrases)
+  if size > 1 { @negated.add(phrases[size - 1].start) }
   if not phrases[..size].any(phrase => phrase.role is :clause_number) {
     @report(span_of(phrases[0], phrases[size - 1]))
     return size

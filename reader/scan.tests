@@ -48,6 +48,29 @@ test "a negated term is reported, and not read" {
   expect unrecognised_in(recap) == recap
 }
 
+fn denied_in(recap: Str) -> List<Subject> { scan(recap).denials.map(denial => denial.subject) }
+
+test "a term that's negated or answered NO is denied" {
+  expect denied_in(each("NOT SHEX", "non-shex", "NOT TO BE\n2. SHEX", "72 HRS SHEX: NO"))
+    == [:flag(:shex)]
+  expect denied_in("SHEXUU: NO") == [:flag(:shex), :flag(:unless_used)]
+  expect denied_in(each("NO GENCON94", "GENCON94: NO, WIBON")) == [:words("GENCON94")]
+}
+
+test "nothing is denied by a NO that states a term, negates nothing or is another matter's" {
+  recap = each("REVERSIBLE: NO", "NO DESPATCH", "NO\nSHEX", "NOR NOT SHEX", "NOR SHEXUU: NO")
+  expect denied_in(recap).is_empty()
+}
+
+test "a denial is for its clause's end" {
+  found = scan("LOAD NOT SHEX / DISCH WIBON: NO\nUU: NO", is_by_end: true)
+  expect found.denials == [
+    Denial { subject: :flag(:shex), owner: :loading },
+    Denial { subject: :flag(:unless_used), owner: none },
+    Denial { subject: :words("WIBON"), owner: :discharging },
+  ]
+}
+
 test "a NO that ends its clause negates nothing" {
   expect flags_in(each("GEARED: NO\nSHINC", "GEARED: NO, SHINC")) == [:shinc]
 }

@@ -67,6 +67,12 @@ pub data Quote { text: Text, line: Int }
 // The quote of what the caller gives, which is nowhere in the recap.
 pub const no_words = Quote { text: "", line: 0 }
 
+// One place where a recap says no to a flag, or to words that may be a flag of the caller's own, as
+// in "NOT SHEX" and "WIBON: NO". It states nothing, but keeps that flag from its default.
+pub data Denial { subject: Subject, owner: End? }
+
+pub type Subject = flag(Flag) | words(Text)
+
 // One place where a recap gives a term a value.
 pub data Statement {
   term: Term,

@@ -1,7 +1,7 @@
 // The words and abbreviations that the reader knows.
 
 import ./arithmetic { TimeUnit }
-import ./terms { Currency, Flag, Term }
+import ./terms { Currency, Flag }
 
 // The part that a phrase plays in a recap.
 pub type Role =
@@ -22,8 +22,8 @@ pub type Role =
   | defence_cover
   // The 12 of a line that starts "12. ". It's reported, and nothing is read across it.
   | clause_number
-  // Words that would have settled this term, but are answered with a NO. They're reported.
-  | denied(Term)
+  // Words that would have set this flag, but are answered with a NO. They're reported.
+  | denied(Flag)
   // A word of the cargo or a cargo rate, which only a reading for an end finds.
   | tonnage
   | negation

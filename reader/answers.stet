@@ -45,9 +45,19 @@ internal fn Ask.unit_in_words(self) -> Text {
 // Whether this asks for an abbreviation of the caller's own, and the unrecognised words at this
 // position are that, with no answer of NO.
 internal fn Ask.is_for_words(self, found: Scan, at: Int) -> Bool {
-  self is :abbreviation(word)
-    and found.unrecognised[at].text.replace(".", "").equals_no_case_ascii(word)
-    and not found.denied.has(at)
+  @is_spelled(found.unrecognised[at].text) and not found.denied.has(at)
+}
+
+fn Ask.is_spelled(self, words: Str) -> Bool {
+  self is :abbreviation(word) and words.replace(".", "").equals_no_case_ascii(word)
+}
+
+// Whether this asks for a flag that the recap says no to.
+internal fn Ask.is_denied(self, found: Scan) -> Bool {
+  found.denials.any(denial => match denial.subject {
+    :flag(flag) => self == :flag(flag)
+    :words(words) => @is_spelled(words)
+  })
 }
 
 // Whether what the statement says can show in the field that asks this.

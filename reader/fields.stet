@@ -6,11 +6,14 @@ import ./answers { Answer }
 import ./arithmetic { Count }
 import ./errors { Problem }
 
-pub trait Field builds {
+pub trait Field reads, builds {
   const is_flag: Bool
 
   // `unit` is only for the words of an error.
   from_answer(answer: Answer, unit: Str) -> Self fails Problem
+
+  // The answer that would give this value. It's unstated for one that no recap can give.
+  as_answer(self) -> Answer uses nothing
 
   else "A field can be an Int, a u8 to u64, an i32, a Bool, a refined one of those, or an optional."
 }
@@ -18,51 +21,69 @@ pub trait Field builds {
 Bool is Field {
   is_flag = true
   fn from_answer(answer: Answer, _unit: Str) -> Bool { answer == :flag(true) }
+  fn as_answer(self) -> Answer { :flag(self) }
 }
 
 Int is Field {
   is_flag = false
   fn from_answer(answer: Answer, _unit: Str) -> Int { number_in(answer) }
+  fn as_answer(self) -> Answer { answer_of(Count.of(self)) }
 }
 
 u8 is Field {
   is_flag = false
+
   fn from_answer(answer: Answer, unit: Str) -> u8 {
     u8.of(number_in(answer)) else fail above(u8.max_value(), unit)
   }
+
+  fn as_answer(self) -> Answer { :number(self) }
 }
 
 u16 is Field {
   is_flag = false
+
   fn from_answer(answer: Answer, unit: Str) -> u16 {
     u16.of(number_in(answer)) else fail above(u16.max_value(), unit)
   }
+
+  fn as_answer(self) -> Answer { :number(self) }
 }
 
 u32 is Field {
   is_flag = false
+
   fn from_answer(answer: Answer, unit: Str) -> u32 {
     u32.of(number_in(answer)) else fail above(u32.max_value(), unit)
   }
+
+  fn as_answer(self) -> Answer { :number(self) }
 }
 
 i32 is Field {
   is_flag = false
+
   fn from_answer(answer: Answer, unit: Str) -> i32 {
     i32.of(number_in(answer)) else fail above(i32.max_value(), unit)
   }
+
+  fn as_answer(self) -> Answer { answer_of(Count.of(self)) }
 }
 
 u64 is Field {
   is_flag = false
   fn from_answer(answer: Answer, _unit: Str) -> u64 { u64(number_in(answer)) }
+  fn as_answer(self) -> Answer { answer_of(Count.of(self)) }
 }
 
 Optional<T: Field> is Field {
   is_flag = T.is_flag
+
   fn from_answer(answer: Answer, unit: Str) -> Self {
     if answer is :unstated { none } else { some(T.from_answer(answer, unit)) }
   }
+
+  fn as_answer(self) -> Answer { self?.as_answer() else :unstated }
 }
 
 // A refined or distinct type is built from the type beneath it, which tests its `where`.
@@ -80,7 +101,15 @@ every wrapper of Field is Field {
       fail Problem.out_of_range(rule_in_words(Self.facts.rules[unmet.rule], unit))
     }
   }
+
+  fn as_answer(self) -> Answer {
+    var beneath = Answer.unstated
+    for part in Self { beneath = self[part].as_answer() }
+    beneath
+  }
 }
+
+fn answer_of(count: Count?) -> Answer { :number(count else return :unstated) }
 
 fn number_in(answer: Answer) -> Count fails Problem {
   match answer {

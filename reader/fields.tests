@@ -42,3 +42,11 @@ test "an unstated term is none, false or missing" {
   expect not unstated<Bool>()
   expect unstated<Laytime>() fails :missing
 }
+
+test "a value gives back the answer that it was made from" {
+  expect hours<Shifts?>(16).as_answer() == :number(16)
+  expect hours<Short>(99).as_answer() == :number(99)
+  expect hours<u64>(Int.max_value()).as_answer() == :number(Int.max_value())
+  expect unstated<Bool>().as_answer() == :flag(false)
+  expect unstated<Bool?>().as_answer() == :unstated
+}

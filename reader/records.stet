@@ -8,7 +8,7 @@ import ./errors { FieldError, Problem, RuleError }
 import ./fields { Field, rule_in_words }
 import ./phrases { phrases_of }
 import ./scan { Scan, scan }
-import ./terms { Currency, End, Quote }
+import ./terms { Currency, End, Flag, Quote }
 
 const punctuation = ascii_set_where(byte => byte is not 'a'..='z' | 'A'..='Z' | '0'..='9' | '_')
 
@@ -28,15 +28,26 @@ every record of Field is Terms {
 
   // This runs when the caller's program is built, so a mistake in a record never waits for a recap.
   fn checked_asks() -> List<Ask> fails Refused {
-    var checked = List<Ask>()
+    var checked = List<Ask>(), set_by_default = List<Flag>()
     for part<F> in Self {
       ask = part.note else fail Refused {
         message: "{part.name} needs a note, as in `{part.name} as :laytime(:hours)`, or `skip`.",
         at: part.place,
       }
 
-      if mistake_in(ask, F.is_flag, part.has_default) is some(mistake) {
+      if mistake_in(ask, F.is_flag) is some(mistake) {
         fail Refused { message: "{part.name} {mistake}.", at: part.place }
+      }
+
+      if ask is :flag(flag) and part.default()?.as_answer() == :flag(true) {
+        if rival_of(flag, set_by_default) is some(rival) {
+          fail Refused {
+            message: "{part.name} can't be true by default, since :{rival.name} is, and rules it out.",
+            at: part.place,
+          }
+        }
+
+        set_by_default.push(flag)
       }
 
       checked.push(ask)
@@ -95,7 +106,7 @@ pub fn unasked_by<R: Terms>(found: Scan, end: End? = none) -> List<Quote> {
   unasked.map(entry => entry.1)
 }
 
-fn mistake_in(ask: Ask, is_flag: Bool, has_default: Bool) -> Str? {
+fn mistake_in(ask: Ask, is_flag: Bool) -> Str? {
   // Such a field wouldn't always be set, since only unrecognised words are offered to it.
   if ask is :abbreviation(word) {
     found = scan(word)
@@ -108,14 +119,12 @@ fn mistake_in(ask: Ask, is_flag: Bool, has_default: Bool) -> Str? {
     return if is_flag { "asks for a number, so it can't be a Bool" } else { none }
   }
 
-  if not is_flag { return "asks for a flag, so it has to be a Bool" }
+  if is_flag { none } else { "asks for a flag, so it has to be a Bool" }
+}
 
-  // Defaults could put SHINC and SHEX in one record.
-  if has_default {
-    "is a flag, which only the recap can set, so it can't have a default"
-  } else {
-    none
-  }
+// Returns another flag of the same term. Two such defaults could put SHINC and SHEX in one record.
+fn rival_of(flag: Flag, others: [Flag]) -> Flag? {
+  others.first_where(other => other.term == flag.term and other != flag)
 }
 
 // A heading or a unit is listed when it stands alone, but not when it's used.
@@ -126,7 +135,10 @@ fn is_known(word: Str) -> Bool {
 fn fill_field<F: Field + Owned>(found: Scan, name: Str, ask: Ask, take default: F?) -> F {
   {
     given = answer(found, ask)
-    if given is :unstated and take default is some(value) { return value }
+    if given is :unstated and take default is some(value) and not ask.is_denied(found) {
+      return value
+    }
+
     F.from_answer(given, ask.unit_in_words())
   } catch problem {
     fail FieldError { field: name, problem, stated: source_of(found, ask) }

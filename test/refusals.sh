@@ -6,7 +6,7 @@ mkdir -p tmp
 folder=$(mktemp -d tmp/refusals_XXXXXX)
 trap 'rm -rf "$folder"' EXIT
 
-# Builds a program whose record has laytime and one more field, given that field and its note.
+# Builds a program whose record has laytime and more fields, given those fields and their notes.
 build() {
   rm -f "$folder/program"
   cat > "$folder/program.stet" <<PROGRAM
@@ -48,6 +48,9 @@ refused 'extra: Int' 'extra as :flag(:shinc)' 'extra asks for a flag, so it has 
 refused 'extra: u8?' 'extra as :abbreviation("WIBON")' 'extra asks for a flag'
 refused 'extra: Text' 'extra as :laytime(:hours)' 'A field can be an Int'
 refused 'extra: F64' 'extra as :demurrage(:cents_per_day)' 'A field can be an Int'
-refused 'extra: Bool = true' 'extra as :flag(:shex)' "so it can't have a default"
+refused 'one: Bool = true, extra: Bool? = true' 'one as :flag(:shinc)
+  extra as :flag(:shex)' "extra can't be true by default, since :shinc is"
+refused 'one: Bool = true, extra: Bool = true' 'one as :flag(:unless_used)
+  extra as :flag(:even_if_used)' "extra can't be true by default, since :unless_used is"
 refused 'extra: Bool' 'extra as :abbreviation("SHINC")' 'extra has to ask for one word'
 refused 'extra: Bool' 'extra as :abbreviation("WD")' 'extra has to ask for one word'

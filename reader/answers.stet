@@ -4,7 +4,7 @@ import ./agreement { demurrage_in, kept, worth }
 import ./arithmetic { CargoRateUnit, Count, Factor, RateUnit, TimeUnit, WeightUnit, in_unit }
 import ./errors { Problem, problem_of }
 import ./scan { Scan }
-import ./terms { Flag, Quote, Statement, Term, no_words }
+import ./terms { Flag, Quote, Statement, Term, Value, no_words }
 
 pub type Ask =
   | laytime(TimeUnit)
@@ -123,7 +123,12 @@ fn number_for(statements: [Statement], term: Term, unit: Factor) -> Answer fails
   }
 
   stated = kept(statements, term) else return :unstated
-  match worth(stated.value, demurrage_in(statements)) {
+  number_of(worth(stated.value, demurrage_in(statements)), unit)
+}
+
+// Counts what a statement is worth in a field's unit.
+pub fn number_of(value: Value, unit: Factor) -> Answer fails Problem {
+  match value {
     :minutes(count) | :cents_per_day(count) | :kilograms(count) | :kilograms_per_day(count) =>
       :number(in_unit(count, unit) else fail :not_whole)
     :faulty(fault, _) => fail problem_of(fault)

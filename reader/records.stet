@@ -2,10 +2,11 @@
 
 import type_parts { Refused, Rule, Unmet }
 
-import ./answers { Ask, answer, source_of }
+import ./answers { Answer, Ask, answer, source_of }
 import ./ends { is_beyond }
 import ./errors { FieldError, Problem, RuleError }
 import ./fields { Field, rule_in_words }
+import ./house_despatch { HouseDespatch, house_despatch_of }
 import ./phrases { phrases_of }
 import ./scan { Scan, scan }
 import ./terms { Currency, End, Flag, Quote }
@@ -20,11 +21,13 @@ pub trait Terms: Owned builds {
   // The currency of its rates.
   const currency: Currency = :usd
   internal const asks: List<Ask>
+  internal const house_despatch: HouseDespatch?
   internal fill(found: Scan) -> Self fails FieldError | RuleError
 }
 
 every record of Field is Terms {
   asks = checked_asks()
+  house_despatch = house_despatch_of(defaults())
 
   // This runs when the caller's program is built, so a mistake in a record never waits for a recap.
   fn checked_asks() -> List<Ask> fails Refused {
@@ -56,9 +59,19 @@ every record of Field is Terms {
     checked
   }
 
+  fn defaults() -> List<(Ask, Answer)> {
+    var fields = List<(Ask, Answer)>()
+    for part in Self {
+      if part.default() is some(value) { fields.push((Self.asks[part.index], value.as_answer())) }
+    }
+
+    fields
+  }
+
   fn fill(found: Scan) -> Self {
     Self {
-      for part<F> => fill_field<F>(found, part.name, Self.asks[part.index], part.default())
+      for part<F> =>
+        fill_field<F>(found, part.name, Self.asks[part.index], part.default(), Self.house_despatch)
     } catch Unmet(unmet) {
       var names = List<Text>()
       for part in Self { names.push(part.name) }
@@ -132,9 +145,19 @@ fn is_known(word: Str) -> Bool {
   phrases_of(word) is [phrase] and phrase.role is not :unknown | :defence_cover
 }
 
-fn fill_field<F: Field + Owned>(found: Scan, name: Str, ask: Ask, take default: F?) -> F {
+fn fill_field<F: Field + Owned>(
+  found: Scan,
+  name: Str,
+  ask: Ask,
+  take default: F?,
+  house_despatch: HouseDespatch?,
+) -> F {
   {
-    given = answer(found, ask)
+    var given = answer(found, ask)
+    if given is :unstated and ask is :despatch(unit) and house_despatch is some(house) {
+      given = house.rate(found, unit)
+    }
+
     if given is :unstated and take default is some(value) and not ask.is_denied(found) {
       return value
     }

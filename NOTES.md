@@ -86,4 +86,4 @@
 - A rate is after a name for both if that name comes before its figure, in its own clause or its heading's. The second side of a slash counts as the name's clause.
 - In looking for the slash before a second sum, one that means PER, or is inside a word, a figure or the rate itself, is passed over. The sum may be on the next line.
 - A quantity, a time or a percentage is no second sum. Nor is a figure with no currency before an unrecognised word, as in `2 SB`, unless it has a K or three digits in a row.
-- A second sum's heading is a `DEM` or `DESP` straight after it that has no sum of its own, or one that covers it. `DHD` after it is no heading, unless the first rate is despatch.
+- A second sum's heading is a `DEM` or `DESP` straight after it that has no sum of its own, or one that covers it. `DHD` after it is no heading.

@@ -46,7 +46,7 @@ pub fn is_spare_heading(phrases: [Phrase]) -> Bool {
 }
 
 // "DHD" and "HD" give despatch by themselves, and are never one of a pair.
-fn rate_heading(phrase: Phrase) -> Term? {
+pub fn rate_heading(phrase: Phrase) -> Term? {
   if phrase.role is :demurrage | :despatch and phrase.flags.is_empty() {
     heading_of(phrase)
   } else {

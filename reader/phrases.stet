@@ -48,6 +48,10 @@ pub data Phrase {
   second_heading: Heading? = none,
   // Whether the other end's word for another matter covers the clause from here on.
   is_other_matters: Bool = false,
+  // Whether the last name in its clause, up to here, is for both ends.
+  follows_both: Bool = false,
+  // Whether the next slash on its line is straight before a sum that has no heading.
+  precedes_second_sum: Bool = false,
 } where role is not :unknown | :defence_cover | :clause_number | :denied(_) or flags.is_empty()
 
 // Whether this is never a part of an amount: an unknown word, the ship's cover, a clause's number,

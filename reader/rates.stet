@@ -7,6 +7,9 @@ import ./per_units { is_per_something }
 import ./phrases { Phrase, is_sum_at, is_unknown_at, skip_fillers }
 import ./terms { Currency }
 import ./vocabulary { usual_spelling }
+import ./weights { is_tonnes_at }
+
+const non_digits = ascii_set_where(byte => byte is not '0'..='9')
 
 // A period is unclear if its word may just as well belong to the next clause.
 type Period = day | hour | other | unclear
@@ -144,6 +147,25 @@ pub fn money_size(phrases: [Phrase]) -> Int? {
 
   // "PAYABLE IN USD" may be above a loading rate.
   if rate.currencies.is_empty() or phrases[1].line != phrases[0].line { none } else { rate.size }
+}
+
+// Returns the size of the sum of money that these phrases start with, with a currency or without.
+// A quantity, a time or a percentage is none.
+pub fn sum_size(phrases: [Phrase]) -> Int? {
+  rate = try written_rate(phrases)
+  is_sum = if not rate.currencies.is_empty() {
+    true
+  } else if rate.period == :other {
+    is_per_something(phrases)
+  } else if rate.is_doubtful {
+    // A small figure is more likely to count what follows it, as in "2 SB".
+    is_large = rate.is_thousands or rate.figure.split_in(non_digits).any(run => run.size >= 3)
+    is_large and not is_tonnes_at(phrases, 0, false)
+  } else {
+    true
+  }
+
+  if is_sum { rate.size } else { none }
 }
 
 pub fn is_percentage(phrases: [Phrase]) -> Bool {

@@ -18,6 +18,7 @@ import ./pairs { shares_of }
 import ./periods { names_rate, period_words }
 import ./phrases { Phrase, are_in_order, is_unknown_at, skip_fillers }
 import ./rates { is_percentage, money_size, rate_amount, rate_pair }
+import ./second_sums { mark_second_sums, second_sum_after }
 import ./sides { split_sides }
 import ./strays { is_period_word, stray_of }
 import ./terms { Currency, Denial, End, Flag, Quote, Statement, Subject, Term, Value }
@@ -143,6 +144,7 @@ fn prepared_by_end(take written: List<Phrase>, take day_lengths: List<DayLength>
   share_flags(edit phrases, clauses)
   mark_headings(edit phrases, clauses)
   tonnages = take_tonnages(edit phrases, clauses)
+  mark_second_sums(edit phrases, clauses)
   Prepared { phrases, day_lengths, denied_ends, tonnages }
 }
 
@@ -625,7 +627,7 @@ fn Scanner.state(edit self, term: Term, amount: Amount, phrases: [Phrase], size:
   size
 }
 
-// A stray unit or figure refuses a rate, and is quoted with it.
+// A stray unit or figure, or a second sum, refuses a rate, and is quoted with it.
 fn Scanner.add_rate(edit self, term: Term, amount: Amount, phrases: [Phrase], size: Int) {
   // It may be refused, but it never becomes another number.
   claim @statements.size == (old @statements).size + 1
@@ -636,7 +638,8 @@ fn Scanner.add_rate(edit self, term: Term, amount: Amount, phrases: [Phrase], si
 
   var value = amount.value, span = span_of(phrases[0], phrases[size - 1])
   if value is :cents_per_day(_)
-      and stray_of(@period_before, phrases, size, @currency) is some(stray) {
+      and (stray_of(@period_before, phrases, size, @currency) else second_sum_after(phrases, size))
+        is some(stray) {
     value = faulty(stray.fault, phrases[..size] + [stray.phrase]).value
     span = Span {
       ..span,

@@ -35,7 +35,11 @@ test "a period isn't shared, and money doesn't pair" {
     == (Agreed { demurrage: 50_000 }, Agreed { demurrage: 960_000 })
   expect laytimes("{cargo}L/D 8,000 MT / 6,000 MT PWWD") == (none, 12_000)
   expect ends("DEM L/D USD 500/400") fails FieldError { field: "demurrage", .. }
-  expect ends("DEM L/D USD 500 / USD 400").1 == Agreed { demurrage: 50_000 }
+  expect ends("DEM L/D USD 500 / USD 400") fails FieldError { field: "demurrage", .. }
+  expect ends(each("DEM L/D USD 500 / DISCH USD 400", "DEM USD 500 / USD 400 L/D")).1
+    == Agreed { demurrage: 50_000 }
+  expect ends("L/D USD 500 / USD 400 DEM").0 == Agreed { demurrage: 40_000 }
+  expect ends("DEM L/D USD 500, FRT USD 21 / USD 20") fails FieldError { field: "demurrage", .. }
 }
 
 test "a cargo or a rate is read only from its own words" {

@@ -5,12 +5,14 @@ import recap
 
 const repeats = 200_000
 
-data Fixture { laytime: Int, demurrage: Int }
+data Fixture { laytime: Int, demurrage: Int, is_reversible: Bool = true, is_wipon: Bool = true }
 
 Fixture is recap.Terms {
   may build
   laytime as :laytime(:hours)
   demurrage as :demurrage(:cents_per_day)
+  is_reversible as :flag(:reversible)
+  is_wipon as :abbreviation("WIPON")
 }
 
 fn main() -> u8 {
@@ -33,6 +35,10 @@ fn main() -> u8 {
     ("QTY 55,000 MT 10 PCT MOLOO ", 3, 1),
     ("LOAD 1,000 MT PER HATCH PD ", 3, 1),
     ("NOT LOAD WIBON ", 2, 0),
+    ("DISCH NOT SHEX NO WIBON, WIBON: NO\n", 4, 0),
+    ("L/D DEM USD 100 ", 0, 0),
+    ("DEM L/D USD 100 / USD 50 PD\n", 3, 1),
+    ("DEM L/D USD 100 / USD 50 / ", 2, 1),
   ] {
     text = "CARGO 50,000 MT, LOAD 150 HRS, LOAD 8,000 MT PD, DEM USD 100\n" + piece.repeat(repeats)
     reading = recap.read_end<Fixture>(text, :loading)
@@ -43,6 +49,13 @@ fn main() -> u8 {
       Log.line("wrong reading for {piece}")
       return 1
     }
+  }
+
+  // One slash, at the end of the line, refuses all of these rates.
+  text = "LOAD 150 HRS, LOAD DEM USD 100\n" + "L/D DEM USD 100 ".repeat(repeats) + "/ USD 50"
+  if recap.read_end<Fixture>(text, :loading).conflicts[0].others.size != repeats {
+    Log.line("wrong reading for a line of rates")
+    return 1
   }
 
   0

@@ -10,13 +10,17 @@ type Kind = time | rate | demurrage | day_counting
 type Whose = one(End) | both | each_in_turn(End)
 
 // The numbers choose among a few values, so that clauses often agree.
-type Clause = stated(Kind, Whose, u8, u8) | cargo(u8) | half_despatch | turn_time
+type Clause = stated(Kind, Whose, u8, u8) | cargo(u8) | half_despatch | turn_time | two_sums
 type Clauses = List<(Clause, u8, u8)> where it.size <= 8
 
 const hours: List<Int> = [48, 150, 36]
 const rates: List<Int> = [8000, 7000, 2880, 0]
 const dollars: List<Int> = [500, 12_001]
 const cargoes: List<Int> = [50_000, 1001]
+
+// Stands for the dollars of a rate that's refused.
+const unreadable = -1
+
 const countings: List<Flag> = [:shinc, :shex]
 
 fn value_of(kind: Kind, choice: u8) -> Int {
@@ -75,6 +79,8 @@ fn written(clause: Clause, style: u8) -> Text {
     :cargo(choice) => "QTY {pick(cargoes, choice).with_commas()} MT"
     :half_despatch => "HALF DESPATCH"
     :turn_time => "TT LOAD 6 HRS SHINC / DISCH 24 HRS SHEX"
+    // It starts a line, or its slash would be the next for an earlier rate too.
+    :two_sums => "\nDEM L/D USD 500{pick(["/", " / "], style)}USD 400"
   }
 }
 
@@ -87,6 +93,7 @@ fn spelled(kind: Kind, choice: u8) -> Text {
 fn values_for(clauses: [Clause], wanted: Kind, end: End) -> (List<Int>, List<Int>) {
   var own = List<Int>(), shared = List<Int>()
   for clause in clauses {
+    if clause is :two_sums and wanted is :demurrage { shared.push(unreadable) }
     :stated(kind, whose, first, second) = clause else continue
     if kind != wanted { continue }
     match whose {
@@ -127,6 +134,10 @@ fn model(clauses: [Clause], end: End, weight: Int?) -> Agreed fails FieldError {
     } else if minutes.is_empty() {
       fail FieldError { field: "laytime", problem: :missing, stated: none }
     }
+  }
+
+  if cents.first() == unreadable * 100 {
+    fail FieldError { field: "demurrage", problem: :unreadable, stated: none }
   }
 
   has_half = clauses.has(:half_despatch)
@@ -174,12 +185,13 @@ test "each end's reading agrees with the model" (steps: Clauses, given: u32?) {
     expect (text, end, found) == (text, end, expected)
   }
 
-  expect (text, listed(text))
-    == (
-      text,
-      "|TT|6|HRS|SHINC|24|HRS|SHEX".repeat(clauses.count(clause => clause is :turn_time))
-        .trim_prefix("|"),
-    )
+  strangers = clauses.filter_map(clause => match clause {
+    :turn_time => some("TT|6|HRS|SHINC|24|HRS|SHEX")
+    :two_sums => some("USD|400")
+    else => none
+  })
+
+  expect (text, listed(text)) == (text, strangers.join("|"))
 }
 
 const pieces: List<Str> = [

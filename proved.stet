@@ -5,7 +5,7 @@ import ./reader/answers { amount_stated }
 import ./reader/ends { for_end, is_open_to }
 import ./reader/scan { scan }
 import ./reader/terms { Statement, Term }
-import ./recap { Conflict, End, FieldError, Kilograms, Reading, Terms, read, read_end }
+import ./recap { Conflict, Currency, End, FieldError, Kilograms, Reading, Terms, read, read_end }
 
 type Laytime = Int where 12 <= it <= 240
 type Demurrage = Int where 100 <= it <= 10_000_000
@@ -28,13 +28,23 @@ Sample is Terms {
   is_shex as :flag(:shex)
 }
 
+// A reading for no end keeps each term's first statement, except that half despatch beats any
+// other.
+pub proof fn first_statement_is_kept(recap: Str, currency: Currency, term: Term) {
+  claim if scan(recap, currency) returns found {
+    first = found.statements.first_where(stated => stated.term == term)
+    half = found.statements.first_where(stated => stated.value == :flag(:half_despatch))
+    kept(found.statements, term) == if term is :despatch { half else first } else { first }
+  }
+}
+
 pub fn read_sample(recap: Str) -> Reading<Sample> {
   spec statements = scan(recap).statements
   spec has_half_despatch = statements.any(stated => {
     stated.term == :despatch and stated.value == :flag(:half_despatch)
   })
 
-  spec day_counting = kept(statements, :day_counting)?.value
+  spec day_counting = statements.first_where(stated => stated.term == :day_counting)?.value
   spec laytime_fits = amount_stated(statements, :laytime) is some(minutes)
     and minutes % 60 == 0
     and 12 * 60 <= minutes <= 240 * 60
@@ -77,6 +87,14 @@ pub fn read_sample(recap: Str) -> Reading<Sample> {
 
   claim if succeeds {
     result.conflicts.all(conflict => quotes_the_dispute(conflict, statements))
+  }
+
+  // Half despatch apart, the statement that a conflict keeps is the first.
+  claim if succeeds {
+    every conflict in result.conflicts {
+      (conflict.term is :despatch and has_half_despatch)
+        or statements.first_where(stated => stated.term == conflict.term)?.quote == conflict.kept
+    }
   }
 
   // The sample has no abbreviations of its own, so it's told of all that the scan listed.

@@ -6,7 +6,7 @@ import ./amounts { Amount, faulty }
 import ./arithmetic { Figure }
 import ./denials { are_same_or_denied }
 import ./figures { parse_figure }
-import ./phrases { Phrase, are_in_order, phrases_of }
+import ./phrases { Phrase, are_in_order, have_no_end, phrases_of }
 import ./terms { Value }
 import ./vocabulary { usual_spelling }
 
@@ -23,6 +23,7 @@ pub fn DayLength.is_whole_day(self) -> Bool { @phrases.any(is_24) }
 pub fn phrases_and_lengths(recap: Str) -> (List<Phrase>, List<DayLength>) {
   claim are_in_order(result.0)
   claim has_no_length(result.0)
+  claim have_no_end(result.0)
 
   var phrases = phrases_of(recap), bullets = List<Bullet>()
   var lengths = take_day_lengths(edit phrases, edit bullets, recap)
@@ -100,6 +101,7 @@ fn take_day_lengths(
   recap: Str,
 ) -> List<DayLength> {
   claim if are_in_order(old phrases) { are_in_order(phrases) }
+  claim if have_no_end(old phrases) { have_no_end(phrases) }
   claim has_no_length(phrases)
   claim phrases.size + result.sum(length => length.phrases.size) == (old phrases).size
 
@@ -110,6 +112,7 @@ fn take_day_lengths(
   while at < phrases.size {
     decreases phrases.size - at
     invariant 0 <= kept <= at <= phrases.size and phrases.size == (old phrases).size
+    invariant if have_no_end(old phrases) { have_no_end(phrases) }
     invariant kept + lengths.sum(length => length.phrases.size) == at
     invariant every rest in at..phrases.size {
       phrases[rest].start == (old phrases)[rest].start

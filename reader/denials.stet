@@ -1,12 +1,13 @@
 // Finds the terms that are answered with a NO, as in "REVERSIBLE: NO".
 
-import ./phrases { Phrase, are_in_order }
+import ./phrases { Phrase, are_in_order, have_no_end }
 
 // Gives each such term the meaning that it has after NOT. The lengths of days have to be taken out
 // first, or one could come between a term and its answer. Returns where each other word ends that's
 // answered so, since it may be one of the caller's own.
 pub fn apply_denials(edit phrases: List<Phrase>) -> Set<Int> {
   claim if are_in_order(old phrases) { are_in_order(phrases) }
+  claim if have_no_end(old phrases) { have_no_end(phrases) }
   claim are_same_or_denied(old phrases, phrases)
   claim have_lost_flags(old phrases, phrases, phrases.size)
 
@@ -14,6 +15,7 @@ pub fn apply_denials(edit phrases: List<Phrase>) -> Set<Int> {
   for at in 1..phrases.size {
     invariant are_same_or_denied(old phrases, phrases) and have_lost_flags(old phrases, phrases, at)
     invariant if are_in_order(old phrases) { are_in_order(phrases) }
+    invariant if have_no_end(old phrases) { have_no_end(phrases) }
     invariant every later in at..phrases.size { phrases[later] == (old phrases)[later] }
 
     if not is_denial(phrases, at) { continue }
@@ -35,6 +37,7 @@ pub fn apply_denials(edit phrases: List<Phrase>) -> Set<Int> {
       invariant are_same_or_denied(old phrases, phrases)
         and have_lost_flags(old phrases, phrases, at + 1)
       invariant if are_in_order(old phrases) { are_in_order(phrases) }
+      invariant if have_no_end(old phrases) { have_no_end(phrases) }
       invariant every later in at + 1..phrases.size { phrases[later] == (old phrases)[later] }
 
       if phrases[piece].end != phrases[piece + 1].start or phrases[piece].flags.is_empty() { break }

@@ -120,13 +120,20 @@ pub spec fn have_same_places(before: [Phrase], after: [Phrase]) -> Bool {
   }
 }
 
+// Whether no phrase is one end's, or a pair that has a figure for each.
+pub spec fn have_no_end(phrases: [Phrase]) -> Bool {
+  every phrase in phrases { phrase.owner is none and phrase.first_end is none }
+}
+
 pub fn phrases_of(recap: Str) -> List<Phrase> {
   claim are_in_order(result)
+  claim have_no_end(result)
 
   tokens = tokenize(recap)
   var phrases = List<Phrase>(), at = 0, false_breaks = 0
   while at < tokens.size {
     decreases tokens.size - at
+    invariant have_no_end(phrases)
     invariant if at < tokens.size {
       every phrase in phrases { phrase.start <= tokens[at].start }
     }
@@ -257,6 +264,8 @@ fn split_joined(word: Token, clause: Int) -> List<Phrase>? {
   claim if result is some(split) {
     are_in_order(split) and every piece in split { word.start <= piece.start <= word.end }
   }
+
+  claim if result is some(split) { have_no_end(split) }
 
   // Pieces are placed by counting letters, which would go wrong in a word with dots.
   if word.spelling.size != word.end - word.start { return none }

@@ -16,12 +16,14 @@ import ./names { join_names }
 import ./notices { terms_of_other_matters }
 import ./pairs { shares_of }
 import ./periods { names_rate, period_words }
-import ./phrases { Phrase, are_in_order, is_unknown_at, skip_fillers }
+import ./phrases { Phrase, are_in_order, have_no_end, is_unknown_at, skip_fillers }
 import ./rates { is_percentage, money_size, rate_amount, rate_pair }
 import ./second_sums { mark_second_sums, second_sum_after }
 import ./sides { split_sides }
 import ./strays { is_period_word, stray_of }
-import ./terms { Currency, Denial, End, Flag, Quote, Statement, Subject, Term, Value }
+import ./terms {
+  Currency, Denial, End, Flag, Quote, Statement, Subject, Term, Value, are_for_no_end,
+}
 import ./times { time_amount }
 import ./tonnages { Tonnage, take_tonnages }
 
@@ -91,6 +93,9 @@ pub fn scan(recap: Str, currency: Currency = :usd, is_by_end: Bool = false) -> S
     }
   }
 
+  // A reading for no end gives no statement to an end, so none is kept over an earlier one.
+  claim is_by_end or are_for_no_end(result.statements)
+
   Prepared { phrases, day_lengths, denied_ends, tonnages } = phrases_to_read(recap, is_by_end)
   var scanner = read_through(recap, currency, phrases, day_lengths, tonnages, Set())
 
@@ -121,6 +126,7 @@ type Prepared {
 fn phrases_to_read(recap: Str, is_by_end: Bool) -> Prepared {
   claim are_in_order(result.phrases)
   claim is_by_end or has_no_length(result.phrases)
+  claim is_by_end or (have_no_end(result.phrases) and result.tonnages.is_empty())
 
   var (phrases, day_lengths) = phrases_and_lengths(recap)
   if is_by_end { return prepared_by_end(phrases, day_lengths) }
@@ -242,6 +248,8 @@ fn read_through(
       }
   }
 
+  claim if have_no_end(phrases) and tonnages.is_empty() { are_for_no_end(result.statements) }
+
   rate_clauses =
     Set.of(phrases.filter_map(phrase => if names_rate(phrase) { phrase.clause } else { none }))
   var scanner = Scanner { recap, currency, rate_clauses, day_lengths, tonnages, set_aside }
@@ -253,11 +261,13 @@ fn Scanner.read_all(edit self, phrases: [Phrase]) {
   spec before = old self
 
   claim if are_in_order(phrases) { @has_read(before, phrases, phrases.size) }
+  claim @adds_no_end(before, phrases)
 
   var at = 0, barrier = 0
   while at < phrases.size {
     // Each step accounts for the phrases that it takes, and keeps what the earlier steps listed.
     invariant if are_in_order(phrases) { @has_read(before, phrases, at) }
+    invariant @adds_no_end(before, phrases)
 
     if at >= barrier {
       barrier = next_barrier(phrases, at)
@@ -278,6 +288,7 @@ fn next_barrier(phrases: [Phrase], at: Int) -> Int {
 fn Scanner.read_next(edit self, phrases: [Phrase]) -> Int {
   claim 1 <= result <= phrases.size
   claim if are_in_order(phrases) { @has_read(old self, phrases, result) }
+  claim @adds_no_end(old self, phrases)
 
   first = phrases[0]
   if first.starts_clause or first.is_separator() { @forget_unknown() }
@@ -355,6 +366,7 @@ fn Scanner.rate_size(self, phrases: [Phrase], size: Int) -> Int? {
 // Reads "CARGO 50,000 MT" or "LOAD 8,000 MT PWWD", whose words have been found already.
 fn Scanner.read_tonnage(edit self, phrases: [Phrase]) -> Int? {
   claim @has_tried(old self, phrases, result)
+  claim @adds_no_end(old self, phrases)
 
   if phrases[0].role is not :tonnage { return none }
 
@@ -400,6 +412,7 @@ fn Scanner.state_cargo_rate(edit self, tonnage: Tonnage, phrases: [Phrase], size
 // Reports the "24 RUNNING HOURS" of "DEM USD 500 PER 24 RUNNING HOURS", which isn't laytime.
 fn Scanner.read_period_length(edit self, phrases: [Phrase]) -> Int? {
   claim @has_tried(old self, phrases, result)
+  claim @adds_no_end(old self, phrases)
 
   first = phrases[0]
   if @follows_unknown or first.role is not :figure or not @set_aside.has(first.start) {
@@ -413,6 +426,7 @@ fn Scanner.read_period_length(edit self, phrases: [Phrase]) -> Int? {
 // Reads "DEM/DESP USD 10,000/5,000". After just those headings, the second rate may be left out.
 fn Scanner.read_both_rates(edit self, phrases: [Phrase]) -> Int? {
   claim @has_tried(old self, phrases, result)
+  claim @adds_no_end(old self, phrases)
 
   headings = try heading_pair(phrases)
   at = skip_fillers(phrases, headings.size)
@@ -443,6 +457,7 @@ fn Scanner.read_both_rates(edit self, phrases: [Phrase]) -> Int? {
 // Reads "USD 10,000/5,000 DEM/DESP".
 fn Scanner.read_both_rates_first(edit self, phrases: [Phrase]) -> Int? {
   claim @has_tried(old self, phrases, result)
+  claim @adds_no_end(old self, phrases)
 
   if @follows_unknown { return none }
   (first, other) = try rate_pair(phrases, @currency, follows_headings: false)
@@ -471,6 +486,7 @@ fn gives_despatch(phrases: [Phrase]) -> Bool {
 // Reads the second amount of "DEM LOAD USD 500 / DISCH USD 400", unless it has its own heading.
 fn Scanner.read_covered(edit self, phrases: [Phrase]) -> Int? {
   claim @has_tried(old self, phrases, result)
+  claim @adds_no_end(old self, phrases)
 
   term = try phrases[0].heading
   if not @follows_unknown
@@ -497,6 +513,7 @@ fn Scanner.read_covered(edit self, phrases: [Phrase]) -> Int? {
 // Reads "LAYTIME 72 HRS" or "DEM USD 10,000".
 fn Scanner.read_heading_first(edit self, phrases: [Phrase]) -> Int? {
   claim @has_tried(old self, phrases, result)
+  claim @adds_no_end(old self, phrases)
 
   heading = phrases[0]
   term = try heading_of(heading)
@@ -549,6 +566,7 @@ fn Scanner.is_unrelated(self, term: Term, amount: Amount, phrases: [Phrase], at:
 // Reads "72 HRS LAYTIME" or "USD 10,000 DEM".
 fn Scanner.read_heading_last(edit self, phrases: [Phrase]) -> Int? {
   claim @has_tried(old self, phrases, result)
+  claim @adds_no_end(old self, phrases)
 
   if @follows_unknown { return none }
   (term, amount, heading_at) = try @amount_before_heading(phrases)
@@ -587,6 +605,7 @@ fn Scanner.amount_before_heading(self, phrases: [Phrase]) -> (Term, Amount, Int)
 // Reads a length of time that can only be laytime, as in "72 HRS SHINC" or "3 WWD".
 fn Scanner.read_unheaded_laytime(edit self, phrases: [Phrase]) -> Int? {
   claim @has_tried(old self, phrases, result)
+  claim @adds_no_end(old self, phrases)
 
   if @follows_unknown or phrases.get(1)?.role is not some(:time(_)) { return none }
 
@@ -616,6 +635,8 @@ fn Scanner.state(edit self, term: Term, amount: Amount, phrases: [Phrase], size:
     every stated in @statements { stated.term != :kind_of_day or (old @statements).has(stated) }
   }
 
+  claim @adds_no_end(old self, phrases)
+
   if term is :laytime {
     @state_laytime(amount, phrases, size)
     @state_laytime_flags(phrases[..size])
@@ -635,6 +656,8 @@ fn Scanner.add_rate(edit self, term: Term, amount: Amount, phrases: [Phrase], si
     and @statements.last() is some(stated)
     and stated.term == term
     and (stated.value == amount.value or stated.value is :faulty(_, _))
+
+  claim @adds_no_end(old self, phrases)
 
   var value = amount.value, span = span_of(phrases[0], phrases[size - 1])
   if value is :cents_per_day(_)
@@ -660,6 +683,8 @@ fn Scanner.state_laytime(edit self, amount: Amount, phrases: [Phrase], size: Int
         or (stated.term is :laytime and stated.value is :minutes(_) | :faulty(_, _))
     }
   }
+
+  claim @adds_no_end(old self, phrases)
 
   lengths = lengths_of_laytime(lengths_before(@day_lengths, @reach), phrases, size)
   var span = span_of(phrases[0], phrases[size - 1])
@@ -691,6 +716,7 @@ fn owner_of(phrases: [Phrase]) -> End? {
 
 fn Scanner.state_laytime_flags(edit self, phrases: [Phrase]) {
   claim if phrases.all(phrase => not phrase.stands_apart()) { @has_added_to(old self, phrases) }
+  claim @adds_no_end(old self, phrases)
 
   // Only the first unit counts, since "3 WWD 12 RUNNING HOURS" are still weather working days.
   first_unit = phrases.find_where(phrase => phrase.role is :time(_))
@@ -704,6 +730,7 @@ fn Scanner.state_laytime_flags(edit self, phrases: [Phrase]) {
 fn Scanner.state_rate_flags(edit self, phrases: [Phrase]) {
   claim every stated in @statements { stated.term != :kind_of_day or (old @statements).has(stated) }
   claim if phrases.all(phrase => not phrase.stands_apart()) { @has_added_to(old self, phrases) }
+  claim @adds_no_end(old self, phrases)
 
   figure = phrases.last_where(phrase => phrase.role is :figure)
   for at, phrase in phrases {
@@ -726,6 +753,7 @@ fn Scanner.is_assumed(self, phrase: Phrase) -> Bool {
 
 fn Scanner.read_flags(edit self, phrases: [Phrase]) -> Int? {
   claim @has_tried(old self, phrases, result)
+  claim @adds_no_end(old self, phrases)
 
   first = phrases[0]
   stands_alone = match first.flags.first() {

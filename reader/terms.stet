@@ -85,3 +85,7 @@ pub data Statement {
   // What keeps laytime from being worked out from this cargo rate, even if its value can be used.
   obstacle: Fault? = none,
 }
+
+pub spec fn are_for_no_end(statements: [Statement]) -> Bool {
+  every stated in statements { stated.owner is none }
+}

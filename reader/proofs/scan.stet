@@ -36,6 +36,15 @@ spec fn Scanner.has_tried(self, before: Scanner, phrases: [Phrase], taken: Int?)
   1 <= size <= phrases.size and @has_read(before, phrases, size)
 }
 
+// Whether the scanner still has nothing for an end, if it had nothing for one to work from.
+spec fn Scanner.adds_no_end(self, before: Scanner, phrases: [Phrase]) -> Bool {
+  if have_no_end(phrases) and before.tonnages.is_empty() and are_for_no_end(before.statements) {
+    are_for_no_end(@statements)
+  } else {
+    true
+  }
+}
+
 spec fn is_quote_of(quote: Quote, span: Span, recap: [u8]) -> Bool {
   quote.text.size == span.end - span.start and appears_at(recap, quote.text, span.start)
 }

@@ -1,11 +1,14 @@
-// The package's promises, proved for every recap through to the fields of two sample records.
+// The package's promises, proved for every recap through to the fields of three sample records.
 
 import ./reader/agreement { is_disputed, kept, quotes_the_dispute }
 import ./reader/answers { amount_stated }
 import ./reader/ends { for_end, is_open_to }
-import ./reader/scan { scan }
+import ./reader/records { filled }
+import ./reader/scan { Scan, scan }
 import ./reader/terms { Statement, Term }
-import ./recap { Conflict, Currency, End, FieldError, Kilograms, Reading, Terms, read, read_end }
+import ./recap {
+  Conflict, Currency, End, FieldError, Flag, Kilograms, Reading, Terms, read, read_end,
+}
 
 type Laytime = Int where 12 <= it <= 240
 type Demurrage = Int where 100 <= it <= 10_000_000
@@ -203,4 +206,65 @@ proof fn conflicts_are_open(
     is_open_to(end, conflict.kept, statements)
       and every quote in conflict.others { is_open_to(end, quote, statements) }
   }
+}
+
+data HouseSample {
+  demurrage: Int?,
+  despatch: Int?,
+  is_shinc: Bool = false,
+  is_shex: Bool = true,
+  is_half_despatch: Bool = true,
+  is_reversible: Bool? = false,
+}
+
+HouseSample is Terms {
+  may build
+  demurrage as :demurrage(:cents_per_day)
+  despatch as :despatch(:cents_per_day)
+  is_shinc as :flag(:shinc)
+  is_shex as :flag(:shex)
+  is_half_despatch as :flag(:half_despatch)
+  is_reversible as :flag(:reversible)
+}
+
+// `read` and `read_end` both fill a record this way, from what counts for them.
+pub fn fill_house_sample(found: Scan) -> HouseSample {
+  spec day_counting = kept(found.statements, :day_counting)?.value
+  spec reversibility = kept(found.statements, :reversibility)?.value
+
+  // A flag has its default just when nothing on its row is stated, and it isn't denied.
+  claim if succeeds { result.is_shinc == (day_counting == :flag(:shinc)) }
+  claim if succeeds {
+    result.is_shex
+      == if day_counting is none {
+        not says_no_to(:shex, found)
+      } else {
+        day_counting == :flag(:shex)
+      }
+  }
+
+  claim if succeeds {
+    result.is_reversible
+      == if reversibility is not none {
+        some(reversibility == :flag(:reversible))
+      } else if says_no_to(:reversible, found) {
+        none
+      } else {
+        some(false)
+      }
+  }
+
+  claim if found.statements.all(stated => stated.term is not :demurrage | :despatch) { succeeds }
+
+  // No default makes a record contradict itself.
+  claim if succeeds { not (result.is_shinc and result.is_shex) }
+  claim if succeeds and result.is_half_despatch {
+    result.despatch == result.demurrage.map(cents => cents / 2)
+  }
+
+  filled<HouseSample>(found)
+}
+
+spec fn says_no_to(flag: Flag, found: Scan) -> Bool {
+  any denial in found.denials { denial.subject == :flag(flag) }
 }

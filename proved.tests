@@ -47,3 +47,14 @@ test "the sample for an end is filled from a rate, a stated time or a bill of la
 
   expect reading.conflicts.map(conflict => conflict.term) == [:laytime]
 }
+
+test "the sample with defaults takes them, or what the recap says in their place" {
+  expect fill_house_sample(scan("DEM USD 1.01")) == HouseSample { demurrage: 101, despatch: 50 }
+  expect fill_house_sample(scan("NOT SHEX, DHD: NO, NOT TO BE REVERSIBLE")) == HouseSample {
+    demurrage: none,
+    despatch: none,
+    is_shex: false,
+    is_half_despatch: false,
+    is_reversible: none,
+  }
+}

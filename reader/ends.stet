@@ -3,7 +3,7 @@
 import ./agreement { kept }
 import ./arithmetic { Count, minutes_to_work }
 import ./scan { Scan }
-import ./terms { End, Quote, Statement, Term, Value, no_words }
+import ./terms { Denial, End, Quote, Statement, Term, Value, no_words }
 
 // Whether this is the other end's alone, or a time for the whole voyage.
 pub fn is_beyond(stated: Statement, end: End) -> Bool {
@@ -29,6 +29,11 @@ pub fn for_end(take found: Scan, end: End, bill_of_lading: Count?) -> Scan {
     kept(result.statements, :laytime) is some(time) and time.owner == end and given.has(time)
   } else {
     if kept(result.statements, :laytime) is some(time) { is_worked_out(time, result.statements) }
+  }
+
+  // A no for this end or for both keeps a flag from its default, and the other end's doesn't.
+  claim every denial: Denial {
+    result.denials.has(denial) == ((old found.denials).has(denial) and denial.owner != end.other())
   }
 
   found.statements = with_laytime(stated_for(found.statements, end, bill_of_lading))

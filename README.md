@@ -66,9 +66,31 @@ Give each field a note, or leave it to its default with `skip`. A field with no 
 Flags on one row rule each other out. reader/vocabulary.stet has every spelling.
 
 - **A number** is an `Int`, `u8`, `u16`, `u32`, `u64` or `i32`, or a refined or distinct one. If the recap doesn't state it, it takes its default, or is none if it's optional, or else is an error.
-- **A flag** is a `Bool`, which is false unless the recap sets it. A `Bool?` is none if the recap states nothing on its row. A flag can't have a default.
+- **A flag** is a `Bool`, which is false unless the recap sets it. A `Bool?` is none if the recap states nothing on its row. Either can have a default, as below.
 - **A range** is a `where`, on the field's type or on the record. On the record, put commas between the ranges rather than `and`, so that an error can name just one field.
 - **Rates are in US dollars,** unless you put `currency = :eur` or `currency = :gbp` with the notes. `:dollars_per_day` then counts whole euros or pounds. Nothing is converted between currencies.
+
+### House terms
+Give a flag a default, and it falls back on that where the recap leaves the matter open.
+
+```stet
+data House { is_shex: Bool = true, is_wibon: Bool = true, is_reversible: Bool? = false }
+
+House is recap.Terms {
+  may build
+  is_shex as :flag(:shex)
+  is_wibon as :abbreviation("WIBON")
+  is_reversible as :flag(:reversible)
+}
+```
+
+- The recap settles the matter if it states any flag on that row, so `SHINC` makes `is_shex` false. It also does if it says no to that very flag, as in `NOT SHEX` or `WIBON: NO`. The flag is then read as if it had no default, so after such a no, a `Bool?` is none.
+- The matter stays open after `SHINC: NO`, after another matter's term, as in `NOR ATDN SHEX` or `NOR NOT SHEX`, and after what's said only of the other end.
+- A default is never listed, and conflicts with nothing. Your record's rules are tested with the defaults in it.
+- Two flags on one row can't both be true by default. That stops the build.
+- Half or free despatch by default gives the despatch rate too, ahead of that field's own default. It's half of the recap's demurrage, or else of your default one. With neither, despatch is unstated.
+
+**A no goes by the words alone, so it can be wrong either way.** `FREIGHT NOT PRO RATA` and `IN BERTH OR NOT (WIBON)` each keep a flag from its default. Words that aren't recognised don't, so `is_shex` is true for `SUNDAYS TO COUNT`, and `is_wibon` for `BERTH CHARTER`.
 
 ## Reading for one end
 `read` takes a recap as one set of terms, and knows no names, cargo or cargo rates. `read_end` fills the same kind of record for `:loading` or `:discharging`, under all the other rules here.
@@ -85,6 +107,7 @@ discharging = recap.read_end<Fixture>(text, :discharging, bill_of_lading: 52_345
 - Any other clause is for both ends. So are the flags in a clause with BENDS.
 - When a slash parts the two ends' clauses, the first's heading, or its word for another matter, covers both, as in `DEM LOAD USD 500 / DISCH USD 400` and `TT LOAD 6 HRS / DISCH 24 HRS`.
 - After a name for both, `8,000/6,000 MT` gives each end a figure, and `8,000 MT SHINC / 6,000 MT SHEX` gives each a side of the slash, in the order named. Times pair likewise.
+- Sums of money don't pair. A rate after a name for both is refused as `:unreadable` if the next slash on its line is straight before a second sum that has no heading, as in `DEM L/D USD 500 / USD 400` and `DEM L/D USD 500 PDPR / 400 PDPR`. `DEM L/D USD 500 / DESP USD 250` is read.
 
 An end's own statement is kept over one for both, and conflicts if they differ. Half despatch still wins. The other end's terms are listed as unasked, and unrecognised words are listed wherever they stand.
 
@@ -93,7 +116,9 @@ An end's own statement is kept over one for both, and conflicts if they differ. 
 - Discharging gets the UU of `LOAD SHEX/UU DISCH SHINC`, and the SHEX of `LOAD 2 DAYS, SHEX DISCH 3 DAYS`.
 - A word for another matter covers the second end wherever it stands in the first's clause, so `LOAD 2 DAYS NOR WIBON / DISCH 3 DAYS` gives discharging no laytime. No other word covers it, and none does from another line, so `SHIFTING LOAD 2 HRS / DISCH 4 HRS` gives discharging four hours, and `TT:` above `LOAD 6 HRS` gives loading six.
 - A period or a currency isn't shared between clauses or sides. Loading has 500 a day in `DEM LOAD USD 500 / DISCH USD 400 PER HOUR`, and no rate in `L/D 8,000 MT / 6,000 MT PWWD`.
-- Any two times after a name for both are sides, so discharging has six hours in `L/D 72 HRS / 6 HRS TT`. Money and flags don't pair: `DEM L/D USD 500/400` is refused, `DEM L/D USD 500 / USD 400` is 500 for both, and `L/D SHINC/SHEX` is a conflict.
+- Any two times after a name for both are sides, so discharging has six hours in `L/D 72 HRS / 6 HRS TT`. Flags don't pair, so `L/D SHINC/SHEX` is a conflict.
+- `DEM L/D USD 500, FRT USD 21 / USD 20` is refused, even if the second sum is the freight's. But `DEM L/D USD 500 / DISCH USD 400` and `DEM USD 500 / USD 400 L/D` are 500 for both, and `L/D USD 500 / USD 400 DEM` is 400 for both.
+- A name alone on a line doesn't own the lines under it.
 
 ### Laytime, cargo and cargo rates
 - A name that starts a clause heads a time, as LAYTIME does.
@@ -195,6 +220,7 @@ Only tested here: where a clause ends, telling `FD & D` from `FD`, a period that
 - If despatch is given as half demurrage, it's half the demurrage rate, rounded down to the cent.
 - SHINC and SHEX are never both set, and nor are any two flags on one row of the table. A flag is set only if it was stated, and always is if nothing else was stated for its term.
 - A term is listed as a conflict exactly when two of its statements have different values. The conflict quotes half despatch, or else an end's own first statement, or else the first, and all that differ from that.
+- A reading for no end gives no statement to an end. So it keeps each term's first statement, half despatch apart.
 
 For one sample record, proved.stet follows these through `read`. The record is filled exactly when its laytime, demurrage and despatch are stated, whole and inside their ranges, and it then holds those amounts. Otherwise the error names the first field that isn't. SHINC and SHEX are each true exactly when it's the first day-counting term, so never both. Half despatch is half, and the lists of conflicts and unrecognised words are as above.
 
@@ -205,8 +231,16 @@ For one sample record, proved.stet follows these through `read`. The record is f
 
 For a second sample record, proved.stet follows these through `read_end`, whenever the record is filled. Its cargo rate, demurrage and SHINC, and all that its conflicts quote, come from statements that aren't the other end's. Its laytime is one stated for the end, or if there's none, is within half a minute of its own cargo divided by its own rate.
 
-Only tested here: **which end a statement is given to,** which takes in names, cuts, BENDS, what a heading covers, pairs and your own abbreviations. So are finding the cargo and the rates, a rate's day and its hatches, that a laytime is worked out whenever it can be, and that it then conflicts with a stated time.
+Only tested here: **which end a statement is given to,** which takes in names, cuts, BENDS, what a heading covers, pairs and your own abbreviations. So are refusing a rate before a second sum, finding the cargo and the rates, a rate's day and its hatches, that a laytime is worked out whenever it can be, and that it then conflicts with a stated time.
+
+**Defaults,** for a third sample record, whatever statements were found, and whatever the recap was found to say no to
+- SHEX, true by default, and an optional reversible, false by default, have their defaults if nothing on their row is stated and the recap doesn't say no to them. Otherwise they're as they'd be with no default.
+- SHINC and SHEX are never both true.
+- When half despatch is true, stated or by default, despatch is half the demurrage, rounded down to the cent, or both are none.
+- A no that's the other end's alone is dropped before an end's record is filled, and every other is kept.
+
+Only tested here: **finding what a recap says no to,** defaults on your own abbreviations, free despatch by default, halving a default demurrage, and that a default changes none of the three lists.
 
 **Checked on every call:** each range and rule of your record, as the record is built.
 
-**Also only tested:** filling records other than those samples, which have no optional field or default, the list of unasked words, and that a mistake in a record stops the build. The tests include comparisons with models on generated recaps, and recaps of several megabytes.
+**Also only tested:** filling records other than those samples, a number's default, the list of unasked words, and that a mistake in a record stops the build. The tests include comparisons with models on generated recaps, and recaps of several megabytes.

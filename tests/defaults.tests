@@ -89,6 +89,12 @@ test "a no to anything else leaves the flag open" {
   expect read<House>(text).terms == House {}
 }
 
+test "a no goes by the words alone" {
+  expect not read<House>("IN BERTH OR NOT (WIBON)").terms.is_wibon
+  expect read<Keen>("FREIGHT NOT PRO RATA") fails recap.FieldError { field: "is_pro_rata", .. }
+  expect read<House>(each("SUNDAYS TO COUNT", "BERTH CHARTER")).terms == House {}
+}
+
 type Agreed = Bool where it
 
 data Keen { is_reversible: Bool? = true, is_gencon: Bool? = true, is_pro_rata: Agreed = true }

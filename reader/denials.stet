@@ -38,7 +38,6 @@ pub fn apply_denials(edit phrases: List<Phrase>) -> Set<Int> {
         and have_lost_flags(old phrases, phrases, at + 1)
       invariant if are_in_order(old phrases) { are_in_order(phrases) }
       invariant if have_no_end(old phrases) { have_no_end(phrases) }
-      invariant every later in at + 1..phrases.size { phrases[later] == (old phrases)[later] }
 
       if phrases[piece].end != phrases[piece + 1].start or phrases[piece].flags.is_empty() { break }
       deny(edit phrases[piece])

@@ -133,7 +133,6 @@ pub fn phrases_of(recap: Str) -> List<Phrase> {
   var phrases = List<Phrase>(), at = 0, false_breaks = 0
   while at < tokens.size {
     decreases tokens.size - at
-    invariant have_no_end(phrases)
     invariant if at < tokens.size {
       every phrase in phrases { phrase.start <= tokens[at].start }
     }

@@ -267,6 +267,8 @@ fn Scanner.read_all(edit self, phrases: [Phrase]) {
   while at < phrases.size {
     // Each step accounts for the phrases that it takes, and keeps what the earlier steps listed.
     invariant if are_in_order(phrases) { @has_read(before, phrases, at) }
+
+    // A statement's end can only come from a phrase or a tonnage.
     invariant @adds_no_end(before, phrases)
 
     if at >= barrier {

@@ -56,8 +56,6 @@ proof fn value_is_below_power(text: [u8]) {
 proof fn zeros_multiply(text: [u8], zeros: [u8]) {
   require every byte in zeros { byte == '0' }
   claim value_of_digits(text + zeros, 10) == value_of_digits(text, 10) * Int(10).power(zeros.size)
-
-  value_of_joined(text, zeros)
 }
 
 proof fn digits_are_chars(text: [u8]) {

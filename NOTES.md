@@ -18,7 +18,7 @@
 10. Adding `OF 24 HOURS` after a word for a day never changes my record, or which terms conflict. This isn't about the inside of initials that slashes join, such as `P/D/W.W.D.`, which are one unrecognised word.
 11. Two times are never added when a bracket opens between them.
 12. A clause's number never becomes an amount in my record, or a conflict in my list.
-13. A term that's answered `: NO` never sets its own flag, and nor does that flag's default.
+13. A term that's answered `: NO` never sets its own flag. Nor does that flag's default, unless the term is another matter's or the other end's.
 14. A term that's for one end alone never reaches the other end's record or conflicts.
 15. A laytime that's worked out is within half a minute of cargo divided by rate.
 16. A flag's default never changes the unrecognised words, the unasked terms or the conflicts.

@@ -64,8 +64,8 @@ type Scanner {
   laytime_lengths: Set<Int> = Set(),
   // Where each phrase starts that looks like a term, but is about something else.
   set_aside: Set<Int> = Set(),
-  // Where each phrase starts that a NO, NON or NOT negates.
-  negated: Set<Int> = Set(),
+  // The phrases that a NO, NON or NOT negates.
+  negated: List<Phrase> = [],
 }
 
 type Span { start: Int, end: Int, line: Int, owner: End? } where start <= end
@@ -106,12 +106,13 @@ pub fn scan(recap: Str, currency: Currency = :usd, is_by_end: Bool = false) -> S
     scanner = read_through(recap, currency, phrases, day_lengths, tonnages, set_aside)
   }
 
+  // This comes first, since a day's length may be listed inside other words.
+  denials = scanner.denials(phrases, denied_ends)
   scanner.report_day_lengths()
   unrecognised = scanner.unrecognised.map(span => quote_of(recap, span))
   proof listed_phrases_are_quoted(phrases, scanner.unrecognised, unrecognised, recap)
   denied = positions_ending_at(scanner.unrecognised, denied_ends)
   owned = owned_words(scanner.unrecognised)
-  denials = scanner.denials(phrases, denied)
   Scan { statements: scanner.statements, unrecognised, denied, owned, denials }
 }
 
@@ -172,32 +173,38 @@ fn owned_words(spans: [Span]) -> List<OwnedWords> {
   owned
 }
 
-// `answered` are the positions of the unrecognised words that are answered with a NO.
-fn Scanner.denials(self, phrases: [Phrase], answered: Set<Int>) -> List<Denial> {
+// `denied_ends` are where the unrecognised words end that are answered with a NO. A no to another
+// matter's term, as in "NOR NOT SHEX", says nothing of laytime, and is left out.
+fn Scanner.denials(self, phrases: [Phrase], denied_ends: Set<Int>) -> List<Denial> {
   var denials = List<Denial>()
   for phrase in phrases {
-    if @subject_denied(phrase) is some(subject) {
+    if phrase.role is :denied(flag) and not @set_aside.has(phrase.start) {
+      denials.push(Denial { subject: :flag(flag), owner: phrase.flags_owner() })
+    }
+  }
+
+  for at, phrase in @negated {
+    if not @set_aside.has(phrase.start) and @subject_negated(at) is some(subject) {
       denials.push(Denial { subject, owner: phrase.flags_owner() })
     }
   }
 
-  for at in answered {
-    span = @unrecognised[at]
+  for span in @unrecognised {
+    if not denied_ends.has(span.end) { continue }
     denials.push(Denial { subject: :words(@recap[span.start..span.end]), owner: span.owner })
   }
 
   denials
 }
 
-// A no to another matter's term, as in "NOR NOT SHEX", says nothing of laytime.
-fn Scanner.subject_denied(self, phrase: Phrase) -> Subject? {
-  if @set_aside.has(phrase.start) { return none }
-  if phrase.role is :denied(flag) { return :flag(flag) }
-  if not @negated.has(phrase.start) { return none }
-  if phrase.flags is [flag] { return :flag(flag) }
+// Words go on as far as they're listed, as in "NOT GENCON94". Those that run into another negation
+// are no abbreviation, and copying them for each would take quadratic memory.
+fn Scanner.subject_negated(self, at: Int) -> Subject? {
+  phrase = @negated[at]
+  if phrase.flags.first() is some(flag) { return :flag(flag) }
 
-  // The words go on as far as they're listed, as in "NOT GENCON94".
   span = @unrecognised[@unrecognised.partition_point(listed => listed.end < phrase.end)]
+  if @negated.get(at + 1) is some(next) and next.start < span.end { return none }
   :words(@recap[phrase.start..span.end])
 }
 
@@ -322,7 +329,7 @@ fn Scanner.read_unrecognised(edit self, phrases: [Phrase]) -> Int {
   claim if are_in_order(phrases) { @has_read(before, phrases, result) }
 
   size = unrecognised_size(phrases)
-  if size > 1 { @negated.add(phrases[size - 1].start) }
+  if size > 1 { @negated.push(phrases[size - 1]) }
   if not phrases[..size].any(phrase => phrase.role is :clause_number) {
     @report(span_of(phrases[0], phrases[size - 1]))
     return size

@@ -53,6 +53,7 @@ fn denied_in(recap: Str) -> List<Subject> { scan(recap).denials.map(denial => de
 test "a term that's negated or answered NO is denied" {
   expect denied_in(each("NOT SHEX", "non-shex", "NOT TO BE\n2. SHEX", "72 HRS SHEX: NO"))
     == [:flag(:shex)]
+  expect denied_in("NO%NO%NO WIBON") == [:words("WIBON")]
   expect denied_in("SHEXUU: NO") == [:flag(:shex), :flag(:unless_used)]
   expect denied_in(each("NO GENCON94", "GENCON94: NO, WIBON")) == [:words("GENCON94")]
 }
@@ -65,8 +66,8 @@ test "nothing is denied by a NO that states a term, negates nothing or is anothe
 test "a denial is for its clause's end" {
   found = scan("LOAD NOT SHEX / DISCH WIBON: NO\nUU: NO", is_by_end: true)
   expect found.denials == [
-    Denial { subject: :flag(:shex), owner: :loading },
     Denial { subject: :flag(:unless_used), owner: none },
+    Denial { subject: :flag(:shex), owner: :loading },
     Denial { subject: :words("WIBON"), owner: :discharging },
   ]
 }

@@ -54,5 +54,12 @@ fn main() -> u8 {
     }
   }
 
+  // These negations touch, so they're all one entry.
+  text = "72 HRS SHINC, DEM USD 100 DHD\n" + "NO%".repeat(repeats)
+  if recap.read<Fixture>(text).unrecognised.size != 1 {
+    Log.line("wrong reading for a run of negations")
+    return 1
+  }
+
   0
 }

@@ -195,7 +195,9 @@ An `OR NOT` that ends a line or a sentence negates nothing after it, as in `WHET
 The problem is `:out_of_range`, `:missing`, `:wrong_unit`, `:not_whole` (36 hours in a field of days), `:unreadable` (`48/72 HRS`), `:too_large`, `:no_demurrage` (for half despatch to halve), or `:no_cargo` or `:zero_rate` (for a laytime to be worked out). An error in the bill of lading's weight has no words that stated it. A rule of yours that isn't about just one field, such as `despatch <= demurrage`, fails with a `RuleError` that lists the fields in it.
 
 ## What's proved
-A recap is cut into words and figures, those are looked up in the vocabulary, and then terms are read from them. **The cutting and the looking up are only tested,** apart from keeping the recap's order. The proofs start from the words that were found.
+A recap is cut into words and figures, those are looked up in the vocabulary, and then terms are read from them. **The cutting and the looking up are only tested.** The proofs start from the words that were found, so they don't show that a recap was understood.
+
+Below, a *statement* is one place where a recap gives a term a value, and a *rate* is demurrage or despatch unless it's called a cargo rate.
 
 **Figures**
 - A figure is read as exactly the number that its digits and its point spell. One that isn't digits with at most one point, or whose commas or apostrophes don't mark thousands, is refused. Any other of up to 18 digits and nine places is read.
@@ -207,39 +209,47 @@ A recap is cut into words and figures, those are looked up in the vocabulary, an
 Only tested here: **which words are taken for an amount,** which heading it goes to, that it reaches that term unchanged, and what the two rates of `DEM/DESP` share. So is finding a unit behind unrecognised words, and refusing `USD 12.500`, a broken figure, or an amount that measures something else, such as a rate per ton.
 
 **Words that are left out**
-- Once the lengths of days are taken out, every word that the vocabulary doesn't have is listed as unrecognised, and so is the ship's FD&D cover. Neither sets a flag. `read` then drops your own abbreviations from that list.
+- Every word that the vocabulary doesn't have is listed as unrecognised, and so is the ship's FD&D cover. Neither sets a flag. This is about the words that remain once the lengths of days are taken out, and for an end, the names, the cargo and the cargo rates. Your own abbreviations are then dropped from the list.
 - A clause's number that was found is listed, and is never among the words that are taken for an amount.
-- A term that's straight before a colon and a `NO` that ends its clause loses its flags before the terms are read.
+- The step that handles answers takes the flags from each term that's straight before a colon and a `NO` that ends its clause. That the record then lacks those flags is only tested.
 - In a clause that no laytime is read from, each day-counting term, UU or EIU after a word for another matter is listed, and sets no flag.
 - The words that are read as a rate never set the kind of day.
 - In a reading for no end, no word for a day that's followed by `OF`, a figure and plain or running hours still has them when the terms are read. That includes those with day-counting terms, UU or EIU before the `OF`.
 
-Only tested here: where a clause ends, telling `FD & D` from `FD`, a period that stands apart from its rate (as `PWWD` does), the other ways to write a day's length, that a length is listed, and that adding `OF 24 HOURS` changes nothing. So is the listing of known words that go unused, and that a term which should be read is. So are finding a clause's number, reading the rest of its line, turn time, and `OR NOT`. For an answer of `NO`, so are finding the colon, setting non-reversible, and an answer after a linking word or an abbreviation of your own.
+Only tested here:
+- **That a term which should be read is,** and that known words which go unused are listed.
+- That no other word is taken out with a day's length, a name, the cargo or a cargo rate.
+- **What a `NO` or a `NOT` applies to,** apart from the one form of answer above.
+- Where a clause ends, which clauses laytime is read from, and finding a clause's number and reading the rest of its line.
+- Turn time, telling `FD & D` from `FD`, and a period that stands apart from its rate, as `PWWD` does.
+- The other ways to write a day's length, that a length is listed, and that adding `OF 24 HOURS` changes nothing.
 
-**Terms,** whatever statements of them were found
+**Terms,** whatever statements of them were found, and before any default is applied
 - If despatch is given as half demurrage, it's half the demurrage rate, rounded down to the cent.
-- SHINC and SHEX are never both set, and nor are any two flags on one row of the table. A flag is set only if it was stated, and always is if nothing else was stated for its term.
+- SHINC and SHEX are never both set, and nor are any two flags on one row of the table. Such a flag is set only if it was stated, and always is if nothing else was stated for its term.
 - A term is listed as a conflict exactly when two of its statements have different values. The conflict quotes half despatch, or else an end's own first statement, or else the first, and all that differ from that.
 - A reading for no end gives no statement to an end. So it keeps each term's first statement, half despatch apart.
+
+Only tested here: setting a flag for an abbreviation of your own, and **that statements stay in the recap's order.** So "first" in these proofs means first in the reader's own list.
 
 For one sample record, proved.stet follows these through `read`. The record is filled exactly when its laytime, demurrage and despatch are stated, whole and inside their ranges, and it then holds those amounts. Otherwise the error names the first field that isn't. SHINC and SHEX are each true exactly when it's the first day-counting term, so never both. Half despatch is half, and the lists of conflicts and unrecognised words are as above.
 
 **Each end,** whatever statements were found, and whichever end each was given to
 - No statement that's the other end's alone is among those that an end's record and conflicts are made from, and a total is never its laytime.
-- A time stated for the end is kept over one that's worked out. One that's worked out is within half a minute of the kept cargo divided by the kept rate, with halves rounded up.
+- A time stated for the end is kept over one that's worked out. One that's worked out is within half a minute of the kept cargo divided by the kept cargo rate, with halves rounded up.
 - The bill of lading's weight is the only cargo, if you give one.
 
-For a second sample record, proved.stet follows these through `read_end`, whenever the record is filled. Its cargo rate, demurrage and SHINC, and all that its conflicts quote, come from statements that aren't the other end's. Its laytime is one stated for the end, or if there's none, is within half a minute of its own cargo divided by its own rate.
+For a second sample record, proved.stet follows these through `read_end`, whenever the record is filled. Its cargo rate, demurrage and SHINC, and all that its conflicts quote, come from statements that aren't the other end's. Its laytime is one stated for the end, or if there's none, is within half a minute of its own cargo divided by its own cargo rate.
 
-Only tested here: **which end a statement is given to,** which takes in names, cuts, BENDS, what a heading covers, pairs and your own abbreviations. So are refusing a rate before a second sum, finding the cargo and the rates, a rate's day and its hatches, that a laytime is worked out whenever it can be, and that it then conflicts with a stated time.
+Only tested here: **which end a statement is given to,** which takes in names, cuts, BENDS, what a heading covers, pairs and your own abbreviations. So are refusing a rate before a second sum, finding the cargo and the cargo rates, a cargo rate's day and its hatches, that a laytime is worked out whenever it can be, and that it then conflicts with a stated time.
 
-**Defaults,** for a third sample record, whatever statements were found, and whatever the recap was found to say no to
+**Defaults,** for a third sample record whenever it's filled, whatever the recap was found to state or to say no to
 - SHEX, true by default, and an optional reversible, false by default, have their defaults if nothing on their row is stated and the recap doesn't say no to them. Otherwise they're as they'd be with no default.
 - SHINC and SHEX are never both true.
 - When half despatch is true, stated or by default, despatch is half the demurrage, rounded down to the cent, or both are none.
 - A no that's the other end's alone is dropped before an end's record is filled, and every other is kept.
 
-Only tested here: **finding what a recap says no to,** defaults on your own abbreviations, free despatch by default, halving a default demurrage, and that a default changes none of the three lists.
+Only tested here: **finding what a recap says no to, and for which end,** defaults on your own abbreviations, free despatch by default, halving a default demurrage, and that a default changes none of the three lists.
 
 **Checked on every call:** each range and rule of your record, as the record is built.
 

@@ -1,0 +1,60 @@
+// Rule 18: a heading that ends some other sentence doesn't take the next one's amount.
+
+import ./desk { Settled, outcome, settled, unrecognised }
+
+const once = "ONCE ON DEMURRAGE ALWAYS ON DEMURRAGE."
+const both_rates = Settled { demurrage: 1_200_000, despatch: 600_000 }
+
+test "a heading leaves a later amount that has its own heading" {
+  expect settled("{once}\nUSD 6,000 DESP\nUSD 12,000 DEM") == both_rates
+  expect settled("{once} DESPATCH USD 6,000 PDPR")
+    == Settled { despatch: 600_000, flags: [:pro_rata] }
+}
+
+test "a heading leaves a later amount that measures something else" {
+  expect settled("3.75% ADDCOM ON FRT/DEM\n72 HRS SHINC\nDEM USD 12,000")
+    == Settled { laytime: 72, demurrage: 1_200_000, flags: [:shinc] }
+  expect settled("DEM USD 12,000\nVSL TO PROCEED WITH UTMOST DESPATCH\n2.5% COMM")
+    == Settled { demurrage: 1_200_000 }
+  expect settled("72 HRS LAYTIME\nUSD 21 PMT FIOST") == Settled { laytime: 72 }
+}
+
+test "a heading leaves a later amount that has an unrecognised word after it" {
+  expect settled("USD 12,000 / USD 6,000 DEM/DESP\nUSD 450,000 FREIGHT") == both_rates
+  expect settled("SHIFTING NOT TO COUNT AS LAYTIME.\n12 HRS TT\nLAYTIME 72 HRS")
+    == Settled { laytime: 72 }
+  expect settled("72 HRS TOTAL LAYTIME\n12 HRS TT SHINC") == Settled { laytime: 72 }
+}
+
+test "a heading that's left with no amount is listed" {
+  expect unrecognised("ADDCOM ON FRT/DEM/DESP\nUSD 450,000 FREIGHT")
+    == "ADDCOM|FRT|DEM|DESP|USD|450,000|FREIGHT"
+}
+
+test "a heading still takes any other amount" {
+  for text in [
+    "DEMURRAGE\nUSD 12,000",
+    "DEMURRAGE\nUSD 12,000 NET",
+    "1. DEMURRAGE\nUSD 12,000 NET",
+    "FIOST, DEMURRAGE\nUSD 12,000 NET",
+    "AGREED DEMURRAGE:\nUSD 12,000 NET",
+    "AGREED DEMURRAGE RATE:\nUSD 12,000 NET",
+    "AGREED DEMURRAGE USD 12,000 NET",
+    "FRT USD 21 PMT FIOST DEM\nUSD 12,000 PDPR",
+    "FRT USD 21 PMT FIOST DEM. USD 12,000 COMM 2.5%",
+  ] {
+    terms = settled(text)
+    expect (text, terms.demurrage, terms.conflicts) == (text, 1_200_000, [])
+  }
+
+  expect settled("FRT USD 21 PMT FIOST DEM\nUSD 12,000 DESP USD 6,000") == both_rates
+  expect settled("FIOST DEM./DESP. USD 12,000/6,000 NET") == both_rates
+  expect settled("USD 12,000 DEM / DESP\nUSD 6,000 NET") == both_rates
+  expect settled("USD 12,000 DEM\nUSD 15,000")
+    == Settled { demurrage: 1_200_000, conflicts: [:demurrage] }
+}
+
+test "an amount that a heading takes is still an error if it can't be used" {
+  text = each("DEM 72 HRS", "DEM\n72 HRS", "FIOST DEM\nEUR 500", "FIOST DEM\nUSD 500 PER WEEK")
+  expect outcome(text) == "demurrage wrong_unit []"
+}

@@ -1,6 +1,7 @@
 // Rule 18: a heading that ends some other sentence doesn't take the next one's amount.
 
 import ./desk { Settled, outcome, settled, unrecognised }
+import ./voyage { outcomes }
 
 const once = "ONCE ON DEMURRAGE ALWAYS ON DEMURRAGE."
 const both_rates = Settled { demurrage: 1_200_000, despatch: 600_000 }
@@ -57,4 +58,84 @@ test "a heading still takes any other amount" {
 test "an amount that a heading takes is still an error if it can't be used" {
   text = each("DEM 72 HRS", "DEM\n72 HRS", "FIOST DEM\nEUR 500", "FIOST DEM\nUSD 500 PER WEEK")
   expect outcome(text) == "demurrage wrong_unit []"
+}
+
+// Each has its own heading and amount.
+const headed_lines: List<Str> = [
+  "DEM USD 12,000",
+  "USD 12,000 DEM",
+  "11,000 PDPR DEMURRAGE",
+  "USD 12,000 DHD",
+  "EUR 500 DEM",
+  "DESPATCH USD 6,000",
+  "USD 6,000 DESP WTS",
+  "USD 6,000 PER DAY PRO RATA DESPATCH",
+  "6,000 DESP",
+  "HALF DESPATCH USD 6,000",
+  "DESP USD 6,000 / USD 12,000 DEM",
+  "USD 6,000 DESP USD 12,000 DEM",
+  "USD 6,000 DESP 72 HRS SHINC",
+  "USD 6,000 DESP 2 SB",
+  "DEM/DESP USD 12,000 / USD 6,000",
+  "USD 12,000/6,000 DEM/DESP",
+  "USD 5,000 / USD 9,000 DESP & DEM",
+  "USD 12,000 DEM/DESP",
+  "LAYTIME 72 HRS",
+  "4 DAYS TOTAL LAYTIME",
+  "72 HRS SHINC LAYTIME",
+  "2) USD 5,000 DESP",
+  "LOAD USD 10,000 DEM",
+  "USD 4,000 DESP AT DISPORT",
+  "DEM LOAD USD 500 / DISCH USD 400",
+]
+
+const other_matters: List<Str> = [
+  "USD 450,000 FREIGHT",
+  "USD 21 PMT",
+  "USD 21.50 PER MT",
+  "USD 21/22 PMT",
+
+  "USD 450,000 LUMPSUM",
+  "USD 9,000 DAILY HIRE",
+  "2.5% COMM",
+  "50% FREIGHT PREPAID",
+  "12 HRS TT",
+  "12 HRS TT SHINC",
+  "50,000 MT",
+  "50K MT",
+  "2 SB",
+]
+
+const sentences: List<Str> = [
+  "ONCE ON DEMURRAGE ALWAYS ON DEMURRAGE",
+  "VSL TO PROCEED WITH UTMOST DESPATCH",
+  "SHIFTING NOT TO COUNT AS LAYTIME",
+  "3.75% ADDCOM ON FRT/DEMURRAGE",
+  "COMM ON FRT/DEMURRAGE/DESPATCH",
+]
+
+test "a sentence between two lines with their own headings and amounts changes nothing" {
+  above = headed_lines[each(0..headed_lines.size)]
+  for below in headed_lines {
+    text = "{above}\n{once}\n{below}"
+    expect (text, outcomes(text)) == (text, outcomes("{above}\n{below}"))
+  }
+}
+
+test "a sentence that ends with a heading changes nothing that follows it" {
+  sentence = sentences[each(0..sentences.size)] + each(".\n", "\n", ". ", " FOR\r\n- ")
+  for below in headed_lines + other_matters {
+    // That's no clause's number.
+    if below.starts_with("2)") and sentence.ends_with(" ") { continue }
+    text = "{sentence}{below}\nDEM USD 700"
+    expect (text, outcomes(text)) == (text, outcomes("{below}\nDEM USD 700"))
+  }
+}
+
+test "another matter's amount changes nothing on the line above it" {
+  above = headed_lines[each(0..headed_lines.size)]
+  for below in other_matters {
+    text = "{above}\n{below}"
+    expect (text, outcomes(text)) == (text, outcomes(above))
+  }
 }

@@ -2,6 +2,8 @@
 
 import recap { End, FieldError, Flag, Kilograms, Term, Terms, read_end }
 
+import ./desk { outcome }
+
 pub data Call {
   laytime: Int?,
   cargo: Int?,
@@ -103,6 +105,18 @@ pub fn listed(text: Str) -> Text {
   words = read_end<Nothing>(text, :loading).unrecognised
   if words != read_end<Nothing>(text, :discharging).unrecognised { panic("the ends' lists differ") }
   words.map(quote => quote.text).join("|")
+}
+
+// The record and its conflicts, or else which field is refused and why, for no end and for each.
+pub fn outcomes(text: Str) -> (Text, Text, Text) {
+  (outcome(text), outcome_for(text, :loading), outcome_for(text, :discharging))
+}
+
+fn outcome_for(text: Str, end: End) -> Text {
+  "{agreed(text, end)}" catch FieldError(error) {
+    conflicts = read_end<Nothing>(text, end).conflicts.map(conflict => conflict.term)
+    "{error.field} {error.problem} {conflicts}"
+  }
 }
 
 fn is_set(terms: Call, flag: Flag) -> Bool {

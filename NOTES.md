@@ -1,9 +1,7 @@
 # Notes
 
 ## Open questions
-- Should an optional flag with a default be false when the recap says no to it? `WIBON: NO` doesn't leave the matter open, so by the ticket it's read as it is with no default, and is none.
-- Should half or free despatch by default give the despatch rate too? The ticket speaks only of flags, but rule 3 needs it, so it does, ahead of that field's own default.
-- Should more sums after a name for both be refused? The ticket's rule leaves `DEM L/D USD 28,000 / DISCH USD 25,000` giving both ends 28,000, and `L/D USD 28,000 / USD 25,000 DEM` giving both 25,000. The other sum is listed.
+None.
 
 ## Rules that always hold
 1. My record never holds a value outside a range that I declared. I get an error that names the field, and never a clamped number.
@@ -23,6 +21,7 @@
 15. A laytime that's worked out is within half a minute of cargo divided by rate.
 16. A flag's default never changes the unrecognised words, the unasked terms or the conflicts.
 17. A flag takes its default only where the recap leaves the matter open. Otherwise it's read as it is with no default.
+18. Between two lines that each have their own heading and amount, `ONCE ON DEMURRAGE ALWAYS ON DEMURRAGE.` never changes my record or my conflicts.
 
 ## Other rules
 - A rate with no currency is in the record's, and a rate in any other is an error.
@@ -30,7 +29,11 @@
 - Case, hyphens and the dots in initials don't matter, and nor do colons and brackets, except where README.md says so. Abbreviations may be run together, as in `DHDWTSBE`.
 - The last dot of initials is never a full stop, so `U.S.A. 72 HRS SHINC` reads as `USA 72 HRS SHINC` does. Any other dot after a word is one, so `5 WD. SHEX` gives no laytime. A dash after any dot is a bullet, and no minus sign.
 - Every line break that Unicode has ends a line, and CR LF is one.
-- A term of several words, such as `HALF DESPATCH`, has to be on one line, and doesn't run on past a full stop after `NO`, `FREE`, `HALF`, `50%` or `SATURDAY`. A heading and its amount needn't be on one line, unless the later one is numbered.
+- A term of several words, such as `HALF DESPATCH`, has to be on one line, and doesn't run on past a full stop after `NO`, `FREE`, `HALF`, `50%` or `SATURDAY`. Nor does it after a `DEMURRAGE` or `DESPATCH` that follows an unknown word or a figure in its clause, as in `UTMOST DESPATCH. FREE PRATIQUE`.
+- A heading and its amount needn't be on one line, unless the later one is numbered, or README.md's rule leaves it alone.
+- For that rule, a heading has an amount if one was read for it earlier in its clause, and both headings have the one in `USD 500 DEM/DESP`. Linking words may come before its colon. Any short spelling, such as `DES.`, counts as `DESP.` does.
+- A sum per week or month, or in another currency, doesn't measure something else there, so it's still taken and refused. After a pair of headings, two sums with a slash between them are one amount.
+- A later amount's own heading is one straight after it that has no amount of its own in that line or sentence. Other terms may come before a heading that ends its line or sentence, as in `USD 250 PER DAY PRO RATA DESPATCH`.
 - The blank after a clause's number may be a line break, so `12.` alone on a line is one.
 - Linking words such as `AT`, `OF`, `RATE` and `TOTAL` are never reported. Every other word or figure that wasn't used is, each time it appears.
 - A rate's period or currency may be in a later clause than its figure, as on the next line. If it's then the record's currency, or `DAILY`, `PD` or `A DAY`, it changes nothing and may start something else, so it's listed as unrecognised. `PER DAY` and `PDPR` aren't.

@@ -152,6 +152,19 @@ It then sets nothing, conflicts with nothing, and is listed as unrecognised. For
 
 The period of a demurrage or despatch rate doesn't set the laytime's kind of day, or conflict with it. Per running day or hour just means per day or hour. A rate per working or weather working day or hour, or followed by `PWWD`, is worked out as for a plain day or hour, and those words are listed as unrecognised. If an unknown word comes between a rate and its period, as in `DEM USD 500 NET PWWD`, the period can't be told from a loading rate's, and is taken as the laytime's.
 
+## A heading that ends another sentence
+A heading's amount may be in a later line or sentence. But if the heading already has an amount, or follows an unrecognised word in its clause, it leaves that one alone when any of these holds:
+- It has its own heading, as `USD 6,000 DESP` does under `ONCE ON DEMURRAGE ALWAYS ON DEMURRAGE.`
+- It measures something else, as `72 HRS SHINC` does under `ADDCOM ON FRT/DEM`.
+- An unrecognised word is straight after it, as in `USD 450,000 FREIGHT`.
+
+The amount is then read as if the heading weren't there. The rule isn't for a heading with a colon, or for `DEM.` or `DESP.` before a sum on its line.
+
+**The rule goes by those signs alone, so it can be wrong either way.**
+- Under `FIOST DEM`, `USD 12,000 NET` gives no rate, and `USD 12,000 DESP TBA` gives despatch. So does `USD 12,000 DESP` with `USD 6,000` wrapped to the next line, in a conflict.
+- Under `ADDCOM ON FRT/DEM`, `USD 450,000` is still demurrage, and so is `USD 450,000 FOR FREIGHT`. So is the sum in `ADDCOM ON FRT/DEM. USD 6,000 DESP`.
+- The `DEM` of `ADDCOM ON FRT / DEM` is alone in its clause, so `72 HRS SHINC` under it is an error.
+
 ## The length of a day
 A number of hours, plain, running or consecutive, gives the length of a day in either of these places:
 - After a word for a day and then `OF`, as in `PWWD OF 24 HRS`. The words for a day are DAY, WD, WWD, PWWD, PD and PDPR, in any spelling. Day-counting terms, UU or EIU may come before the `OF`, and a line may break anywhere.

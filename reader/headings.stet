@@ -1,6 +1,6 @@
 // The headings that amounts go to, by themselves or in a pair such as "DEM/DESP".
 
-import ./phrases { Phrase, is_sum_at, skip_fillers }
+import ./phrases { Phrase, skip_fillers }
 import ./terms { Term }
 
 pub data HeadingPair {
@@ -33,16 +33,6 @@ pub fn heading_pair(phrases: [Phrase]) -> HeadingPair? {
   is_linked = has_slash or phrases[..at].any(phrase => phrase.spelling is "AND" | "&")
   if first == second or not (is_usual or is_linked) { return none }
   HeadingPair { first, second, size: at + 1, is_usual }
-}
-
-// Whether these phrases start with a rate's heading that has no sum after it. A figure that
-// starts a later line is more likely to be a clause's number.
-pub fn is_spare_heading(phrases: [Phrase]) -> Bool {
-  heading = phrases.first() else return false
-  next = skip_fillers(phrases, 1)
-  has_sum = is_sum_at(phrases, next)
-    and (phrases[next].line == heading.line or phrases[next].role is not :figure)
-  rate_heading(heading) is not none and not has_sum
 }
 
 // "DHD" and "HD" give despatch by themselves, and are never one of a pair.

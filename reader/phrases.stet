@@ -3,7 +3,8 @@
 import ./terms { End, Flag, Term }
 import ./tokens { Token, tokenize }
 import ./vocabulary {
-  Meaning, Role, joinable, meanings, sentence_endings, trailing_periods, usual_spelling,
+  Meaning, Role, full_headings, joinable, meanings, sentence_endings, trailing_periods,
+  usual_spelling,
 }
 
 // A name for both ends holds the one that it names first.
@@ -26,6 +27,7 @@ pub data Phrase {
   starts_clause: Bool,
   follows_full_stop: Bool,
   follows_colon: Bool,
+  is_under_colon: Bool,
   // Phrases have the same number if there's no break between them.
   clause: Int,
   // How many breaks are inside it, as the dot of "CONSEC. HRS" is.
@@ -138,13 +140,15 @@ pub fn phrases_of(recap: Str) -> List<Phrase> {
     }
 
     first = tokens[at]
+    clause = first.breaks - false_breaks
     (meaning, size) = if is_turn_time(tokens, at) or is_closing_or_not(tokens, at) {
       (Meaning { role: :unknown }, 1)
+    } else if is_closing_heading(tokens[at..], phrases, clause) {
+      longest_phrase(tokens[at..at + 1])
     } else {
       longest_phrase(tokens[at..])
     }
 
-    clause = first.breaks - false_breaks
     if is_defence_cover(tokens[at..]) {
       phrases.push(phrase_from(first, Meaning { role: :defence_cover }, first.end, clause))
       at += 1  // The link is passed over, even if it's a plus.
@@ -183,6 +187,7 @@ fn phrase_from(first: Token, meaning: Meaning, end: Int, clause: Int) -> Phrase 
     starts_clause: first.starts_clause,
     follows_full_stop: first.follows_full_stop,
     follows_colon: first.follows_colon,
+    is_under_colon: first.is_under_colon,
     clause,
     brackets: first.brackets,
   }
@@ -238,6 +243,20 @@ fn is_closing_or_not(tokens: [Token], at: Int) -> Bool {
     and next.starts_clause
 }
 
+// Whether these tokens start with a heading that ends a sentence about something else, or about its
+// own amount. The one in "ALWAYS ON DEMURRAGE. HALF DESPATCH USD 250" starts no DHD. `before` are
+// the phrases so far.
+fn is_closing_heading(tokens: [Token], before: [Phrase], clause: Int) -> Bool {
+  [heading, next, ..] = tokens else return false
+
+  // A row of dots leads to a value, as in "DESPATCH....FREE".
+  has_one_dot = next.follows_full_stop and next.breaks == heading.breaks + 1
+  if not has_one_dot or not full_headings.has(heading.spelling) { return false }
+
+  word = before.last_where(phrase => phrase.clause != clause or phrase.role is :unknown | :figure)
+  word?.clause == clause
+}
+
 // Whether these tokens start with "FD&D" written in three, as in "FD & D".
 fn is_defence_cover(tokens: [Token]) -> Bool {
   [first, link, last, ..] = tokens else return false
@@ -289,6 +308,7 @@ fn split_joined(word: Token, clause: Int) -> List<Phrase>? {
       starts_clause: word.starts_clause and at == 0,
       follows_full_stop: word.follows_full_stop and at == 0,
       follows_colon: word.follows_colon and at == 0,
+      is_under_colon: word.is_under_colon and at == 0,
     }
 
     pieces.push(phrase_from(first, meaning, first.start + piece.size, clause))

@@ -112,11 +112,7 @@ pub fn rate_pair(
     )
   }
 
-  // A second figure with another unit may start the next clause, as "8,000 MT" does.
-  if phrases.get(first.size)?.role is some(:slash)
-      and written_rate(phrases[first.size + 1..]) is some(second)
-      and ((second.period != :other and not second.is_doubtful)
-        or (follows_headings and is_per_something(phrases[first.size + 1..]))) {
+  if rate_after_slash(phrases[first.size..], follows_headings) is some(second) {
     size = first.size + 1 + second.size
     is_between_figures =
       phrases[first.size - 1].role is :figure and phrases[first.size + 1].role is :figure
@@ -131,6 +127,25 @@ pub fn rate_pair(
   }
 
   (first.amount(phrases, currency), none)
+}
+
+// Returns a pair's second rate, if these phrases start with its slash. A figure with another unit
+// may start the next clause, as "8,000 MT" does.
+fn rate_after_slash(phrases: [Phrase], follows_headings: Bool) -> Rate? {
+  if phrases.get(0)?.role is not some(:slash) { return none }
+  rate = try written_rate(phrases[1..])
+  is_plain = rate.period != :other and not rate.is_doubtful
+  if is_plain or (follows_headings and is_per_something(phrases[1..])) { rate } else { none }
+}
+
+// Returns how many phrases `rate_amount` would take.
+pub fn rate_size(phrases: [Phrase]) -> Int? { written_rate(phrases)?.size }
+
+// Returns how many phrases `rate_pair` would take, if it would find two rates.
+pub fn pair_size(phrases: [Phrase], follows_headings: Bool) -> Int? {
+  first = try written_rate(phrases)
+  if first.figure.has('/') { return first.size }
+  first.size + 1 + (try rate_after_slash(phrases[first.size..], follows_headings)).size
 }
 
 // The K of "12/6K" is for both figures. But "12,000/6K" and "900/0.45K" have their first in full.

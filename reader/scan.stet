@@ -11,7 +11,8 @@ import ./day_lengths {
   lengths_of_laytime, lengths_with, phrases_and_lengths,
 }
 import ./denials { apply_denials }
-import ./headings { heading_of, heading_pair, is_spare_heading }
+import ./headings { heading_of, heading_pair }
+import ./later_amounts { ClauseSoFar, is_abbreviated, is_spare_heading, leaves_amount }
 import ./names { join_names }
 import ./notices { terms_of_other_matters }
 import ./pairs { shares_of }
@@ -58,6 +59,7 @@ type Scanner {
   // A period that belongs to nothing earlier, and has only unrecognised words after it so far, as
   // in "HOURLY DEM" and "HOURLY NET DEM".
   period_before: Phrase? = none,
+  so_far: ClauseSoFar = ClauseSoFar {},
   // The clauses that laytime has been read from.
   laytime_clauses: Set<Int> = Set(),
   // Where each length starts that's of a laytime's own days.
@@ -300,11 +302,13 @@ fn Scanner.read_next(edit self, phrases: [Phrase]) -> Int {
   claim @adds_no_end(old self, phrases)
 
   first = phrases[0]
+  if first.starts_clause { @so_far = ClauseSoFar {} }
   if first.starts_clause or first.is_separator() { @forget_unknown() }
   if first.role is :clause_number { @report(span_of(first, first)) }
   if first.is_separator() or first.role is :filler | :clause_number { return 1 }
 
   if first.is_other_matters { @follows_unknown = true }
+  stated_before = @statements.size
   known = @read_tonnage(phrases)
     else @read_period_length(phrases)
     else @read_both_rates(phrases)
@@ -317,6 +321,7 @@ fn Scanner.read_next(edit self, phrases: [Phrase]) -> Int {
   size = known else @read_unrecognised(phrases)
   if @rate_size(phrases, size) is some(rate) { @set_aside.extend(period_words(phrases, rate)) }
   if known is none { @pass_unknown(phrases[..size]) } else { @forget_unknown() }
+  @so_far.add(phrases, size, known is not none, @statements[stated_before..])
   size
 }
 
@@ -441,8 +446,14 @@ fn Scanner.read_both_rates(edit self, phrases: [Phrase]) -> Int? {
   at = skip_fillers(phrases, headings.size)
   (first, second) = try rate_pair(phrases[at..], @currency, follows_headings: true)
 
-  // This is the commission in "ADDCOM ON FRT/DEM/DESP 3.75%".
-  if is_percentage(phrases[at..]) {
+  // The first heading may end another sentence, as in "ALWAYS ON DEMURRAGE. DESPATCH USD 250".
+  is_satisfied = @so_far.satisfies(phrases[0])
+  has_dot = is_satisfied and phrases[1..headings.size].any(phrase => phrase.follows_full_stop)
+  if has_dot and not is_abbreviated(phrases[0]) { return none }
+
+  // A percentage is the commission in "ADDCOM ON FRT/DEM/DESP 3.75%".
+  if is_percentage(phrases[at..])
+      or (is_satisfied and leaves_amount(phrases[headings.size - 1..], ends_pair: true)) {
     @report(span_of(phrases[0], phrases[0]))
     @report(span_of(phrases[headings.size - 1], phrases[headings.size - 1]))
     return headings.size
@@ -452,7 +463,8 @@ fn Scanner.read_both_rates(edit self, phrases: [Phrase]) -> Int? {
 
   // Other headings may only happen to meet, as in "COMM ON DESP / DEM USD 500 / USD 250 DESP".
   size = at + first.size
-  if not headings.is_usual and (second is none or is_spare_heading(phrases[size..])) { return none }
+  is_usual = headings.is_usual and not (has_dot and headings.size == 2)
+  if not is_usual and (second is none or is_spare_heading(phrases[size..])) { return none }
 
   if second is none and not gives_despatch(phrases[size..]) {
     @report(span_of(phrases[headings.size - 1], phrases[headings.size - 1]))
@@ -474,7 +486,9 @@ fn Scanner.read_both_rates_first(edit self, phrases: [Phrase]) -> Int? {
   at = skip_fillers(phrases, first.size)
   headings = try heading_pair(phrases[at..])
   size = at + headings.size
-  if first.is_bare or phrases[at].starts_clause or not is_spare_heading(phrases[size - 1..]) {
+  if first.is_bare
+      or phrases[at].starts_clause
+      or not is_spare_heading(phrases[size - 1..], ends_pair: true) {
     return none
   }
 
@@ -560,6 +574,8 @@ fn Scanner.is_unrelated(self, term: Term, amount: Amount, phrases: [Phrase], at:
   // A number alone on a later line is more likely to be a clause's.
   if amount.is_bare and phrases[at].line != heading.line { return true }
 
+  if @so_far.satisfies(heading) and leaves_amount(phrases) { return true }
+
   // "DHD" and "HD" need no amount, so they only take one that's plainly a rate, and theirs.
   if not heading.flags.is_empty() {
     return amount.is_bare
@@ -586,6 +602,7 @@ fn Scanner.read_heading_last(edit self, phrases: [Phrase]) -> Int? {
     and not other.is_bare
     and not measures_something_else(other, rest)
     and @amount_before_heading(rest) is none
+    and not leaves_amount(phrases[heading_at..])
   @state(term, amount, phrases, if is_shared { amount.size } else { heading_at + 1 })
 }
 

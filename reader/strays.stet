@@ -2,7 +2,7 @@
 // rest of the figure in "DEM USD 15, 000". The rate would be wrong without it.
 
 import ./arithmetic { Fault }
-import ./headings { is_spare_heading }
+import ./later_amounts { is_spare_heading }
 import ./per_units { hidden_per_units, per_unit_at }
 import ./phrases { Phrase, is_sum_at, is_unknown_at, skip_fillers }
 import ./terms { Currency }

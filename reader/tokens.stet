@@ -15,6 +15,8 @@ pub data Token {
   follows_full_stop: Bool,
   // Whether a colon comes between it and the token before it on its line.
   follows_colon: Bool,
+  // Whether it starts a line, and a colon comes between it and the token before it.
+  is_under_colon: Bool,
   // How many breaks between clauses there are up to here, counting itself if it's one.
   breaks: Int,
   // How many brackets have opened up to here.
@@ -68,6 +70,7 @@ pub fn tokenize(recap: Str) -> List<Token> {
         starts_clause,
         follows_full_stop,
         follows_colon: follows_colon and not starts_line,
+        is_under_colon: follows_colon and starts_line,
         breaks,
         brackets,
       })

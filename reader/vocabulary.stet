@@ -145,6 +145,12 @@ pub const sentence_endings: List<Str> = [
   "%", "1/2", "½", "FREE", "HALF", "NO", "PERCENT", "SATURDAY", "SATURDAYS",
 ]
 
+// A dot after any other spelling of these may only shorten it.
+pub const full_headings: List<Str> = ["DEMURRAGE", "DESPATCH", "DISPATCH"]
+
+// A sum per one of these is a rate, though no field can take it.
+pub const long_periods: List<Str> = ["MONTH", "MONTHLY", "WEEK", "WEEKLY", "WK"]
+
 // Holds each phrase. The first words of a longer phrase are here too, as unknown if that's all
 // they are, so that a search can tell when to go on.
 pub const meanings: Map<Text, Meaning> = index_phrases()

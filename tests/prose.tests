@@ -60,6 +60,28 @@ test "an amount that a heading takes is still an error if it can't be used" {
   expect outcome(text) == "demurrage wrong_unit []"
 }
 
+test "a pair of headings leaves a pair of sums" {
+  above = each("ADDCOM ON FRT/DEM/DESP", "USD 12,000 / USD 6,000 DEM/DESP")
+  expect settled("{above}\nUSD 21 / USD 22 {each("PMT", "FREIGHT")}") == settled(above)
+}
+
+test "a heading's dot starts no pair with one rate, and a full stop ends a term" {
+  expect settled("ADDCOM ON FRT/DEM. DESP USD 6,000") == Settled { despatch: 600_000 }
+  expect settled("UTMOST DESPATCH. FREE PRATIQUE") == Settled {}
+  expect settled("AGREED DESPATCH....FREE") == Settled { despatch: 0, flags: [:free_despatch] }
+}
+
+test "the limits that README.md gives" {
+  expect settled("FIOST DEM\nUSD 12,000 NET") == Settled {}
+  expect settled("FIOST DEM\nUSD 12,000 DESP TBA") == Settled { despatch: 1_200_000 }
+  expect settled("FIOST DEM\nUSD 12,000 DESP\nUSD 6,000")
+    == Settled { despatch: 1_200_000, conflicts: [:despatch] }
+  expect settled("ADDCOM ON FRT/DEM. USD 6,000 DESP") == Settled { demurrage: 600_000 }
+  expect settled("ADDCOM ON FRT/DEM\nUSD 450,000{each("", " FOR FREIGHT")}")
+    == Settled { demurrage: 45_000_000 }
+  expect outcome("ADDCOM ON FRT / DEM\n72 HRS SHINC") == "demurrage wrong_unit []"
+}
+
 // Each has its own heading and amount.
 const headed_lines: List<Str> = [
   "DEM USD 12,000",
@@ -119,6 +141,7 @@ test "a sentence between two lines with their own headings and amounts changes n
   for below in headed_lines {
     text = "{above}\n{once}\n{below}"
     expect (text, outcomes(text)) == (text, outcomes("{above}\n{below}"))
+    expect (text, outcomes("{text}\nUSD 70")) == (text, outcomes("{above}\n{below}\nUSD 70"))
   }
 }
 

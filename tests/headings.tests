@@ -90,3 +90,15 @@ test "a quantity, a percentage or a time after the slash isn't the pair's" {
   expect settled("DEM/DESP USD 12,000 / 72 HRS SHINC")
     == Settled { laytime: 72, demurrage: 1_200_000, flags: [:shinc] }
 }
+
+test "a commission on demurrage and a displacement are only listed" {
+  text = "DISP: 61,250 MT\nDEM USD 12,000\n1.25% ON DEMURRAGE"
+  expect settled(text) == Settled { demurrage: 1_200_000 }
+  expect unrecognised(text) == "DISP|61,250|MT|1.25%|DEMURRAGE"
+}
+
+test "any other quantity or percentage beside despatch is still an error" {
+  expect outcome(each("DESP: 61,250 MT", "DISP USD 0.50 MT", "DISP 72 HRS", "25% DESPATCH"))
+    == "despatch wrong_unit []"
+  expect settled("USD 6,000 DISP{each(" ", "\n")}50,000 MT WHEAT") == Settled { despatch: 600_000 }
+}

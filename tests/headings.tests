@@ -1,6 +1,7 @@
 // Each amount goes to its own heading, and to no other.
 
 import ./desk { Settled, outcome, settled, unrecognised }
+import ./voyage { outcomes }
 
 test "the laytime after a rate's heading isn't a second rate" {
   expect settled("USD 12,000 DEM 72 HRS SHINC")
@@ -101,4 +102,37 @@ test "any other quantity or percentage beside despatch is still an error" {
   expect outcome(each("DESP: 61,250 MT", "DISP USD 0.50 MT", "DISP 72 HRS", "25% DESPATCH"))
     == "despatch wrong_unit []"
   expect settled("USD 6,000 DISP{each(" ", "\n")}50,000 MT WHEAT") == Settled { despatch: 600_000 }
+}
+
+// In these, N is the figure.
+const commissions_and_displacements: List<Str> = [
+  "<N>% ON DEMURRAGE",
+  "<N> PCT DEM",
+  "<N> PERCENT ON THE DEM/DESP",
+  "<N>% ON DESP AND DEM",
+  "<N>/2.5% ON DEM/DESP",
+  "DISP: <N> MT",
+  "disp <N> tonnes",
+  "DISP. <N> M/T",
+  "DISP:\n<N> MTS",
+  "DISP <N>K METRIC TONS",
+  "<N> MT DISP",
+  "50,000 DWT DISP: <N> MT",
+  "FRT/DEM DISP <N> MT",
+]
+
+test "no commission or displacement changes a recap's terms, and all of it is listed" (
+  number: u16,
+) {
+  figure = if number % 2 == 0 { Int(number).with_commas() } else { "{number % 10}.25" }
+  for shape in commissions_and_displacements {
+    clause = shape.replace("<N>", figure)
+    expect (clause, unrecognised(clause).contains(figure)) == (clause, true)
+    expect (clause, unrecognised(clause).upper_ascii().count("D"))
+      == (clause, clause.upper_ascii().replace("AND", "").count("D"))
+    for terms in ["", "USD 500 DEM", "DEM USD 500 DHD", "USD 250 DESP", "72 HRS SHINC"] {
+      text = "{clause}\n{terms}\n{clause}"
+      expect (text, outcomes(text)) == (text, outcomes(terms))
+    }
+  }
 }

@@ -150,6 +150,8 @@ It then sets nothing, conflicts with nothing, and is listed as unrecognised. For
 
 `FD&D` is the ship's insurance, and is listed whole as unrecognised. `FD & D`, `FD+D` and `FD AND D` aren't despatch either, and are listed as `FD` and `D`. A plain `FD` is free despatch.
 
+`1.25% ON DEMURRAGE` is a commission, and `DISP` beside a number of tonnes is the ship's displacement. Each is only listed as unrecognised. Tonnes after any other spelling of despatch are an error.
+
 The period of a demurrage or despatch rate doesn't set the laytime's kind of day, or conflict with it. Per running day or hour just means per day or hour. A rate per working or weather working day or hour, or followed by `PWWD`, is worked out as for a plain day or hour, and those words are listed as unrecognised. If an unknown word comes between a rate and its period, as in `DEM USD 500 NET PWWD`, the period can't be told from a loading rate's, and is taken as the laytime's.
 
 ## A heading that ends another sentence

@@ -1,7 +1,9 @@
 // The headings that amounts go to, by themselves or in a pair such as "DEM/DESP".
 
 import ./phrases { Phrase, skip_fillers }
+import ./rates { is_percentage }
 import ./terms { Term }
+import ./weights { is_tonnes_at }
 
 pub data HeadingPair {
   first: Term,
@@ -42,4 +44,15 @@ pub fn rate_heading(phrase: Phrase) -> Term? {
   } else {
     none
   }
+}
+
+// Whether these phrases start with a percentage that's a commission, given the headings after it,
+// as in "1.25% ON DEMURRAGE".
+pub fn is_commission(phrases: [Phrase], headings: [Phrase]) -> Bool {
+  is_percentage(phrases) and (headings[0].role is :demurrage or heading_pair(headings) is not none)
+}
+
+// Whether this DISP is the ship's displacement, since the amount beside it is in tonnes.
+pub fn is_displacement(heading: Phrase, amount: [Phrase]) -> Bool {
+  heading.spelling == "DISP" and is_tonnes_at(amount, 0, may_lack_unit: false)
 }

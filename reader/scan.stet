@@ -11,7 +11,7 @@ import ./day_lengths {
   lengths_of_laytime, lengths_with, phrases_and_lengths,
 }
 import ./denials { apply_denials }
-import ./headings { heading_of, heading_pair }
+import ./headings { heading_of, heading_pair, is_commission, is_displacement }
 import ./later_amounts { ClauseSoFar, is_abbreviated, is_spare_heading, leaves_amount }
 import ./names { join_names }
 import ./notices { terms_of_other_matters }
@@ -446,6 +446,8 @@ fn Scanner.read_both_rates(edit self, phrases: [Phrase]) -> Int? {
   at = skip_fillers(phrases, headings.size)
   (first, second) = try rate_pair(phrases[at..], @currency, follows_headings: true)
 
+  if is_displacement(phrases[headings.size - 1], phrases[at..]) { return none }
+
   // The first heading may end another sentence, as in "ALWAYS ON DEMURRAGE. DESPATCH USD 250".
   is_satisfied = @so_far.satisfies(phrases[0])
   has_dot = is_satisfied and phrases[1..headings.size].any(phrase => phrase.follows_full_stop)
@@ -487,6 +489,7 @@ fn Scanner.read_both_rates_first(edit self, phrases: [Phrase]) -> Int? {
   headings = try heading_pair(phrases[at..])
   size = at + headings.size
   if first.is_bare
+      or is_commission(phrases, phrases[at..])
       or phrases[at].starts_clause
       or not is_spare_heading(phrases[size - 1..], ends_pair: true) {
     return none
@@ -575,6 +578,7 @@ fn Scanner.is_unrelated(self, term: Term, amount: Amount, phrases: [Phrase], at:
   if amount.is_bare and phrases[at].line != heading.line { return true }
 
   if @so_far.satisfies(heading) and leaves_amount(phrases) { return true }
+  if is_displacement(heading, phrases[at..]) { return true }
 
   // "DHD" and "HD" need no amount, so they only take one that's plainly a rate, and theirs.
   if not heading.flags.is_empty() {
@@ -625,6 +629,11 @@ fn Scanner.amount_before_heading(self, phrases: [Phrase]) -> (Term, Amount, Int)
 
   // The rate in "USD 10,000 HD" could be either one.
   if term is :despatch and not heading.flags.is_empty() { return none }
+  if is_commission(phrases, phrases[at..]) or is_displacement(heading, phrases) { return none }
+
+  // These are two of the ship's particulars, as in "50,000 DWT DISP 61,250 MT".
+  rest = phrases[skip_fillers(phrases, at + 1)..]
+  if measures_something_else(amount, phrases) and is_displacement(heading, rest) { return none }
   (term, amount, at)
 }
 

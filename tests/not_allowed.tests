@@ -3,6 +3,7 @@
 import recap { Terms, read }
 
 import ./desk { Settled, settled, unrecognised }
+import ./voyage { outcomes }
 
 test "a term after a sentence that ends with NOT ALLOWED is read" {
   text = "TRANSHIPMENT NOT ALLOWED{each(".\n", ". ", " - ")}DEM USD 12,000"
@@ -28,4 +29,24 @@ test "NOT and NOT TO BE still negate the next line, and NOT ALLOWED the rest of 
   negation = each("NOT\n", "NOT TO BE\n", "NOT ALLOWED ", "NOT-ALLOWED ", "NOT\nALLOWED ")
   expect settled("LAYTIME 72 HRS {negation}SHINC") == Settled { laytime: 72 }
   expect settled("LAYTIME 72 HRS NOT TO BE\nREVERSIBLE") == Settled { laytime: 72 }
+}
+
+const terms: List<Str> = [
+  "DEM USD 12,000", "USD 6,000 DESP", "DHD USD 500", "FREE DESPATCH", "LAYTIME 72 HRS",
+  "3 WWD SHEX", "SHINC", "SHEXUU", "REVERSIBLE", "NON-REVERSIBLE", "WTS BENDS", "LOAD 2 DAYS SHINC",
+  "BENDS", "CARGO 50,000 MT", "NOT SHEX", "2. SHINC",
+]
+
+test "whatever follows the end of a NOT ALLOWED reads as it does after an unknown word" {
+  ending = each("\n", ".\r\n", ". ", " - ", "-", " – ", "—", " FOR\n", " AT THE - ", "\n\nTOTAL ")
+  for words in ["NOT ALLOWED", "is not allowed", "NOT TO BE ALLOWED", "NOT\nALLOWED"] {
+    for before in ["", "LOAD 2 DAYS SHEX "] {
+      for after in terms {
+        text = "{before}LIGHTERAGE {words}{ending}{after}"
+        plain = text.replace("NOT\nA", "ZQZ\nA").replace(words, "ZQZ")
+        expect (text, outcomes(text)) == (text, outcomes(plain))
+        expect (text, read<House>(text).terms) == (text, read<House>(plain).terms)
+      }
+    }
+  }
 }

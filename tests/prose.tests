@@ -137,9 +137,10 @@ const sentences: List<Str> = [
 ]
 
 test "a sentence between two lines with their own headings and amounts changes nothing" {
+  sentence = each(once, "TRANSHIPMENT NOT ALLOWED.")
   above = headed_lines[each(0..headed_lines.size)]
   for below in headed_lines {
-    text = "{above}\n{once}\n{below}"
+    text = "{above}\n{sentence}\n{below}"
     expect (text, outcomes(text)) == (text, outcomes("{above}\n{below}"))
     expect (text, outcomes("{text}\nUSD 70")) == (text, outcomes("{above}\n{below}\nUSD 70"))
   }

@@ -21,7 +21,7 @@ None.
 15. A laytime that's worked out is within half a minute of cargo divided by rate.
 16. A flag's default never changes the unrecognised words, the unasked terms or the conflicts.
 17. A flag takes its default only where the recap leaves the matter open. Otherwise it's read as it is with no default.
-18. Between two lines that each have their own heading and amount, `ONCE ON DEMURRAGE ALWAYS ON DEMURRAGE.` never changes my record or my conflicts.
+18. Between two lines that each have their own heading and amount, neither `ONCE ON DEMURRAGE ALWAYS ON DEMURRAGE.` nor `TRANSHIPMENT NOT ALLOWED.` changes my record or my conflicts.
 
 ## Other rules
 - A rate with no currency is in the record's, and a rate in any other is an error.
@@ -42,6 +42,7 @@ None.
 - For README.md's rule on unrecognised words before a unit, the rate takes in its heading and the terms that follow it, so `USD 500 DEM DHD NET PER HOUR` is an error. Any word that's listed counts as unrecognised, and a unit straight after `NO`, `NON` or `NOT` doesn't count. `HOURLY NET DEM USD 500` is an error too.
 - A heading with no amount is listed, unless one of its own terms is read straight after it, as in `LAYTIME REVERSIBLE` or `DESP WTS`. So `DEM` is listed in `DEM SHINC`. `DESP` is listed in `DEM/DESP USD 500`, unless the terms that follow give despatch.
 - `NO`, `NON` or `NOT` before a term makes both unrecognised, apart from `NO DESPATCH`, `NON-REVERSIBLE` and `NOT REVERSIBLE`. A `NO` or an `OR NOT` that ends its line or sentence negates nothing after it.
+- Linking words may come inside or after a `NOT ALLOWED` that negates nothing, as in `NOT TO BE ALLOWED`. A hyphen after it is a dash. A dash still ends no clause, so `NOT ALLOWED - 72 HRS SHINC` gives SHINC and no laytime.
 - `SHINC: NO` is listed as one entry, and an abbreviation of my own and its `NO` as two. Linking words may come before the colon, and any slash or full stop ends the `NO`'s clause. The answer is for all the abbreviations that are run together, as in `SHEXUU: NO`, and `NON-REVERSIBLE: NO` sets nothing.
 - A time with no heading is laytime only if a day-counting, weather or reversibility term follows it, or it's in running or weather working days or hours.
 - After an unrecognised word in the same clause, an amount needs its heading in front, and `BENDS` and `PRO RATA` aren't read. So `TT 12 HRS SHINC` isn't laytime.

@@ -215,7 +215,7 @@ pub fn has_bends(clause: [Phrase]) -> Bool {
   var is_negated = false
   for phrase in clause {
     if phrase.is_about(:both_ends) and not is_negated { return true }
-    if not phrase.is_link() { is_negated = phrase.role is :negation }
+    if not phrase.is_link() { is_negated = phrase.negates_next() }
   }
 
   false

@@ -34,6 +34,8 @@ pub data Phrase {
   inner_breaks: Int = 0,
   // How many brackets have opened up to its end.
   brackets: Int,
+  // Whether it's the NOT of a NOT ALLOWED that's complete, and so negates nothing after it.
+  is_closed: Bool = false,
 
   // The rest are only set in a reading for an end.
   name: Name? = none,
@@ -63,6 +65,8 @@ pub spec fn Phrase.stands_apart(self) -> Bool {
   @role is :unknown | :defence_cover | :clause_number | :denied(_)
     or (@role is :flags_only and @flags != [:pro_rata])
 }
+
+pub fn Phrase.negates_next(self) -> Bool { @role is :negation and not @is_closed }
 
 pub fn Phrase.is_separator(self) -> Bool { @role is :stop | :slash }
 
@@ -141,9 +145,10 @@ pub fn phrases_of(recap: Str) -> List<Phrase> {
 
     first = tokens[at]
     clause = first.breaks - false_breaks
+    is_closed = is_closing_not_allowed(tokens[at..])
     (meaning, size) = if is_turn_time(tokens, at) or is_closing_or_not(tokens, at) {
       (Meaning { role: :unknown }, 1)
-    } else if is_closing_heading(tokens[at..], phrases, clause) {
+    } else if is_closed or is_closing_heading(tokens[at..], phrases, clause) {
       longest_phrase(tokens[at..at + 1])
     } else {
       longest_phrase(tokens[at..])
@@ -167,6 +172,7 @@ pub fn phrases_of(recap: Str) -> List<Phrase> {
         ..phrase,
         inner_breaks: last.breaks - first.breaks,
         brackets: last.brackets,
+        is_closed,
       })
     }
 
@@ -241,6 +247,25 @@ fn is_closing_or_not(tokens: [Token], at: Int) -> Bool {
     and tokens.get(at - 1)?.spelling == "OR"
     and tokens.get(at + 1) is some(next)
     and next.starts_clause
+}
+
+// Whether these tokens start with a NOT ALLOWED that has only linking words between it and a line
+// break, a full stop or a dash. It starts no "NOT REVERSIBLE".
+fn is_closing_not_allowed(tokens: [Token]) -> Bool {
+  if tokens[0].spelling != "NOT" { return false }
+
+  var at = 1, has_allowed = false
+  while at < tokens.size {
+    decreases tokens.size - at
+
+    if has_allowed and (tokens[at].starts_clause or tokens[at].follows_dash) { return true }
+    (meaning, size) = longest_phrase(tokens[at..])
+    if meaning.role is not :filler | :clause_number { return false }
+    if tokens[at].spelling == "ALLOWED" { has_allowed = true }
+    at += size
+  }
+
+  false
 }
 
 // Whether these tokens start with a heading that ends a sentence about something else, or about its

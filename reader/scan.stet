@@ -836,7 +836,7 @@ fn Scanner.add(
 // number. A name is never listed, so a negation stops at one.
 fn unrecognised_size(phrases: [Phrase]) -> Int {
   first = phrases[0]
-  if first.role is not :negation { return 1 }
+  if not first.negates_next() { return 1 }
 
   at = 1
     + (phrases[1..].find_where(next => {

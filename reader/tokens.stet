@@ -17,6 +17,7 @@ pub data Token {
   follows_colon: Bool,
   // Whether it starts a line, and a colon comes between it and the token before it.
   is_under_colon: Bool,
+  follows_dash: Bool,
   // How many breaks between clauses there are up to here, counting itself if it's one.
   breaks: Int,
   // How many brackets have opened up to here.
@@ -45,7 +46,7 @@ pub fn tokenize(recap: Str) -> List<Token> {
   chars = recap.char_list()
   var tokens = List<Token>(), at = 0, start = 0, line = 1, breaks = 0, brackets = 0
   var starts_line = true, follows_dot = false, follows_full_stop = false, follows_colon = false
-  var is_in_margin = true
+  var follows_dash = false, is_in_margin = true
   while at < chars.size {
     decreases chars.size - at
 
@@ -71,6 +72,7 @@ pub fn tokenize(recap: Str) -> List<Token> {
         follows_full_stop,
         follows_colon: follows_colon and not starts_line,
         is_under_colon: follows_colon and starts_line,
+        follows_dash,
         breaks,
         brackets,
       })
@@ -86,6 +88,7 @@ pub fn tokenize(recap: Str) -> List<Token> {
       follows_dot = false
       follows_full_stop = false
       follows_colon = false
+      follows_dash = false
     } else if ends_line(chars, at) {
       starts_line = true
       is_in_margin = true
@@ -95,6 +98,8 @@ pub fn tokenize(recap: Str) -> List<Token> {
       if is_break(chars, at) { follows_full_stop = true }
     } else if chars[at] == ':' {
       follows_colon = true
+    } else if chars[at] is '-' | '–' | '—' {
+      follows_dash = true
     } else if chars[at] is '(' | '[' {
       brackets += 1
     }

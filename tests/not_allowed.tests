@@ -1,4 +1,4 @@
-// Rule 19: NOT ALLOWED negates nothing past a line break, a full stop or a dash.
+// NOT ALLOWED negates nothing past a line break, a full stop or a dash.
 
 import recap { Terms, read }
 

@@ -102,7 +102,7 @@ discharging = recap.read_end<Fixture>(text, :discharging, bill_of_lading: 52_345
 
 ### Whose clause it is
 - LOAD, LOADING and LOADPORT name loading. DISCH, DISCHARGE, DISCHARGING and DISPORT name discharging. PORT may follow. `L/D` names both, as do two names joined by a slash, `AND` or `&`. Names aren't listed.
-- A clause, as the next section defines it, that names one end is that end's. If it goes on to name the other, it's cut at the last slash between them, or else before the second name. A slash that means PER, as in `MT/DAY`, neither ends a clause nor cuts one, and that of `DEM/DESP` cuts none.
+- A clause, as the next section defines it, that names one end is that end's. If it goes on to name the other, it's cut at the last slash between them, or else before the second name. A slash that means PER, as in `MT/DAY`, neither ends a clause nor cuts one. Nor does one in a pair of rates, so `DEM/DESP USD 500 / USD 250 AT LOADPORT` is all loading's. That of `DEM/DESP` never cuts one.
 - A clause of only day-counting terms, UU or EIU goes with the one before it on its line.
 - Any other clause is for both ends. So are the flags in a clause with BENDS.
 - When a slash parts the two ends' clauses, the first's heading, or its word for another matter, covers both, as in `DEM LOAD USD 500 / DISCH USD 400` and `TT LOAD 6 HRS / DISCH 24 HRS`.

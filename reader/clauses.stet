@@ -60,7 +60,7 @@ pub fn clauses_of(phrases: [Phrase]) -> List<Clause> {
 fn is_after_break(phrases: [Phrase], at: Int, before: Clause) -> Bool {
   previous = phrases.get(at - 1) else return false
   first = phrases[at]
-  if first.clause == previous.clause { return false }
+  if first.clause == previous.clause or first.is_in_pair or previous.is_in_pair { return false }
   if first.starts_clause and first.line != previous.line { return true }
   if is_per_slash(phrases, at) { return false }
 
@@ -88,11 +88,15 @@ fn starts_other_amount(phrases: [Phrase], before: Clause) -> Bool {
   }
 }
 
-// Whether this is a slash that may come between two ends' words. The one in "DEM/DESP" doesn't.
+// Whether this is a slash that may come between two ends' words. The one in "DEM/DESP" doesn't,
+// and nor does the one between their rates.
 pub fn is_parting_slash(phrases: [Phrase], at: Int) -> Bool {
   joins_headings = phrases.get(at - 1)?.role is some(:demurrage | :despatch)
     and phrases.get(at + 1)?.role is some(:demurrage | :despatch)
-  phrases[at].role is :slash and not joins_headings and not is_per_slash(phrases, at)
+  phrases[at].role is :slash
+    and not phrases[at].is_in_pair
+    and not joins_headings
+    and not is_per_slash(phrases, at)
 }
 
 // Whether this is a slash that means PER, as in "USD 500/DAY", "8,000 MT/24 HRS" and "PD/HATCH".

@@ -41,6 +41,8 @@ pub data Phrase {
   name: Name? = none,
   // The end that has the first of its figures, if it's a pair such as "36/48".
   first_end: End? = none,
+  // Whether it's a slash inside a pair of rates, or between their headings.
+  is_in_pair: Bool = false,
   // The end that its clause is for, unless that's both.
   owner: End? = none,
   // Whether its flags are for both ends even so.

@@ -18,6 +18,7 @@ import ./notices { terms_of_other_matters }
 import ./pairs { shares_of }
 import ./periods { names_rate, period_words }
 import ./phrases { Phrase, are_in_order, have_no_end, is_unknown_at, skip_fillers }
+import ./rate_pairs { mark_rate_pairs }
 import ./rates { is_percentage, money_size, rate_amount, rate_pair }
 import ./second_sums { mark_second_sums, second_sum_after }
 import ./sides { split_sides }
@@ -145,6 +146,7 @@ fn prepared_by_end(take written: List<Phrase>, take day_lengths: List<DayLength>
 
   var phrases = join_names(written)
   _ = take written
+  mark_rate_pairs(edit phrases)
   clauses = split_sides(phrases, clauses_of(phrases))
   mark_owners(edit phrases, clauses)
 

@@ -19,6 +19,11 @@ test "a slash between other sums still parts the ends" {
     == (Agreed { demurrage: 1_200_000 }, Agreed { demurrage: 1_000_000 })
   expect ends("USD 12,000 DEM / DESP USD 6,000 / USD 450,000 FREIGHT AT LOADPORT")
     == (loading, loading)
+  for lead in ["COMM ON DEM /\n", "ALWAYS ON DEMURRAGE. "] {
+    expect ends("{lead}DESP USD 6,000 / USD 12,000 DEM AT LOADPORT")
+      == (loading, Agreed { despatch: 600_000 })
+  }
+
   expect ends("DEM/DESP USD 12,000 / 72 HRS AT LOADPORT").1 == Agreed { demurrage: 1_200_000 }
 }
 

@@ -1,0 +1,107 @@
+// Finds the slashes inside a pair of rates, as in "DEM/DESP USD 12,000 / USD 6,000 AT LOADPORT".
+// They part no clauses, so the whole pair is for one end.
+
+import ./headings { heading_pair }
+import ./later_amounts { is_abbreviated, is_spare_heading }
+import ./phrases { Phrase, have_same_places, skip_fillers }
+import ./rates { pair_size, sum_size }
+
+// The names have to be joined first.
+pub fn mark_rate_pairs(edit phrases: List<Phrase>) {
+  claim have_same_places(old phrases, phrases)
+
+  var at = 0, last_pair_line = 0
+  while at < phrases.size {
+    decreases phrases.size - at
+
+    // The headings of one end's pair may cover the other's, after a slash.
+    may_be_covered = phrases[at].role is :slash and phrases[at].line == last_pair_line
+    start = if may_be_covered { skip_fillers(phrases, at + 1) } else { at }
+    found = headings_first_size(phrases, start)
+      else rates_first_size(phrases[start..])
+      else if may_be_covered { sums_size(phrases[start..]) } else { none }
+    size = found else {
+      at += 1
+      continue
+    }
+
+    at = start + size
+    for edit phrase in phrases[start..at] { phrase.is_in_pair = phrase.role is :slash }
+    last_pair_line = phrases[at - 1].line
+  }
+}
+
+// Returns the size of "DEM/DESP USD 12,000 / USD 6,000", if it starts at this position.
+fn headings_first_size(phrases: [Phrase], start: Int) -> Int? {
+  headings = try heading_pair(phrases[start..])
+  sums_at = skip_fillers(phrases, start + headings.size)
+  end = sums_at + try sums_size(phrases[sums_at..])
+
+  // Headings may only happen to meet, as in "COMM ON DESP / DEM USD 500 / USD 250 DESP".
+  has_dot = phrases[start + 1..start + headings.size].any(word => word.follows_full_stop)
+  is_by_chance = (has_dot and not is_abbreviated(phrases[start]))
+    or ((has_dot or not headings.is_usual) and is_spare_heading(phrases[end..]))
+    or follows_own_sum(phrases, start)
+  if is_by_chance or is_for_each_end(phrases, start, end) { return none }
+  end - start
+}
+
+// Returns the size of "USD 12,000 / USD 6,000 DEM/DESP", if these phrases start with it.
+fn rates_first_size(phrases: [Phrase]) -> Int? {
+  at = skip_fillers(phrases, try pair_size(phrases, follows_headings: false))
+  size = at + (try heading_pair(phrases[at..])).size
+  is_pair = not phrases[at].starts_clause and is_spare_heading(phrases[size - 1..], ends_pair: true)
+  if is_pair { size } else { none }
+}
+
+// Returns the size of two sums with a slash between them. The second needn't be one that's read, as
+// it isn't in "USD 500 NET / USD 250 NET".
+fn sums_size(phrases: [Phrase]) -> Int? {
+  if pair_size(phrases, follows_headings: true) is some(size) { return size }
+
+  for at in try sum_size(phrases)..phrases.size {
+    word = phrases[at]
+    if word.role is :slash and sum_size(phrases[at + 1..]) is some(size) { return at + 1 + size }
+    qualifies_sum = word.role is :unknown | :slash or word.is_about(:pro_rata) or word.is_pwwd()
+    if not qualifies_sum or word.clause != phrases[at - 1].clause { break }
+  }
+
+  none
+}
+
+// Whether the heading at this position ends a rate, as in "USD 500 DEM / DESP USD 250". The sum in
+// "FRT USD 21 DEM" is another matter's.
+fn follows_own_sum(phrases: [Phrase], at: Int) -> Bool {
+  var has_currency = false
+  for word in reverse phrases[..at] {
+    if word.clause != phrases[at].clause { break }
+    match word.role {
+      :unknown => return false
+      :currency(_) => has_currency = true
+      :laytime | :demurrage | :despatch | :flags_only => break
+      else => {}
+    }
+  }
+
+  has_currency
+}
+
+// Whether the headings and sums from `start` up to `end` give each end a sum, as in "DEM/DESP AT
+// LOADPORT USD 500 / USD 400 AT DISPORT". A second sum with no currency is always the
+// pair's, since "500/400" is one figure.
+fn is_for_each_end(phrases: [Phrase], start: Int, end: Int) -> Bool {
+  next = skip_fillers(phrases, end)
+  name = phrases[end..next].first_where(word => word.name is not none) else return false
+  other = (name.name?.owner() else return false).other()
+  if name.clause != phrases[end - 1].clause or phrases.get(next)?.clause == name.clause {
+    return false
+  }
+
+  lead_at = phrases[..start].find_last_where(word => {
+    word.role is not :filler or word.clause != phrases[start].clause
+  })
+
+  words = phrases[(lead_at else -1) + 1..end]
+  currency_at = words.find_last_where(word => word.role is :currency(_)) else return false
+  words.any(word => word.name == :one(other)) and words[currency_at - 1].role is :slash
+}

@@ -112,3 +112,20 @@ test "a slash before anything else makes no sides" {
   expect laytimes("{cargo}L/D 8,000 MT SHINC / {after}") == (9000, 9000)
   expect laytimes("L/D 72 HRS / 36 HRS SHINC LOAD") == (2160, none)
 }
+
+test "CQD alone on either side of the slash is that end's side" {
+  bare = Agreed { cargo: 50_000_000 }
+  first = "{cargo}L/D 8,000 MT SHINC / CQD"
+  expect ends(first) == (Agreed { ..bare, laytime: 9000, rate: 8000, flags: [:shinc] }, bare)
+
+  second = "{cargo}L/D CQD / 5,000 MT SHINC"
+  expect ends(second) == (bare, Agreed { ..bare, laytime: 14_400, rate: 5000, flags: [:shinc] })
+  expect (listed(first), listed(second)) == ("CQD", "CQD")
+}
+
+test "CQD makes no sides with other words, or beside anything but a time or tonnes" {
+  expect laytimes("{cargo}L/D 8,000 MT SHINC / CQD {each("SHINC", "DEM USD 5")}") == (9000, 9000)
+  expect ends("L/D CQD / DEM USD 5") == (Agreed { demurrage: 500 }, Agreed { demurrage: 500 })
+  expect ends("L/D CQD / 12 HRS TT") == (Agreed {}, Agreed {})
+  expect ends("L/D SHINC / CQD") == (Agreed { flags: [:shinc] }, Agreed { flags: [:shinc] })
+}

@@ -1,6 +1,6 @@
 // After a name for both ends, a slash gives each its own time or cargo rate.
 
-import recap { FieldError }
+import recap { End, FieldError }
 
 import ./voyage { Agreed, agreed, ends, laytimes, listed, unasked }
 
@@ -50,7 +50,7 @@ test "a pair's days have one length" {
   expect laytimes("L/D 2/3 WWD OF 24 HRS SHINC") == (2880, 4320)
   expect agreed(
     cargo + each("L/D 2/3 WWD OF 8 HRS", "L/D 2/3 MT PD OF 8 HRS"),
-    each(recap.End.all),
+    each(End.all),
   ) fails FieldError { field: "laytime", problem: :unreadable, .. }
 }
 
@@ -100,10 +100,11 @@ test "times have sides likewise, and what comes before the first is for both" {
 }
 
 test "a hatch before a pair is about both sides, and one in a side is about that side" {
-  expect agreed(
-    "{cargo}L/D PER HATCH 1,000 MT PD / 800 MT PD",
-    each(recap.End.all),
-  ) fails FieldError { field: "laytime", .. }
+  expect agreed("{cargo}L/D PER HATCH 1,000 MT PD / 800 MT PD", each(End.all)) fails FieldError {
+    field: "laytime",
+    ..,
+  }
+
   expect agreed("{cargo}L/D 8,000 MT PD / 800 MT PD PER HATCH", :loading).laytime == 9000
 }
 
@@ -128,4 +129,25 @@ test "CQD makes no sides with other words, or beside anything but a time or tonn
   expect ends("L/D CQD / DEM USD 5") == (Agreed { demurrage: 500 }, Agreed { demurrage: 500 })
   expect ends("L/D CQD / 12 HRS TT") == (Agreed {}, Agreed {})
   expect ends("L/D SHINC / CQD") == (Agreed { flags: [:shinc] }, Agreed { flags: [:shinc] })
+}
+
+test "an end that's CQD gets nothing, and the other reads as it does by itself" {
+  end = each(End.all)
+  slash = each("/", " / ")
+  gap = each("\n", ", ", " / ")
+  for lead in ["", "LAYTIME "] {
+    for side in ["8,000 MT SHINC", "8000 SHEX UU", "500 MT/HR", "48 HRS", "3 WWD OF 24 HRS SHEX"] {
+      alone = ends("{cargo}{lead}{end.name} {side}\nDEM USD 5")
+      for cqd in ["CQD", "c.q.d.", "AT CQD"] {
+        for words in [
+          "{end.name}/{end.other().name} {side}{slash}{cqd}",
+          "{end.other().name} AND {end.name}: {cqd}{slash}{side}",
+        ] {
+          text = "{cargo}{lead}{words}{gap}DEM USD 5"
+          expect (text, ends(text)) == (text, alone)
+          expect (text, listed(text).upper_ascii().count("Q")) == (text, 1)
+        }
+      }
+    }
+  }
 }

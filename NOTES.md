@@ -75,6 +75,7 @@ None.
 - A name is on one line, with its `PORT` and any name that's joined to it. Inside a clause it's passed over as a linking word is, so `SHINC AT LOADPORT: NO` is an answer. But a `NO` or `NOT` before a name negates nothing after it.
 - Linking words and a clause's number may come before a name that starts a clause. Linking words may also come between a name or `CARGO` and its tonnes.
 - A pair of rates is in one clause even if its line breaks beside the slash, or its second rate isn't read, as in `DEM/DESP USD 500 NET / USD 250 NET AT LOADPORT`. But `DEM/DESP AT LOADPORT USD 500 / USD 400 AT DISPORT` gives each end a demurrage, since the second name ends its clause and the second sum has its own currency.
+- A time after `CQD` and a slash is no side if a word for another matter is straight after it, as in `L/D CQD / 12 HRS TT`.
 - A clause is also cut between a name for both ends and a name for one.
 - An amount is for its own clause's end, or else for its heading's, so `DEM AT LOADPORT` above `USD 500` is loading's. A heading that's alone in its clause also heads an end's amount in the next. Nothing is read from one end's clause into the other's.
 - An abbreviation of my own is a flag, so it's for its clause's end, and the other end lists it as unasked.

@@ -106,7 +106,7 @@ discharging = recap.read_end<Fixture>(text, :discharging, bill_of_lading: 52_345
 - A clause of only day-counting terms, UU or EIU goes with the one before it on its line.
 - Any other clause is for both ends. So are the flags in a clause with BENDS.
 - When a slash parts the two ends' clauses, the first's heading, or its word for another matter, covers both, as in `DEM LOAD USD 500 / DISCH USD 400` and `TT LOAD 6 HRS / DISCH 24 HRS`.
-- After a name for both, `8,000/6,000 MT` gives each end a figure, and `8,000 MT SHINC / 6,000 MT SHEX` gives each a side of the slash, in the order named. Times pair likewise.
+- After a name for both, `8,000/6,000 MT` gives each end a figure, and `8,000 MT SHINC / 6,000 MT SHEX` gives each a side of the slash, in the order named. Times pair likewise. `CQD` alone on either side is that end's side, as in `L/D 8,000 MT SHINC / CQD`, and is still listed as unrecognised.
 - Sums of money don't pair. A rate after a name for both is refused as `:unreadable` if the next slash on its line is straight before a second sum that has no heading, as in `DEM L/D USD 500 / USD 400` and `DEM L/D USD 500 PDPR / 400 PDPR`. `DEM L/D USD 500 / DESP USD 250` is read.
 
 An end's own statement is kept over one for both, and conflicts if they differ. Half despatch still wins. The other end's terms are listed as unasked, and unrecognised words are listed wherever they stand.
@@ -117,6 +117,7 @@ An end's own statement is kept over one for both, and conflicts if they differ. 
 - A word for another matter covers the second end wherever it stands in the first's clause, so `LOAD 2 DAYS NOR WIBON / DISCH 3 DAYS` gives discharging no laytime. No other word covers it, and none does from another line, so `SHIFTING LOAD 2 HRS / DISCH 4 HRS` gives discharging four hours, and `TT:` above `LOAD 6 HRS` gives loading six.
 - A period or a currency isn't shared between clauses or sides. Loading has 500 a day in `DEM LOAD USD 500 / DISCH USD 400 PER HOUR`, and no rate in `L/D 8,000 MT / 6,000 MT PWWD`.
 - Any two times after a name for both are sides, so discharging has six hours in `L/D 72 HRS / 6 HRS TT`. Flags don't pair, so `L/D SHINC/SHEX` is a conflict.
+- `CQD` is a side only opposite a time or tonnes, and after the slash it has to end its clause. So both ends get the SHINC of `L/D SHINC / CQD`, and the rate of `L/D 8,000 MT SHINC / CQD DEM USD 500`.
 - `DEM L/D USD 500, FRT USD 21 / USD 20` is refused, even if the second sum is the freight's. But `DEM L/D USD 500 / DISCH USD 400` and `DEM USD 500 / USD 400 L/D` are 500 for both, and `L/D USD 500 / USD 400 DEM` is 400 for both.
 - A name alone on a line doesn't own the lines under it.
 

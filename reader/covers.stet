@@ -17,7 +17,7 @@ pub fn mark_headings(edit phrases: List<Phrase>, clauses: [Clause]) {
   for index, clause in clauses {
     var is_others_time = false
     if clauses.get(index - 1) is some(before) and (clause.is_cut or are_two_ends(before, clause)) {
-      is_others_time = cover(edit phrases, heading_start, clause)
+      is_others_time = cover(edit phrases, heading_start, clause, name_heads_sides(phrases, before))
     }
 
     // "LAYTIME:" above "LOAD 36 HRS" is the heading already.
@@ -31,6 +31,13 @@ pub fn mark_headings(edit phrases: List<Phrase>, clauses: [Clause]) {
   }
 }
 
+// Whether a clause starts with its name and then its first side. That name heads a time on the
+// second side even if the first has none, as in "L/D CQD / 48 HRS".
+fn name_heads_sides(phrases: [Phrase], clause: Clause) -> Bool {
+  side = clause.first_side else return false
+  leading_name(phrases, clause) is some(at) and skip_fillers(phrases, at + 1) == side.start
+}
+
 // Whether these phrases start with a time that has no LAYTIME of its own after it.
 fn starts_unheaded_time(phrases: [Phrase]) -> Bool {
   time = time_amount(phrases) else return false
@@ -41,7 +48,7 @@ fn starts_unheaded_time(phrases: [Phrase]) -> Bool {
 
 // Extends the first end's heading, and its word for another matter, over the second's clause. The
 // first's words run from `start` up to that clause. Returns whether a time there is that matter's.
-fn cover(edit phrases: List<Phrase>, start: Int, second: Clause) -> Bool {
+fn cover(edit phrases: List<Phrase>, start: Int, second: Clause, is_named: Bool) -> Bool {
   claim have_same_places(old phrases, phrases)
 
   has_slash = phrases[second.start].role is :slash or phrases[second.start - 1].role is :slash
@@ -55,7 +62,10 @@ fn cover(edit phrases: List<Phrase>, start: Int, second: Clause) -> Bool {
 
   if has_slash and is_time_at(phrases, at) {
     // A name heads a time only where no other matter does.
-    if first.any(word => word.role is :laytime and (word.name is none or not is_other_matters)) {
+    if (is_named and not is_other_matters)
+        or first.any(
+          word => word.role is :laytime and (word.name is none or not is_other_matters)
+        ) {
       phrases[at].heading = :laytime
     }
   } else if has_slash and rate_heading_for(first, lead, phrases[at..second.end]) is some(found) {

@@ -3,6 +3,7 @@
 import ./clauses { Clause, Side, is_parting_slash }
 import ./phrases { Phrase, is_time_at, skip_fillers }
 import ./tonnages { is_cargo_at }
+import ./vocabulary { other_matters }
 import ./weights { is_tonnes_at }
 
 // The first side stays in the clause that has the name, and the second is a clause for its end.
@@ -35,23 +36,30 @@ pub fn split_sides(phrases: [Phrase], clauses: [Clause]) -> List<Clause> {
 }
 
 // If a clause's first time or tonnage after its name for both ends has another of its kind after a
-// slash, returns the first side and the position of that slash. It may start the next clause.
+// slash, returns the first side and the position of that slash. It may start the next clause. CQD
+// may stand for either amount.
 fn sides_of(phrases: [Phrase], clause: Clause, next: Clause?) -> (Side, Int)? {
   some(:both(end)) = clause.name else return none
-  words = phrases[..clause.end]
-  name_at = clause.start + try words[clause.start..].find_where(word => word.name is not none)
-  start = try first_amount(words, skip_fillers(words, name_at))
-  if words[start].first_end is not none { return none }
-
-  is_time = is_time_at(words, start)
   reach = if next is some(after) and after.name is none | some(:one(_)) and after.owner() != end {
     after.end
   } else {
     clause.end
   }
 
+  words = phrases[..clause.end]
+  name_at = clause.start + try words[clause.start..].find_where(word => word.name is not none)
+  amount_at = first_amount(words, skip_fillers(words, name_at))
+  for at in name_at..(amount_at else clause.end) {
+    if is_first_side_cqd(phrases[..reach], at) { return (Side { start: at, end }, at + 1) }
+  }
+
+  start = try amount_at
+  if words[start].first_end is not none { return none }
+
+  is_time = is_time_at(words, start)
   for at in start..min(clause.end + 1, reach) {
-    if is_parting_slash(phrases, at) and starts_side(phrases[at..reach], is_time) {
+    if not is_parting_slash(phrases, at) { continue }
+    if starts_side(phrases[at..reach], is_time) or is_second_side_cqd(phrases[at..reach]) {
       return (Side { start, end }, at)
     }
   }
@@ -73,4 +81,23 @@ fn starts_side(phrases: [Phrase], is_time: Bool) -> Bool {
   at = skip_fillers(phrases, 1)
   if is_time { return is_time_at(phrases, at) }
   is_tonnes_at(phrases, at, may_lack_unit: true) and not is_cargo_at(phrases, at)
+}
+
+// Whether a CQD is at this position, with a slash and then a time or tonnes after it. The time in
+// "L/D CQD / 12 HRS TT" is another matter's.
+fn is_first_side_cqd(phrases: [Phrase], at: Int) -> Bool {
+  if phrases[at].spelling != "CQD" or phrases.get(at + 1)?.role is not some(:slash) { return false }
+
+  rest = phrases[at + 1..]
+  is_others = rest.get(skip_fillers(rest, 1) + 2) is some(word)
+    and other_matters.has(word.spelling)
+    and not word.starts_clause
+  starts_side(rest, is_time: false) or (starts_side(rest, is_time: true) and not is_others)
+}
+
+// Whether the slash that these phrases start with leads to a CQD that ends its clause.
+fn is_second_side_cqd(phrases: [Phrase]) -> Bool {
+  at = skip_fillers(phrases, 1)
+  word = phrases.get(at) else return false
+  word.spelling == "CQD" and phrases.get(skip_fillers(phrases, at + 1))?.clause != word.clause
 }

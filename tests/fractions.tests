@@ -1,6 +1,9 @@
 // Rule 20: no part of a number such as "2 1/2" ever becomes a laytime.
 
-import ./voyage { Agreed, ends, laytimes, listed }
+import recap { End, FieldError }
+
+import ./desk { pick, settled }
+import ./voyage { Agreed, agreed, ends, laytimes, listed }
 
 test "two and a half days for both ends are listed, and are neither end's" {
   (number, entries) = each(("2 1/2", "2|1/2"), ("2-1/2", "2-1/2"))
@@ -13,4 +16,41 @@ test "a fraction by itself is still a pair, even after a rate" {
   expect laytimes("L/D 2/3 DAYS SHINC") == (2880, 4320)
   expect laytimes("L/D 1/2 DAY") == (1440, 2880)
   expect laytimes("L/D DEM USD 500 2/3 DAYS SHINC") == (2880, 4320)
+}
+
+const fractions: List<Str> = ["1/2", "1/4", "3/4", "2/3", "7/8", "1 / 2", "3 /4", "½"]
+const links: List<Str> = [" ", "-", " - ", " -", "–", " AND ", " & "]
+const units: List<Str> = ["DAYS", "HRS SHINC", "WWD OF 24 HRS SHEX", "WWDSHEX", "DAYS LAYTIME"]
+
+test "no part of a whole number and a fraction is ever a laytime" (whole: u8, unit: u8) {
+  for fraction in fractions {
+    for link in links {
+      time = "{whole}{link}{fraction} {pick(units, unit)}"
+      for lead in [
+        "", "LAYTIME ", "LOAD ", "L/D ", "LAYTIME L/D ", "L/D CQD / ", "DEM USD 5 L/D ",
+      ] {
+        text = lead + time
+        found = settled(text).laytime catch FieldError(_) { none }
+        expect (text, found) == (text, none)
+        for end in End.all {
+          own = agreed(text, end).laytime catch FieldError(_) { none }
+          expect (text, end, own) == (text, end, none)
+        }
+      }
+    }
+  }
+}
+
+test "such a time for both ends is no error, and conflicts with nothing" (whole: u8, unit: u8) {
+  for fraction in fractions {
+    for link in links {
+      for lead in ["L/D", "LAYTIME LOAD/DISCH:", "DISCH & LOAD LAYTIME"] {
+        text = "{lead} {whole}{link}{fraction} {pick(units, unit)}\nLAYTIME 60 HRS\nLOAD 2 DAYS"
+        (loading, discharging) = ends(text)
+        expect (text, loading.laytime, discharging.laytime) == (text, 2880, none)
+        expect (text, loading.conflicts, discharging.conflicts) == (text, [], [])
+        expect (text, listed(text).contains("{whole}")) == (text, true)
+      }
+    }
+  }
 }

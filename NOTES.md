@@ -23,6 +23,7 @@ None.
 17. A flag takes its default only where the recap leaves the matter open. Otherwise it's read as it is with no default.
 18. Between two lines that each have their own heading and amount, neither `ONCE ON DEMURRAGE ALWAYS ON DEMURRAGE.` nor `TRANSHIPMENT NOT ALLOWED.` changes my record or my conflicts.
 19. Blanks around the slash of a pair of demurrage and despatch rates never change which end gets them.
+20. No part of a number such as `2 1/2` ever becomes my laytime.
 
 ## Other rules
 - A rate with no currency is in the record's, and a rate in any other is an error.
@@ -51,6 +52,7 @@ None.
 - For the rule on other matters, punctuation inside a figure or a day-counting term (`SATURDAYS, SUNDAYS AND HOLIDAYS EXCEPTED`) ends no clause. If laytime's heading and amount are in two clauses, it's read from both.
 - A heading with an amount on each side states both, which is a conflict if they differ. A second that measures something else isn't the heading's, as in `USD 500 DEM 72 HRS SHINC`.
 - Laytime needs a unit, and is worked out from a cargo rate only for an end. Every kind of day has 24 hours.
+- A whole number and a fraction, joined by a blank, a dash, `AND` or `&`, are never read as a time. They're an error after `LAYTIME`, unless they follow a name for both. With a blank beside the slash, only halves, thirds, quarters and eighths count, so `LAYCAN 1-5 / 6 DAYS SHINC` is six days. After a hyphen, the fraction's lower figure is at most 24, so `L/D 36-40/48 HRS` is a pair.
 - A smaller time is added to a laytime after a blank, `AND` or `&`. If it may only describe the laytime, that's an error, as in `5 DAYS AT 8 HRS`, `5 DAYS 8 HRS PER DAY`, `0.5 DAYS 12 HRS` and `3 DAYS 6 HRS NOR`.
 - `PHR` is a word that the reader knows, so a field can't ask for it as its own abbreviation.
 - A rate with no period is per day, and a rate per hour is multiplied by 24.

@@ -123,7 +123,7 @@ An end's own statement is kept over one for both, and conflicts if they differ. 
 
 ### Laytime, cargo and cargo rates
 - A name that starts a clause heads a time, as LAYTIME does.
-- One time for both ends is the voyage's total. It's neither end's laytime, and is listed as unasked.
+- One time for both ends is the voyage's total. It's neither end's laytime, and is listed as unasked. One with a fraction, as in `L/D 2 1/2 DAYS` or `L/D 2-1/2 DAYS`, is listed as unrecognised.
 - The cargo, always for both ends, is the tonnes straight after CARGO, QUANTITY or QTY, or straight before a percentage and MOLOO, MOLCO or MOLCHOPT. That tolerance is still listed. The bill of lading's weight, in kilograms, replaces the cargo with no conflict.
 - A cargo rate is tonnes per day or hour, or tonnes straight before a day-counting term. It counts only in a clause with a name, BENDS or LAYTIME. Straight after a name, `MT` may be left out before `PWWD` or a day-counting term. The rate's kind of day is the laytime's.
 - Tonnes are MT, MTS, M/T, TON, TONS, TONNE or TONNES, with METRIC in front or without.
@@ -132,6 +132,7 @@ An end's own statement is kept over one for both, and conflicts if they differ. 
 - A field for the cargo rate is an error too if the rate is per one of those four, or is written as `MT/12 HRS` or `MT PWWD (8 HRS)`. It has 8,000 for `8,000 MT PWWD OF 8 HRS`.
 
 **These go by the words alone too.**
+- `L/D 1/2 DAY` is a pair, and gives loading one day and discharging two, even if half a day was meant.
 - `LAYTIME 72 HRS BENDS` is a total, even if each end was meant. `LOAD 12 HRS TT` is loading's laytime, and `LOAD 8000 WWD` is 8,000 days.
 - No cargo is read from `CARGO ABT 50,000 MT` or `50,000 MT, 10% MOLOO`. A tolerance never changes the cargo.
 - No rate is read from `LOAD 8,000 MT, SHINC`, `LOAD 8,000 MT MIN PD`, `LOAD 8000 PD`, `LOAD 8,000 TPD`, or the line under `LOADING:` or `LAYTIME:` unless it has a name, BENDS or LAYTIME of its own. But one is from `LOAD PORT CONSUMPTION 3 MT PER DAY`.

@@ -1,12 +1,14 @@
 // Finds the words that name an end, such as "LOAD PORT", or both, such as "LOAD/DISCH".
 
+import ./fractions { mixed_size }
 import ./pairs { pair_at }
 import ./phrases { Name, Phrase, are_in_order }
 import ./terms { End }
 import ./vocabulary { discharging_names, loading_names }
 
 // Makes each name one phrase. It's a linking word to the rest of the reader, so it's never listed.
-// Each pair of figures after a name for both ends becomes one phrase too.
+// Each pair of figures after a name for both ends becomes one phrase too, but a time such as
+// "2 1/2 DAYS" there is only listed.
 pub fn join_names(phrases: [Phrase]) -> List<Phrase> {
   claim if are_in_order(phrases) { are_in_order(result) }
 
@@ -28,6 +30,8 @@ pub fn join_names(phrases: [Phrase]) -> List<Phrase> {
       phrase = Phrase { ..phrase, role: :filler, name }
       size = name_size
       last_name = name
+    } else if last_name is some(:both(_)) and mixed_size(phrases, at) is not none {
+      phrase = Phrase { ..phrase, role: :unknown, flags: [] }
     } else if last_name is some(:both(first_end))
         and previous?.role is not some(:currency(_) | :demurrage | :despatch)
         and pair_at(phrases[at..], is_after_name) is some((spelling, pair_size)) {

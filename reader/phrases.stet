@@ -1,5 +1,6 @@
 // Groups a recap's tokens into the longest phrases that the vocabulary has.
 
+import ./fractions { set_fractions_aside }
 import ./terms { End, Flag, Term }
 import ./tokens { Token, tokenize }
 import ./vocabulary {
@@ -181,6 +182,7 @@ pub fn phrases_of(recap: Str) -> List<Phrase> {
     at += size
   }
 
+  set_fractions_aside(edit phrases)
   phrases
 }
 

@@ -1,6 +1,7 @@
 // Gives each end a side of the slash in "L/D 8,000 MT SHINC / 6,000 MT SHEX".
 
 import ./clauses { Clause, Side, is_parting_slash }
+import ./fractions { mixed_size }
 import ./phrases { Phrase, is_time_at, skip_fillers }
 import ./tonnages { is_cargo_at }
 import ./vocabulary { other_matters }
@@ -56,7 +57,7 @@ fn sides_of(phrases: [Phrase], clause: Clause, next: Clause?) -> (Side, Int)? {
   start = try amount_at
   if words[start].first_end is not none { return none }
 
-  is_time = is_time_at(words, start)
+  is_time = starts_time(words, start)
   for at in start..min(clause.end + 1, reach) {
     if not is_parting_slash(phrases, at) { continue }
     if starts_side(phrases[at..reach], is_time) or is_second_side_cqd(phrases[at..reach]) {
@@ -70,16 +71,21 @@ fn sides_of(phrases: [Phrase], clause: Clause, next: Clause?) -> (Side, Int)? {
 fn first_amount(phrases: [Phrase], after_name: Int) -> Int? {
   for at in after_name..phrases.size {
     is_tonnes = is_tonnes_at(phrases, at, may_lack_unit: at == after_name)
-    if is_time_at(phrases, at) or (is_tonnes and not is_cargo_at(phrases, at)) { return at }
+    if starts_time(phrases, at) or (is_tonnes and not is_cargo_at(phrases, at)) { return at }
   }
 
   none
 }
 
+// A time such as "2 1/2 DAYS" has its side, though it isn't read.
+fn starts_time(phrases: [Phrase], at: Int) -> Bool {
+  is_time_at(phrases, at) or mixed_size(phrases, at) is not none
+}
+
 // Whether the slash that these phrases start with leads to a time, or to tonnes that are no cargo.
 fn starts_side(phrases: [Phrase], is_time: Bool) -> Bool {
   at = skip_fillers(phrases, 1)
-  if is_time { return is_time_at(phrases, at) }
+  if is_time { return starts_time(phrases, at) }
   is_tonnes_at(phrases, at, may_lack_unit: true) and not is_cargo_at(phrases, at)
 }
 

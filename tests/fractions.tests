@@ -54,3 +54,21 @@ test "such a time for both ends is no error, and conflicts with nothing" (whole:
     }
   }
 }
+
+test "a short figure after a slash is the whole number, whatever its dash" {
+  expect settled("CQD / 2–1 / 2 HRS SHINC").laytime == none
+}
+
+test "such a time keeps its side of a slash" {
+  (loading, discharging) = ends("L/D 2 1/2 DAYS SHINC{each("/", " / ")}3 DAYS SHEX")
+  expect (loading, discharging)
+    == (Agreed { flags: [:shinc] }, Agreed { laytime: 4320, flags: [:shex] })
+  expect ends("L/D CQD / 2 1/2 DAYS SHINC") == (Agreed {}, Agreed { flags: [:shinc] })
+}
+
+test "figures that only look like one are read as they stand" {
+  expect settled("LAYCAN 1-5 / 6 DAYS SHINC").laytime == 144
+  expect agreed("L/D 36-40/48 HRS", :discharging).laytime == 2880
+  expect settled("DEM 500 1/2 DESP").despatch == 25_000
+  expect settled("DEM/DESP USD 12,000 / 6,000 2/3 DAYS NOTICE").despatch == 600_000
+}

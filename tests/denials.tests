@@ -141,3 +141,10 @@ test "any other NOT still negates what follows it" {
     == Settled {}
   expect settled("OR NOT REVERSIBLE") == Settled { flags: [:non_reversible] }
 }
+
+test "NOT BE doesn't set the flag that it denies" {
+  text = "LAYTIME 72 HRS, SHALL NOT BE REVERSIBLE"
+  expect settled(text) == Settled { laytime: 72 }
+  expect unrecognised(text) == "SHALL|NOT BE REVERSIBLE"
+  expect unrecognised("MAY BE REVERSIBLE OR NOT. BE ADVISED") == "MAY|BE|OR|NOT|BE|ADVISED"
+}

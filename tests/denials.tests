@@ -3,6 +3,7 @@
 import recap { Flag, Quote, Terms, read }
 
 import ./desk { AnyRecap, Desk, Settled, outcome, settled, unrecognised }
+import ./voyage { outcomes }
 
 test "an answer of NO doesn't set the flag that it denies" {
   text = "LAYTIME 72 HRS\nREVERSIBLE: NO\nSHINC: NO"
@@ -147,4 +148,16 @@ test "NOT BE doesn't set the flag that it denies" {
   expect settled(text) == Settled { laytime: 72 }
   expect unrecognised(text) == "SHALL|NOT BE REVERSIBLE"
   expect unrecognised("MAY BE REVERSIBLE OR NOT. BE ADVISED") == "MAY|BE|OR|NOT|BE|ADVISED"
+}
+
+test "every flag reads after NOT BE as it does after NOT TO BE" {
+  link = each(" ", "\n", " ALLOWED ", " ALLOWED.\n", " AT LOADPORT ")
+  for (_, ways) in spellings {
+    for words in ways.split('|') {
+      for before in befores {
+        text = "{before}SHALL NOT BE{link}{words}"
+        expect (text, outcomes(text)) == (text, outcomes(text.replace("NOT BE", "NOT TO BE")))
+      }
+    }
+  }
 }

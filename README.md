@@ -202,7 +202,7 @@ When a flag's words are followed on their line by a colon and a `NO` that ends i
 
 **No other form is an answer.** Reversible is still set by `REVERSIBLE - NO`, `REVERSIBLE? NO`, `REVERSIBLE: N`, `REVERSIBLE: NO THANKS`, `REVERSIBLE LAYTIME: NO`, and `REVERSIBLE:` with `NO` on the next line.
 
-An `OR NOT` that ends a line or a sentence negates nothing after it, as in `WHETHER IN BERTH OR NOT`. `NOT ALLOWED` negates nothing past a line break, a full stop or a dash. Any other `NOT` or `NOT TO BE` that ends a line negates the start of the next.
+An `OR NOT` that ends a line or a sentence negates nothing after it, as in `WHETHER IN BERTH OR NOT`. `NOT ALLOWED` negates nothing past a line break, a full stop or a dash. Any other `NOT`, `NOT BE` or `NOT TO BE` negates the term after it, even at the start of the next line. So `SHALL NOT BE REVERSIBLE` sets no flag, and is listed.
 
 ## Errors
 `read` fails with a `FieldError`, which has the `field`, the `problem` and the words that `stated` it, and prints like this:

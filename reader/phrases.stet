@@ -151,6 +151,8 @@ pub fn phrases_of(recap: Str) -> List<Phrase> {
     is_closed = is_closing_not_allowed(tokens[at..])
     (meaning, size) = if is_turn_time(tokens, at) or is_closing_or_not(tokens, at) {
       (Meaning { role: :unknown }, 1)
+    } else if is_negated_be(tokens, at) {
+      (Meaning { role: :filler }, 1)
     } else if is_closed or is_closing_heading(tokens[at..], phrases, clause) {
       longest_phrase(tokens[at..at + 1])
     } else {
@@ -253,6 +255,14 @@ fn is_closing_or_not(tokens: [Token], at: Int) -> Bool {
     and next.starts_clause
 }
 
+// Whether the token at this position is the BE of "NOT BE", which is a linking word as TO BE is.
+fn is_negated_be(tokens: [Token], at: Int) -> Bool {
+  tokens[at].spelling == "BE"
+    and not tokens[at].follows_full_stop
+    and tokens.get(at - 1)?.spelling == "NOT"
+    and not is_closing_or_not(tokens, at - 1)
+}
+
 // Whether these tokens start with a NOT ALLOWED that has only linking words between it and a line
 // break, a full stop or a dash. It starts no "NOT REVERSIBLE".
 fn is_closing_not_allowed(tokens: [Token]) -> Bool {
@@ -264,7 +274,10 @@ fn is_closing_not_allowed(tokens: [Token]) -> Bool {
 
     if has_allowed and (tokens[at].starts_clause or tokens[at].follows_dash) { return true }
     (meaning, size) = longest_phrase(tokens[at..])
-    if meaning.role is not :filler | :clause_number { return false }
+    if meaning.role is not :filler | :clause_number and not is_negated_be(tokens, at) {
+      return false
+    }
+
     if tokens[at].spelling == "ALLOWED" { has_allowed = true }
     at += size
   }

@@ -161,3 +161,24 @@ test "every flag reads after NOT BE as it does after NOT TO BE" {
     }
   }
 }
+
+test "NOT ALLOWED at the end of a flag's clause is an answer" {
+  expect settled("LAYTIME 72 HRS, REVERSIBLE NOT ALLOWED")
+    == Settled { laytime: 72, flags: [:non_reversible] }
+  expect unrecognised("SHINC NOT ALLOWED.") == "SHINC NOT ALLOWED"
+}
+
+test "any other NOT ALLOWED, or a NONE, leaves a flag set" {
+  after = each(
+    " NOT ALLOWED TO SAIL AT NIGHT",
+    " NOT ALLOWED - FIOST",
+    " NOT ALLOWED AT LOADPORT",
+    " NOT TO BE ALLOWED",
+    " NOT PERMITTED",
+    "\nNOT ALLOWED",
+    " NOT\nALLOWED",
+    ": NONE",
+  )
+
+  expect settled("LAYTIME 72 HRS SHINC{after}") == Settled { laytime: 72, flags: [:shinc] }
+}

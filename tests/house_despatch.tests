@@ -72,3 +72,25 @@ test "free despatch by default is a rate of 0" {
     == Tanker { despatch: 500, is_free: false, is_half: true }
   expect read<Tanker>("FD: NO") fails FieldError { field: "despatch", problem: :missing, .. }
 }
+
+data Either { demurrage: Int, despatch: Int, is_half: Bool = true, is_free: Bool }
+
+Either is Terms {
+  may build
+  demurrage as :demurrage(:cents_per_day)
+  despatch as :despatch(:cents_per_day)
+  is_half as :flag(:half_despatch)
+  is_free as :flag(:free_despatch)
+}
+
+test "a despatch heading that's answered no is free despatch, and not the house's half" {
+  reading = read<Either>("DEM USD 12,000\nDESPATCH{each(": NO", ": NONE", " NOT ALLOWED")}")
+  expect reading.terms
+    == Either { demurrage: 1_200_000, despatch: 0, is_half: false, is_free: true }
+  expect reading.unrecognised.is_empty() and reading.conflicts.is_empty()
+}
+
+test "no other answer to a despatch heading is read" {
+  answer = each(" - NO", " NONE", ": NONE AGREED", ":\nNO", ": N")
+  expect read<Either>("DEM USD 10\nDESPATCH{answer}").terms.despatch == 500
+}

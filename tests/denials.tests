@@ -182,3 +182,27 @@ test "any other NOT ALLOWED, or a NONE, leaves a flag set" {
 
   expect settled("LAYTIME 72 HRS SHINC{after}") == Settled { laytime: 72, flags: [:shinc] }
 }
+
+test "every flag reads before NOT ALLOWED as it does before a colon and NO" {
+  ending = endings[each(0..endings.size)]
+  for words in spellings.flat_map(((_, ways)) => ways.split('|').list()) + ["WIBON", "SHEXUU"] {
+    for before in befores + ["LOAD "] {
+      text = "{before}{words} NOT ALLOWED{ending}"
+      answered = "{before}{words}: NO{ending}"
+      expect (text, outcomes(text)) == (text, outcomes(answered))
+      expect (text, read<Own>(text).terms) == (text, read<Own>(answered).terms)
+    }
+  }
+}
+
+test "a despatch heading that's answered no reads as NO DESPATCH, in every setting" {
+  answer = each(": NO", ":none", " NOT ALLOWED", " is not allowed", ".....: NONE")
+  for heading in ["DESPATCH", "DESP.", "DISPATCH MONEY", "DES RATE"] {
+    for before in befores + ["LOAD ", "DEM USD 500 DHD, ", "DEM USD 500 LOAD / DISCH "] {
+      for ending in endings + ["\nUSD 250"] {
+        text = "{before}{heading}{answer}{ending}"
+        expect (text, outcomes(text)) == (text, outcomes("{before}NO DESPATCH{ending}"))
+      }
+    }
+  }
+}

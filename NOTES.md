@@ -16,7 +16,7 @@ None.
 10. Adding `OF 24 HOURS` after a word for a day never changes my record, or which terms conflict. This isn't about the inside of initials that slashes join, such as `P/D/W.W.D.`, which are one unrecognised word.
 11. Two times are never added when a bracket opens between them.
 12. A clause's number never becomes an amount in my record, or a conflict in my list.
-13. A term that's answered `: NO` never sets its own flag. Nor does that flag's default, unless the term is another matter's or the other end's.
+13. A term that's answered `: NO` or `NOT ALLOWED` never sets its own flag. Nor does that flag's default, unless the term is another matter's or the other end's.
 14. A term that's for one end alone never reaches the other end's record or conflicts.
 15. A laytime that's worked out is within half a minute of cargo divided by rate.
 16. A flag's default never changes the unrecognised words, the unasked terms or the conflicts.
@@ -46,6 +46,7 @@ None.
 - `NO`, `NON` or `NOT` before a term makes both unrecognised, apart from `NO DESPATCH`, `NON-REVERSIBLE` and `NOT REVERSIBLE`. A `NO` or an `OR NOT` that ends its line or sentence negates nothing after it.
 - Linking words may come inside or after a `NOT ALLOWED` that negates nothing, as in `NOT TO BE ALLOWED`. A hyphen after it is a dash. A dash still ends no clause, so `NOT ALLOWED - 72 HRS SHINC` gives SHINC and no laytime.
 - `SHINC: NO` is listed as one entry, and an abbreviation of my own and its `NO` as two. Linking words may come before the colon, and any slash or full stop ends the `NO`'s clause. The answer is for all the abbreviations that are run together, as in `SHEXUU: NO`, and `NON-REVERSIBLE: NO` sets nothing.
+- `SHINC NOT ALLOWED` is listed as one entry too. Linking words, a colon or a dot may come before its `NOT`, as in `REVERSIBLE IS NOT ALLOWED` and `DESP. NOT ALLOWED`.
 - A time with no heading is laytime only if a day-counting, weather or reversibility term follows it, or it's in running or weather working days or hours.
 - After an unrecognised word in the same clause, an amount needs its heading in front, and `BENDS` and `PRO RATA` aren't read. So `TT 12 HRS SHINC` isn't laytime.
 - `BENDS` or `PRO RATA` straight after another matter's term is set aside with it, as in `NOR ATDN SHINC BENDS`. An amount after it needs no heading in front, as in `NOR SHINC USD 500 DEM`.

@@ -200,7 +200,9 @@ One or two digits that start a line, after any blanks, are a clause's number if 
 ## An answer of NO
 When a flag's words are followed on their line by a colon and a `NO` that ends its clause, they're read as if `NOT` came before them. So `REVERSIBLE: NO` sets non-reversible, and `SHINC: NO` sets nothing and is listed. The same goes for an abbreviation of your own, as in `WIBON: NO`. `SHINC: NO DESPATCH` is still SHINC and free despatch.
 
-**No other form is an answer.** Reversible is still set by `REVERSIBLE - NO`, `REVERSIBLE? NO`, `REVERSIBLE: N`, `REVERSIBLE: NO THANKS`, `REVERSIBLE LAYTIME: NO`, and `REVERSIBLE:` with `NO` on the next line.
+`NOT ALLOWED` is the same answer, if it's straight after the flag on its line and ends its clause. A despatch heading that's answered in either way, or by `: NONE`, reads as `NO DESPATCH`. That's so even in `COMM ON DESPATCH: NO`.
+
+**No other form is an answer.** Reversible is still set by `REVERSIBLE - NO`, `REVERSIBLE? NO`, `REVERSIBLE: N`, `REVERSIBLE: NO THANKS`, `REVERSIBLE LAYTIME: NO`, `REVERSIBLE: NONE`, `REVERSIBLE NOT PERMITTED`, `REVERSIBLE NOT TO BE ALLOWED`, and `REVERSIBLE:` with `NO` on the next line. A dash ends no clause, so it's set by `REVERSIBLE NOT ALLOWED - DEM USD 500` too.
 
 An `OR NOT` that ends a line or a sentence negates nothing after it, as in `WHETHER IN BERTH OR NOT`. `NOT ALLOWED` negates nothing past a line break, a full stop or a dash. Any other `NOT`, `NOT BE` or `NOT TO BE` negates the term after it, even at the start of the next line. So `SHALL NOT BE REVERSIBLE` sets no flag, and is listed.
 

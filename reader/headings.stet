@@ -3,6 +3,7 @@
 import ./phrases { Phrase, skip_fillers }
 import ./rates { is_percentage }
 import ./terms { Term }
+import ./vocabulary { full_headings }
 import ./weights { is_tonnes_at }
 
 pub data HeadingPair {
@@ -44,6 +45,11 @@ pub fn rate_heading(phrase: Phrase) -> Term? {
   } else {
     none
   }
+}
+
+// Whether this is a rate's heading in a short spelling, so that a dot after it may end no sentence.
+pub fn is_abbreviated(heading: Phrase) -> Bool {
+  rate_heading(heading) is not none and not full_headings.has(heading.spelling)
 }
 
 // Whether these phrases start with a percentage that's a commission, given the headings after it,

@@ -1,12 +1,12 @@
 // Decides when a heading leaves an amount in a later line or sentence alone, as the DEM of
 // "ADDCOM ON FRT/DEM" does above "72 HRS SHINC".
 
-import ./headings { heading_of, heading_pair, rate_heading }
+import ./headings { heading_of, heading_pair, is_abbreviated, rate_heading }
 import ./phrases { Phrase, is_sum_at, is_time_at, skip_fillers }
 import ./rates { pair_size, rate_size, sum_size }
 import ./terms { Statement, Term }
 import ./times { time_amount }
-import ./vocabulary { full_headings, long_periods }
+import ./vocabulary { long_periods }
 
 // What has been read of one clause.
 pub data ClauseSoFar {
@@ -83,10 +83,6 @@ fn is_parted(phrases: [Phrase]) -> Bool {
   }
 
   not gap[..end + 1].any(phrase => phrase.follows_colon or phrase.is_under_colon)
-}
-
-pub fn is_abbreviated(heading: Phrase) -> Bool {
-  rate_heading(heading) is not none and not full_headings.has(heading.spelling)
 }
 
 fn amount_size(phrases: [Phrase]) -> Int? {

@@ -1,8 +1,8 @@
 // Finds the slashes inside a pair of rates, as in "DEM/DESP USD 12,000 / USD 6,000 AT LOADPORT".
 // They part no clauses, so the whole pair is for one end.
 
-import ./headings { heading_pair }
-import ./later_amounts { is_abbreviated, is_spare_heading }
+import ./headings { heading_pair, is_abbreviated }
+import ./later_amounts { is_spare_heading }
 import ./phrases { Phrase, have_same_places, skip_fillers }
 import ./rates { pair_size, sum_size }
 

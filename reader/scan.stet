@@ -11,8 +11,8 @@ import ./day_lengths {
   lengths_of_laytime, lengths_with, phrases_and_lengths,
 }
 import ./denials { apply_denials }
-import ./headings { heading_of, heading_pair, is_commission, is_displacement }
-import ./later_amounts { ClauseSoFar, is_abbreviated, is_spare_heading, leaves_amount }
+import ./headings { heading_of, heading_pair, is_abbreviated, is_commission, is_displacement }
+import ./later_amounts { ClauseSoFar, is_spare_heading, leaves_amount }
 import ./names { join_names }
 import ./notices { terms_of_other_matters }
 import ./pairs { shares_of }

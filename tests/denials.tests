@@ -188,7 +188,9 @@ test "every flag reads before NOT ALLOWED as it does before a colon and NO" {
   for words in spellings.flat_map(((_, ways)) => ways.split('|').list()) + ["WIBON", "SHEXUU"] {
     for before in befores + ["LOAD "] {
       text = "{before}{words} NOT ALLOWED{ending}"
-      answered = "{before}{words}: NO{ending}"
+
+      // Before a figure, "NO." would stand for a number.
+      answered = "{before}{words}: NO{ending.replace(". ", ".\n")}"
       expect (text, outcomes(text)) == (text, outcomes(answered))
       expect (text, read<Own>(text).terms) == (text, read<Own>(answered).terms)
     }
@@ -201,7 +203,11 @@ test "a despatch heading that's answered no reads as NO DESPATCH, in every setti
     for before in befores + ["LOAD ", "DEM USD 500 DHD, ", "DEM USD 500 LOAD / DISCH "] {
       for ending in endings + ["\nUSD 250"] {
         text = "{before}{heading}{answer}{ending}"
-        expect (text, outcomes(text)) == (text, outcomes("{before}NO DESPATCH{ending}"))
+
+        // A dot ends an end's clause, so a UU after the answer is then for both ends.
+        has_dot = "{heading}{answer}".has('.')
+        after = if has_dot and ending == " | UU" { "\nUU" } else { ending }
+        expect (text, outcomes(text)) == (text, outcomes("{before}NO DESPATCH{after}"))
       }
     }
   }

@@ -163,3 +163,8 @@ test "another matter's amount changes nothing on the line above it" {
     expect (text, outcomes(text)) == (text, outcomes(above))
   }
 }
+
+test "the length of a day doesn't decide whether a full stop ends a term" {
+  expect outcomes("WWD OF 24 HOURS DESPATCH. FREE") == outcomes("WWD DESPATCH. FREE")
+  expect settled("USD 6,000 DESPATCH. FREE PRATIQUE") == Settled { despatch: 600_000 }
+}

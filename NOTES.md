@@ -35,7 +35,7 @@ None.
 - A heading and its amount needn't be on one line, unless the later one is numbered, or README.md's rule leaves it alone.
 - For that rule, a heading has an amount if one was read for it earlier in its clause, and both headings have the one in `USD 500 DEM/DESP`. Linking words may come before its colon. Any short spelling, such as `DES.`, counts as `DESP.` does.
 - A sum per week or month, or in another currency, doesn't measure something else there, so it's still taken and refused. After a pair of headings, two sums with a slash between them are one amount.
-- A later amount's own heading is one straight after it that has no amount of its own in that line or sentence. Other terms may come before a heading that ends its line or sentence, as in `USD 250 PER DAY PRO RATA DESPATCH`.
+- A later amount's own heading is one straight after it that has no amount of its own in that line or sentence. Other terms may come before `LAYTIME`, or before a rate's heading that ends its line or sentence, as in `USD 250 PER DAY PRO RATA DESPATCH`.
 - The blank after a clause's number may be a line break, so `12.` alone on a line is one.
 - Linking words such as `AT`, `OF`, `RATE` and `TOTAL` are never reported. Every other word or figure that wasn't used is, each time it appears.
 - A rate's period or currency may be in a later clause than its figure, as on the next line. If it's then the record's currency, or `DAILY`, `PD` or `A DAY`, it changes nothing and may start something else, so it's listed as unrecognised. `PER DAY` and `PDPR` aren't.

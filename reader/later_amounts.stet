@@ -54,6 +54,11 @@ pub fn is_spare_heading(phrases: [Phrase], ends_pair: Bool = false) -> Bool {
   rate_heading(heading) is not none and (not has_sum or leaves_amount(phrases, ends_pair))
 }
 
+// Whether these phrases start with such a heading, in the sentence of the sum before them.
+pub fn heads_sum_before(phrases: [Phrase]) -> Bool {
+  is_spare_heading(phrases) and not phrases[0].starts_clause
+}
+
 // These phrases start with a heading that needs no amount. Returns whether the next amount is in a
 // later line or sentence, and is plainly another's. After a pair of headings, it may be two rates.
 pub fn leaves_amount(phrases: [Phrase], ends_pair: Bool = false) -> Bool {
@@ -131,8 +136,8 @@ fn heading_after_amount(phrases: [Phrase]) -> Int? {
   if heading.starts_clause or is_time_at(phrases, 0) != (term is :laytime) { return none }
 
   // The rate in "USD 10,000 HD" could be either one. After other terms, as in "USD 500 PRO RATA
-  // DESP WTS", a heading may only introduce more of them.
-  is_own = if at == skip_fillers(phrases, size) {
+  // DESP WTS", a rate's heading may only introduce more of them.
+  is_own = if term is :laytime or at == skip_fillers(phrases, size) {
     term is not :despatch or heading.flags.is_empty()
   } else {
     heading.flags.is_empty() and not (phrases.get(at + 1) is some(next) and not next.starts_clause)

@@ -12,7 +12,7 @@ import ./day_lengths {
 }
 import ./denials { apply_denials }
 import ./headings { heading_of, heading_pair, is_abbreviated, is_commission, is_displacement }
-import ./later_amounts { ClauseSoFar, is_spare_heading, leaves_amount }
+import ./later_amounts { ClauseSoFar, heads_sum_before, is_spare_heading, leaves_amount }
 import ./names { join_names }
 import ./notices { terms_of_other_matters }
 import ./pairs { shares_of }
@@ -468,7 +468,7 @@ fn Scanner.read_both_rates(edit self, phrases: [Phrase]) -> Int? {
   // Other headings may only happen to meet, as in "COMM ON DESP / DEM USD 500 / USD 250 DESP".
   size = at + first.size
   is_usual = headings.is_usual and not (has_dot and headings.size == 2)
-  if not is_usual and (second is none or is_spare_heading(phrases[size..])) { return none }
+  if not is_usual and (second is none or heads_sum_before(phrases[size..])) { return none }
 
   if second is none and not gives_despatch(phrases[size..]) {
     @report(span_of(phrases[headings.size - 1], phrases[headings.size - 1]))

@@ -102,9 +102,12 @@ const headed_lines: List<Str> = [
   "USD 12,000/6,000 DEM/DESP",
   "USD 5,000 / USD 9,000 DESP & DEM",
   "USD 12,000 DEM/DESP",
+  "DESP/DEM $6/12K",
   "LAYTIME 72 HRS",
   "4 DAYS TOTAL LAYTIME",
   "72 HRS SHINC LAYTIME",
+  "DISCH 2 DAYS LAYTIME",
+  "4 DAYS SHINC LAYTIME BENDS",
   "2) USD 5,000 DESP",
   "LOAD USD 10,000 DEM",
   "USD 4,000 DESP AT DISPORT",

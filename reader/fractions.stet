@@ -23,6 +23,10 @@ pub fn set_fractions_aside(edit phrases: List<Phrase>) {
 pub fn mixed_size(phrases: [Phrase], at: Int) -> Int? {
   if not is_number(try phrases.get(at)) or is_sum(phrases, at) { return none }
   size = try phrases[at..].first_items(6).find_where(phrase => phrase.role is :time(_))
+  if not phrases[at..at + size].any(part => part.spelling.has('/') or part.spelling.contains("½")) {
+    return none
+  }
+
   parts = phrases[at..at + size].filter(part => part.spelling is not "AND" | "&")
 
   // A slash is a phrase only if it has a blank beside it.

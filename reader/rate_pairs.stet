@@ -10,6 +10,8 @@ import ./rates { pair_size, sum_size }
 pub fn mark_rate_pairs(edit phrases: List<Phrase>) {
   claim have_same_places(old phrases, phrases)
 
+  if not phrases.any(phrase => phrase.role is :despatch) { return }
+
   var at = 0, last_pair_line = 0
   while at < phrases.size {
     decreases phrases.size - at

@@ -31,7 +31,7 @@ None.
 - Case, hyphens and the dots in initials don't matter, and nor do colons and brackets, except where README.md says so. Abbreviations may be run together, as in `DHDWTSBE`.
 - The last dot of initials is never a full stop, so `U.S.A. 72 HRS SHINC` reads as `USA 72 HRS SHINC` does. Any other dot after a word is one, so `5 WD. SHEX` gives no laytime. A dash after any dot is a bullet, and no minus sign.
 - Every line break that Unicode has ends a line, and CR LF is one.
-- A term of several words, such as `HALF DESPATCH`, has to be on one line, and doesn't run on past a full stop after `NO`, `FREE`, `HALF`, `50%` or `SATURDAY`. Nor does it after a `DEMURRAGE` or `DESPATCH` that follows an unknown word or a currency in its clause, as in `UTMOST DESPATCH. FREE PRATIQUE`.
+- A term of several words, such as `HALF DESPATCH`, has to be on one line, and doesn't run on past a full stop after `NO`, `FREE`, `HALF`, `50%` or `SATURDAY`. Nor does it after a `DEMURRAGE` or `DESPATCH` that follows an unknown word, a currency, a percentage or a quantity in its clause, as in `UTMOST DESPATCH. FREE PRATIQUE`.
 - A heading and its amount needn't be on one line, unless the later one is numbered, or README.md's rule leaves it alone.
 - For that rule, a heading has an amount if one was read for it earlier in its clause, and both headings have the one in `USD 500 DEM/DESP`. Linking words may come before its colon. Any short spelling, such as `DES.`, counts as `DESP.` does.
 - A sum per week or month, or in another currency, doesn't measure something else there, so it's still taken and refused. After a pair of headings, two sums with a slash between them are one amount.

@@ -295,8 +295,9 @@ fn is_closing_heading(tokens: [Token], before: [Phrase], clause: Int) -> Bool {
   has_one_dot = next.follows_full_stop and next.breaks == heading.breaks + 1
   if not has_one_dot or not full_headings.has(heading.spelling) { return false }
 
-  word =
-    before.last_where(phrase => phrase.clause != clause or phrase.role is :unknown | :currency(_))
+  word = before.last_where(
+    phrase => phrase.clause != clause or phrase.role is :unknown | :currency(_) | :other_unit
+  )
   word?.clause == clause
 }
 

@@ -137,6 +137,7 @@ const sentences: List<Str> = [
   "SHIFTING NOT TO COUNT AS LAYTIME",
   "3.75% ADDCOM ON FRT/DEMURRAGE",
   "COMM ON FRT/DEMURRAGE/DESPATCH",
+  "1.25% ON DEMURRAGE",
 ]
 
 test "a sentence between two lines with their own headings and amounts changes nothing" {

@@ -292,8 +292,10 @@ fn is_closing_heading(tokens: [Token], before: [Phrase], clause: Int) -> Bool {
   [heading, next, ..] = tokens else return false
 
   // A row of dots leads to a value, as in "DESPATCH....FREE".
-  has_one_dot = next.follows_full_stop and next.breaks == heading.breaks + 1
-  if not has_one_dot or not full_headings.has(heading.spelling) { return false }
+  is_row = next.kind is not :symbol and next.breaks > heading.breaks + 1
+  if not next.follows_full_stop or is_row or not full_headings.has(heading.spelling) {
+    return false
+  }
 
   word = before.last_where(
     phrase => phrase.clause != clause or phrase.role is :unknown | :currency(_) | :other_unit

@@ -151,7 +151,7 @@ test "a sentence between two lines with their own headings and amounts changes n
 }
 
 test "a sentence that ends with a heading changes nothing that follows it" {
-  sentence = sentences[each(0..sentences.size)] + each(".\n", "\n", ". ", " FOR\r\n- ")
+  sentence = sentences[each(0..sentences.size)] + each(".\n", "\n", ". ", ". / ", " FOR\r\n- ")
   for below in headed_lines + other_matters {
     // That's no clause's number.
     if below.starts_with("2)") and sentence.ends_with(" ") { continue }

@@ -10,7 +10,15 @@ type Kind = time | rate | demurrage | day_counting
 type Whose = one(End) | both | each_in_turn(End)
 
 // The numbers choose among a few values, so that clauses often agree.
-type Clause = stated(Kind, Whose, u8, u8) | cargo(u8) | half_despatch | turn_time | two_sums
+type Clause =
+  | stated(Kind, Whose, u8, u8)
+  | cargo(u8)
+  | half_despatch
+  | turn_time
+  | two_sums
+  | beside_cqd(End, u8)
+  | fraction
+
 type Clauses = List<(Clause, u8, u8)> where it.size <= 8
 
 const hours: List<Int> = [48, 150, 36]
@@ -81,6 +89,11 @@ fn written(clause: Clause, style: u8) -> Text {
     :turn_time => "TT LOAD 6 HRS SHINC / DISCH 24 HRS SHEX"
     // It starts a line, or its slash would be the next for an earlier rate too.
     :two_sums => "\nDEM L/D USD 500{pick(["/", " / "], style)}USD 400"
+    :beside_cqd(end, choice) => pick(["<N>/<M> <A> MT PD / CQD", "<M> & <N> CQD/<A> MT PD"], style)
+      .replace("<N>", end.name)
+      .replace("<M>", end.other().name)
+      .replace("<A>", spelled(:rate, choice))
+    :fraction => "L/D 2-1/2 DAYS"
   }
 }
 
@@ -94,6 +107,10 @@ fn values_for(clauses: [Clause], wanted: Kind, end: End) -> (List<Int>, List<Int
   var own = List<Int>(), shared = List<Int>()
   for clause in clauses {
     if clause is :two_sums and wanted is :demurrage { shared.push(unreadable) }
+    if clause is :beside_cqd(named, choice) and named == end and wanted is :rate {
+      own.push(value_of(:rate, choice))
+    }
+
     :stated(kind, whose, first, second) = clause else continue
     if kind != wanted { continue }
     match whose {
@@ -188,6 +205,8 @@ test "each end's reading agrees with the model" (steps: Clauses, given: u32?) {
   strangers = clauses.filter_map(clause => match clause {
     :turn_time => some("TT|6|HRS|SHINC|24|HRS|SHEX")
     :two_sums => some("USD|400")
+    :beside_cqd(_, _) => some("CQD")
+    :fraction => some("2-1/2|DAYS")
     else => none
   })
 
@@ -198,7 +217,7 @@ const pieces: List<Str> = [
   "LOAD", "DISCH", "L/D", "PORT", "AND", "CARGO", "LAYTIME", "DEM", "DESP", "DHD", "TT", "NOT",
   ": NO", "BENDS", "SHINC", "SHEX", "UU", "8,000 MT", "36 HRS", "2 DAYS", "USD 500", "24", "8/6",
   "K", "MT", "HRS", "PWWD", "WWD", "PD", "PER", "HOURLY", "HATCH", "OF", "10% MOLOO", "(", "/", "/",
-  ",", ".", "\n", "\n2. ", "ZQZ",
+  ",", ".", "\n", "\n2. ", "ZQZ", "CQD", "DEM/DESP", "NOT ALLOWED", "2 1/2",
 ]
 
 fn jumbled(steps: [(u8, Bool)]) -> Text {
@@ -220,7 +239,8 @@ test "an unknown word is never lost, and a name is never listed" (steps: List<(u
   // A term and its answer are one entry, with any name between them.
   for entry in words.split('|') {
     has_name = ["LOAD", "DISCH", "L/D"].any(name => entry.contains(name))
-    expect (text, has_name and not entry.ends_with(": NO")) == (text, false)
+    is_answered = entry.ends_with(": NO") or entry.ends_with("NOT ALLOWED")
+    expect (text, has_name and not is_answered) == (text, false)
   }
 }
 

@@ -53,6 +53,7 @@ type Clause =
   | shex
   | denied
   | turn_time
+  | prose
   | unknown(Stranger)
 
 fn written(clause: Clause, style: u8) -> Text {
@@ -65,12 +66,17 @@ fn written(clause: Clause, style: u8) -> Text {
     :demurrage(cents) => rate_clauses("DEM", cents.count)
     :despatch(cents) => rate_clauses("DESPATCH", cents.count)
     :half_despatch => ["DHD", "half-despatch", "DESP 50% OF DEM"]
-    :free_despatch => ["FD", "f.d.", "FREE DESPATCH"]
+    :free_despatch => [
+      "FD", "f.d.", "FREE DESPATCH", "DESPATCH: NO", "desp: none", "DESP NOT ALLOWED",
+    ]
     :defence_cover => covers.map(((cover, _)) => cover)
     :shinc => ["SHINC", "Sundays & holidays included"]
     :shex => ["shex", "SUNDAYS AND HOLIDAYS EXCEPTED"]
-    :denied => ["SHINC: NO", "shex:no", "DHD: NO", "FREE DESPATCH: NO"]
+    :denied => [
+      "SHINC: NO", "shex:no", "DHD: NO", "FREE DESPATCH: NO", "SHEX NOT ALLOWED", "NOT BE SHINC",
+    ]
     :turn_time => ["TURN TIME ALLOWED 12 HRS"]
+    :prose => sentences.map(((sentence, _)) => sentence)
     :unknown(word) => [word.name]
   }
 
@@ -100,6 +106,15 @@ const covers: List<(Text, List<Text>)> = [
   ("FD + D/P&I", ["FD", "D/P&I"]),
 ]
 
+// Words about other matters, each with those that it leaves unrecognised.
+const sentences: List<(Text, List<Text>)> = [
+  ("ONCE ON DEMURRAGE ALWAYS ON DEMURRAGE.", ["ONCE", "DEMURRAGE", "ALWAYS", "DEMURRAGE"]),
+  ("TRANSHIPMENT NOT ALLOWED.", ["TRANSHIPMENT", "NOT"]),
+  ("UTMOST DESPATCH\nUSD 450,000 FREIGHT", ["UTMOST", "DESPATCH", "USD", "450,000", "FREIGHT"]),
+  ("1.25% ON DEMURRAGE.", ["1.25%", "DEMURRAGE"]),
+  ("DISP: 61,250 MT", ["DISP", "61,250", "MT"]),
+]
+
 const separators: List<Str> = ["\n", " / ", "; ", ", ", "\r\n- ", "\n12. ", "\n12) "]
 
 fn differ(values: [Int?]) -> Bool { values.any(value => value != values[0]) }
@@ -110,6 +125,11 @@ test "a reading agrees with the model" (steps: List<(Clause, u8, u8)>) {
   var countings = List<Clause>()
   for (clause, style, separator) in steps {
     gap = separators[Int(separator) % separators.size]
+
+    // A heading isn't listed if one of its own terms comes straight after it.
+    follows_heading = text.ends_with("DEMURRAGE.\n") or text.ends_with("DEMURRAGE.\r\n- ")
+    if follows_heading and clause is :half_despatch | :free_despatch { _ = strangers.pop() }
+
     text.add(written(clause, style) + gap)
     match clause {
       :laytime(hours) => laytimes.push(hours.count)
@@ -121,6 +141,7 @@ test "a reading agrees with the model" (steps: List<(Clause, u8, u8)>) {
       :shinc | :shex => countings.push(clause)
       :denied => strangers.push(written(clause, style))
       :turn_time => strangers.extend(["TURN", "TIME", "12", "HRS"])
+      :prose => strangers.extend(sentences[Int(style) % sentences.size].1)
       :unknown(word) => strangers.push(word.name)
     }
 

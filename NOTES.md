@@ -1,7 +1,7 @@
 # Notes
 
 ## Open questions
-None.
+- Should a heading with no amount at a line's end, after a slash with a blank, leave the next line alone? The ticket's rule doesn't reach the `DESP` of `USD 500 DEM / DESP`, which is alone in its clause, so it still takes the next line's amount. A name that's alone in its clause still heads a time there too. Rule 18 is taken to be about lines that end in neither.
 
 ## Rules that always hold
 1. My record never holds a value outside a range that I declared. I get an error that names the field, and never a clamped number.

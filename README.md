@@ -225,12 +225,12 @@ Below, a *statement* is one place where a recap gives a term a value, and a *rat
 - A number of tonnes that's read is exactly its figure in kilograms, times 1,000 if it was given a K, and times 24 if it was given an hour.
 - Dividing minutes, cents or kilograms into a field's unit is exact, or else refused. If the amount that's kept for a term can't be used, it's refused, and never taken as unstated.
 
-Only tested here: **which words are taken for an amount,** which heading it goes to, that it reaches that term unchanged, and what the two rates of `DEM/DESP` share. So is finding a unit behind unrecognised words, and refusing `USD 12.500`, a broken figure, or an amount that measures something else, such as a rate per ton.
+Only tested here: **which words are taken for an amount,** which heading it goes to, that it reaches that term unchanged, and what the two rates of `DEM/DESP` share. So are when a heading leaves a later amount alone, telling a commission or a displacement from a rate, and keeping the parts of `2 1/2` from laytime. So is finding a unit behind unrecognised words, and refusing `USD 12.500`, a broken figure, or an amount that measures something else, such as a rate per ton.
 
 **Words that are left out**
-- Every word that the vocabulary doesn't have is listed as unrecognised, and so is the ship's FD&D cover. Neither sets a flag. This is about the words that remain once the lengths of days are taken out, and for an end, the names, the cargo and the cargo rates. Your own abbreviations are then dropped from the list.
+- Every word that the vocabulary doesn't have is listed as unrecognised, and so is the ship's FD&D cover. Neither sets a flag. This is about the words that remain once the lengths of days are taken out, and for an end, the names, the cargo and the cargo rates. The `BE` of `NOT BE` and the `NONE` of `DESPATCH: NONE` count as known. Your own abbreviations are then dropped from the list.
 - A clause's number that was found is listed, and is never among the words that are taken for an amount.
-- The step that handles answers takes the flags from each term that's straight before a colon and a `NO` that ends its clause. That the record then lacks those flags is only tested.
+- The step that handles answers takes the flags from each term that's straight before a colon and a `NO`, or a `NOT ALLOWED` in its sentence, if that ends the clause. That the record then lacks those flags is only tested.
 - In a clause that no laytime is read from, each day-counting term, UU or EIU after a word for another matter is listed, and sets no flag.
 - The words that are read as a rate never set the kind of day.
 - In a reading for no end, no word for a day that's followed by `OF`, a figure and plain or running hours still has them when the terms are read. That includes those with day-counting terms, UU or EIU before the `OF`.
@@ -238,7 +238,7 @@ Only tested here: **which words are taken for an amount,** which heading it goes
 Only tested here:
 - **That a term which should be read is,** and that known words which go unused are listed.
 - That no other word is taken out with a day's length, a name, the cargo or a cargo rate.
-- **What a `NO` or a `NOT` applies to,** apart from the one form of answer above.
+- **What a `NO` or a `NOT` applies to,** apart from the two forms of answer above. That takes in where `NOT ALLOWED` stops, `NOT BE`, and a despatch heading that's answered no.
 - Where a clause ends, which clauses laytime is read from, and finding a clause's number and reading the rest of its line.
 - Turn time, telling `FD & D` from `FD`, and a period that stands apart from its rate, as `PWWD` does.
 - The other ways to write a day's length, that a length is listed, and that adding `OF 24 HOURS` changes nothing.
@@ -260,7 +260,7 @@ For one sample record, proved.stet follows these through `read`. The record is f
 
 For a second sample record, proved.stet follows these through `read_end`, whenever the record is filled. Its cargo rate, demurrage and SHINC, and all that its conflicts quote, come from statements that aren't the other end's. Its laytime is one stated for the end, or if there's none, is within half a minute of its own cargo divided by its own cargo rate.
 
-Only tested here: **which end a statement is given to,** which takes in names, cuts, BENDS, what a heading covers, pairs and your own abbreviations. So are refusing a rate before a second sum, finding the cargo and the cargo rates, a cargo rate's day and its hatches, that a laytime is worked out whenever it can be, and that it then conflicts with a stated time.
+Only tested here: **which end a statement is given to,** which takes in names, cuts, BENDS, what a heading covers, pairs of any kind, CQD and your own abbreviations. So are refusing a rate before a second sum, finding the cargo and the cargo rates, a cargo rate's day and its hatches, that a laytime is worked out whenever it can be, and that it then conflicts with a stated time.
 
 **Defaults,** for a third sample record whenever it's filled, whatever the recap was found to state or to say no to
 - SHEX, true by default, and an optional reversible, false by default, have their defaults if nothing on their row is stated and the recap doesn't say no to them. Otherwise they're as they'd be with no default.

@@ -70,21 +70,39 @@ pub spec fn are_same_or_denied(before: [Phrase], after: [Phrase]) -> Bool {
   }
 }
 
-// Whether each of the first `size` phrases that's a colon's NO, at the end of its clause, has taken
-// all the flags from a term straight before it.
+// Whether each answer that starts among the first `size` phrases has taken all the flags from a
+// term straight before it.
 spec fn have_lost_flags(before: [Phrase], after: [Phrase], size: Int) -> Bool {
   every at in 1..min(size, min(before.size, after.size)) {
-    word = before[at]
-    ends_clause =
-      at + 1 == before.size or before[at + 1].starts_clause or before[at + 1].role is :stop | :slash
-    if word.role is :negation
-        and word.spelling == "NO"
-        and word.follows_colon
-        and ends_clause
+    if (is_colons_no(before, at) or is_not_allowed(before, at))
         and before[at - 1].role is not :filler {
       every flag in before[at - 1].flags { not after[at - 1].flags.has(flag) }
     }
   }
+}
+
+spec fn is_colons_no(phrases: [Phrase], at: Int) -> Bool {
+  phrases.get(at) is some(word)
+    and word.role is :negation
+    and word.spelling == "NO"
+    and word.follows_colon
+    and ends_clause(phrases, at)
+}
+
+spec fn is_not_allowed(phrases: [Phrase], at: Int) -> Bool {
+  phrases.get(at) is some(word)
+    and word.role is :negation
+    and word.spelling == "NOT"
+    and not word.starts_clause
+    and phrases.get(at + 1) is some(next)
+    and next.spelling == "ALLOWED"
+    and not next.starts_clause
+    and ends_clause(phrases, at + 1)
+}
+
+spec fn ends_clause(phrases: [Phrase], at: Int) -> Bool {
+  next = phrases.get(at + 1) else return true
+  next.starts_clause or next.role is :stop | :slash
 }
 
 // If an answer starts at this position and ends its clause, returns where it ends in the recap.

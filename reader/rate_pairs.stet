@@ -12,15 +12,15 @@ pub fn mark_rate_pairs(edit phrases: List<Phrase>) {
 
   if not phrases.any(phrase => phrase.role is :despatch) { return }
 
-  var at = 0, last_pair_line = 0
+  var at = 0, last_pair_end = 0, last_pair_line = 0
   while at < phrases.size {
     decreases phrases.size - at
 
     // The headings of one end's pair may cover the other's, after a slash.
     may_be_covered = phrases[at].role is :slash and phrases[at].line == last_pair_line
     start = if may_be_covered { skip_fillers(phrases, at + 1) } else { at }
-    found = headings_first_size(phrases, start)
-      else rates_first_size(phrases[start..])
+    found = headings_first_size(phrases[last_pair_end..], start - last_pair_end)
+      else rates_first_size(phrases, start)
       else if may_be_covered { sums_size(phrases[start..]) } else { none }
     size = found else {
       at += 1
@@ -29,6 +29,7 @@ pub fn mark_rate_pairs(edit phrases: List<Phrase>) {
 
     at = start + size
     for edit phrase in phrases[start..at] { phrase.is_in_pair = phrase.role is :slash }
+    last_pair_end = at
     last_pair_line = phrases[at - 1].line
   }
 }
@@ -48,20 +49,29 @@ fn headings_first_size(phrases: [Phrase], start: Int) -> Int? {
   end - start
 }
 
-// Returns the size of "USD 12,000 / USD 6,000 DEM/DESP", if these phrases start with it.
-fn rates_first_size(phrases: [Phrase]) -> Int? {
-  at = skip_fillers(phrases, try pair_size(phrases, follows_headings: false))
-  size = at + (try heading_pair(phrases[at..])).size
-  is_pair = not phrases[at].starts_clause and is_spare_heading(phrases[size - 1..], ends_pair: true)
-  if is_pair { size } else { none }
+// Returns the size of "USD 12,000 / USD 6,000 DEM/DESP", if it starts at this position.
+fn rates_first_size(phrases: [Phrase], start: Int) -> Int? {
+  rest = phrases[start..]
+  at = skip_fillers(rest, try pair_size(rest, follows_headings: false))
+  size = at + (try heading_pair(rest[at..])).size
+  if rest[at].starts_clause or not is_spare_heading(rest[size - 1..], ends_pair: true) {
+    return none
+  }
+
+  // The first amount may be another's, as in "FRT USD 21 / USD 500 DEM/DESP".
+  has_subject = word_before(phrases, start) is some(before)
+    and phrases[before].clause == rest[0].clause
+    and phrases[before].role is :unknown | :currency(_) | :demurrage | :despatch
+  if has_subject or sum_size(rest) is none { none } else { size }
 }
 
 // Returns the size of two sums with a slash between them. The second needn't be one that's read, as
 // it isn't in "USD 500 NET / USD 250 NET".
 fn sums_size(phrases: [Phrase]) -> Int? {
+  first_size = try sum_size(phrases)
   if pair_size(phrases, follows_headings: true) is some(size) { return size }
 
-  for at in try sum_size(phrases)..phrases.size {
+  for at in first_size..phrases.size {
     word = phrases[at]
     if word.role is :slash and sum_size(phrases[at + 1..]) is some(size) { return at + 1 + size }
     qualifies_sum = word.role is :unknown | :slash or word.is_about(:pro_rata) or word.is_pwwd()
@@ -89,8 +99,8 @@ fn follows_own_sum(phrases: [Phrase], at: Int) -> Bool {
 }
 
 // Whether the headings and sums from `start` up to `end` give each end a sum, as in "DEM/DESP AT
-// LOADPORT USD 500 / USD 400 AT DISPORT". A second sum with no currency is always the
-// pair's, since "500/400" is one figure.
+// LOADPORT USD 500 / USD 400 AT DISPORT". A second sum with no currency is always the pair's,
+// since "500/400" is one figure.
 fn is_for_each_end(phrases: [Phrase], start: Int, end: Int) -> Bool {
   next = skip_fillers(phrases, end)
   name = phrases[end..next].first_where(word => word.name is not none) else return false
@@ -99,11 +109,15 @@ fn is_for_each_end(phrases: [Phrase], start: Int, end: Int) -> Bool {
     return false
   }
 
-  lead_at = phrases[..start].find_last_where(word => {
-    word.role is not :filler or word.clause != phrases[start].clause
-  })
-
-  words = phrases[(lead_at else -1) + 1..end]
+  words = phrases[(word_before(phrases, start) else -1) + 1..end]
   currency_at = words.find_last_where(word => word.role is :currency(_)) else return false
   words.any(word => word.name == :one(other)) and words[currency_at - 1].role is :slash
+}
+
+// Returns the position of the last phrase before this one that's no name or linking word of its
+// clause.
+fn word_before(phrases: [Phrase], at: Int) -> Int? {
+  phrases[..at].find_last_where(
+    word => word.role is not :filler or word.clause != phrases[at].clause
+  )
 }

@@ -85,3 +85,16 @@ test "a pair that isn't read whole is still for one end" {
     expect (text, agreed(text, :discharging)) == (text, Agreed {})
   }
 }
+
+test "a time or another matter's sum before the slash starts no pair" {
+  lead = each("LOAD 2 DAYS", "LOAD FRT USD 21", "LOAD FRT AT $21")
+  for rates in ["USD 12,000/6,000", "USD 12,000 / 6,000", "USD 12,000"] {
+    text = "{lead} / {rates} DEM/DESP"
+    expect (text, agreed(text, :discharging).demurrage) == (text, 1_200_000)
+  }
+}
+
+test "a pair straight after another is found too" {
+  text = "DEM/DESP USD 12,000#6,000 LOAD DEM/DESP USD 10,000#5,000 WTS DISCH"
+  expect ends(text.replace("#", " / ")) == ends(text.replace("#", "/"))
+}

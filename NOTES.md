@@ -1,7 +1,7 @@
 # Notes
 
 ## Open questions
-- Should a heading with no amount at a line's end, after a slash with a blank, leave the next line alone? The ticket's rule doesn't reach the `DESP` of `USD 500 DEM / DESP`, which is alone in its clause, so it still takes the next line's amount. A name that's alone in its clause still heads a time there too. Rule 18 is taken to be about lines that end in neither.
+- Should a heading with no amount at a line's end, after a slash with a blank, leave the next line alone? The ticket's rule doesn't reach the `DESP` of `USD 500 DEM / DESP`, which is alone in its clause, so it still takes the next line's amount. Rule 18 is taken to be about lines that don't end so.
 
 ## Rules that always hold
 1. My record never holds a value outside a range that I declared. I get an error that names the field, and never a clamped number.
@@ -53,7 +53,7 @@
 - For the rule on other matters, punctuation inside a figure or a day-counting term (`SATURDAYS, SUNDAYS AND HOLIDAYS EXCEPTED`) ends no clause. If laytime's heading and amount are in two clauses, it's read from both.
 - A heading with an amount on each side states both, which is a conflict if they differ. A second that measures something else isn't the heading's, as in `USD 500 DEM 72 HRS SHINC`.
 - Laytime needs a unit, and is worked out from a cargo rate only for an end. Every kind of day has 24 hours.
-- A whole number and a fraction, joined by a blank, a dash, `AND` or `&`, are never read as a time. They're an error after `LAYTIME`, unless they follow a name for both. With a blank beside the slash, only halves, thirds, quarters and eighths count, so `LAYCAN 1-5 / 6 DAYS SHINC` is six days. After a hyphen, the fraction's lower figure is at most 24, so `L/D 36-40/48 HRS` is a pair.
+- A whole number and a fraction, joined by a blank, a dash, `AND` or `&`, are never read as a time. After `LAYTIME` on their line they're an amount that can't be used, unless they follow a name for both. With a blank beside the slash, only halves, thirds, quarters and eighths count, so `LAYCAN 1-5 / 6 DAYS SHINC` is six days. After a hyphen, the fraction's lower figure is at most 24, so `L/D 36-40/48 HRS` is a pair.
 - A smaller time is added to a laytime after a blank, `AND` or `&`. If it may only describe the laytime, that's an error, as in `5 DAYS AT 8 HRS`, `5 DAYS 8 HRS PER DAY`, `0.5 DAYS 12 HRS` and `3 DAYS 6 HRS NOR`.
 - `PHR` is a word that the reader knows, so a field can't ask for it as its own abbreviation.
 - A rate with no period is per day, and a rate per hour is multiplied by 24.

@@ -4,6 +4,7 @@ import ./clauses {
   Clause, are_two_ends, first_word, is_money_at, is_under_heading, leading_name, reach_of,
 }
 import ./headings { heading_of, heading_pair }
+import ./later_amounts { has_own_heading }
 import ./phrases { Phrase, have_same_places, is_time_at, skip_fillers }
 import ./strays { is_period_word }
 import ./times { time_amount }
@@ -27,7 +28,14 @@ pub fn mark_headings(edit phrases: List<Phrase>, clauses: [Clause]) {
 
     at = leading_name(phrases, clause) else continue
     words = phrases[..reach_of(phrases, clauses, index)]
-    if starts_unheaded_time(words[skip_fillers(words, at + 1)..]) { phrases[at].role = :laytime }
+
+    // The name in "USD 250 DESP. AT DISPORT" is about its own line.
+    rest = words[skip_fillers(words, at + 1)..]
+    ends_other_line = phrases.get(clause.start - 1)?.line == phrases[at].line
+      and rest.first()?.line != phrases[at].line
+    if starts_unheaded_time(rest) and not (ends_other_line and has_own_heading(rest)) {
+      phrases[at].role = :laytime
+    }
   }
 }
 

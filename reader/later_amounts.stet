@@ -104,7 +104,7 @@ fn is_of_other_kind(heading: Phrase, amount: [Phrase]) -> Bool {
 
 // Whether the amount that these phrases start with has a heading after it. The DESP of "USD 500
 // DESP USD 250" is the second sum's, unless that has its own in turn.
-fn has_own_heading(phrases: [Phrase]) -> Bool {
+pub fn has_own_heading(phrases: [Phrase]) -> Bool {
   var at = 0
   while heading_after_amount(phrases[at..]) is some(offset) {
     decreases phrases.size - at

@@ -172,3 +172,10 @@ test "the length of a day doesn't decide whether a full stop ends a term" {
   expect outcomes("WWD OF 24 HOURS DESPATCH. FREE") == outcomes("WWD DESPATCH. FREE")
   expect settled("USD 6,000 DESPATCH. FREE PRATIQUE") == Settled { despatch: 600_000 }
 }
+
+test "a name that's left at a line's end doesn't take a time that has its own heading" {
+  for below in headed_lines {
+    above = "USD 3,000 DESP. AT DISPORT"
+    expect (below, outcomes("{above}\n{once}\n{below}")) == (below, outcomes("{above}\n{below}"))
+  }
+}

@@ -3,6 +3,7 @@
 import recap { FieldError, Flag, Quote, Terms, read }
 
 import ./desk { Desk, Settled, conflicts_in, listed_in, outcome, pick, settled, unrecognised }
+import ./voyage { outcomes }
 
 data NeedsLaytime { laytime: Int }
 
@@ -321,4 +322,18 @@ test "whatever comes straight after a day, adding OF 24 HOURS changes nothing" {
 
 test "initials that a slash joins are one unknown word, and no word for a day" {
   expect unrecognised("P/D/P.D.P.R.") == "P/D/P.D.P.R"
+}
+
+test "a line break inside a day's length puts nothing after it on a later line" {
+  length = each("\nOF 24 HRS", " OF\n24 HRS", " OF 24 CONSECUTIVE\nHOURS")
+  for (before, after) in [
+    ("DEM USD 100 PER WWD", " PMT"),
+    ("DEM USD 100 PD", ". EUR"),
+    ("LAYTIME 2 WWD", ". NOT ALLOWED"),
+    ("LOAD 2 WWD", ". SHEX"),
+    ("DEM L/D USD 100 PD", ". WTS / USD 50"),
+  ] {
+    text = "{before}{length}{after}"
+    expect (text, outcomes(text)) == (text, outcomes("{before}{after}"))
+  }
 }

@@ -230,7 +230,7 @@ Only tested here: **which words are taken for an amount,** which heading it goes
 **Words that are left out**
 - Every word that the vocabulary doesn't have is listed as unrecognised, and so is the ship's FD&D cover. Neither sets a flag. This is about the words that remain once the lengths of days are taken out, and for an end, the names, the cargo and the cargo rates. The `BE` of `NOT BE` and the `NONE` of `DESPATCH: NONE` count as known. Your own abbreviations are then dropped from the list.
 - A clause's number that was found is listed, and is never among the words that are taken for an amount.
-- The step that handles answers takes the flags from each term that's straight before a colon and a `NO`, or a `NOT ALLOWED` in its sentence, if that ends the clause. That the record then lacks those flags is only tested.
+- The step that handles answers takes the flags from each term that's straight before a colon and a `NO`, or a `NOT ALLOWED` on its line, if that ends the clause. That the record then lacks those flags is only tested.
 - In a clause that no laytime is read from, each day-counting term, UU or EIU after a word for another matter is listed, and sets no flag.
 - The words that are read as a rate never set the kind of day.
 - In a reading for no end, no word for a day that's followed by `OF`, a figure and plain or running hours still has them when the terms are read. That includes those with day-counting terms, UU or EIU before the `OF`.

@@ -61,7 +61,7 @@ fn is_after_break(phrases: [Phrase], at: Int, before: Clause) -> Bool {
   previous = phrases.get(at - 1) else return false
   first = phrases[at]
   if first.clause == previous.clause or first.is_in_pair or previous.is_in_pair { return false }
-  if first.starts_clause and first.line != previous.line { return true }
+  if first.starts_line { return true }
   if is_per_slash(phrases, at) { return false }
 
   other_at = at

@@ -93,7 +93,7 @@ spec fn is_not_allowed(phrases: [Phrase], at: Int) -> Bool {
   phrases.get(at) is some(word)
     and word.role is :negation
     and word.spelling == "NOT"
-    and not word.starts_clause
+    and not word.starts_line
     and phrases.get(at + 1) is some(next)
     and next.spelling == "ALLOWED"
     and not next.starts_clause
@@ -111,8 +111,7 @@ fn end_of_answer(phrases: [Phrase], at: Int) -> Int? {
   word = phrases[at]
   last = if word.role is :negation and word.spelling == "NOT" {
     allowed = try phrases.get(at + 1)
-    starts_line = word.starts_clause and word.line != phrases[at - 1].line
-    if starts_line or allowed.spelling != "ALLOWED" or allowed.starts_clause { return none }
+    if word.starts_line or allowed.spelling != "ALLOWED" or allowed.starts_clause { return none }
     at + 1
   } else {
     is_no = (word.role is :negation and word.spelling == "NO") or word.spelling == "NONE"

@@ -25,6 +25,8 @@ pub data Phrase {
   start: Int,
   end: Int,
   line: Int,
+  // Unlike `line`, this doesn't count a line break inside a day's length before it.
+  starts_line: Bool,
   starts_clause: Bool,
   follows_full_stop: Bool,
   follows_colon: Bool,
@@ -196,6 +198,7 @@ fn phrase_from(first: Token, meaning: Meaning, end: Int, clause: Int) -> Phrase 
     start: first.start,
     end,
     line: first.line,
+    starts_line: first.starts_line,
     starts_clause: first.starts_clause,
     follows_full_stop: first.follows_full_stop,
     follows_colon: first.follows_colon,
@@ -351,6 +354,7 @@ fn split_joined(word: Token, clause: Int) -> List<Phrase>? {
       ..word,
       spelling: piece,
       start: word.start + at,
+      starts_line: word.starts_line and at == 0,
       starts_clause: word.starts_clause and at == 0,
       follows_full_stop: word.follows_full_stop and at == 0,
       follows_colon: word.follows_colon and at == 0,

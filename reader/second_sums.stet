@@ -23,7 +23,7 @@ pub fn mark_second_sums(edit phrases: List<Phrase>, clauses: [Clause]) {
   // Where the words start that have no slash after them yet on their line.
   var start = 0
   for at in 1..phrases.size {
-    if phrases[at].starts_clause and phrases[at].line != phrases[at - 1].line { start = at }
+    if phrases[at].starts_line { start = at }
     if phrases[at].role is not :slash or per_unit_at(phrases, at) is not none { continue }
 
     if starts_unheaded_sum(phrases[at + 1..]) {

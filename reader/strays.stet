@@ -60,7 +60,7 @@ fn stray_unit(before: Phrase?, phrases: [Phrase], size: Int, currency: Currency)
 
   rate = phrases[..end]
   if before is not none and not has_period(rate) { return as_stray(before, rate) }
-  as_stray(unit_at(phrases, end, phrases[size - 1].line), rate) else hidden_unit(phrases, size, end)
+  as_stray(unit_at(phrases, end, size - 1), rate) else hidden_unit(phrases, size, end)
 }
 
 // Returns the unit that unrecognised words keep from a rate, as in "USD 500 NET PER HOUR", if it
@@ -77,7 +77,7 @@ fn hidden_unit(phrases: [Phrase], size: Int, end: Int) -> Stray? {
       would_be_period = false
     } else if not is_day(unit) {
       start = if phrases[at].role is :slash { at + 1 } else { at }
-      return as_stray(unit_at(phrases, start, phrases[at].line), phrases[..at])
+      return as_stray(unit_at(phrases, start, at), phrases[..at])
     }
   }
 
@@ -116,10 +116,10 @@ fn goes_with_rate(phrase: Phrase, currency: Currency) -> Bool {
 
 // Returns the word at this position, or after its PER. With no PER, it may start something else, as
 // in "LUMPSUM FREIGHT", so it has to be on the rate's line and have no subject or sum of its own.
-fn unit_at(phrases: [Phrase], at: Int, line: Int) -> Phrase? {
+fn unit_at(phrases: [Phrase], at: Int, rate_at: Int) -> Phrase? {
   first = try phrases.get(at)
   if first.role is :per { return try phrases.get(at + 1) }
-  if first.line != line { return none }
+  if phrases[rate_at + 1..at + 1].any(phrase => phrase.starts_line) { return none }
 
   // More units may come first, as in "DWT/GRT 58,000/32,000".
   after = phrases[at + 1..]

@@ -9,7 +9,9 @@ pub data Token {
   start: Int,
   end: Int,
   line: Int,
-  // Whether it's the first on its line, apart from a clause's number, or follows a full stop.
+  // Whether it's the first on its line, apart from a clause's number.
+  starts_line: Bool,
+  // Whether it starts a line, or follows a full stop.
   starts_clause: Bool,
   // The last dot of "W.T.S." isn't one.
   follows_full_stop: Bool,
@@ -68,6 +70,7 @@ pub fn tokenize(recap: Str) -> List<Token> {
         start,
         end,
         line,
+        starts_line,
         starts_clause,
         follows_full_stop,
         follows_colon: follows_colon and not starts_line,

@@ -68,7 +68,7 @@
 - A row of dots before a figure is no decimal point, so `DEM....500` is 500.
 - Two linked headings with two rates are a pair, in either order, before the rates or after them. Only `DEM/DESP`, in that order and on one line, is a pair with one rate.
 - A pair's second figure is per something even if unrecognised words come before its `PER` unit. If it has no currency of its own, it's then an error, as in `DEM/DESP USD 12,000 / 6,000 NET PER DAY`. `PER CENT` is a percentage.
-- A percentage before or after `DEM`, or both headings, is a commission, and is listed with them. Beside `DESP` alone it's an error, unless it's 50%.
+- A percentage before or after `DEM`, or both headings, is a commission, and is listed with them. Beside `DESP` alone it's an error. But 50% straight beside `DESP` is half despatch.
 - The K of `DEM/DESP 12/6K` or `12 / 6K` is for both figures. It's for the second alone if the first is a thousand or more, if both are then in the hundreds (`900/0.45K`), or if a period or a currency comes between them. A K on the first alone is never for the second, so `12K/6` is 12,000 and 6.
 - A figure that can't be used is an error only if a field asks for its term and it's the statement that's kept. Ranges are tested on that statement too. Any other shows as a conflict or as unasked.
 - Amounts that can't be used have no value, so they're compared word by word, in any spelling of a unit or currency. In a dollar record, `EUR 500` conflicts with `EUR 500 PD` and with `500 EUR`.

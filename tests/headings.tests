@@ -127,6 +127,7 @@ test "no commission or displacement changes a recap's terms, and all of it is li
   figure = if number % 2 == 0 { Int(number).with_commas() } else { "{number % 10}.25" }
   for shape in commissions_and_displacements {
     clause = shape.replace("<N>", figure)
+    if clause.starts_with("50% ON DESP") { continue }  // That's half despatch.
     expect (clause, unrecognised(clause).contains(figure)) == (clause, true)
     expect (clause, unrecognised(clause).upper_ascii().count("D"))
       == (clause, clause.upper_ascii().replace("AND", "").count("D"))
@@ -135,4 +136,8 @@ test "no commission or displacement changes a recap's terms, and all of it is li
       expect (text, outcomes(text)) == (text, outcomes(terms))
     }
   }
+}
+
+test "50% straight before despatch is half despatch, and no commission" {
+  expect settled("DEM USD 500, 50% ON DESP AND DEM").despatch == 25_000
 }

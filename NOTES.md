@@ -1,8 +1,5 @@
 # Notes
 
-## Open questions
-- Should a heading with no amount at a line's end, after a slash with a blank, leave the next line alone? The ticket's rule doesn't reach the `DESP` of `USD 500 DEM / DESP`, which is alone in its clause, so it still takes the next line's amount. Rule 18 is taken to be about lines that don't end so.
-
 ## Rules that always hold
 1. My record never holds a value outside a range that I declared. I get an error that names the field, and never a clamped number.
 2. A number in my record is exactly what the recap says, in the unit that I declared. If it doesn't come out whole in that unit, or measures something else, I get an error that names the field.
@@ -21,7 +18,7 @@
 15. A laytime that's worked out is within half a minute of cargo divided by rate.
 16. A flag's default never changes the unrecognised words, the unasked terms or the conflicts.
 17. A flag takes its default only where the recap leaves the matter open. Otherwise it's read as it is with no default.
-18. Between two lines that each have their own heading and amount, neither `ONCE ON DEMURRAGE ALWAYS ON DEMURRAGE.` nor `TRANSHIPMENT NOT ALLOWED.` changes my record or my conflicts.
+18. Between two lines that each have their own heading and amount, neither `ONCE ON DEMURRAGE ALWAYS ON DEMURRAGE.` nor `TRANSHIPMENT NOT ALLOWED.` changes my record or my conflicts. This isn't about a line that ends with a heading alone in its clause, as `USD 500 DEM / DESP` does.
 19. Blanks around the slash of a pair of demurrage and despatch rates never change which end gets them.
 20. No part of a number such as `2 1/2` ever becomes my laytime.
 

@@ -168,6 +168,7 @@ The amount is then read as if the heading weren't there. The rule isn't for a he
 - Under `FIOST DEM`, `USD 12,000 NET` gives no rate, and `USD 12,000 DESP TBA` gives despatch. So does `USD 12,000 DESP` with `USD 6,000` wrapped to the next line, in a conflict.
 - Under `ADDCOM ON FRT/DEM`, `USD 450,000` is still demurrage, and so is `USD 450,000 FOR FREIGHT`. So is the sum in `ADDCOM ON FRT/DEM. USD 6,000 DESP`.
 - The `DEM` of `ADDCOM ON FRT / DEM` is alone in its clause, so `72 HRS SHINC` under it is an error.
+- The `DESP` of `USD 500 DEM / DESP` is alone in its clause too, so it takes the next line's `USD 450,000 FREIGHT`. With no blanks around the slash, it doesn't.
 
 ## The length of a day
 A number of hours, plain, running or consecutive, gives the length of a day in either of these places:

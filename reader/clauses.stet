@@ -1,9 +1,8 @@
 // Decides which end each clause is for.
 
 import ./day_lengths { is_24 }
-import ./phrases {
-  Name, Phrase, have_same_places, is_sum_at, is_time_at, is_unknown_at, skip_fillers,
-}
+import ./measures { looks_like_sum_at }
+import ./phrases { Name, Phrase, have_same_places, is_time_at, is_unknown_at, skip_fillers }
 import ./terms { End }
 import ./vocabulary { gear_words, tonnes_words }
 import ./weights { is_tonnes_at }
@@ -153,7 +152,7 @@ pub fn is_under_heading(phrases: [Phrase], before: Clause, clause: Clause) -> Bo
   is_its_kind = if heading.role is :laytime {
     is_time_at(words, at) or is_tonnes_at(words, at, true)
   } else {
-    is_money_at(words, at)
+    looks_like_sum_at(words, at)
   }
 
   is_its_kind
@@ -169,13 +168,6 @@ fn is_plain_heading(phrase: Phrase) -> Bool {
 pub fn first_word(clause: [Phrase]) -> Int? { clause.find_where(is_word) }
 
 fn is_word(phrase: Phrase) -> Bool { phrase.role is not :filler | :stop | :slash | :clause_number }
-
-// Whether a sum starts here, and no quantity or percentage.
-pub fn is_money_at(phrases: [Phrase], at: Int) -> Bool {
-  is_sum_at(phrases, at)
-    and phrases.get(at + 1)?.role is not some(:other_unit)
-    and not is_tonnes_at(phrases, at, false)
-}
 
 // Returns where the words end that the clause at this index may take in. They may be in the next.
 pub fn reach_of(phrases: [Phrase], clauses: [Clause], index: Int) -> Int {

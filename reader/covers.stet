@@ -1,10 +1,9 @@
 // Finds the headings that an end's amounts have from a name or from the other end's clause.
 
-import ./clauses {
-  Clause, are_two_ends, first_word, is_money_at, is_under_heading, leading_name, reach_of,
-}
+import ./clauses { Clause, are_two_ends, first_word, is_under_heading, leading_name, reach_of }
 import ./headings { heading_of, heading_pair }
 import ./later_amounts { has_own_heading }
+import ./measures { looks_like_sum_at }
 import ./phrases { Phrase, have_same_places, is_time_at, skip_fillers }
 import ./strays { is_period_word }
 import ./times { time_amount }
@@ -96,7 +95,7 @@ fn names_other_matter(phrase: Phrase) -> Bool { other_matters.has(phrase.spellin
 fn rate_heading_for(first: [Phrase], lead: [Phrase], second: [Phrase]) -> Int? {
   // The second rate would be taken as per day.
   if lead.any(word => is_period_word(word) or word.role is :time(:hours)) { return none }
-  if not is_money_at(second, 0) { return none }
+  if not looks_like_sum_at(second, 0) { return none }
 
   has_currency = second.first_items(3).any(word => word.role is :currency(_))
   (if has_currency { first } else { lead }).find_where(word => {

@@ -1,9 +1,8 @@
 // Finds the times that are a whole number and a fraction, as in "2 1/2 DAYS". They aren't read, and
 // no part of one may pass for a time of its own, or for a pair.
 
+import ./measures { is_introduced_as_sum }
 import ./phrases { Phrase, have_no_end, have_same_places }
-
-const digits_and_commas = ascii_set("0123456789,")
 
 // Makes each such fraction an unknown word.
 pub fn set_fractions_aside(edit phrases: List<Phrase>) {
@@ -21,7 +20,7 @@ pub fn set_fractions_aside(edit phrases: List<Phrase>) {
 // If a whole number and a fraction start at this position, and a unit of time follows them, returns
 // how many phrases they take. They may have been set aside already.
 pub fn mixed_size(phrases: [Phrase], at: Int) -> Int? {
-  if not is_number(try phrases.get(at)) or is_sum(phrases, at) { return none }
+  if not is_number(try phrases.get(at)) or is_introduced_as_sum(phrases, at) { return none }
   size = try phrases[at..].first_items(6).find_where(phrase => phrase.role is :time(_))
   if not phrases[at..at + size].any(part => part.spelling.has('/') or part.spelling.contains("½")) {
     return none
@@ -53,16 +52,6 @@ pub fn mixed_size(phrases: [Phrase], at: Int) -> Int? {
 fn is_number(phrase: Phrase) -> Bool {
   phrase.role is :figure
     or (phrase.role is :unknown and phrase.spelling.chars.any(char => char is '0'..='9' | '½'))
-}
-
-// Whether the figure at this position is a rate's, as in "USD 500 2/3 DAYS" and
-// "DEM 12,000 2/3 DAYS".
-fn is_sum(phrases: [Phrase], at: Int) -> Bool {
-  match phrases.get(at - 1)?.role {
-    some(:currency(_)) => true
-    some(:slash | :demurrage | :despatch) => phrases[at].spelling.skip(0, digits_and_commas) > 3
-    else => false
-  }
 }
 
 // This is none unless the fraction is less than one.

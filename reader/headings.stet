@@ -1,7 +1,7 @@
 // The headings that amounts go to, by themselves or in a pair such as "DEM/DESP".
 
+import ./measures { is_percentage }
 import ./phrases { Phrase, skip_fillers }
-import ./rates { is_percentage }
 import ./terms { Term }
 import ./vocabulary { full_headings }
 import ./weights { is_tonnes_at }

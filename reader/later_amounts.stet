@@ -2,11 +2,11 @@
 // "ADDCOM ON FRT/DEM" does above "72 HRS SHINC".
 
 import ./headings { heading_of, heading_pair, is_abbreviated, rate_heading }
-import ./phrases { Phrase, is_sum_at, is_time_at, skip_fillers }
-import ./rates { pair_size, rate_size, sum_size }
+import ./measures { may_be_sum_at, measures_something_else, sum_size }
+import ./phrases { Phrase, is_time_at, skip_fillers }
+import ./rates { pair_size, rate_size }
 import ./terms { Statement, Term }
 import ./times { time_amount }
-import ./vocabulary { long_periods }
 
 // What has been read of one clause.
 pub data ClauseSoFar {
@@ -49,7 +49,7 @@ pub fn ClauseSoFar.satisfies(self, heading: Phrase) -> Bool {
 pub fn is_spare_heading(phrases: [Phrase], ends_pair: Bool = false) -> Bool {
   heading = phrases.first() else return false
   next = skip_fillers(phrases, 1)
-  has_sum = is_sum_at(phrases, next)
+  has_sum = may_be_sum_at(phrases, next)
     and (phrases[next].line == heading.line or phrases[next].role is not :figure)
   rate_heading(heading) is not none and (not has_sum or leaves_amount(phrases, ends_pair))
 }
@@ -70,7 +70,7 @@ pub fn leaves_amount(phrases: [Phrase], ends_pair: Bool = false) -> Bool {
   has_subject = rest.get(size) is some(next)
     and next.role is :unknown | :negation | :defence_cover
     and not next.starts_clause
-  has_subject or is_of_other_kind(phrases[0], rest[..size]) or has_own_heading(rest)
+  has_subject or measures_something_else(phrases[0], rest[..size]) or has_own_heading(rest)
 }
 
 // Whether a line or a sentence ends between the heading that these phrases start with and the next
@@ -92,14 +92,6 @@ fn is_parted(phrases: [Phrase]) -> Bool {
 
 fn amount_size(phrases: [Phrase]) -> Int? {
   if is_time_at(phrases, 0) { time_amount(phrases)?.size } else { rate_size(phrases) }
-}
-
-// A figure with no unit may be any heading's, and a sum per week is still a rate.
-fn is_of_other_kind(heading: Phrase, amount: [Phrase]) -> Bool {
-  if is_time_at(amount, 0) { return heading.role is not :laytime }
-  if heading.role is :laytime { return amount.size > 1 }
-  unit = amount[amount.size - 1]
-  unit.role is :other_unit and not long_periods.has(unit.spelling)
 }
 
 // Whether the amount that these phrases start with has a heading after it. The DESP of "USD 500
@@ -152,5 +144,5 @@ fn has_amount_after(phrases: [Phrase]) -> Bool {
 
   rest = phrases[skip_fillers(phrases, 1)..]
   if phrases[0].role is :laytime { return is_time_at(rest, 0) }
-  sum_size(rest) is some(size) and not is_of_other_kind(phrases[0], rest[..size])
+  sum_size(rest) is some(size) and not measures_something_else(phrases[0], rest[..size])
 }

@@ -109,15 +109,6 @@ pub fn is_time_at(phrases: [Phrase], at: Int) -> Bool {
   phrases.get(at)?.role is some(:figure) and phrases.get(at + 1)?.role is some(:time(_))
 }
 
-// Whether a sum of money may start here. The figure of "72 HRS" starts none.
-pub fn is_sum_at(phrases: [Phrase], at: Int) -> Bool {
-  match phrases.get(at)?.role {
-    some(:currency(_)) => true
-    some(:figure) => phrases.get(at + 1)?.role is not some(:time(_))
-    else => false
-  }
-}
-
 pub spec fn are_in_order(phrases: [Phrase]) -> Bool {
   every later, phrase in phrases {
     phrase.start <= phrase.end

@@ -3,8 +3,9 @@
 
 import ./headings { heading_pair, is_abbreviated }
 import ./later_amounts { heads_sum_before, is_spare_heading }
+import ./measures { sum_size }
 import ./phrases { Phrase, have_same_places, skip_fillers }
-import ./rates { pair_size, sum_size }
+import ./rates { pair_size }
 
 // The names have to be joined first.
 pub fn mark_rate_pairs(edit phrases: List<Phrase>) {

@@ -3,19 +3,16 @@
 import ./amounts { Amount, faulty }
 import ./arithmetic { Count, Fault }
 import ./figures { is_short_figure, is_worth, may_be_thousands, parse_scaled }
+import ./measures { may_be_sum_at }
 import ./per_units { is_per_something }
-import ./phrases { Phrase, is_sum_at, is_unknown_at, skip_fillers }
+import ./phrases { Phrase, is_unknown_at, skip_fillers }
 import ./terms { Currency }
-import ./vocabulary { usual_spelling }
-import ./weights { is_tonnes_at }
-
-const non_digits = ascii_set_where(byte => byte is not '0'..='9')
 
 // A period is unclear if its word may just as well belong to the next clause.
-type Period = day | hour | other | unclear
+pub type Period = day | hour | other | unclear
 
 // A rate as it's written, before it's worked out.
-type Rate {
+pub data Rate {
   figure: Str,
   is_thousands: Bool,
   currencies: List<Currency?>,
@@ -154,40 +151,7 @@ pub fn shares_thousand(first: Str, second: Str) -> Bool {
   first.cut('.').0.size <= if is_below_one { 2 } else { 3 }
 }
 
-// Returns the size of the rate that these phrases start with, if it has a currency and no period
-// in front.
-pub fn money_size(phrases: [Phrase]) -> Int? {
-  if phrases[0].role is not :currency(_) | :figure { return none }
-  rate = try written_rate(phrases)
-
-  // "PAYABLE IN USD" may be above a loading rate.
-  if rate.currencies.is_empty() or phrases[1].line != phrases[0].line { none } else { rate.size }
-}
-
-// Returns the size of the sum of money that these phrases start with, with a currency or without.
-// A quantity, a time or a percentage is none.
-pub fn sum_size(phrases: [Phrase]) -> Int? {
-  rate = try written_rate(phrases)
-  is_sum = if not rate.currencies.is_empty() {
-    true
-  } else if rate.period == :other {
-    is_per_something(phrases)
-  } else if rate.is_doubtful {
-    // A small figure is more likely to count what follows it, as in "2 SB".
-    is_large = rate.is_thousands or rate.figure.split_in(non_digits).any(run => run.size >= 3)
-    is_large and not is_tonnes_at(phrases, 0, false)
-  } else {
-    true
-  }
-
-  if is_sum { rate.size } else { none }
-}
-
-pub fn is_percentage(phrases: [Phrase]) -> Bool {
-  phrases.get(1) is some(unit) and usual_spelling(unit.spelling) == "%"
-}
-
-fn written_rate(phrases: [Phrase]) -> Rate? {
+pub fn written_rate(phrases: [Phrase]) -> Rate? {
   claim if result is some(rate) {
     every at in 0..min(rate.size, phrases.size) { not phrases[at].stands_apart() }
   }
@@ -224,7 +188,7 @@ fn written_rate(phrases: [Phrase]) -> Rate? {
   // A currency may come after the figure, though it may also be the start of the next amount.
   if phrases.get(at) is some(next) and next.role is :currency(currency) {
     is_needed = currencies.is_empty() and not next.starts_clause
-    starts_next = phrases.get(at + 1)?.role is some(:figure) and is_sum_at(phrases, at + 1)
+    starts_next = phrases.get(at + 1)?.role is some(:figure) and may_be_sum_at(phrases, at + 1)
     if is_needed or not starts_next {
       currencies.push(currency)
       at += 1
@@ -292,8 +256,9 @@ fn trailing_period(phrases: [Phrase], at: Int) -> (Period?, Int) {
 
   next = after.get(next_at) else return (:hour, 1)
   is_heading = next.role is :demurrage | :despatch and next.flags.is_empty()
-  has_subject =
-    next.role is :unknown | :tonnage or is_sum_at(after, next_at) or (starts_line and is_heading)
+  has_subject = next.role is :unknown | :tonnage
+    or may_be_sum_at(after, next_at)
+    or (starts_line and is_heading)
   if has_subject and not next.starts_clause { (:unclear, 0) } else { (:hour, 1) }
 }
 

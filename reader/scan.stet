@@ -13,13 +13,14 @@ import ./day_lengths {
 import ./denials { apply_denials }
 import ./headings { heading_of, heading_pair, is_abbreviated, is_commission, is_displacement }
 import ./later_amounts { ClauseSoFar, heads_sum_before, is_spare_heading, leaves_amount }
+import ./measures { currency_sum_size, has_foreign_unit, is_percentage }
 import ./names { join_names }
 import ./notices { terms_of_other_matters }
 import ./pairs { shares_of }
 import ./periods { names_rate, period_words }
 import ./phrases { Phrase, are_in_order, have_no_end, is_unknown_at, skip_fillers }
 import ./rate_pairs { mark_rate_pairs }
-import ./rates { is_percentage, money_size, rate_amount, rate_pair }
+import ./rates { rate_amount, rate_pair }
 import ./second_sums { mark_second_sums, second_sum_after }
 import ./sides { split_sides }
 import ./strays { is_period_word, stray_of }
@@ -376,7 +377,7 @@ fn Scanner.rate_size(self, phrases: [Phrase], size: Int) -> Int? {
   clause = phrases[0].clause
   has_heading =
     @rate_clauses.has(clause) or (not @follows_unknown and @rate_clauses.has(clause - 1))
-  if has_heading { money_size(phrases) } else { none }
+  if has_heading { currency_sum_size(phrases) } else { none }
 }
 
 // Reads "CARGO 50,000 MT" or "LOAD 8,000 MT PWWD", whose words have been found already.
@@ -606,18 +607,10 @@ fn Scanner.read_heading_last(edit self, phrases: [Phrase]) -> Int? {
   rest = phrases[skip_fillers(phrases, heading_at + 1)..]
   is_shared = @amount_of(term, rest) is some(other)
     and not other.is_bare
-    and not measures_something_else(other, rest)
+    and not has_foreign_unit(phrases[heading_at], rest[..other.size])
     and @amount_before_heading(rest) is none
     and not leaves_amount(phrases[heading_at..])
   @state(term, amount, phrases, if is_shared { amount.size } else { heading_at + 1 })
-}
-
-// Whether the amount that these phrases start with is like "72 HRS" for a rate, or like "8,000 MT".
-fn measures_something_else(amount: Amount, phrases: [Phrase]) -> Bool {
-  amount.value is :faulty(:wrong_unit, _)
-    and phrases[..amount.size] is [.., figure, unit]
-    and figure.role is :figure
-    and unit.role is :time(_) | :other_unit
 }
 
 // Returns the heading's term, the amount and the heading's position.
@@ -635,7 +628,10 @@ fn Scanner.amount_before_heading(self, phrases: [Phrase]) -> (Term, Amount, Int)
 
   // These are two of the ship's particulars, as in "50,000 DWT DISP 61,250 MT".
   rest = phrases[skip_fillers(phrases, at + 1)..]
-  if measures_something_else(amount, phrases) and is_displacement(heading, rest) { return none }
+  if has_foreign_unit(heading, phrases[..amount.size]) and is_displacement(heading, rest) {
+    return none
+  }
+
   (term, amount, at)
 }
 

@@ -3,9 +3,9 @@
 
 import ./clauses { Clause }
 import ./headings { rate_heading }
+import ./measures { sum_size }
 import ./per_units { per_unit_at }
 import ./phrases { Phrase, have_same_places, skip_fillers }
-import ./rates { sum_size }
 import ./strays { Stray }
 
 // The headings and the tonnages have to be found first.

@@ -3,8 +3,9 @@
 
 import ./arithmetic { Fault }
 import ./later_amounts { is_spare_heading }
+import ./measures { may_be_sum_at }
 import ./per_units { hidden_per_units, per_unit_at }
-import ./phrases { Phrase, is_sum_at, is_unknown_at, skip_fillers }
+import ./phrases { Phrase, is_unknown_at, skip_fillers }
 import ./terms { Currency }
 
 pub data Stray { phrase: Phrase, fault: Fault }
@@ -127,6 +128,6 @@ fn unit_at(phrases: [Phrase], at: Int, rate_at: Int) -> Phrase? {
     phrase.clause != first.clause or phrase.role is not :filler | :slash | :other_unit
   }) else return first
 
-  has_sum = is_sum_at(after, next) and not after[next].starts_clause
+  has_sum = may_be_sum_at(after, next) and not after[next].starts_clause
   if has_sum or is_unknown_at(after, next) { none } else { first }
 }

@@ -4,9 +4,9 @@ import ./arithmetic { Count, Fault }
 import ./cargo_rates { Period, implied_period, is_per_gear, period_at, period_behind_gear }
 import ./clauses { Clause, has_bends, reach_of }
 import ./day_lengths { is_day }
+import ./measures { is_percentage }
 import ./pairs { shares_of }
 import ./phrases { Phrase, have_same_places, skip_fillers }
-import ./rates { is_percentage }
 import ./terms { End, Value }
 import ./vocabulary { cargo_words, gear_words, tolerance_words }
 import ./weights { Weight, after_tonnes, is_broken, weight_at }

@@ -147,7 +147,7 @@ fn is_kept_apart(phrases: [Phrase], before: Clause, clause: Clause) -> Bool {
 pub fn is_under_heading(phrases: [Phrase], before: Clause, clause: Clause) -> Bool {
   above = phrases[before.start..before.end]
   words = phrases[clause.start..clause.end]
-  heading = above.last_where(is_plain_heading) else return false
+  heading = above.last_where(phrase => phrase.is_plain_heading()) else return false
   at = first_word(words) else return false
   is_its_kind = if heading.role is :laytime {
     is_time_at(words, at) or is_tonnes_at(words, at, true)
@@ -157,11 +157,7 @@ pub fn is_under_heading(phrases: [Phrase], before: Clause, clause: Clause) -> Bo
 
   is_its_kind
     and not are_two_ends(before, clause)
-    and above.all(phrase => is_plain_heading(phrase) or not is_word(phrase))
-}
-
-fn is_plain_heading(phrase: Phrase) -> Bool {
-  phrase.role is :laytime | :demurrage | :despatch and phrase.flags.is_empty()
+    and above.all(phrase => phrase.is_plain_heading() or not is_word(phrase))
 }
 
 // Returns the position of the first phrase that's no name, linking word, number or punctuation.

@@ -99,6 +99,6 @@ fn rate_heading_for(first: [Phrase], lead: [Phrase], second: [Phrase]) -> Int? {
 
   has_currency = second.first_items(3).any(word => word.role is :currency(_))
   (if has_currency { first } else { lead }).find_where(word => {
-    word.role is :demurrage or (word.role is :despatch and word.flags.is_empty())
+    word.role is :demurrage or word.is_rate_heading()
   })
 }

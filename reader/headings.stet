@@ -26,30 +26,29 @@ pub fn heading_of(phrase: Phrase) -> Term? {
 
 // Returns the headings of demurrage and despatch that these phrases start with, in either order.
 pub fn heading_pair(phrases: [Phrase]) -> HeadingPair? {
-  first = try rate_heading(try phrases.first())
+  first = try phrases.first()
+  if not first.is_rate_heading() { return none }
+
   link = skip_fillers(phrases, 1)
   has_slash = phrases.get(link)?.role is some(:slash)
   at = if has_slash { link + 1 } else { link }
-  second = try rate_heading(try phrases.get(at))
-  is_usual =
-    first is :demurrage and phrases[at].line == phrases[0].line and (link == 1 or not has_slash)
-  is_linked = has_slash or phrases[..at].any(phrase => phrase.spelling is "AND" | "&")
-  if first == second or not (is_usual or is_linked) { return none }
-  HeadingPair { first, second, size: at + 1, is_usual }
-}
+  second = try phrases.get(at)
+  if not second.is_rate_heading() or second.role == first.role { return none }
 
-// "DHD" and "HD" give despatch by themselves, and are never one of a pair.
-pub fn rate_heading(phrase: Phrase) -> Term? {
-  if phrase.role is :demurrage | :despatch and phrase.flags.is_empty() {
-    heading_of(phrase)
-  } else {
-    none
+  is_usual = first.role is :demurrage and second.line == first.line and (link == 1 or not has_slash)
+  is_linked = has_slash or phrases[..at].any(phrase => phrase.spelling is "AND" | "&")
+  if not is_usual and not is_linked { return none }
+  HeadingPair {
+    first: try heading_of(first),
+    second: try heading_of(second),
+    size: at + 1,
+    is_usual,
   }
 }
 
 // Whether this is a rate's heading in a short spelling, so that a dot after it may end no sentence.
 pub fn is_abbreviated(heading: Phrase) -> Bool {
-  rate_heading(heading) is not none and not full_headings.has(heading.spelling)
+  heading.is_rate_heading() and not full_headings.has(heading.spelling)
 }
 
 // Whether these phrases start with a percentage that's a commission, given the headings after it,

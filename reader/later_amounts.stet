@@ -1,7 +1,7 @@
 // Decides when a heading leaves an amount in a later line or sentence alone, as the DEM of
 // "ADDCOM ON FRT/DEM" does above "72 HRS SHINC".
 
-import ./headings { heading_of, heading_pair, is_abbreviated, rate_heading }
+import ./headings { heading_of, heading_pair, is_abbreviated }
 import ./measures { may_be_sum_at, measures_something_else, sum_size }
 import ./phrases { Phrase, is_time_at, skip_fillers }
 import ./rates { pair_size, rate_size }
@@ -51,7 +51,7 @@ pub fn is_spare_heading(phrases: [Phrase], ends_pair: Bool = false) -> Bool {
   next = skip_fillers(phrases, 1)
   has_sum = may_be_sum_at(phrases, next)
     and (phrases[next].line == heading.line or phrases[next].role is not :figure)
-  rate_heading(heading) is not none and (not has_sum or leaves_amount(phrases, ends_pair))
+  heading.is_rate_heading() and (not has_sum or leaves_amount(phrases, ends_pair))
 }
 
 // Whether these phrases start with such a heading, in the sentence of the sum before them.

@@ -78,6 +78,15 @@ pub fn Phrase.is_separator(self) -> Bool { @role is :stop | :slash }
 // Whether this is punctuation or a linking word, and no name.
 pub fn Phrase.is_link(self) -> Bool { @role is :stop | :slash | :filler and @name is none }
 
+// Whether this is a heading and no more. "DHD" and "HD" give despatch by themselves, so they need
+// no amount, and are never one of a pair.
+pub fn Phrase.is_plain_heading(self) -> Bool {
+  @role is :laytime | :demurrage | :despatch and @flags.is_empty()
+}
+
+// Whether this is a plain DEM or DESP.
+pub fn Phrase.is_rate_heading(self) -> Bool { @is_plain_heading() and @role is not :laytime }
+
 pub fn Phrase.flags_owner(self) -> End? {
   if @shares_flags { none } else { @owner }
 }

@@ -255,10 +255,9 @@ fn trailing_period(phrases: [Phrase], at: Int) -> (Period?, Int) {
   }
 
   next = after.get(next_at) else return (:hour, 1)
-  is_heading = next.role is :demurrage | :despatch and next.flags.is_empty()
   has_subject = next.role is :unknown | :tonnage
     or may_be_sum_at(after, next_at)
-    or (starts_line and is_heading)
+    or (starts_line and next.is_rate_heading())
   if has_subject and not next.starts_clause { (:unclear, 0) } else { (:hour, 1) }
 }
 

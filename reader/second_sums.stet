@@ -2,7 +2,6 @@
 // of money don't pair, so such a rate is refused.
 
 import ./clauses { Clause }
-import ./headings { rate_heading }
 import ./measures { sum_size }
 import ./per_units { per_unit_at }
 import ./phrases { Phrase, have_same_places, skip_fillers }
@@ -43,7 +42,7 @@ fn starts_unheaded_sum(phrases: [Phrase]) -> Bool {
 // is only a term of the sum before it.
 fn starts_free_heading(phrases: [Phrase]) -> Bool {
   heading = phrases.first() else return false
-  if heading.starts_clause or rate_heading(heading) is none { return false }
+  if heading.starts_clause or not heading.is_rate_heading() { return false }
 
   rest = phrases[skip_fillers(phrases, 1)..]
   sum_size(rest) is none or rest[0].starts_clause

@@ -148,8 +148,7 @@ fn may_lack_unit(phrases: [Phrase], at: Int, unit_at: Int, setting: Setting) -> 
   name_at = word_before(phrases, at) else return false
   name = phrases[name_at]
   has_rate_heading = word_before(phrases, name_at) is some(before)
-    and phrases[before].role is :demurrage | :despatch
-    and phrases[before].flags.is_empty()
+    and phrases[before].is_rate_heading()
     and phrases[before].clause == name.clause
   name.name is not none and name.clause == phrases[at].clause and not has_rate_heading
 }

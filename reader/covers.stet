@@ -2,8 +2,8 @@
 
 import ./clauses { Clause, are_two_ends, first_word, is_under_heading, leading_name, reach_of }
 import ./headings { heading_of, heading_pair }
-import ./later_amounts { has_own_heading }
 import ./measures { looks_like_sum_at }
+import ./own_headings { has_own_heading }
 import ./phrases { Phrase, have_same_places, is_time_at, skip_fillers }
 import ./strays { is_period_word }
 import ./times { time_amount }

@@ -2,8 +2,8 @@
 // They part no clauses, so the whole pair is for one end.
 
 import ./headings { heading_pair, is_abbreviated }
-import ./later_amounts { heads_sum_before, is_spare_heading }
 import ./measures { sum_size }
+import ./own_headings { heads_sum_before, is_spare_heading }
 import ./phrases { Phrase, have_same_places, skip_fillers }
 import ./rates { pair_size }
 
@@ -44,7 +44,7 @@ fn headings_first_size(phrases: [Phrase], start: Int) -> Int? {
   // Headings may only happen to meet, as in "COMM ON DESP / DEM USD 500 / USD 250 DESP".
   has_dot = phrases[start + 1..start + headings.size].any(word => word.follows_full_stop)
   is_by_chance = (has_dot and not is_abbreviated(phrases[start]))
-    or ((has_dot or not headings.is_usual) and heads_sum_before(phrases[end..]))
+    or ((has_dot or not headings.is_usual) and heads_sum_before(phrases[end..], :any_line))
     or follows_own_sum(phrases, start)
   if is_by_chance or is_for_each_end(phrases, start, end) { return none }
   end - start
@@ -55,7 +55,7 @@ fn rates_first_size(phrases: [Phrase], start: Int) -> Int? {
   rest = phrases[start..]
   at = skip_fillers(rest, try pair_size(rest, follows_headings: false))
   size = at + (try heading_pair(rest[at..])).size
-  if rest[at].starts_clause or not is_spare_heading(rest[size - 1..], ends_pair: true) {
+  if rest[at].starts_clause or not is_spare_heading(rest[size - 1..], :any_line, ends_pair: true) {
     return none
   }
 

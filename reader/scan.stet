@@ -12,10 +12,11 @@ import ./day_lengths {
 }
 import ./denials { apply_denials }
 import ./headings { heading_of, heading_pair, is_abbreviated, is_commission, is_displacement }
-import ./later_amounts { ClauseSoFar, heads_sum_before, is_spare_heading, leaves_amount }
+import ./later_amounts { ClauseSoFar, leaves_amount }
 import ./measures { currency_sum_size, has_foreign_unit, is_percentage }
 import ./names { join_names }
 import ./notices { terms_of_other_matters }
+import ./own_headings { amount_before_heading, heads_sum_before, is_spare_heading }
 import ./pairs { shares_of }
 import ./periods { names_rate, period_words }
 import ./phrases { Phrase, are_in_order, have_no_end, is_unknown_at, skip_fillers }
@@ -469,7 +470,9 @@ fn Scanner.read_both_rates(edit self, phrases: [Phrase]) -> Int? {
   // Other headings may only happen to meet, as in "COMM ON DESP / DEM USD 500 / USD 250 DESP".
   size = at + first.size
   is_usual = headings.is_usual and not (has_dot and headings.size == 2)
-  if not is_usual and (second is none or heads_sum_before(phrases[size..])) { return none }
+  if not is_usual and (second is none or heads_sum_before(phrases[size..], :any_line)) {
+    return none
+  }
 
   if second is none and not gives_despatch(phrases[size..]) {
     @report(span_of(phrases[headings.size - 1], phrases[headings.size - 1]))
@@ -494,7 +497,7 @@ fn Scanner.read_both_rates_first(edit self, phrases: [Phrase]) -> Int? {
   if first.is_bare
       or is_commission(phrases, phrases[at..])
       or phrases[at].starts_clause
-      or not is_spare_heading(phrases[size - 1..], ends_pair: true) {
+      or not is_spare_heading(phrases[size - 1..], :any_line, ends_pair: true) {
     return none
   }
 
@@ -519,10 +522,10 @@ fn Scanner.read_covered(edit self, phrases: [Phrase]) -> Int? {
 
   term = try phrases[0].heading
   if not @follows_unknown
-      and @amount_before_heading(phrases) is some((_, _, at))
+      and amount_before_heading(phrases, @currency) is some((_, _, at))
       and (not phrases[at].flags.is_empty()
         or term is :laytime
-        or is_spare_heading(phrases[at..])) {
+        or is_spare_heading(phrases[at..], :any_line)) {
     return none
   }
 
@@ -588,7 +591,7 @@ fn Scanner.is_unrelated(self, term: Term, amount: Amount, phrases: [Phrase], at:
     return amount.is_bare
       or amount.value is :faulty(_, _)
       or phrases[at].starts_clause
-      or @amount_before_heading(phrases[at..]) is not none
+      or amount_before_heading(phrases[at..], @currency) is not none
   }
 
   // This is the commission in "ADDCOM ON FRT/DEM 3.75%".
@@ -601,38 +604,16 @@ fn Scanner.read_heading_last(edit self, phrases: [Phrase]) -> Int? {
   claim @adds_no_end(old self, phrases)
 
   if @follows_unknown { return none }
-  (term, amount, heading_at) = try @amount_before_heading(phrases)
+  (term, amount, heading_at) = try amount_before_heading(phrases, @currency)
 
   // If the heading has an amount on each side, it's left for the second too. That makes a conflict.
   rest = phrases[skip_fillers(phrases, heading_at + 1)..]
   is_shared = @amount_of(term, rest) is some(other)
     and not other.is_bare
     and not has_foreign_unit(phrases[heading_at], rest[..other.size])
-    and @amount_before_heading(rest) is none
+    and amount_before_heading(rest, @currency) is none
     and not leaves_amount(phrases[heading_at..])
   @state(term, amount, phrases, if is_shared { amount.size } else { heading_at + 1 })
-}
-
-// Returns the heading's term, the amount and the heading's position.
-fn Scanner.amount_before_heading(self, phrases: [Phrase]) -> (Term, Amount, Int)? {
-  is_time = phrases.get(1)?.role is some(:time(_))
-  amount = try if is_time { time_amount(phrases) } else { rate_amount(phrases, @currency) }
-  at = skip_fillers(phrases, amount.size)
-  heading = try phrases.get(at)
-  term = try heading_of(heading)
-  if amount.is_bare or heading.starts_clause or is_time != (term is :laytime) { return none }
-
-  // The rate in "USD 10,000 HD" could be either one.
-  if term is :despatch and not heading.flags.is_empty() { return none }
-  if is_commission(phrases, phrases[at..]) or is_displacement(heading, phrases) { return none }
-
-  // These are two of the ship's particulars, as in "50,000 DWT DISP 61,250 MT".
-  rest = phrases[skip_fillers(phrases, at + 1)..]
-  if has_foreign_unit(heading, phrases[..amount.size]) and is_displacement(heading, rest) {
-    return none
-  }
-
-  (term, amount, at)
 }
 
 // Reads a length of time that can only be laytime, as in "72 HRS SHINC" or "3 WWD".

@@ -3,6 +3,7 @@
 
 import ./clauses { Clause }
 import ./measures { sum_size }
+import ./own_headings { heads_sum_before }
 import ./per_units { per_unit_at }
 import ./phrases { Phrase, have_same_places, skip_fillers }
 import ./strays { Stray }
@@ -35,17 +36,8 @@ pub fn mark_second_sums(edit phrases: List<Phrase>, clauses: [Clause]) {
 
 fn starts_unheaded_sum(phrases: [Phrase]) -> Bool {
   size = sum_size(phrases) else return false
-  phrases[0].heading is none and not starts_free_heading(phrases[skip_fillers(phrases, size)..])
-}
-
-// Whether the clause goes on with a DEM or a DESP that has no sum of its own after it. A DHD there
-// is only a term of the sum before it.
-fn starts_free_heading(phrases: [Phrase]) -> Bool {
-  heading = phrases.first() else return false
-  if heading.starts_clause or not heading.is_rate_heading() { return false }
-
-  rest = phrases[skip_fillers(phrases, 1)..]
-  sum_size(rest) is none or rest[0].starts_clause
+  after = phrases[skip_fillers(phrases, size)..]
+  phrases[0].heading is none and not heads_sum_before(after, :its_sentence)
 }
 
 // The first `size` phrases state a rate. If a second sum refuses it, returns the next figure to

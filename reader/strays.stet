@@ -2,8 +2,8 @@
 // rest of the figure in "DEM USD 15, 000". The rate would be wrong without it.
 
 import ./arithmetic { Fault }
-import ./later_amounts { is_spare_heading }
 import ./measures { may_be_sum_at }
+import ./own_headings { is_spare_heading }
 import ./per_units { hidden_per_units, per_unit_at }
 import ./phrases { Phrase, is_unknown_at, skip_fillers }
 import ./terms { Currency }
@@ -51,7 +51,7 @@ fn has_own_subject(phrases: [Phrase]) -> Bool {
     phrase.role is not :thousand | :currency(_) | :per_day | :per_hour | :filler
   })
 
-  at is some(heading_at) and is_spare_heading(phrases[heading_at..])
+  at is some(heading_at) and is_spare_heading(phrases[heading_at..], :any_line)
 }
 
 fn stray_unit(before: Phrase?, phrases: [Phrase], size: Int, currency: Currency) -> Stray? {

@@ -15,6 +15,26 @@ pub data HeadingPair {
   is_usual: Bool,
 }
 
+// How firmly two headings in a row belong together. They may only happen to meet, as they do in
+// "COMM ON DESP / DEM USD 500 / USD 250 DESP".
+pub type Tie =
+  // As in "DEM/DESP".
+  | usual
+  // As in "DEM./DESP.", whose first dot ends an end's clause, but hardly a sentence.
+  | dotted
+  // As in "DESP/DEM" and "DEM. DESP".
+  | loose
+  // As in "ALWAYS ON DEMURRAGE. DESPATCH".
+  | broken
+
+// These phrases start with the pair. Its dots count only if its first heading `may_end_sentence`.
+pub fn HeadingPair.tie(self, phrases: [Phrase], may_end_sentence: Bool) -> Tie {
+  has_dot = may_end_sentence and phrases[1..@size].any(phrase => phrase.follows_full_stop)
+  if has_dot and not is_abbreviated(phrases[0]) { return :broken }
+  if not @is_usual or (has_dot and @size == 2) { return :loose }
+  if has_dot { :dotted } else { :usual }
+}
+
 pub fn heading_of(phrase: Phrase) -> Term? {
   match phrase.role {
     :laytime => :laytime

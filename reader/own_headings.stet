@@ -2,7 +2,7 @@
 // when it stands between two amounts, as the DESP of "USD 500 DESP USD 250" does.
 
 import ./amounts { Amount }
-import ./headings { heading_of, heading_pair, is_commission, is_displacement }
+import ./headings { HeadingPair, heading_of, heading_pair, is_commission, is_displacement }
 import ./later_amounts { amount_size, is_parted, leaves_amount }
 import ./measures { has_foreign_unit, may_be_sum_at, measures_something_else, sum_size }
 import ./phrases { Phrase, is_time_at, skip_fillers }
@@ -83,14 +83,27 @@ pub fn has_own_heading(phrases: [Phrase]) -> Bool {
 // Returns the position of the heading of the amount that these phrases start with. For a pair of
 // rates, it's the second's.
 fn last_heading_at(phrases: [Phrase]) -> Int? {
-  if pair_size(phrases, follows_headings: false) is some(size) {
-    at = skip_fillers(phrases, size)
-    if heading_pair(phrases[at..]) is some(pair) and not phrases[at].starts_clause {
-      return at + pair.size - 1
-    }
+  if pair_size(phrases, follows_headings: false) is some(size)
+      and headings_after(phrases, size) is some((pair, at)) {
+    return at + pair.size - 1
   }
 
   own_heading_at(phrases, try amount_size(phrases), :terms)
+}
+
+// The first `size` phrases are two rates. Returns the pair of headings that follows them in their
+// sentence, and its position.
+fn headings_after(phrases: [Phrase], size: Int) -> (HeadingPair, Int)? {
+  at = skip_fillers(phrases, size)
+  pair = try heading_pair(phrases[at..])
+  if phrases[at].starts_clause { none } else { (pair, at) }
+}
+
+// The same, if they have no sums of their own after them, as in "USD 500 / USD 250 DEM/DESP".
+pub fn own_headings_after(phrases: [Phrase], size: Int) -> (HeadingPair, Int)? {
+  (pair, at) = try headings_after(phrases, size)
+  is_spare = is_spare_heading(phrases[at + pair.size - 1..], :any_line, ends_pair: true)
+  if is_spare { (pair, at) } else { none }
 }
 
 // Whether these phrases start with a plain heading, and an amount of its kind that goes with it.

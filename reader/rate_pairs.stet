@@ -1,9 +1,15 @@
 // Finds the slashes inside a pair of rates, as in "DEM/DESP USD 12,000 / USD 6,000 AT LOADPORT".
 // They part no clauses, so the whole pair is for one end.
+//
+// The scanner reads such pairs later, from the same parts. But nothing has been read yet here, and
+// only punctuation is at stake, so this differs from it in three ways:
+// - It looks back in the clause for a subject or an earlier sum, where the scanner knows of them.
+// - Any dot between the headings counts against them, since it ends a clause whatever they follow.
+// - It needs two sums, but they needn't be rates that can be read.
 
-import ./headings { heading_pair, is_abbreviated }
+import ./headings { heading_pair }
 import ./measures { sum_size }
-import ./own_headings { heads_sum_before, is_spare_heading }
+import ./own_headings { heads_sum_before, own_headings_after }
 import ./phrases { Phrase, have_same_places, skip_fillers }
 import ./rates { pair_size }
 
@@ -41,10 +47,9 @@ fn headings_first_size(phrases: [Phrase], start: Int) -> Int? {
   sums_at = skip_fillers(phrases, start + headings.size)
   end = sums_at + try sums_size(phrases[sums_at..])
 
-  // Headings may only happen to meet, as in "COMM ON DESP / DEM USD 500 / USD 250 DESP".
-  has_dot = phrases[start + 1..start + headings.size].any(word => word.follows_full_stop)
-  is_by_chance = (has_dot and not is_abbreviated(phrases[start]))
-    or ((has_dot or not headings.is_usual) and heads_sum_before(phrases[end..], :any_line))
+  tie = headings.tie(phrases[start..], may_end_sentence: true)
+  is_by_chance = tie is :broken
+    or (tie is :dotted | :loose and heads_sum_before(phrases[end..], :any_line))
     or follows_own_sum(phrases, start)
   if is_by_chance or is_for_each_end(phrases, start, end) { return none }
   end - start
@@ -53,17 +58,13 @@ fn headings_first_size(phrases: [Phrase], start: Int) -> Int? {
 // Returns the size of "USD 12,000 / USD 6,000 DEM/DESP", if it starts at this position.
 fn rates_first_size(phrases: [Phrase], start: Int) -> Int? {
   rest = phrases[start..]
-  at = skip_fillers(rest, try pair_size(rest, follows_headings: false))
-  size = at + (try heading_pair(rest[at..])).size
-  if rest[at].starts_clause or not is_spare_heading(rest[size - 1..], :any_line, ends_pair: true) {
-    return none
-  }
+  (headings, at) = try own_headings_after(rest, try pair_size(rest, follows_headings: false))
 
   // The first amount may be another's, as in "FRT USD 21 / USD 500 DEM/DESP".
   has_subject = word_before(phrases, start) is some(before)
     and phrases[before].clause == rest[0].clause
     and phrases[before].role is :unknown | :currency(_) | :demurrage | :despatch
-  if has_subject or sum_size(rest) is none { none } else { size }
+  if has_subject or sum_size(rest) is none { none } else { at + headings.size }
 }
 
 // Returns the size of two sums with a slash between them. The second needn't be one that's read, as

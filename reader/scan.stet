@@ -11,12 +11,14 @@ import ./day_lengths {
   lengths_of_laytime, lengths_with, phrases_and_lengths,
 }
 import ./denials { apply_denials }
-import ./headings { heading_of, heading_pair, is_abbreviated, is_commission, is_displacement }
+import ./headings { heading_of, heading_pair, is_commission, is_displacement }
 import ./later_amounts { ClauseSoFar, leaves_amount }
 import ./measures { currency_sum_size, has_foreign_unit, is_percentage }
 import ./names { join_names }
 import ./notices { terms_of_other_matters }
-import ./own_headings { amount_before_heading, heads_sum_before, is_spare_heading }
+import ./own_headings {
+  amount_before_heading, heads_sum_before, is_spare_heading, own_headings_after,
+}
 import ./pairs { shares_of }
 import ./periods { names_rate, period_words }
 import ./phrases { Phrase, are_in_order, have_no_end, is_unknown_at, skip_fillers }
@@ -452,10 +454,9 @@ fn Scanner.read_both_rates(edit self, phrases: [Phrase]) -> Int? {
 
   if is_displacement(phrases[headings.size - 1], phrases[at..]) { return none }
 
-  // The first heading may end another sentence, as in "ALWAYS ON DEMURRAGE. DESPATCH USD 250".
   is_satisfied = @so_far.satisfies(phrases[0])
-  has_dot = is_satisfied and phrases[1..headings.size].any(phrase => phrase.follows_full_stop)
-  if has_dot and not is_abbreviated(phrases[0]) { return none }
+  tie = headings.tie(phrases, may_end_sentence: is_satisfied)
+  if tie is :broken { return none }
 
   // A percentage is the commission in "ADDCOM ON FRT/DEM/DESP 3.75%".
   if is_percentage(phrases[at..])
@@ -467,10 +468,8 @@ fn Scanner.read_both_rates(edit self, phrases: [Phrase]) -> Int? {
 
   if @is_unrelated(headings.first, first, phrases, at) { return none }
 
-  // Other headings may only happen to meet, as in "COMM ON DESP / DEM USD 500 / USD 250 DESP".
   size = at + first.size
-  is_usual = headings.is_usual and not (has_dot and headings.size == 2)
-  if not is_usual and (second is none or heads_sum_before(phrases[size..], :any_line)) {
+  if tie is :loose and (second is none or heads_sum_before(phrases[size..], :any_line)) {
     return none
   }
 
@@ -491,16 +490,10 @@ fn Scanner.read_both_rates_first(edit self, phrases: [Phrase]) -> Int? {
   if @follows_unknown { return none }
   (first, other) = try rate_pair(phrases, @currency, follows_headings: false)
   second = try other
-  at = skip_fillers(phrases, first.size)
-  headings = try heading_pair(phrases[at..])
-  size = at + headings.size
-  if first.is_bare
-      or is_commission(phrases, phrases[at..])
-      or phrases[at].starts_clause
-      or not is_spare_heading(phrases[size - 1..], :any_line, ends_pair: true) {
-    return none
-  }
+  (headings, at) = try own_headings_after(phrases, first.size)
+  if first.is_bare or is_commission(phrases, phrases[at..]) { return none }
 
+  size = at + headings.size
   _ = @state(headings.first, first, phrases, size)
   @add_rate(headings.second, second, phrases, size)
   size

@@ -4,34 +4,30 @@ part proofs/scan
 
 import ./amounts { Amount, faulty }
 import ./arithmetic { Fault }
-import ./clauses { clauses_of, mark_owners, share_flags }
-import ./covers { mark_headings }
-import ./day_lengths {
-  DayLength, denials_make_no_length, has_no_length, laytime_value, lengths_before,
-  lengths_of_laytime, lengths_with, phrases_and_lengths,
-}
-import ./denials { apply_denials }
+import ./day_lengths { DayLength, laytime_value, lengths_before, lengths_of_laytime, lengths_with }
 import ./headings { heading_of, heading_pair, is_commission, is_displacement }
 import ./later_amounts { ClauseSoFar, leaves_amount }
+import ./listing {
+  Span, add_to_list, is_listed, is_quoted, list_day_lengths, listed_phrases_are_quoted,
+  lists_all_of, quote_of, span_of,
+}
 import ./measures { currency_sum_size, has_foreign_unit, is_percentage }
-import ./names { join_names }
 import ./notices { terms_of_other_matters }
 import ./own_headings {
   amount_before_heading, heads_sum_before, is_spare_heading, own_headings_after,
 }
 import ./pairs { shares_of }
+import ./passes { Prepared, phrases_to_read }
 import ./periods { names_rate, period_words }
 import ./phrases { Phrase, are_in_order, have_no_end, is_unknown_at, skip_fillers }
-import ./rate_pairs { mark_rate_pairs }
 import ./rates { rate_amount, rate_pair }
-import ./second_sums { mark_second_sums, second_sum_after }
-import ./sides { split_sides }
+import ./second_sums { second_sum_after }
 import ./strays { is_period_word, stray_of }
 import ./terms {
   Currency, Denial, End, Flag, Quote, Statement, Subject, Term, Value, are_for_no_end,
 }
 import ./times { time_amount }
-import ./tonnages { Tonnage, take_tonnages }
+import ./tonnages { Tonnage }
 
 // Both lists are in the recap's order.
 pub data Scan {
@@ -75,8 +71,6 @@ type Scanner {
   negated: List<Phrase> = [],
 }
 
-type Span { start: Int, end: Int, line: Int, owner: End? } where start <= end
-
 // With `is_by_end`, it knows the ends' names, and says whose each statement is.
 pub fn scan(recap: Str, currency: Currency = :usd, is_by_end: Bool = false) -> Scan {
   spec found = phrases_to_read(recap, is_by_end)
@@ -115,52 +109,12 @@ pub fn scan(recap: Str, currency: Currency = :usd, is_by_end: Bool = false) -> S
 
   // This comes first, since a day's length may be listed inside other words.
   denials = scanner.denials(phrases, denied_ends)
-  scanner.report_day_lengths()
+  list_day_lengths(edit scanner.unrecognised, day_lengths, scanner.laytime_lengths)
   unrecognised = scanner.unrecognised.map(span => quote_of(recap, span))
   proof listed_phrases_are_quoted(phrases, scanner.unrecognised, unrecognised, recap)
   denied = positions_ending_at(scanner.unrecognised, denied_ends)
   owned = owned_words(scanner.unrecognised)
   Scan { statements: scanner.statements, unrecognised, denied, owned, denials }
-}
-
-// A recap's phrases, and what's found in them before the terms are read.
-type Prepared {
-  phrases: List<Phrase>,
-  day_lengths: List<DayLength>,
-  denied_ends: Set<Int>,
-  tonnages: Map<Int, Tonnage> = Map(),
-}
-
-fn phrases_to_read(recap: Str, is_by_end: Bool) -> Prepared {
-  claim are_in_order(result.phrases)
-  claim is_by_end or has_no_length(result.phrases)
-  claim is_by_end or (have_no_end(result.phrases) and result.tonnages.is_empty())
-
-  var (phrases, day_lengths) = phrases_and_lengths(recap)
-  if is_by_end { return prepared_by_end(phrases, day_lengths) }
-
-  spec written = phrases
-  denied_ends = apply_denials(edit phrases)
-  proof denials_make_no_length(written, phrases)
-  Prepared { phrases, day_lengths, denied_ends }
-}
-
-fn prepared_by_end(take written: List<Phrase>, take day_lengths: List<DayLength>) -> Prepared {
-  claim if are_in_order(old written) { are_in_order(result.phrases) }
-
-  var phrases = join_names(written)
-  _ = take written
-  mark_rate_pairs(edit phrases)
-  clauses = split_sides(phrases, clauses_of(phrases))
-  mark_owners(edit phrases, clauses)
-
-  // A cut ends the clause of a NO, and a BENDS that's denied shares nothing.
-  denied_ends = apply_denials(edit phrases)
-  share_flags(edit phrases, clauses)
-  mark_headings(edit phrases, clauses)
-  tonnages = take_tonnages(edit phrases, clauses)
-  mark_second_sums(edit phrases, clauses)
-  Prepared { phrases, day_lengths, denied_ends, tonnages }
 }
 
 fn positions_ending_at(spans: [Span], ends: Set<Int>) -> Set<Int> {
@@ -239,13 +193,6 @@ spec fn is_left_out(phrase: Phrase, set_aside: Set<Int>) -> Bool {
   phrase.stands_apart() and (phrase.role is not :flags_only or set_aside.has(phrase.start))
 }
 
-// Whether a quote is a piece of the recap that has all of this phrase in it.
-spec fn is_quoted(phrase: Phrase, quote: Quote, recap: [u8]) -> Bool {
-  any from in 0..=phrase.start {
-    phrase.end <= from + quote.text.size and appears_at(recap, quote.text, from)
-  }
-}
-
 fn read_through(
   recap: Str,
   currency: Currency,
@@ -310,7 +257,7 @@ fn Scanner.read_next(edit self, phrases: [Phrase]) -> Int {
   first = phrases[0]
   if first.starts_clause { @so_far = ClauseSoFar {} }
   if first.starts_clause or first.is_separator() { @forget_unknown() }
-  if first.role is :clause_number { @report(span_of(first, first)) }
+  if first.role is :clause_number { @list(first) }
   if first.is_separator() or first.role is :filler | :clause_number { return 1 }
 
   if first.is_other_matters { @follows_unknown = true }
@@ -342,14 +289,14 @@ fn Scanner.read_unrecognised(edit self, phrases: [Phrase]) -> Int {
   size = unrecognised_size(phrases)
   if size > 1 { @negated.push(phrases[size - 1]) }
   if not phrases[..size].any(phrase => phrase.role is :clause_number) {
-    @report(span_of(phrases[0], phrases[size - 1]))
+    add_to_list(edit @unrecognised, span_of(phrases[0], phrases[size - 1]))
     return size
   }
 
   for at, phrase in phrases[..size] {
     invariant @has_read(before, phrases, at)
 
-    if phrase.role is not :filler { @report(span_of(phrase, phrase)) }
+    if phrase.role is not :filler { @list(phrase) }
   }
 
   size
@@ -439,7 +386,7 @@ fn Scanner.read_period_length(edit self, phrases: [Phrase]) -> Int? {
     return none
   }
 
-  for phrase in phrases[..2] { @report(span_of(phrase, phrase)) }
+  for phrase in phrases[..2] { @list(phrase) }
   2
 }
 
@@ -461,8 +408,8 @@ fn Scanner.read_both_rates(edit self, phrases: [Phrase]) -> Int? {
   // A percentage is the commission in "ADDCOM ON FRT/DEM/DESP 3.75%".
   if is_percentage(phrases[at..])
       or (is_satisfied and leaves_amount(phrases[headings.size - 1..], ends_pair: true)) {
-    @report(span_of(phrases[0], phrases[0]))
-    @report(span_of(phrases[headings.size - 1], phrases[headings.size - 1]))
+    @list(phrases[0])
+    @list(phrases[headings.size - 1])
     return headings.size
   }
 
@@ -473,9 +420,7 @@ fn Scanner.read_both_rates(edit self, phrases: [Phrase]) -> Int? {
     return none
   }
 
-  if second is none and not gives_despatch(phrases[size..]) {
-    @report(span_of(phrases[headings.size - 1], phrases[headings.size - 1]))
-  }
+  if second is none and not gives_despatch(phrases[size..]) { @list(phrases[headings.size - 1]) }
 
   _ = @state(headings.first, first, phrases, size)
   if second is some(rate) { @add_rate(headings.second, rate, phrases, size) }
@@ -548,7 +493,7 @@ fn Scanner.read_heading_first(edit self, phrases: [Phrase]) -> Int? {
     next = try phrases.get(at)
     if next.flags.is_empty() or not heading.flags.is_empty() { return none }
     if @set_aside.has(next.start) or not next.flags.any(flag => introduces(term, flag)) {
-      @report(span_of(heading, heading))
+      @list(heading)
     }
 
     return 1
@@ -744,11 +689,11 @@ fn Scanner.state_rate_flags(edit self, phrases: [Phrase]) {
     is_after_per = phrases.get(at - 1)?.role is some(:per | :slash)
     if figure is some(last) and phrase.clause > last.clause and @is_assumed(phrase) {
       // It may be the start of something else, as in "DAILY HIRE" on the next line.
-      @report(span_of(phrase, phrase))
+      @list(phrase)
     } else if not phrase.is_about(:kind_of_day) {
       @state_flags(phrase)
     } else if not (is_after_per and phrase.flags == [:running_days]) {
-      @report(span_of(phrase, phrase))
+      @list(phrase)
     }
   }
 }
@@ -772,7 +717,7 @@ fn Scanner.read_flags(edit self, phrases: [Phrase]) -> Int? {
   }
 
   if not stands_alone { return none }
-  if @set_aside.has(first.start) { @report(span_of(first, first)) } else { @state_flags(first) }
+  if @set_aside.has(first.start) { @list(first) } else { @state_flags(first) }
   1
 }
 
@@ -821,46 +766,6 @@ fn unrecognised_size(phrases: [Phrase]) -> Int {
   if is_answer or next.is_separator() or next.name is not none { 1 } else { at + 1 }
 }
 
-// Reports the lengths of all days but the laytime's, each in its place among the other words.
-fn Scanner.report_day_lengths(edit self) {
-  claim every span in old @unrecognised { is_listed(@unrecognised, span.start, span.end) }
-
-  if @laytime_lengths.size == @day_lengths.size { return }
-
-  var spans = replace(edit @unrecognised, [])
-  for length in @day_lengths {
-    if @laytime_lengths.has(length.start()) { continue }
-    for phrase in length.phrases {
-      if phrase.role is not :filler { spans.push(span_of(phrase, phrase)) }
-    }
-  }
-
-  spans.sort_by_int(span => span.start)
-  for at, span in spans {
-    invariant every done in spans[..at] { is_listed(@unrecognised, done.start, done.end) }
-
-    @report(span)
-  }
-}
-
-// Pieces that touch are reported as one, as in "GENCON94".
-fn Scanner.report(edit self, span: Span) {
-  claim is_listed(@unrecognised, span.start, span.end)
-    and lists_all_of(@unrecognised, old @unrecognised)
-
-  if edit @unrecognised.last() is some(last) and last.end == span.start {
-    last.end = span.end
-  } else {
-    @unrecognised.push(span)
-  }
-}
-
-fn quote_of(recap: Str, span: Span) -> Quote {
-  claim is_quote_of(result, span, recap)
-
-  Quote { text: recap[span.start..span.end], line: span.line }
-}
-
-fn span_of(first: Phrase, last: Phrase) -> Span {
-  Span { start: first.start, end: last.end, line: first.line, owner: first.flags_owner() }
+fn Scanner.list(edit self, phrase: Phrase) {
+  add_to_list(edit @unrecognised, span_of(phrase, phrase))
 }

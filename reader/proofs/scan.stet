@@ -2,15 +2,6 @@
 
 part of scan
 
-spec fn is_listed(spans: [Span], start: Int, end: Int) -> Bool {
-  any span in spans { span.start <= start and end <= span.end }
-}
-
-spec fn lists_all_of(spans: [Span], earlier: [Span]) -> Bool {
-  earlier.size <= spans.size
-    and every at, span in earlier { spans[at].start == span.start and span.end <= spans[at].end }
-}
-
 // Whether the scanner only has more than it had before, and each new statement is from these
 // phrases.
 spec fn Scanner.has_added_to(self, before: Scanner, phrases: [Phrase]) -> Bool {
@@ -42,20 +33,5 @@ spec fn Scanner.adds_no_end(self, before: Scanner, phrases: [Phrase]) -> Bool {
     are_for_no_end(@statements)
   } else {
     true
-  }
-}
-
-spec fn is_quote_of(quote: Quote, span: Span, recap: [u8]) -> Bool {
-  quote.text.size == span.end - span.start and appears_at(recap, quote.text, span.start)
-}
-
-proof fn listed_phrases_are_quoted(phrases: [Phrase], spans: [Span], quotes: [Quote], recap: [u8]) {
-  require quotes.size == spans.size,
-    every at, span in spans { is_quote_of(quotes[at], span, recap) }
-
-  claim every phrase in phrases {
-    if is_listed(spans, phrase.start, phrase.end) {
-      any quote in quotes { is_quoted(phrase, quote, recap) }
-    }
   }
 }

@@ -1,18 +1,78 @@
-// Finds the terms that are answered with a NO, as in "REVERSIBLE: NO" and "SHINC NOT ALLOWED".
+// Decides what each NO, NON and NOT means. It's either an answer to the words before it, as in
+// "SHINC: NO" and "SHINC NOT ALLOWED", or a negation of the words after it, as in "NOT SHINC". The
+// few that make a term, such as "NO DESPATCH", are phrases in the vocabulary.
+//
+// The reader asks four things of this module, in this order:
+// 1. `role_in_negation`, as words are grouped, so that a NOT that ends a sentence joins no phrase.
+// 2. `apply_answers`, before terms are read, so that an answered term is never read.
+// 3. `size_with_negated`, as terms are read, so that a negated term is listed with its NOT.
+// 4. `denials_in`, afterwards, for the flags that are kept from their defaults.
 
 import ./headings { is_abbreviated }
-import ./phrases { Phrase, are_in_order, have_no_end }
+import ./listing { Span }
+import ./phrases { Phrase, are_in_order, have_no_end, longest_phrase }
+import ./terms { Denial, Subject }
+import ./tokens { Token }
+import ./vocabulary { Role }
 
-// Gives each such term the meaning that it has after NOT, and makes a despatch heading NO DESPATCH.
-// The lengths of days have to be taken out first, or one could come between a term and its answer.
-// Returns where each other word ends that's answered so, since it may be one of the caller's own.
-pub fn apply_denials(edit phrases: List<Phrase>) -> Set<Int> {
+// Returns the role of the token at this position, if it's a NOT or a BE that the words around it
+// keep from its usual meaning.
+pub fn role_in_negation(tokens: [Token], at: Int) -> Role? {
+  if is_closing_or_not(tokens, at) { return :unknown }
+  if is_negated_be(tokens, at) { return :filler }
+  if is_closing_not_allowed(tokens[at..]) { :negation(:closed) } else { none }
+}
+
+// Whether the token at this position is the NOT of an "OR NOT" that ends its line or sentence. It
+// negates nothing, and starts no "NOT REVERSIBLE".
+fn is_closing_or_not(tokens: [Token], at: Int) -> Bool {
+  tokens[at].spelling == "NOT"
+    and not tokens[at].follows_full_stop
+    and tokens.get(at - 1)?.spelling == "OR"
+    and tokens.get(at + 1) is some(next)
+    and next.starts_clause
+}
+
+// Whether the token at this position is the BE of "NOT BE", which is a linking word as TO BE is.
+fn is_negated_be(tokens: [Token], at: Int) -> Bool {
+  tokens[at].spelling == "BE"
+    and not tokens[at].follows_full_stop
+    and tokens.get(at - 1)?.spelling == "NOT"
+    and not is_closing_or_not(tokens, at - 1)
+}
+
+// Whether these tokens start with a NOT ALLOWED that has only linking words between it and a line
+// break, a full stop or a dash. It starts no "NOT REVERSIBLE".
+fn is_closing_not_allowed(tokens: [Token]) -> Bool {
+  if tokens[0].spelling != "NOT" { return false }
+
+  var at = 1, has_allowed = false
+  while at < tokens.size {
+    decreases tokens.size - at
+
+    if has_allowed and (tokens[at].starts_clause or tokens[at].follows_dash) { return true }
+    (meaning, size) = longest_phrase(tokens[at..])
+    if meaning.role is not :filler | :clause_number and not is_negated_be(tokens, at) {
+      return false
+    }
+
+    if tokens[at].spelling == "ALLOWED" { has_allowed = true }
+    at += size
+  }
+
+  false
+}
+
+// Gives each answered term the meaning that it has after NOT, and makes an answered despatch
+// heading NO DESPATCH. Returns the position in the recap just after each other word that's
+// answered, since it may be one of the caller's own.
+pub fn apply_answers(edit phrases: List<Phrase>) -> Set<Int> {
   claim if are_in_order(old phrases) { are_in_order(phrases) }
   claim if have_no_end(old phrases) { have_no_end(phrases) }
   claim are_same_or_denied(old phrases, phrases)
   claim have_lost_flags(old phrases, phrases, phrases.size)
 
-  var other_ends = Set<Int>()
+  var answered = Set<Int>()
   for at in 1..phrases.size {
     invariant are_same_or_denied(old phrases, phrases) and have_lost_flags(old phrases, phrases, at)
     invariant if are_in_order(old phrases) { are_in_order(phrases) }
@@ -24,7 +84,7 @@ pub fn apply_denials(edit phrases: List<Phrase>) -> Set<Int> {
     is_despatch = phrases[last].role is :despatch and phrases[last].flags.is_empty()
     if phrases[at].spelling == "NONE" and not is_despatch { continue }
     if phrases[last].flags.is_empty() and not is_despatch {
-      other_ends.add(phrases[last].end)
+      answered.add(phrases[last].end)
       continue
     }
 
@@ -50,7 +110,7 @@ pub fn apply_denials(edit phrases: List<Phrase>) -> Set<Int> {
     }
   }
 
-  other_ends
+  answered
 }
 
 // Whether each phrase means what it did, or nothing, or is REVERSIBLE turned round, or is a
@@ -83,7 +143,7 @@ spec fn have_lost_flags(before: [Phrase], after: [Phrase], size: Int) -> Bool {
 
 spec fn is_colons_no(phrases: [Phrase], at: Int) -> Bool {
   phrases.get(at) is some(word)
-    and word.role is :negation
+    and word.role is :negation(_)
     and word.spelling == "NO"
     and word.follows_colon
     and ends_clause(phrases, at)
@@ -91,7 +151,7 @@ spec fn is_colons_no(phrases: [Phrase], at: Int) -> Bool {
 
 spec fn is_not_allowed(phrases: [Phrase], at: Int) -> Bool {
   phrases.get(at) is some(word)
-    and word.role is :negation
+    and word.role is :negation(_)
     and word.spelling == "NOT"
     and not word.starts_line
     and phrases.get(at + 1) is some(next)
@@ -109,12 +169,12 @@ spec fn ends_clause(phrases: [Phrase], at: Int) -> Bool {
 // It's a colon's NO or NONE, or a NOT ALLOWED on the line of the words before it.
 fn end_of_answer(phrases: [Phrase], at: Int) -> Int? {
   word = phrases[at]
-  last = if word.role is :negation and word.spelling == "NOT" {
+  last = if word.role is :negation(_) and word.spelling == "NOT" {
     allowed = try phrases.get(at + 1)
     if word.starts_line or allowed.spelling != "ALLOWED" or allowed.starts_clause { return none }
     at + 1
   } else {
-    is_no = (word.role is :negation and word.spelling == "NO") or word.spelling == "NONE"
+    is_no = (word.role is :negation(_) and word.spelling == "NO") or word.spelling == "NONE"
     if not is_no or not word.follows_colon { return none }
     at
   }
@@ -141,4 +201,68 @@ fn deny(edit phrase: Phrase) {
   } else {
     phrase = Phrase { ..phrase, role: :denied(phrase.flags[0]), flags: [] }
   }
+}
+
+// Returns how many of these phrases go with the first, which is just itself unless it's a negation.
+// That takes what follows with it, so that "NOT SHINC" is listed and never read as SHINC. But "NO"
+// at the end of a line or a sentence is an answer, as in "GEARED: NO". "NO. 5" is a number. A name
+// is never listed, so a negation stops at one.
+pub fn size_with_negated(phrases: [Phrase]) -> Int {
+  first = phrases[0]
+  if not first.negates_next() { return 1 }
+
+  at = 1
+    + (phrases[1..].find_where(next => {
+      next.role is not :filler | :clause_number or next.name is not none
+    }) else return 1)
+
+  next = phrases[at]
+  ends_sentence = phrases[1].follows_full_stop and next.role is not :figure
+  is_answer = first.spelling == "NO" and (next.line != first.line or ends_sentence)
+  if is_answer or next.is_separator() or next.name is not none { 1 } else { at + 1 }
+}
+
+// Returns all that a recap says no to. `answered` is from `apply_answers`, and the rest are what
+// the scanner found. A no to another matter's term, as in "NOR NOT SHEX", says nothing of laytime,
+// and is left out.
+pub fn denials_in(
+  recap: Str,
+  phrases: [Phrase],
+  answered: Set<Int>,
+  negated: [Phrase],
+  listed: [Span],
+  set_aside: Set<Int>,
+) -> List<Denial> {
+  var denials = List<Denial>()
+  for phrase in phrases {
+    if phrase.role is :denied(flag) and not set_aside.has(phrase.start) {
+      denials.push(Denial { subject: :flag(flag), owner: phrase.flags_owner() })
+    }
+  }
+
+  for at, phrase in negated {
+    if not set_aside.has(phrase.start)
+        and subject_of(recap, negated[at..], listed) is some(subject) {
+      denials.push(Denial { subject, owner: phrase.flags_owner() })
+    }
+  }
+
+  for span in listed {
+    if not answered.has(span.end) { continue }
+    denials.push(Denial { subject: :words(recap[span.start..span.end]), owner: span.owner })
+  }
+
+  denials
+}
+
+// Returns what's denied by negating the first of these phrases. Words go on as far as they're
+// listed, as in "NOT GENCON94". Those that run into another negation are no abbreviation, and
+// copying them for each would take quadratic memory.
+fn subject_of(recap: Str, negated: [Phrase], listed: [Span]) -> Subject? {
+  phrase = negated[0]
+  if phrase.flags.first() is some(flag) { return :flag(flag) }
+
+  span = listed[listed.partition_point(words => words.end < phrase.end)]
+  if negated.get(1) is some(next) and next.start < span.end { return none }
+  :words(recap[phrase.start..span.end])
 }

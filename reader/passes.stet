@@ -3,7 +3,7 @@
 import ./clauses { clauses_of, mark_owners, share_flags }
 import ./covers { mark_headings }
 import ./day_lengths { DayLength, denials_make_no_length, has_no_length, phrases_and_lengths }
-import ./denials { apply_denials }
+import ./denials { apply_answers }
 import ./names { join_names }
 import ./phrases { Phrase, are_in_order, have_no_end }
 import ./rate_pairs { mark_rate_pairs }
@@ -15,7 +15,7 @@ import ./tonnages { Tonnage, take_tonnages }
 pub data Prepared {
   phrases: List<Phrase>,
   day_lengths: List<DayLength>,
-  denied_ends: Set<Int>,
+  answered: Set<Int>,
   tonnages: Map<Int, Tonnage> = Map(),
 }
 
@@ -28,9 +28,9 @@ pub fn phrases_to_read(recap: Str, is_by_end: Bool) -> Prepared {
   if is_by_end { return prepared_by_end(phrases, day_lengths) }
 
   spec written = phrases
-  denied_ends = apply_denials(edit phrases)
+  answered = apply_answers(edit phrases)
   proof denials_make_no_length(written, phrases)
-  Prepared { phrases, day_lengths, denied_ends }
+  Prepared { phrases, day_lengths, answered }
 }
 
 fn prepared_by_end(take written: List<Phrase>, take day_lengths: List<DayLength>) -> Prepared {
@@ -43,10 +43,10 @@ fn prepared_by_end(take written: List<Phrase>, take day_lengths: List<DayLength>
   mark_owners(edit phrases, clauses)
 
   // A cut ends the clause of a NO, and a BENDS that's denied shares nothing.
-  denied_ends = apply_denials(edit phrases)
+  answered = apply_answers(edit phrases)
   share_flags(edit phrases, clauses)
   mark_headings(edit phrases, clauses)
   tonnages = take_tonnages(edit phrases, clauses)
   mark_second_sums(edit phrases, clauses)
-  Prepared { phrases, day_lengths, denied_ends, tonnages }
+  Prepared { phrases, day_lengths, answered, tonnages }
 }

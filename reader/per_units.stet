@@ -38,7 +38,7 @@ pub fn hidden_per_units(phrases: [Phrase], start: Int, last: Phrase) -> List<Int
   for at in start..phrases.size {
     if phrases[at].clause != clause or not is_passed_over(phrases[at]) { break }
     if at > start
-        and phrases[at - 1].role is not :negation
+        and phrases[at - 1].role is not :negation(_)
         and per_unit_at(phrases, at) is not none {
       found.push(at)
     }

@@ -1,5 +1,6 @@
 // Groups a recap's tokens into the longest phrases that the vocabulary has.
 
+import ./denials { role_in_negation }
 import ./fractions { set_fractions_aside }
 import ./terms { End, Flag, Term }
 import ./tokens { Token, tokenize }
@@ -37,8 +38,6 @@ pub data Phrase {
   inner_breaks: Int = 0,
   // How many brackets have opened up to its end.
   brackets: Int,
-  // Whether it's the NOT of a NOT ALLOWED that's complete, and so negates nothing after it.
-  is_closed: Bool = false,
 
   // The rest are only set in a reading for an end.
   name: Name? = none,
@@ -71,7 +70,7 @@ pub spec fn Phrase.stands_apart(self) -> Bool {
     or (@role is :flags_only and @flags != [:pro_rata])
 }
 
-pub fn Phrase.negates_next(self) -> Bool { @role is :negation and not @is_closed }
+pub fn Phrase.negates_next(self) -> Bool { @role is :negation(:open) }
 
 pub fn Phrase.is_separator(self) -> Bool { @role is :stop | :slash }
 
@@ -150,12 +149,11 @@ pub fn phrases_of(recap: Str) -> List<Phrase> {
 
     first = tokens[at]
     clause = first.breaks - false_breaks
-    is_closed = is_closing_not_allowed(tokens[at..])
-    (meaning, size) = if is_turn_time(tokens, at) or is_closing_or_not(tokens, at) {
+    (meaning, size) = if role_in_negation(tokens, at) is some(role) {
+      (Meaning { role }, 1)
+    } else if is_turn_time(tokens, at) {
       (Meaning { role: :unknown }, 1)
-    } else if is_negated_be(tokens, at) {
-      (Meaning { role: :filler }, 1)
-    } else if is_closed or is_closing_heading(tokens[at..], phrases, clause) {
+    } else if is_closing_heading(tokens[at..], phrases, clause) {
       longest_phrase(tokens[at..at + 1])
     } else {
       longest_phrase(tokens[at..])
@@ -179,7 +177,6 @@ pub fn phrases_of(recap: Str) -> List<Phrase> {
         ..phrase,
         inner_breaks: last.breaks - first.breaks,
         brackets: last.brackets,
-        is_closed,
       })
     }
 
@@ -211,7 +208,7 @@ fn phrase_from(first: Token, meaning: Meaning, end: Int, clause: Int) -> Phrase 
 // Returns the meaning of the phrase that these tokens start with, and how many of them it takes.
 // A phrase stays on one line and in one sentence, or "GEARED: NO" before "DESPATCH USD 500" would
 // be free despatch.
-fn longest_phrase(tokens: [Token]) -> (Meaning, Int) {
+pub fn longest_phrase(tokens: [Token]) -> (Meaning, Int) {
   claim 1 <= result.1 <= tokens.size
 
   if tokens[0].kind is :clause_number { return (Meaning { role: :clause_number }, 1) }
@@ -246,46 +243,6 @@ fn is_turn_time(tokens: [Token], at: Int) -> Bool {
   tokens[at].spelling == "TIME"
     and not tokens[at].starts_clause
     and tokens.get(at - 1)?.spelling == "TURN"
-}
-
-// Whether the token at this position is the NOT of an "OR NOT" that ends its line or sentence. It
-// negates nothing, and starts no "NOT REVERSIBLE".
-fn is_closing_or_not(tokens: [Token], at: Int) -> Bool {
-  tokens[at].spelling == "NOT"
-    and not tokens[at].follows_full_stop
-    and tokens.get(at - 1)?.spelling == "OR"
-    and tokens.get(at + 1) is some(next)
-    and next.starts_clause
-}
-
-// Whether the token at this position is the BE of "NOT BE", which is a linking word as TO BE is.
-fn is_negated_be(tokens: [Token], at: Int) -> Bool {
-  tokens[at].spelling == "BE"
-    and not tokens[at].follows_full_stop
-    and tokens.get(at - 1)?.spelling == "NOT"
-    and not is_closing_or_not(tokens, at - 1)
-}
-
-// Whether these tokens start with a NOT ALLOWED that has only linking words between it and a line
-// break, a full stop or a dash. It starts no "NOT REVERSIBLE".
-fn is_closing_not_allowed(tokens: [Token]) -> Bool {
-  if tokens[0].spelling != "NOT" { return false }
-
-  var at = 1, has_allowed = false
-  while at < tokens.size {
-    decreases tokens.size - at
-
-    if has_allowed and (tokens[at].starts_clause or tokens[at].follows_dash) { return true }
-    (meaning, size) = longest_phrase(tokens[at..])
-    if meaning.role is not :filler | :clause_number and not is_negated_be(tokens, at) {
-      return false
-    }
-
-    if tokens[at].spelling == "ALLOWED" { has_allowed = true }
-    at += size
-  }
-
-  false
 }
 
 // Whether these tokens start with a heading that ends a sentence about something else, or about its

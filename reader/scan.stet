@@ -5,6 +5,7 @@ part proofs/scan
 import ./amounts { Amount, faulty }
 import ./arithmetic { Fault }
 import ./day_lengths { DayLength, laytime_value, lengths_before, lengths_of_laytime, lengths_with }
+import ./denials { denials_in, size_with_negated }
 import ./headings { heading_of, heading_pair, is_commission, is_displacement }
 import ./later_amounts { ClauseSoFar, leaves_amount }
 import ./listing {
@@ -23,9 +24,7 @@ import ./phrases { Phrase, are_in_order, have_no_end, is_unknown_at, skip_filler
 import ./rates { rate_amount, rate_pair }
 import ./second_sums { second_sum_after }
 import ./strays { is_period_word, stray_of }
-import ./terms {
-  Currency, Denial, End, Flag, Quote, Statement, Subject, Term, Value, are_for_no_end,
-}
+import ./terms { Currency, Denial, End, Flag, Quote, Statement, Term, Value, are_for_no_end }
 import ./times { time_amount }
 import ./tonnages { Tonnage }
 
@@ -97,7 +96,7 @@ pub fn scan(recap: Str, currency: Currency = :usd, is_by_end: Bool = false) -> S
   // A reading for no end gives no statement to an end, so none is kept over an earlier one.
   claim is_by_end or are_for_no_end(result.statements)
 
-  Prepared { phrases, day_lengths, denied_ends, tonnages } = phrases_to_read(recap, is_by_end)
+  Prepared { phrases, day_lengths, answered, tonnages } = phrases_to_read(recap, is_by_end)
   var scanner = read_through(recap, currency, phrases, day_lengths, tonnages, Set())
 
   // Laytime may come at the end of a clause, so only now is it known which terms aren't its own.
@@ -108,11 +107,12 @@ pub fn scan(recap: Str, currency: Currency = :usd, is_by_end: Bool = false) -> S
   }
 
   // This comes first, since a day's length may be listed inside other words.
-  denials = scanner.denials(phrases, denied_ends)
+  denials =
+    denials_in(recap, phrases, answered, scanner.negated, scanner.unrecognised, scanner.set_aside)
   list_day_lengths(edit scanner.unrecognised, day_lengths, scanner.laytime_lengths)
   unrecognised = scanner.unrecognised.map(span => quote_of(recap, span))
   proof listed_phrases_are_quoted(phrases, scanner.unrecognised, unrecognised, recap)
-  denied = positions_ending_at(scanner.unrecognised, denied_ends)
+  denied = positions_ending_at(scanner.unrecognised, answered)
   owned = owned_words(scanner.unrecognised)
   Scan { statements: scanner.statements, unrecognised, denied, owned, denials }
 }
@@ -133,41 +133,6 @@ fn owned_words(spans: [Span]) -> List<OwnedWords> {
   }
 
   owned
-}
-
-// `denied_ends` are where the unrecognised words end that are answered with a NO. A no to another
-// matter's term, as in "NOR NOT SHEX", says nothing of laytime, and is left out.
-fn Scanner.denials(self, phrases: [Phrase], denied_ends: Set<Int>) -> List<Denial> {
-  var denials = List<Denial>()
-  for phrase in phrases {
-    if phrase.role is :denied(flag) and not @set_aside.has(phrase.start) {
-      denials.push(Denial { subject: :flag(flag), owner: phrase.flags_owner() })
-    }
-  }
-
-  for at, phrase in @negated {
-    if not @set_aside.has(phrase.start) and @subject_negated(at) is some(subject) {
-      denials.push(Denial { subject, owner: phrase.flags_owner() })
-    }
-  }
-
-  for span in @unrecognised {
-    if not denied_ends.has(span.end) { continue }
-    denials.push(Denial { subject: :words(@recap[span.start..span.end]), owner: span.owner })
-  }
-
-  denials
-}
-
-// Words go on as far as they're listed, as in "NOT GENCON94". Those that run into another negation
-// are no abbreviation, and copying them for each would take quadratic memory.
-fn Scanner.subject_negated(self, at: Int) -> Subject? {
-  phrase = @negated[at]
-  if phrase.flags.first() is some(flag) { return :flag(flag) }
-
-  span = @unrecognised[@unrecognised.partition_point(listed => listed.end < phrase.end)]
-  if @negated.get(at + 1) is some(next) and next.start < span.end { return none }
-  :words(@recap[phrase.start..span.end])
 }
 
 // Whether a statement's value measures what its term does, and a flag is from a phrase that counts,
@@ -286,7 +251,7 @@ fn Scanner.read_unrecognised(edit self, phrases: [Phrase]) -> Int {
   claim 1 <= result <= phrases.size
   claim if are_in_order(phrases) { @has_read(before, phrases, result) }
 
-  size = unrecognised_size(phrases)
+  size = size_with_negated(phrases)
   if size > 1 { @negated.push(phrases[size - 1]) }
   if not phrases[..size].any(phrase => phrase.role is :clause_number) {
     add_to_list(edit @unrecognised, span_of(phrases[0], phrases[size - 1]))
@@ -746,24 +711,6 @@ fn Scanner.add(
 ) {
   quote = quote_of(@recap, span)
   @statements.push(Statement { term, value, quote, start: span.start, owner, obstacle })
-}
-
-// A negation takes what follows with it, so that "NOT SHINC" is reported and never read as SHINC.
-// But "NO" at the end of a line or a sentence is an answer, as in "GEARED: NO". "NO. 5" is a
-// number. A name is never listed, so a negation stops at one.
-fn unrecognised_size(phrases: [Phrase]) -> Int {
-  first = phrases[0]
-  if not first.negates_next() { return 1 }
-
-  at = 1
-    + (phrases[1..].find_where(next => {
-      next.role is not :filler | :clause_number or next.name is not none
-    }) else return 1)
-
-  next = phrases[at]
-  ends_sentence = phrases[1].follows_full_stop and next.role is not :figure
-  is_answer = first.spelling == "NO" and (next.line != first.line or ends_sentence)
-  if is_answer or next.is_separator() or next.name is not none { 1 } else { at + 1 }
 }
 
 fn Scanner.list(edit self, phrase: Phrase) {

@@ -26,11 +26,14 @@ pub type Role =
   | denied(Flag)
   // A word of the cargo or a cargo rate, which only a reading for an end finds.
   | tonnage
-  | negation
+  | negation(Negation)
   | filler
   | slash
   | stop
   | unknown
+
+// The NOT of a NOT ALLOWED that's complete is closed, and negates nothing after it.
+pub type Negation = open | closed
 
 pub data Meaning { role: Role, flags: List<Flag> = [] }
 
@@ -93,7 +96,7 @@ const rows: List<(Role, List<Flag>, Str)> = [
   (:other_unit, [], "WK|WEEK|WEEKLY|MONTH|MONTHLY|CENTS|CTS|M|MIO|MILLION"),
 
   (:defence_cover, [], "FD&D"),
-  (:negation, [], "NO|NON|NOT"),
+  (:negation(:open), [], "NO|NON|NOT"),
   (:filler, [], "ALLOWED|AND|&|AT|@|FOR|IS|OF|ON|RATE|THE|TO BE|TOTAL|TTL"),
   (:slash, [], "/"),
   (:stop, [], ",|;"),

@@ -11,6 +11,7 @@
 import ./headings { is_abbreviated }
 import ./listing { Span }
 import ./phrases { Phrase, are_in_order, have_no_end, longest_phrase }
+import ./scanner { Findings }
 import ./terms { Denial, Subject }
 import ./tokens { Token }
 import ./vocabulary { Role }
@@ -222,32 +223,29 @@ pub fn size_with_negated(phrases: [Phrase]) -> Int {
   if is_answer or next.is_separator() or next.name is not none { 1 } else { at + 1 }
 }
 
-// Returns all that a recap says no to. `answered` is from `apply_answers`, and the rest are what
-// the scanner found. A no to another matter's term, as in "NOR NOT SHEX", says nothing of laytime,
-// and is left out.
+// Returns all that a recap says no to. `answered` is from `apply_answers`. A no to another matter's
+// term, as in "NOR NOT SHEX", says nothing of laytime, and is left out.
 pub fn denials_in(
   recap: Str,
   phrases: [Phrase],
   answered: Set<Int>,
-  negated: [Phrase],
-  listed: [Span],
-  set_aside: Set<Int>,
+  findings: Findings,
 ) -> List<Denial> {
   var denials = List<Denial>()
   for phrase in phrases {
-    if phrase.role is :denied(flag) and not set_aside.has(phrase.start) {
+    if phrase.role is :denied(flag) and not findings.set_aside.has(phrase.start) {
       denials.push(Denial { subject: :flag(flag), owner: phrase.flags_owner() })
     }
   }
 
-  for at, phrase in negated {
-    if not set_aside.has(phrase.start)
-        and subject_of(recap, negated[at..], listed) is some(subject) {
+  for at, phrase in findings.negated {
+    if not findings.set_aside.has(phrase.start)
+        and subject_of(recap, findings.negated[at..], findings.unrecognised) is some(subject) {
       denials.push(Denial { subject, owner: phrase.flags_owner() })
     }
   }
 
-  for span in listed {
+  for span in findings.unrecognised {
     if not answered.has(span.end) { continue }
     denials.push(Denial { subject: :words(recap[span.start..span.end]), owner: span.owner })
   }

@@ -1,4 +1,4 @@
-import ./terms { Flag, Subject }
+import ./terms { Flag, Subject, Term, Value }
 
 fn flags_in(recap: Str) -> List<Flag> {
   scan(recap).statements.filter_map(stated => if stated.value is :flag(flag) { flag } else { none })

@@ -1,6 +1,6 @@
 // What each step of a scan keeps true.
 
-part of scan
+part of scanner
 
 // Whether the scanner only has more than it had before, and each new statement is from these
 // phrases.

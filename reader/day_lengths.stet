@@ -6,7 +6,8 @@ import ./amounts { Amount, faulty }
 import ./arithmetic { Figure }
 import ./denials { are_same_or_denied }
 import ./figures { parse_figure }
-import ./phrases { Phrase, are_in_order, have_no_end, phrases_of }
+import ./grouping { phrases_of }
+import ./phrases { Phrase, are_in_order, have_no_end }
 import ./terms { Value }
 import ./vocabulary { usual_spelling }
 

@@ -8,9 +8,10 @@
 // 3. `size_with_negated`, as terms are read, so that a negated term is listed with its NOT.
 // 4. `denials_in`, afterwards, for the flags that are kept from their defaults.
 
+import ./grouping { longest_phrase }
 import ./headings { is_abbreviated }
 import ./listing { Span }
-import ./phrases { Phrase, are_in_order, have_no_end, longest_phrase }
+import ./phrases { Phrase, are_in_order, have_no_end }
 import ./scanner { Findings }
 import ./terms { Denial, Subject }
 import ./tokens { Token }

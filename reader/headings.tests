@@ -1,4 +1,4 @@
-import ./phrases { phrases_of }
+import ./grouping { phrases_of }
 
 test "a dot loosens two headings only if the first may end a sentence" {
   (words, expected) = each(

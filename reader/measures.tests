@@ -1,4 +1,4 @@
-import ./phrases { phrases_of }
+import ./grouping { phrases_of }
 
 test "the four tests for money differ as the table says" {
   (words, expected) = each(

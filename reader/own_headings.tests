@@ -1,4 +1,4 @@
-import ./phrases { phrases_of }
+import ./grouping { phrases_of }
 
 test "an amount may have its own heading, and still not be read for it" {
   (words, has_heading, is_read) = each(

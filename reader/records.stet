@@ -7,7 +7,7 @@ import ./ends { is_beyond }
 import ./errors { FieldError, Problem, RuleError }
 import ./fields { Field, rule_in_words }
 import ./house_despatch { HouseDespatch, house_despatch_of }
-import ./phrases { phrases_of }
+import ./grouping { phrases_of }
 import ./scan { Scan, scan }
 import ./terms { Currency, End, Flag, Quote }
 

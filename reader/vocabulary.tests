@@ -1,4 +1,4 @@
-import ./phrases { phrases_of }
+import ./grouping { phrases_of }
 
 test "every phrase in the vocabulary is read as one phrase, with the meaning of its row" {
   for (role, flags, listed) in rows {

@@ -1,3 +1,5 @@
+import ./terms { Flag }
+
 fn grouped(recap: Str) -> Text {
   phrases_of(recap).map(phrase => recap[phrase.start..phrase.end]).join("|")
 }

@@ -1,8 +1,9 @@
 // Decides which end each clause is for.
 
 import ./day_lengths { is_24 }
+import ./marks { Name }
 import ./measures { looks_like_sum_at }
-import ./phrases { Name, Phrase, have_same_places, is_time_at, is_unknown_at, skip_fillers }
+import ./phrases { Phrase, have_same_places, is_time_at, is_unknown_at, skip_fillers }
 import ./terms { End }
 import ./vocabulary { gear_words, tonnes_words }
 import ./weights { is_tonnes_at }
@@ -28,7 +29,7 @@ pub data Side { start: Int, end: End }
 // This is none if the clause is for both ends.
 pub fn Clause.owner(self) -> End? { (try @name).owner() }
 
-// The names have to be joined first. Each phrase is in one clause.
+// Each phrase is in one clause.
 pub fn clauses_of(phrases: [Phrase]) -> List<Clause> {
   var clauses = List<Clause>(), clause = Clause { start: 0, end: 0 }, slash_at: Int? = none
   for at, phrase in phrases {
@@ -37,7 +38,7 @@ pub fn clauses_of(phrases: [Phrase]) -> List<Clause> {
       clause = Clause { start: at, end: at }
     }
 
-    if phrase.name is some(name) {
+    if phrase.marks.name is some(name) {
       if clause.name is not none and clause.owner() != name.owner() {
         cut = slash_at else at
         clauses.push(Clause { ..clause, end: cut })
@@ -59,7 +60,10 @@ pub fn clauses_of(phrases: [Phrase]) -> List<Clause> {
 fn is_after_break(phrases: [Phrase], at: Int, before: Clause) -> Bool {
   previous = phrases.get(at - 1) else return false
   first = phrases[at]
-  if first.clause == previous.clause or first.is_in_pair or previous.is_in_pair { return false }
+  if first.clause == previous.clause or first.marks.is_in_pair or previous.marks.is_in_pair {
+    return false
+  }
+
   if first.starts_line { return true }
   if is_per_slash(phrases, at) { return false }
 
@@ -80,7 +84,7 @@ fn is_after_break(phrases: [Phrase], at: Int, before: Clause) -> Bool {
 // DAYS".
 fn starts_other_amount(phrases: [Phrase], before: Clause) -> Bool {
   match before.name {
-    some(:one(end)) => phrases[0].name == :one(end.other())
+    some(:one(end)) => phrases[0].marks.name == :one(end.other())
       and phrases.get(skip_fillers(phrases, 1))?.role is some(:figure)
     some(:both(_)) => phrases[0].role is :figure
     none => false
@@ -93,7 +97,7 @@ pub fn is_parting_slash(phrases: [Phrase], at: Int) -> Bool {
   joins_headings = phrases.get(at - 1)?.role is some(:demurrage | :despatch)
     and phrases.get(at + 1)?.role is some(:demurrage | :despatch)
   phrases[at].role is :slash
-    and not phrases[at].is_in_pair
+    and not phrases[at].marks.is_in_pair
     and not joins_headings
     and not is_per_slash(phrases, at)
 }
@@ -124,7 +128,7 @@ pub fn mark_owners(edit phrases: List<Phrase>, clauses: [Clause]) {
 
   for index, clause in clauses {
     for at in clause.start..clause.end {
-      phrases[at].owner = if clause.first_side is some(side) and at >= side.start {
+      phrases[at].marks.owner = if clause.first_side is some(side) and at >= side.start {
         side.end
       } else {
         clause.owner()
@@ -132,7 +136,7 @@ pub fn mark_owners(edit phrases: List<Phrase>, clauses: [Clause]) {
     }
 
     before = clauses.get(index - 1) else continue
-    phrases[clause.start].is_barrier = is_kept_apart(phrases, before, clause)
+    phrases[clause.start].marks.is_barrier = is_kept_apart(phrases, before, clause)
     if clause.is_cut { phrases[clause.start].starts_clause = true }
   }
 }
@@ -168,7 +172,7 @@ fn is_word(phrase: Phrase) -> Bool { phrase.role is not :filler | :stop | :slash
 // Returns where the words end that the clause at this index may take in. They may be in the next.
 pub fn reach_of(phrases: [Phrase], clauses: [Clause], index: Int) -> Int {
   next = clauses.get(index + 1) else return phrases.size
-  if phrases[next.start].is_barrier { next.start } else { next.end }
+  if phrases[next.start].marks.is_barrier { next.start } else { next.end }
 }
 
 pub fn are_two_ends(one: Clause, other: Clause) -> Bool {
@@ -181,16 +185,16 @@ pub fn leading_name(phrases: [Phrase], clause: Clause) -> Int? {
     not phrase.is_link() and phrase.role is not :clause_number
   })
 
-  if phrases[at].name is none { none } else { at }
+  if phrases[at].marks.name is none { none } else { at }
 }
 
-// Makes the flags in each clause with BENDS both ends'. Answers of NO have to be applied first.
+// Makes the flags in each clause with BENDS both ends'.
 pub fn share_flags(edit phrases: List<Phrase>, clauses: [Clause]) {
   claim have_same_places(old phrases, phrases)
 
   for clause in clauses {
     if not has_bends(phrases[clause.start..clause.end]) { continue }
-    for at in clause.start..clause.end { phrases[at].shares_flags = true }
+    for at in clause.start..clause.end { phrases[at].marks.shares_flags = true }
   }
 
   // "DEM / HD" is one phrase, but its flag is for the clause that it ends in.
@@ -198,8 +202,8 @@ pub fn share_flags(edit phrases: List<Phrase>, clauses: [Clause]) {
     if phrases[at].role is not :demurrage or phrases[at].inner_breaks == 0 { continue }
     is_followed = phrases.get(at + 1)?.clause == phrases[at].clause + phrases[at].inner_breaks
     owner = if is_followed { phrases[at + 1].flags_owner() } else { none }
-    phrases[at].owner = owner else phrases[at].owner
-    phrases[at].shares_flags = owner is none
+    phrases[at].marks.owner = owner else phrases[at].marks.owner
+    phrases[at].marks.shares_flags = owner is none
   }
 }
 

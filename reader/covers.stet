@@ -71,20 +71,20 @@ fn cover(edit phrases: List<Phrase>, start: Int, second: Clause, is_named: Bool)
     // A name heads a time only where no other matter does.
     if (is_named and not is_other_matters)
         or first.any(
-          word => word.role is :laytime and (word.name is none or not is_other_matters)
+          word => word.role is :laytime and (word.marks.name is none or not is_other_matters)
         ) {
-      phrases[at].heading = :laytime
+      phrases[at].marks.heading = :laytime
     }
   } else if has_slash and rate_heading_for(first, lead, phrases[at..second.end]) is some(found) {
     is_in_lead = found < lead.size
-    phrases[at].second_heading = heading_pair(first[found..])?.second
-    phrases[at].heading = heading_of(phrases[start + found])
+    phrases[at].marks.second_heading = heading_pair(first[found..])?.second
+    phrases[at].marks.heading = heading_of(phrases[start + found])
 
     // The half despatch of "DHD LOAD USD 500" is part of the heading.
-    if is_in_lead { phrases[start + found].shares_flags = true }
+    if is_in_lead { phrases[start + found].marks.shares_flags = true }
   }
 
-  phrases[at].is_other_matters = is_other_matters
+  phrases[at].marks.is_other_matters = is_other_matters
   is_others_time
 }
 

@@ -215,13 +215,13 @@ pub fn size_with_negated(phrases: [Phrase]) -> Int {
 
   at = 1
     + (phrases[1..].find_where(next => {
-      next.role is not :filler | :clause_number or next.name is not none
+      next.role is not :filler | :clause_number or next.marks.name is not none
     }) else return 1)
 
   next = phrases[at]
   ends_sentence = phrases[1].follows_full_stop and next.role is not :figure
   is_answer = first.spelling == "NO" and (next.line != first.line or ends_sentence)
-  if is_answer or next.is_separator() or next.name is not none { 1 } else { at + 1 }
+  if is_answer or next.is_separator() or next.marks.name is not none { 1 } else { at + 1 }
 }
 
 // Returns all that a recap says no to. `answered` is from `apply_answers`. A no to another matter's

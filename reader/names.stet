@@ -1,8 +1,9 @@
 // Finds the words that name an end, such as "LOAD PORT", or both, such as "LOAD/DISCH".
 
 import ./fractions { mixed_size }
+import ./marks { Name }
 import ./pairs { pair_at }
-import ./phrases { Name, Phrase, are_in_order }
+import ./phrases { Phrase, are_in_order }
 import ./terms { End }
 import ./vocabulary { discharging_names, loading_names }
 
@@ -27,7 +28,8 @@ pub fn join_names(phrases: [Phrase]) -> List<Phrase> {
     if previous?.clause != phrase.clause { last_name = none }
 
     if name_at(phrases[at..]) is some((name, name_size)) {
-      phrase = Phrase { ..phrase, role: :filler, name }
+      phrase.role = :filler
+      phrase.marks.name = name
       size = name_size
       last_name = name
     } else if last_name is some(:both(_)) and mixed_size(phrases, at) is not none {
@@ -35,14 +37,15 @@ pub fn join_names(phrases: [Phrase]) -> List<Phrase> {
     } else if last_name is some(:both(first_end))
         and previous?.role is not some(:currency(_) | :demurrage | :despatch)
         and pair_at(phrases[at..], is_after_name) is some((spelling, pair_size)) {
-      phrase = Phrase { ..phrase, spelling, first_end }
+      phrase.spelling = spelling
+      phrase.marks.first_end = first_end
       size = pair_size
     }
 
     // The slash of "LOAD / DISCH" or "36 / 48 HRS" ends no clause.
     last = phrases[at + size - 1]
     false_breaks += last.clause - phrases[at].clause
-    is_after_name = phrase.name is not none or (is_after_name and phrase.role is :filler)
+    is_after_name = phrase.marks.name is not none or (is_after_name and phrase.role is :filler)
     joined.push(Phrase { ..phrase, end: last.end })
     at += size
   }

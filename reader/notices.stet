@@ -29,7 +29,7 @@ pub fn terms_of_other_matters(phrases: [Phrase], laytime_clauses: Set<Int>) -> S
 
     if laytime_clauses.has(clause[0].clause) { continue }
     matter_at = clause.find_where(
-      phrase => phrase.is_other_matters or other_matters.has(phrase.spelling)
+      phrase => phrase.marks.is_other_matters or other_matters.has(phrase.spelling)
     ) else continue
 
     var is_set_aside = false
@@ -61,7 +61,7 @@ fn denies_which_days_count(phrase: Phrase) -> Bool {
 // Whether no laytime is read from this clause, and it has named another matter by this position.
 spec fn is_other_matters(clause: [Phrase], at: Int, laytime_clauses: Set<Int>) -> Bool {
   0 <= at < clause.size and not laytime_clauses.has(clause[0].clause) and any before in 0..=at {
-    clause[before].is_other_matters or other_matters.has(clause[before].spelling)
+    clause[before].marks.is_other_matters or other_matters.has(clause[before].spelling)
   }
 }
 

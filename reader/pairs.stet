@@ -28,7 +28,8 @@ pub fn pair_at(phrases: [Phrase], is_after_name: Bool) -> (Text, Int)? {
 
 // Returns what a figure gives each end if it's a pair, and otherwise just itself, for `owner`.
 pub fn shares_of(figure: Phrase, is_thousands: Bool, owner: End?) -> List<(End?, Weight)> {
-  end = figure.first_end else return [(owner, Weight { figure: figure.spelling, is_thousands })]
+  end = figure.marks.first_end
+    else return [(owner, Weight { figure: figure.spelling, is_thousands })]
   (first, second) = figure.spelling.cut('/')
   last = second else panic("a pair has a slash")
   has_thousand = first.ends_with("K") or (is_thousands and shares_thousand(first, last))

@@ -24,6 +24,7 @@ pub fn phrases_to_read(recap: Str, is_by_end: Bool) -> Prepared {
   claim is_by_end or has_no_length(result.phrases)
   claim is_by_end or (have_no_end(result.phrases) and result.tonnages.is_empty())
 
+  // The lengths of days go first, or one could come between a term and its answer.
   var (phrases, day_lengths) = phrases_and_lengths(recap)
   if is_by_end { return prepared_by_end(phrases, day_lengths) }
 
@@ -33,20 +34,29 @@ pub fn phrases_to_read(recap: Str, is_by_end: Bool) -> Prepared {
   Prepared { phrases, day_lengths, answered }
 }
 
+// Each pass sets its own fields of EndMarks, and comes after those that it needs.
 fn prepared_by_end(take written: List<Phrase>, take day_lengths: List<DayLength>) -> Prepared {
   claim if are_in_order(old written) { are_in_order(result.phrases) }
 
+  // A name is a linking word to all that follows, and its slash ends no clause.
   var phrases = join_names(written)
   _ = take written
+
+  // The slashes inside a pair of rates are found first, since no clause may be cut at one.
   mark_rate_pairs(edit phrases)
   clauses = split_sides(phrases, clauses_of(phrases))
   mark_owners(edit phrases, clauses)
 
-  // A cut ends the clause of a NO, and a BENDS that's denied shares nothing.
+  // A cut ends the clause of a NO, and a BENDS that's answered shares nothing.
   answered = apply_answers(edit phrases)
   share_flags(edit phrases, clauses)
+
+  // A heading reaches as far as a barrier, and keeps the 400 of "DEM LOAD 500 / DISCH 400 PWWD"
+  // from being a cargo rate.
   mark_headings(edit phrases, clauses)
   tonnages = take_tonnages(edit phrases, clauses)
+
+  // A second sum is one that's neither covered by a heading nor a tonnage.
   mark_second_sums(edit phrases, clauses)
   Prepared { phrases, day_lengths, answered, tonnages }
 }

@@ -7,7 +7,7 @@ import ./phrases { Phrase, is_time_at }
 pub fn names_rate(phrase: Phrase) -> Bool {
   phrase.role is :demurrage | :despatch | :denied(:half_despatch | :free_despatch)
     or phrase.is_about(:despatch)
-    or phrase.heading is some(:demurrage | :despatch)
+    or phrase.marks.heading is some(:demurrage | :despatch)
 }
 
 // The first `size` phrases are a rate or its heading. If its period names a kind of day, returns

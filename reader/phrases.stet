@@ -1,16 +1,8 @@
 // A phrase is a word, a figure or a few words that have one meaning. Terms are read from phrases.
 
+import ./marks { EndMarks }
 import ./terms { End, Flag, Term }
 import ./vocabulary { Role, trailing_periods }
-
-// A name for both ends holds the one that it names first.
-pub type Name = one(End) | both(End)
-
-pub fn Name.owner(self) -> End? {
-  if self is :one(end) { end } else { none }
-}
-
-pub type Heading = Term where it is :laytime | :demurrage | :despatch
 
 pub data Phrase {
   role: Role,
@@ -32,28 +24,7 @@ pub data Phrase {
   inner_breaks: Int = 0,
   // How many brackets have opened up to its end.
   brackets: Int,
-
-  // The rest are only set in a reading for an end.
-  name: Name? = none,
-  // The end that has the first of its figures, if it's a pair such as "36/48".
-  first_end: End? = none,
-  // Whether it's a slash inside a pair of rates, or between their headings.
-  is_in_pair: Bool = false,
-  // The end that its clause is for, unless that's both.
-  owner: End? = none,
-  // Whether its flags are for both ends even so.
-  shares_flags: Bool = false,
-  // Whether nothing that's read from earlier phrases may go on to this one.
-  is_barrier: Bool = false,
-  // The headings that the amount which starts here has from the other end's clause.
-  heading: Heading? = none,
-  second_heading: Heading? = none,
-  // Whether the other end's word for another matter covers the clause from here on.
-  is_other_matters: Bool = false,
-  // Whether the last name in its clause, up to here, is for both ends.
-  follows_both: Bool = false,
-  // Whether the next slash on its line is straight before a sum that has no heading.
-  precedes_second_sum: Bool = false,
+  marks: EndMarks = EndMarks {},
 } where role is not :unknown | :defence_cover | :clause_number | :denied(_) or flags.is_empty()
 
 // Whether this is never a part of an amount: an unknown word, the ship's cover, a clause's number,
@@ -69,7 +40,7 @@ pub fn Phrase.negates_next(self) -> Bool { @role is :negation(:open) }
 pub fn Phrase.is_separator(self) -> Bool { @role is :stop | :slash }
 
 // Whether this is punctuation or a linking word, and no name.
-pub fn Phrase.is_link(self) -> Bool { @role is :stop | :slash | :filler and @name is none }
+pub fn Phrase.is_link(self) -> Bool { @role is :stop | :slash | :filler and @marks.name is none }
 
 // Whether this is a heading and no more. "DHD" and "HD" give despatch by themselves, so they need
 // no amount, and are never one of a pair.
@@ -81,7 +52,7 @@ pub fn Phrase.is_plain_heading(self) -> Bool {
 pub fn Phrase.is_rate_heading(self) -> Bool { @is_plain_heading() and @role is not :laytime }
 
 pub fn Phrase.flags_owner(self) -> End? {
-  if @shares_flags { none } else { @owner }
+  if @marks.shares_flags { none } else { @marks.owner }
 }
 
 pub fn Phrase.is_about(self, term: Term) -> Bool { @flags.any(flag => flag.term == term) }
@@ -126,5 +97,7 @@ pub spec fn have_same_places(before: [Phrase], after: [Phrase]) -> Bool {
 
 // Whether no phrase is one end's, or a pair that has a figure for each.
 pub spec fn have_no_end(phrases: [Phrase]) -> Bool {
-  every phrase in phrases { phrase.owner is none and phrase.first_end is none }
+  every phrase in phrases {
+    phrase.marks.owner is none and phrase.marks.first_end is none
+  }
 }

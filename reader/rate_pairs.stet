@@ -13,7 +13,6 @@ import ./own_headings { heads_sum_before, own_headings_after }
 import ./phrases { Phrase, have_same_places, skip_fillers }
 import ./rates { pair_size }
 
-// The names have to be joined first.
 pub fn mark_rate_pairs(edit phrases: List<Phrase>) {
   claim have_same_places(old phrases, phrases)
 
@@ -35,7 +34,7 @@ pub fn mark_rate_pairs(edit phrases: List<Phrase>) {
     }
 
     at = start + size
-    for edit phrase in phrases[start..at] { phrase.is_in_pair = phrase.role is :slash }
+    for edit phrase in phrases[start..at] { phrase.marks.is_in_pair = phrase.role is :slash }
     last_pair_end = at
     last_pair_line = phrases[at - 1].line
   }
@@ -105,15 +104,15 @@ fn follows_own_sum(phrases: [Phrase], at: Int) -> Bool {
 // since "500/400" is one figure.
 fn is_for_each_end(phrases: [Phrase], start: Int, end: Int) -> Bool {
   next = skip_fillers(phrases, end)
-  name = phrases[end..next].first_where(word => word.name is not none) else return false
-  other = (name.name?.owner() else return false).other()
+  name = phrases[end..next].first_where(word => word.marks.name is not none) else return false
+  other = (name.marks.name?.owner() else return false).other()
   if name.clause != phrases[end - 1].clause or phrases.get(next)?.clause == name.clause {
     return false
   }
 
   words = phrases[(word_before(phrases, start) else -1) + 1..end]
   currency_at = words.find_last_where(word => word.role is :currency(_)) else return false
-  words.any(word => word.name == :one(other)) and words[currency_at - 1].role is :slash
+  words.any(word => word.marks.name == :one(other)) and words[currency_at - 1].role is :slash
 }
 
 // Returns the position of the last phrase before this one that's no name or linking word of its

@@ -250,7 +250,7 @@ fn trailing_period(phrases: [Phrase], at: Int) -> (Period?, Int) {
 
   // The hour may be a cargo rate's, as in "HOURLY LOAD RATE".
   next_at = skip_fillers(after, 0)
-  if after[..next_at].any(link => link.name is not none and not link.starts_clause) {
+  if after[..next_at].any(link => link.marks.name is not none and not link.starts_clause) {
     return (:unclear, 0)
   }
 

@@ -142,7 +142,7 @@ fn Scanner.read_all(edit self, phrases: [Phrase]) {
 // Returns the position of the first barrier after this one, or else the end.
 fn next_barrier(phrases: [Phrase], at: Int) -> Int {
   after = phrases[at + 1..]
-  at + 1 + (after.find_where(phrase => phrase.is_barrier) else after.size)
+  at + 1 + (after.find_where(phrase => phrase.marks.is_barrier) else after.size)
 }
 
 // Reads whatever these phrases start with, and returns how many of them that took. The first reader
@@ -158,7 +158,7 @@ fn Scanner.read_next(edit self, phrases: [Phrase]) -> Int {
   if first.role is :clause_number { @list(first) }
   if first.is_separator() or first.role is :filler | :clause_number { return 1 }
 
-  if first.is_other_matters { @follows_unknown = true }
+  if first.marks.is_other_matters { @follows_unknown = true }
   stated_before = @statements.size
   known = @read_tonnage(phrases)
     else @read_period_length(phrases)

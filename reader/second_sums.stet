@@ -8,15 +8,14 @@ import ./per_units { per_unit_at }
 import ./phrases { Phrase, have_same_places, skip_fillers }
 import ./strays { Stray }
 
-// The headings and the tonnages have to be found first.
 pub fn mark_second_sums(edit phrases: List<Phrase>, clauses: [Clause]) {
   claim have_same_places(old phrases, phrases)
 
   for clause in clauses {
     var follows_both = clause.is_second_side
     for at in clause.start..clause.end {
-      if phrases[at].name is some(name) { follows_both = name is :both(_) }
-      phrases[at].follows_both = follows_both
+      if phrases[at].marks.name is some(name) { follows_both = name is :both(_) }
+      phrases[at].marks.follows_both = follows_both
     }
   }
 
@@ -27,7 +26,7 @@ pub fn mark_second_sums(edit phrases: List<Phrase>, clauses: [Clause]) {
     if phrases[at].role is not :slash or per_unit_at(phrases, at) is not none { continue }
 
     if starts_unheaded_sum(phrases[at + 1..]) {
-      for before in start..at { phrases[before].precedes_second_sum = true }
+      for before in start..at { phrases[before].marks.precedes_second_sum = true }
     }
 
     start = at + 1
@@ -37,16 +36,16 @@ pub fn mark_second_sums(edit phrases: List<Phrase>, clauses: [Clause]) {
 fn starts_unheaded_sum(phrases: [Phrase]) -> Bool {
   size = sum_size(phrases) else return false
   after = phrases[skip_fillers(phrases, size)..]
-  phrases[0].heading is none and not heads_sum_before(after, :its_sentence)
+  phrases[0].marks.heading is none and not heads_sum_before(after, :its_sentence)
 }
 
 // The first `size` phrases state a rate. If a second sum refuses it, returns the next figure to
 // quote with it. That's no further, so that a line of many rates isn't quoted whole for each.
 pub fn second_sum_after(phrases: [Phrase], size: Int) -> Stray? {
   last = phrases[size - 1]
-  if not last.precedes_second_sum { return none }
+  if not last.marks.precedes_second_sum { return none }
   figure_at = try phrases.find_where(phrase => phrase.role is :figure)
-  if not phrases[..figure_at + 1].any(phrase => phrase.follows_both) { return none }
+  if not phrases[..figure_at + 1].any(phrase => phrase.marks.follows_both) { return none }
 
   next = phrases[size..].first_where(phrase => phrase.role is :figure)
   Stray { phrase: next else last, fault: :unreadable }

@@ -48,14 +48,14 @@ fn sides_of(phrases: [Phrase], clause: Clause, next: Clause?) -> (Side, Int)? {
   }
 
   words = phrases[..clause.end]
-  name_at = clause.start + try words[clause.start..].find_where(word => word.name is not none)
+  name_at = clause.start + try words[clause.start..].find_where(word => word.marks.name is not none)
   amount_at = first_amount(words, skip_fillers(words, name_at))
   for at in name_at..(amount_at else clause.end) {
     if is_first_side_cqd(phrases[..reach], at) { return (Side { start: at, end }, at + 1) }
   }
 
   start = try amount_at
-  if words[start].first_end is not none { return none }
+  if words[start].marks.first_end is not none { return none }
 
   is_time = starts_time(words, start)
   for at in start..min(clause.end + 1, reach) {

@@ -85,8 +85,8 @@ fn is_gear(phrase: Phrase) -> Bool { gear_words.has(phrase.spelling) }
 // A rate's kind of day is for the end of its figure, even on a later line.
 fn take_word(edit phrases: List<Phrase>, at: Int, figure_at: Int) {
   phrases[at].role = :tonnage
-  phrases[at].heading = none
-  phrases[at].owner = phrases[figure_at].owner
+  phrases[at].marks.heading = none
+  phrases[at].marks.owner = phrases[figure_at].marks.owner
 
   // The length of a day sets no kind of day.
   if at > figure_at and phrases[figure_at..at].any(is_day) { phrases[at].flags = [] }
@@ -141,7 +141,7 @@ fn has_own_period(phrases: [Phrase], at: Int) -> Bool {
 // term. That of "DEM LOAD 500 PWWD" is demurrage.
 fn may_lack_unit(phrases: [Phrase], at: Int, unit_at: Int, setting: Setting) -> Bool {
   next = phrases.get(unit_at) else return false
-  is_period = next.is_pwwd() and phrases[at].heading is none
+  is_period = next.is_pwwd() and phrases[at].marks.heading is none
   if not is_period and not next.is_about(:day_counting) { return false }
   if at == setting.side_at { return true }
 
@@ -150,7 +150,7 @@ fn may_lack_unit(phrases: [Phrase], at: Int, unit_at: Int, setting: Setting) -> 
   has_rate_heading = word_before(phrases, name_at) is some(before)
     and phrases[before].is_rate_heading()
     and phrases[before].clause == name.clause
-  name.name is not none and name.clause == phrases[at].clause and not has_rate_heading
+  name.marks.name is not none and name.clause == phrases[at].clause and not has_rate_heading
 }
 
 fn rate_at(
@@ -165,9 +165,10 @@ fn rate_at(
     start: start_of_rate(phrases, at),
     end: period.end,
     is_rate: true,
-    shares: shares_of(phrases[at], weight.is_thousands, phrases[at].owner).map(((owner, share)) => {
-      (owner, kilograms_in(share, Period { ..period, fault }, is_broken(phrases, at)))
-    }),
+    shares: shares_of(phrases[at], weight.is_thousands, phrases[at].marks.owner)
+      .map(((owner, share)) => {
+        (owner, kilograms_in(share, Period { ..period, fault }, is_broken(phrases, at)))
+      }),
     has_gear: setting.has_gear,
   }
 }
@@ -211,10 +212,10 @@ fn cargo_word_before(phrases: [Phrase], at: Int) -> Int? {
 // a barrier comes between them.
 fn word_before(phrases: [Phrase], at: Int) -> Int? {
   found = try phrases[..at].find_last_where(
-    phrase => phrase.role is not :filler or phrase.name is not none
+    phrase => phrase.role is not :filler or phrase.marks.name is not none
   )
 
-  if phrases[found + 1..at + 1].any(phrase => phrase.is_barrier) { none } else { found }
+  if phrases[found + 1..at + 1].any(phrase => phrase.marks.is_barrier) { none } else { found }
 }
 
 // Whether "10 PCT MOLOO" starts at this position.

@@ -70,7 +70,7 @@ fn Scanner.read_covered(edit self, phrases: [Phrase]) -> Int? {
   claim @has_tried(old self, phrases, result)
   claim @adds_no_end(old self, phrases)
 
-  term = try phrases[0].heading
+  term = try phrases[0].marks.heading
   if not @follows_unknown
       and amount_before_heading(phrases, @currency) is some((_, _, at))
       and (not phrases[at].flags.is_empty()
@@ -80,7 +80,7 @@ fn Scanner.read_covered(edit self, phrases: [Phrase]) -> Int? {
   }
 
   if term is not :laytime
-      and phrases[0].second_heading is some(other)
+      and phrases[0].marks.second_heading is some(other)
       and other is not :laytime
       and rate_pair(phrases, @currency, follows_headings: true) is some((first, some(second))) {
     _ = @state(term, first, phrases, first.size)

@@ -68,7 +68,7 @@ fn Scanner.state_laytime(edit self, amount: Amount, phrases: [Phrase], size: Int
   }
 
   words = phrases[..size]
-  at = words.find_where(phrase => phrase.first_end is not none) else {
+  at = words.find_where(phrase => phrase.marks.first_end is not none) else {
     @add(:laytime, laytime_value(amount, words, lengths), span, owner_of(words))
     return
   }
@@ -107,7 +107,8 @@ fn Scanner.state_cargo_rate(edit self, tonnage: Tonnage, phrases: [Phrase], size
 // An amount is for the end of its figure's clause, or else of its heading's.
 fn owner_of(phrases: [Phrase]) -> End? {
   figure = try phrases.first_where(phrase => phrase.role is :figure)
-  figure.owner else (try phrases.first_where(phrase => heading_of(phrase) is not none)).owner
+  figure.marks.owner
+    else (try phrases.first_where(phrase => heading_of(phrase) is not none)).marks.owner
 }
 
 fn Scanner.state_laytime_flags(edit self, phrases: [Phrase]) {

@@ -11,7 +11,7 @@ fn Scanner.read_tonnage(edit self, phrases: [Phrase]) -> Int? {
 
   // If its first word was negated, the rest are listed, apart from a name.
   tonnage = @tonnages.get(phrases[0].start)
-    else return if phrases[0].name is none { none } else { 1 }
+    else return if phrases[0].marks.name is none { none } else { 1 }
   size = 1
     + (phrases[1..].find_where(next => next.role is not :tonnage or @tonnages.has(next.start))
       else phrases.size - 1)

@@ -1,5 +1,6 @@
 // What a reading for an end notes on each phrase. In any other reading, nothing is noted.
 
+import ./pairs { FigurePair }
 import ./terms { End, Term }
 
 // A name for both ends holds the one that it names first.
@@ -15,8 +16,8 @@ pub type Heading = Term where it is :laytime | :demurrage | :despatch
 pub data EndMarks {
   // From `join_names`.
   name: Name? = none,
-  // The end that has the first of its figures, if it's a pair such as "36/48".
-  first_end: End? = none,
+  // Its figures, if it's a pair such as "36/48". Few phrases are, so this takes little room.
+  pair: Box<FigurePair>? = none,
 
   // From `mark_rate_pairs`. Whether it's a slash inside a pair of rates, or between their headings.
   is_in_pair: Bool = false,

@@ -36,9 +36,9 @@ pub fn join_names(phrases: [Phrase]) -> List<Phrase> {
       phrase = Phrase { ..phrase, role: :unknown, flags: [] }
     } else if last_name is some(:both(first_end))
         and previous?.role is not some(:currency(_) | :demurrage | :despatch)
-        and pair_at(phrases[at..], is_after_name) is some((spelling, pair_size)) {
-      phrase.spelling = spelling
-      phrase.marks.first_end = first_end
+        and pair_at(phrases[at..], first_end, is_after_name) is some((pair, pair_size)) {
+      phrase.spelling = pair.spelling()
+      phrase.marks.pair = Box.of(pair)
       size = pair_size
     }
 

@@ -5,36 +5,53 @@ import ./rates { shares_thousand }
 import ./terms { End }
 import ./weights { Weight, is_tonnes_at, weight_at }
 
-// If these phrases start with two times or tonnages that share a unit, returns their figures as
-// one, such as "36/48" or "8K/6", and how many phrases those take.
-pub fn pair_at(phrases: [Phrase], is_after_name: Bool) -> (Text, Int)? {
-  (first, slash_at) = try weight_at(phrases, 0)
-  var figures = first.figure, size = 1
-  if phrases[slash_at..] is [slash, second, ..]
-      and slash.role is :slash
-      and second.role is :figure
-      and second.line == phrases[0].line
-      and not first.figure.has('/') {
-    figures = "{first.figure}{if first.is_thousands { "K" } else { "" }}/{second.spelling}"
-    size = slash_at + 2
-  }
+// The first figure is for `first_end`, and the second for the other. A K after the second is a
+// phrase of its own, as it is after any figure.
+pub data FigurePair { first_end: End, first: Weight, second: Text }
+
+// The pair as the one figure that it is with no blanks, such as "36/48". Anything that looks for a
+// single number then refuses it, and can't take one end's figure for both.
+pub fn FigurePair.spelling(self) -> Text {
+  "{@first.figure}{if @first.is_thousands { "K" } else { "" }}/{@second}"
+}
+
+// If these phrases start with two times or tonnages that share a unit, returns their figures, and
+// how many phrases those take.
+pub fn pair_at(phrases: [Phrase], first_end: End, is_after_name: Bool) -> (FigurePair, Int)? {
+  (first, second, size) = try two_figures(phrases)
 
   // The hours of "2/3 DAYS 12 HRS" could be either end's.
   is_time =
     is_time_at(phrases, size - 1) and not is_time_at(phrases, skip_fillers(phrases, size + 1))
-  is_pair = figures.count("/") == 1 and (is_time or is_tonnes_at(phrases, size - 1, is_after_name))
-  if is_pair { (figures, size) } else { none }
+  if second.has('/') or not (is_time or is_tonnes_at(phrases, size - 1, is_after_name)) {
+    return none
+  }
+
+  (FigurePair { first_end, first, second }, size)
 }
 
-// Returns what a figure gives each end if it's a pair, and otherwise just itself, for `owner`.
-pub fn shares_of(figure: Phrase, is_thousands: Bool, owner: End?) -> List<(End?, Weight)> {
-  end = figure.marks.first_end
-    else return [(owner, Weight { figure: figure.spelling, is_thousands })]
-  (first, second) = figure.spelling.cut('/')
-  last = second else panic("a pair has a slash")
-  has_thousand = first.ends_with("K") or (is_thousands and shares_thousand(first, last))
+// Returns the figures on each side of a slash, and how many phrases they take. They're one phrase
+// unless a blank or a K comes between them.
+fn two_figures(phrases: [Phrase]) -> (Weight, Text, Int)? {
+  (first, slash_at) = try weight_at(phrases, 0)
+  if first.figure.cut('/') is (before, some(after)) {
+    return (Weight { figure: before, is_thousands: false }, after, 1)
+  }
+
+  [slash, second, ..] = phrases[slash_at..] else return none
+  is_pair = slash.role is :slash and second.role is :figure and second.line == phrases[0].line
+  if is_pair { (first, second.spelling, slash_at + 2) } else { none }
+}
+
+// Returns what a figure gives each end if it's a pair, and otherwise just itself. `is_thousands`
+// says whether a K follows it.
+pub fn shares_of(figure: Phrase, is_thousands: Bool) -> List<(End?, Weight)> {
+  pair = figure.marks.pair
+    else return [(figure.marks.owner, Weight { figure: figure.spelling, is_thousands })]
+  has_thousand =
+    pair.first.is_thousands or (is_thousands and shares_thousand(pair.first.figure, pair.second))
   [
-    (end, Weight { figure: first.trim_suffix("K"), is_thousands: has_thousand }),
-    (end.other(), Weight { figure: last, is_thousands }),
+    (pair.first_end, Weight { figure: pair.first.figure, is_thousands: has_thousand }),
+    (pair.first_end.other(), Weight { figure: pair.second, is_thousands }),
   ]
 }

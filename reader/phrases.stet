@@ -97,7 +97,5 @@ pub spec fn have_same_places(before: [Phrase], after: [Phrase]) -> Bool {
 
 // Whether no phrase is one end's, or a pair that has a figure for each.
 pub spec fn have_no_end(phrases: [Phrase]) -> Bool {
-  every phrase in phrases {
-    phrase.marks.owner is none and phrase.marks.first_end is none
-  }
+  every phrase in phrases { phrase.marks.owner is none and phrase.marks.pair is none }
 }

@@ -55,7 +55,7 @@ fn sides_of(phrases: [Phrase], clause: Clause, next: Clause?) -> (Side, Int)? {
   }
 
   start = try amount_at
-  if words[start].marks.first_end is not none { return none }
+  if words[start].marks.pair is not none { return none }
 
   is_time = starts_time(words, start)
   for at in start..min(clause.end + 1, reach) {

@@ -165,10 +165,9 @@ fn rate_at(
     start: start_of_rate(phrases, at),
     end: period.end,
     is_rate: true,
-    shares: shares_of(phrases[at], weight.is_thousands, phrases[at].marks.owner)
-      .map(((owner, share)) => {
-        (owner, kilograms_in(share, Period { ..period, fault }, is_broken(phrases, at)))
-      }),
+    shares: shares_of(phrases[at], weight.is_thousands).map(((owner, share)) => {
+      (owner, kilograms_in(share, Period { ..period, fault }, is_broken(phrases, at)))
+    }),
     has_gear: setting.has_gear,
   }
 }

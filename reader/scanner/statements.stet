@@ -68,14 +68,14 @@ fn Scanner.state_laytime(edit self, amount: Amount, phrases: [Phrase], size: Int
   }
 
   words = phrases[..size]
-  at = words.find_where(phrase => phrase.marks.first_end is not none) else {
+  at = words.find_where(phrase => phrase.marks.pair is not none) else {
     @add(:laytime, laytime_value(amount, words, lengths), span, owner_of(words))
     return
   }
 
   // Each figure of "L/D 36/48 HRS" is read with the unit.
   var side = copy words[at..]
-  for (owner, share) in shares_of(words[at], false, none) {
+  for (owner, share) in shares_of(words[at], is_thousands: false) {
     side[0].spelling = share.words()
     time = time_amount(side) else panic("a figure is always an amount")
     @add(:laytime, laytime_value(time, side, lengths), span, owner)

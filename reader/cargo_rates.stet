@@ -107,7 +107,7 @@ pub fn is_per_gear(clause: [Phrase]) -> Bool {
   var follows_per = false
   for at, phrase in clause {
     if follows_per and gear_words.has(phrase.spelling) { return true }
-    if phrase.role is not :unknown {
+    if phrase.role is not :unknown(_) {
       follows_per = phrase.role is :per or is_per_slash(clause, at)
     }
   }
@@ -118,7 +118,7 @@ pub fn is_per_gear(clause: [Phrase]) -> Bool {
 // Returns the period that a hatch or the like keeps from its tonnes, which end at this position, as
 // in "1,000 MT PER HATCH PER DAY". It takes no words, so they're listed.
 pub fn period_behind_gear(phrases: [Phrase], at: Int) -> Period? {
-  next = at + try phrases[at..].find_where(word => word.role is not :unknown | :per | :slash)
+  next = at + try phrases[at..].find_where(word => word.role is not :unknown(_) | :per | :slash)
   has_period = unit_at(phrases, next) is not none
     or is_time_at(phrases, next)
     or phrases[next].is_about(:day_counting)

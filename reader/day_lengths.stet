@@ -209,7 +209,7 @@ fn hours_size(phrases: [Phrase]) -> Int? {
 
   // "RUNNING HOURS" is two phrases if a line breaks it.
   word = try phrases.get(1)
-  at = if word.role is :unknown and usual_spelling(word.spelling) == "RUNNING" { 2 } else { 1 }
+  at = if word.role is :unknown(_) and usual_spelling(word.spelling) == "RUNNING" { 2 } else { 1 }
   unit = try phrases.get(at)
   is_hours = unit.role is :time(:hours) and unit.flags.all(flag => flag is :running_days)
   if is_hours { at + 1 } else { none }

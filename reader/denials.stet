@@ -20,7 +20,7 @@ import ./vocabulary { Role }
 // Returns the role of the token at this position, if it's a NOT or a BE that the words around it
 // keep from its usual meaning.
 pub fn role_in_negation(tokens: [Token], at: Int) -> Role? {
-  if is_closing_or_not(tokens, at) { return :unknown }
+  if is_closing_or_not(tokens, at) { return :unknown(:word) }
   if is_negated_be(tokens, at) { return :filler }
   if is_closing_not_allowed(tokens[at..]) { :negation(:closed) } else { none }
 }

@@ -4,7 +4,8 @@
 import ./measures { is_introduced_as_sum }
 import ./phrases { Phrase, have_no_end, have_same_places }
 
-// Makes each such fraction an unknown word.
+// Keeps the figures of each such fraction from being read. The whole number is left as a figure, so
+// that a LAYTIME before it is refused.
 pub fn set_fractions_aside(edit phrases: List<Phrase>) {
   claim have_same_places(old phrases, phrases)
   claim if have_no_end(old phrases) { have_no_end(phrases) }
@@ -12,7 +13,7 @@ pub fn set_fractions_aside(edit phrases: List<Phrase>) {
   for at in 0..phrases.size {
     size = mixed_size(phrases, at) else continue
     for edit phrase in phrases[at + 1..at + size] {
-      if phrase.role is :figure { phrase.role = :unknown }
+      if phrase.role is :figure { phrase.role = :unknown(:mixed_number) }
     }
   }
 }
@@ -48,11 +49,7 @@ pub fn mixed_size(phrases: [Phrase], at: Int) -> Int? {
   if is_mixed { size } else { none }
 }
 
-// Only a figure that has been set aside is an unknown word with a digit in it.
-fn is_number(phrase: Phrase) -> Bool {
-  phrase.role is :figure
-    or (phrase.role is :unknown and phrase.spelling.chars.any(char => char is '0'..='9' | '½'))
-}
+fn is_number(phrase: Phrase) -> Bool { phrase.role is :figure | :unknown(:mixed_number) }
 
 // This is none unless the fraction is less than one.
 fn denominator_of(fraction: Str) -> Int? {

@@ -23,7 +23,7 @@ pub fn phrases_of(recap: Str) -> List<Phrase> {
     (meaning, size) = if role_in_negation(tokens, at) is some(role) {
       (Meaning { role }, 1)
     } else if is_turn_time(tokens, at) {
-      (Meaning { role: :unknown }, 1)
+      (Meaning { role: :unknown(:word) }, 1)
     } else if is_closing_heading(tokens[at..], phrases, clause) {
       longest_phrase(tokens[at..at + 1])
     } else {
@@ -36,7 +36,7 @@ pub fn phrases_of(recap: Str) -> List<Phrase> {
     } else if is_short_per(tokens[at..]) {
       phrases.push(phrase_from(first, Meaning { role: :per }, first.end, clause))
       at += 1  // The slash is passed over.
-    } else if meaning.role is :unknown and split_joined(first, clause) is some(pieces) {
+    } else if meaning.role is :unknown(_) and split_joined(first, clause) is some(pieces) {
       phrases.append(pieces)
     } else {
       last = tokens[at + size - 1]
@@ -84,7 +84,8 @@ pub fn longest_phrase(tokens: [Token]) -> (Meaning, Int) {
 
   if tokens[0].kind is :clause_number { return (Meaning { role: :clause_number }, 1) }
 
-  var longest = (Meaning { role: if tokens[0].kind is :figure { :figure } else { :unknown } }, 1)
+  var longest =
+    (Meaning { role: if tokens[0].kind is :figure { :figure } else { :unknown(:word) } }, 1)
   var words = ""
   for at, token in tokens {
     if token.line != tokens[0].line { break }
@@ -95,7 +96,7 @@ pub fn longest_phrase(tokens: [Token]) -> (Meaning, Int) {
     word = usual_spelling(token.spelling)
     longer = if at == 0 { copy word } else { "{words} {word}" }
     if meanings.get(longer) is some(meaning) {
-      if meaning.role is not :unknown { longest = (meaning, at + 1) }
+      if meaning.role is not :unknown(_) { longest = (meaning, at + 1) }
       words = longer
     } else if at == 0 or is_filler(words) or not is_filler(word) {
       break
@@ -129,7 +130,7 @@ fn is_closing_heading(tokens: [Token], before: [Phrase], clause: Int) -> Bool {
   }
 
   word = before.last_where(
-    phrase => phrase.clause != clause or phrase.role is :unknown | :currency(_) | :other_unit
+    phrase => phrase.clause != clause or phrase.role is :unknown(_) | :currency(_) | :other_unit
   )
   word?.clause == clause
 }

@@ -54,7 +54,7 @@ pub fn leaves_amount(phrases: [Phrase], ends_pair: Bool = false) -> Bool {
   single = amount_size(rest) else return false
   size = if ends_pair { pair_size(rest, follows_headings: true) else single } else { single }
   has_subject = rest.get(size) is some(next)
-    and next.role is :unknown | :negation(_) | :defence_cover
+    and next.role is :unknown(_) | :negation(_) | :defence_cover
     and not next.starts_clause
   has_subject or measures_something_else(phrases[0], rest[..size]) or has_own_heading(rest)
 }

@@ -33,7 +33,7 @@ pub fn join_names(phrases: [Phrase]) -> List<Phrase> {
       size = name_size
       last_name = name
     } else if last_name is some(:both(_)) and mixed_size(phrases, at) is not none {
-      phrase = Phrase { ..phrase, role: :unknown, flags: [] }
+      phrase = Phrase { ..phrase, role: :unknown(:mixed_number), flags: [] }
     } else if last_name is some(:both(first_end))
         and previous?.role is not some(:currency(_) | :demurrage | :despatch)
         and pair_at(phrases[at..], first_end, is_after_name) is some((pair, pair_size)) {

@@ -25,13 +25,13 @@ pub data Phrase {
   // How many brackets have opened up to its end.
   brackets: Int,
   marks: EndMarks = EndMarks {},
-} where role is not :unknown | :defence_cover | :clause_number | :denied(_) or flags.is_empty()
+} where role is not :unknown(_) | :defence_cover | :clause_number | :denied(_) or flags.is_empty()
 
 // Whether this is never a part of an amount: an unknown word, the ship's cover, a clause's number,
 // a denied term, or a term such as SHINC, UU or PWWD. PRO RATA may come between a period and its
 // rate.
 pub spec fn Phrase.stands_apart(self) -> Bool {
-  @role is :unknown | :defence_cover | :clause_number | :denied(_)
+  @role is :unknown(_) | :defence_cover | :clause_number | :denied(_)
     or (@role is :flags_only and @flags != [:pro_rata])
 }
 
@@ -75,7 +75,7 @@ pub fn skip_fillers(phrases: [Phrase], at: Int) -> Int {
 
 // Whether the clause goes on with a word that isn't recognised.
 pub fn is_unknown_at(phrases: [Phrase], at: Int) -> Bool {
-  phrases.get(at) is some(next) and next.role is :unknown and not next.starts_clause
+  phrases.get(at) is some(next) and next.role is :unknown(_) and not next.starts_clause
 }
 
 pub fn is_time_at(phrases: [Phrase], at: Int) -> Bool {

@@ -62,7 +62,7 @@ fn rates_first_size(phrases: [Phrase], start: Int) -> Int? {
   // The first amount may be another's, as in "FRT USD 21 / USD 500 DEM/DESP".
   has_subject = word_before(phrases, start) is some(before)
     and phrases[before].clause == rest[0].clause
-    and phrases[before].role is :unknown | :currency(_) | :demurrage | :despatch
+    and phrases[before].role is :unknown(_) | :currency(_) | :demurrage | :despatch
   if has_subject or sum_size(rest) is none { none } else { at + headings.size }
 }
 
@@ -75,7 +75,7 @@ fn sums_size(phrases: [Phrase]) -> Int? {
   for at in first_size..phrases.size {
     word = phrases[at]
     if word.role is :slash and sum_size(phrases[at + 1..]) is some(size) { return at + 1 + size }
-    qualifies_sum = word.role is :unknown | :slash or word.is_about(:pro_rata) or word.is_pwwd()
+    qualifies_sum = word.role is :unknown(_) | :slash or word.is_about(:pro_rata) or word.is_pwwd()
     if not qualifies_sum or word.clause != phrases[at - 1].clause { break }
   }
 
@@ -89,7 +89,7 @@ fn follows_own_sum(phrases: [Phrase], at: Int) -> Bool {
   for word in reverse phrases[..at] {
     if word.clause != phrases[at].clause { break }
     match word.role {
-      :unknown => return false
+      :unknown(_) => return false
       :currency(_) => has_currency = true
       :laytime | :demurrage | :despatch | :flags_only => break
       else => {}

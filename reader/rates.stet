@@ -255,7 +255,7 @@ fn trailing_period(phrases: [Phrase], at: Int) -> (Period?, Int) {
   }
 
   next = after.get(next_at) else return (:hour, 1)
-  has_subject = next.role is :unknown | :tonnage
+  has_subject = next.role is :unknown(_) | :tonnage
     or may_be_sum_at(after, next_at)
     or (starts_line and next.is_rate_heading())
   if has_subject and not next.starts_clause { (:unclear, 0) } else { (:hour, 1) }
@@ -264,7 +264,7 @@ fn trailing_period(phrases: [Phrase], at: Int) -> (Period?, Int) {
 // Whether the clause goes on with a price for some other matter, as in "RATE FOR CRANES USD 50".
 fn has_own_price(phrases: [Phrase]) -> Bool {
   last =
-    phrases.first_where(phrase => phrase.starts_clause or phrase.role is not :filler | :unknown)
+    phrases.first_where(phrase => phrase.starts_clause or phrase.role is not :filler | :unknown(_))
   last is some(phrase) and phrase.role is :currency(_) and not phrase.starts_clause
 }
 

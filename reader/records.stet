@@ -142,7 +142,7 @@ fn rival_of(flag: Flag, others: [Flag]) -> Flag? {
 
 // A heading or a unit is listed when it stands alone, but not when it's used.
 fn is_known(word: Str) -> Bool {
-  phrases_of(word) is [phrase] and phrase.role is not :unknown | :defence_cover
+  phrases_of(word) is [phrase] and phrase.role is not :unknown(_) | :defence_cover
 }
 
 fn fill_field<F: Field + Owned>(

@@ -27,7 +27,7 @@ test "a known word isn't the caller's own, even if it's listed when it stands al
 // The ship's cover is always listed, so a field can ask for it.
 test "nothing else in the vocabulary can be the caller's own" {
   for phrase, meaning in meanings {
-    if meaning.role is :unknown { continue }
+    if meaning.role is :unknown(_) { continue }
     is_allowed = mistake_in(:abbreviation(phrase), true) is none
     expect (phrase, is_allowed) == (phrase, meaning.role is :defence_cover)
   }

@@ -45,7 +45,7 @@ fn stray_figure(phrases: [Phrase]) -> Stray? {
 fn has_own_subject(phrases: [Phrase]) -> Bool {
   next = phrases.first() else return false
   if next.starts_clause { return false }
-  if next.role is :time(_) | :other_unit | :unknown or next.is_pwwd() { return true }
+  if next.role is :time(_) | :other_unit | :unknown(_) or next.is_pwwd() { return true }
 
   at = phrases.find_where(phrase => {
     phrase.role is not :thousand | :currency(_) | :per_day | :per_hour | :filler

@@ -148,7 +148,7 @@ fn is_qualified(after: [Phrase]) -> Bool {
   is_period = next.role is :per | :per_day
     or next.is_pwwd()
     or (next.role is :slash and after.get(1)?.role is some(:time(_)))
-  not next.starts_clause and (is_period or next.role is :unknown or next.needs_rate_before())
+  not next.starts_clause and (is_period or next.role is :unknown(_) or next.needs_rate_before())
 }
 
 fn time_at(phrases: [Phrase], at: Int) -> Time? {

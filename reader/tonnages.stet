@@ -201,7 +201,7 @@ fn cargo_word_before(phrases: [Phrase], at: Int) -> Int? {
   word_at = try word_before(phrases, at)
   if not cargo_words.has(phrases[word_at].spelling) { return none }
   is_second = phrases.get(word_at - 1) is some(first)
-    and first.role is :unknown
+    and first.role is :unknown(_)
     and cargo_words.has(first.spelling)
     and not phrases[word_at].starts_clause
   if is_second { word_at - 1 } else { word_at }

@@ -30,7 +30,13 @@ pub type Role =
   | filler
   | slash
   | stop
-  | unknown
+  | unknown(Unknown)
+
+// What an unknown phrase is. Each is listed, and may be the subject or the unit of a figure.
+pub type Unknown =
+  | word
+  // A figure of a time such as "2 1/2 DAYS".
+  | mixed_number
 
 // The NOT of a NOT ALLOWED that's complete is closed, and negates nothing after it.
 pub type Negation = open | closed
@@ -169,7 +175,7 @@ fn index_phrases() -> Map<Text, Meaning> {
       index[phrase] = Meaning { role, flags }
       for at, byte in phrase.bytes {
         if byte == ' ' {
-          _ = index.get_or_insert(phrase[..at], Meaning { role: :unknown })
+          _ = index.get_or_insert(phrase[..at], Meaning { role: :unknown(:word) })
         }
       }
     }

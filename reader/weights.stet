@@ -53,7 +53,7 @@ pub fn is_broken(phrases: [Phrase], at: Int) -> Bool {
 
   has_subject = not first.starts_clause
     and phrases.get(first_at - 1)?.role
-      is some(:currency(_) | :demurrage | :despatch | :figure | :unknown)
+      is some(:currency(_) | :demurrage | :despatch | :figure | :unknown(_))
   is_group = first.spelling.size <= 3 and figure.spelling.cut('.').0.size == 3
   not has_subject and (is_group or link == "/" or first.clause == figure.clause)
 }

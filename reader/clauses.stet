@@ -153,7 +153,7 @@ pub fn is_under_heading(phrases: [Phrase], before: Clause, clause: Clause) -> Bo
   words = phrases[clause.start..clause.end]
   heading = above.last_where(phrase => phrase.is_plain_heading()) else return false
   at = first_word(words) else return false
-  is_its_kind = if heading.role is :laytime {
+  is_its_kind = if heading.heads_time() {
     is_time_at(words, at) or is_tonnes_at(words, at, true)
   } else {
     looks_like_sum_at(words, at)

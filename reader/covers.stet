@@ -33,7 +33,7 @@ pub fn mark_headings(edit phrases: List<Phrase>, clauses: [Clause]) {
     ends_other_line = phrases.get(clause.start - 1)?.line == phrases[at].line
       and rest.first()?.line != phrases[at].line
     if starts_unheaded_time(rest) and not (ends_other_line and has_own_heading(rest)) {
-      phrases[at].role = :laytime
+      phrases[at].role = :heading_name
     }
   }
 }
@@ -71,7 +71,7 @@ fn cover(edit phrases: List<Phrase>, start: Int, second: Clause, is_named: Bool)
     // A name heads a time only where no other matter does.
     if (is_named and not is_other_matters)
         or first.any(
-          word => word.role is :laytime and (word.marks.name is none or not is_other_matters)
+          word => word.role is :laytime or (word.role is :heading_name and not is_other_matters)
         ) {
       phrases[at].marks.heading = :laytime
     }

@@ -242,7 +242,8 @@ fn describes_laytime(phrase: Phrase, clause: Int) -> Bool {
     return is_wwd or phrase.clause == clause
   }
 
-  phrase.role is :laytime | :filler
+  phrase.heads_time()
+    or phrase.role is :filler
     or phrase.is_separator()
     or phrase.says_which_days_count()
     or phrase.is_about(:reversibility)

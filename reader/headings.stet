@@ -37,7 +37,7 @@ pub fn HeadingPair.tie(self, phrases: [Phrase], may_end_sentence: Bool) -> Tie {
 
 pub fn heading_of(phrase: Phrase) -> Term? {
   match phrase.role {
-    :laytime => :laytime
+    :laytime | :heading_name => :laytime
     :demurrage => :demurrage
     :despatch => :despatch
     else => none

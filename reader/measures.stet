@@ -78,8 +78,8 @@ pub fn is_percentage(phrases: [Phrase]) -> Bool {
 // Whether an amount in a later line or sentence can't be this heading's. A figure with no unit may
 // be any heading's, and a sum per week is still a rate.
 pub fn measures_something_else(heading: Phrase, amount: [Phrase]) -> Bool {
-  if is_time_at(amount, 0) { return heading.role is not :laytime }
-  if heading.role is :laytime { return amount.size > 1 }
+  if is_time_at(amount, 0) { return not heading.heads_time() }
+  if heading.heads_time() { return amount.size > 1 }
   unit = amount[amount.size - 1]
   unit.role is :other_unit and not long_periods.has(unit.spelling)
 }
@@ -90,5 +90,5 @@ pub fn measures_something_else(heading: Phrase, amount: [Phrase]) -> Bool {
 pub fn has_foreign_unit(heading: Phrase, amount: [Phrase]) -> Bool {
   [.., figure, unit] = amount else return false
   figure.role is :figure
-    and (unit.role is :other_unit or (unit.role is :time(_) and heading.role is not :laytime))
+    and (unit.role is :other_unit or (unit.role is :time(_) and not heading.heads_time()))
 }

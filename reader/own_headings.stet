@@ -113,7 +113,7 @@ fn has_amount_after(phrases: [Phrase]) -> Bool {
   if not phrases[0].flags.is_empty() or is_parted(phrases) { return false }
 
   rest = phrases[skip_fillers(phrases, 1)..]
-  if phrases[0].role is :laytime { return is_time_at(rest, 0) }
+  if phrases[0].heads_time() { return is_time_at(rest, 0) }
   sum_size(rest) is some(size) and not measures_something_else(phrases[0], rest[..size])
 }
 

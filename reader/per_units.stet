@@ -1,5 +1,6 @@
 // Finds what a sum is per, in any spelling: "PER HOUR", "/HR", "PH" or "PMT".
 
+import ./headings { heading_of }
 import ./phrases { Phrase, is_unknown_at }
 
 // If a PER unit starts at this position, returns the phrase that names the unit.
@@ -49,6 +50,7 @@ pub fn hidden_per_units(phrases: [Phrase], start: Int, last: Phrase) -> List<Int
 
 // Whether this is neither a figure, nor a heading or a term that's read after an unknown word.
 fn is_passed_over(phrase: Phrase) -> Bool {
-  phrase.role is not :figure | :laytime | :demurrage | :despatch
+  phrase.role is not :figure
+    and heading_of(phrase) is none
     and phrase.flags.all(flag => flag is :running_days | :working_days | :pro_rata | :both_ends)
 }

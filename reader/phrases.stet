@@ -42,14 +42,16 @@ pub fn Phrase.is_separator(self) -> Bool { @role is :stop | :slash }
 // Whether this is punctuation or a linking word, and no name.
 pub fn Phrase.is_link(self) -> Bool { @role is :stop | :slash | :filler and @marks.name is none }
 
+pub fn Phrase.heads_time(self) -> Bool { @role is :laytime | :heading_name }
+
 // Whether this is a heading and no more. "DHD" and "HD" give despatch by themselves, so they need
 // no amount, and are never one of a pair.
-pub fn Phrase.is_plain_heading(self) -> Bool {
-  @role is :laytime | :demurrage | :despatch and @flags.is_empty()
-}
+pub fn Phrase.is_plain_heading(self) -> Bool { @heads_time() or @is_rate_heading() }
 
 // Whether this is a plain DEM or DESP.
-pub fn Phrase.is_rate_heading(self) -> Bool { @is_plain_heading() and @role is not :laytime }
+pub fn Phrase.is_rate_heading(self) -> Bool {
+  @role is :demurrage | :despatch and @flags.is_empty()
+}
 
 pub fn Phrase.flags_owner(self) -> End? {
   if @marks.shares_flags { none } else { @marks.owner }

@@ -180,7 +180,7 @@ fn start_of_rate(phrases: [Phrase], figure_at: Int) -> Int {
     is_times = word_before(phrases, at) is some(before)
       and phrases[before].role is :time(_)
       and phrases[before].clause == phrases[at].clause
-    if phrases[at].role is not :filler and (phrases[at].role is not :laytime or is_times) { break }
+    if phrases[at].role is not :filler and (not phrases[at].heads_time() or is_times) { break }
     start = at
   }
 

@@ -24,6 +24,9 @@ pub type Role =
   | clause_number
   // Words that would have set this flag, but are answered with a NO. They're reported.
   | denied(Flag)
+  // An end's name that starts a clause and heads the time after it, as in "LOAD 36 HRS". Any other
+  // name is a filler.
+  | heading_name
   // A word of the cargo or a cargo rate, which only a reading for an end finds.
   | tonnage
   | negation(Negation)

@@ -7,6 +7,7 @@ import ./arithmetic { Figure }
 import ./denials { are_same_or_denied }
 import ./figures { parse_figure }
 import ./grouping { phrases_of }
+import ./numbering { Numbering }
 import ./phrases { Phrase, are_in_order, have_no_end }
 import ./terms { Value }
 import ./vocabulary { usual_spelling }
@@ -106,7 +107,7 @@ fn take_day_lengths(
   claim has_no_length(phrases)
   claim phrases.size + result.sum(length => length.phrases.size) == (old phrases).size
 
-  var lengths = List<DayLength>(), kept = 0, at = 0, false_breaks = 0
+  var lengths = List<DayLength>(), kept = 0, at = 0, numbering = Numbering()
   var previous_end = 0, previous_line = 1
   var follows_day = false, follows_of = false, follows_dot = false, follows_full_stop = false
   spec var left: [Phrase] = []
@@ -139,8 +140,6 @@ fn take_day_lengths(
 
     invariant if awaits_unit(left) and at < phrases.size { not is_plain_hours(phrases[at]) }
 
-    clause = phrases[at].clause
-    phrases[at].clause -= false_breaks
     if follows_full_stop { phrases[at].starts_clause = true }
     if follows_dot and take_bullet(edit phrases[at]) is some(bullet) { bullets.push(bullet) }
 
@@ -155,7 +154,7 @@ fn take_day_lengths(
 
     if found is some(size) {
       last = phrases[at + size - 1]
-      false_breaks += phrases[at].line - previous_line + last.clause + last.inner_breaks - clause
+      numbering.join(phrases[at], last, lines_before: phrases[at].line - previous_line)
       follows_dot = follows_dot or recap[previous_end..phrases[at].start].has('.')
       follows_full_stop = follows_full_stop or phrases[at].follows_full_stop
       follows_of = false
@@ -164,6 +163,7 @@ fn take_day_lengths(
       lengths.push(DayLength { phrases: copy phrases[at..at + size] })
       at += size
     } else {
+      phrases[at].clause = numbering.renumber(phrases[at].clause)
       is_number = phrases[at].role is :clause_number
       follows_of = (follows_day and phrases[at].spelling == "OF") or (follows_of and is_number)
       follows_day =

@@ -2,6 +2,7 @@
 
 import ./denials { role_in_negation }
 import ./fractions { set_fractions_aside }
+import ./numbering { Numbering }
 import ./phrases { Phrase, are_in_order, have_no_end }
 import ./tokens { Token, tokenize }
 import ./vocabulary { Meaning, full_headings, joinable, meanings, sentence_endings, usual_spelling }
@@ -11,7 +12,7 @@ pub fn phrases_of(recap: Str) -> List<Phrase> {
   claim have_no_end(result)
 
   tokens = tokenize(recap)
-  var phrases = List<Phrase>(), at = 0, false_breaks = 0
+  var phrases = List<Phrase>(), at = 0, numbering = Numbering()
   while at < tokens.size {
     decreases tokens.size - at
     invariant if at < tokens.size {
@@ -19,7 +20,7 @@ pub fn phrases_of(recap: Str) -> List<Phrase> {
     }
 
     first = tokens[at]
-    clause = first.breaks - false_breaks
+    clause = numbering.renumber(first.breaks)
     (meaning, size) = if role_in_negation(tokens, at) is some(role) {
       (Meaning { role }, 1)
     } else if is_turn_time(tokens, at) {
@@ -40,15 +41,14 @@ pub fn phrases_of(recap: Str) -> List<Phrase> {
       phrases.append(pieces)
     } else {
       last = tokens[at + size - 1]
-      phrase = phrase_from(first, meaning, last.end, clause)
-
-      // The comma in "SATURDAYS, SUNDAYS AND HOLIDAYS EXCEPTED" is only part of its spelling.
-      if phrase.is_about(:day_counting) { false_breaks += last.breaks - first.breaks }
-      phrases.push(Phrase {
-        ..phrase,
+      phrase = Phrase {
+        ..phrase_from(first, meaning, last.end, clause),
         inner_breaks: last.breaks - first.breaks,
         brackets: last.brackets,
-      })
+      }
+
+      if phrase.is_about(:day_counting) { numbering.join(phrase, phrase) }
+      phrases.push(phrase)
     }
 
     at += size

@@ -2,6 +2,7 @@
 
 import ./fractions { mixed_size }
 import ./marks { Name }
+import ./numbering { Numbering }
 import ./pairs { pair_at }
 import ./phrases { Phrase, are_in_order }
 import ./terms { End }
@@ -13,7 +14,7 @@ import ./vocabulary { discharging_names, loading_names }
 pub fn join_names(phrases: [Phrase]) -> List<Phrase> {
   claim if are_in_order(phrases) { are_in_order(result) }
 
-  var joined = List<Phrase>(), at = 0, false_breaks = 0
+  var joined = List<Phrase>(), at = 0, numbering = Numbering()
   var last_name: Name? = none, is_after_name = false
   while at < phrases.size {
     decreases phrases.size - at
@@ -23,7 +24,7 @@ pub fn join_names(phrases: [Phrase]) -> List<Phrase> {
     }
 
     var phrase = phrases[at], size = 1
-    phrase.clause -= false_breaks
+    phrase.clause = numbering.renumber(phrase.clause)
     previous: read Phrase? = joined.last()
     if previous?.clause != phrase.clause { last_name = none }
 
@@ -42,9 +43,8 @@ pub fn join_names(phrases: [Phrase]) -> List<Phrase> {
       size = pair_size
     }
 
-    // The slash of "LOAD / DISCH" or "36 / 48 HRS" ends no clause.
     last = phrases[at + size - 1]
-    false_breaks += last.clause - phrases[at].clause
+    if size > 1 { numbering.join(phrases[at], last) }
     is_after_name = phrase.marks.name is not none or (is_after_name and phrase.role is :filler)
     joined.push(Phrase { ..phrase, end: last.end })
     at += size

@@ -2,10 +2,9 @@
 
 import ./arithmetic { Fault }
 import ./clauses { is_per_slash }
-import ./day_lengths { is_24 }
-import ./figures { parse_figure }
+import ./day_lengths { cargo_day_length_at, is_24 }
 import ./per_units { hidden_per_units, per_unit_at }
-import ./phrases { Phrase, is_time_at, is_unknown_at }
+import ./phrases { Phrase, is_time_at }
 import ./vocabulary { gear_words }
 
 pub data Period {
@@ -47,7 +46,7 @@ fn unit_at(phrases: [Phrase], at: Int) -> Period? {
   unit = try phrases.get(at)
   if unit.role is :per_hour | :time(:hours) { return Period { end: at + 1, is_hour: true } }
   if unit.role is not :per_day | :time(:days) and not unit.is_pwwd() { return none }
-  figure_at = length_at(phrases, at + 1) else return day_before_terms(phrases, at + 1)
+  figure_at = cargo_day_length_at(phrases, at + 1) else return day_before_terms(phrases, at + 1)
   day_of_length(phrases[figure_at], figure_at + 2)
 }
 
@@ -66,7 +65,7 @@ pub fn implied_period(phrases: [Phrase], at: Int) -> Period? {
 
 // Returns a day that ends at this position, unless the terms there are followed by another length.
 fn day_before_terms(phrases: [Phrase], end: Int) -> Period {
-  figure_at = length_at(phrases, after_terms(phrases, end)) else return Period { end }
+  figure_at = cargo_day_length_at(phrases, after_terms(phrases, end)) else return Period { end }
   day_of_length(phrases[figure_at], end)
 }
 
@@ -83,23 +82,6 @@ fn after_terms(phrases: [Phrase], at: Int) -> Int {
   at
     + (rest.find_where(next => next.starts_clause or not next.says_which_days_count())
       else rest.size)
-}
-
-// If hours here give the length of a rate's day, in a way that day_lengths.stet leaves, returns the
-// position of their figure. Such are "OF 8 WORKING HOURS" and "(8 HRS)".
-fn length_at(phrases: [Phrase], at: Int) -> Int? {
-  first = try phrases.get(at)
-  figure_at = if first.spelling == "OF" { at + 1 } else { at }
-  if not is_time_at(phrases, figure_at) or phrases[figure_at + 1].role is not :time(:hours) {
-    return none
-  }
-
-  if first.spelling == "OF" { return figure_at }
-
-  // These aren't the hours of "(150 HRS)" or "(12 HRS TT)".
-  hours = parse_figure(first.spelling) catch _ { return none }
-  is_bracketed = first.brackets > phrases[at - 1].brackets and not first.starts_clause
-  if is_bracketed and hours.whole <= 24 and not is_unknown_at(phrases, at + 2) { at } else { none }
 }
 
 // Whether a clause has something that's per hatch or the like, as in "PER WORKABLE HATCH".

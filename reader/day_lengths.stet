@@ -1,15 +1,24 @@
 // Finds the hours that only say how long a day is, as in "PWWD OF 24 HRS".
+//
+// Plain or running hours are a day's length whatever the day is for. So they're taken out of the
+// phrases before anything is read, and laytime_days.stet gives a laytime those of its own days.
+//
+// Any other hours are a length only once the day is known to be an amount's. So they stay among the
+// phrases, and the reader of that amount asks for them:
+//
+//     LAYTIME 3 DAYS OF 8 WORKING HOURS         links_length         refused, unless it's 24 hours
+//     LOAD 500 MT PD OF 8 WORKING HOURS         cargo_day_length_at  likewise
+//     LOAD 500 MT PD (8 HRS)                    cargo_day_length_at  likewise
+//     DEM USD 500 PER DAY OF 8 WORKING HOURS    period_length_size   listed, and changes nothing
 
 part proofs/day_lengths
 
-import ./amounts { Amount, faulty }
 import ./arithmetic { Figure }
 import ./denials { are_same_or_denied }
 import ./figures { parse_figure }
 import ./grouping { phrases_of }
 import ./numbering { Numbering }
-import ./phrases { Phrase, are_in_order, have_no_end }
-import ./terms { Value }
+import ./phrases { Phrase, are_in_order, have_no_end, is_time_at, is_unknown_at }
 import ./vocabulary { usual_spelling }
 
 // The figure and its unit, after the OF if there is one.
@@ -165,7 +174,7 @@ fn take_day_lengths(
     } else {
       phrases[at].clause = numbering.renumber(phrases[at].clause)
       is_number = phrases[at].role is :clause_number
-      follows_of = (follows_day and phrases[at].spelling == "OF") or (follows_of and is_number)
+      follows_of = (follows_day and links_length(phrases[at])) or (follows_of and is_number)
       follows_day =
         is_day(phrases[at]) or (follows_day and (is_number or phrases[at].says_which_days_count()))
       follows_dot = false
@@ -196,7 +205,7 @@ fn length_size(previous: Phrase, phrases: [Phrase]) -> Int? {
   }
 
   first = phrases[0]
-  if first.spelling == "OF" { return 1 + try hours_size(phrases[1..]) }
+  if links_length(first) { return 1 + try hours_size(phrases[1..]) }
 
   if first.starts_clause or not previous.flags.has(:weather_working_days) { return none }
   size = try hours_size(phrases)
@@ -215,48 +224,37 @@ fn hours_size(phrases: [Phrase]) -> Int? {
   if is_hours { at + 1 } else { none }
 }
 
-pub fn lengths_before(lengths: [DayLength], end: Int) -> [DayLength] {
-  lengths[..lengths.partition_point(length => length.start() < end)]
-}
+// Whether this word leads from a unit of time to its length.
+pub fn links_length(word: Phrase) -> Bool { word.spelling == "OF" }
 
-// The first `size` phrases state a laytime. Returns the lengths of the days that it's given in.
-pub fn lengths_of_laytime(lengths: [DayLength], phrases: [Phrase], size: Int) -> [DayLength] {
-  if not phrases[..size].any(phrase => phrase.role is :time(:days)) { return lengths[..0] }
-  lengths_with(lengths, phrases, size)
-}
-
-// Returns the lengths that are among the first `size` phrases, or the terms that describe them.
-pub fn lengths_with(lengths: [DayLength], phrases: [Phrase], size: Int) -> [DayLength] {
-  later = lengths[lengths.partition_point(length => length.start() < phrases[0].start)..]
-  clause = phrases[size - 1].clause
-  next =
-    phrases[size..].first_where(phrase => not describes_laytime(phrase, clause)) else return later
-  lengths_before(later, next.start)
-}
-
-// Whether this goes on describing a laytime that ended in that clause, as in "5 DAYS SHEX WWD".
-fn describes_laytime(phrase: Phrase, clause: Int) -> Bool {
-  if phrase.role is :time(:days) or phrase.is_about(:kind_of_day) {
-    // In a later clause, "PWWD" may be a loading rate's, and a plain or working day anyone's.
-    is_wwd = phrase.role is :time(:days) and phrase.flags == [:weather_working_days]
-    return is_wwd or phrase.clause == clause
+// If a length follows a cargo rate's day at this position, returns the position of its figure.
+pub fn cargo_day_length_at(phrases: [Phrase], at: Int) -> Int? {
+  first = try phrases.get(at)
+  figure_at = if links_length(first) { at + 1 } else { at }
+  if not is_time_at(phrases, figure_at) or phrases[figure_at + 1].role is not :time(:hours) {
+    return none
   }
 
-  phrase.heads_time()
-    or phrase.role is :filler
-    or phrase.is_separator()
-    or phrase.says_which_days_count()
-    or phrase.is_about(:reversibility)
-    or phrase.is_about(:both_ends)
+  if links_length(first) { return figure_at }
+
+  // These aren't the hours of "(150 HRS)" or "(12 HRS TT)".
+  hours = parse_figure(first.spelling) catch _ { return none }
+  is_bracketed = first.brackets > phrases[at - 1].brackets and not first.starts_clause
+  if is_bracketed and hours.whole <= 24 and not is_unknown_at(phrases, at + 2) { at } else { none }
 }
 
-// Refuses the laytime that these phrases state, unless its days are 24 hours long.
-pub fn laytime_value(amount: Amount, phrases: [Phrase], lengths: [DayLength]) -> Value {
-  other = lengths.first_where(length => not length.is_whole_day()) else return amount.value
-  if amount.value is :faulty(_, _) { return amount.value }
+// If the length of a demurrage or despatch rate's period starts at this position, returns its size.
+// It may stand for the period, as in "PER 24 RUNNING HOURS".
+pub fn period_length_size(phrases: [Phrase], at: Int) -> Int? {
+  previous = phrases[at - 1]
+  if previous.role is :per and is_time_at(phrases, at) { return 2 }
 
-  written = phrases.filter(phrase => phrase.role is :figure | :time(_))
-  faulty(:unreadable, written + other.phrases).value
+  follows_period = previous.role is :time(_) | :per_day or previous.is_pwwd()
+  if follows_period and links_length(phrases[at]) and is_time_at(phrases, at + 1) {
+    3
+  } else {
+    none
+  }
 }
 
 pub fn is_24(phrase: Phrase) -> Bool {

@@ -1,6 +1,7 @@
 // Finds a kind of day that's the period of a rate, as in "DEM USD 500 PDPR PWWD".
 
-import ./phrases { Phrase, is_time_at }
+import ./day_lengths { period_length_size }
+import ./phrases { Phrase }
 
 // Whether this is the heading of demurrage or despatch, or gives despatch by itself, as "FD" does.
 // A sum that has the other end's heading counts too.
@@ -36,10 +37,8 @@ fn continuation_size(phrases: [Phrase], at: Int) -> Int? {
 
   // None of these can start a clause, so they may be on a later line.
   if previous.role is :per and next.role is :time(_) { return 1 }
-  if previous.role is :per and is_time_at(phrases, at) { return 2 }
   if previous.role is :figure | :thousand | :currency(_) and next.is_pwwd() { return 1 }
-  follows_period = previous.role is :time(_) | :per_day or previous.is_pwwd()
-  if follows_period and next.spelling == "OF" and is_time_at(phrases, at + 1) { return 3 }
+  if period_length_size(phrases, at) is some(size) { return size }
 
   is_in_clause = next.clause == previous.clause or not (next.starts_clause or next.is_separator())
   is_about_rate = next.role is :filler | :slash | :per | :per_day | :per_hour

@@ -4,10 +4,11 @@ part scanner/headed, scanner/statements, scanner/unheaded, proofs/scanner
 
 import ./amounts { Amount, faulty }
 import ./arithmetic { Fault }
-import ./day_lengths { DayLength, laytime_value, lengths_before, lengths_of_laytime, lengths_with }
+import ./day_lengths { DayLength }
 import ./denials { size_with_negated }
 import ./headings { heading_of, heading_pair, is_commission, is_displacement }
 import ./later_amounts { ClauseSoFar, leaves_amount }
+import ./laytime_days { laytime_value, lengths_before, lengths_of_laytime, lengths_with }
 import ./listing { Span, add_to_list, is_listed, lists_all_of, quote_of, span_of }
 import ./measures { currency_sum_size, has_foreign_unit, is_percentage }
 import ./own_headings {
@@ -161,7 +162,7 @@ fn Scanner.read_next(edit self, phrases: [Phrase]) -> Int {
   if first.marks.is_other_matters { @follows_unknown = true }
   stated_before = @statements.size
   known = @read_tonnage(phrases)
-    else @read_period_length(phrases)
+    else @list_period_length(phrases)
     else @read_both_rates(phrases)
     else @read_both_rates_first(phrases)
     else @read_covered(phrases)

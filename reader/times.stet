@@ -2,6 +2,7 @@
 
 import ./amounts { Amount, faulty }
 import ./arithmetic { Count, Fault, TimeUnit }
+import ./day_lengths { links_length }
 import ./figures { is_short_figure, is_worth, parse_scaled, whole_worth }
 import ./phrases { Phrase, skip_fillers }
 
@@ -69,7 +70,7 @@ pub fn time_amount(phrases: [Phrase]) -> Amount? {
       return faulty(fault, phrases[..at + 2])
     }
 
-    is_added = phrases[size].spelling != "OF"
+    is_added = not links_length(phrases[size])
     if is_added and phrases[at].brackets != phrases[1].brackets { is_bracketed = true }
 
     proof fillers_add_nothing(phrases, size, at)
@@ -125,8 +126,8 @@ proof fn fillers_add_nothing(phrases: [Phrase], from: Int, to: Int) {
 fn add_part(total: Count, unit: TimeUnit, part: Time, links: [Phrase], after: [Phrase]) -> Count {
   minutes = minutes_in(part)
 
-  // "3 DAYS OF 24 HOURS" only says what a day is. Days of any other length are refused.
-  if links.first()?.spelling == "OF" {
+  // "3 DAYS OF 24 WORKING HOURS" only says what a day is. Days of any other length are refused.
+  if links.first() is some(link) and links_length(link) {
     return if minutes == unit.in_minutes { total } else { fail Fault.unreadable }
   }
 
@@ -134,7 +135,7 @@ fn add_part(total: Count, unit: TimeUnit, part: Time, links: [Phrase], after: [P
   is_added = if links.is_empty() {
     total % unit.in_minutes == 0
   } else {
-    links.all(link => link.spelling is "AND" | "&")
+    links.all(word => word.spelling is "AND" | "&")
   }
 
   if not is_added or minutes >= unit.in_minutes or is_qualified(after) { fail Fault.unreadable }

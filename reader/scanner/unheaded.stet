@@ -26,8 +26,9 @@ fn Scanner.read_tonnage(edit self, phrases: [Phrase]) -> Int? {
   size
 }
 
-// Reports the "24 RUNNING HOURS" of "DEM USD 500 PER 24 RUNNING HOURS", which isn't laytime.
-fn Scanner.read_period_length(edit self, phrases: [Phrase]) -> Int? {
+// Lists the "24 RUNNING HOURS" of "DEM USD 500 PER 24 RUNNING HOURS". It was found and set aside
+// with the rate, so that it isn't read as laytime.
+fn Scanner.list_period_length(edit self, phrases: [Phrase]) -> Int? {
   claim @has_tried(old self, phrases, result)
   claim @adds_no_end(old self, phrases)
 

@@ -8,6 +8,7 @@ import ./phrases { Phrase, have_no_end, have_same_places }
 // that a LAYTIME before it is refused.
 pub fn set_fractions_aside(edit phrases: List<Phrase>) {
   claim have_same_places(old phrases, phrases)
+  claim are_same_or_set_aside(old phrases, phrases)
   claim if have_no_end(old phrases) { have_no_end(phrases) }
 
   for at in 0..phrases.size {
@@ -15,6 +16,15 @@ pub fn set_fractions_aside(edit phrases: List<Phrase>) {
     for edit phrase in phrases[at + 1..at + size] {
       if phrase.role is :figure { phrase.role = :unknown(:mixed_number) }
     }
+  }
+}
+
+pub spec fn are_same_or_set_aside(before: [Phrase], after: [Phrase]) -> Bool {
+  before.size == after.size and every at, was in before {
+    now = after[at]
+    now.spelling == was.spelling
+      and now.flags == was.flags
+      and (now.role == was.role or (was.role is :figure and now.role is :unknown(_)))
   }
 }
 

@@ -1,61 +1,81 @@
 // Groups a recap's tokens into the longest phrases that the vocabulary has.
 
+import ./day_lengths { DayLength, Sieve, fractions_make_no_length, has_no_length }
 import ./denials { role_in_negation }
 import ./fractions { set_fractions_aside }
 import ./numbering { Numbering }
-import ./phrases { Phrase, are_in_order, have_no_end }
+import ./phrases { Phrase, are_in_order, are_up_to, have_no_end }
 import ./tokens { Token, tokenize }
 import ./vocabulary { Meaning, full_headings, joinable, meanings, sentence_endings, usual_spelling }
 
-pub fn phrases_of(recap: Str) -> List<Phrase> {
-  claim are_in_order(result)
-  claim have_no_end(result)
+// Returns a recap's phrases as they'd be if no day's length had been written, and the lengths.
+pub fn phrases_and_lengths(recap: Str) -> (List<Phrase>, List<DayLength>) {
+  claim are_in_order(result.0)
+  claim has_no_length(result.0)
+  claim have_no_end(result.0)
 
-  tokens = tokenize(recap)
-  var phrases = List<Phrase>(), at = 0, numbering = Numbering()
+  var tokens = tokenize(recap), at = 0, sieve = Sieve(recap), numbering = Numbering()
+
+  // The last clause to have a word that a heading may be about.
+  var subject_clause: Int? = none
   while at < tokens.size {
     decreases tokens.size - at
-    invariant if at < tokens.size {
-      every phrase in phrases { phrase.start <= tokens[at].start }
-    }
+    invariant sieve.is_valid() and have_no_end(sieve.phrases) and are_in_order(sieve.phrases)
+    invariant if at < tokens.size { are_up_to(sieve.phrases, tokens[at].start) }
 
-    first = tokens[at]
-    clause = numbering.renumber(first.breaks)
-    (meaning, size) = if role_in_negation(tokens, at) is some(role) {
-      (Meaning { role }, 1)
-    } else if is_turn_time(tokens, at) {
-      (Meaning { role: :unknown(:word) }, 1)
-    } else if is_closing_heading(tokens[at..], phrases, clause) {
-      longest_phrase(tokens[at..at + 1])
+    // This comes first, since a figure without its sign may start a phrase, as in "1/2 DESP".
+    if sieve.follows_dot() { tokens[at].drop_sign() }
+
+    clause = numbering.renumber(tokens[at].breaks)
+    (phrase, size) = phrase_at(tokens, at, clause, has_subject: subject_clause == clause)
+    if phrase.role is :unknown(_) and split_joined(tokens[at], clause) is some(pieces) {
+      for piece in take pieces { sieve.add(piece) }
     } else {
-      longest_phrase(tokens[at..])
-    }
-
-    if is_defence_cover(tokens[at..]) {
-      phrases.push(phrase_from(first, Meaning { role: :defence_cover }, first.end, clause))
-      at += 1  // The link is passed over, even if it's a plus.
-    } else if is_short_per(tokens[at..]) {
-      phrases.push(phrase_from(first, Meaning { role: :per }, first.end, clause))
-      at += 1  // The slash is passed over.
-    } else if meaning.role is :unknown(_) and split_joined(first, clause) is some(pieces) {
-      phrases.append(pieces)
-    } else {
-      last = tokens[at + size - 1]
-      phrase = Phrase {
-        ..phrase_from(first, meaning, last.end, clause),
-        inner_breaks: last.breaks - first.breaks,
-        brackets: last.brackets,
-      }
-
+      if phrase.role is :unknown(_) | :currency(_) | :other_unit { subject_clause = clause }
       if phrase.is_about(:day_counting) { numbering.join(phrase, phrase) }
-      phrases.push(phrase)
+      sieve.add(phrase)
     }
 
     at += size
   }
 
+  var (phrases, lengths) = sieve.into_lists()
+  spec sifted = phrases
   set_fractions_aside(edit phrases)
-  phrases
+  proof fractions_make_no_length(sifted, phrases)
+  (phrases, lengths)
+}
+
+pub fn phrases_of(recap: Str) -> List<Phrase> { phrases_and_lengths(recap).0 }
+
+// Returns the phrase that starts at this position, and how many tokens it takes.
+fn phrase_at(tokens: [Token], at: Int, clause: Int, has_subject: Bool) -> (Phrase, Int) {
+  first = tokens[at]
+
+  // The link of "FD & D" is passed over, even if it's a plus, and so is the slash of "P/HR".
+  if is_defence_cover(tokens[at..]) {
+    return (phrase_from(first, Meaning { role: :defence_cover }, first.end, clause), 2)
+  }
+
+  if is_short_per(tokens[at..]) {
+    return (phrase_from(first, Meaning { role: :per }, first.end, clause), 2)
+  }
+
+  (meaning, size) = if role_in_negation(tokens, at) is some(role) {
+    (Meaning { role }, 1)
+  } else if is_turn_time(tokens, at) {
+    (Meaning { role: :unknown(:word) }, 1)
+  } else if has_subject and is_closing_heading(tokens[at..]) {
+    longest_phrase(tokens[at..at + 1])
+  } else {
+    longest_phrase(tokens[at..])
+  }
+
+  last = tokens[at + size - 1]
+  var phrase = phrase_from(first, meaning, last.end, clause)
+  phrase.inner_breaks = last.breaks - first.breaks
+  phrase.brackets = last.brackets
+  (phrase, size)
 }
 
 fn phrase_from(first: Token, meaning: Meaning, end: Int, clause: Int) -> Phrase {
@@ -117,22 +137,15 @@ fn is_turn_time(tokens: [Token], at: Int) -> Bool {
     and tokens.get(at - 1)?.spelling == "TURN"
 }
 
-// Whether these tokens start with a heading that ends a sentence about something else, or about its
-// own amount. The one in "ALWAYS ON DEMURRAGE. HALF DESPATCH USD 250" starts no DHD. `before` are
-// the phrases so far.
-fn is_closing_heading(tokens: [Token], before: [Phrase], clause: Int) -> Bool {
+// Whether these tokens start with a heading that ends its sentence. If that's about something else,
+// or about its own amount, the heading starts no longer phrase. So there's no DHD in "ALWAYS ON
+// DEMURRAGE. HALF DESPATCH USD 250".
+fn is_closing_heading(tokens: [Token]) -> Bool {
   [heading, next, ..] = tokens else return false
 
   // A row of dots leads to a value, as in "DESPATCH....FREE".
   is_row = next.kind is not :symbol and next.breaks > heading.breaks + 1
-  if not next.follows_full_stop or is_row or not full_headings.has(heading.spelling) {
-    return false
-  }
-
-  word = before.last_where(
-    phrase => phrase.clause != clause or phrase.role is :unknown(_) | :currency(_) | :other_unit
-  )
-  word?.clause == clause
+  next.follows_full_stop and not is_row and full_headings.has(heading.spelling)
 }
 
 // Whether these tokens start with "FD&D" written in three, as in "FD & D".

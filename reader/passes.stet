@@ -2,8 +2,9 @@
 
 import ./clauses { clauses_of, mark_owners, share_flags }
 import ./covers { mark_headings }
-import ./day_lengths { DayLength, denials_make_no_length, has_no_length, phrases_and_lengths }
+import ./day_lengths { DayLength, denials_make_no_length, has_no_length }
 import ./denials { apply_answers }
+import ./grouping { phrases_and_lengths }
 import ./names { join_names }
 import ./phrases { Phrase, are_in_order, have_no_end }
 import ./rate_pairs { mark_rate_pairs }

@@ -97,7 +97,14 @@ pub spec fn have_same_places(before: [Phrase], after: [Phrase]) -> Bool {
   }
 }
 
-// Whether no phrase is one end's, or a pair that has a figure for each.
+// Whether the phrases are in order, and one that starts here may be added.
+pub spec fn are_up_to(phrases: [Phrase], start: Int) -> Bool {
+  are_in_order(phrases) and every phrase in phrases { phrase.start <= start }
+}
+
+// Whether this is neither one end's, nor a pair that has a figure for each.
+pub spec fn Phrase.has_no_end(self) -> Bool { @marks.owner is none and @marks.pair is none }
+
 pub spec fn have_no_end(phrases: [Phrase]) -> Bool {
-  every phrase in phrases { phrase.marks.owner is none and phrase.marks.pair is none }
+  every phrase in phrases { phrase.has_no_end() }
 }

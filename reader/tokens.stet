@@ -26,6 +26,14 @@ pub data Token {
   brackets: Int,
 }
 
+// Makes the dash of a figure such as "-72" a bullet, which is no part of it.
+pub fn Token.drop_sign(edit self) {
+  if @kind is not :figure { return }
+  dash = ["-", "–"].first_where(sign => @spelling.starts_with(sign)) else return
+  @spelling = @spelling.trim_prefix(dash)
+  @start = @end - @spelling.size
+}
+
 type Class = letter | digit | blank | symbol
 
 // Hyphens, colons and brackets only set words apart, so they count as blanks.

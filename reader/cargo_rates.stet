@@ -9,7 +9,7 @@ import ./vocabulary { gear_words }
 
 pub data Period {
   // The position after its words.
-  end: Int,
+  finish: Int,
   is_hour: Bool = false,
   // Why the rate is no number of tonnes a day.
   fault: Fault? = none,
@@ -36,15 +36,15 @@ pub fn period_at(phrases: [Phrase], at: Int) -> Period? {
 
   if not is_time_at(phrases, at + 1) { return unit_at(phrases, at + 1) }
   if is_24(phrases[at + 1]) and phrases[at + 2].role is :time(:hours) {
-    return Period { end: at + 3 }
+    return Period { finish: at + 3 }
   }
 
-  Period { end: at + 3, fault: :wrong_unit, length: phrases[at + 1].spelling }
+  Period { finish: at + 3, fault: :wrong_unit, length: phrases[at + 1].spelling }
 }
 
 fn unit_at(phrases: [Phrase], at: Int) -> Period? {
   unit = try phrases.get(at)
-  if unit.role is :per_hour | :time(:hours) { return Period { end: at + 1, is_hour: true } }
+  if unit.role is :per_hour | :time(:hours) { return Period { finish: at + 1, is_hour: true } }
   if unit.role is not :per_day | :time(:days) and not unit.is_pwwd() { return none }
   figure_at = cargo_day_length_at(phrases, at + 1) else return day_before_terms(phrases, at + 1)
   day_of_length(phrases[figure_at], figure_at + 2)
@@ -56,24 +56,26 @@ pub fn implied_period(phrases: [Phrase], at: Int) -> Period? {
   if not term.is_about(:day_counting) or term.starts_clause { return none }
 
   // Another unit may stand apart, as in "500 MT SHINC PER HOUR".
-  end = after_terms(phrases, at)
-  unit = per_unit_at(phrases, hidden_per_units(phrases, end, phrases[end - 1]).first() else end)
+  finish = after_terms(phrases, at)
+  unit =
+    per_unit_at(phrases, hidden_per_units(phrases, finish, phrases[finish - 1]).first() else finish)
   is_other =
     unit is some(word) and word.clause == term.clause and word.role is not :per_day | :time(:days)
-  if is_other { Period { end: at, fault: :unreadable } } else { day_before_terms(phrases, at) }
+  if is_other { Period { finish: at, fault: :unreadable } } else { day_before_terms(phrases, at) }
 }
 
 // Returns a day that ends at this position, unless the terms there are followed by another length.
-fn day_before_terms(phrases: [Phrase], end: Int) -> Period {
-  figure_at = cargo_day_length_at(phrases, after_terms(phrases, end)) else return Period { end }
-  day_of_length(phrases[figure_at], end)
+fn day_before_terms(phrases: [Phrase], finish: Int) -> Period {
+  figure_at = cargo_day_length_at(phrases, after_terms(phrases, finish))
+    else return Period { finish }
+  day_of_length(phrases[figure_at], finish)
 }
 
-fn day_of_length(figure: Phrase, end: Int) -> Period {
+fn day_of_length(figure: Phrase, finish: Int) -> Period {
   if is_24(figure) {
-    Period { end }
+    Period { finish }
   } else {
-    Period { end, fault: :unreadable, length: figure.spelling }
+    Period { finish, fault: :unreadable, length: figure.spelling }
   }
 }
 
@@ -104,5 +106,5 @@ pub fn period_behind_gear(phrases: [Phrase], at: Int) -> Period? {
   has_period = unit_at(phrases, next) is not none
     or is_time_at(phrases, next)
     or phrases[next].is_about(:day_counting)
-  if has_period and is_per_gear(phrases[at - 1..next]) { Period { end: at } } else { none }
+  if has_period and is_per_gear(phrases[at - 1..next]) { Period { finish: at } } else { none }
 }

@@ -8,11 +8,11 @@ import ./terms { End }
 import ./vocabulary { gear_words, tonnes_words }
 import ./weights { is_tonnes_at }
 
-// The phrases from `start` up to `end`. It takes in any clauses of only day-counting terms, UU or
-// EIU that go with it.
+// The phrases from `start` up to `finish`. It takes in any clauses of only day-counting terms, UU
+// or EIU that go with it.
 pub data Clause {
   start: Int,
-  end: Int,
+  finish: Int,
   // The first that it has.
   name: Name? = none,
   // Whether it was cut from the clause before it.
@@ -24,25 +24,25 @@ pub data Clause {
 }
 
 // It runs from `start` to the end of its clause.
-pub data Side { start: Int, end: End }
+pub data Side { start: Int, owner: End }
 
 // This is none if the clause is for both ends.
 pub fn Clause.owner(self) -> End? { (try @name).owner() }
 
 // Each phrase is in one clause.
 pub fn clauses_of(phrases: [Phrase]) -> List<Clause> {
-  var clauses = List<Clause>(), clause = Clause { start: 0, end: 0 }, slash_at: Int? = none
+  var clauses = List<Clause>(), clause = Clause { start: 0, finish: 0 }, slash_at: Int? = none
   for at, phrase in phrases {
     if is_after_break(phrases, at, clause) {
-      clauses.push(Clause { ..clause, end: at })
-      clause = Clause { start: at, end: at }
+      clauses.push(Clause { ..clause, finish: at })
+      clause = Clause { start: at, finish: at }
     }
 
     if phrase.marks.name is some(name) {
       if clause.name is not none and clause.owner() != name.owner() {
         cut = slash_at else at
-        clauses.push(Clause { ..clause, end: cut })
-        clause = Clause { start: cut, end: cut, is_cut: true }
+        clauses.push(Clause { ..clause, finish: cut })
+        clause = Clause { start: cut, finish: cut, is_cut: true }
       }
 
       clause.name = clause.name else name
@@ -52,7 +52,7 @@ pub fn clauses_of(phrases: [Phrase]) -> List<Clause> {
     }
   }
 
-  if not phrases.is_empty() { clauses.push(Clause { ..clause, end: phrases.size }) }
+  if not phrases.is_empty() { clauses.push(Clause { ..clause, finish: phrases.size }) }
   clauses
 }
 
@@ -127,9 +127,9 @@ pub fn mark_owners(edit phrases: List<Phrase>, clauses: [Clause]) {
   claim have_same_places(old phrases, phrases)
 
   for index, clause in clauses {
-    for at in clause.start..clause.end {
+    for at in clause.start..clause.finish {
       phrases[at].marks.owner = if clause.first_side is some(side) and at >= side.start {
-        side.end
+        side.owner
       } else {
         clause.owner()
       }
@@ -149,8 +149,8 @@ fn is_kept_apart(phrases: [Phrase], before: Clause, clause: Clause) -> Bool {
 // Whether the clause before has only headings, and this one starts with an amount for them, as
 // "LOAD USD 500" does under "DEMURRAGE:".
 pub fn is_under_heading(phrases: [Phrase], before: Clause, clause: Clause) -> Bool {
-  above = phrases[before.start..before.end]
-  words = phrases[clause.start..clause.end]
+  above = phrases[before.start..before.finish]
+  words = phrases[clause.start..clause.finish]
   heading = above.last_where(phrase => phrase.is_plain_heading()) else return false
   at = first_word(words) else return false
   is_its_kind = if heading.heads_time() {
@@ -172,16 +172,16 @@ fn is_word(phrase: Phrase) -> Bool { phrase.role is not :filler | :stop | :slash
 // Returns where the words end that the clause at this index may take in. They may be in the next.
 pub fn reach_of(phrases: [Phrase], clauses: [Clause], index: Int) -> Int {
   next = clauses.get(index + 1) else return phrases.size
-  if phrases[next.start].marks.is_barrier { next.start } else { next.end }
+  if phrases[next.start].marks.is_barrier { next.start } else { next.finish }
 }
 
 pub fn are_two_ends(one: Clause, other: Clause) -> Bool {
-  (one.first_side?.end else one.owner()) is some(end) and other.owner() == end.other()
+  (one.first_side?.owner else one.owner()) is some(end) and other.owner() == end.other()
 }
 
 // Returns the position of the name that starts a clause, if one does.
 pub fn leading_name(phrases: [Phrase], clause: Clause) -> Int? {
-  at = clause.start + try phrases[clause.start..clause.end].find_where(phrase => {
+  at = clause.start + try phrases[clause.start..clause.finish].find_where(phrase => {
     not phrase.is_link() and phrase.role is not :clause_number
   })
 
@@ -193,8 +193,8 @@ pub fn share_flags(edit phrases: List<Phrase>, clauses: [Clause]) {
   claim have_same_places(old phrases, phrases)
 
   for clause in clauses {
-    if not has_bends(phrases[clause.start..clause.end]) { continue }
-    for at in clause.start..clause.end { phrases[at].marks.shares_flags = true }
+    if not has_bends(phrases[clause.start..clause.finish]) { continue }
+    for at in clause.start..clause.finish { phrases[at].marks.shares_flags = true }
   }
 
   // "DEM / HD" is one phrase, but its flag is for the clause that it ends in.

@@ -60,7 +60,7 @@ fn cover(edit phrases: List<Phrase>, start: Int, second: Clause, is_named: Bool)
 
   has_slash = phrases[second.start].role is :slash or phrases[second.start - 1].role is :slash
   if not has_slash and not second.is_cut { return false }
-  at = second.start + (first_word(phrases[second.start..second.end]) else return false)
+  at = second.start + (first_word(phrases[second.start..second.finish]) else return false)
 
   first = phrases[start..second.start]
   lead = first[..first.find_where(phrase => phrase.role is :figure) else first.size]
@@ -75,7 +75,7 @@ fn cover(edit phrases: List<Phrase>, start: Int, second: Clause, is_named: Bool)
         ) {
       phrases[at].marks.heading = :laytime
     }
-  } else if has_slash and rate_heading_for(first, lead, phrases[at..second.end]) is some(found) {
+  } else if has_slash and rate_heading_for(first, lead, phrases[at..second.finish]) is some(found) {
     is_in_lead = found < lead.size
     phrases[at].marks.second_heading = heading_pair(first[found..])?.second
     phrases[at].marks.heading = heading_of(phrases[start + found])

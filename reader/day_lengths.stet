@@ -26,7 +26,7 @@ pub data DayLength { phrases: List<Phrase> }
 
 pub fn DayLength.start(self) -> Int { @phrases[0].start }
 
-pub fn DayLength.end(self) -> Int { @phrases[@phrases.size - 1].end }
+pub fn DayLength.finish(self) -> Int { @phrases[@phrases.size - 1].finish }
 
 pub fn DayLength.is_whole_day(self) -> Bool { @phrases.any(is_24) }
 
@@ -58,7 +58,8 @@ pub fn Sieve.follows_dot(self) -> Bool { @gap.at == @phrases.size and @gap.has_d
 // Adds a phrase, and takes out the length that it completes, if any.
 pub fn Sieve.add(edit self, take phrase: Phrase) {
   claim if (old self).is_valid() { @is_valid() }
-  claim if are_up_to(old @phrases, (old phrase).start) and (old phrase).start <= (old phrase).end {
+  claim if are_up_to(old @phrases, (old phrase).start)
+      and (old phrase).start <= (old phrase).finish {
     are_up_to(@phrases, (old phrase).start)
   }
 
@@ -94,7 +95,7 @@ fn Sieve.take_length(edit self, at: Int) {
   }
 
   first = @phrases[at]
-  if @recap[previous.end..first.start].has('.') { @gap.has_dot = true }
+  if @recap[previous.finish..first.start].has('.') { @gap.has_dot = true }
   if first.follows_full_stop { @gap.has_full_stop = true }
   @numbering.join(first, @phrases[@phrases.size - 1], lines_before: first.line - previous.line)
 

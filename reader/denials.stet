@@ -81,17 +81,17 @@ pub fn apply_answers(edit phrases: List<Phrase>) -> Set<Int> {
     invariant if have_no_end(old phrases) { have_no_end(phrases) }
     invariant every later in at..phrases.size { phrases[later] == (old phrases)[later] }
 
-    end = end_of_answer(phrases, at) else continue
+    finish = answer_finish(phrases, at) else continue
     last = answered_at(phrases[..at]) else continue
     is_despatch = phrases[last].role is :despatch and phrases[last].flags.is_empty()
     if phrases[at].spelling == "NONE" and not is_despatch { continue }
     if phrases[last].flags.is_empty() and not is_despatch {
-      answered.add(phrases[last].end)
+      answered.add(phrases[last].finish)
       continue
     }
 
     // The answer is quoted with its term, and is left only to end the clause.
-    phrases[last].end = end
+    phrases[last].finish = finish
     phrases[at] = Phrase { ..phrases[at], role: :stop, flags: [] }
     if is_despatch {
       phrases[last] = Phrase { ..phrases[last], role: :flags_only, flags: [:free_despatch] }
@@ -107,7 +107,10 @@ pub fn apply_answers(edit phrases: List<Phrase>) -> Set<Int> {
       invariant if are_in_order(old phrases) { are_in_order(phrases) }
       invariant if have_no_end(old phrases) { have_no_end(phrases) }
 
-      if phrases[piece].end != phrases[piece + 1].start or phrases[piece].flags.is_empty() { break }
+      if phrases[piece].finish != phrases[piece + 1].start or phrases[piece].flags.is_empty() {
+        break
+      }
+
       deny(edit phrases[piece])
     }
   }
@@ -169,7 +172,7 @@ spec fn ends_clause(phrases: [Phrase], at: Int) -> Bool {
 
 // If an answer starts at this position and ends its clause, returns where it ends in the recap.
 // It's a colon's NO or NONE, or a NOT ALLOWED on the line of the words before it.
-fn end_of_answer(phrases: [Phrase], at: Int) -> Int? {
+fn answer_finish(phrases: [Phrase], at: Int) -> Int? {
   word = phrases[at]
   last = if word.role is :negation(_) and word.spelling == "NOT" {
     allowed = try phrases.get(at + 1)
@@ -183,7 +186,7 @@ fn end_of_answer(phrases: [Phrase], at: Int) -> Int? {
 
   goes_on =
     phrases.get(last + 1) is some(next) and not next.starts_clause and not next.is_separator()
-  if goes_on { none } else { phrases[last].end }
+  if goes_on { none } else { phrases[last].finish }
 }
 
 // Returns the position of the words that an answer after these phrases is for. Linking words are
@@ -247,8 +250,8 @@ pub fn denials_in(
   }
 
   for span in findings.unrecognised {
-    if not answered.has(span.end) { continue }
-    denials.push(Denial { subject: :words(recap[span.start..span.end]), owner: span.owner })
+    if not answered.has(span.finish) { continue }
+    denials.push(Denial { subject: :words(recap[span.start..span.finish]), owner: span.owner })
   }
 
   denials
@@ -261,7 +264,7 @@ fn subject_of(recap: Str, negated: [Phrase], listed: [Span]) -> Subject? {
   phrase = negated[0]
   if phrase.flags.first() is some(flag) { return :flag(flag) }
 
-  span = listed[listed.partition_point(words => words.end < phrase.end)]
-  if negated.get(1) is some(next) and next.start < span.end { return none }
-  :words(recap[phrase.start..span.end])
+  span = listed[listed.partition_point(words => words.finish < phrase.finish)]
+  if negated.get(1) is some(next) and next.start < span.finish { return none }
+  :words(recap[phrase.start..span.finish])
 }

@@ -126,14 +126,14 @@ pub fn rule_in_words(rule: Rule, unit: Str) -> Text {
   if rule.message is some(message) { return message }
   range = rule.range else return rule.source
 
-  var ends = List<Text>()
+  var bounds = List<Text>()
   if range.low is some(low) {
-    ends.push("{if low.is_open { "above" } else { "at least" }} {low.words}")
+    bounds.push("{if low.is_open { "above" } else { "at least" }} {low.words}")
   }
 
   if range.high is some(high) {
-    ends.push("{if high.is_open { "below" } else { "at most" }} {high.words}")
+    bounds.push("{if high.is_open { "below" } else { "at most" }} {high.words}")
   }
 
-  "{ends.join(" and ")} {unit}"
+  "{bounds.join(" and ")} {unit}"
 }

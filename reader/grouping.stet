@@ -54,11 +54,11 @@ fn phrase_at(tokens: [Token], at: Int, clause: Int, has_subject: Bool) -> (Phras
 
   // The link of "FD & D" is passed over, even if it's a plus, and so is the slash of "P/HR".
   if is_defence_cover(tokens[at..]) {
-    return (phrase_from(first, Meaning { role: :defence_cover }, first.end, clause), 2)
+    return (phrase_from(first, Meaning { role: :defence_cover }, first.finish, clause), 2)
   }
 
   if is_short_per(tokens[at..]) {
-    return (phrase_from(first, Meaning { role: :per }, first.end, clause), 2)
+    return (phrase_from(first, Meaning { role: :per }, first.finish, clause), 2)
   }
 
   (meaning, size) = if role_in_negation(tokens, at) is some(role) {
@@ -72,19 +72,19 @@ fn phrase_at(tokens: [Token], at: Int, clause: Int, has_subject: Bool) -> (Phras
   }
 
   last = tokens[at + size - 1]
-  var phrase = phrase_from(first, meaning, last.end, clause)
+  var phrase = phrase_from(first, meaning, last.finish, clause)
   phrase.inner_breaks = last.breaks - first.breaks
   phrase.brackets = last.brackets
   (phrase, size)
 }
 
-fn phrase_from(first: Token, meaning: Meaning, end: Int, clause: Int) -> Phrase {
+fn phrase_from(first: Token, meaning: Meaning, finish: Int, clause: Int) -> Phrase {
   Phrase {
     role: meaning.role,
     flags: meaning.flags,
     spelling: first.spelling,
     start: first.start,
-    end,
+    finish,
     line: first.line,
     starts_line: first.starts_line,
     starts_clause: first.starts_clause,
@@ -171,13 +171,13 @@ fn is_short_per(tokens: [Token]) -> Bool {
 // Splits a word such as "DHDWTSBE" into its abbreviations, if it has nothing else in it.
 fn split_joined(word: Token, clause: Int) -> List<Phrase>? {
   claim if result is some(split) {
-    are_in_order(split) and every piece in split { word.start <= piece.start <= word.end }
+    are_in_order(split) and every piece in split { word.start <= piece.start <= word.finish }
   }
 
   claim if result is some(split) { have_no_end(split) }
 
   // Pieces are placed by counting letters, which would go wrong in a word with dots.
-  if word.spelling.size != word.end - word.start { return none }
+  if word.spelling.size != word.finish - word.start { return none }
 
   var pieces = List<Phrase>(), at = 0
   while at < word.spelling.size {

@@ -1,7 +1,7 @@
 import ./terms { Flag }
 
 fn grouped(recap: Str) -> Text {
-  phrases_of(recap).map(phrase => recap[phrase.start..phrase.end]).join("|")
+  phrases_of(recap).map(phrase => recap[phrase.start..phrase.finish]).join("|")
 }
 
 fn flags_in(recap: Str) -> List<Flag> { phrases_of(recap).flat_map(phrase => phrase.flags) }

@@ -47,12 +47,12 @@ pub fn ClauseSoFar.satisfies(self, heading: Phrase) -> Bool {
 
 // These phrases start with a heading that needs no amount. Returns whether the next amount is in a
 // later line or sentence, and is plainly another's. After a pair of headings, it may be two rates.
-pub fn leaves_amount(phrases: [Phrase], ends_pair: Bool = false) -> Bool {
+pub fn leaves_amount(phrases: [Phrase], closes_pair: Bool = false) -> Bool {
   if not is_parted(phrases) { return false }
 
   rest = phrases[skip_fillers(phrases, 1)..]
   single = amount_size(rest) else return false
-  size = if ends_pair { pair_size(rest, follows_headings: true) else single } else { single }
+  size = if closes_pair { pair_size(rest, follows_headings: true) else single } else { single }
   has_subject = rest.get(size) is some(next)
     and next.role is :unknown(_) | :negation(_) | :defence_cover
     and not next.starts_clause
@@ -67,13 +67,13 @@ pub fn is_parted(phrases: [Phrase]) -> Bool {
   if at == phrases.size { return false }
 
   gap = phrases[1..at + 1]
-  var end = gap.find_where(phrase => phrase.starts_clause) else return false
+  var finish = gap.find_where(phrase => phrase.starts_clause) else return false
   if is_abbreviated(phrases[0]) {
     if phrases[at].line == phrases[0].line and sum_size(phrases[at..]) is not none { return false }
-    end = gap.find_where(phrase => phrase.line != phrases[0].line) else gap.size - 1
+    finish = gap.find_where(phrase => phrase.line != phrases[0].line) else gap.size - 1
   }
 
-  not gap[..end + 1].any(phrase => phrase.follows_colon or phrase.is_under_colon)
+  not gap[..finish + 1].any(phrase => phrase.follows_colon or phrase.is_under_colon)
 }
 
 // Returns the size of the time or the rate that these phrases start with.

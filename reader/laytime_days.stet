@@ -5,8 +5,8 @@ import ./day_lengths { DayLength }
 import ./phrases { Phrase }
 import ./terms { Value }
 
-pub fn lengths_before(lengths: [DayLength], end: Int) -> [DayLength] {
-  lengths[..lengths.partition_point(length => length.start() < end)]
+pub fn lengths_before(lengths: [DayLength], finish: Int) -> [DayLength] {
+  lengths[..lengths.partition_point(length => length.start() < finish)]
 }
 
 // The first `size` phrases state a laytime. Returns the lengths of the days that it's given in.

@@ -46,7 +46,7 @@ pub fn join_names(phrases: [Phrase]) -> List<Phrase> {
     last = phrases[at + size - 1]
     if size > 1 { numbering.join(phrases[at], last) }
     is_after_name = phrase.marks.name is not none or (is_after_name and phrase.role is :filler)
-    joined.push(Phrase { ..phrase, end: last.end })
+    joined.push(Phrase { ..phrase, finish: last.finish })
     at += size
   }
 

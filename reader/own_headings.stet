@@ -102,7 +102,7 @@ fn headings_after(phrases: [Phrase], size: Int) -> (HeadingPair, Int)? {
 // The same, if they have no sums of their own after them, as in "USD 500 / USD 250 DEM/DESP".
 pub fn own_headings_after(phrases: [Phrase], size: Int) -> (HeadingPair, Int)? {
   (pair, at) = try headings_after(phrases, size)
-  is_spare = is_spare_heading(phrases[at + pair.size - 1..], :any_line, ends_pair: true)
+  is_spare = is_spare_heading(phrases[at + pair.size - 1..], :any_line, closes_pair: true)
   if is_spare { (pair, at) } else { none }
 }
 
@@ -126,7 +126,7 @@ pub type Reach =
   | its_sentence
 
 // Whether these phrases start with a rate's heading that has no sum of its own after it.
-pub fn is_spare_heading(phrases: [Phrase], reach: Reach, ends_pair: Bool = false) -> Bool {
+pub fn is_spare_heading(phrases: [Phrase], reach: Reach, closes_pair: Bool = false) -> Bool {
   heading = phrases.first() else return false
   if not heading.is_rate_heading() { return false }
 
@@ -137,7 +137,7 @@ pub fn is_spare_heading(phrases: [Phrase], reach: Reach, ends_pair: Bool = false
       // A figure that starts a later line is more likely to be a clause's number.
       has_sum = may_be_sum_at(phrases, next)
         and (phrases[next].line == heading.line or phrases[next].role is not :figure)
-      not has_sum or leaves_amount(phrases, ends_pair)
+      not has_sum or leaves_amount(phrases, closes_pair)
     }
   }
 }

@@ -15,16 +15,18 @@ pub fn names_rate(phrase: Phrase) -> Bool {
 // where each phrase starts that could be taken for laytime's: the kinds of day, and the figure in
 // "PER 24 RUNNING HOURS" or "OF 24 WORKING HOURS".
 pub fn period_words(phrases: [Phrase], size: Int) -> List<Int> {
-  var end = size
-  while continuation_size(phrases, end) is some(more) {
-    decreases phrases.size - end
+  var finish = size
+  while continuation_size(phrases, finish) is some(more) {
+    decreases phrases.size - finish
 
-    end += more
+    finish += more
   }
 
-  kinds = phrases[..end].filter(phrase => phrase.is_about(:kind_of_day))
+  kinds = phrases[..finish].filter(phrase => phrase.is_about(:kind_of_day))
   if kinds.is_empty() { return [] }
-  (kinds + phrases[size..end].filter(phrase => phrase.role is :figure)).map(phrase => phrase.start)
+  (kinds + phrases[size..finish].filter(phrase => phrase.role is :figure)).map(
+    phrase => phrase.start
+  )
 }
 
 // Returns how many phrases from this position on go on with the rate before them, if any do.

@@ -9,8 +9,9 @@ pub data Phrase {
   flags: List<Flag>,
   // The spelling of its first token.
   spelling: Text,
+  // Its bytes in the recap are `start..finish`. As a noun, "end" always means an end of the voyage.
   start: Int,
-  end: Int,
+  finish: Int,
   line: Int,
   // Unlike `line`, this doesn't count a line break inside a day's length before it.
   starts_line: Bool,
@@ -86,14 +87,14 @@ pub fn is_time_at(phrases: [Phrase], at: Int) -> Bool {
 
 pub spec fn are_in_order(phrases: [Phrase]) -> Bool {
   every later, phrase in phrases {
-    phrase.start <= phrase.end
+    phrase.start <= phrase.finish
       and every before in 0..later { phrases[before].start <= phrase.start }
   }
 }
 
 pub spec fn have_same_places(before: [Phrase], after: [Phrase]) -> Bool {
   before.size == after.size and every at in 0..after.size {
-    after[at].start == before[at].start and after[at].end == before[at].end
+    after[at].start == before[at].start and after[at].finish == before[at].finish
   }
 }
 

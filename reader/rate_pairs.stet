@@ -18,14 +18,14 @@ pub fn mark_rate_pairs(edit phrases: List<Phrase>) {
 
   if not phrases.any(phrase => phrase.role is :despatch) { return }
 
-  var at = 0, last_pair_end = 0, last_pair_line = 0
+  var at = 0, after_last_pair = 0, last_pair_line = 0
   while at < phrases.size {
     decreases phrases.size - at
 
     // The headings of one end's pair may cover the other's, after a slash.
     may_be_covered = phrases[at].role is :slash and phrases[at].line == last_pair_line
     start = if may_be_covered { skip_fillers(phrases, at + 1) } else { at }
-    found = headings_first_size(phrases[last_pair_end..], start - last_pair_end)
+    found = headings_first_size(phrases[after_last_pair..], start - after_last_pair)
       else rates_first_size(phrases, start)
       else if may_be_covered { sums_size(phrases[start..]) } else { none }
     size = found else {
@@ -35,7 +35,7 @@ pub fn mark_rate_pairs(edit phrases: List<Phrase>) {
 
     at = start + size
     for edit phrase in phrases[start..at] { phrase.marks.is_in_pair = phrase.role is :slash }
-    last_pair_end = at
+    after_last_pair = at
     last_pair_line = phrases[at - 1].line
   }
 }
@@ -44,14 +44,14 @@ pub fn mark_rate_pairs(edit phrases: List<Phrase>) {
 fn headings_first_size(phrases: [Phrase], start: Int) -> Int? {
   headings = try heading_pair(phrases[start..])
   sums_at = skip_fillers(phrases, start + headings.size)
-  end = sums_at + try sums_size(phrases[sums_at..])
+  finish = sums_at + try sums_size(phrases[sums_at..])
 
   tie = headings.tie(phrases[start..], may_end_sentence: true)
   is_by_chance = tie is :broken
-    or (tie is :dotted | :loose and heads_sum_before(phrases[end..], :any_line))
+    or (tie is :dotted | :loose and heads_sum_before(phrases[finish..], :any_line))
     or follows_own_sum(phrases, start)
-  if is_by_chance or is_for_each_end(phrases, start, end) { return none }
-  end - start
+  if is_by_chance or is_for_each_end(phrases, start, finish) { return none }
+  finish - start
 }
 
 // Returns the size of "USD 12,000 / USD 6,000 DEM/DESP", if it starts at this position.
@@ -99,18 +99,18 @@ fn follows_own_sum(phrases: [Phrase], at: Int) -> Bool {
   has_currency
 }
 
-// Whether the headings and sums from `start` up to `end` give each end a sum, as in "DEM/DESP AT
+// Whether the headings and sums from `start` up to `finish` give each end a sum, as in "DEM/DESP AT
 // LOADPORT USD 500 / USD 400 AT DISPORT". A second sum with no currency is always the pair's,
 // since "500/400" is one figure.
-fn is_for_each_end(phrases: [Phrase], start: Int, end: Int) -> Bool {
-  next = skip_fillers(phrases, end)
-  name = phrases[end..next].first_where(word => word.marks.name is not none) else return false
+fn is_for_each_end(phrases: [Phrase], start: Int, finish: Int) -> Bool {
+  next = skip_fillers(phrases, finish)
+  name = phrases[finish..next].first_where(word => word.marks.name is not none) else return false
   other = (name.marks.name?.owner() else return false).other()
-  if name.clause != phrases[end - 1].clause or phrases.get(next)?.clause == name.clause {
+  if name.clause != phrases[finish - 1].clause or phrases.get(next)?.clause == name.clause {
     return false
   }
 
-  words = phrases[(word_before(phrases, start) else -1) + 1..end]
+  words = phrases[(word_before(phrases, start) else -1) + 1..finish]
   currency_at = words.find_last_where(word => word.role is :currency(_)) else return false
   words.any(word => word.marks.name == :one(other)) and words[currency_at - 1].role is :slash
 }

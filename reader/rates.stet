@@ -206,7 +206,8 @@ pub fn written_rate(phrases: [Phrase]) -> Rate? {
     and next.spelling == "OF"
     and not next.starts_clause
   is_doubtful = is_share
-    or (is_unknown_at(phrases, at) and (currencies.is_empty() or phrases[at].start == figure.end))
+    or (is_unknown_at(phrases, at)
+      and (currencies.is_empty() or phrases[at].start == figure.finish))
   size = at + period_size
   prove figure_in(phrases, size) == some(figure_at)
   prove period is some(:other | :unclear)

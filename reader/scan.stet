@@ -64,15 +64,15 @@ pub fn scan(recap: Str, currency: Currency = :usd, is_by_end: Bool = false) -> S
   list_day_lengths(edit findings.unrecognised, day_lengths, findings.laytime_lengths)
   unrecognised = findings.unrecognised.map(span => quote_of(recap, span))
   proof listed_phrases_are_quoted(phrases, findings.unrecognised, unrecognised, recap)
-  denied = positions_ending_at(findings.unrecognised, answered)
+  denied = positions_finishing_at(findings.unrecognised, answered)
   owned = owned_words(findings.unrecognised)
   Scan { statements: findings.statements, unrecognised, denied, owned, denials }
 }
 
-fn positions_ending_at(spans: [Span], ends: Set<Int>) -> Set<Int> {
+fn positions_finishing_at(spans: [Span], finishes: Set<Int>) -> Set<Int> {
   var positions = Set<Int>()
   for at, span in spans {
-    if ends.has(span.end) { positions.add(at) }
+    if finishes.has(span.finish) { positions.add(at) }
   }
 
   positions

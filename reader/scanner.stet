@@ -96,7 +96,7 @@ pub fn read_through(
     (every stated in result.statements { is_sound(stated, phrases, old set_aside) })
       and every phrase in phrases {
         if is_left_out(phrase, old set_aside) {
-          is_listed(result.unrecognised, phrase.start, phrase.end)
+          is_listed(result.unrecognised, phrase.start, phrase.finish)
         }
       }
   }

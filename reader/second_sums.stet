@@ -13,7 +13,7 @@ pub fn mark_second_sums(edit phrases: List<Phrase>, clauses: [Clause]) {
 
   for clause in clauses {
     var follows_both = clause.is_second_side
-    for at in clause.start..clause.end {
+    for at in clause.start..clause.finish {
       if phrases[at].marks.name is some(name) { follows_both = name is :both(_) }
       phrases[at].marks.follows_both = follows_both
     }

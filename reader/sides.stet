@@ -17,19 +17,19 @@ pub fn split_sides(phrases: [Phrase], clauses: [Clause]) -> List<Clause> {
       continue
     }
 
-    split.push(Clause { ..clause, end: slash_at, first_side: side })
+    split.push(Clause { ..clause, finish: slash_at, first_side: side })
     other = Clause {
       start: slash_at,
-      end: clause.end,
-      name: :one(side.end.other()),
+      finish: clause.finish,
+      name: :one(side.owner.other()),
       is_second_side: true,
     }
 
-    if slash_at < clause.end {
+    if slash_at < clause.finish {
       split.push(Clause { ..other, is_cut: true })
     } else {
       next = clauses[index + 1]
-      second = Clause { ..other, end: next.end, is_cut: next.is_cut }
+      second = Clause { ..other, finish: next.finish, is_cut: next.is_cut }
     }
   }
 
@@ -40,28 +40,28 @@ pub fn split_sides(phrases: [Phrase], clauses: [Clause]) -> List<Clause> {
 // slash, returns the first side and the position of that slash. It may start the next clause. CQD
 // may stand for either amount.
 fn sides_of(phrases: [Phrase], clause: Clause, next: Clause?) -> (Side, Int)? {
-  some(:both(end)) = clause.name else return none
-  reach = if next is some(after) and after.name is none | some(:one(_)) and after.owner() != end {
-    after.end
+  some(:both(owner)) = clause.name else return none
+  reach = if next is some(after) and after.name is none | some(:one(_)) and after.owner() != owner {
+    after.finish
   } else {
-    clause.end
+    clause.finish
   }
 
-  words = phrases[..clause.end]
+  words = phrases[..clause.finish]
   name_at = clause.start + try words[clause.start..].find_where(word => word.marks.name is not none)
   amount_at = first_amount(words, skip_fillers(words, name_at))
-  for at in name_at..(amount_at else clause.end) {
-    if is_first_side_cqd(phrases[..reach], at) { return (Side { start: at, end }, at + 1) }
+  for at in name_at..(amount_at else clause.finish) {
+    if is_first_side_cqd(phrases[..reach], at) { return (Side { start: at, owner }, at + 1) }
   }
 
   start = try amount_at
   if words[start].marks.pair is not none { return none }
 
   is_time = starts_time(words, start)
-  for at in start..min(clause.end + 1, reach) {
+  for at in start..min(clause.finish + 1, reach) {
     if not is_parting_slash(phrases, at) { continue }
     if starts_side(phrases[at..reach], is_time) or is_second_side_cqd(phrases[at..reach]) {
-      return (Side { start, end }, at)
+      return (Side { start, owner }, at)
     }
   }
 

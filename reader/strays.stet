@@ -55,22 +55,22 @@ fn has_own_subject(phrases: [Phrase]) -> Bool {
 }
 
 fn stray_unit(before: Phrase?, phrases: [Phrase], size: Int, currency: Currency) -> Stray? {
-  end = size
+  finish = size
     + (phrases[size..].find_where(next => not goes_with_rate(next, currency))
       else phrases.size - size)
 
-  rate = phrases[..end]
+  rate = phrases[..finish]
   if before is not none and not has_period(rate) { return as_stray(before, rate) }
-  as_stray(unit_at(phrases, end, size - 1), rate) else hidden_unit(phrases, size, end)
+  as_stray(unit_at(phrases, finish, size - 1), rate) else hidden_unit(phrases, size, finish)
 }
 
 // Returns the unit that unrecognised words keep from a rate, as in "USD 500 NET PER HOUR", if it
-// would have changed or refused the rate without them. They'd start at `end`.
-fn hidden_unit(phrases: [Phrase], size: Int, end: Int) -> Stray? {
+// would have changed or refused the rate without them. They'd start at `finish`.
+fn hidden_unit(phrases: [Phrase], size: Int, finish: Int) -> Stray? {
   last = phrases[size - 1]
   var would_be_period =
-    end == skip_fillers(phrases, size) and last.role is :figure | :thousand | :currency(_)
-  for at in hidden_per_units(phrases, end, last) {
+    finish == skip_fillers(phrases, size) and last.role is :figure | :thousand | :currency(_)
+  for at in hidden_per_units(phrases, finish, last) {
     unit = try per_unit_at(phrases, at)
     if would_be_period {
       is_same = if phrases[..size].any(is_hour) { is_hour(unit) } else { is_day(unit) }

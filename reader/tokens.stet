@@ -7,7 +7,7 @@ pub data Token {
   // In capitals, and a word has no dots, so that "w.t.s." is "WTS".
   spelling: Text,
   start: Int,
-  end: Int,
+  finish: Int,
   line: Int,
   // Whether it's the first on its line, apart from a clause's number.
   starts_line: Bool,
@@ -31,7 +31,7 @@ pub fn Token.drop_sign(edit self) {
   if @kind is not :figure { return }
   dash = ["-", "–"].first_where(sign => @spelling.starts_with(sign)) else return
   @spelling = @spelling.trim_prefix(dash)
-  @start = @end - @spelling.size
+  @start = @finish - @spelling.size
 }
 
 type Class = letter | digit | blank | symbol
@@ -50,7 +50,8 @@ fn class_of(char: Char) -> Class {
 
 pub fn tokenize(recap: Str) -> List<Token> {
   claim every later, token in result {
-    token.start <= token.end and every before in 0..later { result[before].end <= token.start }
+    token.start <= token.finish
+      and every before in 0..later { result[before].finish <= token.start }
   }
 
   chars = recap.char_list()
@@ -66,17 +67,17 @@ pub fn tokenize(recap: Str) -> List<Token> {
       none => token_at(chars, at, starts_line or follows_dot)
     }
 
-    end = start + chars[at..at + size].sum(char => char.utf8_size())
+    finish = start + chars[at..at + size].sum(char => char.utf8_size())
     if size == 1 and is_break(chars, at) { breaks += 1 }
     if kind is some(found) {
-      written = recap[start..end].upper_ascii()
+      written = recap[start..finish].upper_ascii()
       spelling = if found is :word { written.replace(".", "") } else { written }
       starts_clause = starts_line or follows_full_stop
       tokens.push(Token {
         kind: found,
         spelling,
         start,
-        end,
+        finish,
         line,
         starts_line,
         starts_clause,
@@ -91,7 +92,7 @@ pub fn tokenize(recap: Str) -> List<Token> {
       // Its dot or bracket is passed over, and the line goes on as if it were only starting.
       if found is :clause_number {
         at += size + 1
-        start = end + 1
+        start = finish + 1
         continue
       }
 
@@ -117,7 +118,7 @@ pub fn tokenize(recap: Str) -> List<Token> {
 
     if not chars[at].is_space() and chars[at] != '\u{feff}' { is_in_margin = false }
     at += size
-    start = end
+    start = finish
   }
 
   tokens

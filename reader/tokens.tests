@@ -28,11 +28,11 @@ test "a token knows its line, and whether it starts a clause" {
 }
 
 test "every letter and digit is in exactly one token" (recap: Text) {
-  var covered = "", end = 0
+  var covered = "", finish = 0
   for token in tokenize(recap) {
-    expect end <= token.start < token.end
-    covered.add(recap[token.start..token.end])
-    end = token.end
+    expect finish <= token.start < token.finish
+    covered.add(recap[token.start..token.finish])
+    finish = token.finish
   }
 
   expect covered.bytes.filter(byte => byte.is_letter() or byte.is_digit())

@@ -17,7 +17,7 @@ pub type Kilograms = exactly(Count) | faulty(Fault, Text)
 // What some tonnes state, and the positions of the phrases that say it.
 pub data Tonnage {
   start: Int,
-  end: Int,
+  finish: Int,
   is_rate: Bool,
   // A pair has one for each end.
   shares: List<(End?, Kilograms)>,
@@ -50,9 +50,9 @@ pub fn take_tonnages(edit phrases: List<Phrase>, clauses: [Clause]) -> Map<Int, 
   for index, clause in clauses {
     reach = reach_of(phrases, clauses, index)
     setting = setting_of(phrases, clause, clauses.get(index - 1))
-    for at in clause.start..clause.end {
+    for at in clause.start..clause.finish {
       tonnage = tonnage_at(phrases[..reach], at, setting) else continue
-      for taken in reverse tonnage.start..tonnage.end { take_word(edit phrases, taken, at) }
+      for taken in reverse tonnage.start..tonnage.finish { take_word(edit phrases, taken, at) }
       tonnages[phrases[tonnage.start].start] = tonnage
     }
   }
@@ -61,7 +61,7 @@ pub fn take_tonnages(edit phrases: List<Phrase>, clauses: [Clause]) -> Map<Int, 
 }
 
 fn setting_of(phrases: [Phrase], clause: Clause, before: Clause?) -> Setting {
-  words = phrases[clause.start..clause.end]
+  words = phrases[clause.start..clause.finish]
 
   // What comes before a pair's first side is about the second too, as in "L/D PER HOOK".
   shared = if before is some(first) and first.first_side is some(side) {
@@ -94,7 +94,7 @@ fn take_word(edit phrases: List<Phrase>, at: Int, figure_at: Int) {
 
 fn tonnage_at(phrases: [Phrase], at: Int, setting: Setting) -> Tonnage? {
   (weight, unit_at) = try weight_at(phrases, at)
-  end = after_tonnes(phrases, unit_at) else {
+  finish = after_tonnes(phrases, unit_at) else {
     if not may_lack_unit(phrases, at, unit_at, setting) { return none }
     return rate_at(phrases, at, weight, try any_period(phrases, unit_at), setting)
   }
@@ -105,21 +105,21 @@ fn tonnage_at(phrases: [Phrase], at: Int, setting: Setting) -> Tonnage? {
   }
 
   word_at = cargo_word_before(phrases, at)
-  if setting.does_count and any_period(phrases, end) is some(period) {
+  if setting.does_count and any_period(phrases, finish) is some(period) {
     is_plainly_cargo = word_at is not none
       and cargo_words.has(phrases[at - 1].spelling)
       and not phrases[at].starts_clause
-    if not is_plainly_cargo or has_own_period(phrases, end) {
+    if not is_plainly_cargo or has_own_period(phrases, finish) {
       return rate_at(phrases, at, weight, period, setting)
     }
   }
 
-  if has_own_period(phrases, end) or (word_at is none and not is_tolerance_at(phrases, end)) {
+  if has_own_period(phrases, finish) or (word_at is none and not is_tolerance_at(phrases, finish)) {
     return none
   }
 
-  kilograms = kilograms_in(weight, Period { end }, is_broken(phrases, at))
-  Tonnage { start: word_at else at, end, is_rate: false, shares: [(none, kilograms)] }
+  kilograms = kilograms_in(weight, Period { finish }, is_broken(phrases, at))
+  Tonnage { start: word_at else at, finish, is_rate: false, shares: [(none, kilograms)] }
 }
 
 // Whether the tonnes that start at this position are the cargo, whatever their clause is.
@@ -163,7 +163,7 @@ fn rate_at(
   fault = if setting.is_per_gear { some(Fault.wrong_unit) } else { period.fault }
   Tonnage {
     start: start_of_rate(phrases, at),
-    end: period.end,
+    finish: period.finish,
     is_rate: true,
     shares: shares_of(phrases[at], weight.is_thousands).map(((owner, share)) => {
       (owner, kilograms_in(share, Period { ..period, fault }, is_broken(phrases, at)))

@@ -16,7 +16,7 @@ spec fn Scanner.has_added_to(self, before: Scanner, phrases: [Phrase]) -> Bool {
 spec fn Scanner.has_read(self, before: Scanner, phrases: [Phrase], size: Int) -> Bool {
   @has_added_to(before, phrases) and every at, phrase in phrases {
     if at < size and is_left_out(phrase, before.set_aside) {
-      is_listed(@unrecognised, phrase.start, phrase.end)
+      is_listed(@unrecognised, phrase.start, phrase.finish)
     }
   }
 }

@@ -19,7 +19,7 @@ fn Scanner.read_both_rates(edit self, phrases: [Phrase]) -> Int? {
 
   // A percentage is the commission in "ADDCOM ON FRT/DEM/DESP 3.75%".
   if is_percentage(phrases[at..])
-      or (is_satisfied and leaves_amount(phrases[headings.size - 1..], ends_pair: true)) {
+      or (is_satisfied and leaves_amount(phrases[headings.size - 1..], closes_pair: true)) {
     @list(phrases[0])
     @list(phrases[headings.size - 1])
     return headings.size

@@ -41,7 +41,7 @@ fn Scanner.add_rate(edit self, term: Term, amount: Amount, phrases: [Phrase], si
     span = Span {
       ..span,
       start: min(span.start, stray.phrase.start),
-      end: max(span.end, stray.phrase.end),
+      finish: max(span.finish, stray.phrase.finish),
     }
   }
 
@@ -64,7 +64,7 @@ fn Scanner.state_laytime(edit self, amount: Amount, phrases: [Phrase], size: Int
   var span = span_of(phrases[0], phrases[size - 1])
   for length in lengths {
     @laytime_lengths.add(length.start())
-    span.end = max(span.end, length.end())
+    span.finish = max(span.finish, length.finish())
   }
 
   words = phrases[..size]
@@ -94,7 +94,7 @@ fn Scanner.state_cargo_rate(edit self, tonnage: Tonnage, phrases: [Phrase], size
       obstacle = :unreadable
     }
 
-    span.end = max(span.end, length.end())
+    span.finish = max(span.finish, length.finish())
   }
 
   for (owner, weight) in tonnage.shares {

@@ -43,9 +43,9 @@ internal fn Ask.unit_in_words(self) -> Text {
 }
 
 // Whether this asks for an abbreviation of the caller's own, and the unrecognised words at this
-// position are that, with no answer of NO.
+// position are that, and aren't ruled out.
 internal fn Ask.is_for_words(self, found: Scan, at: Int) -> Bool {
-  @is_spelled(found.unrecognised[at].text) and not found.denied.has(at)
+  @is_spelled(found.unrecognised[at].text) and not found.ruled_out.has(at)
 }
 
 fn Ask.is_spelled(self, words: Str) -> Bool {

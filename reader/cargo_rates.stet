@@ -7,7 +7,7 @@ import ./per_units { hidden_per_units, per_unit_at }
 import ./phrases { Phrase, is_time_at }
 import ./vocabulary { gear_words }
 
-pub data Period {
+pub data CargoPeriod {
   // The position after its words.
   finish: Int,
   is_hour: Bool = false,
@@ -19,7 +19,7 @@ pub data Period {
 
 // Returns the period that's written at this position. PER and PWWD can't start a clause, so they
 // may be on a later line.
-pub fn period_at(phrases: [Phrase], at: Int) -> Period? {
+pub fn period_at(phrases: [Phrase], at: Int) -> CargoPeriod? {
   first = try phrases.get(at)
   if first.role is not :per and not is_per_slash(phrases, at) {
     if first.starts_clause and not first.is_pwwd() { return none }
@@ -31,27 +31,27 @@ pub fn period_at(phrases: [Phrase], at: Int) -> Period? {
       true
     }
 
-    return if is_period { unit_at(phrases, at) } else { none }
+    return if is_period { period_of_unit(phrases, at) } else { none }
   }
 
-  if not is_time_at(phrases, at + 1) { return unit_at(phrases, at + 1) }
+  if not is_time_at(phrases, at + 1) { return period_of_unit(phrases, at + 1) }
   if is_24(phrases[at + 1]) and phrases[at + 2].role is :time(:hours) {
-    return Period { finish: at + 3 }
+    return CargoPeriod { finish: at + 3 }
   }
 
-  Period { finish: at + 3, fault: :wrong_unit, length: phrases[at + 1].spelling }
+  CargoPeriod { finish: at + 3, fault: :wrong_unit, length: phrases[at + 1].spelling }
 }
 
-fn unit_at(phrases: [Phrase], at: Int) -> Period? {
+fn period_of_unit(phrases: [Phrase], at: Int) -> CargoPeriod? {
   unit = try phrases.get(at)
-  if unit.role is :per_hour | :time(:hours) { return Period { finish: at + 1, is_hour: true } }
+  if unit.role is :per_hour | :time(:hours) { return CargoPeriod { finish: at + 1, is_hour: true } }
   if unit.role is not :per_day | :time(:days) and not unit.is_pwwd() { return none }
   figure_at = cargo_day_length_at(phrases, at + 1) else return day_before_terms(phrases, at + 1)
   day_of_length(phrases[figure_at], figure_at + 2)
 }
 
 // Returns the day that tonnes are per if a day-counting term is at this position.
-pub fn implied_period(phrases: [Phrase], at: Int) -> Period? {
+pub fn implied_period(phrases: [Phrase], at: Int) -> CargoPeriod? {
   term = try phrases.get(at)
   if not term.is_about(:day_counting) or term.starts_clause { return none }
 
@@ -61,21 +61,25 @@ pub fn implied_period(phrases: [Phrase], at: Int) -> Period? {
     per_unit_at(phrases, hidden_per_units(phrases, finish, phrases[finish - 1]).first() else finish)
   is_other =
     unit is some(word) and word.clause == term.clause and word.role is not :per_day | :time(:days)
-  if is_other { Period { finish: at, fault: :unreadable } } else { day_before_terms(phrases, at) }
+  if is_other {
+    CargoPeriod { finish: at, fault: :unreadable }
+  } else {
+    day_before_terms(phrases, at)
+  }
 }
 
 // Returns a day that ends at this position, unless the terms there are followed by another length.
-fn day_before_terms(phrases: [Phrase], finish: Int) -> Period {
+fn day_before_terms(phrases: [Phrase], finish: Int) -> CargoPeriod {
   figure_at = cargo_day_length_at(phrases, after_terms(phrases, finish))
-    else return Period { finish }
+    else return CargoPeriod { finish }
   day_of_length(phrases[figure_at], finish)
 }
 
-fn day_of_length(figure: Phrase, finish: Int) -> Period {
+fn day_of_length(figure: Phrase, finish: Int) -> CargoPeriod {
   if is_24(figure) {
-    Period { finish }
+    CargoPeriod { finish }
   } else {
-    Period { finish, fault: :unreadable, length: figure.spelling }
+    CargoPeriod { finish, fault: :unreadable, length: figure.spelling }
   }
 }
 
@@ -101,10 +105,10 @@ pub fn is_per_gear(clause: [Phrase]) -> Bool {
 
 // Returns the period that a hatch or the like keeps from its tonnes, which end at this position, as
 // in "1,000 MT PER HATCH PER DAY". It takes no words, so they're listed.
-pub fn period_behind_gear(phrases: [Phrase], at: Int) -> Period? {
+pub fn period_behind_gear(phrases: [Phrase], at: Int) -> CargoPeriod? {
   next = at + try phrases[at..].find_where(word => word.role is not :unknown(_) | :per | :slash)
-  has_period = unit_at(phrases, next) is not none
+  has_period = period_of_unit(phrases, next) is not none
     or is_time_at(phrases, next)
     or phrases[next].is_about(:day_counting)
-  if has_period and is_per_gear(phrases[at - 1..next]) { Period { finish: at } } else { none }
+  if has_period and is_per_gear(phrases[at - 1..next]) { CargoPeriod { finish: at } } else { none }
 }

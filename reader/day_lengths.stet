@@ -71,7 +71,7 @@ pub fn Sieve.add(edit self, take phrase: Phrase) {
   if @gap.at == at and @gap.has_full_stop { phrase.starts_clause = true }
 
   is_day_term = phrase.role is :clause_number or phrase.says_which_days_count()
-  if is_day(phrase) or (0 < @after_day == at and is_day_term) { @after_day = at + 1 }
+  if is_word_for_day(phrase) or (0 < @after_day == at and is_day_term) { @after_day = at + 1 }
 
   proof keeping_one_more(@phrases, phrase)
   @phrases.push(phrase)
@@ -171,4 +171,6 @@ pub fn is_24(phrase: Phrase) -> Bool {
   figure == Figure { whole: 24, billionths: 0 }
 }
 
-pub fn is_day(phrase: Phrase) -> Bool { phrase.role is :time(:days) | :per_day or phrase.is_pwwd() }
+pub fn is_word_for_day(phrase: Phrase) -> Bool {
+  phrase.role is :time(:days) | :per_day or phrase.is_pwwd()
+}

@@ -38,7 +38,7 @@ pub fn for_end(take found: Scan, end: End, bill_of_lading: Count?) -> Scan {
 
   found.statements = with_laytime(stated_for(found.statements, end, bill_of_lading))
   for words in found.owned {
-    if words.owner != end { found.denied.add(words.at) }
+    if words.owner != end { found.ruled_out.add(words.at) }
   }
 
   found.denials.retain(denial => denial.owner != end.other())

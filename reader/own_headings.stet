@@ -118,7 +118,7 @@ fn has_amount_after(phrases: [Phrase]) -> Bool {
 }
 
 // Where a heading between two sums may find the second as its own.
-pub type Reach =
+pub type Lookahead =
   // Wherever the scanner would read one for it. This is for choosing how words are read.
   | any_line
   // Only a real sum in its sentence. This is for choosing whether to refuse a rate, and the DESP of
@@ -126,12 +126,16 @@ pub type Reach =
   | its_sentence
 
 // Whether these phrases start with a rate's heading that has no sum of its own after it.
-pub fn is_spare_heading(phrases: [Phrase], reach: Reach, closes_pair: Bool = false) -> Bool {
+pub fn is_spare_heading(
+  phrases: [Phrase],
+  lookahead: Lookahead,
+  closes_pair: Bool = false,
+) -> Bool {
   heading = phrases.first() else return false
   if not heading.is_rate_heading() { return false }
 
   next = skip_fillers(phrases, 1)
-  match reach {
+  match lookahead {
     :its_sentence => sum_size(phrases[next..]) is none or phrases[next].starts_clause
     :any_line => {
       // A figure that starts a later line is more likely to be a clause's number.
@@ -143,6 +147,6 @@ pub fn is_spare_heading(phrases: [Phrase], reach: Reach, closes_pair: Bool = fal
 }
 
 // Whether these phrases start with such a heading, in the sentence of the sum before them.
-pub fn heads_sum_before(phrases: [Phrase], reach: Reach) -> Bool {
-  is_spare_heading(phrases, reach) and not phrases[0].starts_clause
+pub fn heads_sum_before(phrases: [Phrase], lookahead: Lookahead) -> Bool {
+  is_spare_heading(phrases, lookahead) and not phrases[0].starts_clause
 }

@@ -60,7 +60,7 @@ fn rates_first_size(phrases: [Phrase], start: Int) -> Int? {
   (headings, at) = try own_headings_after(rest, try pair_size(rest, follows_headings: false))
 
   // The first amount may be another's, as in "FRT USD 21 / USD 500 DEM/DESP".
-  has_subject = word_before(phrases, start) is some(before)
+  has_subject = before_links_in_clause(phrases, start) is some(before)
     and phrases[before].clause == rest[0].clause
     and phrases[before].role is :unknown(_) | :currency(_) | :demurrage | :despatch
   if has_subject or sum_size(rest) is none { none } else { at + headings.size }
@@ -110,14 +110,14 @@ fn is_for_each_end(phrases: [Phrase], start: Int, finish: Int) -> Bool {
     return false
   }
 
-  words = phrases[(word_before(phrases, start) else -1) + 1..finish]
+  words = phrases[(before_links_in_clause(phrases, start) else -1) + 1..finish]
   currency_at = words.find_last_where(word => word.role is :currency(_)) else return false
   words.any(word => word.marks.name == :one(other)) and words[currency_at - 1].role is :slash
 }
 
 // Returns the position of the last phrase before this one that's no name or linking word of its
 // clause.
-fn word_before(phrases: [Phrase], at: Int) -> Int? {
+fn before_links_in_clause(phrases: [Phrase], at: Int) -> Int? {
   phrases[..at].find_last_where(
     word => word.role is not :filler or word.clause != phrases[at].clause
   )

@@ -9,14 +9,14 @@ import ./phrases { Phrase, is_unknown_at, skip_fillers }
 import ./terms { Currency }
 
 // A period is unclear if its word may just as well belong to the next clause.
-pub type Period = day | hour | other | unclear
+pub type RatePeriod = day | hour | other | unclear
 
 // A rate as it's written, before it's worked out.
 pub data Rate {
   figure: Str,
   is_thousands: Bool,
   currencies: List<Currency?>,
-  period: Period?,
+  period: RatePeriod?,
   // Whether the next word may be its unit or a part of its figure, or makes it a share of
   // something.
   is_doubtful: Bool,
@@ -196,7 +196,7 @@ pub fn written_rate(phrases: [Phrase]) -> Rate? {
   }
 
   (period_after, period_size) = trailing_period(phrases, at)
-  period: Period? = match (period_before, period_after) {
+  period: RatePeriod? = match (period_before, period_after) {
     (some(before), some(after)) if before != after => :other
     else => period_before else period_after
   }
@@ -217,7 +217,7 @@ pub fn written_rate(phrases: [Phrase]) -> Rate? {
 
 // Returns a period that's written before its rate, as in "PER DAY PRO RATA USD 500", and the
 // position of the rate.
-fn leading_period(phrases: [Phrase]) -> (Period?, Int) {
+fn leading_period(phrases: [Phrase]) -> (RatePeriod?, Int) {
   claim 0 <= result.1 <= phrases.size and every at in 0..result.1 { not phrases[at].stands_apart() }
   claim if phrases.get(result.1 - 1) is some(last) {
     last.role is not :currency(_) or not last.flags.is_empty()
@@ -239,7 +239,7 @@ fn leading_period(phrases: [Phrase]) -> (Period?, Int) {
 
 // Returns the period that follows a figure at this position, and how many phrases it takes. Unlike
 // "PER HOUR", a word such as "HOURLY" can start a clause of its own.
-fn trailing_period(phrases: [Phrase], at: Int) -> (Period?, Int) {
+fn trailing_period(phrases: [Phrase], at: Int) -> (RatePeriod?, Int) {
   word = phrases.get(at) else return (none, 0)
   if word.role is not :per_hour or not word.flags.is_empty() or not word.starts_clause {
     return period_of(phrases[at..])
@@ -270,7 +270,7 @@ fn has_own_price(phrases: [Phrase]) -> Bool {
 }
 
 // Returns the period that these phrases start with, and how many of them it takes.
-fn period_of(phrases: [Phrase]) -> (Period?, Int) {
+fn period_of(phrases: [Phrase]) -> (RatePeriod?, Int) {
   first = phrases.get(0) else return (none, 0)
   match (first.role, phrases.get(1)?.role) {
     (:per_day, _) => (:day, 1)

@@ -12,9 +12,9 @@ import ./terms { Currency, Denial, End, Quote, Statement, are_for_no_end }
 pub data Scan {
   statements: List<Statement>,
   unrecognised: List<Quote>,
-  // The positions in that list of the words that set no flag of the caller's own, such as those
-  // that are answered with a NO, as in "WIBON: NO".
-  denied: Set<Int> = Set(),
+  // The positions in that list of the words that set no flag of the caller's own. Those are the
+  // ones that are answered, as in "WIBON: NO", and once an end is chosen, the other end's.
+  ruled_out: Set<Int> = Set(),
   // The words in that list that are in one end's clause.
   owned: List<OwnedWords> = [],
   denials: List<Denial> = [],
@@ -64,9 +64,9 @@ pub fn scan(recap: Str, currency: Currency = :usd, is_by_end: Bool = false) -> S
   list_day_lengths(edit findings.unrecognised, day_lengths, findings.laytime_lengths)
   unrecognised = findings.unrecognised.map(span => quote_of(recap, span))
   proof listed_phrases_are_quoted(phrases, findings.unrecognised, unrecognised, recap)
-  denied = positions_finishing_at(findings.unrecognised, answered)
+  ruled_out = positions_finishing_at(findings.unrecognised, answered)
   owned = owned_words(findings.unrecognised)
-  Scan { statements: findings.statements, unrecognised, denied, owned, denials }
+  Scan { statements: findings.statements, unrecognised, ruled_out, owned, denials }
 }
 
 fn positions_finishing_at(spans: [Span], finishes: Set<Int>) -> Set<Int> {

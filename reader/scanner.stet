@@ -171,7 +171,10 @@ fn Scanner.read_next(edit self, phrases: [Phrase]) -> Int {
     else @read_unheaded_laytime(phrases)
     else @read_flags(phrases)
   size = known else @read_unrecognised(phrases)
-  if @rate_size(phrases, size) is some(rate) { @set_aside.extend(period_words(phrases, rate)) }
+  if @size_about_rate(phrases, size) is some(rate) {
+    @set_aside.extend(period_words(phrases, rate))
+  }
+
   if known is none { @pass_unknown(phrases[..size]) } else { @forget_unknown() }
   @so_far.add(phrases, size, known is not none, @statements[stated_before..])
   size
@@ -223,7 +226,7 @@ fn Scanner.forget_unknown(edit self) {
 
 // If the `size` phrases that were just taken start a rate or name one, returns its size. It needn't
 // have been read, since the period in "USD 500 PWWD DEM" is still no term of laytime.
-fn Scanner.rate_size(self, phrases: [Phrase], size: Int) -> Int? {
+fn Scanner.size_about_rate(self, phrases: [Phrase], size: Int) -> Int? {
   if phrases[..size].any(names_rate) { return size }
 
   // Money with no subject goes with the clause before, as in "DEM/DESP $500 PWWD / $250 PWWD".

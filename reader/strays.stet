@@ -61,7 +61,8 @@ fn stray_unit(before: Phrase?, phrases: [Phrase], size: Int, currency: Currency)
 
   rate = phrases[..finish]
   if before is not none and not has_period(rate) { return as_stray(before, rate) }
-  as_stray(unit_at(phrases, finish, size - 1), rate) else hidden_unit(phrases, size, finish)
+  as_stray(possible_unit_at(phrases, finish, size - 1), rate)
+    else hidden_unit(phrases, size, finish)
 }
 
 // Returns the unit that unrecognised words keep from a rate, as in "USD 500 NET PER HOUR", if it
@@ -73,12 +74,17 @@ fn hidden_unit(phrases: [Phrase], size: Int, finish: Int) -> Stray? {
   for at in hidden_per_units(phrases, finish, last) {
     unit = try per_unit_at(phrases, at)
     if would_be_period {
-      is_same = if phrases[..size].any(is_hour) { is_hour(unit) } else { is_day(unit) }
+      is_same = if phrases[..size].any(is_hour_unit) {
+        is_hour_unit(unit)
+      } else {
+        is_day_unit(unit)
+      }
+
       if not is_same { return Stray { phrase: unit, fault: fault_of(unit) } }
       would_be_period = false
-    } else if not is_day(unit) {
+    } else if not is_day_unit(unit) {
       start = if phrases[at].role is :slash { at + 1 } else { at }
-      return as_stray(unit_at(phrases, start, at), phrases[..at])
+      return as_stray(possible_unit_at(phrases, start, at), phrases[..at])
     }
   }
 
@@ -90,7 +96,7 @@ fn as_stray(unit: Phrase?, rate: [Phrase]) -> Stray? {
   phrase = try unit
 
   // The hour in "PER DAY OR PRO RATA PER HOUR" isn't the rate's period.
-  is_stray = fault_of(phrase) is :wrong_unit or (is_hour(phrase) and not has_period(rate))
+  is_stray = fault_of(phrase) is :wrong_unit or (is_hour_unit(phrase) and not has_period(rate))
   if is_stray { Stray { phrase, fault: fault_of(phrase) } } else { none }
 }
 
@@ -102,9 +108,9 @@ fn has_period(rate: [Phrase]) -> Bool {
   rate.any(phrase => phrase.role is :per_day | :per_hour | :time(_))
 }
 
-fn is_day(unit: Phrase) -> Bool { unit.role is :per_day | :time(:days) }
+fn is_day_unit(unit: Phrase) -> Bool { unit.role is :per_day | :time(:days) }
 
-fn is_hour(unit: Phrase) -> Bool { unit.role is :per_hour | :time(:hours) }
+fn is_hour_unit(unit: Phrase) -> Bool { unit.role is :per_hour | :time(:hours) }
 
 fn goes_with_rate(phrase: Phrase, currency: Currency) -> Bool {
   phrase.role is :filler | :slash | :stop | :per_day
@@ -117,7 +123,7 @@ fn goes_with_rate(phrase: Phrase, currency: Currency) -> Bool {
 
 // Returns the word at this position, or after its PER. With no PER, it may start something else, as
 // in "LUMPSUM FREIGHT", so it has to be on the rate's line and have no subject or sum of its own.
-fn unit_at(phrases: [Phrase], at: Int, rate_at: Int) -> Phrase? {
+fn possible_unit_at(phrases: [Phrase], at: Int, rate_at: Int) -> Phrase? {
   first = try phrases.get(at)
   if first.role is :per { return try phrases.get(at + 1) }
   if phrases[rate_at + 1..at + 1].any(phrase => phrase.starts_line) { return none }

@@ -1,9 +1,9 @@
 // Finds the cargo and the cargo rates, as in "QTY 50,000 MT" and "LOAD 8,000 MT PWWD".
 
 import ./arithmetic { Count, Fault }
-import ./cargo_rates { Period, implied_period, is_per_gear, period_at, period_behind_gear }
+import ./cargo_rates { CargoPeriod, implied_period, is_per_gear, period_at, period_behind_gear }
 import ./clauses { Clause, has_bends, reach_of }
-import ./day_lengths { is_day }
+import ./day_lengths { is_word_for_day }
 import ./measures { is_percentage }
 import ./pairs { shares_of }
 import ./phrases { Phrase, have_same_places, skip_fillers }
@@ -11,8 +11,8 @@ import ./terms { End, Value }
 import ./vocabulary { cargo_words, gear_words, tolerance_words }
 import ./weights { Weight, after_tonnes, is_broken, weight_at }
 
-// For a rate, these are the kilograms in a day.
-pub type Kilograms = exactly(Count) | faulty(Fault, Text)
+// The kilograms that some tonnes come to, or for a rate, those in a day.
+pub type Weighed = exactly(Count) | faulty(Fault, Text)
 
 // What some tonnes state, and the positions of the phrases that say it.
 pub data Tonnage {
@@ -20,12 +20,12 @@ pub data Tonnage {
   finish: Int,
   is_rate: Bool,
   // A pair has one for each end.
-  shares: List<(End?, Kilograms)>,
+  shares: List<(End?, Weighed)>,
   // Whether a rate's clause has HATCH or the like.
   has_gear: Bool = false,
 }
 
-pub fn Kilograms.value(self, is_rate: Bool) -> Value {
+pub fn Weighed.value(self, is_rate: Bool) -> Value {
   match self {
     :exactly(count) => if is_rate { :kilograms_per_day(count) } else { :kilograms(count) }
     :faulty(fault, words) => :faulty(fault, words)
@@ -89,14 +89,14 @@ fn take_word(edit phrases: List<Phrase>, at: Int, figure_at: Int) {
   phrases[at].marks.owner = phrases[figure_at].marks.owner
 
   // The length of a day sets no kind of day.
-  if at > figure_at and phrases[figure_at..at].any(is_day) { phrases[at].flags = [] }
+  if at > figure_at and phrases[figure_at..at].any(is_word_for_day) { phrases[at].flags = [] }
 }
 
 fn tonnage_at(phrases: [Phrase], at: Int, setting: Setting) -> Tonnage? {
   (weight, unit_at) = try weight_at(phrases, at)
   finish = after_tonnes(phrases, unit_at) else {
     if not may_lack_unit(phrases, at, unit_at, setting) { return none }
-    return rate_at(phrases, at, weight, try any_period(phrases, unit_at), setting)
+    return cargo_rate_at(phrases, at, weight, try any_period(phrases, unit_at), setting)
   }
 
   // This is a price, as in "USD 25 MT".
@@ -110,7 +110,7 @@ fn tonnage_at(phrases: [Phrase], at: Int, setting: Setting) -> Tonnage? {
       and cargo_words.has(phrases[at - 1].spelling)
       and not phrases[at].starts_clause
     if not is_plainly_cargo or has_own_period(phrases, finish) {
-      return rate_at(phrases, at, weight, period, setting)
+      return cargo_rate_at(phrases, at, weight, period, setting)
     }
   }
 
@@ -118,7 +118,7 @@ fn tonnage_at(phrases: [Phrase], at: Int, setting: Setting) -> Tonnage? {
     return none
   }
 
-  kilograms = kilograms_in(weight, Period { finish }, is_broken(phrases, at))
+  kilograms = kilograms_in(weight, CargoPeriod { finish }, is_broken(phrases, at))
   Tonnage { start: word_at else at, finish, is_rate: false, shares: [(none, kilograms)] }
 }
 
@@ -128,7 +128,7 @@ pub fn is_cargo_at(phrases: [Phrase], at: Int) -> Bool {
   tonnage_at(phrases, at, setting)?.is_rate == false
 }
 
-fn any_period(phrases: [Phrase], at: Int) -> Period? {
+fn any_period(phrases: [Phrase], at: Int) -> CargoPeriod? {
   period_at(phrases, at) else implied_period(phrases, at) else period_behind_gear(phrases, at)
 }
 
@@ -145,19 +145,19 @@ fn may_lack_unit(phrases: [Phrase], at: Int, unit_at: Int, setting: Setting) -> 
   if not is_period and not next.is_about(:day_counting) { return false }
   if at == setting.side_at { return true }
 
-  name_at = word_before(phrases, at) else return false
+  name_at = name_or_word_before(phrases, at) else return false
   name = phrases[name_at]
-  has_rate_heading = word_before(phrases, name_at) is some(before)
+  has_rate_heading = name_or_word_before(phrases, name_at) is some(before)
     and phrases[before].is_rate_heading()
     and phrases[before].clause == name.clause
   name.marks.name is not none and name.clause == phrases[at].clause and not has_rate_heading
 }
 
-fn rate_at(
+fn cargo_rate_at(
   phrases: [Phrase],
   at: Int,
   weight: Weight,
-  period: Period,
+  period: CargoPeriod,
   setting: Setting,
 ) -> Tonnage {
   fault = if setting.is_per_gear { some(Fault.wrong_unit) } else { period.fault }
@@ -166,7 +166,7 @@ fn rate_at(
     finish: period.finish,
     is_rate: true,
     shares: shares_of(phrases[at], weight.is_thousands).map(((owner, share)) => {
-      (owner, kilograms_in(share, Period { ..period, fault }, is_broken(phrases, at)))
+      (owner, kilograms_in(share, CargoPeriod { ..period, fault }, is_broken(phrases, at)))
     }),
     has_gear: setting.has_gear,
   }
@@ -176,8 +176,8 @@ fn rate_at(
 fn start_of_rate(phrases: [Phrase], figure_at: Int) -> Int {
   var start = figure_at
   for _ in 0..2 {
-    at = word_before(phrases, start) else break
-    is_times = word_before(phrases, at) is some(before)
+    at = name_or_word_before(phrases, start) else break
+    is_times = name_or_word_before(phrases, at) is some(before)
       and phrases[before].role is :time(_)
       and phrases[before].clause == phrases[at].clause
     if phrases[at].role is not :filler and (not phrases[at].heads_time() or is_times) { break }
@@ -187,7 +187,7 @@ fn start_of_rate(phrases: [Phrase], figure_at: Int) -> Int {
   start
 }
 
-fn kilograms_in(weight: Weight, period: Period, is_broken_figure: Bool) -> Kilograms {
+fn kilograms_in(weight: Weight, period: CargoPeriod, is_broken_figure: Bool) -> Weighed {
   words = "{weight.words()} / {period.length}{if period.is_hour { " hours" } else { "" }}"
   if is_broken_figure { return :faulty(:unreadable, words) }
   if period.fault is some(fault) { return :faulty(fault, words) }
@@ -198,7 +198,7 @@ fn kilograms_in(weight: Weight, period: Period, is_broken_figure: Bool) -> Kilog
 
 // Returns where "CARGO" or "CARGO QUANTITY" starts, if it's straight before this position.
 fn cargo_word_before(phrases: [Phrase], at: Int) -> Int? {
-  word_at = try word_before(phrases, at)
+  word_at = try name_or_word_before(phrases, at)
   if not cargo_words.has(phrases[word_at].spelling) { return none }
   is_second = phrases.get(word_at - 1) is some(first)
     and first.role is :unknown(_)
@@ -209,7 +209,7 @@ fn cargo_word_before(phrases: [Phrase], at: Int) -> Int? {
 
 // Returns the position of the last phrase before this one that's a name or no linking word, unless
 // a barrier comes between them.
-fn word_before(phrases: [Phrase], at: Int) -> Int? {
+fn name_or_word_before(phrases: [Phrase], at: Int) -> Int? {
   found = try phrases[..at].find_last_where(
     phrase => phrase.role is not :filler or phrase.marks.name is not none
   )

@@ -47,7 +47,7 @@ pub spec fn Sieve.is_valid(self) -> Bool {
 }
 
 spec fn may_precede_length(phrase: Phrase) -> Bool {
-  is_day(phrase) or phrase.says_which_days_count() or phrase.role is :clause_number
+  is_word_for_day(phrase) or phrase.says_which_days_count() or phrase.role is :clause_number
 }
 
 spec fn Sieve.phrase_count(self) -> Int {
@@ -64,10 +64,10 @@ proof fn keeping_one_more(phrases: [Phrase], next: Phrase) {
   claim if awaits_unit(longer) { awaits_figure(phrases) and next.role is :figure }
   claim if awaits_figure(longer) { ends_with_day(phrases) and next.spelling == "OF" }
   claim if ends_with_day(longer) {
-    is_day(next) or (ends_with_day(phrases) and next.says_which_days_count())
+    is_word_for_day(next) or (ends_with_day(phrases) and next.says_which_days_count())
   }
 
-  claim if is_day(next) or next.says_which_days_count() {
+  claim if is_word_for_day(next) or next.says_which_days_count() {
     not awaits_figure(longer) and not awaits_unit(longer)
   }
 }

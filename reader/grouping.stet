@@ -106,19 +106,21 @@ pub fn longest_phrase(tokens: [Token]) -> (Meaning, Int) {
 
   var longest =
     (Meaning { role: if tokens[0].kind is :figure { :figure } else { :unknown(:word) } }, 1)
-  var words = ""
-  for at, token in tokens {
+  var words = usual_spelling(tokens[0].spelling)
+  first = meanings.get(words) else return longest
+  if first.role is not :unknown(_) { longest = (first, 1) }
+
+  for at in 1..tokens.size {
+    token = tokens[at]
     if token.line != tokens[0].line { break }
-    if at > 0 and token.follows_full_stop and sentence_endings.has(tokens[at - 1].spelling) {
-      break
-    }
+    if token.follows_full_stop and sentence_endings.has(tokens[at - 1].spelling) { break }
 
     word = usual_spelling(token.spelling)
-    longer = if at == 0 { copy word } else { "{words} {word}" }
+    longer = "{words} {word}"
     if meanings.get(longer) is some(meaning) {
       if meaning.role is not :unknown(_) { longest = (meaning, at + 1) }
       words = longer
-    } else if at == 0 or is_filler(words) or not is_filler(word) {
+    } else if is_filler(words) or not is_filler(word) {
       break
     }
   }

@@ -21,6 +21,10 @@ pub fn phrases_and_lengths(recap: Str) -> (List<Phrase>, List<DayLength>) {
   while at < tokens.size {
     decreases tokens.size - at
     invariant sieve.is_valid() and have_no_end(sieve.phrases) and are_in_order(sieve.phrases)
+    invariant every later, token in tokens {
+      every before in 0..later { tokens[before].finish <= token.start }
+    }
+
     invariant if at < tokens.size { are_up_to(sieve.phrases, tokens[at].start) }
 
     // This comes first, since a figure without its sign may start a phrase, as in "1/2 DESP".
@@ -29,7 +33,16 @@ pub fn phrases_and_lengths(recap: Str) -> (List<Phrase>, List<DayLength>) {
     clause = numbering.renumber(tokens[at].breaks)
     (phrase, size) = phrase_at(tokens, at, clause, has_subject: subject_clause == clause)
     if phrase.role is :unknown(_) and split_joined(tokens[at], clause) is some(pieces) {
-      for piece in take pieces { sieve.add(piece) }
+      spec split = pieces
+      for index, piece in take pieces {
+        invariant sieve.is_valid() and have_no_end(sieve.phrases)
+        invariant are_up_to(
+          sieve.phrases,
+          if index < split.size { split[index].start } else { tokens[at].finish },
+        )
+
+        sieve.add(piece)
+      }
     } else {
       if phrase.role is :unknown(_) | :currency(_) | :other_unit { subject_clause = clause }
       if phrase.is_about(:day_counting) { numbering.join(phrase, phrase) }
@@ -50,6 +63,10 @@ pub fn phrases_of(recap: Str) -> List<Phrase> { phrases_and_lengths(recap).0 }
 
 // Returns the phrase that starts at this position, and how many tokens it takes.
 fn phrase_at(tokens: [Token], at: Int, clause: Int, has_subject: Bool) -> (Phrase, Int) {
+  claim 1 <= result.1 <= tokens.size - at
+  claim result.0.start == tokens[at].start and result.0.has_no_end()
+  claim any last in at..tokens.size { result.0.finish == tokens[last].finish }
+
   first = tokens[at]
 
   // The link of "FD & D" is passed over, even if it's a plus, and so is the slash of "P/HR".

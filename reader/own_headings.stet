@@ -6,7 +6,7 @@ import ./headings { HeadingPair, heading_of, heading_pair, is_commission, is_dis
 import ./later_amounts { amount_size, is_parted, leaves_amount }
 import ./measures { has_foreign_unit, may_be_sum_at, measures_something_else, sum_size }
 import ./phrases { Phrase, is_time_at, skip_fillers }
-import ./rates { pair_size, rate_amount }
+import ./rates { is_rate_in, pair_size, rate_amount }
 import ./terms { Currency, Term }
 import ./times { time_amount }
 
@@ -47,6 +47,18 @@ fn own_heading_at(phrases: [Phrase], size: Int, between: Between) -> Int? {
 // Reads the amount that these phrases start with, if it's for a heading after it. Returns the
 // heading's term, the amount and the heading's position.
 pub fn amount_before_heading(phrases: [Phrase], currency: Currency) -> (Term, Amount, Int)? {
+  claim if result is some((term, amount, at)) {
+    amount.fits(phrases)
+      and amount.size <= at < phrases.size
+      and (every link in amount.size..at { phrases[link].role is :filler })
+      and heading_of(phrases[at]) == term
+      and if term is :laytime {
+        amount.value is :minutes(_) | :faulty(_, _)
+      } else {
+        is_rate_in(phrases, amount)
+      }
+  }
+
   // This leaves out "PER DAY USD 500 DEM", since those first words may end the rate before it.
   is_time = phrases.get(1)?.role is some(:time(_))
   amount = try if is_time { time_amount(phrases) } else { rate_amount(phrases, currency) }
@@ -101,6 +113,13 @@ fn headings_after(phrases: [Phrase], size: Int) -> (HeadingPair, Int)? {
 
 // The same, if they have no sums of their own after them, as in "USD 500 / USD 250 DEM/DESP".
 pub fn own_headings_after(phrases: [Phrase], size: Int) -> (HeadingPair, Int)? {
+  claim if result is some((pair, at)) {
+    size <= at < at + pair.size <= phrases.size
+      and pair.first is :demurrage | :despatch
+      and pair.second is :demurrage | :despatch
+      and every word in size..at + pair.size { not phrases[word].stands_apart() }
+  }
+
   (pair, at) = try headings_after(phrases, size)
   is_spare = is_spare_heading(phrases[at + pair.size - 1..], :any_line, closes_pair: true)
   if is_spare { (pair, at) } else { none }

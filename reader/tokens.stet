@@ -24,14 +24,16 @@ pub data Token {
   breaks: Int,
   // How many brackets have opened up to here.
   brackets: Int,
-}
+} where start <= finish
 
 // Makes the dash of a figure such as "-72" a bullet, which is no part of it.
 pub fn Token.drop_sign(edit self) {
+  claim @start >= old @start and @finish == old @finish
+
   if @kind is not :figure { return }
   dash = ["-", "–"].first_where(sign => @spelling.starts_with(sign)) else return
   @spelling = @spelling.trim_prefix(dash)
-  @start = @finish - @spelling.size
+  @start += dash.size
 }
 
 type Class = letter | digit | blank | symbol

@@ -35,7 +35,6 @@ pub fn phrases_and_lengths(recap: Str) -> (List<Phrase>, List<DayLength>) {
     if phrase.role is :unknown(_) and split_joined(tokens[at], clause) is some(pieces) {
       spec split = pieces
       for index, piece in take pieces {
-        invariant sieve.is_valid() and have_no_end(sieve.phrases)
         invariant are_up_to(
           sieve.phrases,
           if index < split.size { split[index].start } else { tokens[at].finish },

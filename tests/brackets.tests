@@ -18,7 +18,7 @@ test "brackets around a whole laytime, or around what isn't added, change nothin
     ("LAYTIME 72 HRS (3 DAYS)", 72),
   )
 
-  expect settled(text).laytime == hours
+  expect settled(text).laytime == hours * 60
 }
 
 test "a laytime that's refused for a bracket is quoted whole" {

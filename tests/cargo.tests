@@ -1,8 +1,9 @@
 import recap { End, FieldError, Terms, read, read_end }
 
-import ./voyage { Agreed, Call, Nothing, agreed, ends, listed }
+import ./desk { Desk, Nothing, Settled, settled }
+import ./voyage { ends, listed }
 
-const cargo = Agreed { cargo: 50_000_000 }
+const cargo = Settled { cargo: 50_000_000 }
 
 test "the cargo is the tonnes after its word, and is for both ends" {
   word = each("CARGO", "Quantity:", "QTY OF", "CARGO QUANTITY", "LOAD QTY", "CARGO:\n")
@@ -36,12 +37,12 @@ test "no other tonnes are the cargo" {
     "NOT CARGO 50,000 MT",
   )
 
-  expect ends(text) == (Agreed {}, Agreed {})
+  expect ends(text) == (Settled {}, Settled {})
   expect listed(text).contains("50,000")
 }
 
 test "a reading for no end has no cargo" {
-  reading = read<Call>("CARGO 50,000 MT")
+  reading = read<Desk>("CARGO 50,000 MT")
   expect reading.terms.cargo is none
   expect reading.unrecognised.map(quote => quote.text) == ["CARGO", "50,000", "MT"]
 }
@@ -61,7 +62,7 @@ fn error_for(text: Str, weight: recap.Kilograms? = none) -> Text {
 }
 
 test "a cargo is exact in its field's unit, and inside its range, or else is an error" {
-  expect agreed("CARGO 52,345.678 MT", :loading).cargo == 52_345_678
+  expect settled("CARGO 52,345.678 MT", :loading).cargo == 52_345_678
   expect read_end<Parcel>("CARGO 60,000 MT", :loading).terms.cargo == 60_000
   expect error_for("CARGO 52,345.678 MT")
     == `cargo: "CARGO 52,345.678 MT" on line 1 isn't a whole number in the field's unit`
@@ -81,18 +82,18 @@ test "a cargo that could be two numbers is an error" {
     "50,000 TO 55,000 MT 10% MOLOO",
   )
 
-  expect agreed(text, :loading) fails FieldError { field: "cargo", problem: :unreadable, .. }
+  expect settled(text, :loading) fails FieldError { field: "cargo", problem: :unreadable, .. }
 }
 
 test "the first cargo is kept in a conflict, even over one in the end's own clause" {
-  kept = Agreed { cargo: 50_000_000, conflicts: [:cargo] }
+  kept = Settled { cargo: 50_000_000, conflicts: [:cargo] }
   expect ends("CARGO 50,000 MT\n{each("", "LOAD ")}QTY 55,000 MT") == (kept, kept)
   expect ends("CARGO 50,000 MT\nQTY 50K TONS") == (cargo, cargo)
 }
 
 test "the bill of lading's weight replaces the cargo, with no conflict" {
   text = each("", "CARGO 50,000 MT", "CARGO 50,000 MT\nQTY 55,000 MT", "CARGO 52.345 MT")
-  expect agreed(text, each(End.all), 52_345_678) == Agreed { cargo: 52_345_678 }
+  expect settled(text, each(End.all), 52_345_678) == Settled { cargo: 52_345_678 }
   expect error_for(text, 52_345_678) == "cargo: its value isn't a whole number in the field's unit"
 }
 

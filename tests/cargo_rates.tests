@@ -1,6 +1,7 @@
 import recap { End, FieldError, Term, Terms, read_end }
 
-import ./voyage { Nothing, listed }
+import ./desk { Nothing }
+import ./voyage { listed }
 
 type Rate = Int where it <= 20_000
 

@@ -2,15 +2,15 @@
 
 import recap { read }
 
-import ./desk { AnyRecap, Settled, outcome, pick, settled, unrecognised }
+import ./desk { Nothing, Settled, outcome, pick, settled, unrecognised }
 
 fn listed_with_lines(text: Str) -> List<(Text, Int)> {
-  read<AnyRecap>(text).unrecognised.map(quote => (quote.text, quote.line))
+  read<Nothing>(text).unrecognised.map(quote => (quote.text, quote.line))
 }
 
 test "a clause's number isn't a laytime" {
   text = "11. LAYTIME 72 HRS\n12. WWD SHEX"
-  expect settled(text) == Settled { laytime: 72, flags: [:shex, :weather_working_days] }
+  expect settled(text) == Settled { laytime: 72 * 60, flags: [:shex, :weather_working_days] }
   expect listed_with_lines(text) == [("11", 1), ("12", 2)]
 }
 
@@ -23,7 +23,7 @@ test "a numbered line gives nothing to the heading above it" {
 test "the rest of a numbered line is read" {
   text = "1) 72 HRS SHINC\n2) USD 15,000 PDPR DEM\n3) DHD"
   expect settled(text) == Settled {
-    laytime: 72,
+    laytime: 72 * 60,
     demurrage: 1_500_000,
     despatch: 750_000,
     flags: [:shinc, :half_despatch, :pro_rata],
@@ -34,7 +34,7 @@ test "the rest of a numbered line is read" {
 
 test "any other figure that starts a line is still an amount" {
   (text, hours) = each(("3.5 WWD SHEX", 84), ("12 WWD SHEX", 288))
-  expect settled(text) == Settled { laytime: hours, flags: [:shex, :weather_working_days] }
+  expect settled(text) == Settled { laytime: hours * 60, flags: [:shex, :weather_working_days] }
 }
 
 // Each of these could take a figure or a word from the next line.
@@ -112,7 +112,7 @@ test "a day's length on a numbered line is no laytime, and no part of the one ab
     == Settled { flags: [:shex, :weather_working_days] }
 
   text = "LAYTIME 5 WWD{link}8 HRS SHEX"
-  expect settled(text) == Settled { laytime: 120, flags: [:shex, :weather_working_days] }
+  expect settled(text) == Settled { laytime: 120 * 60, flags: [:shex, :weather_working_days] }
   expect unrecognised(text) == "2|8|HRS"
 }
 
@@ -123,7 +123,7 @@ test "a NOT that ends a line negates what's after the next line's number, and a 
 }
 
 test "the rule has the limits that the README gives" {
-  expect settled("{each("(12)", "12.)", "- 12.")} WWD SHEX").laytime == 288
-  expect settled("100. WWD SHEX").laytime == 2400
+  expect settled("{each("(12)", "12.)", "- 12.")} WWD SHEX").laytime == 288 * 60
+  expect settled("100. WWD SHEX").laytime == 2400 * 60
   expect settled("72. HRS SHINC") == Settled { flags: [:shinc] }
 }

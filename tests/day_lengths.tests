@@ -28,7 +28,7 @@ test "loading rates per day of 24 hours give no laytime" {
 
 test "the laytime after such a loading rate is kept, with no conflict" {
   text = "LOAD 8,000 MT PER WEATHER WORKING DAY OF 24 CONSECUTIVE HOURS SHINC\nLAYTIME 6 WWD"
-  expect settled(text) == Settled { laytime: 144, flags: [:shinc, :weather_working_days] }
+  expect settled(text) == Settled { laytime: 144 * 60, flags: [:shinc, :weather_working_days] }
   expect unrecognised(text) == "LOAD|8,000|MT|PER|24|CONSECUTIVE HOURS"
 }
 
@@ -54,7 +54,7 @@ test "the length of the laytime's own days isn't listed" {
     "LAYTIME 5 WWD OF 24 CONSECUTIVE HOURS SHEX",
   )
 
-  expect settled(text) == Settled { laytime: 120, flags: [:shex, :weather_working_days] }
+  expect settled(text) == Settled { laytime: 120 * 60, flags: [:shex, :weather_working_days] }
   expect unrecognised(text) == ""
 }
 
@@ -75,13 +75,13 @@ test "demurrage per day of 24 hours gives no laytime, and the terms after it are
 }
 
 test "hours anywhere else are still laytime" {
-  expect settled("LAYTIME OF 24 HRS SHINC") == Settled { laytime: 24, flags: [:shinc] }
+  expect settled("LAYTIME OF 24 HRS SHINC") == Settled { laytime: 24 * 60, flags: [:shinc] }
   expect settled("LOAD 8,000 MT PWWD\n24 HRS SHINC")
-    == Settled { laytime: 24, flags: [:shinc, :weather_working_days] }
+    == Settled { laytime: 24 * 60, flags: [:shinc, :weather_working_days] }
   expect settled("DEM USD 4,500 PDPR 24 HRS SHINC")
-    == Settled { laytime: 24, demurrage: 450_000, flags: [:shinc, :pro_rata] }
+    == Settled { laytime: 24 * 60, demurrage: 450_000, flags: [:shinc, :pro_rata] }
   expect settled("LAYTIME 3 WWD 12 HRS SHINC")
-    == Settled { laytime: 84, flags: [:shinc, :weather_working_days] }
+    == Settled { laytime: 84 * 60, flags: [:shinc, :weather_working_days] }
 }
 
 const weather_days: List<Str> = [
@@ -133,11 +133,11 @@ test "straight after a weather working day, 24 hours are its length, and others 
     expect unrecognised(text) == "LOAD|8,000|MT|PER|24|{listed}"
   }
 
-  expect settled("LOAD 8,000 MT PER {day}{opening}72 HRS{closing} SHEX").laytime == 72
+  expect settled("LOAD 8,000 MT PER {day}{opening}72 HRS{closing} SHEX").laytime == 72 * 60
 }
 
 test "a laytime's own days are 24 hours long, or else it's refused" {
-  (shape, laytime) = each(
+  (shape, total) = each(
     ("LAYTIME 5 DAYS#", 120),
     ("LAYTIME 5 WD SHEX UU#", 120),
     ("LAYTIME 5 DAYS\nWWD#", 120),
@@ -155,7 +155,8 @@ test "a laytime's own days are 24 hours long, or else it's refused" {
   for (unit, _) in hours {
     for link in [" OF ", "\nOF ", " OF\n"] {
       text = shape.replace("#", "{link}24 {unit}")
-      expect (text, settled(text)) == (text, Settled { ..settled(shape.replace("#", "")), laytime })
+      expect (text, settled(text))
+        == (text, Settled { ..settled(shape.replace("#", "")), laytime: total * 60 })
       expect (text, unrecognised(text)) == (text, "")
 
       for figure in ["8", "25", "24.5", "8/24"] {
@@ -183,7 +184,7 @@ test "the length of any other day is listed, and leaves the laytime alone" {
 
   figure = each("8", "24")
   text = shape.replace("#", " OF {figure} HRS")
-  expect settled(text).laytime == 120
+  expect settled(text).laytime == 120 * 60
   expect unrecognised(text).contains("{figure}|HRS")
 }
 
@@ -199,10 +200,10 @@ test "a length is listed in its place, and pieces that touch are listed as one" 
 
 test "a line break in a length ends no clause, and a full stop before it does" {
   expect settled("NOR 2 DAYS\nOF 24 HRS SHINC") == Settled {}
-  expect settled("LOAD 8,000 MT PWWD. 24 HRS SHINC").laytime == 24
+  expect settled("LOAD 8,000 MT PWWD. 24 HRS SHINC").laytime == 24 * 60
   expect settled(each("5 WD. OF 24 HRS SHEX", "5 WD. SHEX")) == Settled { flags: [:shex] }
   expect settled(each("5 W.D. OF 24 HRS SHEX", "5 W.D. SHEX"))
-    == Settled { laytime: 120, flags: [:shex, :working_days] }
+    == Settled { laytime: 120 * 60, flags: [:shex, :working_days] }
 }
 
 test "the rule has the limits that the README gives" {
@@ -213,8 +214,8 @@ test "the rule has the limits that the README gives" {
     "PWWD\n24 HRS SHEX",
   )
 
-  expect settled("LOAD 8,000 MT {text}").laytime == 24
-  expect settled("DEM USD 500 PER DAY (24 HRS) SHINC").laytime == 24
+  expect settled("LOAD 8,000 MT {text}").laytime == 24 * 60
+  expect settled("DEM USD 500 PER DAY (24 HRS) SHINC").laytime == 24 * 60
   expect settled("LOAD 8,000 MT PWWD 24 HRS SHINC").laytime is none
 }
 
@@ -295,9 +296,9 @@ test "a dash after the last dot of a day is a bullet, with its length or without
   length = each("", " OF 24 HOURS", " OF 24 HOURS OF 24 RH")
   dash = each("-", "–")
   expect settled("DEM USD 500 P.D.{length} {dash}72 HRS SHINC")
-    == Settled { laytime: 72, demurrage: 50_000, flags: [:shinc] }
+    == Settled { laytime: 72 * 60, demurrage: 50_000, flags: [:shinc] }
   expect settled("DEM USD 500 P.D.{length} {dash}1/2 DESP").despatch == 25_000
-  expect settled("LOAD PER W.W.D.{length} {dash}24 HRS {dash}72 HRS SHINC").laytime == 72
+  expect settled("LOAD PER W.W.D.{length} {dash}24 HRS {dash}72 HRS SHINC").laytime == 72 * 60
 
   // With no dot, it's a minus sign.
   expect read<Desk>("DEM USD 500 PD{length} {dash}72 HRS SHINC") fails FieldError {

@@ -1,8 +1,8 @@
 // Compares a record that has defaults with a model, and with the same record without them.
 
-import recap { End, Reading, Terms, read, read_end }
+import recap { End, Terms }
 
-import ./desk { pick }
+import ./desk { pick, reading_for }
 
 data Bare { is_shinc: Bool?, is_shex: Bool?, is_unless_used: Bool?, is_wibon: Bool? }
 
@@ -27,10 +27,6 @@ House is Terms {
   is_shex as :flag(:shex)
   is_unless_used as :flag(:unless_used)
   is_wibon as :abbreviation("WIBON")
-}
-
-fn reading_for<R: Terms>(text: Str, end: End?) -> Reading<R> {
-  if end is some(own) { read_end<R>(text, own) } else { read<R>(text) }
 }
 
 table Word | row: Int {

@@ -2,19 +2,20 @@
 
 import recap { Flag, Quote, Terms, read }
 
-import ./desk { AnyRecap, Desk, Settled, outcome, settled, unrecognised }
+import ./desk { Desk, Nothing, Settled, outcome, settled, unrecognised }
 import ./voyage { outcomes }
 
 test "an answer of NO doesn't set the flag that it denies" {
   text = "LAYTIME 72 HRS\nREVERSIBLE: NO\nSHINC: NO"
-  expect settled(text) == Settled { laytime: 72, flags: [:non_reversible] }
+  expect settled(text) == Settled { laytime: 72 * 60, flags: [:non_reversible] }
   expect read<Desk>(text).unrecognised == [Quote { text: "SHINC: NO", line: 3 }]
 }
 
 test "a YES, or a NO that starts a term of its own, leaves the flag set" {
-  expect settled("LAYTIME 72 HRS REVERSIBLE: YES") == Settled { laytime: 72, flags: [:reversible] }
+  expect settled("LAYTIME 72 HRS REVERSIBLE: YES")
+    == Settled { laytime: 72 * 60, flags: [:reversible] }
   expect settled("LAYTIME 72 HRS SHINC: NO DESPATCH")
-    == Settled { laytime: 72, despatch: 0, flags: [:shinc, :free_despatch] }
+    == Settled { laytime: 72 * 60, despatch: 0, flags: [:shinc, :free_despatch] }
 }
 
 // Ways to set each flag, when they follow the right words.
@@ -117,7 +118,7 @@ test "the caller's own abbreviation isn't set by an answer of NO, and is listed"
 
       text = "{before}{word}: NO{ending}"
       expect (text, read<Own>(text).terms) == (text, read<Own>("NOT {word}").terms)
-      expect read<Own>(text).unrecognised == read<AnyRecap>(text).unrecognised
+      expect read<Own>(text).unrecognised == read<Nothing>(text).unrecognised
     }
   }
 }
@@ -130,14 +131,14 @@ test "an answer is only for the word that it follows" {
 
 test "an OR NOT that ends a line or a sentence negates nothing after it" {
   text = "WHETHER IN BERTH OR NOT{each("\n2. ", "\n", ". ", ")\r\n", ".\n")}"
-  expect settled("{text}LAYTIME 72 HRS") == Settled { laytime: 72 }
-  expect settled("{text}72 HRS SHINC") == Settled { laytime: 72, flags: [:shinc] }
+  expect settled("{text}LAYTIME 72 HRS") == Settled { laytime: 72 * 60 }
+  expect settled("{text}72 HRS SHINC") == Settled { laytime: 72 * 60, flags: [:shinc] }
   expect settled("{text}REVERSIBLE") == Settled { flags: [:reversible] }
   expect unrecognised("{text}SHINC").starts_with("WHETHER|IN|BERTH|OR|NOT")
 }
 
 test "any other NOT still negates what follows it" {
-  expect settled("LAYTIME 72 HRS NOT\nSHINC") == Settled { laytime: 72 }
+  expect settled("LAYTIME 72 HRS NOT\nSHINC") == Settled { laytime: 72 * 60 }
   expect settled(each("SHINC: NO, OR NOT SHEX", "OR. NOT\nSHEX", "OR NOT TO BE\nSHEX"))
     == Settled {}
   expect settled("OR NOT REVERSIBLE") == Settled { flags: [:non_reversible] }
@@ -145,7 +146,7 @@ test "any other NOT still negates what follows it" {
 
 test "NOT BE doesn't set the flag that it denies" {
   text = "LAYTIME 72 HRS, SHALL NOT BE REVERSIBLE"
-  expect settled(text) == Settled { laytime: 72 }
+  expect settled(text) == Settled { laytime: 72 * 60 }
   expect unrecognised(text) == "SHALL|NOT BE REVERSIBLE"
   expect unrecognised("MAY BE REVERSIBLE OR NOT. BE ADVISED") == "MAY|BE|OR|NOT|BE|ADVISED"
 }
@@ -164,7 +165,7 @@ test "every flag reads after NOT BE as it does after NOT TO BE" {
 
 test "NOT ALLOWED at the end of a flag's clause is an answer" {
   expect settled("LAYTIME 72 HRS, REVERSIBLE NOT ALLOWED")
-    == Settled { laytime: 72, flags: [:non_reversible] }
+    == Settled { laytime: 72 * 60, flags: [:non_reversible] }
   expect unrecognised("SHINC NOT ALLOWED.") == "SHINC NOT ALLOWED"
 }
 
@@ -180,7 +181,7 @@ test "any other NOT ALLOWED, or a NONE, leaves a flag set" {
     ": NONE",
   )
 
-  expect settled("LAYTIME 72 HRS SHINC{after}") == Settled { laytime: 72, flags: [:shinc] }
+  expect settled("LAYTIME 72 HRS SHINC{after}") == Settled { laytime: 72 * 60, flags: [:shinc] }
 }
 
 test "every flag reads before NOT ALLOWED as it does before a colon and NO" {

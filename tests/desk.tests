@@ -1,9 +1,11 @@
 // A record with every term, for the tests that read whole recaps as a desk receives them.
 
-import recap { FieldError, Flag, Term, Terms, read }
+import recap { End, FieldError, Flag, Kilograms, Reading, Term, Terms, read, read_end }
 
 pub data Desk {
   laytime: Int?,
+  cargo: Int?,
+  rate: Int?,
   demurrage: Int?,
   despatch: Int?,
   is_shinc: Bool,
@@ -29,7 +31,9 @@ pub data Desk {
 
 pub Desk is Terms {
   may build
-  laytime as :laytime(:hours)
+  laytime as :laytime(:minutes)
+  cargo as :cargo(:kilograms)
+  rate as :cargo_rate(:tonnes_per_day)
   demurrage as :demurrage(:cents_per_day)
   despatch as :despatch(:cents_per_day)
   is_shinc as :flag(:shinc)
@@ -53,20 +57,30 @@ pub Desk is Terms {
   is_both_ends as :flag(:both_ends)
 }
 
-// What a reading says of the terms. The flags are those that are set, in the order of Flag's cases.
+// What a reading says of the terms, in Desk's units. The flags are those that are set, in the order
+// of Flag's cases.
 pub data Settled {
   laytime: Int? = none,
+  cargo: Int? = none,
+  rate: Int? = none,
   demurrage: Int? = none,
   despatch: Int? = none,
   flags: List<Flag> = [],
   conflicts: List<Term> = [],
 }
 
-pub fn settled(text: Str) -> Settled {
-  reading = read<Desk>(text)
+// Reads for an end if it's given one. `weight` is then the bill of lading's.
+pub fn reading_for<R: Terms>(text: Str, end: End?, weight: Kilograms? = none) -> Reading<R> {
+  if end is some(own) { read_end<R>(text, own, weight) } else { read<R>(text) }
+}
+
+pub fn settled(text: Str, end: End? = none, weight: Kilograms? = none) -> Settled {
+  reading = reading_for<Desk>(text, end, weight)
   terms = reading.terms
   Settled {
     laytime: terms.laytime,
+    cargo: terms.cargo,
+    rate: terms.rate,
     demurrage: terms.demurrage,
     despatch: terms.despatch,
     flags: Flag.all.filter(flag => is_set(terms, flag)),
@@ -78,20 +92,17 @@ pub fn unrecognised(text: Str) -> Text {
   read<Desk>(text).unrecognised.map(quote => quote.text).join("|")
 }
 
-// This record asks for no amount, so it's filled from any recap.
-pub data AnyRecap { is_shinc: Bool }
+// This record asks for nothing, so it's filled from any recap.
+pub data Nothing {}
 
-pub AnyRecap is Terms {
-  may build
-  is_shinc as :flag(:shinc)
-}
+pub Nothing is Terms { may build }
 
 pub fn conflicts_in(text: Str) -> List<Term> {
-  read<AnyRecap>(text).conflicts.map(conflict => conflict.term)
+  read<Nothing>(text).conflicts.map(conflict => conflict.term)
 }
 
 pub fn listed_in(text: Str) -> Text {
-  read<AnyRecap>(text).unrecognised.map(quote => quote.text).join("|")
+  read<Nothing>(text).unrecognised.map(quote => quote.text).join("|")
 }
 
 // The record and its conflicts, or else which field is refused and why.

@@ -2,16 +2,17 @@
 
 import recap { FieldError }
 
-import ./voyage { Agreed, agreed, ends, laytimes }
+import ./desk { Settled, settled }
+import ./voyage { ends, laytimes }
 
 const cargo = "CARGO 50,000 MT\n"
 
 test "punctuation can give a term to the wrong end" {
   text = each("LOAD 2 DAYS, WWD SHEX", "DISCH. 2 DAYS SHEX", "LOADING:\n2 DAYS SHEX")
 
-  expect agreed(text, each(recap.End.all)).flags.has(:shex)
+  expect settled(text, each(recap.End.all)).flags.has(:shex)
 
-  disputed = Agreed { flags: [:shinc], conflicts: [:day_counting] }
+  disputed = Settled { flags: [:shinc], conflicts: [:day_counting] }
   expect ends(each("SHINC LOAD / DISCH SHEX", "L/D SHINC/SHEX")) == (disputed, disputed)
   expect ends("LOAD SHEX/UU DISCH SHINC").1.flags == [:shinc, :unless_used]
   expect ends("LOAD 2 DAYS, SHEX DISCH 3 DAYS").1.flags == [:shex]
@@ -26,24 +27,24 @@ test "another matter's time can be a laytime, and the other way round" {
   expect laytimes("LAYTIME 72 HRS BENDS") == (none, none)
   expect laytimes("LOAD 8000 WWD") == (8000 * 1440, none)
 
-  hours = agreed("{cargo}LOAD 8,000 MT PWWD 8 HRS SHEX", :loading)
+  hours = settled("{cargo}LOAD 8,000 MT PWWD 8 HRS SHEX", :loading)
   expect (hours.laytime, hours.conflicts) == (480, [:laytime])
 }
 
 test "a period isn't shared, and money doesn't pair" {
   expect ends("DEM LOAD USD 500 / DISCH USD 400 PER HOUR")
-    == (Agreed { demurrage: 50_000 }, Agreed { demurrage: 960_000 })
+    == (Settled { demurrage: 50_000 }, Settled { demurrage: 960_000 })
   expect laytimes("{cargo}L/D 8,000 MT / 6,000 MT PWWD") == (none, 12_000)
   expect ends("DEM L/D USD 500/400") fails FieldError { field: "demurrage", .. }
   expect ends("DEM L/D USD 500 / USD 400") fails FieldError { field: "demurrage", .. }
   expect ends(each("DEM L/D USD 500 / DISCH USD 400", "DEM USD 500 / USD 400 L/D")).1
-    == Agreed { demurrage: 50_000 }
-  expect ends("L/D USD 500 / USD 400 DEM").0 == Agreed { demurrage: 40_000 }
+    == Settled { demurrage: 50_000 }
+  expect ends("L/D USD 500 / USD 400 DEM").0 == Settled { demurrage: 40_000 }
   expect ends("DEM L/D USD 500, FRT USD 21 / USD 20") fails FieldError { field: "demurrage", .. }
 }
 
 test "a cargo or a rate is read only from its own words" {
-  expect agreed(each("CARGO ABT 50,000 MT", "50,000 MT, 10% MOLOO"), :loading) == Agreed {}
+  expect settled(each("CARGO ABT 50,000 MT", "50,000 MT, 10% MOLOO"), :loading) == Settled {}
 
   for text in [
     "LOAD 8,000 MT, SHINC",
@@ -56,7 +57,7 @@ test "a cargo or a rate is read only from its own words" {
     expect (text, laytimes(cargo + text)) == (text, (none, none))
   }
 
-  expect agreed("{cargo}LOAD PORT CONSUMPTION 3 MT PER DAY", :loading).rate == 3
+  expect settled("{cargo}LOAD PORT CONSUMPTION 3 MT PER DAY", :loading).rate == 3
 }
 
 test "only the four words for gear, in a rate's own clause, refuse its laytime" {
@@ -67,11 +68,11 @@ test "only the four words for gear, in a rate's own clause, refuse its laytime" 
 
 test "beside a stated time, a rate's field is an error only if it's no number of tonnes a day" {
   for rate in ["8,000 MT PWWD OF 8 HRS", "8,000 MT PD SHORE CRANE"] {
-    terms = agreed("LOAD 6 DAYS\nLOAD {rate}", :loading)
+    terms = settled("LOAD 6 DAYS\nLOAD {rate}", :loading)
     expect (terms.laytime, terms.rate) == (8640, 8000)
   }
 
-  expect agreed("LOAD 6 DAYS\nLOAD 1,000 MT PWWD PER HATCH", :loading) fails FieldError {
+  expect settled("LOAD 6 DAYS\nLOAD 1,000 MT PWWD PER HATCH", :loading) fails FieldError {
     field: "rate",
     problem: :wrong_unit,
     ..,

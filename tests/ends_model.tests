@@ -3,8 +3,8 @@
 
 import recap { End, FieldError, Flag, Term, read_end }
 
-import ./desk { pick }
-import ./voyage { Agreed, Nothing, agreed, listed }
+import ./desk { Nothing, Settled, pick, settled }
+import ./voyage { listed }
 
 type Kind = time | rate | demurrage | day_counting
 type Whose = one(End) | both | each_in_turn(End)
@@ -129,7 +129,7 @@ fn in_precedence(clauses: [Clause], kind: Kind, end: End) -> List<Int> {
 }
 
 // Only the field of its error matters.
-fn model(clauses: [Clause], end: End, weight: Int?) -> Agreed fails FieldError {
+fn model(clauses: [Clause], end: End, weight: Int?) -> Settled fails FieldError {
   (times, totals) = values_for(clauses, :time, end)
   daily = in_precedence(clauses, :rate, end)
   cents = in_precedence(clauses, :demurrage, end).map(amount => amount * 100)
@@ -174,7 +174,7 @@ fn model(clauses: [Clause], end: End, weight: Int?) -> Agreed fails FieldError {
     (:cargo_rate, daily),
   ]
 
-  Agreed {
+  Settled {
     laytime: minutes.first(),
     cargo: kilograms.first(),
     rate: daily.first(),
@@ -198,7 +198,7 @@ test "each end's reading agrees with the model" (steps: Clauses, given: u32?) {
   weight = given.map(kilograms => Int(kilograms))
   for end in End.all {
     expected = "{model(clauses, end, weight)}" catch error { error.field }
-    found = "{agreed(text, end, weight)}" catch FieldError(error) { error.field }
+    found = "{settled(text, end, weight)}" catch FieldError(error) { error.field }
     expect (text, end, found) == (text, end, expected)
   }
 
@@ -246,7 +246,7 @@ test "an unknown word is never lost, and a name is never listed" (steps: List<(u
 
 fn outcome(text: Str, end: End) -> Text {
   conflicts = read_end<Nothing>(text, end).conflicts.map(conflict => conflict.term)
-  "{agreed(text, end, 50_000_000)}" catch FieldError(error) {
+  "{settled(text, end, 50_000_000)}" catch FieldError(error) {
     "{error.field} {error.problem} {conflicts}"
   }
 }

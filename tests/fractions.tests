@@ -2,13 +2,13 @@
 
 import recap { End, FieldError }
 
-import ./desk { pick, settled }
-import ./voyage { Agreed, agreed, ends, laytimes, listed }
+import ./desk { Settled, pick, settled }
+import ./voyage { ends, laytimes, listed }
 
 test "two and a half days for both ends are listed, and are neither end's" {
   (number, entries) = each(("2 1/2", "2|1/2"), ("2-1/2", "2-1/2"))
   text = "LAYTIME L/D {number} DAYS SHINC"
-  expect ends(text) == (Agreed { flags: [:shinc] }, Agreed { flags: [:shinc] })
+  expect ends(text) == (Settled { flags: [:shinc] }, Settled { flags: [:shinc] })
   expect listed(text) == "LAYTIME|{entries}|DAYS"
 }
 
@@ -33,7 +33,7 @@ test "no part of a whole number and a fraction is ever a laytime" (whole: u8, un
         found = settled(text).laytime catch FieldError(_) { none }
         expect (text, found) == (text, none)
         for end in End.all {
-          own = agreed(text, end).laytime catch FieldError(_) { none }
+          own = settled(text, end).laytime catch FieldError(_) { none }
           expect (text, end, own) == (text, end, none)
         }
       }
@@ -62,13 +62,13 @@ test "a short figure after a slash is the whole number, whatever its dash" {
 test "such a time keeps its side of a slash" {
   (loading, discharging) = ends("L/D 2 1/2 DAYS SHINC{each("/", " / ")}3 DAYS SHEX")
   expect (loading, discharging)
-    == (Agreed { flags: [:shinc] }, Agreed { laytime: 4320, flags: [:shex] })
-  expect ends("L/D CQD / 2 1/2 DAYS SHINC") == (Agreed {}, Agreed { flags: [:shinc] })
+    == (Settled { flags: [:shinc] }, Settled { laytime: 4320, flags: [:shex] })
+  expect ends("L/D CQD / 2 1/2 DAYS SHINC") == (Settled {}, Settled { flags: [:shinc] })
 }
 
 test "figures that only look like one are read as they stand" {
-  expect settled("LAYCAN 1-5 / 6 DAYS SHINC").laytime == 144
-  expect agreed("L/D 36-40/48 HRS", :discharging).laytime == 2880
+  expect settled("LAYCAN 1-5 / 6 DAYS SHINC").laytime == 144 * 60
+  expect settled("L/D 36-40/48 HRS", :discharging).laytime == 2880
   expect settled("DEM 500 1/2 DESP").despatch == 25_000
   expect settled("DEM/DESP USD 12,000 / 6,000 2/3 DAYS NOTICE").despatch == 600_000
 }

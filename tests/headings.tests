@@ -5,7 +5,7 @@ import ./voyage { outcomes }
 
 test "the laytime after a rate's heading isn't a second rate" {
   expect settled("USD 12,000 DEM 72 HRS SHINC")
-    == Settled { laytime: 72, demurrage: 1_200_000, flags: [:shinc] }
+    == Settled { laytime: 72 * 60, demurrage: 1_200_000, flags: [:shinc] }
 }
 
 test "an amount reads the same on either side of its heading, whatever is measured next" {
@@ -89,7 +89,7 @@ test "a quantity, a percentage or a time after the slash isn't the pair's" {
   after = each("8,000 MT", "8,000 MT PER DAY", "2.5% COMM", "2.5 PER CENT COMM", "2 CRANES")
   expect settled("DEM/DESP USD 12,000 / {after}") == Settled { demurrage: 1_200_000 }
   expect settled("DEM/DESP USD 12,000 / 72 HRS SHINC")
-    == Settled { laytime: 72, demurrage: 1_200_000, flags: [:shinc] }
+    == Settled { laytime: 72 * 60, demurrage: 1_200_000, flags: [:shinc] }
 }
 
 test "a commission on demurrage and a displacement are only listed" {

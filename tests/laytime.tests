@@ -2,8 +2,8 @@
 
 import recap { Conflict, End, FieldError, Quote, Terms, read, read_end }
 
-import ./desk { settled }
-import ./voyage { Agreed, Call, agreed, ends, laytimes, listed, unasked }
+import ./desk { Desk, Settled, settled }
+import ./voyage { ends, laytimes, listed, unasked }
 
 const cargo = "CARGO 50,000 MT\n"
 
@@ -19,16 +19,16 @@ test "each end's laytime is worked out from the cargo and its own rate" {
     fixture.replace(" SHEX", ", SHEX").replace(" / ", "/"),
   )
 
-  both = Agreed { cargo: 50_000_000, demurrage: 1_600_000, despatch: 800_000 }
+  both = Settled { cargo: 50_000_000, demurrage: 1_600_000, despatch: 800_000 }
   expect ends(text)
     == (
-      Agreed {
+      Settled {
         ..both,
         laytime: 9000,
         rate: 8000,
         flags: [:shex, :weather_working_days, :even_if_used, :half_despatch],
       },
-      Agreed {
+      Settled {
         ..both,
         laytime: 10_286,
         rate: 7000,
@@ -41,14 +41,14 @@ test "each end's laytime is worked out from the cargo and its own rate" {
 }
 
 test "no laytime is worked out for no end" {
-  reading = read<Call>(fixture)
+  reading = read<Desk>(fixture)
   expect (reading.terms.laytime, reading.terms.cargo, reading.terms.rate) == (none, none, none)
   expect reading.terms.is_shex and settled(fixture).conflicts == [:day_counting]
 }
 
 test "laytime is worked out from the bill of lading's weight" {
   (end, minutes) = each((End.loading, 9422), (End.discharging, 10_768))
-  terms = agreed(fixture, end, 52_345_678)
+  terms = settled(fixture, end, 52_345_678)
   expect (terms.cargo, terms.laytime, terms.conflicts) == (52_345_678, minutes, [])
 }
 
@@ -86,23 +86,23 @@ test "laytime is worked out from a rate in each place that one counts" {
     == (9000, 9000)
   expect ends("{cargo}LOAD 500 MT PER HOUR, DISCH 8000 SHINC")
     == (
-      Agreed { laytime: 6000, cargo: 50_000_000, rate: 12_000 },
-      Agreed { laytime: 9000, cargo: 50_000_000, rate: 8000, flags: [:shinc] },
+      Settled { laytime: 6000, cargo: 50_000_000, rate: 12_000 },
+      Settled { laytime: 9000, cargo: 50_000_000, rate: 8000, flags: [:shinc] },
     )
 
-  expect agreed("{cargo}SPEED 13 KNOTS ON 28 MT PER DAY", each(End.all))
-    == Agreed { cargo: 50_000_000 }
+  expect settled("{cargo}SPEED 13 KNOTS ON 28 MT PER DAY", each(End.all))
+    == Settled { cargo: 50_000_000 }
   expect laytimes("{cargo}LOAD 8,000 MT PWWD OF 24 HRS") == (9000, none)
   expect laytimes("{cargo}LAYTIME 72 HRS TTL\nLOAD 8,000 MT PD") == (9000, none)
 }
 
 test "half a minute is rounded up" {
   (tonnes, minutes) = each(("1,001", 501), ("1,000.999", 500), ("1,003", 502), ("0", 0))
-  expect agreed("QTY {tonnes} MT, LOAD 2,880 MT PD", :loading).laytime == minutes
+  expect settled("QTY {tonnes} MT, LOAD 2,880 MT PD", :loading).laytime == minutes
 }
 
 fn error_for(text: Str) -> Text {
-  _ = read_end<Call>(text, :loading) catch FieldError(error) {
+  _ = read_end<Desk>(text, :loading) catch FieldError(error) {
     return "{error.field} {error.problem}"
   }
 
@@ -148,9 +148,9 @@ test "an error says what keeps laytime from being worked out" {
     ),
   )
 
-  expect agreed(text, :discharging).laytime is none
+  expect settled(text, :discharging).laytime is none
   shown = {
-    _ = read_end<Call>(text, :loading)
+    _ = read_end<Desk>(text, :loading)
     "no error"
   } catch error {
     "{error}"
@@ -161,13 +161,13 @@ test "an error says what keeps laytime from being worked out" {
 
 test "another rate's day or gear doesn't matter" {
   other = each(" / DISCH 5 MT PWWD OF 8 HRS", " DISCH 5 MT PD PER HATCH", " DEM USD 5 PD OF 8 HRS")
-  expect agreed("{cargo}LOAD 8,000 MT PWWD{other}", :loading).laytime == 9000
+  expect settled("{cargo}LOAD 8,000 MT PWWD{other}", :loading).laytime == 9000
 }
 
 test "a time that's stated for the end is kept, and conflicts if it differs" {
   text = "{cargo}LOAD 8,000 MT PD\nLOAD 6 DAYS"
-  expect agreed(text, :loading).laytime == 8640
-  expect read_end<Call>("{text}\nLOAD 7 DAYS", :loading).conflicts == [
+  expect settled(text, :loading).laytime == 8640
+  expect read_end<Desk>("{text}\nLOAD 7 DAYS", :loading).conflicts == [
     Conflict {
       term: :laytime,
       kept: Quote { text: "LOAD 6 DAYS", line: 3 },
@@ -175,7 +175,7 @@ test "a time that's stated for the end is kept, and conflicts if it differs" {
     },
   ]
 
-  expect agreed(text, :loading).conflicts == [:laytime]
-  expect agreed(text.replace("6 DAYS", "150 HRS"), :loading)
-    == Agreed { laytime: 9000, cargo: 50_000_000, rate: 8000 }
+  expect settled(text, :loading).conflicts == [:laytime]
+  expect settled(text.replace("6 DAYS", "150 HRS"), :loading)
+    == Settled { laytime: 9000, cargo: 50_000_000, rate: 8000 }
 }

@@ -9,7 +9,7 @@ test "a term after a sentence that ends with NOT ALLOWED is read" {
   text = "TRANSHIPMENT NOT ALLOWED{each(".\n", ". ", " - ")}DEM USD 12,000"
   expect settled(text) == Settled { demurrage: 1_200_000 }
   expect unrecognised(text) == "TRANSHIPMENT|NOT"
-  expect settled("PART CARGO NOT ALLOWED\nLAYTIME 72 HRS") == Settled { laytime: 72 }
+  expect settled("PART CARGO NOT ALLOWED\nLAYTIME 72 HRS") == Settled { laytime: 72 * 60 }
 }
 
 data House { is_shinc: Bool, is_shex: Bool = true }
@@ -27,8 +27,8 @@ test "a SHINC after it doesn't become the default SHEX" {
 
 test "NOT and NOT TO BE still negate the next line, and NOT ALLOWED the rest of its own" {
   negation = each("NOT\n", "NOT TO BE\n", "NOT ALLOWED ", "NOT-ALLOWED ", "NOT\nALLOWED ")
-  expect settled("LAYTIME 72 HRS {negation}SHINC") == Settled { laytime: 72 }
-  expect settled("LAYTIME 72 HRS NOT TO BE\nREVERSIBLE") == Settled { laytime: 72 }
+  expect settled("LAYTIME 72 HRS {negation}SHINC") == Settled { laytime: 72 * 60 }
+  expect settled("LAYTIME 72 HRS NOT TO BE\nREVERSIBLE") == Settled { laytime: 72 * 60 }
 }
 
 const terms: List<Str> = [

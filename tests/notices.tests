@@ -6,7 +6,7 @@ import ./desk { Desk, Settled, pick, settled, unrecognised }
 
 test "a notice's SHINC isn't the laytime's" {
   text = "NOR TO BE TENDERED ATDN SHINC\nLAYTIME 72 HRS SHEX"
-  expect settled(text) == Settled { laytime: 72, flags: [:shex] }
+  expect settled(text) == Settled { laytime: 72 * 60, flags: [:shex] }
   expect unrecognised(text) == "NOR|TENDERED|ATDN|SHINC"
   expect read<Desk>(text).unrecognised.all(quote => quote.line == 1)
 }
@@ -22,7 +22,7 @@ test "a loading rate's terms are read, and those of subjects and turn time aren'
 
 test "a laytime with no day-counting term doesn't get one from the subjects" {
   text = "LAYTIME 72 HRS\nSUBS TO BE LIFTED WITHIN 24 HRS SHEX"
-  expect settled(text) == Settled { laytime: 72 }
+  expect settled(text) == Settled { laytime: 72 * 60 }
   expect unrecognised(text) == "SUBS|LIFTED|WITHIN|24|HRS|SHEX"
 }
 
@@ -33,9 +33,9 @@ test "a term is still read in the laytime's clause, or in one of its own" {
     "LAYTIME 72 HRS\nNOR WWWW, SHINC",
   )
 
-  expect settled(text) == Settled { laytime: 72, flags: [:shinc] }
+  expect settled(text) == Settled { laytime: 72 * 60, flags: [:shinc] }
   expect settled("LAYTIME 72 HRS SHINC\nSHEX")
-    == Settled { laytime: 72, flags: [:shinc], conflicts: [:day_counting] }
+    == Settled { laytime: 72 * 60, flags: [:shinc], conflicts: [:day_counting] }
 }
 
 const other_matters: List<Str> = [
@@ -98,7 +98,7 @@ test "each term is either the laytime's or listed, as its clause decides" (claus
         }
         :laytime => {
           text.add("LAYTIME 72 HRS")
-          laytime = 72
+          laytime = 72 * 60
         }
       }
     }
@@ -138,28 +138,28 @@ test "the rest of a notice's clause is still read" {
 
 test "laytime is read from a clause wherever its heading is" {
   text = each("LAYTIME:\n72 HRS AFTER NOR SHINC", "NOR SHINC 72 HRS LAYTIME", "NOR/72 HRS SHINC")
-  expect settled(text) == Settled { laytime: 72, flags: [:shinc] }
+  expect settled(text) == Settled { laytime: 72 * 60, flags: [:shinc] }
 }
 
 test "the rule has the limits that the README gives" {
   taken = each("NOR WWWW, SHINC", "SHINC FOR NOTICES", "DOCS WITHIN 2 DAYS SHINC")
   expect settled(taken) == Settled { flags: [:shinc] }
   expect settled("NOR WIBON/LOAD 8,000 MT SHINC") == Settled {}
-  expect settled("24 HRS SHINC NOTICE").laytime == 24
+  expect settled("24 HRS SHINC NOTICE").laytime == 24 * 60
   for text in ["LAYTIME 6 HRS AFTER NOR", "NOTICE TIME ALLOWED 6 HRS"] {
-    expect settled(text).laytime == 6
+    expect settled(text).laytime == 6 * 60
   }
 }
 
 test "turn time that's allowed isn't laytime" {
   text = "TURN TIME ALLOWED 12 HRS SHINC\nLAYTIME 72 HRS SHEX"
-  expect settled(text) == Settled { laytime: 72, flags: [:shex] }
+  expect settled(text) == Settled { laytime: 72 * 60, flags: [:shex] }
   expect unrecognised(text) == "TURN|TIME|12|HRS|SHINC"
 }
 
 test "any other time that's allowed is laytime" {
   before = each("", "BERTH IN TURN\n", "BERTH IN TURN. ", "IN TURN, ", "TURN TIME 6 HRS ")
-  expect settled("{before}TIME ALLOWED 72 HRS") == Settled { laytime: 72 }
+  expect settled("{before}TIME ALLOWED 72 HRS") == Settled { laytime: 72 * 60 }
 }
 
 test "turn time reads the same with ALLOWED and without, however it's written" {

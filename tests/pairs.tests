@@ -2,17 +2,18 @@
 
 import recap { End, FieldError }
 
-import ./voyage { Agreed, agreed, ends, laytimes, listed, unasked }
+import ./desk { Settled, settled }
+import ./voyage { ends, laytimes, listed, unasked }
 
 const cargo = "CARGO 50,000 MT\n"
 
 test "a pair of tonnages gives each end a figure" {
   text = "50,000 MT 10 PCT MOLOO WHEAT\nL/D 10,000/5,000 MT PWWD SSHEX"
-  both = Agreed { cargo: 50_000_000, flags: [:sshex, :weather_working_days] }
+  both = Settled { cargo: 50_000_000, flags: [:sshex, :weather_working_days] }
   expect ends(text)
     == (
-      Agreed { ..both, laytime: 7200, rate: 10_000 },
-      Agreed { ..both, laytime: 14_400, rate: 5000 },
+      Settled { ..both, laytime: 7200, rate: 10_000 },
+      Settled { ..both, laytime: 14_400, rate: 5000 },
     )
 
   expect listed(text) == "10|PCT|MOLOO|WHEAT"
@@ -36,19 +37,19 @@ test "a pair of times gives each end a figure" {
     "L/D 36/48 HRS LAYTIME",
   )
 
-  expect ends(text) == (Agreed { laytime: 2160 }, Agreed { laytime: 2880 })
+  expect ends(text) == (Settled { laytime: 2160 }, Settled { laytime: 2880 })
   expect listed(text) == ""
 }
 
 test "a figure of a pair that can't be used is an error for its own end alone" {
   text = cargo + each("L/D 8.000/6,000 MT PD", "L/D 0/6,000 MT PD", "L/D 1,5/200 HRS")
-  expect agreed(text, :loading) fails FieldError { field: "laytime", .. }
-  expect agreed(text, :discharging).laytime == 12_000
+  expect settled(text, :loading) fails FieldError { field: "laytime", .. }
+  expect settled(text, :discharging).laytime == 12_000
 }
 
 test "a pair's days have one length" {
   expect laytimes("L/D 2/3 WWD OF 24 HRS SHINC") == (2880, 4320)
-  expect agreed(
+  expect settled(
     cargo + each("L/D 2/3 WWD OF 8 HRS", "L/D 2/3 MT PD OF 8 HRS"),
     each(End.all),
   ) fails FieldError { field: "laytime", problem: :unreadable, .. }
@@ -60,10 +61,10 @@ test "no other figures pair" {
   expect laytimes(text) == (none, none)
   expect unasked(text, :loading).contains("/")
 
-  expect ends("TT L/D 6 / 24 HRS SHINC") == (Agreed {}, Agreed {})
+  expect ends("TT L/D 6 / 24 HRS SHINC") == (Settled {}, Settled {})
   expect listed("TT L/D 6 / 24 HRS SHINC") == "TT|6 / 24|HRS|SHINC"
-  expect agreed("L/D DEM USD 5 / 8,000 MT PD", :loading) == Agreed { demurrage: 500 }
-  expect agreed("DEM/DESP L/D USD 5/2", :loading) == Agreed { demurrage: 500, despatch: 200 }
+  expect settled("L/D DEM USD 5 / 8,000 MT PD", :loading) == Settled { demurrage: 500 }
+  expect settled("DEM/DESP L/D USD 5/2", :loading) == Settled { demurrage: 500, despatch: 200 }
 }
 
 test "each end has a side of the slash, with the terms that are there" {
@@ -80,8 +81,8 @@ test "each end has a side of the slash, with the terms that are there" {
 
   expect ends(text)
     == (
-      Agreed { laytime: 7200, cargo: 50_000_000, rate: 10_000, flags: [:shinc] },
-      Agreed { laytime: 14_400, cargo: 50_000_000, rate: 5000, flags: [:shex] },
+      Settled { laytime: 7200, cargo: 50_000_000, rate: 10_000, flags: [:shinc] },
+      Settled { laytime: 14_400, cargo: 50_000_000, rate: 5000, flags: [:shex] },
     )
 
   expect listed(text) == ""
@@ -92,20 +93,20 @@ test "times have sides likewise, and what comes before the first is for both" {
   expect laytimes("{each("L/D", "LAYTIME L/D")} 1 DAY 12 HRS{slash}48 HRS") == (2160, 2880)
   expect ends("DEM USD 5 L/D LAYTIME 2 DAYS SHEX/UU{slash}3 WWD SHINC")
     == (
-      Agreed { laytime: 2880, demurrage: 500, flags: [:shex, :unless_used] },
-      Agreed { laytime: 4320, demurrage: 500, flags: [:shinc, :weather_working_days] },
+      Settled { laytime: 2880, demurrage: 500, flags: [:shex, :unless_used] },
+      Settled { laytime: 4320, demurrage: 500, flags: [:shinc, :weather_working_days] },
     )
 
-  expect ends("TT L/D 6 HRS SHINC{slash}24 HRS SHEX") == (Agreed {}, Agreed {})
+  expect ends("TT L/D 6 HRS SHINC{slash}24 HRS SHEX") == (Settled {}, Settled {})
 }
 
 test "a hatch before a pair is about both sides, and one in a side is about that side" {
-  expect agreed("{cargo}L/D PER HATCH 1,000 MT PD / 800 MT PD", each(End.all)) fails FieldError {
+  expect settled("{cargo}L/D PER HATCH 1,000 MT PD / 800 MT PD", each(End.all)) fails FieldError {
     field: "laytime",
     ..,
   }
 
-  expect agreed("{cargo}L/D 8,000 MT PD / 800 MT PD PER HATCH", :loading).laytime == 9000
+  expect settled("{cargo}L/D 8,000 MT PD / 800 MT PD PER HATCH", :loading).laytime == 9000
 }
 
 test "a slash before anything else makes no sides" {
@@ -115,20 +116,20 @@ test "a slash before anything else makes no sides" {
 }
 
 test "CQD alone on either side of the slash is that end's side" {
-  bare = Agreed { cargo: 50_000_000 }
+  bare = Settled { cargo: 50_000_000 }
   first = "{cargo}L/D 8,000 MT SHINC / CQD"
-  expect ends(first) == (Agreed { ..bare, laytime: 9000, rate: 8000, flags: [:shinc] }, bare)
+  expect ends(first) == (Settled { ..bare, laytime: 9000, rate: 8000, flags: [:shinc] }, bare)
 
   second = "{cargo}L/D CQD / 5,000 MT SHINC"
-  expect ends(second) == (bare, Agreed { ..bare, laytime: 14_400, rate: 5000, flags: [:shinc] })
+  expect ends(second) == (bare, Settled { ..bare, laytime: 14_400, rate: 5000, flags: [:shinc] })
   expect (listed(first), listed(second)) == ("CQD", "CQD")
 }
 
 test "CQD makes no sides with other words, or beside anything but a time or tonnes" {
   expect laytimes("{cargo}L/D 8,000 MT SHINC / CQD {each("SHINC", "DEM USD 5")}") == (9000, 9000)
-  expect ends("L/D CQD / DEM USD 5") == (Agreed { demurrage: 500 }, Agreed { demurrage: 500 })
-  expect ends("L/D CQD / 12 HRS TT") == (Agreed {}, Agreed {})
-  expect ends("L/D SHINC / CQD") == (Agreed { flags: [:shinc] }, Agreed { flags: [:shinc] })
+  expect ends("L/D CQD / DEM USD 5") == (Settled { demurrage: 500 }, Settled { demurrage: 500 })
+  expect ends("L/D CQD / 12 HRS TT") == (Settled {}, Settled {})
+  expect ends("L/D SHINC / CQD") == (Settled { flags: [:shinc] }, Settled { flags: [:shinc] })
 }
 
 test "an end that's CQD gets nothing, and the other reads as it does by itself" {

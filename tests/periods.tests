@@ -8,7 +8,7 @@ test "demurrage per running day leaves the laytime in weather working days" {
   rate = "DEMURRAGE USD 19,000 PER RUNNING DAY OR PRO RATA"
   text = each("{rate}\nLAYTIME 8 WWD SHINC", "LAYTIME 8 WWD SHINC\n{rate}")
   expect settled(text) == Settled {
-    laytime: 192,
+    laytime: 192 * 60,
     demurrage: 1_900_000,
     flags: [:shinc, :weather_working_days, :pro_rata],
   }
@@ -23,7 +23,7 @@ test "a running hour is an hour, and a working day is listed" {
 }
 
 test "laytime and loading rates still give the kind of day" {
-  expect settled("LAYTIME 72 RUNNING HOURS") == Settled { laytime: 72, flags: [:running_days] }
+  expect settled("LAYTIME 72 RUNNING HOURS") == Settled { laytime: 72 * 60, flags: [:running_days] }
 
   text = each(
     "LOAD 8,000 MT PWWD DEM USD 100",
@@ -64,10 +64,10 @@ const periods: List<(Str, Str, Int)> = [
 
 const laytimes: List<(Str, Settled)> = [
   ("", Settled {}),
-  ("LAYTIME 3 DAYS", Settled { laytime: 72 }),
-  ("72 RUNNING HOURS", Settled { laytime: 72, flags: [:running_days] }),
-  ("LAYTIME 3 WD", Settled { laytime: 72, flags: [:working_days] }),
-  ("3 WWD", Settled { laytime: 72, flags: [:weather_working_days] }),
+  ("LAYTIME 3 DAYS", Settled { laytime: 72 * 60 }),
+  ("72 RUNNING HOURS", Settled { laytime: 72 * 60, flags: [:running_days] }),
+  ("LAYTIME 3 WD", Settled { laytime: 72 * 60, flags: [:working_days] }),
+  ("3 WWD", Settled { laytime: 72 * 60, flags: [:weather_working_days] }),
 ]
 
 test "whatever a rate's period, it gives the figure, and only laytime gives the kind of day" {

@@ -14,17 +14,17 @@ test "a heading leaves a later amount that has its own heading" {
 
 test "a heading leaves a later amount that measures something else" {
   expect settled("3.75% ADDCOM ON FRT/DEM\n72 HRS SHINC\nDEM USD 12,000")
-    == Settled { laytime: 72, demurrage: 1_200_000, flags: [:shinc] }
+    == Settled { laytime: 72 * 60, demurrage: 1_200_000, flags: [:shinc] }
   expect settled("DEM USD 12,000\nVSL TO PROCEED WITH UTMOST DESPATCH\n2.5% COMM")
     == Settled { demurrage: 1_200_000 }
-  expect settled("72 HRS LAYTIME\nUSD 21 PMT FIOST") == Settled { laytime: 72 }
+  expect settled("72 HRS LAYTIME\nUSD 21 PMT FIOST") == Settled { laytime: 72 * 60 }
 }
 
 test "a heading leaves a later amount that has an unrecognised word after it" {
   expect settled("USD 12,000 / USD 6,000 DEM/DESP\nUSD 450,000 FREIGHT") == both_rates
   expect settled("SHIFTING NOT TO COUNT AS LAYTIME.\n12 HRS TT\nLAYTIME 72 HRS")
-    == Settled { laytime: 72 }
-  expect settled("72 HRS TOTAL LAYTIME\n12 HRS TT SHINC") == Settled { laytime: 72 }
+    == Settled { laytime: 72 * 60 }
+  expect settled("72 HRS TOTAL LAYTIME\n12 HRS TT SHINC") == Settled { laytime: 72 * 60 }
 }
 
 test "a heading that's left with no amount is listed" {

@@ -2,22 +2,23 @@
 
 import recap { read }
 
-import ./desk { AnyRecap, Settled, outcome, pick, settled }
+import ./desk { Nothing, Settled, outcome, pick, settled }
 
 test "a notice's time isn't the laytime when the notice is in initials" {
   matter = each("N.O.R.", "T.T.")
   expect settled("{matter} 6 HRS SHINC\nLAYTIME 72 HRS SHEX")
-    == Settled { laytime: 72, flags: [:shex] }
+    == Settled { laytime: 72 * 60, flags: [:shex] }
 }
 
 test "hours after days in initials are part of the laytime" {
-  expect settled("LAYTIME 3 W.W.D. 12 HRS").laytime == 84
+  expect settled("LAYTIME 3 W.W.D. 12 HRS").laytime == 84 * 60
 }
 
 test "a carriage return or a word processor's line break ends a line" {
   line_break = each("\r", "\u{b}", "\u{2028}")
   expect settled("GEARED: NO{line_break}DESPATCH USD 500") == Settled { despatch: 50_000 }
-  expect settled("NOR WIBON{line_break}72 HRS SHINC") == Settled { laytime: 72, flags: [:shinc] }
+  expect settled("NOR WIBON{line_break}72 HRS SHINC")
+    == Settled { laytime: 72 * 60, flags: [:shinc] }
 }
 
 test "the last word of a sentence doesn't make despatch free, or half" {
@@ -72,7 +73,7 @@ test "whatever is on each side of initials, their dots change nothing" {
 const line_breaks: List<Str> = ["\r\n", "\r", "\u{b}", "\u{c}", "\u{85}", "\u{2028}", "\u{2029}"]
 
 fn lines_listed(text: Str) -> List<Int> {
-  read<AnyRecap>(text).unrecognised.map(quote => quote.line)
+  read<Nothing>(text).unrecognised.map(quote => quote.line)
 }
 
 test "every kind of line break reads as a line feed does" (words: Words) {

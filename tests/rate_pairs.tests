@@ -2,29 +2,30 @@
 
 import recap { End }
 
-import ./voyage { Agreed, agreed, ends, unasked }
+import ./desk { Settled, settled }
+import ./voyage { ends, unasked }
 
 const at_loadport = "DEM/DESP USD 12,000 / USD 6,000 AT LOADPORT"
-const loading = Agreed { demurrage: 1_200_000, despatch: 600_000 }
-const discharging = Agreed { demurrage: 1_000_000, despatch: 500_000 }
+const loading = Settled { demurrage: 1_200_000, despatch: 600_000 }
+const discharging = Settled { demurrage: 1_000_000, despatch: 500_000 }
 
 test "a pair of rates before a name is that end's alone" {
-  expect ends(at_loadport) == (loading, Agreed {})
+  expect ends(at_loadport) == (loading, Settled {})
   expect unasked(at_loadport, :discharging).count("USD 12,000 / USD 6,000") == 2
   expect ends("{at_loadport}\nDEM/DESP USD 10,000 / USD 5,000 AT DISPORT") == (loading, discharging)
 }
 
 test "a slash between other sums still parts the ends" {
   expect ends(each("DEM LOAD", "DEM/DESP AT LOADPORT") + " USD 12,000 / USD 10,000 AT DISPORT")
-    == (Agreed { demurrage: 1_200_000 }, Agreed { demurrage: 1_000_000 })
+    == (Settled { demurrage: 1_200_000 }, Settled { demurrage: 1_000_000 })
   expect ends("USD 12,000 DEM / DESP USD 6,000 / USD 450,000 FREIGHT AT LOADPORT")
     == (loading, loading)
   for lead in ["COMM ON DEM /\n", "ALWAYS ON DEMURRAGE. "] {
     expect ends("{lead}DESP USD 6,000 / USD 12,000 DEM AT LOADPORT")
-      == (loading, Agreed { despatch: 600_000 })
+      == (loading, Settled { despatch: 600_000 })
   }
 
-  expect ends("DEM/DESP USD 12,000 / 72 HRS AT LOADPORT").1 == Agreed { demurrage: 1_200_000 }
+  expect ends("DEM/DESP USD 12,000 / 72 HRS AT LOADPORT").1 == Settled { demurrage: 1_200_000 }
 }
 
 // In these, H is the headings, N and M are the names, and P and Q are their pairs.
@@ -43,7 +44,7 @@ const layouts: List<Str> = [
   "<N> <P> <H> / <M> <Q> <H>",
 ]
 
-fn pair_of(shape: Str, rates: Agreed, is_despatch_first: Bool) -> Text {
+fn pair_of(shape: Str, rates: Settled, is_despatch_first: Bool) -> Text {
   figures = [rates.demurrage, rates.despatch].map(cents => ((cents else 0) / 100).with_commas())
   (first, second) = if is_despatch_first { (1, 0) } else { (0, 1) }
   shape.replace("<A>", figures[first]).replace("<B>", figures[second])
@@ -63,8 +64,8 @@ test "a pair goes to the end that it's written for, however its slashes are spac
           .replace("<M>", end.other().name)
           .replace("<P>", pair_of(pair, loading, is_despatch_first))
           .replace("<Q>", pair_of(pair, discharging, is_despatch_first))
-        other = if layout.contains("<Q>") { discharging } else { Agreed {} }
-        expect (text, agreed(text, end), agreed(text, end.other())) == (text, loading, other)
+        other = if layout.contains("<Q>") { discharging } else { Settled {} }
+        expect (text, settled(text, end), settled(text, end.other())) == (text, loading, other)
       }
     }
   }
@@ -82,7 +83,7 @@ test "a pair that isn't read whole is still for one end" {
 
   for slash in ["/", " / ", " /\n"] {
     text = "DEM/DESP {pair.replace("#", slash)} AT LOADPORT"
-    expect (text, agreed(text, :discharging)) == (text, Agreed {})
+    expect (text, settled(text, :discharging)) == (text, Settled {})
   }
 }
 
@@ -90,7 +91,7 @@ test "a time or another matter's sum before the slash starts no pair" {
   lead = each("LOAD 2 DAYS", "LOAD FRT USD 21", "LOAD FRT AT $21")
   for rates in ["USD 12,000/6,000", "USD 12,000 / 6,000", "USD 12,000"] {
     text = "{lead} / {rates} DEM/DESP"
-    expect (text, agreed(text, :discharging).demurrage) == (text, 1_200_000)
+    expect (text, settled(text, :discharging).demurrage) == (text, 1_200_000)
   }
 }
 

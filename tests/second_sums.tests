@@ -2,12 +2,12 @@
 
 import recap { End, FieldError, Quote, read_end }
 
-import ./desk { Settled, settled }
-import ./voyage { Agreed, Nothing, agreed, ends, listed }
+import ./desk { Nothing, Settled, settled }
+import ./voyage { ends, listed }
 
 // The field that's refused as unreadable for each end, or else what happened.
 fn refused(text: Str) -> Text {
-  outcomes = End.all.map(end => "{agreed(text, end)}" catch FieldError(error) {
+  outcomes = End.all.map(end => "{settled(text, end)}" catch FieldError(error) {
     if error.problem is :unreadable { error.field } else { "{error}" }
   })
 
@@ -60,7 +60,7 @@ test "that's so however the rate and the sum are written" {
 }
 
 test "a second sum that has a heading is read as it was" {
-  both = Agreed { demurrage: 2_800_000, despatch: 1_400_000 }
+  both = Settled { demurrage: 2_800_000, despatch: 1_400_000 }
   text = each(
     "DEM L/D USD 28,000 / DESP USD 14,000",
     "DEM/DESP L/D USD 28,000 / USD 14,000",
@@ -71,7 +71,7 @@ test "a second sum that has a heading is read as it was" {
 
   expect ends(text) == (both, both)
   expect ends("DEM L/D USD 5/USD 4 AT DISPORT")
-    == (Agreed { demurrage: 500 }, Agreed { demurrage: 400, conflicts: [:demurrage] })
+    == (Settled { demurrage: 500 }, Settled { demurrage: 400, conflicts: [:demurrage] })
 }
 
 test "a slash before anything but a sum, or on another line, refuses nothing" {
@@ -91,17 +91,17 @@ test "a slash before anything but a sum, or on another line, refuses nothing" {
     "\n/ USD 25,000",
   )
 
-  only = Agreed { demurrage: 2_800_000 }
+  only = Settled { demurrage: 2_800_000 }
   expect ends("DEM L/D USD 28,000{after}") == (only, only)
 }
 
 test "only a rate that's after a name for both is refused, and only for an end" {
   text = each("", "L/D\n", "L/D SB, ", "L/D TERMS: LOAD ") + "DEM USD 5 / USD 4"
-  expect agreed(text, :loading) == Agreed { demurrage: 500 }
+  expect settled(text, :loading) == Settled { demurrage: 500 }
   expect settled("L/D DEM USD 5 / USD 4") == Settled { demurrage: 500 }
   expect refused("DEM L/D USD 5 / DESP L/D USD 2 / USD 1") == "despatch"
 
-  expect agreed("L/D 2 DAYS / 3 DAYS DEM USD 5 / USD 4", :discharging) fails FieldError {
+  expect settled("L/D 2 DAYS / 3 DAYS DEM USD 5 / USD 4", :discharging) fails FieldError {
     field: "demurrage",
     problem: :unreadable,
     ..,
@@ -110,11 +110,11 @@ test "only a rate that's after a name for both is refused, and only for an end" 
 
 test "a refused rate is quoted with the second sum, and is otherwise like any that can't be used" {
   text = "DEM L/D USD 28,000 / USD 25,000"
-  expect agreed(text, :loading) fails FieldError { stated: some(Quote { text, line: 1 }), .. }
+  expect settled(text, :loading) fails FieldError { stated: some(Quote { text, line: 1 }), .. }
   expect listed(text) == "USD|25,000"
 
-  expect agreed("{text}\nDISCH DEM USD 4", :discharging)
-    == Agreed { demurrage: 400, conflicts: [:demurrage] }
+  expect settled("{text}\nDISCH DEM USD 4", :discharging)
+    == Settled { demurrage: 400, conflicts: [:demurrage] }
   expect read_end<Nothing>("{text}\n{text}", :loading).conflicts.is_empty()
   expect read_end<Nothing>("{text}\nDEM L/D USD 28,000 / USD 9", :loading).conflicts.size == 1
 }

@@ -1,104 +1,21 @@
-// A record with every term, for the tests that read a recap for one end.
+// Helpers for the tests that read a recap for each end.
 
-import recap { End, FieldError, Flag, Kilograms, Term, Terms, read_end }
+import recap { End, FieldError, read_end }
 
-import ./desk { outcome }
-
-pub data Call {
-  laytime: Int?,
-  cargo: Int?,
-  rate: Int?,
-  demurrage: Int?,
-  despatch: Int?,
-  is_shinc: Bool,
-  is_shex: Bool,
-  is_sshinc: Bool,
-  is_sshex: Bool,
-  is_fhinc: Bool,
-  is_fhex: Bool,
-  is_running_days: Bool,
-  is_working_days: Bool,
-  is_weather_working_days: Bool,
-  is_unless_used: Bool,
-  is_even_if_used: Bool,
-  is_half_despatch: Bool,
-  is_free_despatch: Bool,
-  is_working_time_saved: Bool,
-  is_all_time_saved: Bool,
-  is_reversible: Bool,
-  is_non_reversible: Bool,
-  is_pro_rata: Bool,
-  is_both_ends: Bool,
-}
-
-pub Call is Terms {
-  may build
-  laytime as :laytime(:minutes)
-  cargo as :cargo(:kilograms)
-  rate as :cargo_rate(:tonnes_per_day)
-  demurrage as :demurrage(:cents_per_day)
-  despatch as :despatch(:cents_per_day)
-  is_shinc as :flag(:shinc)
-  is_shex as :flag(:shex)
-  is_sshinc as :flag(:sshinc)
-  is_sshex as :flag(:sshex)
-  is_fhinc as :flag(:fhinc)
-  is_fhex as :flag(:fhex)
-  is_running_days as :flag(:running_days)
-  is_working_days as :flag(:working_days)
-  is_weather_working_days as :flag(:weather_working_days)
-  is_unless_used as :flag(:unless_used)
-  is_even_if_used as :flag(:even_if_used)
-  is_half_despatch as :flag(:half_despatch)
-  is_free_despatch as :flag(:free_despatch)
-  is_working_time_saved as :flag(:working_time_saved)
-  is_all_time_saved as :flag(:all_time_saved)
-  is_reversible as :flag(:reversible)
-  is_non_reversible as :flag(:non_reversible)
-  is_pro_rata as :flag(:pro_rata)
-  is_both_ends as :flag(:both_ends)
-}
-
-// What a reading says of the terms. The flags are those that are set, in the order of Flag's cases.
-pub data Agreed {
-  laytime: Int? = none,
-  cargo: Int? = none,
-  rate: Int? = none,
-  demurrage: Int? = none,
-  despatch: Int? = none,
-  flags: List<Flag> = [],
-  conflicts: List<Term> = [],
-}
-
-pub fn agreed(text: Str, end: End, weight: Kilograms? = none) -> Agreed {
-  reading = read_end<Call>(text, end, weight)
-  terms = reading.terms
-  Agreed {
-    laytime: terms.laytime,
-    cargo: terms.cargo,
-    rate: terms.rate,
-    demurrage: terms.demurrage,
-    despatch: terms.despatch,
-    flags: Flag.all.filter(flag => is_set(terms, flag)),
-    conflicts: reading.conflicts.map(conflict => conflict.term),
-  }
-}
+import ./desk { Desk, Nothing, Settled, outcome, settled }
 
 // Loading comes first.
-pub fn ends(text: Str) -> (Agreed, Agreed) { (agreed(text, :loading), agreed(text, :discharging)) }
+pub fn ends(text: Str) -> (Settled, Settled) {
+  (settled(text, :loading), settled(text, :discharging))
+}
 
 pub fn laytimes(text: Str) -> (Int?, Int?) {
-  (agreed(text, :loading).laytime, agreed(text, :discharging).laytime)
+  (settled(text, :loading).laytime, settled(text, :discharging).laytime)
 }
 
 pub fn unasked(text: Str, end: End) -> Text {
-  read_end<Call>(text, end).unasked.map(quote => quote.text).join("|")
+  read_end<Desk>(text, end).unasked.map(quote => quote.text).join("|")
 }
-
-// This record asks for nothing, so it's filled from any recap.
-pub data Nothing {}
-
-pub Nothing is Terms { may build }
 
 // The unrecognised words, which have to be the same for each end.
 pub fn listed(text: Str) -> Text {
@@ -113,32 +30,8 @@ pub fn outcomes(text: Str) -> (Text, Text, Text) {
 }
 
 fn outcome_for(text: Str, end: End) -> Text {
-  "{agreed(text, end)}" catch FieldError(error) {
+  "{settled(text, end)}" catch FieldError(error) {
     conflicts = read_end<Nothing>(text, end).conflicts.map(conflict => conflict.term)
     "{error.field} {error.problem} {conflicts}"
-  }
-}
-
-fn is_set(terms: Call, flag: Flag) -> Bool {
-  match flag {
-    :shinc => terms.is_shinc
-    :shex => terms.is_shex
-    :sshinc => terms.is_sshinc
-    :sshex => terms.is_sshex
-    :fhinc => terms.is_fhinc
-    :fhex => terms.is_fhex
-    :running_days => terms.is_running_days
-    :working_days => terms.is_working_days
-    :weather_working_days => terms.is_weather_working_days
-    :unless_used => terms.is_unless_used
-    :even_if_used => terms.is_even_if_used
-    :half_despatch => terms.is_half_despatch
-    :free_despatch => terms.is_free_despatch
-    :working_time_saved => terms.is_working_time_saved
-    :all_time_saved => terms.is_all_time_saved
-    :reversible => terms.is_reversible
-    :non_reversible => terms.is_non_reversible
-    :pro_rata => terms.is_pro_rata
-    :both_ends => terms.is_both_ends
   }
 }

@@ -1,6 +1,6 @@
 import recap { End, FieldError, Terms, read, read_end }
 
-import ./desk { Desk, Nothing, Settled, settled }
+import ./desk { Desk, Nothing, Settled, error_for, settled }
 import ./voyage { ends, listed }
 
 const cargo = Settled { cargo: 50_000_000 }
@@ -56,19 +56,14 @@ Parcel is Terms {
   cargo as :cargo(:tonnes)
 }
 
-fn error_for(text: Str, weight: recap.Kilograms? = none) -> Text {
-  _ = read_end<Parcel>(text, :loading, weight) catch error { return "{error}" }
-  "no error"
-}
-
 test "a cargo is exact in its field's unit, and inside its range, or else is an error" {
   expect settled("CARGO 52,345.678 MT", :loading).cargo == 52_345_678
   expect read_end<Parcel>("CARGO 60,000 MT", :loading).terms.cargo == 60_000
-  expect error_for("CARGO 52,345.678 MT")
+  expect error_for<Parcel>("CARGO 52,345.678 MT", :loading)
     == `cargo: "CARGO 52,345.678 MT" on line 1 isn't a whole number in the field's unit`
-  expect error_for("QTY 60,001 MT")
+  expect error_for<Parcel>("QTY 60,001 MT", :loading)
     == `cargo: "QTY 60,001 MT" on line 1 is outside its range (at least 1000 and at most 60000 tonnes)`
-  expect error_for("") == "cargo: the recap doesn't state it"
+  expect error_for<Parcel>("", :loading) == "cargo: the recap doesn't state it"
 }
 
 test "a cargo that could be two numbers is an error" {
@@ -94,7 +89,8 @@ test "the first cargo is kept in a conflict, even over one in the end's own clau
 test "the bill of lading's weight replaces the cargo, with no conflict" {
   text = each("", "CARGO 50,000 MT", "CARGO 50,000 MT\nQTY 55,000 MT", "CARGO 52.345 MT")
   expect settled(text, each(End.all), 52_345_678) == Settled { cargo: 52_345_678 }
-  expect error_for(text, 52_345_678) == "cargo: its value isn't a whole number in the field's unit"
+  expect error_for<Parcel>(text, :loading, 52_345_678)
+    == "cargo: its value isn't a whole number in the field's unit"
 }
 
 test "the recap's cargo is unasked if no field asks for it" {

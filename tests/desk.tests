@@ -97,8 +97,8 @@ pub data Nothing {}
 
 pub Nothing is Terms { may build }
 
-pub fn conflicts_in(text: Str) -> List<Term> {
-  read<Nothing>(text).conflicts.map(conflict => conflict.term)
+pub fn conflicts_in(text: Str, end: End? = none) -> List<Term> {
+  reading_for<Nothing>(text, end).conflicts.map(conflict => conflict.term)
 }
 
 pub fn listed_in(text: Str) -> Text {
@@ -106,12 +106,16 @@ pub fn listed_in(text: Str) -> Text {
 }
 
 // The record and its conflicts, or else which field is refused and why.
-pub fn outcome(text: Str) -> Text {
-  terms = settled(text) catch FieldError(error) {
-    return "{error.field} {error.problem} {conflicts_in(text)}"
+pub fn outcome(text: Str, end: End? = none, weight: Kilograms? = none) -> Text {
+  "{settled(text, end, weight)}" catch FieldError(error) {
+    "{error.field} {error.problem} {conflicts_in(text, end)}"
   }
+}
 
-  "{terms}"
+// The error as a user sees it.
+pub fn error_for<R: Terms>(text: Str, end: End? = none, weight: Kilograms? = none) -> Text {
+  _ = reading_for<R>(text, end, weight) catch error { return "{error}" }
+  "no error"
 }
 
 pub fn pick<T: Copy>(choices: [T], choice: u8) -> T { choices[Int(choice) % choices.size] }

@@ -1,9 +1,9 @@
 // Writes recaps from generated clauses for each end, and compares each reading with a model that
 // sees only the clauses, and none of the text.
 
-import recap { End, FieldError, Flag, Term, read_end }
+import recap { End, FieldError, Flag, Term }
 
-import ./desk { Nothing, Settled, pick, settled }
+import ./desk { Settled, outcome, pick, settled }
 import ./voyage { listed }
 
 type Kind = time | rate | demurrage | day_counting
@@ -244,12 +244,8 @@ test "an unknown word is never lost, and a name is never listed" (steps: List<(u
   }
 }
 
-fn outcome(text: Str, end: End) -> Text {
-  conflicts = read_end<Nothing>(text, end).conflicts.map(conflict => conflict.term)
-  "{settled(text, end, 50_000_000)}" catch FieldError(error) {
-    "{error.field} {error.problem} {conflicts}"
-  }
-}
+// With this bill of lading, no cargo rate is an error for want of a cargo.
+const weighed = 50_000_000
 
 test "a day of 24 hours changes neither end's terms" (
   before: List<(u8, Bool)>,
@@ -259,7 +255,7 @@ test "a day of 24 hours changes neither end's terms" (
     plain = "{jumbled(before)} {day}{jumbled(after)}"
     text = "{jumbled(before)} {day} OF 24 HOURS{jumbled(after)}"
     for end in End.all {
-      expect (text, outcome(text, end)) == (text, outcome(plain, end))
+      expect (text, outcome(text, end, weighed)) == (text, outcome(plain, end, weighed))
     }
   }
 }
@@ -280,12 +276,12 @@ test "nothing in one end's clause changes the other end's reading" (
   theirs = "{name_of(end.other(), 0)} {other.map(word => pick(own_words, word)).join(" ")}"
   for gap in ["\n", ", ", ". "] {
     first = "{mine}{gap}{theirs}"
-    expect (first, outcome(first, end)) == (first, outcome(mine, end))
+    expect (first, outcome(first, end, weighed)) == (first, outcome(mine, end, weighed))
 
     // By rule 7, the PWWD of a sum that comes next after any rate's clause is that sum's period.
     names_rate = ["DEM", "DESP", "DHD", "FD"].any(word => theirs.contains(word))
     plain = if names_rate { "{name_of(end.other(), 0)} DEM{gap}{mine}" } else { mine }
     second = "{theirs}{gap}{mine}"
-    expect (second, outcome(second, end)) == (second, outcome(plain, end))
+    expect (second, outcome(second, end, weighed)) == (second, outcome(plain, end, weighed))
   }
 }

@@ -2,7 +2,7 @@
 
 import recap { Conflict, End, FieldError, Quote, Terms, read, read_end }
 
-import ./desk { Desk, Settled, settled }
+import ./desk { Desk, Settled, error_for, outcome, settled }
 import ./voyage { ends, laytimes, listed, unasked }
 
 const cargo = "CARGO 50,000 MT\n"
@@ -101,14 +101,6 @@ test "half a minute is rounded up" {
   expect settled("QTY {tonnes} MT, LOAD 2,880 MT PD", :loading).laytime == minutes
 }
 
-fn error_for(text: Str) -> Text {
-  _ = read_end<Desk>(text, :loading) catch FieldError(error) {
-    return "{error.field} {error.problem}"
-  }
-
-  "no error"
-}
-
 const unusable: List<(Str, Str)> = [
   ("LOAD 8,000 MT PWWD", "no_cargo"),
   ("CARGO 50.000 MT\nLOAD 8,000 MT PWWD", "no_cargo"),
@@ -125,7 +117,7 @@ const unusable: List<(Str, Str)> = [
 
 test "a rate that gives no laytime is an error for its own end" {
   (text, problem) = each(unusable)
-  expect error_for(text) == "laytime {problem}"
+  expect outcome(text, :loading) == "laytime {problem} []"
   expect read_end<Hours>("{text}\nDISCH 2 DAYS", :discharging).terms.laytime == 48
   expect read_end<Hours>(text, :discharging) fails FieldError { problem: :missing, .. }
 }
@@ -149,14 +141,7 @@ test "an error says what keeps laytime from being worked out" {
   )
 
   expect settled(text, :discharging).laytime is none
-  shown = {
-    _ = read_end<Desk>(text, :loading)
-    "no error"
-  } catch error {
-    "{error}"
-  }
-
-  expect shown == "laytime: {message}"
+  expect error_for<Desk>(text, :loading) == "laytime: {message}"
 }
 
 test "another rate's day or gear doesn't matter" {

@@ -2,6 +2,8 @@
 
 import recap { Conflict, FieldError, Quote, RuleError, Terms, read }
 
+import ./desk { error_for }
+
 type Laytime = Int where 12 <= it <= 240
 type DailyRate = Int where 0 <= it <= 10_000_000
 
@@ -22,11 +24,6 @@ Fixture is Terms {
   is_shinc as :flag(:shinc)
   is_shex as :flag(:shex)
   is_working_time_saved as :flag(:working_time_saved)
-}
-
-fn error_for<R: Terms>(text: Str) -> Text {
-  _ = read<R>(text) catch error { return "{error}" }
-  "no error"
 }
 
 test "a recap fills a record, and what's left over is reported" {

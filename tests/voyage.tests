@@ -1,6 +1,6 @@
 // Helpers for the tests that read a recap for each end.
 
-import recap { End, FieldError, read_end }
+import recap { End, read_end }
 
 import ./desk { Desk, Nothing, Settled, outcome, settled }
 
@@ -26,12 +26,5 @@ pub fn listed(text: Str) -> Text {
 
 // The record and its conflicts, or else which field is refused and why, for no end and for each.
 pub fn outcomes(text: Str) -> (Text, Text, Text) {
-  (outcome(text), outcome_for(text, :loading), outcome_for(text, :discharging))
-}
-
-fn outcome_for(text: Str, end: End) -> Text {
-  "{settled(text, end)}" catch FieldError(error) {
-    conflicts = read_end<Nothing>(text, end).conflicts.map(conflict => conflict.term)
-    "{error.field} {error.problem} {conflicts}"
-  }
+  (outcome(text), outcome(text, :loading), outcome(text, :discharging))
 }

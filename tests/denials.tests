@@ -1,22 +1,9 @@
-// Rule 13: a term that's answered ": NO" never sets its own flag.
+// Each way to say no. Rule 13: a term that's answered no never sets its own flag.
 
 import recap { Flag, Quote, Terms, read }
 
 import ./desk { Desk, Nothing, Settled, outcome, settled, unrecognised }
 import ./voyage { outcomes }
-
-test "an answer of NO doesn't set the flag that it denies" {
-  text = "LAYTIME 72 HRS\nREVERSIBLE: NO\nSHINC: NO"
-  expect settled(text) == Settled { laytime: 72 * 60, flags: [:non_reversible] }
-  expect read<Desk>(text).unrecognised == [Quote { text: "SHINC: NO", line: 3 }]
-}
-
-test "a YES, or a NO that starts a term of its own, leaves the flag set" {
-  expect settled("LAYTIME 72 HRS REVERSIBLE: YES")
-    == Settled { laytime: 72 * 60, flags: [:reversible] }
-  expect settled("LAYTIME 72 HRS SHINC: NO DESPATCH")
-    == Settled { laytime: 72 * 60, despatch: 0, flags: [:shinc, :free_despatch] }
-}
 
 // Ways to set each flag, when they follow the right words.
 const spellings: List<(Flag, Str)> = [
@@ -47,6 +34,21 @@ const befores: List<Str> = [
 ]
 
 const endings: List<Str> = ["", "\nSHINC", ". 72 HRS SHEX", ", FD", "; DEM 9", " | UU", " / BENDS"]
+
+// Answers: a NO or a NOT ALLOWED that follows its term.
+
+test "an answer of NO doesn't set the flag that it denies" {
+  text = "LAYTIME 72 HRS\nREVERSIBLE: NO\nSHINC: NO"
+  expect settled(text) == Settled { laytime: 72 * 60, flags: [:non_reversible] }
+  expect read<Desk>(text).unrecognised == [Quote { text: "SHINC: NO", line: 3 }]
+}
+
+test "a YES, or a NO that starts a term of its own, leaves the flag set" {
+  expect settled("LAYTIME 72 HRS REVERSIBLE: YES")
+    == Settled { laytime: 72 * 60, flags: [:reversible] }
+  expect settled("LAYTIME 72 HRS SHINC: NO DESPATCH")
+    == Settled { laytime: 72 * 60, despatch: 0, flags: [:shinc, :free_despatch] }
+}
 
 // The flags that are set. A recap that's refused sets none.
 fn flags_in(text: Str) -> List<Flag> {
@@ -129,40 +131,6 @@ test "an answer is only for the word that it follows" {
   expect reading.unrecognised.map(quote => quote.text).join("|") == "GEARED|NO|GENCON94|NO|WIBON|NO"
 }
 
-test "an OR NOT that ends a line or a sentence negates nothing after it" {
-  text = "WHETHER IN BERTH OR NOT{each("\n2. ", "\n", ". ", ")\r\n", ".\n")}"
-  expect settled("{text}LAYTIME 72 HRS") == Settled { laytime: 72 * 60 }
-  expect settled("{text}72 HRS SHINC") == Settled { laytime: 72 * 60, flags: [:shinc] }
-  expect settled("{text}REVERSIBLE") == Settled { flags: [:reversible] }
-  expect unrecognised("{text}SHINC").starts_with("WHETHER|IN|BERTH|OR|NOT")
-}
-
-test "any other NOT still negates what follows it" {
-  expect settled("LAYTIME 72 HRS NOT\nSHINC") == Settled { laytime: 72 * 60 }
-  expect settled(each("SHINC: NO, OR NOT SHEX", "OR. NOT\nSHEX", "OR NOT TO BE\nSHEX"))
-    == Settled {}
-  expect settled("OR NOT REVERSIBLE") == Settled { flags: [:non_reversible] }
-}
-
-test "NOT BE doesn't set the flag that it denies" {
-  text = "LAYTIME 72 HRS, SHALL NOT BE REVERSIBLE"
-  expect settled(text) == Settled { laytime: 72 * 60 }
-  expect unrecognised(text) == "SHALL|NOT BE REVERSIBLE"
-  expect unrecognised("MAY BE REVERSIBLE OR NOT. BE ADVISED") == "MAY|BE|OR|NOT|BE|ADVISED"
-}
-
-test "every flag reads after NOT BE as it does after NOT TO BE" {
-  link = each(" ", "\n", " ALLOWED ", " ALLOWED.\n", " AT LOADPORT ")
-  for (_, ways) in spellings {
-    for words in ways.split('|') {
-      for before in befores {
-        text = "{before}SHALL NOT BE{link}{words}"
-        expect (text, outcomes(text)) == (text, outcomes(text.replace("NOT BE", "NOT TO BE")))
-      }
-    }
-  }
-}
-
 test "NOT ALLOWED at the end of a flag's clause is an answer" {
   expect settled("LAYTIME 72 HRS, REVERSIBLE NOT ALLOWED")
     == Settled { laytime: 72 * 60, flags: [:non_reversible] }
@@ -209,6 +177,88 @@ test "a despatch heading that's answered no reads as NO DESPATCH, in every setti
         has_dot = "{heading}{answer}".has('.')
         after = if has_dot and ending == " | UU" { "\nUU" } else { ending }
         expect (text, outcomes(text)) == (text, outcomes("{before}NO DESPATCH{after}"))
+      }
+    }
+  }
+}
+
+// Negations: how far a NOT reaches into the words after it.
+
+test "an OR NOT that ends a line or a sentence negates nothing after it" {
+  text = "WHETHER IN BERTH OR NOT{each("\n2. ", "\n", ". ", ")\r\n", ".\n")}"
+  expect settled("{text}LAYTIME 72 HRS") == Settled { laytime: 72 * 60 }
+  expect settled("{text}72 HRS SHINC") == Settled { laytime: 72 * 60, flags: [:shinc] }
+  expect settled("{text}REVERSIBLE") == Settled { flags: [:reversible] }
+  expect unrecognised("{text}SHINC").starts_with("WHETHER|IN|BERTH|OR|NOT")
+}
+
+test "any other NOT still negates what follows it" {
+  expect settled("LAYTIME 72 HRS NOT\nSHINC") == Settled { laytime: 72 * 60 }
+  expect settled(each("SHINC: NO, OR NOT SHEX", "OR. NOT\nSHEX", "OR NOT TO BE\nSHEX"))
+    == Settled {}
+  expect settled("OR NOT REVERSIBLE") == Settled { flags: [:non_reversible] }
+}
+
+test "NOT BE doesn't set the flag that it denies" {
+  text = "LAYTIME 72 HRS, SHALL NOT BE REVERSIBLE"
+  expect settled(text) == Settled { laytime: 72 * 60 }
+  expect unrecognised(text) == "SHALL|NOT BE REVERSIBLE"
+  expect unrecognised("MAY BE REVERSIBLE OR NOT. BE ADVISED") == "MAY|BE|OR|NOT|BE|ADVISED"
+}
+
+test "every flag reads after NOT BE as it does after NOT TO BE" {
+  link = each(" ", "\n", " ALLOWED ", " ALLOWED.\n", " AT LOADPORT ")
+  for (_, ways) in spellings {
+    for words in ways.split('|') {
+      for before in befores {
+        text = "{before}SHALL NOT BE{link}{words}"
+        expect (text, outcomes(text)) == (text, outcomes(text.replace("NOT BE", "NOT TO BE")))
+      }
+    }
+  }
+}
+
+test "a term after a sentence that ends with NOT ALLOWED is read" {
+  text = "TRANSHIPMENT NOT ALLOWED{each(".\n", ". ", " - ")}DEM USD 12,000"
+  expect settled(text) == Settled { demurrage: 1_200_000 }
+  expect unrecognised(text) == "TRANSHIPMENT|NOT"
+  expect settled("PART CARGO NOT ALLOWED\nLAYTIME 72 HRS") == Settled { laytime: 72 * 60 }
+}
+
+data House { is_shinc: Bool, is_shex: Bool = true }
+
+House is Terms {
+  may build
+  is_shinc as :flag(:shinc)
+  is_shex as :flag(:shex)
+}
+
+test "a SHINC after it doesn't become the default SHEX" {
+  expect read<House>("LAYTIME 72 HRS\nTRANSHIPMENT NOT ALLOWED.\nSHINC").terms
+    == House { is_shinc: true, is_shex: false }
+}
+
+test "NOT and NOT TO BE still negate the next line, and NOT ALLOWED the rest of its own" {
+  negation = each("NOT\n", "NOT TO BE\n", "NOT ALLOWED ", "NOT-ALLOWED ", "NOT\nALLOWED ")
+  expect settled("LAYTIME 72 HRS {negation}SHINC") == Settled { laytime: 72 * 60 }
+  expect settled("LAYTIME 72 HRS NOT TO BE\nREVERSIBLE") == Settled { laytime: 72 * 60 }
+}
+
+const terms: List<Str> = [
+  "DEM USD 12,000", "USD 6,000 DESP", "DHD USD 500", "FREE DESPATCH", "LAYTIME 72 HRS",
+  "3 WWD SHEX", "SHINC", "SHEXUU", "REVERSIBLE", "NON-REVERSIBLE", "WTS BENDS", "LOAD 2 DAYS SHINC",
+  "BENDS", "CARGO 50,000 MT", "NOT SHEX", "2. SHINC",
+]
+
+test "whatever follows the end of a NOT ALLOWED reads as it does after an unknown word" {
+  ending = each("\n", ".\r\n", ". ", " - ", "-", " – ", "—", " FOR\n", " AT THE - ", "\n\nTOTAL ")
+  for words in ["NOT ALLOWED", "is not allowed", "NOT TO BE ALLOWED", "NOT\nALLOWED"] {
+    for before in ["", "LOAD 2 DAYS SHEX "] {
+      for after in terms {
+        text = "{before}LIGHTERAGE {words}{ending}{after}"
+        plain = text.replace("NOT\nA", "ZQZ\nA").replace(words, "ZQZ")
+        expect (text, outcomes(text)) == (text, outcomes(plain))
+        expect (text, read<House>(text).terms) == (text, read<House>(plain).terms)
       }
     }
   }

@@ -3,7 +3,9 @@
 
 import recap
 
-const repeats = 200_000
+import ./repeats { Piece, reads_each }
+
+const count = 200_000
 
 data Fixture { laytime: Int, demurrage: Int, despatch: Int }
 
@@ -14,48 +16,42 @@ Fixture is recap.Terms {
   despatch as :despatch(:cents_per_day)
 }
 
+const pieces: List<Piece> = [
+  ("LAYTIME 4 DAYS DEM USD 200 PDPR WIBON\n", 1, 2),
+  ("USD 200 DEM ", 0, 1),
+  ("NOT AND THE OF, ", 1, 0),
+  ("AND ", 0, 0),
+  ("SHINCWTS", 0, 0),
+  ("DHD PER WWD OF 24 RH FD&D ", 5, 0),
+  ("LOAD PWWD OF 24 HRS\n", 3, 0),
+  ("3 DAYS OF 24 HRS SHINC ", 0, 0),
+  ("PD. OF 24 HRS -72 HRS SHINC ", 3, 0),
+  ("P.D. OF 24 HRS -72 HRS SHINC ", 5, 0),
+  ("HD PWWD ", 1, 0),
+  ("PWWD ", 0, 0),
+  ("DEM USD 100 DHD WTS, GRT/NRT ", 2, 0),
+  ("DEM USD 100\nHOURLY CRANE HIRE USD 50\n", 5, 0),
+  ("USD 100/50 DEM AND DESP, ", 0, 0),
+  ("NOR SHEX ", 2, 0),
+  ("SUBS UU BENDS, ", 3, 0),
+  ("1) 72 HRS SHINC\n", 1, 0),
+  ("1. ", 1, 0),
+  ("NOT\n1. 2. SHEX\n", 4, 0),
+  ("LAYTIME 3 DAYS (12 HRS) ", 0, 1),
+  ("DEM USD 100 P/DAY NET PER DAY ", 3, 0),
+  ("DEM/DESP USD 100 / 50 NET PMT\n", 2, 2),
+  ("SHEXUU: NO, ", 1, 0),
+  ("AND: NO, ", 1, 0),
+  ("TURN TIME ALLOWED 12 HRS ", 4, 0),
+]
+
 fn main() -> u8 {
-  // Each piece is repeated after the terms, and leaves that many words or conflicts each time.
-  for (piece, unrecognised, disputes) in [
-    ("LAYTIME 4 DAYS DEM USD 200 PDPR WIBON\n", 1, 2),
-    ("USD 200 DEM ", 0, 1),
-    ("NOT AND THE OF, ", 1, 0),
-    ("AND ", 0, 0),
-    ("SHINCWTS", 0, 0),
-    ("DHD PER WWD OF 24 RH FD&D ", 5, 0),
-    ("LOAD PWWD OF 24 HRS\n", 3, 0),
-    ("3 DAYS OF 24 HRS SHINC ", 0, 0),
-    ("PD. OF 24 HRS -72 HRS SHINC ", 3, 0),
-    ("P.D. OF 24 HRS -72 HRS SHINC ", 5, 0),
-    ("HD PWWD ", 1, 0),
-    ("PWWD ", 0, 0),
-    ("DEM USD 100 DHD WTS, GRT/NRT ", 2, 0),
-    ("DEM USD 100\nHOURLY CRANE HIRE USD 50\n", 5, 0),
-    ("USD 100/50 DEM AND DESP, ", 0, 0),
-    ("NOR SHEX ", 2, 0),
-    ("SUBS UU BENDS, ", 3, 0),
-    ("1) 72 HRS SHINC\n", 1, 0),
-    ("1. ", 1, 0),
-    ("NOT\n1. 2. SHEX\n", 4, 0),
-    ("LAYTIME 3 DAYS (12 HRS) ", 0, 1),
-    ("DEM USD 100 P/DAY NET PER DAY ", 3, 0),
-    ("DEM/DESP USD 100 / 50 NET PMT\n", 2, 2),
-    ("SHEXUU: NO, ", 1, 0),
-    ("AND: NO, ", 1, 0),
-    ("TURN TIME ALLOWED 12 HRS ", 4, 0),
-  ] {
-    reading = recap.read<Fixture>("72 HRS SHINC, DEM USD 100 DHD\n" + piece.repeat(repeats))
-    is_right = reading.terms == Fixture { laytime: 72, demurrage: 10_000, despatch: 5000 }
-      and reading.unrecognised.size == unrecognised * repeats
-      and reading.conflicts.sum(conflict => conflict.others.size) == disputes * repeats
-    if not is_right {
-      Log.line("wrong reading for {piece}")
-      return 1
-    }
-  }
+  terms = "72 HRS SHINC, DEM USD 100 DHD"
+  expected = Fixture { laytime: 72, demurrage: 10_000, despatch: 5000 }
+  if not reads_each(terms, pieces, count, none, expected) { return 1 }
 
   // These negations touch, so they're all one entry.
-  text = "72 HRS SHINC, DEM USD 100 DHD\n" + "NO%".repeat(repeats)
+  text = "{terms}\n" + "NO%".repeat(count)
   if recap.read<Fixture>(text).unrecognised.size != 1 {
     Log.line("wrong reading for a run of negations")
     return 1

@@ -1,7 +1,15 @@
 # recap
-A Stet package that fills a record of your own from the shorthand of a fixture recap, such as SHINC, PDPR and DHDWTS. Each field has a unit and a range, and a value that doesn't fit them is an error that names the field.
+This Stet package reads the terms of a ship's charter from a broker's shorthand, and fills a record of your own with them. You give each field a unit and a range. A value that doesn't fit them comes back as an error that names the field.
 
-Add it to your project with `stet add FOLDER desk/recap`, where FOLDER is this one.
+When a ship is hired for a voyage, the broker sends a **recap**, which is a short message that sums up what was agreed. Three of its terms put a price on time in port:
+- **Laytime** is the time that the charterer, who hires the ship, is allowed for loading and discharging.
+- **Demurrage** is what the charterer pays the owner for each day beyond that.
+- **Despatch** is what the owner pays the charterer for each day saved. It's often half of demurrage.
+
+So `3 DAYS SHINC, DEM USD 12,000 DHD` allows three days, with Sundays and holidays included. Demurrage is 12,000 dollars a day, and despatch is half of that. SHEX would leave Sundays and holidays out.
+
+## Reading a recap
+Add the package to your project with `stet add FOLDER desk/recap`, where FOLDER is this one. Then declare a record, give each field a note that says what it asks for, and call `read`.
 
 ```stet
 import desk/recap
@@ -36,14 +44,60 @@ fn main() {
     no field for: SHEX
     kept SHINC over SHEX
 
-**Look at the three lists before you rely on the record.** In a conflict, the record has the first value, except that half despatch beats any other despatch. Words that weren't recognised may qualify a term, as `LOAD` does in `LAYTIME 36 HRS LOAD`. Each entry has the recap's own words and their line.
+**Look at the three lists before you rely on the record.** Each entry has the recap's own words and their line.
+- `unrecognised` has the words that weren't understood. They may qualify a term, as `LOAD` does in `LAYTIME 36 HRS LOAD`.
+- `conflicts` has each term that's stated with different values. The record has the first value, except that half despatch beats any other despatch.
+- `unasked` has the terms that were understood, but that no field asks for.
+
+The reader goes by words and punctuation, so it can misread a recap, and sometimes lists nothing. [Limits](#limits) shows how.
 
 To try recaps of your own, there's a demo that reads one from standard input:
 
     stet build demo/main.stet -o tmp/demo
     tmp/demo < demo/recap.txt
 
-## Declaring a record
+## Reading for each end
+A voyage has two ends, the loading port and the discharging port, and a recap often gives them different terms. `read_end` fills a record for one end. It knows the ends' names, and it can work laytime out from the cargo and the rate at which that's loaded or discharged. If you know the cargo's real weight from the bill of lading, pass it in kilograms.
+
+```stet
+import desk/recap
+
+data Call { minutes: Int, demurrage: Int, is_shinc: Bool }
+
+Call is recap.Terms {
+  may build
+  minutes as :laytime(:minutes)
+  demurrage as :demurrage(:dollars_per_day)
+  is_shinc as :flag(:shinc)
+}
+
+fn main() {
+  text = "CARGO 50,000 MT\nLOAD 8,000 MT SHINC / DISCH 5,000 MT SHEX\nDEM USD 15,000"
+  loading = recap.read_end<Call>(text, :loading)
+  discharging = recap.read_end<Call>(text, :discharging, bill_of_lading: 52_000_000)
+  Console.print("loading: {loading.terms}")
+  Console.print("discharging: {discharging.terms}")
+}
+```
+
+    loading: Call { minutes: 9000, demurrage: 15000, is_shinc: true }
+    discharging: Call { minutes: 14976, demurrage: 15000, is_shinc: false }
+
+## What's proved, and what's only tested
+**Understanding a recap is only tested.** That takes in cutting it into words, looking them up, and deciding which heading an amount belongs to, what a `NO` applies to and which end a term is for. The tests compare the reader with simple models on generated recaps, and read recaps of several megabytes.
+
+The proofs start from the words and terms that were found. They show that:
+- A figure is read exactly and converted to a field's unit exactly, or else it's refused.
+- Half despatch is half of demurrage, rounded down to the cent.
+- The reader never sets both SHINC and SHEX.
+- A term is listed as a conflict exactly when it was found twice with different values.
+- A term that was found to be one end's alone never reaches the other end's record or conflicts.
+- A laytime that's worked out is within half a minute of the cargo divided by its rate.
+
+The proofs follow terms into the fields of three sample records. Filling any other record is only tested, but **each of your ranges and rules is checked on every call.** [The proofs in detail](#the-proofs-in-detail) says just what each proof covers.
+
+## Records
+### Fields
 Give each field a note, or leave it to its default with `skip`. A field with no note, or of the wrong type for its note, stops the build.
 
 | Note | Reads, for example |
@@ -70,7 +124,7 @@ Flags on one row rule each other out. reader/vocabulary.stet has every spelling.
 - **A range** is a `where`, on the field's type or on the record. On the record, put commas between the ranges rather than `and`, so that an error can name just one field.
 - **Rates are in US dollars,** unless you put `currency = :eur` or `currency = :gbp` with the notes. `:dollars_per_day` then counts whole euros or pounds. Nothing is converted between currencies.
 
-### House terms
+### Defaults for flags
 Give a flag a default, and it falls back on that where the recap leaves the matter open.
 
 ```stet
@@ -90,19 +144,75 @@ House is recap.Terms {
 - Two flags on one row can't both be true by default. That stops the build.
 - Half or free despatch by default gives the despatch rate too, ahead of that field's own default. It's half of the recap's demurrage, or else of your default one. With neither, despatch is unstated.
 
-**A no goes by the words alone, so it can be wrong either way.** `FREIGHT NOT PRO RATA` and `IN BERTH OR NOT (WIBON)` each keep a flag from its default. Words that aren't recognised don't, so `is_shex` is true for `SUNDAYS TO COUNT`, and `is_wibon` for `BERTH CHARTER`.
+### Errors
+`read` fails with a `FieldError`, which has the `field`, the `problem` and the words that `stated` it, and prints like this:
 
-## Reading for one end
-`read` takes a recap as one set of terms, and knows no names, cargo or cargo rates. `read_end` fills the same kind of record for `:loading` or `:discharging`, under all the other rules here.
+    laytime: "LAYTIME 241 HRS" on line 1 is outside its range (at least 12 and at most 240 hours)
 
-```stet
-loading = recap.read_end<Fixture>(text, :loading)
-discharging = recap.read_end<Fixture>(text, :discharging, bill_of_lading: 52_345_678)
-```
+The problem is `:out_of_range`, `:missing`, `:wrong_unit`, `:not_whole` (36 hours in a field of days), `:unreadable` (`48/72 HRS`), `:too_large`, `:no_demurrage` (for half despatch to halve), or `:no_cargo` or `:zero_rate` (for a laytime to be worked out). An error in the bill of lading's weight has no words that stated it. A rule of yours that isn't about just one field, such as `despatch <= demurrage`, fails with a `RuleError` that lists the fields in it.
+
+## Clauses and headings
+A clause ends at a line break, a full stop, a comma, a semicolon, a vertical bar, or a slash with a blank beside it. A dash ends none. A heading is a word such as `LAYTIME`, `DEM` or `DESP`, and its amount may come before it or after it. Below, a *rate* is demurrage or despatch unless it's called a cargo rate, and the *day-counting terms* are SHINC, SHEX, SSHINC, SSHEX, FHINC and FHEX.
+
+### Numbered clauses
+One or two digits that start a line, after any blanks, are a clause's number if a dot or a closing bracket and then a blank follow them. The number is listed as unrecognised, and is never an amount. The rest of its line is read as it would be without the number, except that it adds nothing to a heading or an amount on an earlier line. So `1) 72 HRS SHINC` gives 72 hours, and `DEMURRAGE` above `10) USD 15,000` gives no rate.
+
+### A heading that ends another sentence
+A heading's amount may be in a later line or sentence. But if the heading already has an amount, or follows an unrecognised word in its clause, it leaves that one alone when any of these holds:
+- It has its own heading, as `USD 6,000 DESP` does under `ONCE ON DEMURRAGE ALWAYS ON DEMURRAGE.`
+- It measures something else, as `72 HRS SHINC` does under `ADDCOM ON FRT/DEM`.
+- An unrecognised word is straight after it, as in `USD 450,000 FREIGHT`.
+
+The amount is then read as if the heading weren't there. The rule isn't for a heading with a colon, or for `DEM.` or `DESP.` before a sum on its line.
+
+### Words about other matters
+Notices, subjects, payments and turn time count days too. So a day-counting term, UU or EIU, in any spelling, isn't the laytime's when both of these hold:
+- No laytime is read from its clause.
+- One of these words comes before it in its clause: NOR, NOTICE, NOTICES, SUB, SUBS, SUBJECT, SUBJECTS, PAYABLE, TT or TURN.
+
+It then sets nothing, conflicts with nothing, and is listed as unrecognised. `TURN TIME ALLOWED 12 HRS` reads as `TURN TIME 12 HRS` does, and gives no laytime.
+
+`FD&D` is the ship's insurance, and is listed whole as unrecognised. `FD & D`, `FD+D` and `FD AND D` aren't despatch either, and are listed as `FD` and `D`. A plain `FD` is free despatch.
+
+`1.25% ON DEMURRAGE` is a commission, and `DISP` beside a number of tonnes is the ship's displacement. Each is only listed as unrecognised. Tonnes after any other spelling of despatch are an error.
+
+## Saying no
+`NO`, `NON` or `NOT` before a term negates it, so it sets nothing and both are listed as unrecognised. The exceptions are `NO DESPATCH`, `NON-REVERSIBLE` and `NOT REVERSIBLE`, which are terms of their own.
+
+An `OR NOT` that ends a line or a sentence negates nothing after it, as in `WHETHER IN BERTH OR NOT`. `NOT ALLOWED` negates nothing past a line break, a full stop or a dash. Any other `NOT`, `NOT BE` or `NOT TO BE` negates the term after it, even at the start of the next line. So `SHALL NOT BE REVERSIBLE` sets no flag, and is listed.
+
+When a flag's words are followed on their line by a colon and a `NO` that ends its clause, they're read as if `NOT` came before them. So `REVERSIBLE: NO` sets non-reversible, and `SHINC: NO` sets nothing and is listed. The same goes for an abbreviation of your own, as in `WIBON: NO`. `SHINC: NO DESPATCH` is still SHINC and free despatch.
+
+`NOT ALLOWED` is the same answer, if it's straight after the flag on its line and ends its clause. A despatch heading that's answered in either way, or by `: NONE`, reads as `NO DESPATCH`.
+
+## Laytime
+### Times in parts
+`LAYTIME 3 WWD 12 HRS` is 84 hours. But if a round or square bracket opens between a time and a smaller one that would be added to it, the laytime is refused as `:unreadable`, as in `LAYTIME 5 WWD (8 HRS)`. That's so even if a sum was meant, as it may be in `3 DAYS (12 HRS)`. Nothing is added in `5 WWD (24 HRS)` or `72 HRS (3 DAYS)`, so those are read, and so is `(3 DAYS 12 HRS)`.
+
+### The length of a day
+A number of hours, plain, running or consecutive, gives the length of a day in either of these places:
+- After a word for a day and then `OF`, as in `PWWD OF 24 HRS`. The words for a day are DAY, WD, WWD, PWWD, PD and PDPR, in any spelling. Day-counting terms, UU or EIU may come before the `OF`, and a line may break anywhere.
+- Straight after WWD or PWWD, in any spelling, on the same line, in brackets or not, if the number is 24.
+
+Such hours are never a laytime, set no kind of day, and conflict with nothing. The terms around them are read as if they weren't there. They're listed as unrecognised, unless they describe the days that the laytime itself is given in. If those days aren't 24 hours long, as in `LAYTIME 5 WWD OF 8 HRS`, the laytime is refused as `:unreadable`.
+
+## Demurrage and despatch
+A rate with no period is per day, and one per hour is multiplied by 24. A rate with no currency is in the record's, and one in any other currency is an error. Free despatch is a rate of 0.
+
+After a rate, `P/` before a unit means `PER`, and `PHR` means per hour. So `DEM USD 500 P/HR` is 12,000 dollars a day, and `DEM USD 0.50 P/MT` is refused. Neither gives the period of a rate that comes after it: `DEM PHR USD 500` gives no rate, and `PHR DEM USD 500` gives 500 a day.
+
+A rate is refused when only unrecognised words, with no figure, stand between it and a `PER` unit in its clause, if that unit would have changed or refused it. That holds in any spelling, as in `DEM USD 500 NET PER HOUR`, `NET/HR` and `PER DAY NET PMT`.
+
+The period of a demurrage or despatch rate doesn't set the laytime's kind of day, or conflict with it. Per running day or hour just means per day or hour. A rate per working or weather working day or hour, or followed by `PWWD`, is worked out as for a plain day or hour, and those words are listed as unrecognised.
+
+After both headings, a second figure that's per anything is the pair's, with blanks around the slash or without. So `DEM/DESP USD 0.50 / 0.25 PER MT` is refused, and so is `DEM/DESP USD 12,000 / USD 21 PMT`. A quantity, a time or a percentage after a slash with a blank isn't the pair's: `DEM/DESP USD 12,000 / 8,000 MT PER DAY` gives demurrage and no despatch.
+
+## The two ends
+`read` takes a recap as one set of terms, and knows no names, cargo or cargo rates. `read_end` follows these rules as well as all the others.
 
 ### Whose clause it is
 - LOAD, LOADING and LOADPORT name loading. DISCH, DISCHARGE, DISCHARGING and DISPORT name discharging. PORT may follow. `L/D` names both, as do two names joined by a slash, `AND` or `&`. Names aren't listed.
-- A clause, as the next section defines it, that names one end is that end's. If it goes on to name the other, it's cut at the last slash between them, or else before the second name. A slash that means PER, as in `MT/DAY`, neither ends a clause nor cuts one. Nor does one in a pair of rates, so `DEM/DESP USD 500 / USD 250 AT LOADPORT` is all loading's. That of `DEM/DESP` never cuts one.
+- A clause that names one end is that end's. If it goes on to name the other, it's cut at the last slash between them, or else before the second name. A slash that means PER, as in `MT/DAY`, neither ends a clause nor cuts one. Nor does one in a pair of rates, so `DEM/DESP USD 500 / USD 250 AT LOADPORT` is all loading's. That of `DEM/DESP` never cuts one.
 - A clause of only day-counting terms, UU or EIU goes with the one before it on its line.
 - Any other clause is for both ends. So are the flags in a clause with BENDS.
 - When a slash parts the two ends' clauses, the first's heading, or its word for another matter, covers both, as in `DEM LOAD USD 500 / DISCH USD 400` and `TT LOAD 6 HRS / DISCH 24 HRS`.
@@ -111,7 +221,56 @@ discharging = recap.read_end<Fixture>(text, :discharging, bill_of_lading: 52_345
 
 An end's own statement is kept over one for both, and conflicts if they differ. Half despatch still wins. The other end's terms are listed as unasked, and unrecognised words are listed wherever they stand.
 
-**These rules go by names and punctuation alone, so they can be wrong either way.**
+### An end's laytime, cargo and cargo rate
+- A name that starts a clause heads a time, as LAYTIME does.
+- One time for both ends is the voyage's total. It's neither end's laytime, and is listed as unasked. One with a fraction, as in `L/D 2 1/2 DAYS` or `L/D 2-1/2 DAYS`, is listed as unrecognised.
+- The cargo, always for both ends, is the tonnes straight after CARGO, QUANTITY or QTY, or straight before a percentage and MOLOO, MOLCO or MOLCHOPT. That tolerance is still listed. The bill of lading's weight, in kilograms, replaces the cargo with no conflict.
+- A cargo rate is tonnes per day or hour, or tonnes straight before a day-counting term. It counts only in a clause with a name, BENDS or LAYTIME. Straight after a name, `MT` may be left out before `PWWD` or a day-counting term. The cargo rate's kind of day is the laytime's.
+- Tonnes are MT, MTS, M/T, TON, TONS, TONNE or TONNES, with METRIC in front or without.
+- Laytime is cargo divided by cargo rate, to the nearest minute, with halves rounded up. That has to fit the field's unit and range, so ask for minutes unless you want an error for any part of an hour.
+- A time stated for that end is kept over it, and conflicts if they differ. With no such time, a cargo rate gives an error that names laytime if there's no cargo, if it's zero, if its day isn't 24 hours, or if its clause has HATCH, CRANE, HOOK or GANG.
+- A field for the cargo rate is an error too if the rate is per one of those four, or is written as `MT/12 HRS` or `MT PWWD (8 HRS)`. It has 8,000 for `8,000 MT PWWD OF 8 HRS`.
+
+## Limits
+The rules above go by words and punctuation alone, so each can be wrong either way. Each case here is how the reader behaves today, and a ⏎ is a line break.
+
+### Limits of records and defaults
+- A skipped field is outside the rules. If `is_shex: Bool = true` is skipped, `SHINC` gives a record with both SHINC and SHEX.
+- `FREIGHT NOT PRO RATA` and `IN BERTH OR NOT (WIBON)` each count as a no, and keep a flag from its default.
+- Words that aren't recognised settle nothing. So a default of true stands for SHEX after `SUNDAYS TO COUNT`, and for WIBON after `BERTH CHARTER`.
+- A mark straight after an abbreviation of your own hides the no before it. So a default of true stands for WIBON after `NO WIBON!` and `NO WIBON+WIPON`.
+
+### Limits of saying no
+- A negation reaches only the first of the abbreviations that are run together. `NOT SHEXUU` sets UU, and `NO DHDWTS` sets WTS.
+- Only the forms under [Saying no](#saying-no) are answers. Reversible is set by `REVERSIBLE - NO`, `REVERSIBLE? NO`, `REVERSIBLE: N`, `REVERSIBLE: NO THANKS`, `REVERSIBLE LAYTIME: NO`, `REVERSIBLE: NONE`, `REVERSIBLE NOT PERMITTED`, `REVERSIBLE NOT TO BE ALLOWED`, and `REVERSIBLE:` with `NO` on the next line. A dash ends no clause, so it's set by `REVERSIBLE NOT ALLOWED - DEM USD 500` too.
+- `COMM ON DESPATCH: NO` gives free despatch.
+
+### Limits of clauses and headings
+- A year or a reference after a heading takes the rate's currency, and becomes the rate. `DEM FOR 2027: USD 15,000 PDPR` gives 2,027 dollars a day, and `DEMURRAGE (20): USD 15,000 PDPR` gives 20.
+- Under `FIOST DEM`, `USD 12,000 NET` gives no rate, and `USD 12,000 DESP TBA` gives despatch. So does `USD 12,000 DESP` with `USD 6,000` wrapped to the next line, in a conflict.
+- Under `ADDCOM ON FRT/DEM`, `USD 450,000` is still demurrage, and so is `USD 450,000 FOR FREIGHT`. So is the sum in `ADDCOM ON FRT/DEM. USD 6,000 DESP`.
+- The `DEM` of `ADDCOM ON FRT / DEM` is alone in its clause, so `72 HRS SHINC` under it is an error.
+- The `DESP` of `USD 500 DEM / DESP` is alone in its clause too, so it takes the next line's amount. `USD 500 DEM / DESP⏎USD 450,000 FREIGHT` gives despatch of 450,000. With no blanks around the slash, it gives none.
+- A clause's number is found by its form. The 12 is a number of days in `(12) WWD SHEX`, `12.) WWD SHEX`, `- 12. WWD SHEX` and `12 WWD SHEX`, and so is the 100 of `100. WWD SHEX`. But `72. HRS SHINC` gives no laytime.
+- Another matter's SHINC is taken as the laytime's in `NOR WWWW, SHINC`, `SHINC FOR NOTICES`, `LAYTIME 72 HRS AFTER NOR SHINC` and `DOCS WITHIN 2 DAYS SHINC`. The laytime's is set aside in `NOR WIBON/LOAD 8,000 MT SHINC`, unless you read for an end, where a cargo rate counts as laytime.
+
+### Limits of laytime
+- Another matter's time isn't set aside, so `24 HRS SHINC NOTICE`, `LAYTIME 6 HRS AFTER NOR` and `NOTICE TIME ALLOWED 6 HRS` each give a laytime.
+- A day's length is found by its place. Read for no end, after `LOAD 8,000 MT`, each of these gives a laytime of 24 hours: `PWWD, OF 24 HRS SHEX`, `PWWD SHEX/UU OF 24 HRS SHEX`, `PWWD OF 24 WORKING HOURS SHEX`, and `PWWD` with `24 HRS SHEX` on the next line. So does `DEM USD 500 PER DAY (24 HRS) SHINC`. But `LOAD 8,000 MT PWWD 24 HRS SHINC` gives none, even if a laytime was meant.
+- In `DEM USD 500 NET PWWD`, an unknown word parts the rate from its period. That can't be told from a loading rate's, and is taken as the laytime's kind of day.
+
+### Limits of demurrage and despatch
+- A range with a K on each figure is read as one of its figures, so `DEM USD 12K - 15K` gives 12,000.
+- Unrecognised words after a rate are just listed, even if they change its meaning, unless they hide a `PER` unit. `DEM USD 15 GRAND` is 15 dollars a day. `DEM $500 MXN`, `DEM USD 500 A WEEK`, `DEM USD 500 NET PER VOYAGE`, `DEM USD 500, NET PER HOUR` and `DEM USD 500 NET WTS PER HOUR` are each 500. But `DEM USD 500 CRANES PER HOUR` is refused, even if the hour is the cranes'.
+- Initials that slashes join, such as `P/H/H/D`, `P/D/W.W.D.` and `P/T`, are one unrecognised word. So `DEM USD 500 P/H/H/D` is 500 a day.
+- `DEM/DESP USD 12,000 / USD 21 PMT` is refused, even if the second sum is the freight.
+
+### Limits of whose a term is
+- A name on the line after its amount is lost, so `DEM USD 500⏎AT LOADPORT` gives both ends 500. Nor does a name alone on a line own the lines under it.
+- Terms after the second name in a clause are that end's alone. In `LOAD 8,000 MT SHINC - DISCH 5,000 MT SHEX - DEM USD 15,000 DHD`, loading gets no demurrage or despatch.
+- Two headings that each cover both ends need punctuation between them. `DEM LOAD USD 28,000 / DISCH USD 25,000 DESP LOAD USD 14,000 / DISCH USD 12,500` gives discharging despatch of 25,000 and no demurrage, and loading no despatch. With a comma before `DESP`, it's read rightly.
+- Blanks around a slash matter in a pair of rates with dotted headings and no currency. `DEM./DESP. LOAD 12,000/6,000 SHINC` gives loading no rates, and is taken for a cargo rate that can't be read. With `12,000 / 6,000`, it gives both.
+- They also matter between two pairs with no punctuation. `LOAD USD 500/250 DEM/DESP DISCH USD 400/200 DEM/DESP` gives each end its pair. With `500 / 250` and `400 / 200`, loading gets neither rate.
 - SHEX is for both ends in `LOAD 2 DAYS, WWD SHEX`, in `DISCH. 2 DAYS SHEX`, where the dot ends the clause, and on the line under `LOADING:`. In `SHINC LOAD / DISCH SHEX` the names are joined, so both terms are.
 - Discharging gets the UU of `LOAD SHEX/UU DISCH SHINC`, and the SHEX of `LOAD 2 DAYS, SHEX DISCH 3 DAYS`.
 - A word for another matter covers the second end wherever it stands in the first's clause, so `LOAD 2 DAYS NOR WIBON / DISCH 3 DAYS` gives discharging no laytime. No other word covers it, and none does from another line, so `SHIFTING LOAD 2 HRS / DISCH 4 HRS` gives discharging four hours, and `TT:` above `LOAD 6 HRS` gives loading six.
@@ -119,105 +278,22 @@ An end's own statement is kept over one for both, and conflicts if they differ. 
 - Any two times after a name for both are sides, so discharging has six hours in `L/D 72 HRS / 6 HRS TT`. Flags don't pair, so `L/D SHINC/SHEX` is a conflict.
 - `CQD` is a side only opposite a time or tonnes, and after the slash it has to end its clause. So both ends get the SHINC of `L/D SHINC / CQD`, and the rate of `L/D 8,000 MT SHINC / CQD DEM USD 500`.
 - `DEM L/D USD 500, FRT USD 21 / USD 20` is refused, even if the second sum is the freight's. But `DEM L/D USD 500 / DISCH USD 400` and `DEM USD 500 / USD 400 L/D` are 500 for both, and `L/D USD 500 / USD 400 DEM` is 400 for both.
-- A name alone on a line doesn't own the lines under it.
 
-### Laytime, cargo and cargo rates
-- A name that starts a clause heads a time, as LAYTIME does.
-- One time for both ends is the voyage's total. It's neither end's laytime, and is listed as unasked. One with a fraction, as in `L/D 2 1/2 DAYS` or `L/D 2-1/2 DAYS`, is listed as unrecognised.
-- The cargo, always for both ends, is the tonnes straight after CARGO, QUANTITY or QTY, or straight before a percentage and MOLOO, MOLCO or MOLCHOPT. That tolerance is still listed. The bill of lading's weight, in kilograms, replaces the cargo with no conflict.
-- A cargo rate is tonnes per day or hour, or tonnes straight before a day-counting term. It counts only in a clause with a name, BENDS or LAYTIME. Straight after a name, `MT` may be left out before `PWWD` or a day-counting term. The rate's kind of day is the laytime's.
-- Tonnes are MT, MTS, M/T, TON, TONS, TONNE or TONNES, with METRIC in front or without.
-- Laytime is cargo divided by rate, to the nearest minute, with halves rounded up. That has to fit the field's unit and range, so ask for minutes unless you want an error for any part of an hour.
-- A time stated for that end is kept over it, and conflicts if they differ. With no such time, a rate gives an error that names laytime if there's no cargo, if it's zero, if its day isn't 24 hours, or if its clause has HATCH, CRANE, HOOK or GANG.
-- A field for the cargo rate is an error too if the rate is per one of those four, or is written as `MT/12 HRS` or `MT PWWD (8 HRS)`. It has 8,000 for `8,000 MT PWWD OF 8 HRS`.
-
-**These go by the words alone too.**
+### Limits of an end's laytime and cargo
+- A cargo in two parcels is read as the first, so `CARGO 30,000 MT WHEAT AND 20,000 MT BARLEY` is 30,000 tonnes.
+- A cargo rate per hatch or hook is taken as the ship's if its line wraps. `LOAD 1,000 MT⏎PER HATCH PER DAY` is 1,000 tonnes a day, and `LOAD 100 MT PER⏎HOOK PER HOUR` is 100.
+- A range with a K on each figure is read as its top, so `LOAD 8K TO 10K MT SHINC` and `LOAD 8K-10K MT SHINC` are 10,000 tonnes a day.
 - `L/D 1/2 DAY` is a pair, and gives loading one day and discharging two, even if half a day was meant.
 - `LAYTIME 72 HRS BENDS` is a total, even if each end was meant. `LOAD 12 HRS TT` is loading's laytime, and `LOAD 8000 WWD` is 8,000 days.
 - No cargo is read from `CARGO ABT 50,000 MT` or `50,000 MT, 10% MOLOO`. A tolerance never changes the cargo.
-- No rate is read from `LOAD 8,000 MT, SHINC`, `LOAD 8,000 MT MIN PD`, `LOAD 8000 PD`, `LOAD 8,000 TPD`, or the line under `LOADING:` or `LAYTIME:` unless it has a name, BENDS or LAYTIME of its own. But one is from `LOAD PORT CONSUMPTION 3 MT PER DAY`.
-- Other words after a rate are just listed. So `LOAD 1,000 MT PD` is 1,000 tonnes a day for the ship before `PER HOLD`, `BASIS 5 HATCHES` or `, PER HATCH`. But `SHORE CRANE` in its clause refuses the laytime.
-- Hours after a rate that aren't found as its day's length may be read as a stated time, which is kept in a conflict, as in `LOAD 8,000 MT PWWD 8 HRS SHEX`.
+- No cargo rate is read from `LOAD 8,000 MT, SHINC`, `LOAD 8,000 MT MIN PD`, `LOAD 8000 PD`, `LOAD 8,000 TPD`, or the line under `LOADING:` or `LAYTIME:` unless it has a name, BENDS or LAYTIME of its own. But one is from `LOAD PORT CONSUMPTION 3 MT PER DAY`.
+- Other words after a cargo rate are just listed. So `LOAD 1,000 MT PD` is 1,000 tonnes a day for the ship before `PER HOLD`, `BASIS 5 HATCHES` or `, PER HATCH`. But `SHORE CRANE` in its clause refuses the laytime.
+- Hours after a cargo rate that aren't found as its day's length may be read as a stated time, which is kept in a conflict, as in `LOAD 8,000 MT PWWD 8 HRS SHEX`.
 
-## Words from other clauses
-Notices, subjects, payments and turn time count days too. So a day-counting term (SHINC, SHEX, SSHINC, SSHEX, FHINC or FHEX), UU or EIU, in any spelling, isn't the laytime's when both of these hold:
-- No laytime is read from its clause.
-- One of these words comes before it in its clause: NOR, NOTICE, NOTICES, SUB, SUBS, SUBJECT, SUBJECTS, PAYABLE, TT or TURN.
-
-It then sets nothing, conflicts with nothing, and is listed as unrecognised. For this rule, a clause ends at a line break, a full stop, a comma, a semicolon, a vertical bar, or a slash with a blank beside it.
-
-**The rule goes by those words alone, so it can be wrong either way.** SHINC is taken as the laytime's in `NOR WWWW, SHINC`, `SHINC FOR NOTICES`, `LAYTIME 72 HRS AFTER NOR SHINC` and `DOCS WITHIN 2 DAYS SHINC`. It's set aside in `NOR WIBON/LOAD 8,000 MT SHINC`, unless you read for an end, where a cargo rate counts as laytime.
-
-`TURN TIME ALLOWED 12 HRS` reads as `TURN TIME 12 HRS` does, and gives no laytime. But the rule sets no time aside, so `24 HRS SHINC NOTICE`, `LAYTIME 6 HRS AFTER NOR` and `NOTICE TIME ALLOWED 6 HRS` each give one.
-
-`FD&D` is the ship's insurance, and is listed whole as unrecognised. `FD & D`, `FD+D` and `FD AND D` aren't despatch either, and are listed as `FD` and `D`. A plain `FD` is free despatch.
-
-`1.25% ON DEMURRAGE` is a commission, and `DISP` beside a number of tonnes is the ship's displacement. Each is only listed as unrecognised. Tonnes after any other spelling of despatch are an error.
-
-The period of a demurrage or despatch rate doesn't set the laytime's kind of day, or conflict with it. Per running day or hour just means per day or hour. A rate per working or weather working day or hour, or followed by `PWWD`, is worked out as for a plain day or hour, and those words are listed as unrecognised. If an unknown word comes between a rate and its period, as in `DEM USD 500 NET PWWD`, the period can't be told from a loading rate's, and is taken as the laytime's.
-
-## A heading that ends another sentence
-A heading's amount may be in a later line or sentence. But if the heading already has an amount, or follows an unrecognised word in its clause, it leaves that one alone when any of these holds:
-- It has its own heading, as `USD 6,000 DESP` does under `ONCE ON DEMURRAGE ALWAYS ON DEMURRAGE.`
-- It measures something else, as `72 HRS SHINC` does under `ADDCOM ON FRT/DEM`.
-- An unrecognised word is straight after it, as in `USD 450,000 FREIGHT`.
-
-The amount is then read as if the heading weren't there. The rule isn't for a heading with a colon, or for `DEM.` or `DESP.` before a sum on its line.
-
-**The rule goes by those signs alone, so it can be wrong either way.**
-- Under `FIOST DEM`, `USD 12,000 NET` gives no rate, and `USD 12,000 DESP TBA` gives despatch. So does `USD 12,000 DESP` with `USD 6,000` wrapped to the next line, in a conflict.
-- Under `ADDCOM ON FRT/DEM`, `USD 450,000` is still demurrage, and so is `USD 450,000 FOR FREIGHT`. So is the sum in `ADDCOM ON FRT/DEM. USD 6,000 DESP`.
-- The `DEM` of `ADDCOM ON FRT / DEM` is alone in its clause, so `72 HRS SHINC` under it is an error.
-- The `DESP` of `USD 500 DEM / DESP` is alone in its clause too, so it takes the next line's `USD 450,000 FREIGHT`. With no blanks around the slash, it doesn't.
-
-## The length of a day
-A number of hours, plain, running or consecutive, gives the length of a day in either of these places:
-- After a word for a day and then `OF`, as in `PWWD OF 24 HRS`. The words for a day are DAY, WD, WWD, PWWD, PD and PDPR, in any spelling. Day-counting terms, UU or EIU may come before the `OF`, and a line may break anywhere.
-- Straight after WWD or PWWD, in any spelling, on the same line, in brackets or not, if the number is 24.
-
-Such hours are never a laytime, set no kind of day, and conflict with nothing. The terms around them are read as if they weren't there. They're listed as unrecognised, unless they describe the days that the laytime itself is given in. If those days aren't 24 hours long, as in `LAYTIME 5 WWD OF 8 HRS`, the laytime is refused as `:unreadable`.
-
-**The rule goes by those places alone, so it can be wrong either way.** Read for no end, after `LOAD 8,000 MT`, each of these still gives a laytime of 24 hours: `PWWD, OF 24 HRS SHEX`, `PWWD SHEX/UU OF 24 HRS SHEX`, `PWWD OF 24 WORKING HOURS SHEX`, and `PWWD` with `24 HRS SHEX` on the next line. So does `DEM USD 500 PER DAY (24 HRS) SHINC`. But `LOAD 8,000 MT PWWD 24 HRS SHINC` gives none, even if a laytime was meant.
-
-## A rate's unit
-After a rate, `P/` before a unit means `PER`, and `PHR` means per hour. So `DEM USD 500 P/HR` is 12,000 dollars a day, and `DEM USD 0.50 P/MT` is refused. Neither gives the period of a rate that comes after it: `DEM PHR USD 500` gives no rate, and `PHR DEM USD 500` gives 500 a day.
-
-A rate is refused when only unrecognised words, with no figure, stand between it and a `PER` unit in its clause, if that unit would have changed or refused it. That holds in any spelling, as in `DEM USD 500 NET PER HOUR`, `NET/HR` and `PER DAY NET PMT`.
-
-**Other unrecognised words after a rate are just listed, even if they change its meaning.** `DEM USD 15 GRAND` is 15 dollars a day. `DEM $500 MXN`, `DEM USD 500 A WEEK`, `DEM USD 500 NET PER VOYAGE`, `DEM USD 500, NET PER HOUR` and `DEM USD 500 NET WTS PER HOUR` are each 500. But `DEM USD 500 CRANES PER HOUR` is refused, even if the hour is the cranes'.
-
-After both headings, a second figure that's per anything is the pair's, with blanks around the slash or without. So `DEM/DESP USD 0.50 / 0.25 PER MT` is refused, and so is `DEM/DESP USD 12,000 / USD 21 PMT`, even if that's the freight. A quantity, a time or a percentage after a slash with a blank isn't the pair's: `DEM/DESP USD 12,000 / 8,000 MT PER DAY` gives demurrage and no despatch.
-
-Initials that slashes join, such as `P/H/H/D`, `P/D/W.W.D.` and `P/T`, are one unrecognised word. So `DEM USD 500 P/H/H/D` is 500 a day.
-
-## Times in brackets
-`LAYTIME 3 WWD 12 HRS` is 84 hours. But if a round or square bracket opens between a time and a smaller one that would be added to it, the laytime is refused as `:unreadable`, as in `LAYTIME 5 WWD (8 HRS)`. That's so even if a sum was meant, as it may be in `3 DAYS (12 HRS)`. Nothing is added in `5 WWD (24 HRS)` or `72 HRS (3 DAYS)`, so those are read, and so is `(3 DAYS 12 HRS)`.
-
-## Numbered clauses
-One or two digits that start a line, after any blanks, are a clause's number if a dot or a closing bracket and then a blank follow them. The number is listed as unrecognised, and is never an amount. The rest of its line is read as it would be without the number, except that it adds nothing to a heading or an amount on an earlier line. So `1) 72 HRS SHINC` gives 72 hours, and `DEMURRAGE` above `10) USD 15,000` gives no rate.
-
-**The rule goes by that form alone, so it can be wrong either way.** The 12 is still a number of days in `(12) WWD SHEX`, `12.) WWD SHEX`, `- 12. WWD SHEX` and `12 WWD SHEX`, and so is the 100 of `100. WWD SHEX`. But `72. HRS SHINC` gives no laytime.
-
-## An answer of NO
-When a flag's words are followed on their line by a colon and a `NO` that ends its clause, they're read as if `NOT` came before them. So `REVERSIBLE: NO` sets non-reversible, and `SHINC: NO` sets nothing and is listed. The same goes for an abbreviation of your own, as in `WIBON: NO`. `SHINC: NO DESPATCH` is still SHINC and free despatch.
-
-`NOT ALLOWED` is the same answer, if it's straight after the flag on its line and ends its clause. A despatch heading that's answered in either way, or by `: NONE`, reads as `NO DESPATCH`. That's so even in `COMM ON DESPATCH: NO`.
-
-**No other form is an answer.** Reversible is still set by `REVERSIBLE - NO`, `REVERSIBLE? NO`, `REVERSIBLE: N`, `REVERSIBLE: NO THANKS`, `REVERSIBLE LAYTIME: NO`, `REVERSIBLE: NONE`, `REVERSIBLE NOT PERMITTED`, `REVERSIBLE NOT TO BE ALLOWED`, and `REVERSIBLE:` with `NO` on the next line. A dash ends no clause, so it's set by `REVERSIBLE NOT ALLOWED - DEM USD 500` too.
-
-An `OR NOT` that ends a line or a sentence negates nothing after it, as in `WHETHER IN BERTH OR NOT`. `NOT ALLOWED` negates nothing past a line break, a full stop or a dash. Any other `NOT`, `NOT BE` or `NOT TO BE` negates the term after it, even at the start of the next line. So `SHALL NOT BE REVERSIBLE` sets no flag, and is listed.
-
-## Errors
-`read` fails with a `FieldError`, which has the `field`, the `problem` and the words that `stated` it, and prints like this:
-
-    laytime: "LAYTIME 241 HRS" on line 1 is outside its range (at least 12 and at most 240 hours)
-
-The problem is `:out_of_range`, `:missing`, `:wrong_unit`, `:not_whole` (36 hours in a field of days), `:unreadable` (`48/72 HRS`), `:too_large`, `:no_demurrage` (for half despatch to halve), or `:no_cargo` or `:zero_rate` (for a laytime to be worked out). An error in the bill of lading's weight has no words that stated it. A rule of yours that isn't about just one field, such as `despatch <= demurrage`, fails with a `RuleError` that lists the fields in it.
-
-## What's proved
+## The proofs in detail
 A recap is cut into words and figures, those are looked up in the vocabulary, and then terms are read from them. **The cutting and the looking up are only tested.** The proofs start from the words that were found, so they don't show that a recap was understood.
 
-Below, a *statement* is one place where a recap gives a term a value, and a *rate* is demurrage or despatch unless it's called a cargo rate.
+Here, a *statement* is one place where a recap gives a term a value.
 
 **Figures**
 - A figure is read as exactly the number that its digits and its point spell. One that isn't digits with at most one point, or whose commas or apostrophes don't mark thousands, is refused. Any other of up to 18 digits and nine places is read.
@@ -246,7 +322,7 @@ Only tested here:
 
 **Terms,** whatever statements of them were found, and before any default is applied
 - If despatch is given as half demurrage, it's half the demurrage rate, rounded down to the cent.
-- SHINC and SHEX are never both set, and nor are any two flags on one row of the table. Such a flag is set only if it was stated, and always is if nothing else was stated for its term.
+- SHINC and SHEX are never both set, and nor are any two flags on one row of the table under [Fields](#fields). Such a flag is set only if it was stated, and always is if nothing else was stated for its term.
 - A term is listed as a conflict exactly when two of its statements have different values. The conflict quotes half despatch, or else an end's own first statement, or else the first, and all that differ from that.
 - A reading for no end gives no statement to an end. So it keeps each term's first statement, half despatch apart.
 
@@ -273,4 +349,4 @@ Only tested here: **finding what a recap says no to, and for which end,** defaul
 
 **Checked on every call:** each range and rule of your record, as the record is built.
 
-**Also only tested:** filling records other than those samples, a number's default, the list of unasked words, and that a mistake in a record stops the build. The tests include comparisons with models on generated recaps, and recaps of several megabytes.
+**Also only tested:** filling records other than those samples, a number's default, the list of unasked words, and that a mistake in a record stops the build.

@@ -1,8 +1,9 @@
-// The limits that README.md gives for a reading for one end.
+// The limits that README.md gives, apart from those that are tested beside their rules. These are
+// wrong answers, so a change that mends one takes it out of both places.
 
-import recap { FieldError }
+import recap { FieldError, Terms, read }
 
-import ./desk { Settled, settled }
+import ./desk { Settled, outcome, settled }
 import ./voyage { ends, laytimes }
 
 const cargo = "CARGO 50,000 MT\n"
@@ -77,4 +78,72 @@ test "beside a stated time, a rate's field is an error only if it's no number of
     problem: :wrong_unit,
     ..,
   }
+}
+
+data House { is_shinc: Bool, is_shex: Bool = true, is_wibon: Bool = true }
+
+House is Terms {
+  may build
+  is_shinc as :flag(:shinc)
+  skip is_shex
+  is_wibon as :abbreviation("WIBON")
+}
+
+test "a skipped field keeps its default beside a flag that rules it out" {
+  expect read<House>("SHINC").terms == House { is_shinc: true, is_shex: true }
+}
+
+test "a mark after an abbreviation hides its no" {
+  expect not read<House>("NO WIBON").terms.is_wibon
+  expect read<House>(each("NO WIBON!", "NO WIBON+WIPON")).terms.is_wibon
+}
+
+test "a negation reaches only the first of the abbreviations that are run together" {
+  expect settled("NOT SHEXUU") == Settled { flags: [:unless_used] }
+  expect settled("NO DHDWTS") == Settled { flags: [:working_time_saved] }
+}
+
+test "a year or a reference after a heading becomes its rate" {
+  expect settled("DEM FOR 2027: USD 15,000 PDPR") == Settled { demurrage: 202_700 }
+  expect settled("DEMURRAGE (20): USD 15,000 PDPR") == Settled { demurrage: 2000 }
+}
+
+test "a range with a K on each figure is read as one of them" {
+  expect settled("DEM USD 12K - 15K") == Settled { demurrage: 1_200_000 }
+  expect settled("{cargo}LOAD 8K{each(" TO ", "-")}10K MT SHINC", :loading).rate == 10_000
+}
+
+test "a line break loses a name, a hatch or a hook" {
+  both = Settled { demurrage: 50_000 }
+  expect ends("DEM USD 500\nAT LOADPORT") == (both, both)
+  expect settled("{cargo}LOAD 1,000 MT\nPER HATCH PER DAY", :loading).rate == 1000
+  expect settled("{cargo}LOAD 100 MT PER\nHOOK PER HOUR", :loading).rate == 100
+}
+
+test "two headings that each cover both ends need punctuation between them" {
+  text = "DEM LOAD USD 28,000 / DISCH USD 25,000# DESP LOAD USD 14,000 / DISCH USD 12,500"
+  expect ends(text.replace("#", ""))
+    == (Settled { demurrage: 2_800_000 }, Settled { despatch: 2_500_000 })
+  expect ends(text.replace("#", ","))
+    == (
+      Settled { demurrage: 2_800_000, despatch: 1_400_000 },
+      Settled { demurrage: 2_500_000, despatch: 1_250_000 },
+    )
+}
+
+test "blanks around a slash can change what a pair of rates gives" {
+  expect outcome("DEM./DESP. LOAD 12,000/6,000 SHINC", :loading) == "laytime unreadable []"
+  expect settled("DEM./DESP. LOAD 12,000 / 6,000 SHINC", :loading)
+    == Settled { demurrage: 1_200_000, despatch: 600_000, flags: [:shinc] }
+
+  text = "LOAD USD 500#250 DEM/DESP DISCH USD 400#200 DEM/DESP"
+  discharging = Settled { demurrage: 40_000, despatch: 20_000 }
+  expect ends(text.replace("#", "/"))
+    == (Settled { demurrage: 50_000, despatch: 25_000 }, discharging)
+  expect ends(text.replace("#", " / ")) == (Settled {}, discharging)
+}
+
+test "a cargo in two parcels is read as the first" {
+  expect settled("CARGO 30,000 MT WHEAT AND 20,000 MT BARLEY", :loading)
+    == Settled { cargo: 30_000_000 }
 }

@@ -1,4 +1,4 @@
-// Rule 11: two times are never added when a bracket opens between them.
+// Rule 10: two times are never added when a bracket opens between them.
 
 import recap { FieldError, Quote, Terms, read }
 

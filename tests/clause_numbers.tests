@@ -1,4 +1,4 @@
-// Rule 12: a clause's number never becomes an amount in the record, or a conflict in its list.
+// Rule 7: a clause's number never becomes an amount in the record, or a conflict in its list.
 
 import recap { read }
 

@@ -1,4 +1,4 @@
-// The hours in "PWWD OF 24 HRS" say how long a day is, and are never a laytime.
+// Rule 9: the hours in "PWWD OF 24 HRS" say how long a day is, and are never a laytime.
 
 import recap { FieldError, Flag, Quote, Terms, read }
 

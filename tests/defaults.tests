@@ -1,4 +1,4 @@
-// Rule 17: a flag takes its default only where the recap leaves the matter open.
+// Rule 13: a flag takes its default only where the recap leaves the matter open.
 
 import recap { End, Quote, RuleError, Terms, read, read_end }
 

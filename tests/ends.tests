@@ -1,4 +1,4 @@
-// Rule 14: a term that's for one end alone never reaches the other end's record or conflicts.
+// Rule 15: a term that's for one end alone never reaches the other end's record or conflicts.
 
 import recap { Conflict, FieldError, Quote, Terms, read, read_end }
 

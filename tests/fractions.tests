@@ -1,4 +1,4 @@
-// Rule 20: no part of a number such as "2 1/2" ever becomes a laytime.
+// Rule 11: no part of a number such as "2 1/2" ever becomes a laytime.
 
 import recap { End, FieldError }
 

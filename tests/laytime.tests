@@ -1,4 +1,4 @@
-// Rule 15: a laytime that's worked out is within half a minute of cargo divided by rate.
+// Rule 12: a laytime that's worked out is within half a minute of cargo divided by rate.
 
 import recap { Conflict, End, FieldError, Quote, Terms, read, read_end }
 

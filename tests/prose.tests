@@ -1,4 +1,4 @@
-// Rule 18: a sentence about something else doesn't take or cancel the next one's amount.
+// Rule 8: a sentence about something else doesn't take or cancel the next one's amount.
 
 import ./desk { Settled, outcome, settled, unrecognised }
 import ./voyage { outcomes }

@@ -1,4 +1,4 @@
-// Rule 19: blanks around the slash of a pair of rates never change which end gets them.
+// Rule 15: blanks around the slash of a pair of rates never change which end gets them.
 
 import recap { End }
 

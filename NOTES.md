@@ -48,7 +48,7 @@ These are the ones that neither SPEC.md nor README.md gives.
 
 ### Headings
 - A heading and its amount needn't be on one line, unless the later one is numbered, or README.md's rule on a heading that ends another sentence leaves it alone. For that rule, a heading has an amount if one was read for it earlier in its clause, and both headings have the one in `USD 500 DEM/DESP`. Linking words may come before its colon. Any short spelling, such as `DES.`, counts as `DESP.` does.
-- Such a heading takes a later sum that's per week or month, or in another currency, and refuses it. After a pair of headings, two sums with a slash between them are one amount. A later amount's own heading is one straight after it that has no amount of its own in that line or sentence. Other terms may come before `LAYTIME`, or before a rate's heading that ends its line or sentence, as in `USD 250 PER DAY PRO RATA DESPATCH`.
+- For the same rule, a sum per week or month, or in another currency, doesn't measure something else, so it's taken and refused. After a pair of headings, two sums with a slash between them are one amount. A later amount's own heading is one straight after it that has no amount of its own in that line or sentence. Other terms may come before `LAYTIME`, or before a rate's heading that ends its line or sentence, as in `USD 250 PER DAY PRO RATA DESPATCH`.
 - A heading with no amount is listed, unless one of its own terms is read straight after it, as in `LAYTIME REVERSIBLE` or `DESP WTS`. So `DEM` is listed in `DEM SHINC`. `DESP` is listed in `DEM/DESP USD 500`, unless the terms that follow give despatch.
 - A heading with an amount on each side states both, which is a conflict if they differ. A second isn't the heading's if a unit of something else is straight after its figure, as in `USD 500 DEM 72 HRS SHINC`.
 - After an unrecognised word in the same clause, an amount needs its heading in front, and `BENDS` and `PRO RATA` aren't read. So `TT 12 HRS SHINC` isn't laytime.

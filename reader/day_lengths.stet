@@ -1,7 +1,8 @@
 // Finds the hours that only say how long a day is, as in "PWWD OF 24 HRS".
 //
-// Plain or running hours are a day's length whatever the day is for. So a Sieve takes them out of
-// the phrases before anything is read, and laytime_days.stet gives a laytime its own.
+// Plain or running hours after OF, and 24 of them straight after WWD, are a length whatever the day
+// is for. So a Sieve takes them out of the phrases before anything is read, and laytime_days.stet
+// gives a laytime its own.
 //
 // Any other hours are a length only once the day is known to be an amount's. So they stay among the
 // phrases, and the reader of that amount asks for them:
@@ -107,6 +108,15 @@ fn Sieve.take_length(edit self, at: Int) {
 // `day` is a word for a day, or the last term after one. If the words after it are its length,
 // returns how many of them to take out.
 fn length_size(day: Phrase, words: [Phrase]) -> Int? {
+  claim if result is some(size) { 2 <= size <= words.size }
+  claim if words is [link, figure, unit]
+      and link.spelling == "OF"
+      and link.role is :filler
+      and figure.role is :figure
+      and is_plain_hours(unit) {
+    result == 3
+  }
+
   size = try last_hours_size(words)
   links = words[..words.size - size]
   if links.is_empty() {
